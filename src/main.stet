@@ -1,0 +1,34 @@
+// The command. This is the only module that reads or writes anything.
+import cli
+import io
+import ./plant { Problem }
+import ./reader
+
+const exit_refused: u8 = 1
+const exit_unreadable: u8 = 2
+
+// Writes draft valve checklists from a plant's piping description.
+data Options {
+  description: cli.File,  // the plant's description
+}
+
+Options is cli.Cli { description as "PLANT" }
+
+fn report_problem(file: cli.File, problem: Problem) {
+  place = if problem.line is some(line) { "{file.path()}:{line}" } else { "{file.path()}" }
+  io.print_error("{place}: {problem.message}")
+}
+
+fn main() -> u8 {
+  options = cli.read<Options>("lineup") catch e { return cli.report(e) }
+  description = io.read_text(options.description.path()) catch e {
+    return io.report(exit_unreadable, "lineup: {e}")
+  }
+
+  _ = reader.read_plant(description) catch problem {
+    report_problem(options.description, problem)
+    return exit_refused
+  }
+
+  0
+}

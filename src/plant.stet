@@ -1,0 +1,37 @@
+// A plant as its engineers describe it. Its units all match, so this holds the piping of just one,
+// along with the mains and drains that they share.
+
+pub data Plant {
+  title: Text = "",
+  fluids: List<Fluid> = [],
+  incompatible: List<(FluidId, FluidId)> = [],
+  points: List<Point> = [],
+  links: List<Link> = [],
+}
+
+pub type FluidId = index of Plant.fluids
+pub type PointId = index of Plant.points
+pub type LinkId = index of Plant.links
+
+pub data Fluid { name: Text }
+
+// A place where pipes meet or end.
+pub data Point { name: Text, kind: PointKind }
+
+pub type PointKind =
+  | junction               // inside the unit, so each unit has its own
+  | main(FluidId)          // shared, and always full of its fluid
+  | closed_drain(FluidId)  // like a main, but it only receives
+  | air_gap                // an open drain, which doesn't join the pipes that run into it
+
+// What runs between two points. A pipe has no name or tag. A pump delivers from `from` to `to`.
+pub data Link { kind: LinkKind, from: PointId, to: PointId, name: Text = "", tag: Text = "" }
+
+pub type LinkKind = pipe | valve | pump
+
+// A reason why no sheets can be written, and the line of the description that it's about.
+pub data Problem { line: Int?, message: Text }
+
+pub fn Plant.are_incompatible(self, a: FluidId, b: FluidId) -> Bool {
+  @incompatible.has((a, b)) or @incompatible.has((b, a))
+}

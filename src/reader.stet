@@ -1,0 +1,122 @@
+// Reads a plant's description, which has one statement on each line. A name has to be declared
+// before it's used, so that a typing mistake can't make up a new point or fluid.
+import ./plant { FluidId, Link, LinkId, LinkKind, Plant, Point, PointId, PointKind, Problem }
+
+table Statement | keyword: Str   | form: Str {
+  title         | "plant"        | "plant TITLE"
+  fluid         | "fluid"        | "fluid NAME..."
+  incompatible  | "incompatible" | "incompatible FLUID with FLUID..."
+  main          | "main"         | "main NAME carries FLUID"
+  drain         | "drain"        | "drain NAME carries FLUID, or drain NAME air-gap"
+  point         | "point"        | "point NAME..."
+  pipe          | "pipe"         | "pipe POINT POINT"
+  valve         | "valve"        | "valve NAME TAG POINT POINT"
+  pump          | "pump"         | "pump NAME TAG SUCTION DISCHARGE"
+}
+
+// Points, valves and pumps share one set of names.
+type Part = point(PointId) | link(LinkId)
+
+type Reader {
+  plant: Plant = Plant {},
+  line: Int = 0,
+  fluids: Map<Text, FluidId> = Map(),
+  parts: Map<Text, Part> = Map(),
+}
+
+// Fails with a Problem at the first mistake.
+pub fn read_plant(description: Str) -> Plant {
+  var reader = Reader {}
+  for index, line in description.trim_prefix("\u{feff}").lines() {
+    reader.line = index + 1
+    reader.read_line(line)
+  }
+
+  reader.plant
+}
+
+fn Reader.problem(self, message: Str) -> Problem { Problem { line: @line, message } }
+
+fn Reader.read_line(edit self, line: Str) {
+  var words = line.words().list()
+  if words.find_where(word => word.starts_with("#")) is some(comment) { words.truncate(comment) }
+  if words.any(word => word.chars.any(char => char.is_unsafe_to_print())) {
+    fail @problem("this line has a control character")
+  }
+
+  keyword = words.first() else return
+  statement = Statement.all.first_where(known => known.keyword == keyword) else {
+    keywords = Statement.all.map(known => known.keyword).join(", ")
+    fail @problem("'{keyword}' isn't a statement. A line begins with one of: {keywords}")
+  }
+
+  @read_statement(statement, words[1..])
+}
+
+fn Reader.read_statement(edit self, statement: Statement, words: [Str]) {
+  match (statement, words) {
+    (:title, [_, ..]) => @set_title(words.join(" "))
+    (:fluid, [_, ..]) => for name in words { @add_fluid(name) }
+    (:incompatible, [fluid, "with", _, ..]) => for other in words[2..] {
+      @add_incompatible(fluid, other)
+    }
+    (:main, [name, "carries", fluid]) => @add_point(name, :main(@fluid(fluid)))
+    (:drain, [name, "carries", fluid]) => @add_point(name, :closed_drain(@fluid(fluid)))
+    (:drain, [name, "air-gap"]) => @add_point(name, :air_gap)
+    (:point, [_, ..]) => for name in words { @add_point(name, :junction) }
+    (:pipe, [from, to]) => @plant.links.push(@link_between(:pipe, from, to))
+    (:valve, [name, tag, from, to]) => @add_device(name, tag, @link_between(:valve, from, to))
+    (:pump, [name, tag, from, to]) => @add_device(name, tag, @link_between(:pump, from, to))
+    else => fail @problem("expected: {statement.form}")
+  }
+}
+
+fn Reader.set_title(edit self, title: Str) {
+  if not @plant.title.is_empty() { fail @problem("the plant already has a title") }
+  @plant.title = title
+}
+
+fn Reader.add_fluid(edit self, name: Str) {
+  if @fluids.has(name) { fail @problem("'{name}' is already declared") }
+  @fluids[name] = FluidId(@plant.fluids.size)
+  @plant.fluids.push(plant.Fluid { name })
+}
+
+fn Reader.add_incompatible(edit self, first: Str, second: Str) {
+  if first == second { fail @problem("{first} can't be incompatible with itself") }
+  @plant.incompatible.push((@fluid(first), @fluid(second)))
+}
+
+fn Reader.name_part(edit self, name: Str, part: Part) {
+  if @parts.has(name) { fail @problem("'{name}' is already declared") }
+  @parts[name] = part
+}
+
+fn Reader.add_point(edit self, name: Str, kind: PointKind) {
+  @name_part(name, :point(PointId(@plant.points.size)))
+  @plant.points.push(Point { name, kind })
+}
+
+fn Reader.link_between(self, kind: LinkKind, from: Str, to: Str) -> Link {
+  if from == to {
+    fail @problem("both ends of this {kind.name} are at '{from}'")
+  }
+
+  Link { kind, from: @point(from), to: @point(to) }
+}
+
+fn Reader.add_device(edit self, name: Str, tag: Str, link: Link) {
+  @name_part(name, :link(LinkId(@plant.links.size)))
+  @plant.links.push(Link { ..link, name, tag })
+}
+
+fn Reader.fluid(self, name: Str) -> FluidId {
+  @fluids.get(name) else fail @problem("no fluid named '{name}' is declared above")
+}
+
+fn Reader.point(self, name: Str) -> PointId {
+  some(:point(id)) =
+    @parts.get(name) else fail @problem("no point, main or drain named '{name}' is declared above")
+
+  id
+}

@@ -1,0 +1,54 @@
+const piping = """
+  fluid sea acid
+  main feed carries sea
+  drain sump air-gap
+  point top
+  valve inlet V1 feed top
+
+  """
+
+// Returns the mistake that's found in the lines that follow the piping above.
+fn mistake(lines: Str) -> Text {
+  _ = read_plant(piping + lines) catch problem { return problem.message }
+  "no mistake"
+}
+
+test "reads fluids, points and what runs between them" {
+  described = read_plant(piping + "pipe top sump\nincompatible acid with sea\nplant Gulf  Coast")
+  expect described.title == "Gulf Coast"
+  expect described.points.map(point => point.kind) == [:main(FluidId(0)), :air_gap, :junction]
+  expect described.links.map(link => (link.kind, Int(link.from), Int(link.to)))
+    == [(:valve, 0, 2), (:pipe, 2, 1)]
+  expect described.are_incompatible(FluidId(0), FluidId(1))
+  expect described.are_incompatible(FluidId(1), FluidId(0))
+  expect not described.are_incompatible(FluidId(0), FluidId(0))
+}
+
+test "skips comments, blank lines and a byte-order mark, and accepts tabs and CR LF" {
+  described = read_plant("\u{feff}# a note\r\n\r\n\tfluid\tacid#2 sea # brine\r\n")
+  expect described.fluids.map(fluid => fluid.name) == ["acid#2", "sea"]
+}
+
+test "a mistake has its line number" {
+  expect read_plant("\n# a note\nmain feed") fails Problem {
+    line: 3,
+    message: "expected: main NAME carries FLUID",
+  }
+}
+
+test "names are declared once, before they're used" {
+  expect mistake("fluid sea") == "'sea' is already declared"
+  expect mistake("point inlet") == "'inlet' is already declared"
+  expect mistake("main cip carries lye") == "no fluid named 'lye' is declared above"
+  expect mistake("incompatible acid with see") == "no fluid named 'see' is declared above"
+  expect mistake("pipe top inlet") == "no point, main or drain named 'inlet' is declared above"
+}
+
+test "refuses statements that make no sense" {
+  expect mistake("pipe top top") == "both ends of this pipe are at 'top'"
+  expect mistake("incompatible sea with sea") == "sea can't be incompatible with itself"
+  expect mistake("incompatible sea acid") == "expected: incompatible FLUID with FLUID..."
+  expect mistake("plant A\nplant B") == "the plant already has a title"
+  expect mistake("point a\u{1b}b") == "this line has a control character"
+  expect mistake("vlave a").starts_with("'vlave' isn't a statement. A line begins with one of: ")
+}
