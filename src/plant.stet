@@ -7,6 +7,7 @@ pub data Plant {
   incompatible: List<(FluidId, FluidId)> = [],
   points: List<Point> = [],
   links: List<Link> = [],
+  units: List<Unit> = [],
 }
 
 pub type FluidId = index of Plant.fluids
@@ -28,6 +29,9 @@ pub type PointKind =
 pub data Link { kind: LinkKind, from: PointId, to: PointId, name: Text = "", tag: Text = "" }
 
 pub type LinkKind = pipe | valve | pump
+
+// `own_tags` has the tags that don't follow their link's pattern in this unit.
+pub data Unit { name: Text, own_tags: Map<LinkId, Text> = Map() }
 
 // A reason why no sheets can be written, and the line of the description that it's about.
 pub data Problem { line: Int?, message: Text }

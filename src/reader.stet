@@ -1,6 +1,7 @@
 // Reads a plant's description, which has one statement on each line. A name has to be declared
 // before it's used, so that a typing mistake can't make up a new point or fluid.
 import ./plant { FluidId, Link, LinkId, LinkKind, Plant, Point, PointId, PointKind, Problem }
+import ./tags
 
 table Statement | keyword: Str   | form: Str {
   title         | "plant"        | "plant TITLE"
@@ -12,6 +13,8 @@ table Statement | keyword: Str   | form: Str {
   pipe          | "pipe"         | "pipe POINT POINT"
   valve         | "valve"        | "valve NAME TAG POINT POINT"
   pump          | "pump"         | "pump NAME TAG SUCTION DISCHARGE"
+  unit          | "unit"         | "unit NAME..."
+  tag           | "tag"          | "tag VALVE-OR-PUMP TAG in UNIT"
 }
 
 // Points, valves and pumps share one set of names.
@@ -32,6 +35,7 @@ pub fn read_plant(description: Str) -> Plant {
     reader.read_line(line)
   }
 
+  tags.check_unique(reader.plant)
   reader.plant
 }
 
@@ -67,6 +71,8 @@ fn Reader.read_statement(edit self, statement: Statement, words: [Str]) {
     (:pipe, [from, to]) => @plant.links.push(@link_between(:pipe, from, to))
     (:valve, [name, tag, from, to]) => @add_device(name, tag, @link_between(:valve, from, to))
     (:pump, [name, tag, from, to]) => @add_device(name, tag, @link_between(:pump, from, to))
+    (:unit, [_, ..]) => for name in words { @add_unit(name) }
+    (:tag, [device, tag, "in", unit]) => @set_own_tag(device, tag, unit)
     else => fail @problem("expected: {statement.form}")
   }
 }
@@ -106,8 +112,38 @@ fn Reader.link_between(self, kind: LinkKind, from: Str, to: Str) -> Link {
 }
 
 fn Reader.add_device(edit self, name: Str, tag: Str, link: Link) {
+  if tag.replace(tags.placeholder, "").contains("\{") {
+    fail @problem("only {tags.placeholder} can be substituted in a tag")
+  }
+
+  is_inside_unit = [link.from, link.to].any(end => @plant.points[end].kind is :junction)
+  if (link.kind is :valve or is_inside_unit) and not tag.contains(tags.placeholder) {
+    fail @problem("each unit has its own '{name}', so its tag needs {tags.placeholder} in it")
+  }
+
   @name_part(name, :link(LinkId(@plant.links.size)))
   @plant.links.push(Link { ..link, name, tag })
+}
+
+fn Reader.add_unit(edit self, name: Str) {
+  if @plant.units.any(unit => unit.name == name) { fail @problem("'{name}' is already declared") }
+  @plant.units.push(plant.Unit { name })
+}
+
+fn Reader.set_own_tag(edit self, device: Str, tag: Str, unit: Str) {
+  some(:link(id)) =
+    @parts.get(device) else fail @problem("no valve or pump named '{device}' is declared above")
+
+  index = @plant.units.find_where(known => known.name == unit)
+    else fail @problem("no unit named '{unit}' is declared above")
+
+  if tags.is_shared(@plant.links[id]) { fail @problem("'{device}' is shared, so it has one tag") }
+  if tag.contains("\{") { fail @problem("write this tag out in full") }
+  if @plant.units[index].own_tags.has(id) {
+    fail @problem("'{device}' already has its own tag in unit {unit}")
+  }
+
+  @plant.units[index].own_tags[id] = tag
 }
 
 fn Reader.fluid(self, name: Str) -> FluidId {

@@ -3,7 +3,7 @@ const piping = """
   main feed carries sea
   drain sump air-gap
   point top
-  valve inlet V1 feed top
+  valve inlet V\{unit} feed top
 
   """
 
@@ -51,4 +51,22 @@ test "refuses statements that make no sense" {
   expect mistake("plant A\nplant B") == "the plant already has a title"
   expect mistake("point a\u{1b}b") == "this line has a control character"
   expect mistake("vlave a").starts_with("'vlave' isn't a statement. A line begins with one of: ")
+}
+
+test "only a pump between shared points can have one tag for all units" {
+  expect mistake("pump p P9 feed sump") == "no mistake"
+  expect mistake("pump p P9 feed top") == `each unit has its own 'p', so its tag needs {unit} in it`
+  expect mistake("valve v V9 feed sump")
+    == `each unit has its own 'v', so its tag needs {unit} in it`
+  expect mistake(`pump p P{Unit} feed sump`) == `only {unit} can be substituted in a tag`
+}
+
+test "a unit's own tag is for one of its valves or pumps" {
+  expect mistake("unit A A") == "'A' is already declared"
+  expect mistake("tag inlet X in A") == "no unit named 'A' is declared above"
+  expect mistake("unit A\ntag top X in A") == "no valve or pump named 'top' is declared above"
+  expect mistake("unit A\ntag inlet X\{unit} in A") == "write this tag out in full"
+  expect mistake("unit A\npump p P9 feed sump\ntag p X in A") == "'p' is shared, so it has one tag"
+  expect mistake("unit A\ntag inlet X in A\ntag inlet Y in A")
+    == "'inlet' already has its own tag in unit A"
 }
