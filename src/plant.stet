@@ -8,11 +8,14 @@ pub data Plant {
   points: List<Point> = [],
   links: List<Link> = [],
   units: List<Unit> = [],
+  modes: List<Mode> = [],
+  changes: List<Change> = [],
 }
 
 pub type FluidId = index of Plant.fluids
 pub type PointId = index of Plant.points
 pub type LinkId = index of Plant.links
+pub type ModeId = index of Plant.modes
 
 pub data Fluid { name: Text }
 
@@ -32,6 +35,18 @@ pub type LinkKind = pipe | valve | pump
 
 // `own_tags` has the tags that don't follow their link's pattern in this unit.
 pub data Unit { name: Text, own_tags: Map<LinkId, Text> = Map() }
+
+// `line` is where a mode, a flow or a change is in the description.
+pub data Mode { name: Text, line: Int, flows: List<Flow> = [] }
+
+// A flow begins at a main, and carries that main's fluid.
+pub data Flow { line: Int, from: PointId, via: List<Part>, to: PointId }
+
+// Something that has a name in the piping: a point, a valve or a pump.
+pub type Part = point(PointId) | link(LinkId)
+
+// A change of mode that the engineers want a checklist for.
+pub data Change { line: Int, from: ModeId, to: ModeId }
 
 // A reason why no sheets can be written, and the line of the description that it's about.
 pub data Problem { line: Int?, message: Text }

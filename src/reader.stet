@@ -1,6 +1,9 @@
 // Reads a plant's description, which has one statement on each line. A name has to be declared
 // before it's used, so that a typing mistake can't make up a new point or fluid.
-import ./plant { FluidId, Link, LinkId, LinkKind, Plant, Point, PointId, PointKind, Problem }
+import ./plant {
+  Change, Flow, FluidId, Link, LinkId, LinkKind, Mode, ModeId, Part, Plant, Point, PointId,
+  PointKind, Problem,
+}
 import ./tags
 
 table Statement | keyword: Str   | form: Str {
@@ -15,16 +18,16 @@ table Statement | keyword: Str   | form: Str {
   pump          | "pump"         | "pump NAME TAG SUCTION DISCHARGE"
   unit          | "unit"         | "unit NAME..."
   tag           | "tag"          | "tag VALVE-OR-PUMP TAG in UNIT"
+  mode          | "mode"         | "mode NAME"
+  flow          | "flow"         | "flow FLUID from MAIN [via POINT-VALVE-OR-PUMP...] to MAIN-OR-DRAIN"
+  change        | "change"       | "change MODE to MODE"
 }
-
-// Points, valves and pumps share one set of names.
-type Part = point(PointId) | link(LinkId)
 
 type Reader {
   plant: Plant = Plant {},
   line: Int = 0,
   fluids: Map<Text, FluidId> = Map(),
-  parts: Map<Text, Part> = Map(),
+  parts: Map<Text, Part> = Map(),  // Points, valves and pumps share one set of names.
 }
 
 // Fails with a Problem at the first mistake.
@@ -35,6 +38,8 @@ pub fn read_plant(description: Str) -> Plant {
     reader.read_line(line)
   }
 
+  if reader.plant.units.is_empty() { fail Problem { line: none, message: "no unit is declared" } }
+  if reader.plant.modes.is_empty() { fail Problem { line: none, message: "no mode is declared" } }
   tags.check_unique(reader.plant)
   reader.plant
 }
@@ -73,6 +78,12 @@ fn Reader.read_statement(edit self, statement: Statement, words: [Str]) {
     (:pump, [name, tag, from, to]) => @add_device(name, tag, @link_between(:pump, from, to))
     (:unit, [_, ..]) => for name in words { @add_unit(name) }
     (:tag, [device, tag, "in", unit]) => @set_own_tag(device, tag, unit)
+    (:mode, [name]) => @add_mode(name)
+    (:flow, [fluid, "from", from, "to", to]) => @add_flow(fluid, from, [], to)
+    (:flow, [fluid, "from", from, "via", _, .., "to", to]) => {
+      @add_flow(fluid, from, words[4..words.size - 2], to)
+    }
+    (:change, [from, "to", to]) => @add_change(@mode(from), @mode(to))
     else => fail @problem("expected: {statement.form}")
   }
 }
@@ -144,6 +155,69 @@ fn Reader.set_own_tag(edit self, device: Str, tag: Str, unit: Str) {
   }
 
   @plant.units[index].own_tags[id] = tag
+}
+
+fn Reader.add_mode(edit self, name: Str) {
+  if @plant.modes.any(mode => mode.name == name) { fail @problem("'{name}' is already declared") }
+  @plant.modes.push(Mode { name, line: @line })
+}
+
+// Adds a flow to the latest mode.
+fn Reader.add_flow(edit self, fluid: Str, from: Str, via: [Str], to: Str) {
+  if @plant.modes.is_empty() {
+    fail @problem("a flow goes below the mode that it's part of")
+  }
+
+  flow = Flow {
+    line: @line,
+    from: @point(from),
+    via: via.map(name => @waypoint(name)),
+    to: @point(to),
+  }
+
+  if @plant.points[flow.from].kind != :main(@fluid(fluid)) {
+    fail @problem("'{from}' isn't a main that carries {fluid}")
+  }
+
+  if @plant.points[flow.to].kind is :junction { fail @problem("'{to}' isn't a main or a drain") }
+  if from == to and via.is_empty() {
+    fail @problem("a flow that comes back to '{to}' needs a via")
+  }
+
+  for index, name in via {
+    if name == from or name == to or via[..index].has(name) {
+      fail @problem("a flow can't pass '{name}' twice")
+    }
+  }
+
+  @plant.modes[@plant.modes.size - 1].flows.push(flow)
+}
+
+fn Reader.add_change(edit self, from: ModeId, to: ModeId) {
+  if from == to { fail @problem("a change needs two different modes") }
+  if @plant.changes.any(change => change.from == from and change.to == to) {
+    fail @problem("this change is already requested")
+  }
+
+  @plant.changes.push(Change { line: @line, from, to })
+}
+
+fn Reader.waypoint(self, name: Str) -> Part {
+  part =
+    @parts.get(name) else fail @problem("no point, valve or pump named '{name}' is declared above")
+
+  if part is :point(id) and @plant.points[id].kind is :air_gap {
+    fail @problem("nothing flows on from the air gap at '{name}'")
+  }
+
+  part
+}
+
+fn Reader.mode(self, name: Str) -> ModeId {
+  index = @plant.modes.find_where(mode => mode.name == name)
+    else fail @problem("no mode named '{name}' is declared above")
+
+  ModeId(index)
 }
 
 fn Reader.fluid(self, name: Str) -> FluidId {

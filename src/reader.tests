@@ -4,6 +4,8 @@ const piping = """
   drain sump air-gap
   point top
   valve inlet V\{unit} feed top
+  unit 1
+  mode idle
 
   """
 
@@ -25,7 +27,7 @@ test "reads fluids, points and what runs between them" {
 }
 
 test "skips comments, blank lines and a byte-order mark, and accepts tabs and CR LF" {
-  described = read_plant("\u{feff}# a note\r\n\r\n\tfluid\tacid#2 sea # brine\r\n")
+  described = read_plant("\u{feff}# a note\r\n\r\n\tfluid\tacid#2 sea # brine\r\nunit 1\nmode idle")
   expect described.fluids.map(fluid => fluid.name) == ["acid#2", "sea"]
 }
 
@@ -70,3 +72,53 @@ test "a unit's own tag is for one of its valves or pumps" {
   expect mistake("unit A\ntag inlet X in A\ntag inlet Y in A")
     == "'inlet' already has its own tag in unit A"
 }
+
+test "reads modes with their flows, and the changes between them" {
+  described =
+    read_plant(piping + "mode run\nflow sea from feed via inlet top to sump\nchange run to idle")
+  expect described.modes.map(mode => mode.flows.size) == [0, 1]
+  expect described.modes[1].flows[0] == Flow {
+    line: 9,
+    from: PointId(0),
+    via: [:link(LinkId(0)), :point(PointId(2))],
+    to: PointId(1),
+  }
+
+  expect described.changes == [Change { line: 10, from: ModeId(1), to: ModeId(0) }]
+}
+
+test "a flow runs from a main of its fluid to a main or a drain" {
+  expect mistake("flow acid from feed to sump") == "'feed' isn't a main that carries acid"
+  expect mistake("drain out carries sea\nflow sea from out to sump")
+    == "'out' isn't a main that carries sea"
+  expect mistake("flow sea from feed to top") == "'top' isn't a main or a drain"
+  expect mistake("flow sea from feed to feed") == "a flow that comes back to 'feed' needs a via"
+  expect mistake("flow sea from feed via top top to sump") == "a flow can't pass 'top' twice"
+  expect mistake("flow sea from feed via feed to sump") == "a flow can't pass 'feed' twice"
+  expect mistake("flow sea from feed via sump to feed")
+    == "nothing flows on from the air gap at 'sump'"
+  expect mistake("flow sea from feed via tip to sump")
+    == "no point, valve or pump named 'tip' is declared above"
+  expect mistake("flow sea from feed via to sump").starts_with("expected: flow FLUID from")
+  expect read_plant("flow sea from feed to sump") fails Problem {
+    message: "a flow goes below the mode that it's part of",
+    ..,
+  }
+}
+
+test "a change is between two declared modes, and is requested once" {
+  expect mistake("mode idle") == "'idle' is already declared"
+  expect mistake("change idle to run") == "no mode named 'run' is declared above"
+  expect mistake("change idle to idle") == "a change needs two different modes"
+  expect mistake("mode run\nchange idle to run\nchange idle to run")
+    == "this change is already requested"
+}
+
+test "a plant needs a unit and a mode" {
+  expect read_plant("") fails Problem { message: "no unit is declared", .. }
+  expect read_plant("unit 1") fails Problem { message: "no mode is declared", .. }
+}
+
+const example: Str = embed "../examples/gulf-coast.plant"
+
+expect read_plant(example).changes.size == 4

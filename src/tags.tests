@@ -8,6 +8,7 @@ const gallery = """
   valve inlet XV-\{unit}1 feed top
   pump feed-pump P-9 tank feed
   unit 1 11
+  mode idle
 
   """
 
