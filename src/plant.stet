@@ -54,3 +54,11 @@ pub data Problem { line: Int?, message: Text }
 pub fn Plant.are_incompatible(self, a: FluidId, b: FluidId) -> Bool {
   @incompatible.has((a, b)) or @incompatible.has((b, a))
 }
+
+// The fluid that's always at a point, if there is one.
+pub fn Point.fluid(self) -> FluidId? {
+  match @kind {
+    :main(fluid) | :closed_drain(fluid) => fluid
+    :junction | :air_gap => none
+  }
+}
