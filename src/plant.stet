@@ -62,3 +62,15 @@ pub fn Point.fluid(self) -> FluidId? {
     :junction | :air_gap => none
   }
 }
+
+pub fn Plant.name_of(self, part: Part) -> Str {
+  match part {
+    :point(id) => @points[id].name
+    :link(id) => @links[id].name
+  }
+}
+
+// Whether a part is something that an operator works: a valve or a pump.
+pub fn Plant.is_device(self, part: Part) -> Bool {
+  part is :link(id) and @links[id].kind is not :pipe
+}

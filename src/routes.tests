@@ -1,0 +1,77 @@
+import ./reader { read_plant }
+
+const piping = """
+  fluid sea
+  main feed carries sea
+  main product carries sea
+  drain sump air-gap
+  point a b c
+  unit 1
+  mode run
+
+  """
+
+// Traces the first flow, and returns its valves and pumps, or else why it can't be traced. The
+// description's lines are split by semicolons, and its valves and pumps are given their tags.
+fn traced(lines: Str) -> Text {
+  var description = copy piping
+  for line in lines.split(';') {
+    var words = line.words().map(word => copy word)
+    if words[0] is "valve" | "pump" { words.insert(2, words[1] + `-{unit}`) }
+    description.add(words.join(" ") + "\n")
+  }
+
+  plant = read_plant(description)
+  route = trace_flow(plant, plant.modes[0].flows[0]) catch problem { return problem.message }
+  route.parts.filter(part => plant.is_device(part)).map(part => plant.name_of(part)).join(" ")
+}
+
+const two_ways = "valve x feed a; valve y a b; valve z b product; valve bypass product a; "
+
+test "a flow takes the way with the fewest valves and pumps, either way through a valve" {
+  expect traced(two_ways + "flow sea from feed to product") == "x bypass"
+  expect traced(
+    "valve x feed a; pipe a b; pipe b c; pipe c product; valve y a product; flow sea from feed to product"
+  ) == "x"
+}
+
+test "a flow passes the points and valves that it names, in order" {
+  expect traced(two_ways + "flow sea from feed via b to product") == "x y z"
+  expect traced(two_ways + "flow sea from feed via y to product") == "x y z"
+  expect traced(two_ways + "flow sea from feed via b a to product")
+    == "there's no route from 'feed' to 'b'"
+}
+
+test "a flow doesn't run backward through a pump, or out of an air gap" {
+  expect traced("pump p a feed; valve x a product; flow sea from feed to product")
+    == "there's no route from 'feed' to 'product'"
+  expect traced("valve x feed sump; valve y sump product; flow sea from feed to product")
+    == "there's no route from 'feed' to 'product'"
+  expect traced("valve x feed sump; flow sea from feed to sump") == "x"
+}
+
+test "a flow doesn't double back out of a dead end" {
+  expect traced(
+    "valve x feed a; valve y a b; valve z a product; flow sea from feed via b to product"
+  ) == "there's no route from 'b' to 'product'"
+}
+
+test "a loop comes back by another way" {
+  expect traced("pump p feed a; valve x a b; valve y b feed; flow sea from feed via p to feed")
+    == "p x y"
+  expect traced("valve x feed a; flow sea from feed via x to feed")
+    == "there's no route from 'x' to 'feed'"
+}
+
+test "the engineer chooses between equally short routes" {
+  spared = "pump duty feed a; pump spare feed a; valve x a product; "
+  expect traced(spared + "flow sea from feed to product")
+    == "there are equally short routes from 'feed' to 'product', with and without 'spare'. Choose one by adding to the flow's via"
+  expect traced(spared + "flow sea from feed via spare to product") == "spare x"
+}
+
+test "a ring of plain pipe isn't a choice" {
+  expect traced(
+    "valve x feed a; pipe a b; pipe a b; valve y b product; flow sea from feed to product"
+  ) == "x y"
+}
