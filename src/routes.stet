@@ -1,14 +1,39 @@
 // Traces the path that a flow takes.
+import ./containment
 import ./legs
-import ./plant { Flow, LinkId, LinkKind, Part, Plant, Problem }
+import ./plant { Flow, LinkId, LinkKind, Mode, Part, Plant, PointId, Problem }
 
 // `parts` has each point and link from source to destination. The other lists are in that order.
 pub data Route { parts: List<Part>, valves: List<LinkId>, pumps: List<LinkId> }
 
-// Fails if the flow has no route, or has two that are equally short.
-pub fn trace_flow(plant: Plant, flow: Flow) -> Route {
+// `tie` says where the first choice between equally short ways was made.
+type Attempt = found(parts: List<Part>, tie: Tie?) | stuck(from: Part, to: Part)
+type Tie { from: Part, to: Part, rival: LinkId }
+
+// Fails if the flow has no route that valves can contain, or has two that are equally short.
+pub fn trace_flow(plant: Plant, mode: Mode, flow: Flow) -> Route {
+  escapes = containment.escapes_of(plant, mode, flow)
+  message = match attempt(plant, flow, avoid: escapes.keys()) {
+    :found(parts, none) => return Route {
+      valves: links_on(plant, parts, :valve),
+      pumps: links_on(plant, parts, :pump),
+      parts,
+    }
+    :found(_, some(tie)) => {
+      "there are equally short routes {between(plant, tie.from, tie.to)}, with and without "
+        + "'{plant.links[tie.rival].name}'. Choose one by adding to the flow's via"
+    }
+    :stuck(from, to) =>
+      explain_escape(plant, flow, escapes) else "there's no route {between(plant, from, to)}"
+  }
+
+  fail Problem { line: flow.line, message }
+}
+
+fn attempt(plant: Plant, flow: Flow, avoid: [Part]) -> Attempt {
   stops = flow.via + [:point(flow.to)]
-  var parts: List<Part> = [:point(flow.from)]
+  barred = Set.of(avoid)
+  var parts: List<Part> = [:point(flow.from)], tie: Tie? = none
   for index, stop in stops {
     start = parts[parts.size - 1]
     behind = parts.get(parts.size - 2)
@@ -16,23 +41,37 @@ pub fn trace_flow(plant: Plant, flow: Flow) -> Route {
     // A leg keeps clear of the earlier legs and the later stops. It may only come back to a point
     // to end a loop, and then not by turning round in a valve.
     taken = Set.of(parts + stops[index + 1..])
-    found = legs.find_leg(plant, start, stop, (here, next) => {
-      if next == stop { not (here == start and behind == next) } else { not taken.has(next) }
-    })
-
-    between = "from '{plant.name_of(start)}' to '{plant.name_of(stop)}'"
-    leg = found else fail Problem { line: flow.line, message: "there's no route {between}" }
-    if leg.rival is some(rival) {
-      fail Problem {
-        line: flow.line,
-        message: "there are equally short routes {between}, with and without '{plant.links[rival].name}'. Choose one by adding to the flow's via",
+    leg = legs.find_leg(plant, start, stop, (here, next) => {
+      is_free = if next == stop {
+        not (here == start and behind == next)
+      } else {
+        not taken.has(next)
       }
-    }
 
+      is_free and not barred.has(next)
+    }) else return :stuck(start, stop)
+
+    if tie is none and leg.rival is some(rival) { tie = Tie { from: start, to: stop, rival } }
     parts.extend(leg.parts)
   }
 
-  Route { valves: links_on(plant, parts, :valve), pumps: links_on(plant, parts, :pump), parts }
+  :found(parts, tie)
+}
+
+// If a flow only lacks a route because it couldn't be contained, this says where it would escape.
+fn explain_escape(plant: Plant, flow: Flow, escapes: Map<Part, PointId>) -> Text? {
+  :found(parts, _) = attempt(plant, flow, avoid: []) else return none
+  leak = try parts.first_where(part => escapes.has(part))
+  outlet = plant.points[escapes[leak]].name
+  if leak == :point(escapes[leak]) {
+    "this flow would have to run through '{outlet}'. If it's meant to, add that to its via"
+  } else {
+    "this flow can't be contained: no valve shuts '{plant.name_of(leak)}' off from '{outlet}'"
+  }
+}
+
+fn between(plant: Plant, from: Part, to: Part) -> Text {
+  "from '{plant.name_of(from)}' to '{plant.name_of(to)}'"
 }
 
 fn links_on(plant: Plant, parts: [Part], kind: LinkKind) -> List<LinkId> {

@@ -22,7 +22,10 @@ fn traced(lines: Str) -> Text {
   }
 
   plant = read_plant(description)
-  route = trace_flow(plant, plant.modes[0].flows[0]) catch problem { return problem.message }
+  route = trace_flow(plant, plant.modes[0], plant.modes[0].flows[0]) catch problem {
+    return problem.message
+  }
+
   route.parts.filter(part => plant.is_device(part)).map(part => plant.name_of(part)).join(" ")
 }
 
@@ -74,4 +77,31 @@ test "a ring of plain pipe isn't a choice" {
   expect traced(
     "valve x feed a; pipe a b; pipe a b; valve y b product; flow sea from feed to product"
   ) == "x y"
+}
+
+const tee = "valve x feed a; valve y a product; "
+
+test "a flow that would leak to another main or a drain is refused" {
+  expect traced(tee + "pipe a b; pipe b sump; flow sea from feed to product")
+    == "this flow can't be contained: no valve shuts 'a' off from 'sump'"
+  expect traced(tee + "main other carries sea; pump p other a; flow sea from feed via a to product")
+    == "this flow can't be contained: no valve shuts 'a' off from 'other'"
+}
+
+test "a flow takes a longer way round a leak" {
+  detour = "pipe a sump; valve u feed b; valve v b c; valve w c product; "
+  expect traced(tee + detour + "flow sea from feed to product") == "u v w"
+}
+
+test "an outlet isn't a leak if another flow of the mode names it" {
+  expect traced(tee + "pipe a sump; flow sea from feed to product; flow sea from feed to sump")
+    == "x y"
+}
+
+test "a flow only runs through a main that it names, or that's piped to one" {
+  header = "main header carries sea; valve y header product; "
+  expect traced(header + "valve x feed header; flow sea from feed to product")
+    == "this flow would have to run through 'header'. If it's meant to, add that to its via"
+  expect traced(header + "valve x feed header; flow sea from feed via header to product") == "x y"
+  expect traced(header + "pump p feed header; flow sea from feed to product") == "p y"
 }
