@@ -1,3 +1,5 @@
+import ./samples { example }
+
 const piping = """
   fluid sea acid
   main feed carries sea
@@ -118,7 +120,5 @@ test "a plant needs a unit and a mode" {
   expect read_plant("") fails Problem { message: "no unit is declared", .. }
   expect read_plant("unit 1") fails Problem { message: "no mode is declared", .. }
 }
-
-const example: Str = embed "../examples/gulf-coast.plant"
 
 expect read_plant(example).changes.size == 4

@@ -1,4 +1,4 @@
-import ./reader { read_plant }
+import ./samples { sketch }
 
 const piping = """
   fluid sea
@@ -11,17 +11,9 @@ const piping = """
 
   """
 
-// Traces the first flow, and returns its valves and pumps, or else why it can't be traced. The
-// description's lines are split by semicolons, and its valves and pumps are given their tags.
-fn traced(lines: Str) -> Text {
-  var description = copy piping
-  for line in lines.split(';') {
-    var words = line.words().map(word => copy word)
-    if words[0] is "valve" | "pump" { words.insert(2, words[1] + `-{unit}`) }
-    description.add(words.join(" ") + "\n")
-  }
-
-  plant = read_plant(description)
+// Traces the first flow, and returns its valves and pumps, or else why it can't be traced.
+fn traced(statements: Str) -> Text {
+  plant = sketch(piping + statements)
   route = trace_flow(plant, plant.modes[0], plant.modes[0].flows[0]) catch problem {
     return problem.message
   }
