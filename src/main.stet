@@ -1,6 +1,7 @@
 // The command. This is the only module that reads or writes anything.
 import cli
 import io
+import ./drafts
 import ./plant { Problem }
 import ./reader
 
@@ -25,7 +26,7 @@ fn main() -> u8 {
     return io.report(exit_unreadable, "lineup: {e}")
   }
 
-  _ = reader.read_plant(description) catch problem {
+  _ = drafts.draft(reader.read_plant(description)) catch problem {
     report_problem(options.description, problem)
     return exit_refused
   }

@@ -40,7 +40,8 @@ fn attempt(plant: Plant, flow: Flow, avoid: [Part]) -> Attempt {
 
     // A leg keeps clear of the earlier legs and the later stops. It may only come back to a point
     // to end a loop, and then not by turning round in a valve.
-    taken = Set.of(parts + stops[index + 1..])
+    var taken = Set.of(parts)
+    taken.extend(stops[index + 1..])
     leg = legs.find_leg(plant, start, stop, (here, next) => {
       is_free = if next == stop {
         not (here == start and behind == next)

@@ -1,4 +1,5 @@
 // Plants for the other modules' tests.
+import ./drafts
 import ./plant { LinkId, Plant }
 import ./reader
 
@@ -18,3 +19,9 @@ pub fn sketch(statements: Str) -> Plant {
 }
 
 pub fn names(plant: Plant, ids: [LinkId]) -> Text { ids.map(id => plant.links[id].name).join(" ") }
+
+// Returns why a description in brief is refused.
+pub fn refusal(statements: Str) -> Text {
+  _ = drafts.draft(sketch(statements)) catch problem { return problem.message }
+  "not refused"
+}

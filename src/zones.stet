@@ -1,5 +1,6 @@
 // Which points an open path joins. Only a closed valve or an air gap stops a fluid: it can creep
 // either way through a pump, whether or not that's running.
+import graph
 import ./plant { LinkId, Plant, PointId }
 
 // For each point, the one point that stands for all those that it's joined to.
@@ -45,4 +46,26 @@ pub fn outlets_of(plant: Plant, sections: Zones) -> SideTable<PointId, List<Poin
   }
 
   outlets
+}
+
+// The valves on an open path between two points, which have to be in one zone.
+pub fn valves_between(plant: Plant, open: [LinkId], from: PointId, to: PointId) -> List<LinkId> {
+  var ids = List<LinkId>(), edges = List<(Int, Int)>()
+  for id: LinkId, link in plant.links {
+    if not conducts(plant, open, id) { continue }
+    ids.push(id)
+    edges.push((Int(link.from), Int(link.to)))
+  }
+
+  edges_between(plant, edges, from, to)
+    .map(edge => ids[edge])
+    .filter(id => plant.links[id].kind is :valve)
+}
+
+// The positions in `edges` of those on a shortest path between two points. There has to be a path.
+pub fn edges_between(plant: Plant, edges: [(Int, Int)], from: PointId, to: PointId) -> List<u32> {
+  network = graph.Network.undirected(plant.points.size, edges) else panic("the edges join points")
+  path = network.shortest_path(Int(from), Int(to), List.filled(edges.size, u32(1)))
+    else panic("the points are joined")
+  path.edges
 }

@@ -1,0 +1,21 @@
+// Works out everything that goes on the sheets, and refuses a plant that can't be run safely.
+import ./lineups { Lineup }
+import ./mixing
+import ./plant { ModeId, Plant, Problem }
+
+// The units match, so this is the same for each, apart from the tags.
+pub type Draft { pub readonly plant: Plant, pub readonly lineups: SideTable<ModeId, Lineup> }
+
+// Fails with the first Problem that it finds.
+pub fn draft(take plant: Plant) -> Draft {
+  mixing.check_mains(plant, open: [], line: none)
+
+  var lined_up = SideTable<ModeId, Lineup>.new()
+  for mode in plant.modes {
+    lineup = lineups.line_up(plant, mode)
+    mixing.check_mains(plant, lineup.open, mode.line)
+    lined_up.push(lineup)
+  }
+
+  Draft { plant, lineups: lined_up }
+}
