@@ -4,9 +4,11 @@ import io
 import ./drafts
 import ./plant { Problem }
 import ./reader
+import ./sheets
 
 const exit_refused: u8 = 1
 const exit_unreadable: u8 = 2
+const exit_unwritten: u8 = 3
 
 // Writes draft valve checklists from a plant's piping description.
 data Options {
@@ -26,9 +28,13 @@ fn main() -> u8 {
     return io.report(exit_unreadable, "lineup: {e}")
   }
 
-  _ = drafts.draft(reader.read_plant(description)) catch problem {
+  draft = drafts.draft(reader.read_plant(description)) catch problem {
     report_problem(options.description, problem)
     return exit_refused
+  }
+
+  io.with_stdout(add => sheets.write_sheets(draft, draft.plant.units, add)) catch e {
+    return io.report(exit_unwritten, "lineup: the sheets weren't all written: {e}")
   }
 
   0

@@ -1,5 +1,6 @@
 // These tests run the real main on a simulated machine.
 import server/scenarios { CommandResult, run_command }
+import ./samples { example }
 
 // Runs a test's commands on a machine that has this description in plant.txt.
 fn with_plant(description: Str, scene: fn()) {
@@ -21,4 +22,23 @@ test "a wrong command line or an unreadable file exits with 2" with scenarios {
     expect run_command("x")
       == CommandResult { exit_code: 2, stderr: "lineup: \"x\": no such file or folder\n" }
   })
+}
+
+// The title of each sheet, which is its third line.
+fn titles(output: Str) -> List<Text> {
+  output.split_text("\u{c}\n").map(sheet => copy sheet.lines()[2])
+}
+
+test "every unit gets its sheets, each on its own page" with scenarios {
+  with_plant(example, () => {
+    printed = run_command("plant.txt")
+    expect printed.exit_code == 0 and printed.stderr == ""
+    expect titles(printed.stdout) == ["1", "2", "3", "4"].flat_map(unit => titles_of(unit))
+  })
+}
+
+fn titles_of(unit: Str) -> List<Text> {
+  ["lineup for producing", "lineup for flushing", "lineup for cleaning"].map(
+    title => "Unit {unit}: {title}"
+  )
 }

@@ -1,0 +1,105 @@
+// Lays a draft out as plain-text sheets, with each unit's tags.
+import unicode
+import ./drafts { Draft }
+import ./plant { Link, LinkId, ModeId, Plant, Unit }
+import ./routes { Route }
+import ./tags
+import ./zones
+
+const box = "[ ]"
+
+// A form feed, so that a printer starts each sheet on a new page.
+const page_break = "\u{c}\n"
+
+// Passes each of these units' sheets to `add`.
+pub fn write_sheets<E>(draft: Draft, units: [Unit], add: fn([u8]) fails E) {
+  for index, unit in units {
+    for mode: ModeId, _ in draft.plant.modes {
+      if index > 0 or Int(mode) > 0 { add(page_break) }
+      add(lineup_sheet(draft, unit, mode))
+    }
+  }
+}
+
+fn lineup_sheet(draft: Draft, unit: Unit, mode: ModeId) -> Text {
+  plant = draft.plant
+  sheet(plant, "Unit {unit.name}: lineup for {plant.modes[mode].name}", [
+    "Use this sheet only to verify positions. To move anything, use a change sheet.\n",
+    section("Flows", draft.lineups[mode].routes.map(route => [route_text(plant, unit, route)])),
+    section("Valves", valve_rows(draft, unit, mode)),
+    section("Pumps", pump_rows(draft, unit, mode)),
+  ])
+}
+
+fn route_text(plant: Plant, unit: Unit, route: Route) -> Text {
+  route.parts
+    .filter_map(part => match part {
+      :point(id) => plant.points[id].name
+      :link(id) => if plant.is_device(part) { tags.tag_in(plant, unit, id) } else { none }
+    })
+    .join(" > ")
+}
+
+fn valve_rows(draft: Draft, unit: Unit, mode: ModeId) -> List<List<Text>> {
+  plant = draft.plant
+  open = draft.lineups[mode].open
+  joined = zones.zones_of(plant, open)
+  flowing = plant.modes[mode].flows.map(flow => joined[flow.from])
+
+  var rows = List<List<Text>>()
+  for id: LinkId, link in plant.links {
+    if link.kind is not :valve { continue }
+    (position, reason) = if open.has(id) {
+      ("OPEN", "carries the flow")
+    } else if flowing.has(joined[link.from]) or flowing.has(joined[link.to]) {
+      ("CLOSED", "contains the flow")
+    } else {
+      ("CLOSED", "not in use")
+    }
+
+    rows.push([box, position, tags.tag_in(plant, unit, id), link.name, reason])
+  }
+
+  rows
+}
+
+fn pump_rows(draft: Draft, unit: Unit, mode: ModeId) -> List<List<Text>> {
+  var rows = List<List<Text>>()
+  for id: LinkId, link in draft.plant.links {
+    if link.kind is not :pump { continue }
+    tag = tags.tag_in(draft.plant, unit, id)
+    rows.push(
+      if draft.lineups[mode].running.has(id) {
+        [box, "RUNNING", tag, link.name]
+      } else {
+        [box, "STOPPED", tag, link.name] + unless_in_use(draft.plant, link)
+      }
+    )
+  }
+
+  rows
+}
+
+// One unit's sheet mustn't take a shared pump away from another unit.
+fn unless_in_use(plant: Plant, pump: Link) -> List<Text> {
+  if tags.is_shared(pump) and plant.units.size > 1 {
+    ["unless another unit is using it"]
+  } else {
+    []
+  }
+}
+
+fn sheet(plant: Plant, title: Str, sections: List<Text>) -> Text {
+  var text = "DRAFT FOR ENGINEERING REVIEW. NOT APPROVED FOR OPERATION.\n"
+  if not plant.title.is_empty() { text.add("{plant.title}\n") }
+  text.add("{title}\n\n{sections.join("\n")}\n")
+  text.add("Reviewed by ____________________  Date __________\n")
+  text.add("Done by     ____________________  Date __________\n")
+  text
+}
+
+fn section(heading: Str, rows: [List<Text>]) -> Text {
+  if rows.is_empty() { return "{heading}\n  none\n" }
+  lines = unicode.format_table(rows, []).lines().map(line => "  {line}\n")
+  "{heading}\n{lines.join("")}"
+}

@@ -1,0 +1,42 @@
+import ./reader { read_plant }
+import ./samples { example, sketch }
+
+test "a lineup sheet gives each valve and pump one position, under the unit's tags" {
+  draft = drafts.draft(read_plant(example))
+  expect lineup_sheet(draft, draft.plant.units[3], ModeId(1)) == """
+    DRAFT FOR ENGINEERING REVIEW. NOT APPROVED FOR OPERATION.
+    Gulf Coast Desalination, Filter Gallery
+    Unit 4: lineup for flushing
+
+    Use this sheet only to verify positions. To move anything, use a change sheet.
+
+    Flows
+      flush-tank > P-910 > flush-main > XV-404 > filter-bottom > filter-top > HV-4417 > waste-main
+
+    Valves
+      [ ]  CLOSED  XV-401   feed-suction     not in use
+      [ ]  CLOSED  XV-402   feed-inlet       contains the flow
+      [ ]  CLOSED  XV-403   filtrate-outlet  contains the flow
+      [ ]  OPEN    XV-404   flush-inlet      carries the flow
+      [ ]  OPEN    HV-4417  waste-outlet     carries the flow
+      [ ]  CLOSED  XV-406   cleaner-inlet    contains the flow
+      [ ]  CLOSED  XV-407   cleaner-outlet   contains the flow
+
+    Pumps
+      [ ]  RUNNING  P-910  flush-pump
+      [ ]  STOPPED  P-920  cleaning-pump  unless another unit is using it
+      [ ]  STOPPED  P-401  feed-pump
+
+    Reviewed by ____________________  Date __________
+    Done by     ____________________  Date __________
+
+    """
+}
+
+test "a plant with one unit has nobody to share a pump with" {
+  draft = drafts.draft(
+    sketch("fluid sea; main a carries sea; main b carries sea; pump p P-1 a b; unit 1; mode off")
+  )
+  expect lineup_sheet(draft, draft.plant.units[0], ModeId(0))
+    .contains("Flows\n  none\n\nValves\n  none\n\nPumps\n  [ ]  STOPPED  P-1  p\n")
+}
