@@ -1,0 +1,58 @@
+import ./reader { read_plant }
+import ./plant { Plant }
+import ./samples { example, sketch }
+
+fn change(plant: Plant, from: Int, to: Int) -> Text {
+  steps = steps_between(
+    lineups.line_up(plant, plant.modes[from]),
+    lineups.line_up(plant, plant.modes[to]),
+  )
+  steps.map(step => "{step.action.name} {plant.links[step.link].name}").join(", ")
+}
+
+test "pumps stop, the supply closes first, the outlet opens first, and pumps start" {
+  expect change(read_plant(example), 0, 1)
+    == "stop feed-pump, close feed-suction, close feed-inlet, close filtrate-outlet, "
+      + "open waste-outlet, open flush-inlet, start flush-pump"
+}
+
+// Two pumps in series lead to `north` or `south`, and the first of them to `spill` too.
+const series = """
+  fluid sea; main feed carries sea; drain north air-gap; drain south air-gap; drain spill air-gap
+  point a b c; valve inlet feed a; pump second b c; pump first a b; unit 1
+  valve to-north c north; valve to-south c south; valve to-spill b spill;
+  """
+
+test "a valve that's open in both modes isn't listed, and a pump stops while its path changes" {
+  plant =
+    sketch(series + "mode n; flow sea from feed to north; mode s; flow sea from feed to south")
+  expect change(plant, 0, 1)
+    == "stop second, stop first, close to-north, open to-south, start first, start second"
+}
+
+test "a pump whose path doesn't change keeps running" {
+  plant = sketch(
+    series + """
+      valve bleed feed spill; mode n; flow sea from feed to north
+      mode both; flow sea from feed to spill; flow sea from feed to north
+      """
+  )
+  expect change(plant, 0, 1) == "open bleed"
+  expect change(plant, 1, 0) == "close bleed"
+}
+
+test "a pump stops if the one that feeds it has to" {
+  plant = sketch(
+    series + """
+      mode n; flow sea from feed to north
+      mode both; flow sea from feed to north; flow sea from feed to spill
+      """
+  )
+  expect change(plant, 0, 1) == "stop second, stop first, open to-spill, start first, start second"
+}
+
+test "nothing moves between modes that are lined up alike" {
+  plant =
+    sketch(series + "mode n; flow sea from feed to north; mode m; flow sea from feed to north")
+  expect change(plant, 0, 1) == ""
+}
