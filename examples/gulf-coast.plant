@@ -1,8 +1,7 @@
 plant Gulf Coast Desalination, Filter Gallery
 
-fluid seawater filtrate flush-water cleaner wastewater
+fluid seawater filtrate flush-water cleaner
 incompatible cleaner with seawater filtrate
-incompatible wastewater with seawater filtrate
 
 # What the units share.
 main  intake          carries seawater
@@ -12,7 +11,7 @@ main  flush-main      carries flush-water
 main  cleaning-tank   carries cleaner
 main  cleaning-supply carries cleaner
 drain cleaning-return carries cleaner
-drain waste-main      carries wastewater
+drain waste-trench    air-gap
 
 pump flush-pump    P-910 flush-tank    flush-main
 pump cleaning-pump P-920 cleaning-tank cleaning-supply
@@ -27,7 +26,7 @@ pump  feed-pump       P-{unit}01  suction         discharge
 valve feed-inlet      XV-{unit}02 discharge       filter-top
 valve filtrate-outlet XV-{unit}03 filter-bottom   filtrate-main
 valve flush-inlet     XV-{unit}04 flush-main      filter-bottom
-valve waste-outlet    XV-{unit}05 filter-top      waste-main
+valve waste-outlet    XV-{unit}05 filter-top      waste-trench
 valve cleaner-inlet   XV-{unit}06 cleaning-supply filter-bottom
 valve cleaner-outlet  XV-{unit}07 filter-top      cleaning-return
 
@@ -38,7 +37,7 @@ mode producing
   flow seawater from intake via filter-top filter-bottom to filtrate-main
 
 mode flushing
-  flow flush-water from flush-tank via filter-bottom filter-top to waste-main
+  flow flush-water from flush-tank via filter-bottom filter-top to waste-trench
 
 mode cleaning
   flow cleaner from cleaning-tank via cleaning-pump filter-bottom filter-top to cleaning-tank

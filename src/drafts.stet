@@ -1,4 +1,5 @@
 // Works out everything that goes on the sheets, and refuses a plant that can't be run safely.
+import ./leftovers
 import ./lineups { Lineup }
 import ./mixing
 import ./plant { ModeId, Plant, Problem }
@@ -16,6 +17,9 @@ pub fn draft(take plant: Plant) -> Draft {
     mixing.check_mains(plant, lineup.open, mode.line)
     lined_up.push(lineup)
   }
+
+  standing = leftovers.follow(plant, lined_up)
+  for change in plant.changes { standing.check_change(plant, change, lined_up[change.to]) }
 
   Draft { plant, lineups: lined_up }
 }

@@ -1,0 +1,137 @@
+// Follows the fluid that each mode leaves standing in a unit, through any run of the requested
+// changes, and checks what it meets when a change opens the valves around it.
+import graph
+import ./lineups { Lineup }
+import ./mixing
+import ./plant { Change, FluidId, ModeId, Part, Plant, PointId, Problem }
+import ./zones { Zones }
+
+// Fluid that the mode `left_by` put in a section of the unit, whose first junction is `point`.
+pub data Leftover { point: PointId, fluid: FluidId, left_by: ModeId }
+
+// Some fluid that's there as a change opens its valves.
+pub data Body { point: PointId, fluid: FluidId, origin: Origin }
+pub type Origin = main | leftover(left_by: ModeId, opened_by: Change)
+
+pub type Leftovers {
+  // The sections that each mode's flows run through, and so refill.
+  refilled: SideTable<ModeId, Set<PointId>>,
+  // All that may be standing in a unit in each mode, by one history or another.
+  standing: SideTable<ModeId, List<Leftover>>,
+}
+
+pub fn follow(plant: Plant, lineups: SideTable<ModeId, Lineup>) -> Leftovers {
+  pockets = first_junctions(plant)
+  refilled = SideTable<ModeId, Set<PointId>>.filled_by(lineups.items, lineup => {
+    Set.of(lineup.routes.flat_map(route => route.parts.filter_map(part => pockets.get(part))))
+  })
+
+  var standing = SideTable<ModeId, List<Leftover>>.filled(plant.modes, [])
+  for left_by: ModeId, _ in plant.modes {
+    joined = zones.zones_of(plant, lineups[left_by].open)
+    for point in refilled[left_by] {
+      fluids = supplies(plant, joined, point)
+      undisturbed = graph.reachable([left_by], mode => {
+        plant.changes
+          .filter(change => change.from == mode and not refilled[change.to].has(point))
+          .map(change => change.to)
+      })
+
+      for mode in undisturbed {
+        for fluid in fluids { standing[mode].push(Leftover { point, fluid, left_by }) }
+      }
+    }
+  }
+
+  Leftovers { refilled, standing }
+}
+
+// For each junction, the first junction of its section.
+fn first_junctions(plant: Plant) -> Map<Part, PointId> {
+  sections = zones.sections_of(plant)
+  var by_section = Map<PointId, PointId>(), firsts = Map<Part, PointId>()
+  for id: PointId, point in plant.points {
+    if point.kind is :junction {
+      firsts[:point(id)] = by_section.get_or_insert(sections[id], id)
+    }
+  }
+
+  firsts
+}
+
+// The fluids of the mains that a point is joined to. A filter turns one fluid into another
+// somewhere along the way, so the pipes may hold the destination's as well as the source's.
+fn supplies(plant: Plant, joined: Zones, point: PointId) -> Set<FluidId> {
+  var fluids = Set<FluidId>()
+  for id: PointId, other in plant.points {
+    if other.kind is :main(fluid) and joined[id] == joined[point] { fluids.add(fluid) }
+  }
+
+  fluids
+}
+
+pub fn Leftovers.opened_by(self, change: Change) -> List<Body> {
+  @standing[change.from].map(left => Body {
+    point: left.point,
+    fluid: left.fluid,
+    origin: :leftover(left.left_by, change),
+  })
+}
+
+// Whether one unit can hold both at once. It can't if the modes that left them each refill the
+// other's section, since whichever mode came later would have displaced the other's fluid.
+pub fn Leftovers.can_share_unit(self, a: Body, b: Body) -> Bool {
+  (:leftover(a_mode, a_change), :leftover(b_mode, b_change)) = (a.origin, b.origin) else return true
+  displace_each_other = @refilled[a_mode].has(b.point) and @refilled[b_mode].has(a.point)
+  a_change == b_change and (a_mode == b_mode or not displace_each_other)
+}
+
+// Fails if a change to the lineup `to` could join a leftover to a fluid that it mustn't meet.
+pub fn Leftovers.check_change(self, plant: Plant, change: Change, to: Lineup) {
+  joined = zones.zones_of(plant, to.open)
+  bodies = bodies_in_mains(plant) + @opened_by(change)
+  (a, b) = find_clash(plant, bodies, body => joined[body.point], (a, b) => @can_share_unit(a, b))
+    else return
+  fail Problem {
+    line: change.line,
+    message: "this change would join {describe(plant, a)} to {describe(plant, b)}, "
+      + "{mixing.describe_path(plant, to.open, a.point, b.point)}. Go by way of a mode that flushes it out",
+  }
+}
+
+pub fn bodies_in_mains(plant: Plant) -> List<Body> {
+  var bodies = List<Body>()
+  for id: PointId, point in plant.points {
+    if point.fluid() is some(fluid) { bodies.push(Body { point: id, fluid, origin: :main }) }
+  }
+
+  bodies
+}
+
+// Returns two bodies of incompatible fluids that can be in one zone at the same time.
+pub fn find_clash(
+  plant: Plant,
+  bodies: [Body],
+  zone_of: fn(Body) -> PointId,
+  can_coincide: fn(Body, Body) -> Bool,
+) -> (Body, Body)? {
+  grouped = bodies.group_by(body => (zone_of(body), body.fluid))
+  for (zone, fluid), group in grouped {
+    for other_fluid: FluidId, _ in plant.fluids {
+      if not plant.are_incompatible(fluid, other_fluid) { continue }
+      others = grouped.get((zone, other_fluid)) else continue
+      for body in group {
+        if others.first_where(other => can_coincide(body, other)) is some(other) {
+          return (body, other)
+        }
+      }
+    }
+  }
+
+  none
+}
+
+pub fn describe(plant: Plant, body: Body) -> Text {
+  :leftover(left_by, _) = body.origin else return mixing.describe_main(plant, body.point)
+  "{plant.fluids[body.fluid].name} left in '{plant.points[body.point].name}' by {plant.modes[left_by].name}"
+}

@@ -1,0 +1,70 @@
+import ./samples { example, refusal }
+
+test "a unit can't go straight from cleaning to producing, or back" {
+  expect refusal(example + "change cleaning to producing")
+    == "this change would join seawater in 'intake' to cleaner left in 'filter-top' by cleaning, "
+      + "through 'feed-suction', 'feed-inlet'. Go by way of a mode that flushes it out"
+  expect refusal(example + "change producing to cleaning").starts_with(
+    "this change would join cleaner in 'cleaning-tank' to seawater left in 'filter-top'"
+  )
+}
+
+test "a unit holds what its flow turns into, as well as what it began as" {
+  only_filtrate = example.replace("cleaner with seawater filtrate", "cleaner with filtrate")
+  expect refusal(only_filtrate + "change producing to cleaning").starts_with(
+    "this change would join cleaner in 'cleaning-tank' to filtrate left in 'filter-top'"
+  )
+}
+
+test "standing idle doesn't flush a unit" {
+  idle = example + "mode idle; mode parked; change cleaning to idle; change idle to parked; "
+  expect refusal(idle + "change parked to producing")
+    .contains("cleaner left in 'filter-top' by cleaning")
+}
+
+test "a unit that holds one fluid or another doesn't hold both" {
+  expect refusal(
+    example + """
+      mode idle; change cleaning to idle; change producing to idle; change idle to flushing
+      """
+  ) == "not refused"
+}
+
+// Acid runs through `a` and lye through `b`, and water can be sent through either or both.
+const two_spools = """
+  fluid acid lye water; incompatible acid with lye; drain sump air-gap; point a b; unit 1
+  main acid-main carries acid; main lye-main carries lye; main water-main carries water
+  valve acid-in acid-main a; valve lye-in lye-main b; valve water-in water-main a
+  valve cross a b; valve a-out a sump; valve b-out b sump
+  mode acid; flow acid from acid-main to sump
+  mode lye; flow lye from lye-main to sump
+  mode rinse-a; flow water from water-main to sump
+  mode rinse-both; flow water from water-main via b to sump
+  change lye to rinse-both;
+  """
+
+test "two leftovers can't be joined to each other" {
+  expect refusal(two_spools + "change acid to rinse-both") == "not refused"
+  expect refusal(two_spools + "change acid to rinse-a; change rinse-a to lye") == "not refused"
+  expect refusal(two_spools + "change acid to lye").starts_with(
+    "this change would join acid left in 'a' by acid to lye left in 'b' by lye, through 'cross'"
+  )
+}
+
+test "a pipe that's always open to a drain still holds what last ran through it" {
+  expect refusal("""
+    fluid acid lye waste; incompatible acid with lye; drain sewer carries waste; point a; unit 1
+    main acid-main carries acid; main lye-main carries lye; pipe a sewer
+    valve acid-in acid-main a; valve lye-in lye-main a; mode idle
+    mode acid; flow acid from acid-main to sewer; mode lye; flow lye from lye-main to sewer
+    change acid to idle; change idle to lye
+    """)
+    .starts_with("this change would join lye in 'lye-main' to acid left in 'a' by acid")
+}
+
+test "a leftover can't be flushed into a closed drain that it's incompatible with" {
+  expect refusal(example.replace("waste-trench    air-gap", "waste-trench carries cleaner"))
+    .starts_with(
+      "this change would join cleaner in 'waste-trench' to seawater left in 'filter-top'"
+    )
+}
