@@ -2,7 +2,8 @@
 import ./leftovers
 import ./lineups { Lineup }
 import ./mixing
-import ./plant { ModeId, Plant, Problem }
+import ./plant { Change, ModeId, Plant }
+import ./steps { Step }
 
 // The units match, so this is the same for each, apart from the tags.
 pub type Draft { pub readonly plant: Plant, pub readonly lineups: SideTable<ModeId, Lineup> }
@@ -22,4 +23,8 @@ pub fn draft(take plant: Plant) -> Draft {
   for change in plant.changes { standing.check_change(plant, change, lined_up[change.to]) }
 
   Draft { plant, lineups: lined_up }
+}
+
+pub fn Draft.steps_of(self, change: Change) -> List<Step> {
+  steps.steps_between(@lineups[change.from], @lineups[change.to])
 }

@@ -38,7 +38,23 @@ test "every unit gets its sheets, each on its own page" with scenarios {
 }
 
 fn titles_of(unit: Str) -> List<Text> {
-  ["lineup for producing", "lineup for flushing", "lineup for cleaning"].map(
-    title => "Unit {unit}: {title}"
-  )
+  [
+    "lineup for producing",
+    "lineup for flushing",
+    "lineup for cleaning",
+    "change from producing to flushing",
+    "change from flushing to producing",
+    "change from flushing to cleaning",
+    "change from cleaning to flushing",
+  ].map(title => "Unit {unit}: {title}")
+}
+
+test "one unsafe change means no sheets at all" with scenarios {
+  with_plant(example + "change cleaning to producing", () => {
+    refused = run_command("plant.txt")
+    expect refused.exit_code == 1 and refused.stdout == ""
+    expect refused.stderr.starts_with(
+      "plant.txt:{example.lines().size + 1}: this change would join"
+    )
+  })
 }

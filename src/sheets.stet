@@ -1,8 +1,9 @@
 // Lays a draft out as plain-text sheets, with each unit's tags.
 import unicode
 import ./drafts { Draft }
-import ./plant { Link, LinkId, ModeId, Plant, Unit }
+import ./plant { Change, Link, LinkId, ModeId, Plant, Unit }
 import ./routes { Route }
+import ./steps { Step }
 import ./tags
 import ./zones
 
@@ -18,6 +19,8 @@ pub fn write_sheets<E>(draft: Draft, units: [Unit], add: fn([u8]) fails E) {
       if index > 0 or Int(mode) > 0 { add(page_break) }
       add(lineup_sheet(draft, unit, mode))
     }
+
+    for change in draft.plant.changes { add(page_break + change_sheet(draft, unit, change)) }
   }
 }
 
@@ -87,6 +90,35 @@ fn unless_in_use(plant: Plant, pump: Link) -> List<Text> {
   } else {
     []
   }
+}
+
+fn change_sheet(draft: Draft, unit: Unit, change: Change) -> Text {
+  plant = draft.plant
+  (from, to) = (plant.modes[change.from], plant.modes[change.to])
+
+  var before: List<List<Text>> = [
+    [box, "Unit {unit.name} matches its lineup sheet for {from.name}."],
+  ]
+  if not from.flows.is_empty() {
+    before.push([box, "It has been in {from.name} long enough to displace what was in it before."])
+  }
+
+  var rows = List<List<Text>>()
+  for index, step in draft.steps_of(change) {
+    rows.push([box, "{index + 1}."] + step_cells(plant, unit, step))
+  }
+
+  sheet(plant, "Unit {unit.name}: change from {from.name} to {to.name}", [
+    section("Before you begin", before),
+    section("Steps, in order. Confirm each one before the next", rows),
+    section("Afterward", [[box, "Unit {unit.name} matches its lineup sheet for {to.name}."]]),
+  ])
+}
+
+fn step_cells(plant: Plant, unit: Unit, step: Step) -> List<Text> {
+  link = plant.links[step.link]
+  cells: List<Text> = [step.action.verb, tags.tag_in(plant, unit, step.link), link.name]
+  if step.action is :stop | :start { cells + unless_in_use(plant, link) } else { cells }
 }
 
 fn sheet(plant: Plant, title: Str, sections: List<Text>) -> Text {

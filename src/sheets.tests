@@ -33,6 +33,35 @@ test "a lineup sheet gives each valve and pump one position, under the unit's ta
     """
 }
 
+test "a change sheet numbers its steps, and leaves a shared pump to a unit that's using it" {
+  draft = drafts.draft(read_plant(example))
+  expect change_sheet(draft, draft.plant.units[1], draft.plant.changes[1]) == """
+    DRAFT FOR ENGINEERING REVIEW. NOT APPROVED FOR OPERATION.
+    Gulf Coast Desalination, Filter Gallery
+    Unit 2: change from flushing to producing
+
+    Before you begin
+      [ ]  Unit 2 matches its lineup sheet for flushing.
+      [ ]  It has been in flushing long enough to displace what was in it before.
+
+    Steps, in order. Confirm each one before the next
+      [ ]  1.  STOP   P-910   flush-pump       unless another unit is using it
+      [ ]  2.  CLOSE  XV-204  flush-inlet
+      [ ]  3.  CLOSE  XV-205  waste-outlet
+      [ ]  4.  OPEN   XV-203  filtrate-outlet
+      [ ]  5.  OPEN   XV-202  feed-inlet
+      [ ]  6.  OPEN   XV-201  feed-suction
+      [ ]  7.  START  P-201   feed-pump
+
+    Afterward
+      [ ]  Unit 2 matches its lineup sheet for producing.
+
+    Reviewed by ____________________  Date __________
+    Done by     ____________________  Date __________
+
+    """
+}
+
 test "a plant with one unit has nobody to share a pump with" {
   draft = drafts.draft(
     sketch("fluid sea; main a carries sea; main b carries sea; pump p P-1 a b; unit 1; mode off")
