@@ -42,6 +42,9 @@ mode flushing
 mode cleaning
   flow cleaner from cleaning-tank via cleaning-pump filter-bottom filter-top to cleaning-tank
 
+# A unit that's full of cleaner mustn't share the flush main with one that's full of filtrate.
+one-at-a-time flushing
+
 change producing to flushing
 change flushing to producing
 change flushing to cleaning

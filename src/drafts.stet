@@ -2,6 +2,7 @@
 import ./leftovers
 import ./lineups { Lineup }
 import ./mixing
+import ./neighbors
 import ./plant { Change, ModeId, Plant }
 import ./steps { Step }
 
@@ -21,6 +22,7 @@ pub fn draft(take plant: Plant) -> Draft {
 
   standing = leftovers.follow(plant, lined_up)
   for change in plant.changes { standing.check_change(plant, change, lined_up[change.to]) }
+  neighbors.check_neighbors(plant, lined_up, standing)
 
   Draft { plant, lineups: lined_up }
 }

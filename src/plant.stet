@@ -10,6 +10,8 @@ pub data Plant {
   units: List<Unit> = [],
   modes: List<Mode> = [],
   changes: List<Change> = [],
+  // Only one unit at a time may be in, entering or leaving any of the modes of a group.
+  turn_groups: List<List<ModeId>> = [],
 }
 
 pub type FluidId = index of Plant.fluids
@@ -73,4 +75,8 @@ pub fn Plant.name_of(self, part: Part) -> Str {
 // Whether a part is something that an operator works: a valve or a pump.
 pub fn Plant.is_device(self, part: Part) -> Bool {
   part is :link(id) and @links[id].kind is not :pipe
+}
+
+pub fn Plant.turn_group(self, mode: ModeId) -> read List<ModeId>? {
+  @turn_groups.first_where(group => group.has(mode))
 }

@@ -6,21 +6,22 @@ import ./plant {
 }
 import ./tags
 
-table Statement | keyword: Str   | form: Str {
-  title         | "plant"        | "plant TITLE"
-  fluid         | "fluid"        | "fluid NAME..."
-  incompatible  | "incompatible" | "incompatible FLUID with FLUID..."
-  main          | "main"         | "main NAME carries FLUID"
-  drain         | "drain"        | "drain NAME carries FLUID, or drain NAME air-gap"
-  point         | "point"        | "point NAME..."
-  pipe          | "pipe"         | "pipe POINT POINT"
-  valve         | "valve"        | "valve NAME TAG POINT POINT"
-  pump          | "pump"         | "pump NAME TAG SUCTION DISCHARGE"
-  unit          | "unit"         | "unit NAME..."
-  tag           | "tag"          | "tag VALVE-OR-PUMP TAG in UNIT"
-  mode          | "mode"         | "mode NAME"
-  flow          | "flow"         | "flow FLUID from MAIN [via POINT-VALVE-OR-PUMP...] to MAIN-OR-DRAIN"
-  change        | "change"       | "change MODE to MODE"
+table Statement | keyword: Str    | form: Str {
+  title         | "plant"         | "plant TITLE"
+  fluid         | "fluid"         | "fluid NAME..."
+  incompatible  | "incompatible"  | "incompatible FLUID with FLUID..."
+  main          | "main"          | "main NAME carries FLUID"
+  drain         | "drain"         | "drain NAME carries FLUID, or drain NAME air-gap"
+  point         | "point"         | "point NAME..."
+  pipe          | "pipe"          | "pipe POINT POINT"
+  valve         | "valve"         | "valve NAME TAG POINT POINT"
+  pump          | "pump"          | "pump NAME TAG SUCTION DISCHARGE"
+  unit          | "unit"          | "unit NAME..."
+  tag           | "tag"           | "tag VALVE-OR-PUMP TAG in UNIT"
+  mode          | "mode"          | "mode NAME"
+  flow          | "flow"          | "flow FLUID from MAIN [via POINT-VALVE-OR-PUMP...] to MAIN-OR-DRAIN"
+  change        | "change"        | "change MODE to MODE"
+  turns         | "one-at-a-time" | "one-at-a-time MODE..."
 }
 
 type Reader {
@@ -84,6 +85,7 @@ fn Reader.read_statement(edit self, statement: Statement, words: [Str]) {
       @add_flow(fluid, from, words[4..words.size - 2], to)
     }
     (:change, [from, "to", to]) => @add_change(@mode(from), @mode(to))
+    (:turns, [_, ..]) => @add_turn_group(words)
     else => fail @problem("expected: {statement.form}")
   }
 }
@@ -200,6 +202,16 @@ fn Reader.add_change(edit self, from: ModeId, to: ModeId) {
   }
 
   @plant.changes.push(Change { line: @line, from, to })
+}
+
+fn Reader.add_turn_group(edit self, names: [Str]) {
+  for index, name in names {
+    if @plant.turn_group(@mode(name)) is not none or names[..index].has(name) {
+      fail @problem("{name} is already one-at-a-time")
+    }
+  }
+
+  @plant.turn_groups.push(names.map(name => @mode(name)))
 }
 
 fn Reader.waypoint(self, name: Str) -> Part {

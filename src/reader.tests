@@ -116,6 +116,11 @@ test "a change is between two declared modes, and is requested once" {
     == "this change is already requested"
 }
 
+test "a mode is in one group that takes turns, at most" {
+  expect mistake("one-at-a-time idle idle") == "idle is already one-at-a-time"
+  expect mistake("one-at-a-time idle\none-at-a-time idle") == "idle is already one-at-a-time"
+}
+
 test "a plant needs a unit and a mode" {
   expect read_plant("") fails Problem { message: "no unit is declared", .. }
   expect read_plant("unit 1") fails Problem { message: "no mode is declared", .. }

@@ -103,6 +103,11 @@ fn change_sheet(draft: Draft, unit: Unit, change: Change) -> Text {
     before.push([box, "It has been in {from.name} long enough to displace what was in it before."])
   }
 
+  if plant.units.size > 1 and plant.turn_group(change.to) is some(group) {
+    names = group.map(mode => plant.modes[mode].name).join(" or ")
+    before.push([box, "No other unit is in, entering or leaving {names}."])
+  }
+
   var rows = List<List<Text>>()
   for index, step in draft.steps_of(change) {
     rows.push([box, "{index + 1}."] + step_cells(plant, unit, step))

@@ -62,6 +62,12 @@ test "a change sheet numbers its steps, and leaves a shared pump to a unit that'
     """
 }
 
+test "a change into a one-at-a-time mode waits for the other units" {
+  draft = drafts.draft(read_plant(example.replace("a-time flushing", "a-time flushing cleaning")))
+  expect change_sheet(draft, draft.plant.units[0], draft.plant.changes[0])
+    .contains("  [ ]  No other unit is in, entering or leaving flushing or cleaning.\n")
+}
+
 test "a plant with one unit has nobody to share a pump with" {
   draft = drafts.draft(
     sketch("fluid sea; main a carries sea; main b carries sea; pump p P-1 a b; unit 1; mode off")
