@@ -6,7 +6,7 @@ import ./mixing
 import ./plant { Change, FluidId, ModeId, Part, Plant, PointId, Problem }
 import ./zones { Zones }
 
-// Fluid that the mode `left_by` put in a section of the unit, whose first junction is `point`.
+// Fluid that the mode `left_by` put in a pocket of the unit, whose first junction is `point`.
 pub data Leftover { point: PointId, fluid: FluidId, left_by: ModeId }
 
 // Some fluid that's there as a change opens its valves.
@@ -14,14 +14,14 @@ pub data Body { point: PointId, fluid: FluidId, origin: Origin }
 pub type Origin = main | leftover(left_by: ModeId, opened_by: Change)
 
 pub type Leftovers {
-  // The sections that each mode's flows run through, and so refill.
+  // The pockets that each mode's flows run through, and so refill.
   refilled: SideTable<ModeId, Set<PointId>>,
   // All that may be standing in a unit in each mode, by one history or another.
   standing: SideTable<ModeId, List<Leftover>>,
 }
 
 pub fn follow(plant: Plant, lineups: SideTable<ModeId, Lineup>) -> Leftovers {
-  pockets = first_junctions(plant)
+  pockets = pockets_of(plant)
   refilled = SideTable<ModeId, Set<PointId>>.filled_by(lineups.items, lineup => {
     Set.of(lineup.routes.flat_map(route => route.parts.filter_map(part => pockets.get(part))))
   })
@@ -46,17 +46,21 @@ pub fn follow(plant: Plant, lineups: SideTable<ModeId, Lineup>) -> Leftovers {
   Leftovers { refilled, standing }
 }
 
-// For each junction, the first junction of its section.
-fn first_junctions(plant: Plant) -> Map<Part, PointId> {
-  sections = zones.sections_of(plant)
-  var by_section = Map<PointId, PointId>(), firsts = Map<Part, PointId>()
-  for id: PointId, point in plant.points {
-    if point.kind is :junction {
-      firsts[:point(id)] = by_section.get_or_insert(sections[id], id)
-    }
+// A pocket is some junctions that are piped together inside the unit, with no valve between them. A
+// flow through one of them flushes them all. This gives the first junction of each one's pocket.
+fn pockets_of(plant: Plant) -> Map<Part, PointId> {
+  var piped = graph.UnionFind.new()
+  for link in plant.links {
+    is_inside_unit = [link.from, link.to].all(end => plant.points[end].kind is :junction)
+    if is_inside_unit and link.kind is not :valve { _ = piped.union(Int(link.from), Int(link.to)) }
   }
 
-  firsts
+  var pockets = Map<Part, PointId>()
+  for id: PointId, point in plant.points {
+    if point.kind is :junction { pockets[:point(id)] = PointId(piped.find(Int(id))) }
+  }
+
+  pockets
 }
 
 // The fluids of the mains that a point is joined to. A filter turns one fluid into another
@@ -79,7 +83,7 @@ pub fn Leftovers.opened_by(self, change: Change) -> List<Body> {
 }
 
 // Whether one unit can hold both at once. It can't if the modes that left them each refill the
-// other's section, since whichever mode came later would have displaced the other's fluid.
+// other's pocket, since whichever mode came later would have displaced the other's fluid.
 pub fn Leftovers.can_share_unit(self, a: Body, b: Body) -> Bool {
   (:leftover(a_mode, a_change), :leftover(b_mode, b_change)) = (a.origin, b.origin) else return true
   displace_each_other = @refilled[a_mode].has(b.point) and @refilled[b_mode].has(a.point)

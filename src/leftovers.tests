@@ -68,3 +68,15 @@ test "a leftover can't be flushed into a closed drain that it's incompatible wit
       "this change would join cleaner in 'waste-trench' to seawater left in 'filter-top'"
     )
 }
+
+test "a flow doesn't flush another pipe just because both are open to one drain" {
+  expect refusal("""
+    fluid acid lye water; incompatible acid with lye; drain sewer carries water; point a b; unit 1
+    main acid-main carries acid; main lye-main carries lye; main water-main carries water
+    valve acid-in acid-main a; valve lye-in lye-main a; valve water-in water-main b
+    pipe a sewer; pipe b sewer; mode acid; flow acid from acid-main to sewer
+    mode rinse; flow water from water-main to sewer; mode lye; flow lye from lye-main to sewer
+    change acid to rinse; change rinse to lye
+    """)
+    .starts_with("this change would join lye in 'lye-main' to acid left in 'a' by acid")
+}
