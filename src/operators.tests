@@ -1,0 +1,222 @@
+// Runs random plants from their printed sheets, with an operator for each unit and all of them at
+// work at once, and checks the rules after every step. The model of the plant is written from the
+// rules, and shares no code with the program.
+import random
+import ./drafts
+import ./random_plants { RandomPlant, air_gap, junctions, mains, pick, random_plant }
+import ./reader
+import ./sheets
+
+// `rows` has the words after each tick box, and `flows` the points and tags of each flow.
+data Sheet { rows: List<List<Text>> = [], flows: List<List<Text>> = [] }
+
+// A unit that isn't changing has the same mode in `from` and `to`.
+data Operator { unit: Text, from: Text, to: Text, steps_left: List<List<Text>> = [] }
+
+data Floor {
+  plant: RandomPlant,
+  sheets: Map<Text, Sheet>,
+  operators: List<Operator> = [],
+  on: Set<Text> = Set(),                    // the tags of open valves and running pumps
+  contents: Map<Text, List<Text>> = Map(),  // the fluids at each point
+  steps_done: Int = 0,
+}
+
+fn printed_sheets(description: Str) -> Map<Text, Sheet> {
+  draft = drafts.draft(reader.read_plant(description))
+  var output = List<u8>(), found = Map<Text, Sheet>()
+  sheets.write_sheets(draft, draft.plant.units, bytes => output.extend(bytes))
+  text = output.into_text() else panic("the sheets are text")
+  for page in text.split_text("\u{c}\n") {
+    var sheet = Sheet {}
+    for line in page.lines() {
+      words = line.words().map(word => copy word)
+      if words is ["[", "]", ..] { sheet.rows.push(words[2..]) }
+      if words.has(">") { sheet.flows.push(words.filter(word => word != ">")) }
+    }
+
+    found[page.lines()[1]] = sheet
+  }
+
+  found
+}
+
+fn Floor.lineup(self, unit: Str, mode: Str) -> read Sheet {
+  @sheets["Unit {unit}: lineup for {mode}"]
+}
+
+// Each unit has its own junctions.
+fn place(unit: Str, point: Str) -> Text {
+  if junctions.has(point) { "{point}/{unit}" } else { point }
+}
+
+// The places that fluid can get to from `start`, in these units, by the connections that pass.
+fn Floor.spread(
+  self,
+  start: Str,
+  units: [Text],
+  passes: fn(Text, Text, Text) -> Bool,
+) -> List<Text> {
+  var reached: List<Text> = [start], next = 0
+  while next < reached.size {
+    for unit in units {
+      for connection in @plant.connections {
+        (a, b) = (place(unit, connection.ends.0), place(unit, connection.ends.1))
+        other = if reached[next] == a { b } else if reached[next] == b { a } else { continue }
+        tag = connection.tag.replace(`{unit}`, unit)
+        if reached[next] != air_gap and passes(connection.kind, tag, other) {
+          _ = reached.push_unique(other)
+        }
+      }
+    }
+
+    next += 1
+  }
+
+  reached
+}
+
+fn Floor.joined(self, start: Str, units: [Text]) -> List<Text> {
+  @spread(start, units, (kind, tag, _) => kind != "valve" or @on.has(tag))
+}
+
+fn Floor.tags(self, unit: Str, kind: Str) -> List<Text> {
+  @plant.connections.filter(each => each.kind == kind).map(each => each.tag.replace(`{unit}`, unit))
+}
+
+fn Floor.is_all_open(self, unit: Str, flow: [Text]) -> Bool {
+  @tags(unit, "valve").all(valve => not flow.has(valve) or @on.has(valve))
+}
+
+fn Floor.expect_nothing_mixes(self) {
+  for start, fluids in @contents {
+    met = @joined(start, @plant.units).flat_map(point => @contents.get(point) else [])
+    for (a, b) in @plant.incompatible { expect not (fluids.has(a) and met.has(b)) }
+  }
+}
+
+fn Floor.expect_pumps_have_paths(self) {
+  for pump in @plant.units.flat_map(unit => @tags(unit, "pump")).filter(pump => @on.has(pump)) {
+    expect @operators.any(each => [each.from, each.to].any(mode => {
+      @lineup(each.unit, mode).flows.any(flow => flow.has(pump) and @is_all_open(each.unit, flow))
+    }))
+  }
+}
+
+// Checks that a unit is as its lineup sheet says, and lets its flows fill it.
+fn Floor.settle(edit self, unit: Str, mode: Str) {
+  lineup = copy @lineup(unit, mode)
+  for valve in @tags(unit, "valve") {
+    position = if @on.has(valve) { "OPEN" } else { "CLOSED" }
+    expect lineup.rows.filter(row => row[1] == valve).map(row => row[0]) == [position]
+  }
+
+  for pump in @tags(unit, "pump") {
+    row = lineup.rows.first_where(row => row[1] == pump) else panic("{pump} isn't listed")
+    expect (row[0] == "RUNNING") == @on.has(pump)
+      or (row.has("unless") and @is_used_by_another(unit, pump))
+  }
+
+  named = @plant.named_in[mode]
+  expect lineup.flows.flat_map(flow => [flow[0], flow[flow.size - 1]]) == named
+  allowed = named.flat_map(point => @spread(point, [unit], (kind, _, _) => kind != "valve"))
+
+  var fills = Map<Text, List<Text>>()
+  for flow in lineup.flows {
+    reached = @joined(flow[0], [unit])
+    expect reached.has(flow[flow.size - 1])
+    expect reached.all(point => point.contains("/") or allowed.has(point))
+
+    carried = flow.filter(point => mains.has(point)).map(main => @plant.fluid_in[main])
+    for junction in flow.filter(point => junctions.has(point)) {
+      pocket = @spread(
+        place(unit, junction),
+        [unit],
+        (kind, _, to) => kind != "valve" and to.contains("/"),
+      )
+      for point in pocket { fills.get_or_insert(point, []) += carried }
+    }
+  }
+
+  for point, fluids in fills { @contents[point] = fluids }
+}
+
+// A unit uses a pump from its START step until its STOP step.
+fn Floor.is_used_by_another(self, unit: Str, pump: Str) -> Bool {
+  @operators.any(other => {
+    next = other.steps_left.first_where(step => step[2] == pump)
+    other.unit != unit
+      and if next is some(step) {
+        step[1] == "STOP"
+      } else {
+        @lineup(other.unit, other.to).flows.any(flow => flow.has(pump))
+      }
+  })
+}
+
+fn Floor.take_step(edit self, index: Int) {
+  step = @operators[index].steps_left.remove(0)
+  (unit, verb, tag) = (copy @operators[index].unit, step[1], step[2])
+  if verb == "START" {
+    flows = @lineup(unit, @operators[index].to).flows.filter(flow => flow.has(tag))
+    expect not flows.is_empty() and flows.all(flow => @is_all_open(unit, flow))
+  }
+
+  if step.has("unless") and @is_used_by_another(unit, tag) { return }
+  turns_on = verb is "OPEN" | "START"
+  expect @on.has(tag) != turns_on
+  if turns_on { _ = @on.add(tag) } else { _ = @on.swap_remove(tag) }
+  @steps_done += 1
+}
+
+fn Floor.begin_change(edit self, index: Int, to: Str) {
+  operator = copy @operators[index]
+  sheet = copy @sheets["Unit {operator.unit}: change from {operator.from} to {to}"]
+  for row in sheet.rows.filter(row => row is ["No", "other", "unit", ..]) {
+    busy = row.map(word => word.trim_suffix("."))
+    if @operators.any(
+      other => other.unit != operator.unit and (busy.has(other.from) or busy.has(other.to))
+    ) {
+      return
+    }
+  }
+
+  @operators[index].to = to
+  @operators[index].steps_left =
+    sheet.rows.filter(row => row[0].trim_suffix(".").to_int() is not none)
+}
+
+// Returns how many steps the operators took.
+fn operate(seed: Int) -> Int {
+  var rng = random.new(seed)
+  plant = random_plant(edit rng)
+  var floor = Floor { sheets: printed_sheets(plant.description), plant }
+  for point, fluid in plant.fluid_in { floor.contents[point] = [fluid] }
+  floor.operators = plant.units.map(unit => Operator { unit, from: "idle", to: "idle" })
+
+  for _ in 0..150 {
+    index = rng.below(plant.units.size)
+    operator = copy floor.operators[index]
+    if not operator.steps_left.is_empty() {
+      floor.take_step(index)
+    } else if operator.from != operator.to {
+      floor.settle(operator.unit, operator.to)
+      floor.operators[index].from = operator.to
+    } else {
+      onward = plant.changes.filter(change => change.0 == operator.from)
+      if not onward.is_empty() { floor.begin_change(index, pick(edit rng, onward).1) }
+      continue
+    }
+
+    floor.expect_nothing_mixes()
+    floor.expect_pumps_have_paths()
+  }
+
+  floor.steps_done
+}
+
+test "operators who follow the sheets never break a rule" (seed: u32) { _ = operate(seed) }
+
+test "most random plants give their operators work to do" {
+  expect List.filled_by(40, seed => operate(seed)).count(steps => steps >= 20) >= 20
+}
