@@ -5,16 +5,49 @@ import ./routes { Route }
 
 // There's a route for each of the mode's flows. `open` and `running` have the valves and pumps on
 // those routes, upstream ones first. Every other valve is closed, and every other pump is stopped.
-pub data Lineup { routes: List<Route>, open: List<LinkId>, running: List<LinkId> }
+pub type Lineup {
+  pub readonly routes: List<Route>,
+  pub readonly open: List<LinkId>,
+  pub readonly running: List<LinkId>,
+}
+  claim every id: LinkId {
+    @open.has(id) == any route in @routes { route.valves.has(id) }
+  }
+  claim every id: LinkId {
+    @running.has(id) == any route in @routes { route.pumps.has(id) }
+  }
+  claim has_no_repeats(@open)
+
+pub spec fn has_no_repeats(ids: [LinkId]) -> Bool {
+  every i in 0..ids.size {
+    every j in 0..i { ids[i] != ids[j] }
+  }
+}
 
 pub fn line_up(plant: Plant, mode: Mode) -> Lineup {
   traced = mode.flows.map(flow => routes.trace_flow(plant, mode, flow))
-  order = upstream_first(plant, mode, traced)
+  var ranks = Map<LinkId, Int>()
+  for rank, id in upstream_first(plant, mode, traced) { ranks[id] = rank }
   Lineup {
-    open: order.filter(id => plant.links[id].kind is :valve),
-    running: order.filter(id => plant.links[id].kind is :pump),
+    open: in_order(traced.flat_map(route => route.valves), ranks),
+    running: in_order(traced.flat_map(route => route.pumps), ranks),
     routes: traced,
   }
+}
+
+fn in_order(ids: [LinkId], ranks: Map<LinkId, Int>) -> List<LinkId> {
+  claim every id: LinkId { result.has(id) == ids.has(id) }
+  claim has_no_repeats(result)
+
+  var ordered = List<LinkId>()
+  sorted = ids.sorted_by(id => ranks[id])
+  for at, id in sorted {
+    invariant every other: LinkId { ordered.has(other) == sorted[..at].has(other) }
+
+    _ = ordered.push_unique(id)
+  }
+
+  ordered
 }
 
 // The links of all the routes, each once, and after every link that's before it on any route.

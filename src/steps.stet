@@ -1,6 +1,9 @@
 // Puts the steps of a change of mode in a safe order.
+part proofs/steps
+
 import ./lineups { Lineup }
 import ./plant { LinkId }
+import ./routes { Route }
 
 pub data Step { action: Action, link: LinkId }
 
@@ -11,24 +14,101 @@ pub table Action | verb: Str {
   start          | "START"
 }
 
+// Whether something is on after these steps, if `turn_on` and `turn_off` are what work it.
+pub spec fn is_on(was_on: Bool, done: [Step], turn_on: Step, turn_off: Step) -> Bool {
+  last = done.last() else return was_on
+  last == turn_on or (last != turn_off and is_on(was_on, done[..done.size - 1], turn_on, turn_off))
+}
+
+pub spec fn is_open(from: Lineup, done: [Step], link: LinkId) -> Bool {
+  is_on(from.open.has(link), done, Step { action: :open, link }, Step { action: :close, link })
+}
+
+pub spec fn is_running(from: Lineup, done: [Step], link: LinkId) -> Bool {
+  is_on(from.running.has(link), done, Step { action: :start, link }, Step { action: :stop, link })
+}
+
+pub spec fn is_all_open(from: Lineup, done: [Step], route: Route) -> Bool {
+  every valve in route.valves { is_open(from, done, valve) }
+}
+
+// Whether every valve that's open after these steps is one that `lineup` opens.
+pub spec fn is_within(from: Lineup, done: [Step], lineup: Lineup) -> Bool {
+  every valve: LinkId {
+    if is_open(from, done, valve) { lineup.open.has(valve) }
+  }
+}
+
+// Whether every route that `lineup` gives a pump is open after these steps, and there is one.
+pub spec fn has_open_path(from: Lineup, done: [Step], pump: LinkId, lineup: Lineup) -> Bool {
+  (any route in lineup.routes { route.pumps.has(pump) }) and every route in lineup.routes {
+    if route.pumps.has(pump) { is_all_open(from, done, route) }
+  }
+}
+
 // Everything closes before anything opens, so no path is ever open that one of the two modes
 // doesn't have. Within that, the supply is shut first and opened last, so that it never presses on
 // a closed outlet, and a pump starts after those that feed it and stops before them.
 pub fn steps_between(from: Lineup, to: Lineup) -> List<Step> {
+  // The change ends with every valve and pump as the new mode has it.
+  claim every link: LinkId {
+    is_open(from, result, link) == to.open.has(link)
+      and is_running(from, result, link) == to.running.has(link)
+  }
+
+  // A valve is only listed if the two modes differ on it, and its step really moves it.
+  claim every at, step in result {
+    if step.action is :open | :close {
+      from.open.has(step.link) != to.open.has(step.link)
+        and is_open(from, result[..at], step.link) == (step.action is :close)
+    }
+  }
+
+  // At no step are valves open together that aren't open together in one of the two modes.
+  claim every at in 0..=result.size {
+    is_within(from, result[..at], from) or is_within(from, result[..at], to)
+  }
+
+  // A pump is started only after its whole path is open.
+  claim every at, step in result {
+    if step.action is :start { has_open_path(from, result[..at], step.link, to) }
+  }
+
+  // No pump ever runs against a closed valve.
+  claim every at in 0..=result.size {
+    every pump: LinkId {
+      if is_running(from, result[..at], pump) {
+        has_open_path(from, result[..at], pump, from) or has_open_path(from, result[..at], pump, to)
+      }
+    }
+  }
+
   steady = steady_pumps(from, to)
-  steps_for(:stop, from.running.reversed(), steady)
+  steps = steps_for(:stop, from.running.reversed(), steady)
     + steps_for(:close, from.open, to.open)
     + steps_for(:open, to.open.reversed(), from.open)
     + steps_for(:start, to.running, steady)
+
+  proof plan_is_safe(from, to, steady, steps)
+  steps
 }
 
 fn steps_for(action: Action, links: [LinkId], left_alone: [LinkId]) -> List<Step> {
+  claim every step: Step {
+    result.has(step)
+      == (step.action == action and links.has(step.link) and not left_alone.has(step.link))
+  }
+
+  claim if lineups.has_no_repeats(links) { moves_valves_once(result) }
+
   links.filter(link => not left_alone.has(link)).map(link => Step { action, link })
 }
 
 // The pumps that can run right through a change. Each has the same routes in both modes, and so do
 // the other pumps on them, or it could be left to run dry.
 fn steady_pumps(from: Lineup, to: Lineup) -> List<LinkId> {
+  claim every pump in result { from.running.has(pump) and keeps_routes(pump, from, to) }
+
   var steady =
     from.running.filter(pump => keeps_routes(pump, from, to) and keeps_routes(pump, to, from))
   loop {
