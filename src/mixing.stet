@@ -1,19 +1,61 @@
 // Checks that a unit's open valves don't join mains of incompatible fluids.
-import ./plant { LinkId, Plant, PointId, Problem }
+import ./plant { FluidId, LinkId, Plant, PointId, Problem }
 import ./zones { Zones }
 
-// Whether two points always hold fluids that mustn't meet.
-pub fn must_stay_apart(plant: Plant, a: PointId, b: PointId) -> Bool {
+// Whether two points are mains or closed drains whose fluids were declared incompatible.
+pub spec fn hold_incompatible_fluids(plant: Plant, a: PointId, b: PointId) -> Bool {
+  any (x, y) in plant.incompatible {
+    (carries(plant, a, x) and carries(plant, b, y))
+      or (carries(plant, a, y) and carries(plant, b, x))
+  }
+}
+
+pub spec fn carries(plant: Plant, id: PointId, fluid: FluidId) -> Bool {
+  plant.points.get(Int(id)) is some(point)
+    and (point.kind == :main(fluid) or point.kind == :closed_drain(fluid))
+}
+
+pub spec fn keeps_mains_apart(plant: Plant, open: [LinkId]) -> Bool {
+  every path: List<PointId> {
+    if zones.is_open_path(plant, open, path) {
+      not hold_incompatible_fluids(plant, path[0], path[path.size - 1])
+    }
+  }
+}
+
+fn must_stay_apart(plant: Plant, a: PointId, b: PointId) -> Bool {
+  claim result == hold_incompatible_fluids(plant, a, b)
+
   plant.points[a].fluid() is some(first)
     and plant.points[b].fluid() is some(second)
     and plant.are_incompatible(first, second)
 }
 
+spec fn are_mixed(plant: Plant, joined: Zones, a: PointId, b: PointId) -> Bool {
+  hold_incompatible_fluids(plant, a, b) and zones.share_zone(joined, a, b)
+}
+
 // Returns two mains that must stay apart, but are in one zone.
-pub fn find_joined_mains(plant: Plant, joined: Zones) -> (PointId, PointId)? {
+fn find_joined_mains(plant: Plant, joined: Zones) -> (PointId, PointId)? {
+  claim if result is none {
+    every a: PointId {
+      every b: PointId { not are_mixed(plant, joined, a, b) }
+    }
+  }
+
   for a: PointId, point in plant.points {
+    invariant every x: PointId {
+      every y: PointId {
+        if Int(x) < a { not are_mixed(plant, joined, x, y) }
+      }
+    }
+
     if point.fluid() is none { continue }
     for b: PointId, _ in plant.points {
+      invariant every y: PointId {
+        if Int(y) < b { not are_mixed(plant, joined, a, y) }
+      }
+
       if joined[a] == joined[b] and must_stay_apart(plant, a, b) { return (a, b) }
     }
   }
@@ -23,7 +65,18 @@ pub fn find_joined_mains(plant: Plant, joined: Zones) -> (PointId, PointId)? {
 
 // `line` is that of the mode which opens these valves.
 pub fn check_mains(plant: Plant, open: [LinkId], line: Int?) {
-  (a, b) = find_joined_mains(plant, zones.zones_of(plant, open)) else return
+  claim if succeeds { keeps_mains_apart(plant, open) }
+
+  joined = zones.zones_of(plant, open)
+  prove every path: List<PointId> {
+    if zones.is_open_path(plant, open, path) {
+      zones.share_zone(joined, path[0], path[path.size - 1])
+    }
+  } by {
+    zones.path_stays_in_zone(plant, open, joined, path)
+  }
+
+  (a, b) = find_joined_mains(plant, joined) else return
   ends = "{describe_main(plant, a)} to {describe_main(plant, b)}"
   fail Problem {
     line,

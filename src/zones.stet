@@ -1,10 +1,41 @@
 // Which points an open path joins. Only a closed valve or an air gap stops a fluid: it can creep
 // either way through a pump, whether or not that's running.
 import graph
-import ./plant { LinkId, Plant, PointId }
+import ./plant { Link, LinkId, Plant, PointId }
 
 // For each point, the one point that stands for all those that it's joined to.
 pub type Zones = SideTable<PointId, PointId>
+
+pub spec fn is_air_gap(plant: Plant, id: PointId) -> Bool {
+  plant.points.get(Int(id)) is some(point) and point.kind is :air_gap
+}
+
+// Whether a pipe, a pump or one of these valves runs between two points, and neither is an air gap.
+pub spec fn are_linked(plant: Plant, open: [LinkId], a: PointId, b: PointId) -> Bool {
+  not is_air_gap(plant, a) and not is_air_gap(plant, b) and any id: LinkId, link in plant.links {
+    runs_between(link, a, b) and (link.kind is not :valve or open.has(id))
+  }
+}
+
+pub spec fn runs_between(link: Link, a: PointId, b: PointId) -> Bool {
+  (link.from == a and link.to == b) or (link.from == b and link.to == a)
+}
+
+pub spec fn is_open_path(plant: Plant, open: [LinkId], path: [PointId]) -> Bool {
+  path.size > 0 and every i in 1..path.size { are_linked(plant, open, path[i - 1], path[i]) }
+}
+
+pub spec fn share_zone(zones: Zones, a: PointId, b: PointId) -> Bool {
+  zones.items.get(Int(a)) == zones.items.get(Int(b))
+}
+
+pub spec fn groups_linked_points(plant: Plant, open: [LinkId], zones: Zones) -> Bool {
+  every a: PointId {
+    every b: PointId {
+      if are_linked(plant, open, a, b) { share_zone(zones, a, b) }
+    }
+  }
+}
 
 // Whether fluid can get from one end of a link to the other, when just these valves are open.
 pub fn conducts(plant: Plant, open: [LinkId], id: LinkId) -> Bool {
@@ -14,14 +45,23 @@ pub fn conducts(plant: Plant, open: [LinkId], id: LinkId) -> Bool {
 }
 
 pub fn zones_of(plant: Plant, open: [LinkId]) -> Zones {
+  claim groups_linked_points(plant, open, result)
+
   var zones = Zones.filled(plant.points, PointId(0))
   for point: PointId, _ in plant.points { zones[point] = point }
   for id: LinkId, link in plant.links {
+    invariant zones.items.size == plant.points.size
+    invariant every at, done in plant.links[..Int(id)] {
+      if not is_air_gap(plant, done.from)
+          and not is_air_gap(plant, done.to)
+          and (done.kind is not :valve or open.has(LinkId(at))) {
+        share_zone(zones, done.from, done.to)
+      }
+    }
+
     if not conducts(plant, open, id) { continue }
     (kept, merged) = (zones[link.from], zones[link.to])
-    for point: PointId, _ in plant.points {
-      if zones[point] == merged { zones[point] = kept }
-    }
+    zones.items = zones.items.map(zone => if zone == merged { kept } else { zone })
   }
 
   zones
@@ -68,4 +108,14 @@ pub fn edges_between(plant: Plant, edges: [(Int, Int)], from: PointId, to: Point
   path = network.shortest_path(Int(from), Int(to), List.filled(edges.size, u32(1)))
     else panic("the points are joined")
   path.edges
+}
+
+pub proof fn path_stays_in_zone(plant: Plant, open: [LinkId], zones: Zones, path: [PointId]) {
+  require is_open_path(plant, open, path)
+  require groups_linked_points(plant, open, zones)
+  claim share_zone(zones, path[0], path[path.size - 1])
+
+  if path.size > 1 {
+    path_stays_in_zone(plant, open, zones, path[..path.size - 1])
+  }
 }
