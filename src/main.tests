@@ -1,5 +1,5 @@
 // These tests run the real main on a simulated machine.
-import server/scenarios { CommandResult, run_command }
+import server/scenarios { CommandResult, read_file, run_command, write_file }
 import ./samples { example }
 
 // Runs a test's commands on a machine that has this description in plant.txt.
@@ -56,5 +56,42 @@ test "one unsafe change means no sheets at all" with scenarios {
     expect refused.stderr.starts_with(
       "plant.txt:{example.lines().size + 1}: this change would join"
     )
+  })
+}
+
+test "--unit chooses whose sheets are written" with scenarios {
+  with_plant(example, () => {
+    expect titles(run_command("plant.txt --unit 4 -u 2").stdout) == titles_of("2") + titles_of("4")
+    expect run_command("plant.txt --unit 5")
+      == CommandResult { exit_code: 2, stderr: "lineup: the plant has no unit 5\n" }
+  })
+}
+
+test "--unit doesn't hide a danger from the other units" with scenarios {
+  with_plant(example.replace("one-at-a-time flushing", ""), () => {
+    refused = run_command("plant.txt --unit 1")
+    expect refused.exit_code == 1 and refused.stdout == ""
+    expect refused.stderr.starts_with("plant.txt: units that are in flushing at the same time")
+  })
+}
+
+test "--out saves the sheets, and a refusal leaves that file alone" with scenarios {
+  with_plant(example, () => {
+    printed = run_command("plant.txt").stdout
+    expect run_command("plant.txt --out sheets.txt") == CommandResult {}
+    expect read_file("sheets.txt") == printed
+
+    write_file("plant.txt", example + "change cleaning to producing")
+    expect run_command("plant.txt --out sheets.txt").exit_code == 1
+    expect read_file("sheets.txt") == printed
+  })
+}
+
+test "--out can't be the description, or in a missing folder" with scenarios {
+  with_plant(example, () => {
+    expect run_command("plant.txt --out ./plant.txt")
+      == CommandResult { exit_code: 2, stderr: "lineup: --out is the description itself\n" }
+    expect read_file("plant.txt") == example
+    expect run_command("plant.txt --out nowhere/sheets.txt").exit_code == 3
   })
 }

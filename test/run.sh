@@ -24,3 +24,12 @@ expect_text err 'no such file or folder'
 echo 'main feed carries seawater' > wrong.txt
 expect_exit 1 wrong.txt
 expect_text err "wrong.txt:1: no fluid named 'seawater'"
+
+example="$(dirname "$0")/../examples/gulf-coast.plant"
+expect_exit 0 "$example" --unit 4
+expect_text out 'Unit 4: change from cleaning to flushing'
+expect_text out 'OPEN   HV-4417'
+
+mv out printed
+expect_exit 0 "$example" --unit 4 --out saved
+cmp printed saved
