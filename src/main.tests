@@ -95,3 +95,23 @@ test "--out can't be the description, or in a missing folder" with scenarios {
     expect run_command("plant.txt --out nowhere/sheets.txt").exit_code == 3
   })
 }
+
+// Replaces some of the example's words with others of its words, which gets further than random
+// text.
+test "a damaged description is drafted or refused, and never causes a panic" (
+  swaps: List<(u16, u16)>,
+) {
+  var words = example.replace("\n", " ; ").words().map(word => copy word)
+  for (to, from) in swaps.first_items(3) {
+    words[Int(to) % words.size] = words[Int(from) % words.size]
+  }
+
+  draft = drafts.draft(reader.read_plant(words.join(" ").replace(";", "\n"))) catch problem {
+    expect not problem.message.is_empty()
+    return
+  }
+
+  var size = 0
+  sheets.write_sheets(draft, draft.plant.units, bytes => size += bytes.size)
+  expect size > 0
+}
