@@ -29,7 +29,7 @@ fn printed_sheets(description: Str) -> Map<Text, Sheet> {
   text = output.into_text() else panic("the sheets are text")
   for page in text.split_text("\u{c}\n") {
     var sheet = Sheet {}
-    for line in page.lines() {
+    for line in page.replace("\n    > ", " > ").lines() {
       words = line.words().map(word => copy word)
       if words is ["[", "]", ..] { sheet.rows.push(words[2..]) }
       if words.has(">") { sheet.flows.push(words.filter(word => word != ">")) }

@@ -8,6 +8,7 @@ import ./tags
 import ./zones
 
 const box = "[ ]"
+const route_width = 78  // With its indent, a route fits a page of 80 columns.
 
 // A form feed, so that a printer starts each sheet on a new page.
 const page_break = "\u{c}\n"
@@ -28,19 +29,26 @@ fn lineup_sheet(draft: Draft, unit: Unit, mode: ModeId) -> Text {
   plant = draft.plant
   sheet(plant, "Unit {unit.name}: lineup for {plant.modes[mode].name}", [
     "Use this sheet only to verify positions. To move anything, use a change sheet.\n",
-    section("Flows", draft.lineups[mode].routes.map(route => [route_text(plant, unit, route)])),
+    section("Flows", draft.lineups[mode].routes.flat_map(route => route_rows(plant, unit, route))),
     section("Valves", valve_rows(draft, unit, mode)),
     section("Pumps", pump_rows(draft, unit, mode)),
   ])
 }
 
-fn route_text(plant: Plant, unit: Unit, route: Route) -> Text {
-  route.parts
-    .filter_map(part => match part {
-      :point(id) => plant.points[id].name
-      :link(id) => if plant.is_device(part) { tags.tag_in(plant, unit, id) } else { none }
-    })
-    .join(" > ")
+fn route_rows(plant: Plant, unit: Unit, route: Route) -> List<List<Text>> {
+  names = route.parts.filter_map(part => match part {
+    :point(id) => plant.points[id].name
+    :link(id) => if plant.is_device(part) { tags.tag_in(plant, unit, id) } else { none }
+  })
+
+  var rows = List<List<Text>>(), line = copy names[0]
+  for name in names[1..] {
+    if "{line} > {name}".char_count() > route_width { rows.push([replace(edit line, " ")]) }
+    line.add(" > {name}")
+  }
+
+  rows.push([line])
+  rows
 }
 
 fn valve_rows(draft: Draft, unit: Unit, mode: ModeId) -> List<List<Text>> {

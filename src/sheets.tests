@@ -11,7 +11,8 @@ test "a lineup sheet gives each valve and pump one position, under the unit's ta
     Use this sheet only to verify positions. To move anything, use a change sheet.
 
     Flows
-      flush-tank > P-910 > flush-main > XV-404 > filter-bottom > filter-top > HV-4417 > waste-trench
+      flush-tank > P-910 > flush-main > XV-404 > filter-bottom > filter-top
+        > HV-4417 > waste-trench
 
     Valves
       [ ]  CLOSED  XV-401   feed-suction     not in use
