@@ -65,5 +65,6 @@ proof fn fewer_valves_keep_apart(
     not mixing.hold_incompatible_fluids(plant, path[0], path[path.size - 1])
   }
 
+  // Opening more valves can't break a path.
   prove if every valve in valves { open.has(valve) } { zones.is_open_path(plant, open, path) }
 }

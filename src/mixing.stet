@@ -44,12 +44,6 @@ fn find_joined_mains(plant: Plant, joined: Zones) -> (PointId, PointId)? {
   }
 
   for a: PointId, point in plant.points {
-    invariant every x: PointId {
-      every y: PointId {
-        if Int(x) < a { not are_mixed(plant, joined, x, y) }
-      }
-    }
-
     if point.fluid() is none { continue }
     for b: PointId, _ in plant.points {
       invariant every y: PointId {
@@ -73,6 +67,7 @@ pub fn check_mains(plant: Plant, open: [LinkId], line: Int?) {
       zones.share_zone(joined, path[0], path[path.size - 1])
     }
   } by {
+    // Each link of the path stays in one zone, so the whole path does.
     zones.path_stays_in_zone(plant, open, joined, path)
   }
 

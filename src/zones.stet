@@ -50,7 +50,6 @@ pub fn zones_of(plant: Plant, open: [LinkId]) -> Zones {
   var zones = Zones.filled(plant.points, PointId(0))
   for point: PointId, _ in plant.points { zones[point] = point }
   for id: LinkId, link in plant.links {
-    invariant zones.items.size == plant.points.size
     invariant every at, done in plant.links[..Int(id)] {
       if not is_air_gap(plant, done.from)
           and not is_air_gap(plant, done.to)

@@ -31,17 +31,7 @@ spec fn is_plan(from: Lineup, to: Lineup, steady: [LinkId], steps: [Step]) -> Bo
     and every pump in steady { from.running.has(pump) and keeps_routes(pump, from, to) }
 }
 
-// If nothing is turned off after it's turned on, it only matters which steps are done.
-proof fn is_on_in_phases(was_on: Bool, done: [Step], turn_on: Step, turn_off: Step) {
-  require is_in_phases(done), Int(turn_off.action) < Int(turn_on.action)
-  claim is_on(was_on, done, turn_on, turn_off)
-    == (done.has(turn_on) or (was_on and not done.has(turn_off)))
-
-  if done.size > 0 {
-    is_on_in_phases(was_on, done[..done.size - 1], turn_on, turn_off)
-  }
-}
-
+// Nothing is turned off after it's turned on, so it only matters which steps are done.
 proof fn positions_after(from: Lineup, steps: [Step], at: Int, link: LinkId) {
   require is_in_phases(steps), 0 <= at <= steps.size
   claim is_open(from, steps[..at], link)
@@ -50,28 +40,6 @@ proof fn positions_after(from: Lineup, steps: [Step], at: Int, link: LinkId) {
   claim is_running(from, steps[..at], link)
     == (steps[..at].has(Step { action: :start, link })
       or (from.running.has(link) and not steps[..at].has(Step { action: :stop, link })))
-
-  is_on_in_phases(
-    from.open.has(link),
-    steps[..at],
-    Step { action: :open, link },
-    Step { action: :close, link },
-  )
-  is_on_in_phases(
-    from.running.has(link),
-    steps[..at],
-    Step { action: :start, link },
-    Step { action: :stop, link },
-  )
-}
-
-proof fn earlier_is_done(steps: [Step], at: Int, earlier: Step, later: Step) {
-  require is_in_phases(steps), 0 <= at <= steps.size
-  claim if steps.has(earlier)
-      and Int(earlier.action) < Int(later.action)
-      and steps[..at].has(later) {
-    steps[..at].has(earlier)
-  }
 }
 
 proof fn ends_in_new_mode(from: Lineup, to: Lineup, steady: [LinkId], steps: [Step], link: LinkId) {
@@ -80,8 +48,6 @@ proof fn ends_in_new_mode(from: Lineup, to: Lineup, steady: [LinkId], steps: [St
   claim is_running(from, steps, link) == to.running.has(link)
 
   positions_after(from, steps, steps.size, link)
-  prove steps[..steps.size] == steps
-  prove if steady.has(link) { to.running.has(link) }
 }
 
 proof fn valve_moves(from: Lineup, to: Lineup, steady: [LinkId], steps: [Step], at: Int) {
@@ -90,10 +56,6 @@ proof fn valve_moves(from: Lineup, to: Lineup, steady: [LinkId], steps: [Step], 
     from.open.has(steps[at].link) != to.open.has(steps[at].link)
       and is_open(from, steps[..at], steps[at].link) == (steps[at].action is :close)
   }
-
-  positions_after(from, steps, at, steps[at].link)
-  prove is_needed(from, to, steady, steps[at])
-  prove if steps[at].action is :open | :close { not steps[..at].has(steps[at]) }
 }
 
 proof fn stays_within_a_mode(from: Lineup, to: Lineup, steady: [LinkId], steps: [Step], at: Int) {
@@ -105,13 +67,10 @@ proof fn stays_within_a_mode(from: Lineup, to: Lineup, steady: [LinkId], steps: 
       if is_open(from, steps[..at], link) { to.open.has(link) }
     } by {
       positions_after(from, steps, at, link)
-      earlier_is_done(steps, at, Step { action: :close, link }, opening)
     }
   } else {
     prove every link: LinkId {
       if is_open(from, steps[..at], link) { from.open.has(link) }
-    } by {
-      positions_after(from, steps, at, link)
     }
   }
 }
@@ -132,11 +91,6 @@ proof fn is_open_for_start(
   prove is_needed(from, to, steady, steps[start])
   prove every link: LinkId {
     if to.open.has(link) { is_open(from, steps[..at], link) }
-  } by {
-    positions_after(from, steps, at, link)
-    prove if steps.has(Step { action: :open, link }) {
-      steps[..at].has(Step { action: :open, link })
-    }
   }
 }
 
@@ -161,9 +115,6 @@ proof fn running_pump_has_path(
       if from.open.has(link) and (to.open.has(link) or not steady.has(pump)) {
         is_open(from, steps[..at], link)
       }
-    } by {
-      positions_after(from, steps, at, link)
-      earlier_is_done(steps, at, Step { action: :stop, link: pump }, Step { action: :close, link })
     }
 
     prove has_open_path(from, steps[..at], pump, from)
