@@ -22,3 +22,28 @@
 5. What I said must flow has an open path, and doesn't escape to a main or drain that I didn't name.
 6. A tag on my sheet means one valve or pump in the whole plant.
 7. If any of this can't be met, I get the reason and no sheets at all.
+
+## Other rules
+
+- Only a closed valve or an air gap stops a fluid. A stopped pump doesn't, and there are no check
+  valves, pressures or levels. One closed valve counts as enough, with no double block and bleed.
+- A route goes through a pump only forward, passes no point twice, and doesn't run through a main
+  unless the flow names it, or names one that's piped to it with no valve.
+- A route is traced a leg at a time, and an earlier leg isn't redone to suit a later one or to avoid
+  an incompatible flow. If that gets a plant refused, a longer `via` settles it.
+- The flows of a mode may merge and split, but may not run against each other.
+- A flow flushes the points that it passes, and all those that are piped to them inside the unit with
+  no valve, including dead legs. They then hold the fluids of all the mains that they're joined to,
+  but not a closed drain's. Everywhere else keeps what it had, through any run of requested changes.
+- A unit begins empty, in any mode. A main always holds just its declared fluid.
+- With two or more units, we suppose that there are enough for all the modes to be in use at once.
+  That can refuse a plant whose danger needs more units than it has.
+- Valves close from the supply down, and open from the outlet up. Pumps in series start from the
+  supply down, and stop in the opposite order.
+- A pump runs right through a change only if its routes stay the same, and those of the other pumps
+  on them do too. Otherwise it's stopped, and started again if the new mode needs it.
+- A unit is using a shared pump from its START step until its STOP step. Both steps are skipped while
+  another unit is using it.
+- Tags that differ only in the case of A to Z count as the same tag. Names are case-sensitive.
+- `--unit` only chooses what's printed. The whole plant is still checked.
+- A refusal leaves the `--out` file as it was, so it may still hold an earlier run's sheets.
