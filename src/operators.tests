@@ -3,7 +3,7 @@
 // rules, and shares no code with the program.
 import random
 import ./drafts
-import ./random_plants { RandomPlant, air_gap, junctions, mains, pick, random_plant }
+import ./random_plants { RandomPlant, air_gaps, junctions, mains, pick, place, random_plant }
 import ./reader
 import ./sheets
 
@@ -45,11 +45,6 @@ fn Floor.lineup(self, unit: Str, mode: Str) -> read Sheet {
   @sheets["Unit {unit}: lineup for {mode}"]
 }
 
-// Each unit has its own junctions.
-fn place(unit: Str, point: Str) -> Text {
-  if junctions.has(point) { "{point}/{unit}" } else { point }
-}
-
 // The places that fluid can get to from `start`, in these units, by the connections that pass.
 fn Floor.spread(
   self,
@@ -63,8 +58,8 @@ fn Floor.spread(
       for connection in @plant.connections {
         (a, b) = (place(unit, connection.ends.0), place(unit, connection.ends.1))
         other = if reached[next] == a { b } else if reached[next] == b { a } else { continue }
-        tag = connection.tag.replace(`{unit}`, unit)
-        if reached[next] != air_gap and passes(connection.kind, tag, other) {
+        tag = @plant.tag(unit, connection)
+        if not air_gaps.has(reached[next]) and passes(connection.kind, tag, other) {
           _ = reached.push_unique(other)
         }
       }
@@ -81,7 +76,7 @@ fn Floor.joined(self, start: Str, units: [Text]) -> List<Text> {
 }
 
 fn Floor.tags(self, unit: Str, kind: Str) -> List<Text> {
-  @plant.connections.filter(each => each.kind == kind).map(each => each.tag.replace(`{unit}`, unit))
+  @plant.connections.filter(each => each.kind == kind).map(each => @plant.tag(unit, each))
 }
 
 fn Floor.is_all_open(self, unit: Str, flow: [Text]) -> Bool {
@@ -103,6 +98,30 @@ fn Floor.expect_pumps_have_paths(self) {
   }
 }
 
+// Checks that a printed flow has the ends that were asked for, and the via in order between them.
+fn Floor.expect_passes(self, unit: Str, flow: [Text], asked: [Text]) {
+  stops = asked.map(name => {
+    device = @plant.connections.first_where(link => link.name == name) else return copy name
+    @plant.tag(unit, device)
+  })
+
+  expect flow.filter(word => stops.has(word)) == stops
+  expect flow[0] == stops[0] and flow[flow.size - 1] == stops[stops.size - 1]
+}
+
+// A unit begins empty, in any mode that it doesn't have to wait its turn for.
+fn Floor.begin_in(edit self, unit: Str, wanted: Str) {
+  must_wait = @plant.turn_groups.any(group => {
+    group.has(wanted) and @operators.any(other => group.has(other.to))
+  })
+
+  mode = if must_wait { "idle" } else { wanted }
+  @operators.push(Operator { unit, from: mode, to: mode })
+  for row in copy @lineup(unit, mode).rows {
+    if row[0] is "OPEN" | "RUNNING" { _ = @on.add(row[1]) }
+  }
+}
+
 // Checks that a unit is as its lineup sheet says, and lets its flows fill it.
 fn Floor.settle(edit self, unit: Str, mode: Str) {
   lineup = copy @lineup(unit, mode)
@@ -117,8 +136,10 @@ fn Floor.settle(edit self, unit: Str, mode: Str) {
       or (row.has("unless") and @is_used_by_another(unit, pump))
   }
 
-  named = @plant.named_in[mode]
-  expect lineup.flows.flat_map(flow => [flow[0], flow[flow.size - 1]]) == named
+  asked = @plant.modes[mode]
+  expect lineup.flows.size == asked.size
+  for index, flow in lineup.flows { @expect_passes(unit, flow, asked[index]) }
+  named = asked.join([]).filter(name => @plant.fluid_in.has(name) or air_gaps.has(name))
   allowed = named.flat_map(point => @spread(point, [unit], (kind, _, _) => kind != "valve"))
 
   var fills = Map<Text, List<Text>>()
@@ -127,7 +148,7 @@ fn Floor.settle(edit self, unit: Str, mode: Str) {
     expect reached.has(flow[flow.size - 1])
     expect reached.all(point => point.contains("/") or allowed.has(point))
 
-    carried = flow.filter(point => mains.has(point)).map(main => @plant.fluid_in[main])
+    carried = reached.filter(point => mains.has(point)).map(main => @plant.fluid_in[main])
     for junction in flow.filter(point => junctions.has(point)) {
       pocket = @spread(
         place(unit, junction),
@@ -186,13 +207,21 @@ fn Floor.begin_change(edit self, index: Int, to: Str) {
     sheet.rows.filter(row => row[0].trim_suffix(".").to_int() is not none)
 }
 
+fn is_accepted(plant: RandomPlant) -> Bool {
+  _ = drafts.draft(reader.read_plant(plant.description())) catch _ { return false }
+  true
+}
+
 // Returns how many steps the operators took.
 fn operate(seed: Int) -> Int {
   var rng = random.new(seed)
-  plant = random_plant(edit rng)
-  var floor = Floor { sheets: printed_sheets(plant.description), plant }
+  plant = random_plant(edit rng, is_accepted)
+  var floor = Floor { sheets: printed_sheets(plant.description()), plant }
   for point, fluid in plant.fluid_in { floor.contents[point] = [fluid] }
-  floor.operators = plant.units.map(unit => Operator { unit, from: "idle", to: "idle" })
+  for unit in plant.units { floor.begin_in(unit, pick(edit rng, plant.modes.keys())) }
+  for operator in copy floor.operators { floor.settle(operator.unit, operator.to) }
+  floor.expect_nothing_mixes()
+  floor.expect_pumps_have_paths()
 
   for _ in 0..150 {
     index = rng.below(plant.units.size)

@@ -1,97 +1,167 @@
-// Makes small, tangled plants that the program accepts, but only just: statements are proposed at
-// random, and each is kept unless the program then refuses the plant.
+// Makes small, tangled plants that are acceptable, but only just: additions are proposed at random,
+// and each is kept unless the plant is then refused.
 import random
-import ./drafts
-import ./reader
 
-// A pipe has no tag.
-pub data Connection { kind: Text, tag: Text, ends: (Text, Text) }
+// A pipe has no tag, and its name isn't in the description.
+pub data Connection { kind: Text, name: Text, tag: Text, ends: (Text, Text) }
 
-// The description, and what it says about the piping, for a model that doesn't use the reader.
+// What a description says, for models that don't use the reader.
 pub data RandomPlant {
-  description: Text = "",
   units: List<Text>,
-  incompatible: List<(Text, Text)> = [],
-  fluid_in: Map<Text, Text> = Map(),  // for each main and closed drain
+  incompatible: List<(Text, Text)>,
+  fluid_in: Map<Text, Text>,  // for each main and closed drain
   connections: List<Connection> = [],
-  modes: List<Text> = [],
-  named_in: Map<Text, List<Text>> = Map(),  // the points that each mode's flows name
+  own_tags: Map<(Text, Text), Text> = Map(),   // by the unit and the connection's name
+  modes: Map<Text, List<List<Text>>> = Map(),  // each flow's source, via and destination
+  turn_groups: List<List<Text>> = [],
   changes: List<(Text, Text)> = [],
 }
 
 const fluids: List<Text> = ["sea", "acid", "lye", "water"]
 pub const mains: List<Text> = ["m1", "m2", "m3", "m4", "m5"]
 pub const junctions: List<Text> = ["a", "b", "c", "d"]
-pub const air_gap = "sump"
-const outlets: List<Text> = mains + ["sewer", air_gap, air_gap]
+pub const air_gaps: List<Text> = ["sump", "trench"]
+const outlets: List<Text> = mains + ["sewer"] + air_gaps
 
 pub fn pick<T: Copy + Owned>(edit rng: random.Rng, choices: [T]) -> T {
   choices[rng.below(choices.size)]
 }
 
-fn RandomPlant.propose(edit self, statements: Str) -> Bool {
-  proposal = "{@description}{statements}\n"
-  _ = drafts.draft(reader.read_plant(proposal)) catch _ { return false }
-  @description = proposal
-  true
+pub fn RandomPlant.description(self) -> Text {
+  var text = "fluid {fluids.join(" ")}\nunit {@units.join(" ")}\npoint {junctions.join(" ")}\n"
+  for (a, b) in @incompatible { text.add("incompatible {a} with {b}\n") }
+  for name, fluid in @fluid_in {
+    text.add("{if mains.has(name) { "main" } else { "drain" }} {name} carries {fluid}\n")
+  }
+
+  for name in air_gaps { text.add("drain {name} air-gap\n") }
+  for link in @connections {
+    name = if link.kind == "pipe" { "" } else { link.name }
+    text.add("{link.kind} {name} {link.tag} {link.ends.0} {link.ends.1}\n")
+  }
+
+  for (unit, name), tag in @own_tags { text.add("tag {name} {tag} in {unit}\n") }
+  for mode, flows in @modes {
+    text.add("mode {mode}\n")
+    for flow in flows {
+      via = if flow.size > 2 { "via {flow[1..flow.size - 1].join(" ")}" } else { "" }
+      text.add("flow {@fluid_in[flow[0]]} from {flow[0]} {via} to {flow[flow.size - 1]}\n")
+    }
+  }
+
+  for group in @turn_groups { text.add("one-at-a-time {group.join(" ")}\n") }
+  for (from, to) in @changes { text.add("change {from} to {to}\n") }
+  text
 }
 
-pub fn random_plant(edit rng: random.Rng) -> RandomPlant {
-  var plant = RandomPlant { units: ["1", "2", "3"][..1 + rng.below(3)].map(unit => copy unit) }
-  plant.declare_points(edit rng)
-  for number in 10..24 { plant.propose_connection(edit rng, number) }
-  for number in 0..30 { plant.propose_flow(edit rng, number) }
-  for _ in 0..20 {
-    (from, to) = (pick(edit rng, plant.modes), pick(edit rng, plant.modes))
-    if plant.propose("change {from} to {to}") { plant.changes.push((from, to)) }
+pub fn RandomPlant.tag(self, unit: Str, link: Connection) -> Text {
+  @own_tags.get((copy unit, copy link.name)) else link.tag.replace(`{unit}`, unit)
+}
+
+// Each unit has its own junctions.
+pub fn place(unit: Str, point: Str) -> Text {
+  if junctions.has(point) { "{point}/{unit}" } else { point }
+}
+
+pub fn random_plant(edit rng: random.Rng, accepts: fn(RandomPlant) -> Bool) -> RandomPlant {
+  var plant = RandomPlant {
+    units: ["1", "2", "3"][..1 + rng.below(3)].map(unit => copy unit),
+    incompatible: [("acid", "lye"), (pick(edit rng, fluids[1..]), "sea")],
+    fluid_in: Map.of(mains + ["sewer"], name => (copy name, pick(edit rng, fluids))),
+  }
+
+  plant.modes["idle"] = []
+  for number in 10..80 {
+    var proposal = copy plant
+    match number {
+      10..=25 => proposal.add_connection(edit rng, number)
+      26..=28 => proposal.add_own_tag(edit rng)
+      29..=52 => proposal.add_flow(edit rng, number)
+      else => proposal.add_change(edit rng)
+    }
+
+    if proposal != plant and accepts(proposal) { plant = proposal }
   }
 
   plant
 }
 
-fn RandomPlant.declare_points(edit self, edit rng: random.Rng) {
-  @description = "fluid {fluids.join(" ")}\nunit {@units.join(" ")}\npoint {junctions.join(" ")}\n"
-  @incompatible = [("acid", "lye"), (pick(edit rng, fluids[1..]), "sea")]
-  for (a, b) in @incompatible { @description.add("incompatible {a} with {b}\n") }
-  for name in mains + ["sewer"] {
-    @fluid_in[name] = pick(edit rng, fluids)
-    kind = if name == "sewer" { "drain" } else { "main" }
-    @description.add("{kind} {name} carries {@fluid_in[name]}\n")
-  }
-
-  @description.add("drain {air_gap} air-gap\nmode idle\n")
-  @modes = ["idle"]
-  @named_in["idle"] = []
-}
-
-fn RandomPlant.propose_connection(edit self, edit rng: random.Rng, number: Int) {
+fn RandomPlant.add_connection(edit self, edit rng: random.Rng, number: Int) {
   kind = pick(edit rng, ["valve", "valve", "valve", "valve", "valve", "pump", "pump", "pipe"])
   is_shared = kind == "pump" and rng.below(3) == 0
-  near = pick(edit rng, if is_shared { mains } else { junctions })
-  far = pick(edit rng, if is_shared { mains } else { junctions + outlets })
+  is_outside = is_shared or rng.below(8) == 0
+  near = pick(edit rng, if is_outside { mains } else { junctions })
+  far = pick(edit rng, if is_outside { outlets } else { junctions + outlets })
+  if near == far { return }
+
   ends = if rng.below(2) == 0 { (near, far) } else { (far, near) }
   tag = if kind == "pipe" { "" } else if is_shared { "T{number}" } else { "T{number}-\{unit}" }
-  name = if kind == "pipe" { "" } else { "n{number}" }
-  if @propose("{kind} {name} {tag} {ends.0} {ends.1}") {
-    @connections.push(Connection { kind, tag, ends })
-  }
+  @connections.push(Connection { kind, name: "n{number}", tag, ends })
 }
 
-// The flow goes in the latest mode or a new one, which may take turns, alone or with another.
-fn RandomPlant.propose_flow(edit self, edit rng: random.Rng, number: Int) {
-  (from, to) = (pick(edit rng, mains), pick(edit rng, outlets))
-  via = if rng.below(2) == 0 { "via {pick(edit rng, junctions)}" } else { "" }
-  flow = "flow {@fluid_in[from]} from {from} {via} to {to}"
-  latest = copy @modes[@modes.size - 1]
+// The tag may be new, or one that the pattern gives to something else, in either case.
+fn RandomPlant.add_own_tag(edit self, edit rng: random.Rng) {
+  (link, other) = (pick(edit rng, @connections), pick(edit rng, @connections))
+  if not link.tag.contains(`{unit}`) or other.kind == "pipe" { return }
+  taken = @tag(pick(edit rng, @units), other)
+  tags: List<Text> = ["HV{rng.below(3)}", "hv{rng.below(3)}", taken.lower_ascii(), taken]
+  @own_tags[(pick(edit rng, @units), link.name)] = pick(edit rng, tags)
+}
+
+// The flow goes in the latest mode or a new one, which may take turns, alone or with others.
+fn RandomPlant.add_flow(edit self, edit rng: random.Rng, number: Int) {
+  flow = if rng.below(4) == 0 { @any_flow(edit rng) } else { @walked_flow(edit rng) }
+  (to, via) = (flow[flow.size - 1], flow[1..flow.size - 1])
+  is_well_formed = outlets.has(to)
+    and (to != flow[0] or not via.is_empty())
+    and via.all(name => flow.count(other => other == name) == 1)
+  if not is_well_formed { return }
+
   if @modes.size > 5 or (@modes.size > 1 and rng.below(3) == 0) {
-    if @propose(flow) { @named_in[latest] += [from, to] }
+    @modes[@modes.keys()[@modes.size - 1]].push(flow)
     return
   }
 
   mode = "mode{number}"
-  turns = pick(edit rng, ["", "one-at-a-time {mode}", "one-at-a-time {mode} {latest}"])
-  if @propose("mode {mode}\n{flow}\n{turns}") {
-    @modes.push(mode)
-    @named_in[mode] = [from, to]
+  @modes[mode] = [flow]
+  match rng.below(3) {
+    0 => {}
+    1 if not @turn_groups.is_empty() => @turn_groups[@turn_groups.size - 1].push(mode)
+    else => @turn_groups.push([mode])
   }
+}
+
+// A flow that pays no heed to the piping.
+fn RandomPlant.any_flow(self, edit rng: random.Rng) -> List<Text> {
+  devices = @connections.filter(link => link.kind != "pipe").map(link => copy link.name)
+  var flow: List<Text> = [pick(edit rng, mains)]
+  for _ in 0..rng.below(3) {
+    flow.push(pick(edit rng, pick(edit rng, [junctions, mains, devices])))
+  }
+
+  flow + [pick(edit rng, outlets)]
+}
+
+// A flow that names some of what a walk through the piping passes, and so is likelier to have a
+// route.
+fn RandomPlant.walked_flow(self, edit rng: random.Rng) -> List<Text> {
+  var here = pick(edit rng, mains), unused = copy @connections
+  var flow: List<Text> = [here]
+  loop {
+    onward = unused.filter(link => link.ends.0 == here or link.ends.1 == here)
+    if onward.is_empty() { break }
+    link = pick(edit rng, onward)
+    unused.retain(other => other != link)
+    here = if link.ends.0 == here { link.ends.1 } else { link.ends.0 }
+    if link.kind != "pipe" and rng.below(3) == 0 { flow.push(link.name) }
+    if air_gaps.has(here) or (outlets.has(here) and rng.below(4) > 0) { break }
+    if rng.below(2) == 0 { flow.push(here) }
+  }
+
+  flow + [here]
+}
+
+fn RandomPlant.add_change(edit self, edit rng: random.Rng) {
+  (from, to) = (pick(edit rng, @modes.keys()), pick(edit rng, @modes.keys()))
+  if from != to { _ = @changes.push_unique((from, to)) }
 }
