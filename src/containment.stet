@@ -15,6 +15,8 @@ pub fn escapes_of(plant: Plant, mode: Mode, flow: Flow) -> Map<Part, PointId> {
 
   var escapes = Map<Part, PointId>()
   for id: PointId, point in plant.points {
+    if point.kind is :air_gap { continue }  // A flow ends there, whatever empties it.
+
     // To name a main is to name all that's piped to it with no valve, such as its tank.
     mains = outlets[sections[id]].filter(outlet => plant.points[outlet].fluid() is not none)
     if mains.any(main => named_by_flow.has(main)) { continue }

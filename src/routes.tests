@@ -90,6 +90,11 @@ test "an outlet isn't a leak if another flow of the mode names it" {
     == "x y"
 }
 
+test "a flow doesn't escape by what empties its air gap" {
+  sump_pump = "drain outfall air-gap; pump p sump outfall; "
+  expect traced(sump_pump + "valve x feed sump; flow sea from feed to sump") == "x"
+}
+
 test "a flow only runs through a main that it names, or that's piped to one" {
   header = "main header carries sea; valve y header product; "
   expect traced(header + "valve x feed header; flow sea from feed to product")
