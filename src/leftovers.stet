@@ -13,37 +13,44 @@ pub data Leftover { point: PointId, fluid: FluidId, left_by: ModeId }
 pub data Body { point: PointId, fluid: FluidId, origin: Origin }
 pub type Origin = main | leftover(left_by: ModeId, opened_by: Change)
 
+// The pockets that each mode's flows run through, and so refill.
+type Refills = SideTable<ModeId, Set<PointId>>
+
 pub type Leftovers {
-  // The pockets that each mode's flows run through, and so refill.
-  refilled: SideTable<ModeId, Set<PointId>>,
+  refilled: Refills,
   // All that may be standing in a unit in each mode, by one history or another.
-  standing: SideTable<ModeId, List<Leftover>>,
+  standing: SideTable<ModeId, Set<Leftover>>,
 }
 
 pub fn follow(plant: Plant, lineups: SideTable<ModeId, Lineup>) -> Leftovers {
   pockets = pockets_of(plant)
-  refilled = SideTable<ModeId, Set<PointId>>.filled_by(lineups.items, lineup => {
+  refilled = Refills.filled_by(lineups.items, lineup => {
     Set.of(lineup.routes.flat_map(route => route.parts.filter_map(part => pockets.get(part))))
   })
 
-  var standing = SideTable<ModeId, List<Leftover>>.filled(plant.modes, [])
+  var standing = SideTable<ModeId, Set<Leftover>>.filled(plant.modes, Set())
   for left_by: ModeId, _ in plant.modes {
     joined = zones.zones_of(plant, lineups[left_by].open)
     for point in refilled[left_by] {
       fluids = supplies(plant, joined, point)
-      undisturbed = graph.reachable([left_by], mode => {
-        plant.changes
-          .filter(change => change.from == mode and not refilled[change.to].has(point))
-          .map(change => change.to)
-      })
-
-      for mode in undisturbed {
-        for fluid in fluids { standing[mode].push(Leftover { point, fluid, left_by }) }
+      for mode in undisturbed(plant, refilled, left_by, [point]) {
+        for fluid in fluids { standing[mode].add(Leftover { point, fluid, left_by }) }
       }
     }
   }
 
   Leftovers { refilled, standing }
+}
+
+// The modes that a unit can get to from `start`, without refilling any of these pockets.
+fn undisturbed(plant: Plant, refilled: Refills, start: ModeId, pockets: [PointId]) -> Set<ModeId> {
+  graph.reachable([start], mode => {
+    plant.changes
+      .filter(
+        change => change.from == mode and not pockets.any(pocket => refilled[change.to].has(pocket))
+      )
+      .map(change => change.to)
+  })
 }
 
 // A pocket is some junctions that are piped together inside the unit, with no valve between them. A
@@ -82,20 +89,39 @@ pub fn Leftovers.opened_by(self, change: Change) -> List<Body> {
   })
 }
 
-// Whether one unit can hold both at once. It can't if the modes that left them each refill the
-// other's pocket, since whichever mode came later would have displaced the other's fluid.
-pub fn Leftovers.can_share_unit(self, a: Body, b: Body) -> Bool {
-  (:leftover(a_mode, a_change), :leftover(b_mode, b_change)) = (a.origin, b.origin) else return true
-  displace_each_other = @refilled[a_mode].has(b.point) and @refilled[b_mode].has(a.point)
-  a_change == b_change and (a_mode == b_mode or not displace_each_other)
+// Whether one run of changes can leave both in a unit at once.
+pub fn Leftovers.can_share_unit(self, plant: Plant, a: Body, b: Body) -> Bool {
+  (:leftover(a_mode, change), :leftover(b_mode, b_change)) = (a.origin, b.origin) else return true
+  if change != b_change { return false }
+
+  left_a = Leftover { point: a.point, fluid: a.fluid, left_by: a_mode }
+  left_b = Leftover { point: b.point, fluid: b.fluid, left_by: b_mode }
+  @both_last_until(plant, left_a, left_b, change.from)
+    or @both_last_until(plant, left_b, left_a, change.from)
+}
+
+// Whether `earlier` can still be there when `later` is left, and both can then last until `mode`.
+fn Leftovers.both_last_until(
+  self,
+  plant: Plant,
+  earlier: Leftover,
+  later: Leftover,
+  mode: ModeId,
+) -> Bool {
+  @standing[later.left_by].has(earlier)
+    and undisturbed(plant, @refilled, later.left_by, [earlier.point, later.point]).has(mode)
 }
 
 // Fails if a change to the lineup `to` could join a leftover to a fluid that it mustn't meet.
 pub fn Leftovers.check_change(self, plant: Plant, change: Change, to: Lineup) {
   joined = zones.zones_of(plant, to.open)
   bodies = bodies_in_mains(plant) + @opened_by(change)
-  (a, b) = find_clash(plant, bodies, body => joined[body.point], (a, b) => @can_share_unit(a, b))
-    else return
+  (a, b) = find_clash(
+    plant,
+    bodies,
+    body => joined[body.point],
+    (a, b) => @can_share_unit(plant, a, b),
+  ) else return
   fail Problem {
     line: change.line,
     message: "this change would join {describe(plant, a)} to {describe(plant, b)}, "

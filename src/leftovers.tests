@@ -51,6 +51,16 @@ test "two leftovers can't be joined to each other" {
   )
 }
 
+test "two leftovers don't meet if no one run of changes leaves both" {
+  either =
+    two_spools + "mode idle; change acid to idle; change lye to idle; change idle to rinse-both; "
+  expect refusal(either + "change rinse-both to acid; change rinse-both to lye") == "not refused"
+  for onward in ["change idle to acid", "change idle to lye"] {
+    expect refusal(either + onward)
+      .starts_with("this change would join acid left in 'a' by acid to lye left in 'b' by lye")
+  }
+}
+
 test "a pipe that's always open to a drain still holds what last ran through it" {
   expect refusal("""
     fluid acid lye waste; incompatible acid with lye; drain sewer carries waste; point a; unit 1

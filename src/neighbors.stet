@@ -37,7 +37,7 @@ pub fn check_neighbors(plant: Plant, lineups: SideTable<ModeId, Lineup>, standin
       plant,
       bodies,
       body => PointId(labels[Int(main_of(body, sections, reaches))]),
-      (a, b) => not are_in_one_unit(plant, a, b) or standing.can_share_unit(a, b),
+      (a, b) => not are_in_one_unit(plant, a, b) or standing.can_share_unit(plant, a, b),
     ) else continue
 
     (from, to) = (main_of(a, sections, reaches), main_of(b, sections, reaches))

@@ -71,7 +71,8 @@ pub fn random_plant(edit rng: random.Rng, accepts: fn(RandomPlant) -> Bool) -> R
   }
 
   plant.modes["idle"] = []
-  for number in 10..80 {
+  if rng.below(2) == 0 { plant.lay_out_spools(edit rng) }
+  for number in 10 + plant.connections.size..80 {
     var proposal = copy plant
     match number {
       10..=25 => proposal.add_connection(edit rng, number)
@@ -86,11 +87,36 @@ pub fn random_plant(edit rng: random.Rng, accepts: fn(RandomPlant) -> Bool) -> R
   plant
 }
 
+// Gives each of three junctions its own fluid, a way out and a way to be rinsed. Piping that's all
+// random seldom leaves several fluids standing at once.
+fn RandomPlant.lay_out_spools(edit self, edit rng: random.Rng) {
+  for index, main in mains { @fluid_in[main] = fluids[min(index, 3)] }
+  @fluid_in["sewer"] = "water"
+
+  var valves: List<(Text, Text)> = [("m4", "d")]
+  for index, spool in junctions[..3] {
+    valves.push((mains[index], spool))
+    valves.push((spool, pick(edit rng, ["sump", "sump", "sewer"])))
+    valves.push((pick(edit rng, ["d", "m4", "m5"]), spool))
+    valves.push((spool, junctions[(index + 1) % 3]))
+  }
+
+  for ends in valves {
+    number = 10 + @connections.size
+    @connections.push(Connection {
+      kind: "valve",
+      name: "n{number}",
+      tag: "T{number}-\{unit}",
+      ends,
+    })
+  }
+}
+
 fn RandomPlant.add_connection(edit self, edit rng: random.Rng, number: Int) {
   kind = pick(edit rng, ["valve", "valve", "valve", "valve", "valve", "pump", "pump", "pipe"])
   is_shared = kind == "pump" and rng.below(3) == 0
   is_outside = is_shared or rng.below(8) == 0
-  near = pick(edit rng, if is_outside { mains } else { junctions })
+  near = pick(edit rng, if is_outside { mains + outlets } else { junctions })
   far = pick(edit rng, if is_outside { outlets } else { junctions + outlets })
   if near == far { return }
 

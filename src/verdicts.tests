@@ -1,0 +1,281 @@
+// Judges random plants by brute force, and expects the program to accept and refuse the same ones,
+// for the same kind of reason. The model is written from the rules, and shares no code with the
+// program: it lists every way that a flow could go, and every state that a unit could be in.
+import random
+import ./drafts { Draft }
+import ./random_plants { RandomPlant, air_gaps, junctions, place, random_plant }
+import ./reader
+import ./routes { Route }
+
+type Verdict = accepted | same_tag | no_route | opposed | mains_mix | leftovers_mix | units_mix
+
+// The names of the points and connections that a flow passes, by turns.
+type Way = List<Text>
+type Routes = Map<Text, List<Way>>  // for each mode
+
+// The rules let a flow take either side of a ring of plain pipe, so they give no one verdict.
+type PipeRing {}
+
+// The fluid at each junction of a unit that has the valves of `mode` open.
+data UnitState { mode: Text, contents: List<(Text, Text)> }
+
+// A connection that fluid can cross, either way.
+type Opening = (Text, Text)
+
+fn spread(starts: [Text], openings: [Opening]) -> List<Text> {
+  var reached = copy starts, next = 0
+  while next < reached.size {
+    for (a, b) in openings {
+      if air_gaps.has(reached[next]) { break }
+      if reached[next] == a { _ = reached.push_unique(b) }
+      if reached[next] == b { _ = reached.push_unique(a) }
+    }
+
+    next += 1
+  }
+
+  reached
+}
+
+// What's open in a unit whose valves are set for these routes.
+fn RandomPlant.openings(self, ways: [Way]) -> List<Opening> {
+  @connections
+    .filter(link => link.kind != "valve" or ways.any(way => way.has(link.name)))
+    .map(link => link.ends)
+}
+
+fn RandomPlant.has_repeated_tag(self) -> Bool {
+  var tags = List<Text>()
+  for link in @connections.filter(link => link.kind != "pipe") {
+    owners = if link.tag.contains(`{unit}`) { @units[..] } else { @units[..1] }
+    tags += owners.map(unit => @tag(unit, link).lower_ascii())
+  }
+
+  Set.of(tags).size < tags.size
+}
+
+fn RandomPlant.devices(self, way: Way) -> List<Text> {
+  way.filter(name => @connections.any(link => link.name == name and link.kind != "pipe"))
+}
+
+// Where a flow could go next, without turning round.
+fn RandomPlant.onward(self, way: Way) -> List<Text> {
+  here = way[way.size - 1]
+  if @connections.first_where(link => link.name == here) is some(link) {
+    return [if way[way.size - 2] == link.ends.0 { link.ends.1 } else { link.ends.0 }]
+  }
+
+  if air_gaps.has(here) { return [] }
+  @connections
+    .filter(link => link.ends.0 == here or (link.ends.1 == here and link.kind != "pump"))
+    .map(link => copy link.name)
+}
+
+// Every way to go on as far as `stop`.
+fn RandomPlant.ways_to(self, way: Way, stop: Str, barred: [Text]) -> List<Way> {
+  var found = List<Way>()
+  for next in @onward(way) {
+    if next == stop {
+      found.push(way + [next])
+    } else if not way.has(next) and not barred.has(next) {
+      found += @ways_to(way + [next], stop, barred)
+    }
+  }
+
+  found
+}
+
+// The mains that a flow doesn't name, and the junctions that would leak to what its mode doesn't.
+// What's piped to a named main counts as part of that main.
+fn RandomPlant.off_limits(self, flows: [List<Text>], flow: [Text]) -> List<Text> {
+  piped = @openings([])
+  own = spread(flow.filter(name => not junctions.has(name)), piped)
+  named = flows.join([]).filter(name => not junctions.has(name))
+  leaky = junctions.filter(junction => {
+    not spread(named, piped).has(junction)
+      and spread([junction], piped).any(point => not (named + junctions).has(point))
+  })
+
+  @fluid_in.keys().filter(main => not own.has(main)) + leaky
+}
+
+fn RandomPlant.route(self, flows: [List<Text>], flow: [Text]) -> Way? {
+  barred = @off_limits(flows, flow)
+  if flow.any(stop => barred.has(stop)) { return none }
+
+  var way: Way = [flow[0]]
+  for at in 1..flow.size {
+    ways = @ways_to(way, flow[at], barred + flow[at + 1..])
+    way = try ways.min_by(each => @devices(each).size)
+    shortest = ways.filter(each => @devices(each).size == @devices(way).size)
+    if shortest.any(each => @devices(each) != @devices(way)) { return none }
+    if shortest.size > 1 { fail PipeRing {} }
+  }
+
+  way
+}
+
+// Whether a connection is used in both directions, or is downstream of itself.
+fn RandomPlant.are_opposed(self, ways: [Way]) -> Bool {
+  @connections.any(link => {
+    inlets = ways.filter_map(way => way.find(link.name).map(at => copy way[at - 1]))
+    var downstream: List<Text> = [link.name]
+    for _ in @connections {
+      next =
+        ways.flat_map(way => downstream.filter_map(name => copy way.get((try way.find(name)) + 2)))
+      downstream = Set.of(next).keys()
+    }
+
+    Set.of(inlets).size > 1 or not downstream.is_empty()
+  })
+}
+
+// What a unit holds once its flows have run for a while.
+fn RandomPlant.flushed(self, routes: Routes, state: UnitState) -> List<(Text, Text)> {
+  ways = routes[state.mode]
+  inside = @openings([]).filter(((a, b)) => junctions.has(a) and junctions.has(b))
+  swept = spread(ways.join([]), inside)
+  junctions.flat_map(junction => {
+    if not swept.has(junction) { return state.contents.filter(held => held.0 == junction) }
+    sources = spread([junction], @openings(ways)).filter(point => random_plants.mains.has(point))
+    sources.map(main => (copy junction, copy @fluid_in[main]))
+  })
+}
+
+fn RandomPlant.unit_states(self, routes: Routes) -> List<UnitState> {
+  var states = @modes.keys().map(mode => UnitState { mode, contents: [] }), next = 0
+  while next < states.size {
+    (mode, contents) = (copy states[next].mode, @flushed(routes, states[next]))
+    _ = states.push_unique(UnitState { mode, contents })
+    for (from, to) in @changes {
+      if from == mode { _ = states.push_unique(UnitState { mode: to, contents }) }
+    }
+
+    next += 1
+  }
+
+  states
+}
+
+// Whether fluid at one of these places could get to an incompatible one at one of those. The mains
+// count among both.
+fn RandomPlant.mixes(
+  self,
+  these: [(Text, Text)],
+  those: [(Text, Text)],
+  openings: [Opening],
+) -> Bool {
+  in_mains = @fluid_in.map((main, fluid) => (copy main, copy fluid))
+  (near, far) = (in_mains + these, in_mains + those)
+  @incompatible.any(((a, b)) => {
+    reached = spread(near.filter(held => held.1 == a).map(held => copy held.0), openings)
+    far.any(held => held.1 == b and reached.has(held.0))
+  })
+}
+
+// Whether two units could mix fluids, while there's a unit in each of `modes`, and one more in a
+// mode of each of the groups.
+fn RandomPlant.units_mix(
+  self,
+  routes: Routes,
+  states: [UnitState],
+  modes: List<Text>,
+  groups: [List<Text>],
+) -> Bool {
+  if groups.first() is some(group) {
+    return group.any(mode => @units_mix(routes, states, modes + [mode], groups[1..]))
+  }
+
+  var openings = List<Opening>(), may_hold = List<List<(Text, Text)>>()
+  for unit, mode in modes {
+    openings += @openings(routes[mode]).map(((a, b)) => (place("{unit}", a), place("{unit}", b)))
+    held = states.filter(state => state.mode == mode).flat_map(state => state.contents)
+    may_hold.push(Set.of(held).map(((point, fluid)) => (place("{unit}", point), copy fluid)))
+  }
+
+  for unit, these in may_hold {
+    if @mixes(these, (may_hold[..unit] + may_hold[unit + 1..]).join([]), openings) { return true }
+  }
+
+  false
+}
+
+// Returns the routes too, if the plant is accepted.
+fn RandomPlant.judge(self) -> (Verdict, List<List<Way>>) {
+  if @has_repeated_tag() { return (:same_tag, []) }
+
+  var routes = Routes()
+  for mode, flows in @modes {
+    ways = flows.filter_map(flow => @route(flows, flow))
+    if ways.size < flows.size { return (:no_route, []) }
+    if @are_opposed(ways) { return (:opposed, []) }
+    if @mixes([], [], @openings(ways)) { return (:mains_mix, []) }
+    routes[mode] = ways
+  }
+
+  states = @unit_states(routes)
+  if states.any(state => @mixes(state.contents, state.contents, @openings(routes[state.mode]))) {
+    return (:leftovers_mix, [])
+  }
+
+  free = @modes.keys().filter(mode => not @turn_groups.any(group => group.has(mode)))
+  if @units.size > 1 and @units_mix(routes, states, free + free, @turn_groups) {
+    return (:units_mix, [])
+  }
+
+  (:accepted, routes.values())
+}
+
+const reasons: List<(Text, Verdict)> = [
+  ("the tag ", :same_tag),
+  ("there's no route ", :no_route),
+  ("there are equally short routes ", :no_route),
+  ("this flow ", :no_route),
+  ("this mode's flows run against ", :opposed),
+  ("an open path would join ", :mains_mix),
+  ("this change would join ", :leftovers_mix),
+  ("units that are in ", :units_mix),
+]
+
+fn RandomPlant.run_program(self) -> (Verdict, List<List<Way>>) {
+  draft = drafts.draft(reader.read_plant(@description())) catch problem {
+    reason = reasons.first_where(known => problem.message.starts_with(known.0))
+      else panic("a random plant is well formed, but {problem.message}")
+    return (reason.1, [])
+  }
+
+  (:accepted, draft.lineups.items.map(lineup => lineup.routes.map(route => @way_of(draft, route))))
+}
+
+fn RandomPlant.way_of(self, draft: Draft, route: Route) -> Way {
+  route.parts.map(part => match part {
+    :point(id) => copy draft.plant.points[id].name
+    :link(id) => copy @connections[Int(id)].name
+  })
+}
+
+// Compares the two on each plant that's proposed on the way to a random one.
+fn compare_verdicts(seed: Int) -> List<Verdict> {
+  var rng = random.new(seed), verdicts = List<Verdict>()
+  _ = random_plant(edit rng, plant => {
+    actual = plant.run_program()
+    expected = plant.judge() catch _ { return false }
+    if actual != expected {
+      panic("expected {expected}, but got {actual}, for\n{plant.description()}")
+    }
+
+    verdicts.push(expected.0)
+    expected.0 is :accepted
+  })
+
+  verdicts
+}
+
+test "a plant is accepted if the rules allow it, and only then" (seed: u32) {
+  _ = compare_verdicts(seed)
+}
+
+test "random plants get every verdict" {
+  verdicts = List.filled_by(40, seed => compare_verdicts(seed)).join([])
+  expect Verdict.all.all(verdict => verdicts.count(each => each == verdict) >= 5)
+}
