@@ -10,6 +10,9 @@ import ./zones
 // The units match, so this is the same for each, apart from the tags.
 pub type Draft { pub readonly plant: Plant, pub readonly lineups: SideTable<ModeId, Lineup> }
   claim every lineup in @lineups.items { mixing.keeps_mains_apart(@plant, lineup.open) }
+  // Each mode's lineup is traced from that mode's flows.
+  claim @lineups.items.size == @plant.modes.size
+  claim every at, mode in @plant.modes { lineups.is_lineup_for(@plant, mode, @lineups.items[at]) }
 
 // Fails with the first Problem that it finds.
 pub fn draft(take plant: Plant) -> Draft {

@@ -24,7 +24,15 @@ pub spec fn has_no_repeats(ids: [LinkId]) -> Bool {
   }
 }
 
+// Whether a lineup has a route for each of this mode's flows, and no others.
+pub spec fn is_lineup_for(plant: Plant, mode: Mode, lineup: Lineup) -> Bool {
+  lineup.routes.size == mode.flows.size
+    and every at, flow in mode.flows { routes.is_route_for(plant, flow, lineup.routes[at]) }
+}
+
 pub fn line_up(plant: Plant, mode: Mode) -> Lineup {
+  claim if succeeds { is_lineup_for(plant, mode, result) }
+
   traced = mode.flows.map(flow => routes.trace_flow(plant, mode, flow))
   var ranks = Map<LinkId, Int>()
   for rank, id in upstream_first(plant, mode, traced) { ranks[id] = rank }

@@ -65,6 +65,10 @@ pub fn Point.fluid(self) -> FluidId? {
   }
 }
 
+pub spec fn Plant.link_is(self, id: LinkId, kind: LinkKind) -> Bool {
+  @links.get(Int(id)) is some(link) and link.kind == kind
+}
+
 pub fn Plant.name_of(self, part: Part) -> Str {
   match part {
     :point(id) => @points[id].name

@@ -10,14 +10,53 @@ pub data Route { parts: List<Part>, valves: List<LinkId>, pumps: List<LinkId> }
 type Attempt = found(parts: List<Part>, tie: Tie?) | stuck(from: Part, to: Part)
 type Tie { from: Part, to: Part, rival: LinkId }
 
+// Whether a route is a path for this flow, and lists just the valves and pumps that are on it.
+pub spec fn is_route_for(plant: Plant, flow: Flow, route: Route) -> Bool {
+  is_path_for(plant, flow, route.parts) and every id: LinkId {
+    route.valves.has(id) == (route.parts.has(:link(id)) and plant.link_is(id, :valve))
+      and route.pumps.has(id) == (route.parts.has(:link(id)) and plant.link_is(id, :pump))
+  }
+}
+
+// Whether these parts run unbroken from the flow's source to its destination, by its via in order.
+pub fn is_path_for(plant: Plant, flow: Flow, parts: [Part]) -> Bool {
+  parts.size > 0
+    and parts[0] == :point(flow.from)
+    and parts[parts.size - 1] == :point(flow.to)
+    and parts.filter(part => flow.via.has(part)) == flow.via
+    and every at in 1..parts.size {
+      match (parts[at - 1], parts[at]) {
+        (:point(inlet), :link(id)) =>
+          parts.get(at + 1) is some(:point(outlet)) and can_cross(plant, inlet, id, outlet)
+        (:link(_), :point(_)) => true
+        else => false
+      }
+    }
+}
+
+// A flow can't come out of an air gap, or run backward through a pump.
+fn can_cross(plant: Plant, inlet: PointId, id: LinkId, outlet: PointId) -> Bool {
+  link = plant.links.get(Int(id)) else return false
+  point = plant.points.get(Int(inlet)) else return false
+  is_forward = link.from == inlet and link.to == outlet
+  is_backward = link.to == inlet and link.from == outlet
+  point.kind is not :air_gap and (is_forward or (is_backward and link.kind is not :pump))
+}
+
 // Fails if the flow has no route that valves can contain, or has two that are equally short.
 pub fn trace_flow(plant: Plant, mode: Mode, flow: Flow) -> Route {
+  claim if succeeds { is_route_for(plant, flow, result) }
+
   escapes = containment.escapes_of(plant, mode, flow)
   message = match attempt(plant, flow, avoid: escapes.keys()) {
-    :found(parts, none) => return Route {
-      valves: links_on(plant, parts, :valve),
-      pumps: links_on(plant, parts, :pump),
-      parts,
+    :found(parts, none) => {
+      // The graph library doesn't prove that its paths are unbroken, so we check each one.
+      if not is_path_for(plant, flow, parts) { panic("the search finds a path for the flow") }
+      return Route {
+        valves: links_on(plant, parts, :valve),
+        pumps: links_on(plant, parts, :pump),
+        parts,
+      }
     }
     :found(_, some(tie)) => {
       "there are equally short routes {between(plant, tie.from, tie.to)}, with and without "
@@ -76,6 +115,10 @@ fn between(plant: Plant, from: Part, to: Part) -> Text {
 }
 
 fn links_on(plant: Plant, parts: [Part], kind: LinkKind) -> List<LinkId> {
+  claim every id: LinkId {
+    result.has(id) == (parts.has(:link(id)) and plant.link_is(id, kind))
+  }
+
   parts.filter_map(part => if part is :link(id) and plant.links[id].kind == kind {
     id
   } else {

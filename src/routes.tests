@@ -102,3 +102,37 @@ test "a flow only runs through a main that it names, or that's piped to one" {
   expect traced(header + "valve x feed header; flow sea from feed via header to product") == "x y"
   expect traced(header + "pump p feed header; flow sea from feed to product") == "p y"
 }
+
+// Whether the named parts are a path from the feed to the product, by `a` and then `b`.
+fn is_path(names: Str) -> Bool {
+  plant = sketch(
+    piping + two_ways + """
+      pump on a b; pump back b a; valve spill a sump; valve suck sump b; valve early feed b
+      flow sea from feed via a b to product
+      """
+  )
+  parts = names.words().map(name => {
+    if plant.points.find_where(point => point.name == name) is some(at) {
+      return Part.point(PointId(at))
+    }
+
+    Part.link(LinkId(plant.links.find_where(link => link.name == name) else panic("it's declared")))
+  })
+
+  is_path_for(plant, plant.modes[0].flows[0], parts)
+}
+
+test is_path {
+  "feed x a y b z product"               => true
+  "feed x a on b z product"              => true
+  ""                                     => false
+  "a y b z product"                      => false
+  "feed x a y b"                         => false
+  "feed x a b z product"                 => false
+  "feed x a y on b z product"            => false
+  "feed x a z b z product"               => false
+  "feed x a back b z product"            => false
+  "feed x a spill sump suck b z product" => false
+  "feed x a bypass product"              => false
+  "feed early b y a bypass product"      => false
+}
