@@ -32,7 +32,69 @@ pub fn draft(take plant: Plant) -> Draft {
   Draft { plant, lineups: lined_up }
 }
 
+// Whether some of a mode's flows run through a pump, and these steps leave every valve on them
+// open.
+spec fn can_pump(plant: Plant, from: Lineup, done: [Step], pump: LinkId, lineup: Lineup) -> Bool {
+  lineup.passes(pump) and every route in lineup.routes {
+    every valve: LinkId {
+      if route.parts.has(:link(pump))
+          and route.parts.has(:link(valve))
+          and plant.link_is(valve, :valve) {
+        steps.is_open(from, done, valve)
+      }
+    }
+  }
+}
+
 pub fn Draft.steps_of(self, change: Change) -> List<Step> {
+  require Int(change.from) < @lineups.items.size, Int(change.to) < @lineups.items.size
+  spec from = @lineups[change.from]
+  spec to = @lineups[change.to]
+
+  // In the end, just the valves and pumps that the new mode's flows pass are open and running.
+  claim every id: LinkId {
+    steps.is_open(from, result, id) == (@plant.link_is(id, :valve) and to.passes(id))
+      and steps.is_running(from, result, id) == (@plant.link_is(id, :pump) and to.passes(id))
+  }
+
+  // A valve is only listed if just one of the two modes uses it, and its step really moves it.
+  claim every at, step in result {
+    if step.action is :open | :close {
+      from.passes(step.link) != to.passes(step.link)
+        and steps.is_open(from, result[..at], step.link) == (step.action is :close)
+    }
+  }
+
+  // A pump is started only after its whole path is open.
+  claim every at, step in result {
+    if step.action is :start { can_pump(@plant, from, result[..at], step.link, to) }
+  }
+
+  // A pump is stopped before any of its path closes.
+  claim every at, step in result {
+    every route in from.routes {
+      every pump: LinkId {
+        if step.action is :close
+            and route.parts.has(:link(step.link))
+            and route.parts.has(:link(pump)) {
+          not steps.is_running(from, result[..at], pump)
+        }
+      }
+    }
+  }
+
+  // No pump ever runs against a closed valve.
+  claim every at in 0..=result.size {
+    every pump: LinkId {
+      if steps.is_running(from, result[..at], pump) {
+        can_pump(@plant, from, result[..at], pump, from)
+          or can_pump(@plant, from, result[..at], pump, to)
+      }
+    }
+  }
+
+  proof lineups.works_what_it_passes(@plant, @plant.modes[change.from], from)
+  proof lineups.works_what_it_passes(@plant, @plant.modes[change.to], to)
   steps.steps_between(@lineups[change.from], @lineups[change.to])
 }
 

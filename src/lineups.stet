@@ -30,6 +30,23 @@ pub spec fn is_lineup_for(plant: Plant, mode: Mode, lineup: Lineup) -> Bool {
     and every at, flow in mode.flows { routes.is_route_for(plant, flow, lineup.routes[at]) }
 }
 
+// Whether any of a mode's flows runs through a link.
+pub spec fn Lineup.passes(self, id: LinkId) -> Bool {
+  any route in @routes { route.parts.has(:link(id)) }
+}
+
+// A mode opens just the valves that its flows run through, and runs just those pumps.
+pub proof fn works_what_it_passes(plant: Plant, mode: Mode, lineup: Lineup) {
+  require is_lineup_for(plant, mode, lineup)
+  claim every id: LinkId {
+    lineup.open.has(id) == (plant.link_is(id, :valve) and lineup.passes(id))
+  }
+
+  claim every id: LinkId {
+    lineup.running.has(id) == (plant.link_is(id, :pump) and lineup.passes(id))
+  }
+}
+
 pub fn line_up(plant: Plant, mode: Mode) -> Lineup {
   claim if succeeds { is_lineup_for(plant, mode, result) }
 

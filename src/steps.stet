@@ -46,6 +46,16 @@ pub spec fn has_open_path(from: Lineup, done: [Step], pump: LinkId, lineup: Line
   }
 }
 
+// Whether these steps have stopped every pump that's on one of the old mode's routes through a
+// valve.
+pub spec fn is_unpumped(from: Lineup, done: [Step], valve: LinkId) -> Bool {
+  every route in from.routes {
+    if route.valves.has(valve) {
+      every pump in route.pumps { not is_running(from, done, pump) }
+    }
+  }
+}
+
 // Everything closes before anything opens, so no path is ever open that one of the two modes
 // doesn't have. Within that, the supply is shut first and opened last, so that it never presses on
 // a closed outlet, and a pump starts after those that feed it and stops before them.
@@ -72,6 +82,11 @@ pub fn steps_between(from: Lineup, to: Lineup) -> List<Step> {
   // A pump is started only after its whole path is open.
   claim every at, step in result {
     if step.action is :start { has_open_path(from, result[..at], step.link, to) }
+  }
+
+  // A pump is stopped before any of its path closes.
+  claim every at, step in result {
+    if step.action is :close { is_unpumped(from, result[..at], step.link) }
   }
 
   // No pump ever runs against a closed valve.

@@ -94,6 +94,19 @@ proof fn is_open_for_start(
   }
 }
 
+// A steady pump's valves don't close, and the other pumps stop in an earlier phase.
+proof fn is_stopped_for_close(from: Lineup, to: Lineup, steady: [LinkId], steps: [Step], at: Int) {
+  require is_plan(from, to, steady, steps), 0 <= at < steps.size, steps[at].action is :close
+  claim is_unpumped(from, steps[..at], steps[at].link)
+
+  prove is_needed(from, to, steady, steps[at])
+  prove every pump: LinkId {
+    if is_running(from, steps[..at], pump) { steady.has(pump) }
+  } by {
+    positions_after(from, steps, at, pump)
+  }
+}
+
 proof fn running_pump_has_path(
   from: Lineup,
   to: Lineup,
@@ -149,6 +162,12 @@ proof fn plan_is_safe(from: Lineup, to: Lineup, steady: [LinkId], steps: [Step])
     if steps[at].action is :start { has_open_path(from, steps[..at], steps[at].link, to) }
   } by {
     is_open_for_start(from, to, steady, steps, at, at)
+  }
+
+  claim every at in 0..steps.size {
+    if steps[at].action is :close { is_unpumped(from, steps[..at], steps[at].link) }
+  } by {
+    is_stopped_for_close(from, to, steady, steps, at)
   }
 
   claim every at in 0..=steps.size {
