@@ -1,5 +1,7 @@
 // Which points an open path joins. Only a closed valve or an air gap stops a fluid: it can creep
 // either way through a pump, whether or not that's running.
+part proofs/zones
+
 import graph
 import ./plant { Link, LinkId, Plant, PointId }
 
@@ -25,6 +27,21 @@ pub spec fn is_open_path(plant: Plant, open: [LinkId], path: [PointId]) -> Bool 
   path.size > 0 and every i in 1..path.size { are_linked(plant, open, path[i - 1], path[i]) }
 }
 
+// A path of any length.
+pub spec data Walk { points: List<PointId> }
+
+pub spec fn leads(plant: Plant, open: [LinkId], walk: Walk, a: PointId, b: PointId) -> Bool {
+  is_open_path(plant, open, walk.points)
+    and walk.points[0] == a
+    and walk.points[walk.points.size - 1] == b
+}
+
+// Whether there's an open path in the unit between two points.
+pub spec fn are_joined(plant: Plant, open: [LinkId], a: PointId, b: PointId) -> Bool {
+  opaque
+  any walk: Walk { leads(plant, open, walk, a, b) }
+}
+
 pub spec fn share_zone(zones: Zones, a: PointId, b: PointId) -> Bool {
   zones.items.get(Int(a)) == zones.items.get(Int(b))
 }
@@ -33,6 +50,15 @@ pub spec fn groups_linked_points(plant: Plant, open: [LinkId], zones: Zones) -> 
   every a: PointId {
     every b: PointId {
       if are_linked(plant, open, a, b) { share_zone(zones, a, b) }
+    }
+  }
+}
+
+// Whether points share a zone if an open path joins them, and only then.
+pub spec fn are_zones(plant: Plant, open: [LinkId], zones: Zones) -> Bool {
+  zones.items.size == plant.points.size and every a: PointId {
+    every b: PointId {
+      if Int(a) < zones.items.size { share_zone(zones, a, b) == are_joined(plant, open, a, b) }
     }
   }
 }
@@ -46,10 +72,14 @@ pub fn conducts(plant: Plant, open: [LinkId], id: LinkId) -> Bool {
 
 pub fn zones_of(plant: Plant, open: [LinkId]) -> Zones {
   claim groups_linked_points(plant, open, result)
+  claim are_zones(plant, open, result)
 
   var zones = Zones.filled(plant.points, PointId(0))
   for point: PointId, _ in plant.points { zones[point] = point }
+  proof joins_each_point_to_itself(plant, open)
   for id: LinkId, link in plant.links {
+    invariant zones.items.size == plant.points.size
+    invariant every at, zone in zones.items { are_joined(plant, open, PointId(at), zone) }
     invariant every at, done in plant.links[..Int(id)] {
       if not is_air_gap(plant, done.from)
           and not is_air_gap(plant, done.to)
@@ -60,9 +90,12 @@ pub fn zones_of(plant: Plant, open: [LinkId]) -> Zones {
 
     if not conducts(plant, open, id) { continue }
     (kept, merged) = (zones[link.from], zones[link.to])
+    proof link_joins(plant, open, link.from, link.to)
+    proof joining_is_an_equivalence(plant, open)
     zones.items = zones.items.map(zone => if zone == merged { kept } else { zone })
   }
 
+  proof zones_are_exact(plant, open, zones)
   zones
 }
 
@@ -107,14 +140,4 @@ pub fn edges_between(plant: Plant, edges: [(Int, Int)], from: PointId, to: Point
   path = network.shortest_path(Int(from), Int(to), List.filled(edges.size, u32(1)))
     else panic("the points are joined")
   path.edges
-}
-
-pub proof fn path_stays_in_zone(plant: Plant, open: [LinkId], zones: Zones, path: [PointId]) {
-  require is_open_path(plant, open, path)
-  require groups_linked_points(plant, open, zones)
-  claim share_zone(zones, path[0], path[path.size - 1])
-
-  if path.size > 1 {
-    path_stays_in_zone(plant, open, zones, path[..path.size - 1])
-  }
 }
