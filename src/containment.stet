@@ -1,24 +1,80 @@
 // Where a flow may run without escaping to a main or a drain that its mode doesn't name.
-import ./plant { Flow, Mode, Part, Plant, PointId }
+import ./plant { Flow, LinkId, Mode, Part, Plant, PointId }
 import ./zones
 
+pub spec fn is_named(mode: Mode, point: PointId) -> Bool {
+  any flow in mode.flows {
+    flow.from == point or flow.to == point or flow.via.has(:point(point))
+  }
+}
+
+// To name a main is to name all that's piped to it with no valve, such as its tank.
+pub spec fn is_part_of_named_main(plant: Plant, mode: Mode, point: PointId) -> Bool {
+  any main: PointId {
+    is_named(mode, main) and zones.is_main(plant, main) and zones.are_joined(plant, [], main, point)
+  }
+}
+
+// Whether fluid that gets to a point is in a main that the mode doesn't name, or spills from there
+// into an air gap that it doesn't.
+pub spec fn is_leak(plant: Plant, mode: Mode, open: [LinkId], point: PointId) -> Bool {
+  is_ours = is_part_of_named_main(plant, mode, point)
+  (zones.is_main(plant, point) and not is_ours) or any gap: PointId {
+    zones.spills(plant, open, point, gap)
+      and not is_named(mode, gap)
+      and not (is_ours and zones.spills(plant, [], point, gap))
+  }
+}
+
+// Whether no open path leads from `start` to a leak.
+pub spec fn is_contained(plant: Plant, mode: Mode, open: [LinkId], start: PointId) -> Bool {
+  every point: PointId {
+    if zones.are_joined(plant, open, start, point) { not is_leak(plant, mode, open, point) }
+  }
+}
+
 fn named_points(flow: Flow) -> List<PointId> {
+  claim every point in result {
+    flow.from == point or flow.to == point or flow.via.has(:point(point))
+  }
+
   [flow.from, flow.to] + flow.via.filter_map(part => if part is :point(id) { id } else { none })
 }
 
 // The points that a flow has to keep out of, each with the main or drain that it would escape to.
 pub fn escapes_of(plant: Plant, mode: Mode, flow: Flow) -> Map<Part, PointId> {
+  proved require mode.flows.has(flow)
+  claim every id: PointId, point in plant.points {
+    point.kind is :air_gap or result.has(:point(id)) or is_contained(plant, mode, [], id)
+  }
+
   sections = zones.sections_of(plant)
   outlets = zones.outlets_of(plant, sections)
   named_by_flow = Set.of(named_points(flow))
   named_by_mode = Set.of(mode.flows.flat_map(other => named_points(other)))
+  prove every point: PointId {
+    if named_by_flow.has(point) or named_by_mode.has(point) { is_named(mode, point) }
+  }
 
   var escapes = Map<Part, PointId>()
   for id: PointId, point in plant.points {
+    invariant every done: PointId {
+      if Int(done) < id {
+        zones.is_air_gap(plant, done)
+          or escapes.has(:point(done))
+          or is_contained(plant, mode, [], done)
+      }
+    }
+
     if point.kind is :air_gap { continue }  // A flow ends there, whatever empties it.
 
     // To name a main is to name all that's piped to it with no valve, such as its tank.
     mains = outlets[sections[id]].filter(outlet => plant.points[outlet].fluid() is not none)
+    proof named_outlets_contain(plant, mode, sections, outlets, id)
+    prove every main in mains {
+      zones.is_main(plant, main) and zones.is_outlet(sections, outlets, id, main)
+    }
+
     if mains.any(main => named_by_flow.has(main)) { continue }
 
     if point.fluid() is not none {
@@ -31,4 +87,30 @@ pub fn escapes_of(plant: Plant, mode: Mode, flow: Flow) -> Map<Part, PointId> {
   }
 
   escapes
+}
+
+// A section is contained if the mode names one of its mains, or all of its outlets.
+proof fn named_outlets_contain(
+  plant: Plant,
+  mode: Mode,
+  sections: zones.Zones,
+  outlets: zones.Outlets,
+  start: PointId,
+) {
+  require zones.are_zones(plant, [], sections), Int(start) < plant.points.size
+  require zones.lists_outlets(plant, sections, outlets),
+    zones.has_no_stray_mains(plant, sections, outlets)
+  claim every main: PointId {
+    if zones.is_outlet(sections, outlets, start, main)
+        and zones.is_main(plant, main)
+        and is_named(mode, main) {
+      is_contained(plant, mode, [], start)
+    }
+  }
+
+  claim if every outlet: PointId {
+    if zones.is_outlet(sections, outlets, start, outlet) { is_named(mode, outlet) }
+  } {
+    is_contained(plant, mode, [], start)
+  }
 }

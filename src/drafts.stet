@@ -13,6 +13,8 @@ pub type Draft { pub readonly plant: Plant, pub readonly lineups: SideTable<Mode
   // Each mode's lineup is traced from that mode's flows.
   claim @lineups.items.size == @plant.modes.size
   claim every at, mode in @plant.modes { lineups.is_lineup_for(@plant, mode, @lineups.items[at]) }
+  // No flow escapes to a main or a drain that its mode doesn't name.
+  claim every at, mode in @plant.modes { lineups.contains_flows(@plant, mode, @lineups.items[at]) }
 
 // Fails with the first Problem that it finds.
 pub fn draft(take plant: Plant) -> Draft {

@@ -1,7 +1,11 @@
 // A lineup is the position of every valve and pump of a unit in one mode.
+part proofs/lineups
+
 import graph
-import ./plant { LinkId, Mode, Part, Plant, Problem }
+import ./containment
+import ./plant { Flow, LinkId, Mode, Part, Plant, PointId, Problem }
 import ./routes { Route }
+import ./zones
 
 // There's a route for each of the mode's flows. `open` and `running` have the valves and pumps on
 // those routes, upstream ones first. Every other valve is closed, and every other pump is stopped.
@@ -30,6 +34,20 @@ pub spec fn is_lineup_for(plant: Plant, mode: Mode, lineup: Lineup) -> Bool {
     and every at, flow in mode.flows { routes.is_route_for(plant, flow, lineup.routes[at]) }
 }
 
+// Whether no open path leads from any of a mode's flows to a main or a drain that it doesn't name.
+pub spec fn contains_flows(plant: Plant, mode: Mode, lineup: Lineup) -> Bool {
+  every id: PointId {
+    if is_on_route(plant, lineup, id) { containment.is_contained(plant, mode, lineup.open, id) }
+  }
+}
+
+// Whether a flow passes a point, before any air gap that it ends at.
+pub spec fn is_on_route(plant: Plant, lineup: Lineup, id: PointId) -> Bool {
+  plant.points.get(Int(id)) is some(point)
+    and point.kind is not :air_gap
+    and any route in lineup.routes { route.parts.has(:point(id)) }
+}
+
 // Whether any of a mode's flows runs through a link.
 pub spec fn Lineup.passes(self, id: LinkId) -> Bool {
   any route in @routes { route.parts.has(:link(id)) }
@@ -49,6 +67,9 @@ pub proof fn works_what_it_passes(plant: Plant, mode: Mode, lineup: Lineup) {
 
 pub fn line_up(plant: Plant, mode: Mode) -> Lineup {
   claim if succeeds { is_lineup_for(plant, mode, result) }
+  claim if succeeds { contains_flows(plant, mode, result) } by {
+    lineup_is_contained(plant, mode, result)
+  }
 
   traced = mode.flows.map(flow => routes.trace_flow(plant, mode, flow))
   var ranks = Map<LinkId, Int>()

@@ -18,6 +18,15 @@ pub spec fn is_route_for(plant: Plant, flow: Flow, route: Route) -> Bool {
   }
 }
 
+// Whether closed valves would keep the flow from escaping, at each point of its route.
+pub spec fn can_be_contained(plant: Plant, mode: Mode, route: Route) -> Bool {
+  every id: PointId, point in plant.points {
+    if route.parts.has(:point(id)) and point.kind is not :air_gap {
+      containment.is_contained(plant, mode, [], id)
+    }
+  }
+}
+
 // Whether these parts run unbroken from the flow's source to its destination, by its via in order.
 pub fn is_path_for(plant: Plant, flow: Flow, parts: [Part]) -> Bool {
   parts.size > 0
@@ -38,6 +47,8 @@ pub fn is_path_for(plant: Plant, flow: Flow, parts: [Part]) -> Bool {
 fn can_cross(plant: Plant, inlet: PointId, id: LinkId, outlet: PointId) -> Bool {
   link = plant.links.get(Int(id)) else return false
   point = plant.points.get(Int(inlet)) else return false
+  if Int(outlet) >= plant.points.size { return false }
+
   is_forward = link.from == inlet and link.to == outlet
   is_backward = link.to == inlet and link.from == outlet
   point.kind is not :air_gap and (is_forward or (is_backward and link.kind is not :pump))
@@ -45,13 +56,17 @@ fn can_cross(plant: Plant, inlet: PointId, id: LinkId, outlet: PointId) -> Bool 
 
 // Fails if the flow has no route that valves can contain, or has two that are equally short.
 pub fn trace_flow(plant: Plant, mode: Mode, flow: Flow) -> Route {
-  claim if succeeds { is_route_for(plant, flow, result) }
+  proved require mode.flows.has(flow)
+  claim if succeeds {
+    is_route_for(plant, flow, result) and can_be_contained(plant, mode, result)
+  }
 
   escapes = containment.escapes_of(plant, mode, flow)
   message = match attempt(plant, flow, avoid: escapes.keys()) {
     :found(parts, none) => {
       // The graph library doesn't prove that its paths are unbroken, so we check each one.
       if not is_path_for(plant, flow, parts) { panic("the search finds a path for the flow") }
+      if parts.any(part => escapes.has(part)) { panic("the search avoids what it's told to") }
       return Route {
         valves: links_on(plant, parts, :valve),
         pumps: links_on(plant, parts, :pump),

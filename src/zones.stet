@@ -12,10 +12,22 @@ pub spec fn is_air_gap(plant: Plant, id: PointId) -> Bool {
   plant.points.get(Int(id)) is some(point) and point.kind is :air_gap
 }
 
+// Whether a point is a main or a closed drain.
+pub spec fn is_main(plant: Plant, id: PointId) -> Bool {
+  plant.points.get(Int(id)) is some(point) and point.kind is :main(_) | :closed_drain(_)
+}
+
 // Whether a pipe, a pump or one of these valves runs between two points, and neither is an air gap.
 pub spec fn are_linked(plant: Plant, open: [LinkId], a: PointId, b: PointId) -> Bool {
   not is_air_gap(plant, a) and not is_air_gap(plant, b) and any id: LinkId, link in plant.links {
     runs_between(link, a, b) and (link.kind is not :valve or open.has(id))
+  }
+}
+
+// Whether a pipe, a pump or one of these valves runs from a point into an air gap.
+pub spec fn spills(plant: Plant, open: [LinkId], point: PointId, gap: PointId) -> Bool {
+  is_air_gap(plant, gap) and any id: LinkId, link in plant.links {
+    runs_between(link, point, gap) and (link.kind is not :valve or open.has(id))
   }
 }
 
@@ -104,17 +116,68 @@ pub fn sections_of(plant: Plant) -> Zones { zones_of(plant, []) }
 
 // The shared points that no valve shuts off from each section: the mains and closed drains in it,
 // and the air gaps that it runs into.
-pub fn outlets_of(plant: Plant, sections: Zones) -> SideTable<PointId, List<PointId>> {
-  var outlets = SideTable<PointId, List<PointId>>.filled(plant.points, [])
+pub type Outlets = SideTable<PointId, List<PointId>>
+
+pub spec fn is_outlet(sections: Zones, outlets: Outlets, point: PointId, outlet: PointId) -> Bool {
+  sections.items.get(Int(point)) is some(section)
+    and outlets.items.get(Int(section)) is some(listed)
+    and listed.has(outlet)
+}
+
+pub spec fn lists_outlets(plant: Plant, sections: Zones, outlets: Outlets) -> Bool {
+  every point: PointId {
+    every outlet: PointId {
+      if (point == outlet and is_main(plant, point)) or spills(plant, [], point, outlet) {
+        is_outlet(sections, outlets, point, outlet)
+      }
+    }
+  }
+}
+
+// A main is only listed under its own section.
+pub spec fn has_no_stray_mains(plant: Plant, sections: Zones, outlets: Outlets) -> Bool {
+  every section, listed in outlets.items {
+    every outlet in listed {
+      if is_main(plant, outlet) {
+        sections.items.get(Int(outlet)) is some(own) and Int(own) == section
+      }
+    }
+  }
+}
+
+pub fn outlets_of(plant: Plant, sections: Zones) -> Outlets {
+  claim has_no_stray_mains(plant, sections, result)
+  claim lists_outlets(plant, sections, result)
+
+  var outlets = Outlets.filled(plant.points, [])
   for id: PointId, point in plant.points {
+    invariant every main: PointId {
+      if Int(main) < id and is_main(plant, main) { is_outlet(sections, outlets, main, main) }
+    }
+
     if point.fluid() is not none { outlets[sections[id]].push(id) }
   }
 
-  for link in plant.links {
-    if link.kind is :valve { continue }
-    for (near, far) in [(link.from, link.to), (link.to, link.from)] {
-      if plant.points[far].kind is :air_gap { outlets[sections[near]].push(far) }
+  for at, link in plant.links {
+    invariant every main: PointId {
+      if is_main(plant, main) { is_outlet(sections, outlets, main, main) }
     }
+
+    invariant every done in plant.links[..at] {
+      if done.kind is not :valve and is_air_gap(plant, done.to) {
+        is_outlet(sections, outlets, done.from, done.to)
+      }
+    }
+
+    invariant every done in plant.links[..at] {
+      if done.kind is not :valve and is_air_gap(plant, done.from) {
+        is_outlet(sections, outlets, done.to, done.from)
+      }
+    }
+
+    if link.kind is :valve { continue }
+    if plant.points[link.to].kind is :air_gap { outlets[sections[link.from]].push(link.to) }
+    if plant.points[link.from].kind is :air_gap { outlets[sections[link.to]].push(link.from) }
   }
 
   outlets
