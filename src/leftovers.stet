@@ -1,9 +1,12 @@
 // Follows the fluid that each mode leaves standing in a unit, through any run of the requested
 // changes, and checks what it meets when a change opens the valves around it.
+part proofs/leftovers
+
 import graph
+import ./histories
 import ./lineups { Lineup }
 import ./mixing
-import ./plant { Change, FluidId, ModeId, Part, Plant, PointId, Problem }
+import ./plant { Change, FluidId, LinkId, ModeId, Part, Plant, PointId, Problem }
 import ./zones { Zones }
 
 // Fluid that the mode `left_by` put in a pocket of the unit, whose first junction is `point`.
@@ -16,63 +19,166 @@ pub type Origin = main | leftover(left_by: ModeId, opened_by: Change)
 // The pockets that each mode's flows run through, and so refill.
 type Refills = SideTable<ModeId, Set<PointId>>
 
-pub type Leftovers {
-  refilled: Refills,
-  // All that may be standing in a unit in each mode, by one history or another.
-  standing: SideTable<ModeId, Set<Leftover>>,
-}
+// All that may be standing in a unit in each mode, by one history or another.
+type Standing = SideTable<ModeId, Set<Leftover>>
+
+pub type Leftovers { refilled: Refills, standing: Standing }
 
 pub fn follow(plant: Plant, lineups: SideTable<ModeId, Lineup>) -> Leftovers {
-  pockets = pockets_of(plant)
-  refilled = Refills.filled_by(lineups.items, lineup => {
-    Set.of(lineup.routes.flat_map(route => route.parts.filter_map(part => pockets.get(part))))
-  })
+  proved require lineups.items.size == plant.modes.size
+  claim result.accounts_for(plant, lineups.items)
 
-  var standing = SideTable<ModeId, Set<Leftover>>.filled(plant.modes, Set())
+  refilled = refills_of(plant, lineups)
+  var standing = Standing.filled(plant.modes, Set())
   for left_by: ModeId, _ in plant.modes {
-    joined = zones.zones_of(plant, lineups[left_by].open)
-    for point in refilled[left_by] {
-      fluids = supplies(plant, joined, point)
-      for mode in undisturbed(plant, refilled, left_by, [point]) {
-        for fluid in fluids { standing[mode].add(Leftover { point, fluid, left_by }) }
+    invariant standing.items.size == plant.modes.size and is_carried_on(plant, refilled, standing)
+    invariant every left: Leftover {
+      if Int(left.left_by) < left_by and is_put_in(plant, lineups.items, refilled, left) {
+        lists(standing, left.left_by, left)
       }
+    }
+
+    joined = zones.zones_of(plant, lineups[left_by].open)
+    pockets = refilled[left_by].keys()
+    for at, point in pockets {
+      invariant standing.items.size == plant.modes.size and is_carried_on(plant, refilled, standing)
+      invariant every left: Leftover {
+        if (left.left_by < left_by or (left.left_by == left_by and pockets[..at].has(left.point)))
+            and is_put_in(plant, lineups.items, refilled, left) {
+          lists(standing, left.left_by, left)
+        }
+      }
+
+      put_in = supplies(plant, joined, point).map(fluid => Leftover { point, fluid, left_by })
+      prove every left: Leftover {
+        if left.left_by == left_by
+            and left.point == point
+            and is_put_in(plant, lineups.items, refilled, left) {
+          put_in.has(left)
+        }
+      }
+
+      leave(edit standing, undisturbed(plant, refilled, left_by, [point]), put_in)
     }
   }
 
   Leftovers { refilled, standing }
 }
 
+fn leave(edit standing: Standing, modes: Set<ModeId>, put_in: [Leftover]) {
+  claim standing.items.size == old standing.items.size
+  claim every mode: ModeId {
+    every left: Leftover {
+      lists(standing, mode, left)
+        == (lists(old standing, mode, left) or (modes.has(mode) and put_in.has(left)))
+    }
+  }
+
+  for mode in modes {
+    invariant every other: ModeId {
+      every left: Leftover {
+        lists(standing, other, left)
+          == (lists(old standing, other, left)
+            or (modes.has(other) and not _rest.has(other) and put_in.has(left)))
+      }
+    }
+
+    standing[mode].extend(put_in)
+  }
+}
+
 // The modes that a unit can get to from `start`, without refilling any of these pockets.
 fn undisturbed(plant: Plant, refilled: Refills, start: ModeId, pockets: [PointId]) -> Set<ModeId> {
-  graph.reachable([start], mode => {
-    plant.changes
-      .filter(
-        change => change.from == mode and not pockets.any(pocket => refilled[change.to].has(pocket))
-      )
-      .map(change => change.to)
-  })
+  claim result.has(start) and has_onward_modes(plant, refilled, pockets, result)
+
+  keeping =
+    plant.changes.filter(change => not pockets.any(pocket => refilled[change.to].has(pocket)))
+  graph.reachable(
+    [start],
+    mode => keeping.filter(change => change.from == mode).map(change => change.to),
+  )
+}
+
+fn refills_of(plant: Plant, lineups: SideTable<ModeId, Lineup>) -> Refills {
+  claim has_every_pocket(plant, lineups.items, result)
+
+  pockets = pockets_of(plant)
+  refilled = Refills.filled_by(lineups.items, lineup => pockets_passed(plant, pockets, lineup))
+  prove every point: PointId {
+    if histories.is_junction(plant, point) {
+      stands_for(plant, lineups.items, refilled, pockets[point], point)
+    }
+  }
+
+  refilled
+}
+
+fn pockets_passed(plant: Plant, pockets: Zones, lineup: Lineup) -> Set<PointId> {
+  claim every point: PointId {
+    if zones.are_zones(histories.unit_alone(plant), [], pockets)
+        and histories.is_junction(plant, point) {
+      result.has(pockets[point]) == histories.flushes(plant, lineup, point)
+    }
+  }
+
+  parts = lineup.routes.flat_map(route => route.parts)
+  Set.of(parts.filter_map(part => {
+    :point(id) = part else return none
+    if plant.points[id].kind is :junction { pockets[id] } else { none }
+  }))
 }
 
 // A pocket is some junctions that are piped together inside the unit, with no valve between them. A
 // flow through one of them flushes them all. This gives the first junction of each one's pocket.
-fn pockets_of(plant: Plant) -> Map<Part, PointId> {
+fn pockets_of(plant: Plant) -> Zones {
+  spec alone = histories.unit_alone(plant)
+  claim zones.are_zones(alone, [], result)
+  claim zones.are_joined_to_zones(alone, [], result)
+
   var piped = graph.UnionFind.new()
-  for link in plant.links {
+  proof zones.joins_each_point_to_itself(alone, [])
+  for id: LinkId, link in plant.links {
+    invariant every point: PointId {
+      every first: PointId {
+        if Int(first) == piped.smallest_in_set(Int(point)) {
+          zones.are_joined(alone, [], point, first)
+        }
+      }
+    }
+
+    invariant every point: PointId { 0 <= piped.smallest_in_set(Int(point)) <= Int(point) }
+    invariant every done in plant.links[..Int(id)] {
+      if done.kind is not :valve
+          and not zones.is_air_gap(alone, done.from)
+          and not zones.is_air_gap(alone, done.to) {
+        Int(done.from) < plant.points.size
+          and Int(done.to) < plant.points.size
+          and piped.smallest_in_set(Int(done.from)) == piped.smallest_in_set(Int(done.to))
+      }
+    }
+
     is_inside_unit = [link.from, link.to].all(end => plant.points[end].kind is :junction)
-    if is_inside_unit and link.kind is not :valve { _ = piped.union(Int(link.from), Int(link.to)) }
+    if is_inside_unit and link.kind is not :valve {
+      prove zones.are_joined(alone, [], link.from, PointId(piped.smallest_in_set(Int(link.from))))
+      prove zones.are_joined(alone, [], link.to, PointId(piped.smallest_in_set(Int(link.to))))
+      proof zones.link_joins(alone, [], link.from, link.to)
+      proof zones.joining_is_an_equivalence(alone, [])
+      _ = piped.union(Int(link.from), Int(link.to))
+    }
   }
 
-  var pockets = Map<Part, PointId>()
-  for id: PointId, point in plant.points {
-    if point.kind is :junction { pockets[:point(id)] = PointId(piped.find(Int(id))) }
-  }
-
+  pockets = Zones.filled_by(piped.labels(plant.points.size), first => PointId(first))
+  proof zones.zones_are_exact(alone, [], pockets)
   pockets
 }
 
 // The fluids of the mains that a point is joined to. A filter turns one fluid into another
 // somewhere along the way, so the pipes may hold the destination's as well as the source's.
 fn supplies(plant: Plant, joined: Zones, point: PointId) -> Set<FluidId> {
+  claim every id: PointId, main in plant.points {
+    if main.kind is :main(fluid) and zones.share_zone(joined, id, point) { result.has(fluid) }
+  }
+
   var fluids = Set<FluidId>()
   for id: PointId, other in plant.points {
     if other.kind is :main(fluid) and joined[id] == joined[point] { fluids.add(fluid) }

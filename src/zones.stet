@@ -66,6 +66,13 @@ pub spec fn groups_linked_points(plant: Plant, open: [LinkId], zones: Zones) -> 
   }
 }
 
+// Whether each point is joined to the one that stands for its zone.
+pub spec fn are_joined_to_zones(plant: Plant, open: [LinkId], zones: Zones) -> Bool {
+  every point: PointId {
+    if zones.items.get(Int(point)) is some(zone) { are_joined(plant, open, point, zone) }
+  }
+}
+
 // Whether points share a zone if an open path joins them, and only then.
 pub spec fn are_zones(plant: Plant, open: [LinkId], zones: Zones) -> Bool {
   zones.items.size == plant.points.size and every a: PointId {
@@ -91,7 +98,7 @@ pub fn zones_of(plant: Plant, open: [LinkId]) -> Zones {
   proof joins_each_point_to_itself(plant, open)
   for id: LinkId, link in plant.links {
     invariant zones.items.size == plant.points.size
-    invariant every at, zone in zones.items { are_joined(plant, open, PointId(at), zone) }
+    invariant are_joined_to_zones(plant, open, zones)
     invariant every at, done in plant.links[..Int(id)] {
       if not is_air_gap(plant, done.from)
           and not is_air_gap(plant, done.to)

@@ -88,9 +88,9 @@ pub proof fn joining_is_an_equivalence(plant: Plant, open: [LinkId]) {
   }
 }
 
-proof fn zones_are_exact(plant: Plant, open: [LinkId], zones: Zones) {
+pub proof fn zones_are_exact(plant: Plant, open: [LinkId], zones: Zones) {
   require groups_linked_points(plant, open, zones), zones.items.size == plant.points.size
-  require every at, zone in zones.items { are_joined(plant, open, PointId(at), zone) }
+  require are_joined_to_zones(plant, open, zones)
   claim are_zones(plant, open, zones)
 
   prove every a: PointId {
@@ -111,5 +111,29 @@ proof fn zones_are_exact(plant: Plant, open: [LinkId], zones: Zones) {
     }
   } by {
     joins_through(plant, open, a, b, zones[b])
+  }
+}
+
+// What's joined stays joined if more of the links are open.
+pub proof fn more_links_join(
+  plant: Plant,
+  open: [LinkId],
+  wider: Plant,
+  more: [LinkId],
+  a: PointId,
+  b: PointId,
+) {
+  require are_joined(plant, open, a, b), plant.links == wider.links
+  require every valve in open { more.has(valve) }
+  require every point: PointId {
+    if is_air_gap(wider, point) { is_air_gap(plant, point) }
+  }
+
+  claim are_joined(wider, more, a, b)
+
+  prove every walk: Walk {
+    if leads(plant, open, walk, a, b) { are_joined(wider, more, a, b) }
+  } by {
+    walk_joins(wider, more, walk, a, b)
   }
 }
