@@ -1,4 +1,5 @@
 // Works out everything that goes on the sheets, and refuses a plant that can't be run safely.
+import ./histories
 import ./leftovers
 import ./lineups { Lineup }
 import ./mixing
@@ -10,6 +11,8 @@ import ./zones
 // The units match, so this is the same for each, apart from the tags.
 pub type Draft { pub readonly plant: Plant, pub readonly lineups: SideTable<ModeId, Lineup> }
   claim every lineup in @lineups.items { mixing.keeps_mains_apart(@plant, lineup.open) }
+  // No open path in a unit joins incompatible fluids, in the mains or left by any run of changes.
+  claim histories.keeps_fluids_apart(@plant, @lineups.items)
   // Each mode's lineup is traced from that mode's flows.
   claim @lineups.items.size == @plant.modes.size
   claim every at, mode in @plant.modes { lineups.is_lineup_for(@plant, mode, @lineups.items[at]) }
@@ -29,6 +32,7 @@ pub fn draft(take plant: Plant) -> Draft {
 
   standing = leftovers.follow(plant, lined_up)
   for change in plant.changes { standing.check_change(plant, change, lined_up[change.to]) }
+  proof leftovers.safe_changes_keep_fluids_apart(standing, plant, lined_up.items)
   neighbors.check_neighbors(plant, lined_up, standing)
 
   Draft { plant, lineups: lined_up }
@@ -132,6 +136,9 @@ proof fn fewer_valves_keep_apart(
     not mixing.hold_incompatible_fluids(plant, path[0], path[path.size - 1])
   }
 
-  // Opening more valves can't break a path.
-  prove if every valve in valves { open.has(valve) } { zones.is_open_path(plant, open, path) }
+  (first, last) = (path[0], path[path.size - 1])
+  zones.walk_joins(plant, valves, zones.Walk { points: path }, first, last)
+  if every valve in valves { open.has(valve) } {
+    zones.more_links_join(plant, valves, plant, open, first, last)
+  }
 }

@@ -2,8 +2,11 @@
 // standing fluid, and none of this is built. A history lists the modes that a unit has been in.
 import ./lineups { Lineup }
 import ./mixing
-import ./plant { FluidId, ModeId, Plant, Point, PointId }
+import ./plant { FluidId, LinkId, ModeId, Plant, Point, PointId }
 import ./zones
+
+// A history of any length.
+pub spec data History { modes: List<ModeId> }
 
 // A unit may begin in any mode.
 pub spec fn is_history(plant: Plant, history: [ModeId]) -> Bool {
@@ -37,7 +40,7 @@ pub spec fn unit_alone(plant: Plant) -> Plant {
 // A flow flushes the junctions that it passes, and all those that are piped to them inside the
 // unit.
 pub spec fn flushes(plant: Plant, lineup: Lineup, point: PointId) -> Bool {
-  any passed: PointId {
+  is_junction(plant, point) and any passed: PointId {
     is_junction(plant, passed)
       and lineups.is_on_route(plant, lineup, passed)
       and zones.are_joined(unit_alone(plant), [], passed, point)
@@ -66,5 +69,54 @@ pub spec fn is_left(
     is_supplied(plant, lineup, point, fluid)
   } else {
     is_left(plant, lined_up, history[..history.size - 1], point, fluid)
+  }
+}
+
+// Whether a fluid may be at a point while the last mode's valves are open. Flushing takes a while,
+// so that covers what the unit held as it entered the mode, as well as what it holds in the end.
+pub spec fn may_hold(
+  plant: Plant,
+  lined_up: [Lineup],
+  history: [ModeId],
+  point: PointId,
+  fluid: FluidId,
+) -> Bool {
+  mixing.carries(plant, point, fluid)
+    or is_left(plant, lined_up, history, point, fluid)
+    or is_left(plant, lined_up, before_last(history), point, fluid)
+}
+
+pub spec fn before_last(history: [ModeId]) -> [ModeId] { history[..max(history.size - 1, 0)] }
+
+// The valves that are open in the last mode.
+pub spec fn open_after(lined_up: [Lineup], history: [ModeId]) -> [LinkId] {
+  mode = history.last() else return []
+  lineup = lined_up.get(Int(mode)) else return []
+  lineup.open
+}
+
+// Some fluid at a point.
+pub data Sample { point: PointId, fluid: FluidId }
+
+pub spec fn mix_in_unit(
+  plant: Plant,
+  lined_up: [Lineup],
+  history: [ModeId],
+  a: Sample,
+  b: Sample,
+) -> Bool {
+  is_history(plant, history)
+    and may_hold(plant, lined_up, history, a.point, a.fluid)
+    and may_hold(plant, lined_up, history, b.point, b.fluid)
+    and zones.are_joined(plant, open_after(lined_up, history), a.point, b.point)
+    and mixing.must_not_meet(plant, a.fluid, b.fluid)
+}
+
+// Whether no history ends with an open path in the unit between incompatible fluids.
+pub spec fn keeps_fluids_apart(plant: Plant, lined_up: [Lineup]) -> Bool {
+  every history: History {
+    every a: Sample {
+      every b: Sample { not mix_in_unit(plant, lined_up, history.modes, a, b) }
+    }
   }
 }

@@ -3,7 +3,7 @@
 part proofs/leftovers
 
 import graph
-import ./histories
+import ./histories { History, Sample }
 import ./lineups { Lineup }
 import ./mixing
 import ./plant { Change, FluidId, LinkId, ModeId, Part, Plant, PointId, Problem }
@@ -188,6 +188,10 @@ fn supplies(plant: Plant, joined: Zones, point: PointId) -> Set<FluidId> {
 }
 
 pub fn Leftovers.opened_by(self, change: Change) -> List<Body> {
+  claim every body: Body {
+    if @is_opened_by(change, body) { result.has(body) }
+  }
+
   @standing[change.from].map(left => Body {
     point: left.point,
     fluid: left.fluid,
@@ -196,7 +200,15 @@ pub fn Leftovers.opened_by(self, change: Change) -> List<Body> {
 }
 
 // Whether one run of changes can leave both in a unit at once.
-pub fn Leftovers.can_share_unit(self, plant: Plant, a: Body, b: Body) -> Bool {
+fn Leftovers.can_share_unit(self, plant: Plant, a: Body, b: Body) -> Bool {
+  claim if @coincide(plant, a, b) { result } by {
+    prove every history: History {
+      if @is_in(plant, history.modes, a) and @is_in(plant, history.modes, b) { result }
+    } by {
+      bodies_last_together(self, plant, history.modes, a, b)
+    }
+  }
+
   (:leftover(a_mode, change), :leftover(b_mode, b_change)) = (a.origin, b.origin) else return true
   if change != b_change { return false }
 
@@ -214,20 +226,32 @@ fn Leftovers.both_last_until(
   later: Leftover,
   mode: ModeId,
 ) -> Bool {
+  claim if @last_together(plant, earlier, later, mode) { result }
+
   @standing[later.left_by].has(earlier)
     and undisturbed(plant, @refilled, later.left_by, [earlier.point, later.point]).has(mode)
 }
 
 // Fails if a change to the lineup `to` could join a leftover to a fluid that it mustn't meet.
 pub fn Leftovers.check_change(self, plant: Plant, change: Change, to: Lineup) {
+  claim if succeeds { @is_safe_change(plant, change, to.open) }
+
   joined = zones.zones_of(plant, to.open)
   bodies = bodies_in_mains(plant) + @opened_by(change)
-  (a, b) = find_clash(
-    plant,
-    bodies,
-    body => joined[body.point],
-    (a, b) => @can_share_unit(plant, a, b),
-  ) else return
+  prove every history: History {
+    every body: Body {
+      if last_change(plant, history.modes) == change and @is_in(plant, history.modes, body) {
+        bodies.has(body)
+      }
+    }
+  }
+
+  zoned = bodies.map(body => Zoned { zone: joined[body.point], body })
+  prove every body in bodies {
+    joined.items.get(Int(body.point)) is some(zone) and zoned.has(Zoned { zone, body })
+  }
+
+  (a, b) = @find_clash(plant, zoned, (_, _) => true) else return
   fail Problem {
     line: change.line,
     message: "this change would join {describe(plant, a)} to {describe(plant, b)}, "
@@ -236,6 +260,10 @@ pub fn Leftovers.check_change(self, plant: Plant, change: Change, to: Lineup) {
 }
 
 pub fn bodies_in_mains(plant: Plant) -> List<Body> {
+  claim every body: Body {
+    if is_in_main(plant, body) { result.has(body) }
+  }
+
   var bodies = List<Body>()
   for id: PointId, point in plant.points {
     if point.fluid() is some(fluid) { bodies.push(Body { point: id, fluid, origin: :main }) }
@@ -244,22 +272,61 @@ pub fn bodies_in_mains(plant: Plant) -> List<Body> {
   bodies
 }
 
+pub data Zoned { zone: PointId, body: Body }
+
 // Returns two bodies of incompatible fluids that can be in one zone at the same time.
-pub fn find_clash(
+pub fn Leftovers.find_clash(
+  self,
   plant: Plant,
-  bodies: [Body],
-  zone_of: fn(Body) -> PointId,
-  can_coincide: fn(Body, Body) -> Bool,
+  bodies: [Zoned],
+  are_in_one_unit: fn(Body, Body) -> Bool,
 ) -> (Body, Body)? {
-  grouped = bodies.group_by(body => (zone_of(body), body.fluid))
+  claim if result is none {
+    every a in bodies {
+      every b in bodies {
+        if would_clash(plant, a, b) {
+          are_in_one_unit(a.body, b.body) and not @coincide(plant, a.body, b.body)
+        }
+      }
+    }
+  }
+
+  grouped = bodies.group_by(each => (each.zone, each.body.fluid))
+  prove every each in bodies {
+    grouped.get((each.zone, each.body.fluid)) is some(group) and group.has(each)
+  }
+
   for (zone, fluid), group in grouped {
+    invariant every a in bodies {
+      every b in bodies {
+        if not _rest.has((a.zone, a.body.fluid)) and would_clash(plant, a, b) {
+          are_in_one_unit(a.body, b.body) and not @coincide(plant, a.body, b.body)
+        }
+      }
+    }
+
     for other_fluid: FluidId, _ in plant.fluids {
+      invariant every a in group {
+        every b in bodies {
+          if Int(b.body.fluid) < other_fluid and would_clash(plant, a, b) {
+            are_in_one_unit(a.body, b.body) and not @coincide(plant, a.body, b.body)
+          }
+        }
+      }
+
       if not plant.are_incompatible(fluid, other_fluid) { continue }
       others = grouped.get((zone, other_fluid)) else continue
-      for body in group {
-        if others.first_where(other => can_coincide(body, other)) is some(other) {
-          return (body, other)
+      for at, a in group {
+        invariant every done in group[..at] {
+          every b in others {
+            are_in_one_unit(done.body, b.body) and not @coincide(plant, done.body, b.body)
+          }
         }
+
+        clashing = others.first_where(
+          b => not are_in_one_unit(a.body, b.body) or @can_share_unit(plant, a.body, b.body)
+        )
+        if clashing is some(b) { return (a.body, b.body) }
       }
     }
   }

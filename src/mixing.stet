@@ -16,11 +16,18 @@ pub spec fn carries(plant: Plant, id: PointId, fluid: FluidId) -> Bool {
 }
 
 pub spec fn keeps_mains_apart(plant: Plant, open: [LinkId]) -> Bool {
-  every path: List<PointId> {
-    if zones.is_open_path(plant, open, path) {
-      not hold_incompatible_fluids(plant, path[0], path[path.size - 1])
+  every a: PointId {
+    every b: PointId {
+      if zones.are_joined(plant, open, a, b) { not hold_incompatible_fluids(plant, a, b) }
     }
   }
+}
+
+// Whether two of the plant's fluids were declared incompatible, in either order.
+pub spec fn must_not_meet(plant: Plant, x: FluidId, y: FluidId) -> Bool {
+  Int(x) < plant.fluids.size
+    and Int(y) < plant.fluids.size
+    and any pair in plant.incompatible { pair == (x, y) or pair == (y, x) }
 }
 
 fn must_stay_apart(plant: Plant, a: PointId, b: PointId) -> Bool {
@@ -62,15 +69,6 @@ pub fn check_mains(plant: Plant, open: [LinkId], line: Int?) {
   claim if succeeds { keeps_mains_apart(plant, open) }
 
   joined = zones.zones_of(plant, open)
-  prove every path: List<PointId> {
-    if zones.is_open_path(plant, open, path) {
-      zones.share_zone(joined, path[0], path[path.size - 1])
-    }
-  } by {
-    // Each link of the path stays in one zone, so the whole path does.
-    zones.path_stays_in_zone(plant, open, joined, path)
-  }
-
   (a, b) = find_joined_mains(plant, joined) else return
   ends = "{describe_main(plant, a)} to {describe_main(plant, b)}"
   fail Problem {

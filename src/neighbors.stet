@@ -1,7 +1,7 @@
 // Checks paths that run from one unit to another through the mains. Each unit is safe by itself,
 // but two that open onto the same main can join what neither joins alone.
 import graph
-import ./leftovers { Body, Leftovers }
+import ./leftovers { Body, Leftovers, Zoned }
 import ./lineups { Lineup }
 import ./plant { ModeId, Plant, PointId, Problem }
 import ./zones { Zones }
@@ -33,11 +33,13 @@ pub fn check_neighbors(plant: Plant, lineups: SideTable<ModeId, Lineup>, standin
         .filter(body => reaches[change.to][body.point] is not none)
     }
 
-    (a, b) = leftovers.find_clash(
+    (a, b) = standing.find_clash(
       plant,
-      bodies,
-      body => PointId(labels[Int(main_of(body, sections, reaches))]),
-      (a, b) => not are_in_one_unit(plant, a, b) or standing.can_share_unit(plant, a, b),
+      bodies.map(body => Zoned {
+        zone: PointId(labels[Int(main_of(body, sections, reaches))]),
+        body,
+      }),
+      (a, b) => are_in_one_unit(plant, a, b),
     ) else continue
 
     (from, to) = (main_of(a, sections, reaches), main_of(b, sections, reaches))

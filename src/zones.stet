@@ -77,7 +77,11 @@ pub spec fn are_joined_to_zones(plant: Plant, open: [LinkId], zones: Zones) -> B
 pub spec fn are_zones(plant: Plant, open: [LinkId], zones: Zones) -> Bool {
   zones.items.size == plant.points.size and every a: PointId {
     every b: PointId {
-      if Int(a) < zones.items.size { share_zone(zones, a, b) == are_joined(plant, open, a, b) }
+      if are_joined(plant, open, a, b) {
+        share_zone(zones, a, b)
+      } else {
+        Int(a) >= zones.items.size or not share_zone(zones, a, b)
+      }
     }
   }
 }

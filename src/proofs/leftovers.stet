@@ -87,7 +87,7 @@ spec fn Leftovers.stands_after(self, history: [ModeId], left: Leftover) -> Bool 
     and lists(@standing, left.left_by, left)
 }
 
-pub proof fn left_fluid_stands(
+proof fn left_fluid_stands(
   found: Leftovers,
   plant: Plant,
   lined_up: [Lineup],
@@ -113,17 +113,268 @@ pub proof fn left_fluid_stands(
   }
 }
 
-pub proof fn what_stands_is_listed(
-  found: Leftovers,
-  plant: Plant,
-  history: [ModeId],
-  left: Leftover,
-) {
+proof fn what_stands_is_listed(found: Leftovers, plant: Plant, history: [ModeId], left: Leftover) {
   require is_carried_on(plant, found.refilled, found.standing), histories.is_history(plant, history)
   require found.stands_after(history, left)
   claim lists(found.standing, history[history.size - 1], left)
 
   if not refills(found.refilled, history[history.size - 1], left.point) {
     what_stands_is_listed(found, plant, history[..history.size - 1], left)
+  }
+}
+
+// What `both_last_until` looks for. Any set that a search could end with has to have `mode`.
+spec fn Leftovers.last_together(
+  self,
+  plant: Plant,
+  earlier: Leftover,
+  later: Leftover,
+  mode: ModeId,
+) -> Bool {
+  lists(@standing, later.left_by, earlier) and every modes: Set<ModeId> {
+    if modes.has(later.left_by)
+        and has_onward_modes(plant, @refilled, [earlier.point, later.point], modes) {
+      modes.has(mode)
+    }
+  }
+}
+
+proof fn leftovers_last_together(
+  found: Leftovers,
+  plant: Plant,
+  history: [ModeId],
+  a: Leftover,
+  b: Leftover,
+) {
+  require is_carried_on(plant, found.refilled, found.standing), histories.is_history(plant, history)
+  require found.stands_after(history, a), found.stands_after(history, b)
+
+  spec mode = history[history.size - 1]
+  claim found.last_together(plant, a, b, mode) or found.last_together(plant, b, a, mode)
+
+  if refills(found.refilled, mode, a.point) {
+    what_stands_is_listed(found, plant, history, b)
+  } else if refills(found.refilled, mode, b.point) {
+    what_stands_is_listed(found, plant, history, a)
+  } else {
+    leftovers_last_together(found, plant, history[..history.size - 1], a, b)
+  }
+}
+
+// The change by which a unit entered its last mode.
+pub spec fn last_change(plant: Plant, history: [ModeId]) -> Change? {
+  claim if result is some(change) {
+    plant.changes.has(change)
+      and history.size > 1
+      and change.from == history[history.size - 2]
+      and change.to == history[history.size - 1]
+  }
+
+  if history.size < 2 { return none }
+  at = try plant.changes.find_where(
+    change => change.from == history[history.size - 2] and change.to == history[history.size - 1]
+  )
+  plant.changes[at]
+}
+
+pub spec fn is_in_main(plant: Plant, body: Body) -> Bool {
+  body.origin is :main and mixing.carries(plant, body.point, body.fluid)
+}
+
+spec fn left_as(body: Body, left_by: ModeId) -> Leftover {
+  Leftover { point: body.point, fluid: body.fluid, left_by }
+}
+
+pub spec fn Leftovers.is_opened_by(self, change: Change, body: Body) -> Bool {
+  body.origin is :leftover(left_by, opener)
+    and opener == change
+    and lists(@standing, change.from, left_as(body, left_by))
+}
+
+// Whether a body is there as a unit enters the last mode of a history.
+pub spec fn Leftovers.is_in(self, plant: Plant, history: [ModeId], body: Body) -> Bool {
+  :leftover(left_by, change) = body.origin else return is_in_main(plant, body)
+  histories.is_history(plant, history)
+    and is_carried_on(plant, @refilled, @standing)
+    and last_change(plant, history) == change
+    and @is_opened_by(change, body)
+    and @stands_after(histories.before_last(history), left_as(body, left_by))
+}
+
+pub spec fn would_clash(plant: Plant, a: Zoned, b: Zoned) -> Bool {
+  a.zone == b.zone and mixing.must_not_meet(plant, a.body.fluid, b.body.fluid)
+}
+
+// Whether some history puts both in one unit at once.
+pub spec fn Leftovers.coincide(self, plant: Plant, a: Body, b: Body) -> Bool {
+  any history: History {
+    @is_in(plant, history.modes, a) and @is_in(plant, history.modes, b)
+  }
+}
+
+proof fn bodies_last_together(found: Leftovers, plant: Plant, history: [ModeId], a: Body, b: Body) {
+  require found.is_in(plant, history, a), found.is_in(plant, history, b)
+  claim if a.origin is :leftover(a_mode, change) and b.origin is :leftover(b_mode, _) {
+    found.last_together(plant, left_as(a, a_mode), left_as(b, b_mode), change.from)
+      or found.last_together(plant, left_as(b, b_mode), left_as(a, a_mode), change.from)
+  }
+
+  if a.origin is :leftover(a_mode, _) and b.origin is :leftover(b_mode, _) {
+    leftovers_last_together(
+      found,
+      plant,
+      histories.before_last(history),
+      left_as(a, a_mode),
+      left_as(b, b_mode),
+    )
+  }
+}
+
+pub spec fn Leftovers.is_body_of(
+  self,
+  plant: Plant,
+  lined_up: [Lineup],
+  history: [ModeId],
+  sample: Sample,
+  body: Body,
+) -> Bool {
+  @is_in(plant, history, body)
+    and body.fluid == sample.fluid
+    and zones.are_joined(plant, histories.open_after(lined_up, history), sample.point, body.point)
+}
+
+// Whatever a unit may hold is joined to a body of the same fluid, so it's enough to check those.
+pub proof fn sample_has_body(
+  found: Leftovers,
+  plant: Plant,
+  lined_up: [Lineup],
+  history: [ModeId],
+  sample: Sample,
+) {
+  require found.accounts_for(plant, lined_up), histories.is_history(plant, history)
+  require histories.may_hold(plant, lined_up, history, sample.point, sample.fluid)
+  claim any body: Body { found.is_body_of(plant, lined_up, history, sample, body) }
+
+  (point, fluid, open) = (sample.point, sample.fluid, histories.open_after(lined_up, history))
+  if histories.is_left(plant, lined_up, histories.before_last(history), point, fluid) {
+    only_junctions_are_filled(plant, lined_up, histories.before_last(history), point, fluid)
+    prove every pocket: PointId {
+      if stands_for(plant, lined_up, found.refilled, pocket, point) {
+        any body: Body { found.is_body_of(plant, lined_up, history, sample, body) }
+      }
+    } by {
+      leftover_has_body(found, plant, lined_up, history, sample, pocket)
+    }
+  } else {
+    // It's in a main, or has just come from one.
+    zones.joins_each_point_to_itself(plant, open)
+    prove any main: PointId {
+      mixing.carries(plant, main, fluid) and zones.are_joined(plant, open, main, point)
+    }
+
+    prove every main: PointId {
+      if mixing.carries(plant, main, fluid) and zones.are_joined(plant, open, main, point) {
+        any body: Body { found.is_body_of(plant, lined_up, history, sample, body) }
+      }
+    } by {
+      zones.joins_both_ways(plant, open, main, point)
+      prove found.is_body_of(plant, lined_up, history, sample, Body {
+        point: main,
+        fluid,
+        origin: :main,
+      })
+    }
+  }
+}
+
+proof fn only_junctions_are_filled(
+  plant: Plant,
+  lined_up: [Lineup],
+  history: [ModeId],
+  point: PointId,
+  fluid: FluidId,
+) {
+  require histories.is_left(plant, lined_up, history, point, fluid)
+  claim histories.is_junction(plant, point)
+}
+
+proof fn leftover_has_body(
+  found: Leftovers,
+  plant: Plant,
+  lined_up: [Lineup],
+  history: [ModeId],
+  sample: Sample,
+  pocket: PointId,
+) {
+  require found.accounts_for(plant, lined_up), histories.is_history(plant, history)
+  require histories.is_left(
+    plant,
+    lined_up,
+    histories.before_last(history),
+    sample.point,
+    sample.fluid,
+  )
+  require stands_for(plant, lined_up, found.refilled, pocket, sample.point)
+  claim any body: Body { found.is_body_of(plant, lined_up, history, sample, body) }
+
+  (earlier, open) = (histories.before_last(history), histories.open_after(lined_up, history))
+  left_fluid_stands(found, plant, lined_up, earlier, sample.point, sample.fluid, pocket)
+  zones.more_links_join(histories.unit_alone(plant), [], plant, open, sample.point, pocket)
+  prove last_change(plant, history) is not none
+  if last_refill(found.refilled, earlier, pocket) is some(left_by)
+      and last_change(plant, history) is some(change) {
+    body = Body { point: pocket, fluid: sample.fluid, origin: :leftover(left_by, change) }
+    what_stands_is_listed(found, plant, earlier, left_as(body, left_by))
+    prove found.is_body_of(plant, lined_up, history, sample, body)
+  }
+}
+
+// Whether no two bodies that these valves join are incompatible, in any unit that makes this
+// change.
+pub spec fn Leftovers.is_safe_change(self, plant: Plant, change: Change, open: [LinkId]) -> Bool {
+  every history: History {
+    every a: Body {
+      every b: Body {
+        if last_change(plant, history.modes) == change
+            and @is_in(plant, history.modes, a)
+            and @is_in(plant, history.modes, b)
+            and zones.are_joined(plant, open, a.point, b.point) {
+          not mixing.must_not_meet(plant, a.fluid, b.fluid)
+        }
+      }
+    }
+  }
+}
+
+pub proof fn safe_changes_keep_fluids_apart(found: Leftovers, plant: Plant, lined_up: [Lineup]) {
+  require found.accounts_for(plant, lined_up)
+  require every lineup in lined_up { mixing.keeps_mains_apart(plant, lineup.open) }
+  require every change in plant.changes {
+    lined_up.get(Int(change.to)) is some(to) and found.is_safe_change(plant, change, to.open)
+  }
+
+  claim histories.keeps_fluids_apart(plant, lined_up)
+
+  prove every history: History {
+    every a: Sample {
+      every b: Sample {
+        not histories.mix_in_unit(plant, lined_up, history.modes, a, b)
+      }
+    }
+  } by {
+    open = histories.open_after(lined_up, history.modes)
+    sample_has_body(found, plant, lined_up, history.modes, a)
+    sample_has_body(found, plant, lined_up, history.modes, b)
+    prove every first: Body {
+      every second: Body {
+        not (found.is_body_of(plant, lined_up, history.modes, a, first)
+          and found.is_body_of(plant, lined_up, history.modes, b, second))
+      }
+    } by {
+      zones.joins_both_ways(plant, open, a.point, first.point)
+      zones.joins_through(plant, open, first.point, a.point, b.point)
+      zones.joins_through(plant, open, first.point, b.point, second.point)
+      prove not mixing.hold_incompatible_fluids(plant, first.point, second.point)
+    }
   }
 }

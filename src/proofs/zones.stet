@@ -1,7 +1,7 @@
 // Facts about open paths.
 part of zones
 
-pub proof fn path_stays_in_zone(plant: Plant, open: [LinkId], zones: Zones, path: [PointId]) {
+proof fn path_stays_in_zone(plant: Plant, open: [LinkId], zones: Zones, path: [PointId]) {
   require is_open_path(plant, open, path)
   require groups_linked_points(plant, open, zones)
   claim share_zone(zones, path[0], path[path.size - 1])
@@ -11,7 +11,7 @@ pub proof fn path_stays_in_zone(plant: Plant, open: [LinkId], zones: Zones, path
   }
 }
 
-proof fn walk_joins(plant: Plant, open: [LinkId], walk: Walk, a: PointId, b: PointId) {
+pub proof fn walk_joins(plant: Plant, open: [LinkId], walk: Walk, a: PointId, b: PointId) {
   require leads(plant, open, walk, a, b)
   claim are_joined(plant, open, a, b)
 }
