@@ -1,4 +1,5 @@
 // Works out everything that goes on the sheets, and refuses a plant that can't be run safely.
+import ./galleries
 import ./histories
 import ./leftovers
 import ./lineups { Lineup }
@@ -13,6 +14,8 @@ pub type Draft { pub readonly plant: Plant, pub readonly lineups: SideTable<Mode
   claim every lineup in @lineups.items { mixing.keeps_mains_apart(@plant, lineup.open) }
   // No open path in a unit joins incompatible fluids, in the mains or left by any run of changes.
   claim histories.keeps_fluids_apart(@plant, @lineups.items)
+  // Nor does a path through other units.
+  claim galleries.keeps_fluids_apart(@plant, @lineups.items)
   // Each mode's lineup is traced from that mode's flows.
   claim @lineups.items.size == @plant.modes.size
   claim every at, mode in @plant.modes { lineups.is_lineup_for(@plant, mode, @lineups.items[at]) }

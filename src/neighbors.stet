@@ -1,9 +1,14 @@
 // Checks paths that run from one unit to another through the mains. Each unit is safe by itself,
 // but two that open onto the same main can join what neither joins alone.
+part proofs/neighbors
+
 import graph
+import ./galleries { Gallery, Meeting, Place }
+import ./histories { History, Sample }
 import ./leftovers { Body, Leftovers, Zoned }
 import ./lineups { Lineup }
-import ./plant { ModeId, Plant, PointId, Problem }
+import ./mixing
+import ./plant { LinkId, ModeId, Plant, PointId, Problem }
 import ./zones { Zones }
 
 // The mains that a unit in `mode` joins to each other.
@@ -12,62 +17,148 @@ type Bridge { mode: ModeId, ends: (Int, Int) }
 // For each point of a unit, a main that it's joined to, if there is one. A main is known by its
 // section, so two that are piped together count as one.
 type Reach = SideTable<PointId, PointId?>
+type Reaches = SideTable<ModeId, Reach>
+
+// The mains while there are units in each of these modes. `joined` has a zone for each section.
+type Mains { modes: [ModeId], sections: read Zones, reaches: read Reaches, joined: Zones }
 
 // A change only ever has part of one of its two modes open, so it's enough to look at whole modes.
 // We suppose that there are enough units for every mode to be in use at once.
 pub fn check_neighbors(plant: Plant, lineups: SideTable<ModeId, Lineup>, standing: Leftovers) {
-  if plant.units.size == 1 { return }
+  proved require standing.accounts_for(plant, lineups.items)
+  proved require histories.keeps_fluids_apart(plant, lineups.items)
+  claim if succeeds { galleries.keeps_fluids_apart(plant, lineups.items) }
+
+  if plant.units.size == 1 {
+    proof lone_unit_is_safe(plant, lineups.items)
+    return
+  }
 
   sections = zones.sections_of(plant)
-  reaches =
-    SideTable<ModeId, Reach>.filled_by(lineups.items, lineup => reach_of(plant, sections, lineup))
-  for modes in combinations(plant) {
-    bridges = modes.flat_map(mode => bridges_of(plant, mode, sections, reaches[mode]))
-    var joined = graph.UnionFind.new()
-    for bridge in bridges { _ = joined.union(bridge.ends.0, bridge.ends.1) }
-    labels = joined.labels(plant.points.size)
+  reaches = Reaches.filled_by(lineups.items, lineup => reach_of(plant, sections, lineup))
+  prove are_reaches(plant, lineups.items, reaches)
+  in_use_together = combinations(plant)
+  for at, modes in in_use_together {
+    invariant every done in in_use_together[..at] { are_safe_together(plant, lineups.items, done) }
 
-    var bodies = leftovers.bodies_in_mains(plant)
-    for change in plant.changes.filter(change => modes.has(change.to)) {
-      bodies += standing.opened_by(change)
-        .filter(body => reaches[change.to][body.point] is not none)
+    bridges = modes.flat_map(mode => bridges_of(plant, mode, sections, reaches[mode]))
+    prove every mode in modes {
+      reaches.items.get(Int(mode)) is some(reach) and has_bridges(plant, sections, reach, bridges)
     }
 
-    (a, b) = standing.find_clash(
-      plant,
-      bodies.map(body => Zoned {
-        zone: PointId(labels[Int(main_of(body, sections, reaches))]),
-        body,
-      }),
-      (a, b) => are_in_one_unit(plant, a, b),
-    ) else continue
+    mains = Mains { modes, sections, reaches, joined: join_mains(plant, bridges) }
+    bodies = shared_bodies(plant, standing, mains)
+    (a, b) = standing.find_clash(plant, bodies, (a, b) => are_in_one_unit(plant, a, b)) else {
+      proof no_clash_is_safe(plant, lineups.items, standing, mains, bodies)
+      continue
+    }
 
-    (from, to) = (main_of(a, sections, reaches), main_of(b, sections, reaches))
+    (from, to) = (mains.nearest(a), mains.nearest(b))
     crossed = zones.edges_between(plant, bridges.map(bridge => bridge.ends), from, to)
     fail explain(plant, a, b, crossed.map(index => bridges[index].mode))
   }
 }
 
+// Which mains the units join to each other, between them.
+fn join_mains(plant: Plant, bridges: [Bridge]) -> Zones {
+  require every bridge in bridges {
+    0 <= bridge.ends.0 < plant.points.size and 0 <= bridge.ends.1 < plant.points.size
+  }
+
+  claim result.items.size == plant.points.size
+  claim every bridge in bridges { result.items[bridge.ends.0] == result.items[bridge.ends.1] }
+
+  var joined = graph.UnionFind.new()
+  for at, bridge in bridges {
+    invariant every done in bridges[..at] {
+      joined.smallest_in_set(done.ends.0) == joined.smallest_in_set(done.ends.1)
+    }
+
+    _ = joined.union(bridge.ends.0, bridge.ends.1)
+  }
+
+  Zones.filled_by(joined.labels(plant.points.size), first => PointId(first))
+}
+
+// The fluids in the mains, and the leftovers that a change into one of these modes opens to a main.
+fn shared_bodies(plant: Plant, standing: Leftovers, mains: Mains) -> List<Zoned> {
+  claim has_shared_bodies(plant, standing, mains, result)
+
+  var bodies = leftovers.bodies_in_mains(plant)
+  for at, change in plant.changes {
+    invariant every body: Body {
+      if leftovers.is_in_main(plant, body) { bodies.has(body) }
+    }
+
+    invariant every done in plant.changes[..at] {
+      every body: Body {
+        if mains.modes.has(done.to)
+            and standing.is_opened_by(done, body)
+            and mains.zone_in(done.to, body.point) is not none {
+          bodies.has(body)
+        }
+      }
+    }
+
+    if not mains.modes.has(change.to) { continue }
+    bodies += standing.opened_by(change)
+      .filter(body => mains.reaches[change.to][body.point] is not none)
+  }
+
+  bodies.map(body => Zoned { zone: mains.joined[mains.nearest(body)], body })
+}
+
 // Each largest set of modes that can be in use at once: one from each group that takes turns, and
 // all of the rest.
 fn combinations(plant: Plant) -> List<List<ModeId>> {
+  require every group in plant.turn_groups { not group.is_empty() }
+  claim every gallery: Gallery {
+    if galleries.is_possible(plant, gallery) {
+      any modes in result { covers(modes, [], gallery) }
+    }
+  }
+
   var free = List<ModeId>()
   for mode: ModeId, _ in plant.modes {
+    invariant every done: ModeId {
+      if Int(done) < mode {
+        free.has(done) or any group in plant.turn_groups { group.has(done) }
+      }
+    }
+
     if plant.turn_group(mode) is none { free.push(mode) }
   }
 
   var found: List<List<ModeId>> = [free]
-  for group in plant.turn_groups {
-    found = found.flat_map(modes => group.map(mode => modes + [mode]))
+  prove every gallery: Gallery {
+    if galleries.is_possible(plant, gallery) { covers(found[0], plant.turn_groups, gallery) }
+  }
+
+  for at, group in plant.turn_groups {
+    invariant every gallery: Gallery {
+      if galleries.is_possible(plant, gallery) {
+        any modes in found { covers(modes, plant.turn_groups[at..], gallery) }
+      }
+    }
+
+    longer = found.flat_map(modes => group.map(mode => modes + [mode]))
+    proof one_of_a_group_is_enough(plant, at, found, longer)
+    found = longer
   }
 
   found
 }
 
 fn reach_of(plant: Plant, sections: Zones, lineup: Lineup) -> Reach {
+  claim is_reach(plant, lineup, result)
+
   joined = zones.zones_of(plant, lineup.open)
   var by_zone = Reach.filled(plant.points, none)
   for id: PointId, point in plant.points {
+    invariant every main: PointId {
+      if Int(main) < id and zones.is_main(plant, main) { by_zone[joined[main]] is not none }
+    }
+
     if point.fluid() is not none { by_zone[joined[id]] = sections[id] }
   }
 
@@ -75,6 +166,8 @@ fn reach_of(plant: Plant, sections: Zones, lineup: Lineup) -> Reach {
 }
 
 fn bridges_of(plant: Plant, mode: ModeId, sections: Zones, reach: Reach) -> List<Bridge> {
+  claim has_bridges(plant, sections, reach, result)
+
   var bridges = List<Bridge>()
   for id: PointId, point in plant.points {
     if point.fluid() is not none and reach[id] is some(main) and main != sections[id] {
@@ -86,9 +179,9 @@ fn bridges_of(plant: Plant, mode: ModeId, sections: Zones, reach: Reach) -> List
 }
 
 // The main by which other units can reach a body.
-fn main_of(body: Body, sections: Zones, reaches: SideTable<ModeId, Reach>) -> PointId {
-  :leftover(_, change) = body.origin else return sections[body.point]
-  reaches[change.to][body.point] else panic("only leftovers that reach a main are looked at")
+fn Mains.nearest(self, body: Body) -> PointId {
+  :leftover(_, change) = body.origin else return @sections[body.point]
+  @reaches[change.to][body.point] else panic("only leftovers that reach a main are looked at")
 }
 
 // Two leftovers have to be in one unit if they're opened by a mode that only one unit may be in.

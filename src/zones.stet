@@ -96,6 +96,7 @@ pub fn conducts(plant: Plant, open: [LinkId], id: LinkId) -> Bool {
 pub fn zones_of(plant: Plant, open: [LinkId]) -> Zones {
   claim groups_linked_points(plant, open, result)
   claim are_zones(plant, open, result)
+  claim every zone in result.items { Int(zone) < plant.points.size }
 
   var zones = Zones.filled(plant.points, PointId(0))
   for point: PointId, _ in plant.points { zones[point] = point }
