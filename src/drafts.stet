@@ -74,6 +74,11 @@ pub fn Draft.steps_of(self, change: Change) -> List<Step> {
     }
   }
 
+  // At no step are valves open together that aren't open together in one of the two modes.
+  claim every at in 0..=result.size {
+    steps.is_within(from, result[..at], from) or steps.is_within(from, result[..at], to)
+  }
+
   // A pump is started only after its whole path is open.
   claim every at, step in result {
     if step.action is :start { can_pump(@plant, from, result[..at], step.link, to) }
