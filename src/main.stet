@@ -32,6 +32,12 @@ fn chosen_units(plant: Plant, names: [Text]) -> List<Unit> {
 }
 
 fn run(options: Options) -> u8 {
+  // A plant that's refused gets no sheets at all.
+  claim if fails { io.save_or_print never called }
+  claim before io.save_or_print { drafts.draft returned _ }
+  claim never uses files except [files.read, io.save_or_print]
+  claim never uses Stdout except [io.save_or_print]
+
   source = options.description.path()
   description = io.read_text(source)
   if options.out is some(out) and io.is_same_file(source, out.path()) {

@@ -33,6 +33,9 @@ type Reader {
 
 // Fails with a Problem at the first mistake.
 pub fn read_plant(description: Str) -> Plant {
+  // No two valves or pumps have the same tag.
+  claim if succeeds { tags.are_unique(result) }
+
   var reader = Reader {}
   for index, line in description.trim_prefix("\u{feff}").lines() {
     reader.line = index + 1
