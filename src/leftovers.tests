@@ -61,6 +61,27 @@ test "two leftovers don't meet if no one run of changes leaves both" {
   }
 }
 
+test "two leftovers don't meet if either is flushed before they're joined" {
+  expect refusal(
+    two_spools + """
+      main hose carries water; valve hose-in hose b; mode rinse-b; flow water from hose to sump
+      mode idle; change lye to idle; change acid to rinse-b; change lye to acid
+      change rinse-b to idle; change idle to rinse-both
+      """
+  ) == "not refused"
+}
+
+test "a closed drain's fluid isn't left in the pipes that run into it" {
+  expect refusal("""
+    fluid water acid lye; incompatible acid with lye; drain sewer carries acid; drain sump air-gap
+    main water-main carries water; main lye-main carries lye; point a; unit 1
+    valve water-in water-main a; valve lye-in lye-main a; valve to-sewer a sewer; valve out a sump
+    mode rinse; flow water from water-main to sewer; mode lye; flow lye from lye-main to sump
+    change rinse to lye
+    """)
+    == "not refused"
+}
+
 test "a pipe that's always open to a drain still holds what last ran through it" {
   expect refusal("""
     fluid acid lye waste; incompatible acid with lye; drain sewer carries waste; point a; unit 1

@@ -32,6 +32,16 @@ test "modes only take turns with those that are listed with them" {
     .starts_with("units that are in souring and sweetening")
 }
 
+test "leftovers in two units can meet if their modes take turns in different groups" {
+  two_flushes = example
+      .replace("change cleaning to flushing", "")
+      .replace("one-at-a-time flushing", "")
+    + "mode rinsing; flow flush-water from flush-tank to waste-trench; change cleaning to rinsing; "
+  expect refusal(two_flushes + "one-at-a-time flushing rinsing") == "not refused"
+  expect refusal(two_flushes + "one-at-a-time flushing; one-at-a-time rinsing")
+    .starts_with("units that are in flushing and rinsing at the same time could join seawater left")
+}
+
 test "a leftover can't reach a main by way of another unit" {
   // Flushing with filtrate is only a danger because producing joins that main to the intake.
   backwashed = example

@@ -190,9 +190,21 @@ fn Floor.take_step(edit self, index: Int) {
   @steps_done += 1
 }
 
+// The proofs suppose that operators finish flushing and take turns, so a sheet has to tell them to.
+fn Floor.expect_preconditions(self, sheet: Sheet, from: Str, to: Str) {
+  lines = sheet.rows.map(row => row.join(" "))
+  expect lines.has("It has been in {from} long enough to displace what was in it before.")
+    == not @plant.modes[from].is_empty()
+
+  groups = @plant.turn_groups.filter(group => group.has(to) and @plant.units.size > 1)
+  expect lines.filter(line => line.starts_with("No other unit"))
+    == groups.map(group => "No other unit is in, entering or leaving {group.join(" or ")}.")
+}
+
 fn Floor.begin_change(edit self, index: Int, to: Str) {
   operator = copy @operators[index]
   sheet = copy @sheets["Unit {operator.unit}: change from {operator.from} to {to}"]
+  @expect_preconditions(sheet, operator.from, to)
   for row in sheet.rows.filter(row => row is ["No", "other", "unit", ..]) {
     busy = row.map(word => word.trim_suffix("."))
     if @operators.any(

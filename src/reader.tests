@@ -28,6 +28,20 @@ test "reads fluids, points and what runs between them" {
   expect not described.are_incompatible(FluidId(0), FluidId(0))
 }
 
+test "every name in a statement's list counts" {
+  described = read_plant(
+    piping + """
+      fluid lye soap
+      incompatible acid with sea lye soap
+      mode rinse
+      mode wash
+      one-at-a-time wash idle rinse
+      """
+  )
+  expect described.incompatible.map(((a, b)) => (Int(a), Int(b))) == [(1, 0), (1, 2), (1, 3)]
+  expect described.turn_groups == [[ModeId(2), ModeId(0), ModeId(1)]]
+}
+
 test "skips comments, blank lines and a byte-order mark, and accepts tabs and CR LF" {
   described = read_plant("\u{feff}# a note\r\n\r\n\tfluid\tacid#2 sea # brine\r\nunit 1\nmode idle")
   expect described.fluids.map(fluid => fluid.name) == ["acid#2", "sea"]

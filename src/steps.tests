@@ -51,6 +51,17 @@ test "a pump stops if the one that feeds it has to" {
   expect change(plant, 0, 1) == "stop second, stop first, open to-spill, start first, start second"
 }
 
+test "a pump stops if it feeds one that has to stop for another's sake" {
+  dosed = "flow sea from feed to north; flow sea from tank to north; "
+  plant = sketch(
+    series
+      + "main tank carries sea; point d; pump doser tank d; valve dosing d b; "
+      + "mode n; {dosed} mode both; {dosed} flow sea from feed to spill"
+  )
+  expect change(plant, 0, 1)
+    == "stop second, stop doser, stop first, open to-spill, start first, start doser, start second"
+}
+
 test "nothing moves between modes that are lined up alike" {
   plant =
     sketch(series + "mode n; flow sea from feed to north; mode m; flow sea from feed to north")
