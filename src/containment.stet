@@ -68,7 +68,6 @@ pub fn escapes_of(plant: Plant, mode: Mode, flow: Flow) -> Map<Part, PointId> {
 
     if point.kind is :air_gap { continue }  // A flow ends there, whatever empties it.
 
-    // To name a main is to name all that's piped to it with no valve, such as its tank.
     mains = outlets[sections[id]].filter(outlet => plant.points[outlet].fluid() is not none)
     proof named_outlets_contain(plant, mode, sections, outlets, id)
     prove every main in mains {

@@ -145,7 +145,6 @@ proof fn fewer_valves_keep_apart(
   }
 
   (first, last) = (path[0], path[path.size - 1])
-  zones.walk_joins(plant, valves, zones.Walk { points: path }, first, last)
   if every valve in valves { open.has(valve) } {
     zones.more_links_join(plant, valves, plant, open, first, last)
   }

@@ -103,14 +103,7 @@ fn refills_of(plant: Plant, lineups: SideTable<ModeId, Lineup>) -> Refills {
   claim has_every_pocket(plant, lineups.items, result)
 
   pockets = pockets_of(plant)
-  refilled = Refills.filled_by(lineups.items, lineup => pockets_passed(plant, pockets, lineup))
-  prove every point: PointId {
-    if histories.is_junction(plant, point) {
-      stands_for(plant, lineups.items, refilled, pockets[point], point)
-    }
-  }
-
-  refilled
+  Refills.filled_by(lineups.items, lineup => pockets_passed(plant, pockets, lineup))
 }
 
 fn pockets_passed(plant: Plant, pockets: Zones, lineup: Lineup) -> Set<PointId> {
@@ -146,7 +139,6 @@ fn pockets_of(plant: Plant) -> Zones {
       }
     }
 
-    invariant every point: PointId { 0 <= piped.smallest_in_set(Int(point)) <= Int(point) }
     invariant every done in plant.links[..Int(id)] {
       if done.kind is not :valve
           and not zones.is_air_gap(alone, done.from)
@@ -247,10 +239,6 @@ pub fn Leftovers.check_change(self, plant: Plant, change: Change, to: Lineup) {
   }
 
   zoned = bodies.map(body => Zoned { zone: joined[body.point], body })
-  prove every body in bodies {
-    joined.items.get(Int(body.point)) is some(zone) and zoned.has(Zoned { zone, body })
-  }
-
   (a, b) = @find_clash(plant, zoned, (_, _) => true) else return
   fail Problem {
     line: change.line,

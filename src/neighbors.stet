@@ -36,7 +36,6 @@ pub fn check_neighbors(plant: Plant, lineups: SideTable<ModeId, Lineup>, standin
 
   sections = zones.sections_of(plant)
   reaches = Reaches.filled_by(lineups.items, lineup => reach_of(plant, sections, lineup))
-  prove are_reaches(plant, lineups.items, reaches)
   in_use_together = combinations(plant)
   for at, modes in in_use_together {
     invariant every done in in_use_together[..at] { are_safe_together(plant, lineups.items, done) }
@@ -86,10 +85,6 @@ fn shared_bodies(plant: Plant, standing: Leftovers, mains: Mains) -> List<Zoned>
 
   var bodies = leftovers.bodies_in_mains(plant)
   for at, change in plant.changes {
-    invariant every body: Body {
-      if leftovers.is_in_main(plant, body) { bodies.has(body) }
-    }
-
     invariant every done in plant.changes[..at] {
       every body: Body {
         if mains.modes.has(done.to)
@@ -130,10 +125,6 @@ fn combinations(plant: Plant) -> List<List<ModeId>> {
   }
 
   var found: List<List<ModeId>> = [free]
-  prove every gallery: Gallery {
-    if galleries.is_possible(plant, gallery) { covers(found[0], plant.turn_groups, gallery) }
-  }
-
   for at, group in plant.turn_groups {
     invariant every gallery: Gallery {
       if galleries.is_possible(plant, gallery) {

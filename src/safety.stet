@@ -81,8 +81,6 @@ pub proof fn no_step_joins_incompatible_fluids(draft: Draft, units: [Progress], 
   open = galleries.open_valves(draft.lineups.items, gallery)
   prove every at, unit in units {
     every valve in unit.open { open[at].has(valve) }
-  } by {
-    whole_mode_has_open_valves(draft, unit)
   }
 
   prove galleries.is_open_path(draft.plant, open, meeting.path)
@@ -92,7 +90,11 @@ pub proof fn no_step_joins_incompatible_fluids(draft: Draft, units: [Progress], 
 
   prove galleries.is_possible(draft.plant, gallery)
   whole_mode_has_fluid(draft, units[start.unit], start.point, meeting.first)
+
+  // The same goes for the fluid at the other end.
   whole_mode_has_fluid(draft, units[end.unit], end.point, meeting.last)
+
+  // This is what a Draft claims of whole modes.
   prove not galleries.mixes(draft.plant, draft.lineups.items, gallery, meeting)
 }
 
@@ -106,23 +108,6 @@ spec fn in_whole_mode(draft: Draft, unit: Progress) -> History {
   }
 }
 
-proof fn whole_mode_has_open_valves(draft: Draft, unit: Progress) {
-  require is_consistent(draft, unit)
-  require if unit.change is some(change) {
-    draft.steps_of(change) returns _ and unit.done.is_prefix_of(draft.steps_of(change))
-  }
-
-  claim every valve in unit.open {
-    histories.open_after(draft.lineups.items, in_whole_mode(draft, unit).modes).has(valve)
-  }
-
-  if unit.change is some(change) {
-    (from, to) = (draft.lineups[change.from], draft.lineups[change.to])
-    prove unit.done == draft.steps_of(change)[..unit.done.size]
-    prove steps.is_within(from, unit.done, from) or steps.is_within(from, unit.done, to)
-  }
-}
-
 proof fn whole_mode_has_fluid(draft: Draft, unit: Progress, point: PointId, fluid: FluidId) {
   require may_hold(draft, unit, point, fluid)
   claim histories.may_hold(
@@ -132,8 +117,4 @@ proof fn whole_mode_has_fluid(draft: Draft, unit: Progress, point: PointId, flui
     point,
     fluid,
   )
-
-  if unit.change is some(change) {
-    prove histories.before_last(unit.history + [change.to]) == unit.history
-  }
 }

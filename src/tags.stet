@@ -43,12 +43,6 @@ pub fn check_unique(plant: Plant) {
 
   var owners = Map<Text, Device>()
   for index, unit in plant.units {
-    invariant every done: Device {
-      if is_device(plant, done) and done.unit < index {
-        owners.get(stamped_tag(plant, done)) == done
-      }
-    }
-
     for id: LinkId, link in plant.links {
       invariant every done: Device {
         if is_device(plant, done)

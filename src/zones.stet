@@ -102,7 +102,6 @@ pub fn zones_of(plant: Plant, open: [LinkId]) -> Zones {
   for point: PointId, _ in plant.points { zones[point] = point }
   proof joins_each_point_to_itself(plant, open)
   for id: LinkId, link in plant.links {
-    invariant zones.items.size == plant.points.size
     invariant are_joined_to_zones(plant, open, zones)
     invariant every at, done in plant.links[..Int(id)] {
       if not is_air_gap(plant, done.from)
@@ -171,10 +170,6 @@ pub fn outlets_of(plant: Plant, sections: Zones) -> Outlets {
   }
 
   for at, link in plant.links {
-    invariant every main: PointId {
-      if is_main(plant, main) { is_outlet(sections, outlets, main, main) }
-    }
-
     invariant every done in plant.links[..at] {
       if done.kind is not :valve and is_air_gap(plant, done.to) {
         is_outlet(sections, outlets, done.from, done.to)

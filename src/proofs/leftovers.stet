@@ -107,7 +107,6 @@ proof fn left_fluid_stands(
   if histories.flushes(plant, lineup, point) {
     zones.more_links_join(histories.unit_alone(plant), [], plant, lineup.open, point, pocket)
     zones.joining_is_an_equivalence(plant, lineup.open)
-    prove is_put_in(plant, lined_up, found.refilled, Leftover { point: pocket, fluid, left_by })
   } else {
     left_fluid_stands(found, plant, lined_up, history[..history.size - 1], point, fluid, pocket)
   }
@@ -153,8 +152,10 @@ proof fn leftovers_last_together(
   claim found.last_together(plant, a, b, mode) or found.last_together(plant, b, a, mode)
 
   if refills(found.refilled, mode, a.point) {
+    // `a` has just been left, so `b` is the earlier one.
     what_stands_is_listed(found, plant, history, b)
   } else if refills(found.refilled, mode, b.point) {
+    // It's the other way round.
     what_stands_is_listed(found, plant, history, a)
   } else {
     leftovers_last_together(found, plant, history[..history.size - 1], a, b)
@@ -268,16 +269,12 @@ pub proof fn sample_has_body(
   } else {
     // It's in a main, or has just come from one.
     zones.joins_each_point_to_itself(plant, open)
-    prove any main: PointId {
-      mixing.carries(plant, main, fluid) and zones.are_joined(plant, open, main, point)
-    }
 
     prove every main: PointId {
       if mixing.carries(plant, main, fluid) and zones.are_joined(plant, open, main, point) {
         any body: Body { found.is_body_of(plant, lined_up, history, sample, body) }
       }
     } by {
-      zones.joins_both_ways(plant, open, main, point)
       prove found.is_body_of(plant, lined_up, history, sample, Body {
         point: main,
         fluid,
@@ -320,12 +317,10 @@ proof fn leftover_has_body(
   (earlier, open) = (histories.before_last(history), histories.open_after(lined_up, history))
   left_fluid_stands(found, plant, lined_up, earlier, sample.point, sample.fluid, pocket)
   zones.more_links_join(histories.unit_alone(plant), [], plant, open, sample.point, pocket)
-  prove last_change(plant, history) is not none
   if last_refill(found.refilled, earlier, pocket) is some(left_by)
       and last_change(plant, history) is some(change) {
     body = Body { point: pocket, fluid: sample.fluid, origin: :leftover(left_by, change) }
     what_stands_is_listed(found, plant, earlier, left_as(body, left_by))
-    prove found.is_body_of(plant, lined_up, history, sample, body)
   }
 }
 
@@ -373,8 +368,9 @@ pub proof fn safe_changes_keep_fluids_apart(found: Leftovers, plant: Plant, line
     } by {
       zones.joins_both_ways(plant, open, a.point, first.point)
       zones.joins_through(plant, open, first.point, a.point, b.point)
+
+      // So the two bodies are joined to each other.
       zones.joins_through(plant, open, first.point, b.point, second.point)
-      prove not mixing.hold_incompatible_fluids(plant, first.point, second.point)
     }
   }
 }

@@ -30,12 +30,6 @@ proof fn route_passes_both_ends(plant: Plant, flow: Flow, route: Route, id: Link
   require Int(id) < plant.links.size, end == plant.links[id].from or end == plant.links[id].to
   claim route.parts.has(:point(end)) and Int(end) < plant.points.size
   claim if zones.is_air_gap(plant, end) { end == flow.to }
-
-  if route.parts.find(:link(id)) is some(at) {
-    prove 0 < at < route.parts.size - 1
-    prove route.parts[at - 1] == :point(end) or route.parts[at + 1] == :point(end)
-    prove if at + 2 < route.parts.size { route.parts[at + 2] is :link(_) }
-  }
 }
 
 proof fn valves_open_onto_routes(plant: Plant, mode: Mode, lineup: Lineup) {
@@ -67,11 +61,9 @@ proof fn link_stays_beside_routes(
   claim is_beside_route(plant, lineup, b)
 
   if zones.are_linked(plant, [], a, b) {
-    zones.link_joins(plant, [], a, b)
     zones.joining_is_an_equivalence(plant, [])
   } else {
     zones.joins_each_point_to_itself(plant, [])
-    prove is_on_route(plant, lineup, b) and zones.are_joined(plant, [], b, b)
   }
 }
 
@@ -100,8 +92,6 @@ proof fn lineup_is_contained(plant: Plant, mode: Mode, lineup: Lineup) {
     if is_beside_route(plant, lineup, point) {
       not containment.is_leak(plant, mode, lineup.open, point)
     }
-  } by {
-    prove not containment.is_leak(plant, mode, [], point)
   }
 
   prove every start: PointId {
@@ -112,7 +102,6 @@ proof fn lineup_is_contained(plant: Plant, mode: Mode, lineup: Lineup) {
     }
   } by {
     zones.joins_each_point_to_itself(plant, [])
-    prove zones.are_joined(plant, [], start, start)
     prove every walk: zones.Walk {
       if zones.leads(plant, lineup.open, walk, start, point) {
         is_beside_route(plant, lineup, point)

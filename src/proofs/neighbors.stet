@@ -33,7 +33,6 @@ proof fn one_of_a_group_is_enough(
       group.find_where(each => any unit in gallery.units { unit.modes.last() == each }) else 0
     ]
     prove longer.has(modes + [mode])
-    prove covers(modes + [mode], plant.turn_groups[at + 1..], gallery)
   }
 }
 
@@ -136,7 +135,6 @@ proof fn path_leaves_by_a_main(plant: Plant, open: [List<LinkId>], path: [Place]
   if path.size > 1 {
     (a, b) = (path[path.size - 2], path[path.size - 1])
     path_leaves_by_a_main(plant, open, path[..path.size - 1])
-    prove galleries.are_adjacent(plant, open, a, b)
     if a.unit == b.unit {
       zones.link_joins(plant, open[a.unit], a.point, b.point)
       zones.joins_through(plant, open[a.unit], path[0].point, a.point, b.point)
@@ -167,10 +165,7 @@ proof fn mixing_leaves_the_unit(
       )
   }
 
-  a = Sample { point: start.point, fluid: meeting.first }
-  b = Sample { point: meeting.path[meeting.path.size - 1].point, fluid: meeting.last }
   path_leaves_by_a_main(plant, galleries.open_valves(lined_up, gallery), meeting.path)
-  prove not histories.mix_in_unit(plant, lined_up, gallery.units[start.unit].modes, a, b)
 }
 
 proof fn lone_unit_is_safe(plant: Plant, lined_up: [Lineup]) {
@@ -208,9 +203,7 @@ proof fn path_stays_in_zone(
     (a, b, open) =
       (path[path.size - 2], path[path.size - 1], galleries.open_valves(lined_up, gallery))
     path_stays_in_zone(plant, lined_up, mains, gallery, path[..path.size - 1])
-    prove galleries.are_adjacent(plant, open, a, b)
     if a.unit == b.unit { zones.link_joins(plant, open[a.unit], a.point, b.point) }
-    prove zone_at(mains, gallery, a) == zone_at(mains, gallery, b)
   }
 }
 
@@ -237,13 +230,6 @@ proof fn sample_has_shared_body(
   }
 
   leftovers.sample_has_body(standing, plant, lined_up, unit.modes, sample)
-  prove every body: Body {
-    if standing.is_body_of(plant, lined_up, unit.modes, sample, body) {
-      bodies.has(Zoned { zone, body })
-    }
-  } by {
-    prove mains.zone_in(unit.modes[unit.modes.size - 1], body.point) == zone
-  }
 }
 
 proof fn no_clash_is_safe(

@@ -88,7 +88,6 @@ proof fn is_open_for_start(
   require steps[start].action is :start
   claim has_open_path(from, steps[..at], steps[start].link, to)
 
-  prove is_needed(from, to, steady, steps[start])
   prove every link: LinkId {
     if to.open.has(link) { is_open(from, steps[..at], link) }
   }
@@ -100,11 +99,6 @@ proof fn is_stopped_for_close(from: Lineup, to: Lineup, steady: [LinkId], steps:
   claim is_unpumped(from, steps[..at], steps[at].link)
 
   prove is_needed(from, to, steady, steps[at])
-  prove every pump: LinkId {
-    if is_running(from, steps[..at], pump) { steady.has(pump) }
-  } by {
-    positions_after(from, steps, at, pump)
-  }
 }
 
 proof fn running_pump_has_path(

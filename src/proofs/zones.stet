@@ -11,7 +11,7 @@ proof fn path_stays_in_zone(plant: Plant, open: [LinkId], zones: Zones, path: [P
   }
 }
 
-pub proof fn walk_joins(plant: Plant, open: [LinkId], walk: Walk, a: PointId, b: PointId) {
+proof fn walk_joins(plant: Plant, open: [LinkId], walk: Walk, a: PointId, b: PointId) {
   require leads(plant, open, walk, a, b)
   claim are_joined(plant, open, a, b)
 }
@@ -48,7 +48,6 @@ proof fn path_extends(plant: Plant, open: [LinkId], a: PointId, path: [PointId])
   if path.size > 1 {
     (b, c) = (path[path.size - 2], path[path.size - 1])
     path_extends(plant, open, a, path[..path.size - 1])
-    if are_joined(plant, open, a, b) { link_extends(plant, open, a, b, c) }
     if are_joined(plant, open, a, c) { link_extends(plant, open, a, c, b) }
   }
 }
@@ -130,10 +129,4 @@ pub proof fn more_links_join(
   }
 
   claim are_joined(wider, more, a, b)
-
-  prove every walk: Walk {
-    if leads(plant, open, walk, a, b) { are_joined(wider, more, a, b) }
-  } by {
-    walk_joins(wider, more, walk, a, b)
-  }
 }
