@@ -11,6 +11,9 @@
    position in a unit's mode. So every valve belongs to a unit. Mains, drains and pumps can be shared.
 4. **Does an open drain join what runs into it?** We say no, if it's declared `air-gap`. If two
    fluids mustn't meet in a sump, declare it as a drain that `carries` a fluid, which does join them.
+5. **How far must a flow be contained?** We say by its own unit's valves. Naming a main also names
+   every main and drain that's piped to it with no valve, and other units may open it to further
+   ones, as long as no incompatible fluids meet.
 
 ## Rules that must always hold
 
@@ -35,6 +38,8 @@
 - A flow flushes the points that it passes, and all those that are piped to them inside the unit with
   no valve, including dead legs. They then hold the fluids of all the mains that they're joined to,
   but not a closed drain's. Everywhere else keeps what it had, through any run of requested changes.
+- Two fluids that are left in one unit only count as meeting if one run of changes can leave both.
+- A flow ends at an air gap, whatever pump or pipe empties that.
 - A unit begins empty, in any mode. A main always holds just its declared fluid.
 - With two or more units, we suppose that there are enough for all the modes to be in use at once.
   That can refuse a plant whose danger needs more units than it has.

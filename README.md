@@ -67,24 +67,42 @@ closed. A change stops pumps, closes valves, opens valves and starts pumps, in t
 
 ## What's proved, and what's tested
 
-These are proved, for every description that the program accepts:
+These are proved, for every plant that the program accepts:
 
-- At no step of a change does an open path within a unit join two mains or closed drains whose
-  fluids are incompatible.
-- A mode opens just the valves on its routes, and runs just the pumps on them. A change ends with
-  every valve and pump as the new mode has it.
+- At no step does an open path join two incompatible fluids, whether they stand in a main, were left
+  in a unit or come through other units. Each unit may have begun in any mode, made any run of the
+  requested changes, and be partway through another. This supposes that operators wait their turn
+  and finish flushing, as the sheets tell them to, and that pipes are flushed as NOTES.md says.
+  [src/safety.stet](src/safety.stet) has the claim.
+- Each mode has a route for each of its flows. It opens just the valves that those routes pass, and
+  runs just those pumps. A change ends with every valve and pump as the new mode has it.
 - A change lists a valve only if the two modes differ on it, and each of those steps moves it.
-- A pump is started only after every valve on its routes is open. Whenever it runs, all its routes
-  in the old mode or all those in the new one are open. This takes one unit by itself.
+- A pump is started only after every valve on its routes is open, and is stopped before any of them
+  closes. Whenever it runs, all its routes in the old mode or all those in the new one are open. This
+  takes one unit by itself.
+- In no mode does an open path lead from a flow to a main or a drain that the mode doesn't name. What's
+  piped to a named main with no valve counts as part of it. This too takes one unit by itself.
+- No two valves or pumps have the same tag, counting a shared pump under its tag in the first unit.
+
+It's also proved that the command writes no sheets for a plant that it refuses.
+
+The search for a route isn't proved, so its answer is checked on every run, and the proofs rely on
+that check. A route has to run unbroken from the flow's source to its destination, by its `via` in
+order, forward through pumps and clear of any leak. One that didn't would stop the program with a
+panic, before it wrote anything.
 
 These are only tested:
 
-- Keeping apart the fluids that are left standing in a unit, and those that could meet by way of
-  other units. Also, the sharing of a pump among units.
-- Reading the description, tracing a route and listing its valves and pumps, containing a flow, and
-  accepting plants that are safe.
-- Tags, and the printed sheets, including that each lists every valve once.
+- Reading the description. The proofs begin with the plant as it was read.
+- Printing the sheets: that each has the right tags, lists every valve once, gives the steps in
+  order, and tells the operator when to wait.
+- The sharing of a pump among units.
+- That a route is the shortest, that ties and opposed flows are refused, and the order among the
+  valves, or the pumps, that a change works.
+- Accepting plants that are safe.
 
-Besides examples, the tests make random plants and run them from their printed sheets, with all the
-units changing at once, against a separate model of the piping. A plant of 20 units with 1,000 valves
-each and 13 modes takes about 3 seconds.
+Besides examples, the tests make random plants and compare the program with two separate models. One
+judges each plant by brute force, and has to agree on whether it's refused, on the kind of reason and
+on every route. It skips a plant in which a flow could take either side of a ring of plain pipe. The
+other runs the accepted plants from their printed sheets, with all the units changing at once. A
+plant of 20 units with 1,000 valves each and 13 modes takes about a second.
