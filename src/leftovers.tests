@@ -111,3 +111,14 @@ test "a flow doesn't flush another pipe just because both are open to one drain"
     """)
     .starts_with("this change would join lye in 'lye-main' to acid left in 'a' by acid")
 }
+
+test "a flow can't carry a closed drain's fluid into a unit, to be left there" {
+  expect refusal("""
+    fluid water acid lye; incompatible acid with lye; unit 1; point spool
+    main tank carries water; main lye-main carries lye; drain sewer carries acid; drain sump air-gap
+    valve w tank sewer; valve x sewer spool; valve y lye-main spool; valve z spool sump
+    mode rinsing; flow water from tank via sewer to sump; mode dosing; flow lye from lye-main to sump
+    change rinsing to dosing
+    """)
+    == "there's no route from 'sewer' to 'sump'"
+}

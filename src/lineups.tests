@@ -13,6 +13,11 @@ test "the example's modes" {
   expect positions(plant, 2) == ("cleaner-inlet cleaner-outlet", "cleaning-pump")
 }
 
+test "a flow doesn't take a short cut backward through the return drain" {
+  plant = sketch(example + "mode dumping; flow cleaner from cleaning-tank to waste-trench")
+  expect positions(plant, 3) == ("cleaner-inlet waste-outlet", "cleaning-pump")
+}
+
 const merging = """
   fluid sea; main feed carries sea; main dose carries sea; main product carries sea; point a b c
   valve outlet b product; pump booster a b; valve inlet feed a; valve dosing c a; pump doser dose c
