@@ -148,6 +148,12 @@ fn Floor.settle(edit self, unit: Str, mode: Str) {
     expect reached.has(flow[flow.size - 1])
     expect reached.all(point => point.contains("/") or allowed.has(point))
 
+    // Fluid only comes into a unit from a main, so the pipes can hold nothing else.
+    points = flow.filter(word => junctions.has(word) or @plant.fluid_in.has(word))
+    for at, point in points {
+      if junctions.has(point) { expect (junctions + mains).has(points[at - 1]) }
+    }
+
     carried = reached.filter(point => mains.has(point)).map(main => @plant.fluid_in[main])
     for junction in flow.filter(point => junctions.has(point)) {
       pocket = @spread(

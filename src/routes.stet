@@ -43,11 +43,12 @@ pub fn is_path_for(plant: Plant, flow: Flow, parts: [Part]) -> Bool {
     }
 }
 
-// A flow can't come out of an air gap, or run backward through a pump.
+// A flow can't come out of an air gap, enter a unit from a drain, or run backward through a pump.
 fn can_cross(plant: Plant, inlet: PointId, id: LinkId, outlet: PointId) -> Bool {
   link = plant.links.get(Int(id)) else return false
   point = plant.points.get(Int(inlet)) else return false
-  if Int(outlet) >= plant.points.size { return false }
+  next = plant.points.get(Int(outlet)) else return false
+  if point.kind is :closed_drain(_) and next.kind is :junction { return false }
 
   is_forward = link.from == inlet and link.to == outlet
   is_backward = link.to == inlet and link.from == outlet

@@ -68,6 +68,9 @@ fn RandomPlant.onward(self, way: Way) -> List<Text> {
   if air_gaps.has(here) { return [] }
   @connections
     .filter(link => link.ends.0 == here or (link.ends.1 == here and link.kind != "pump"))
+    .filter(
+      link => here != "sewer" or not (junctions.has(link.ends.0) or junctions.has(link.ends.1))
+    )
     .map(link => copy link.name)
 }
 
