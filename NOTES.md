@@ -39,6 +39,8 @@
   no valve, including dead legs. They then hold the fluids of all the mains that they're joined to,
   but not a closed drain's. Everywhere else keeps what it had, through any run of requested changes.
 - Two fluids that are left in one unit only count as meeting if one run of changes can leave both.
+- A flow may go on from a closed drain to a main or another drain. A sump that a unit draws from has
+  to be declared as a main.
 - A flow ends at an air gap, whatever pump or pipe empties that.
 - A unit begins empty, in any mode. A main always holds just its declared fluid.
 - With two or more units, we suppose that there are enough for all the modes to be in use at once.

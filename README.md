@@ -47,7 +47,7 @@ a comment.
 | `fluid NAME...` | Declares fluids. |
 | `incompatible FLUID with FLUID...` | The first must never meet any of the others. |
 | `main NAME carries FLUID` | A shared main or tank, which is always full of that fluid. |
-| `drain NAME carries FLUID` | A shared closed drain. It's like a main, but no flow begins there. |
+| `drain NAME carries FLUID` | A shared closed drain. It's like a main, but no flow begins there, or runs from it to a unit's `point`. |
 | `drain NAME air-gap` | A shared open drain, which doesn't join the pipes that run into it. |
 | `point NAME...` | Places inside the unit, where pipes meet. |
 | `pipe POINT POINT` | Plain pipe, or equipment that doesn't isolate, such as a filter. Any POINT may be a main or a drain. |

@@ -1,7 +1,7 @@
 // Finds one leg of a route: the way from one named part to the next that has the fewest valves and
 // pumps.
 import graph
-import ./plant { LinkId, Part, Plant, PointId }
+import ./plant { LinkId, Part, Plant, PointId, PointKind }
 
 // `parts` leaves out the start. If another way is just as short, `rival` is a valve or a pump on
 // it.
@@ -23,13 +23,23 @@ fn part_at(plant: Plant, node: Int) -> Part {
   }
 }
 
+// A closed drain may empty into a main or another drain, but never back into a unit.
+table can_feed(inlet: PointKind, outlet: PointKind) -> Bool {
+  :air_gap         | _         => false
+  :closed_drain(_) | :junction => false
+  _                | _         => true
+}
+
 // Every move that a flow could make, from a point into a link or from a link to a point.
 fn moves_in(plant: Plant) -> List<(Part, Part)> {
   var moves = List<(Part, Part)>()
   for id: LinkId, link in plant.links {
     for (inlet, outlet) in [(link.from, link.to), (link.to, link.from)] {
       is_backward = link.kind is :pump and inlet == link.to
-      if is_backward or plant.points[inlet].kind is :air_gap { continue }
+      if is_backward or not can_feed(plant.points[inlet].kind, plant.points[outlet].kind) {
+        continue
+      }
+
       moves.push((:point(inlet), :link(id)))
       moves.push((:link(id), :point(outlet)))
     }

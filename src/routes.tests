@@ -45,6 +45,14 @@ test "a flow doesn't run backward through a pump, or out of an air gap" {
   expect traced("valve x feed sump; flow sea from feed to sump") == "x"
 }
 
+test "a flow goes on from a closed drain to a main or a drain, but not into a unit" {
+  sewer = "drain sewer carries sea; valve x feed sewer; flow sea from feed via sewer to "
+  expect traced(sewer + "product; valve y sewer product") == "x y"
+  expect traced(sewer + "sump; pump y sewer sump") == "x y"
+  expect traced(sewer + "sump; pump y sewer a; valve z a sump")
+    == "there's no route from 'sewer' to 'sump'"
+}
+
 test "a flow doesn't double back out of a dead end" {
   expect traced(
     "valve x feed a; valve y a b; valve z a product; flow sea from feed via b to product"
