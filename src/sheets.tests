@@ -69,6 +69,19 @@ test "a change into a one-at-a-time mode waits for the other units" {
     .contains("  [ ]  No other unit is in, entering or leaving flushing or cleaning.\n")
 }
 
+test "a lineup sheet says when other units have to stay out of a mode" {
+  draft = drafts.draft(sketch("""
+    fluid acid lye waste; incompatible acid with lye; drain sewer carries waste; unit 1 2
+    main acid-main carries acid; valve acid-out acid-main sewer
+    main lye-main carries lye; valve lye-out lye-main sewer
+    mode souring; flow acid from acid-main to sewer; mode sweetening; flow lye from lye-main to sewer
+    mode idle; one-at-a-time souring sweetening
+    """))
+  expect lineup_sheet(draft, draft.plant.units[0], ModeId(each(0, 1)))
+    .contains("  [ ]  No other unit is in, entering or leaving souring or sweetening.\n")
+  expect not lineup_sheet(draft, draft.plant.units[0], ModeId(2)).contains("other unit")
+}
+
 test "a plant with one unit has nobody to share a pump with" {
   draft = drafts.draft(
     sketch("fluid sea; main a carries sea; main b carries sea; pump p P-1 a b; unit 1; mode off")
