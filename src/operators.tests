@@ -90,12 +90,25 @@ fn Floor.expect_nothing_mixes(self) {
   }
 }
 
+// The proof that nothing mixes supposes this.
+fn Floor.expect_turns_taken(self) {
+  for group in @plant.turn_groups {
+    expect @operators.count(each => group.has(each.from) or group.has(each.to)) <= 1
+  }
+}
+
 fn Floor.expect_pumps_have_paths(self) {
   for pump in @plant.units.flat_map(unit => @tags(unit, "pump")).filter(pump => @on.has(pump)) {
     expect @operators.any(each => [each.from, each.to].any(mode => {
       @lineup(each.unit, mode).flows.any(flow => flow.has(pump) and @is_all_open(each.unit, flow))
     }))
   }
+}
+
+fn Floor.expect_rules_hold(self) {
+  @expect_turns_taken()
+  @expect_nothing_mixes()
+  @expect_pumps_have_paths()
 }
 
 // Checks that a printed flow has the ends that were asked for, and the via in order between them.
@@ -109,13 +122,17 @@ fn Floor.expect_passes(self, unit: Str, flow: [Text], asked: [Text]) {
   expect flow[0] == stops[0] and flow[flow.size - 1] == stops[stops.size - 1]
 }
 
-// A unit begins empty, in any mode that it doesn't have to wait its turn for.
-fn Floor.begin_in(edit self, unit: Str, wanted: Str) {
-  must_wait = @plant.turn_groups.any(group => {
-    group.has(wanted) and @operators.any(other => group.has(other.to))
+// Whether a sheet tells this unit's operator to wait for another unit.
+fn Floor.must_wait(self, unit: Str, sheet: Sheet) -> Bool {
+  sheet.rows.filter(row => row is ["No", "other", "unit", ..]).any(row => {
+    busy = row.map(word => word.trim_suffix("."))
+    @operators.any(other => other.unit != unit and (busy.has(other.from) or busy.has(other.to)))
   })
+}
 
-  mode = if must_wait { "idle" } else { wanted }
+// A unit begins empty, in any mode whose lineup sheet allows it.
+fn Floor.begin_in(edit self, unit: Str, wanted: Str) {
+  mode = if @must_wait(unit, @lineup(unit, wanted)) { "idle" } else { wanted }
   @operators.push(Operator { unit, from: mode, to: mode })
   for row in copy @lineup(unit, mode).rows {
     if row[0] is "OPEN" | "RUNNING" { _ = @on.add(row[1]) }
@@ -211,14 +228,7 @@ fn Floor.begin_change(edit self, index: Int, to: Str) {
   operator = copy @operators[index]
   sheet = copy @sheets["Unit {operator.unit}: change from {operator.from} to {to}"]
   @expect_preconditions(sheet, operator.from, to)
-  for row in sheet.rows.filter(row => row is ["No", "other", "unit", ..]) {
-    busy = row.map(word => word.trim_suffix("."))
-    if @operators.any(
-      other => other.unit != operator.unit and (busy.has(other.from) or busy.has(other.to))
-    ) {
-      return
-    }
-  }
+  if @must_wait(operator.unit, sheet) { return }
 
   @operators[index].to = to
   @operators[index].steps_left =
@@ -238,8 +248,7 @@ fn operate(seed: Int) -> Int {
   for point, fluid in plant.fluid_in { floor.contents[point] = [fluid] }
   for unit in plant.units { floor.begin_in(unit, pick(edit rng, plant.modes.keys())) }
   for operator in copy floor.operators { floor.settle(operator.unit, operator.to) }
-  floor.expect_nothing_mixes()
-  floor.expect_pumps_have_paths()
+  floor.expect_rules_hold()
 
   for _ in 0..150 {
     index = rng.below(plant.units.size)
@@ -255,8 +264,7 @@ fn operate(seed: Int) -> Int {
       continue
     }
 
-    floor.expect_nothing_mixes()
-    floor.expect_pumps_have_paths()
+    floor.expect_rules_hold()
   }
 
   floor.steps_done
