@@ -57,7 +57,7 @@ a comment.
 | `tag VALVE-OR-PUMP TAG in UNIT` | A tag that breaks the pattern in one unit. |
 | `mode NAME` | Begins a mode. One with no flows has everything shut. |
 | `flow FLUID from MAIN [via NAME...] to MAIN-OR-DRAIN` | What must flow in the mode above. `via` lists points, valves or pumps to pass, in order. A flow may come back to where it began. |
-| `one-at-a-time MODE...` | Only one unit at a time may be in, entering or leaving any of these modes. |
+| `one-at-a-time MODE...` | Only one unit at a time may be in, entering or leaving any of these modes. Their lineup sheets say so, and so do the checklists that lead to them. |
 | `change MODE to MODE` | Asks for a checklist. |
 
 A flow takes the way with the fewest valves and pumps from each place that it names to the next. If

@@ -27,12 +27,23 @@ pub fn write_sheets<E>(draft: Draft, units: [Unit], add: fn([u8]) fails E) {
 
 fn lineup_sheet(draft: Draft, unit: Unit, mode: ModeId) -> Text {
   plant = draft.plant
-  sheet(plant, "Unit {unit.name}: lineup for {plant.modes[mode].name}", [
+  var sections: List<Text> = [
     "Use this sheet only to verify positions. To move anything, use a change sheet.\n",
     section("Flows", draft.lineups[mode].routes.flat_map(route => route_rows(plant, unit, route))),
     section("Valves", valve_rows(draft, unit, mode)),
     section("Pumps", pump_rows(draft, unit, mode)),
-  ])
+  ]
+  if turn_row(plant, mode) is some(row) { sections.push(section("Other units", [row])) }
+
+  sheet(plant, "Unit {unit.name}: lineup for {plant.modes[mode].name}", sections)
+}
+
+// What the other units have to keep out of while one is in this mode, if anything.
+fn turn_row(plant: Plant, mode: ModeId) -> List<Text>? {
+  if plant.units.size == 1 { return none }
+  group = try plant.turn_group(mode)
+  names = group.map(other => plant.modes[other].name).join(" or ")
+  [box, "No other unit is in, entering or leaving {names}."]
 }
 
 fn route_rows(plant: Plant, unit: Unit, route: Route) -> List<List<Text>> {
@@ -111,10 +122,7 @@ fn change_sheet(draft: Draft, unit: Unit, change: Change) -> Text {
     before.push([box, "It has been in {from.name} long enough to displace what was in it before."])
   }
 
-  if plant.units.size > 1 and plant.turn_group(change.to) is some(group) {
-    names = group.map(mode => plant.modes[mode].name).join(" or ")
-    before.push([box, "No other unit is in, entering or leaving {names}."])
-  }
+  if turn_row(plant, change.to) is some(row) { before.push(row) }
 
   var rows = List<List<Text>>()
   for index, step in draft.steps_of(change) {

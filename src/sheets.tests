@@ -28,6 +28,9 @@ test "a lineup sheet gives each valve and pump one position, under the unit's ta
       [ ]  STOPPED  P-920  cleaning-pump  unless another unit is using it
       [ ]  STOPPED  P-401  feed-pump
 
+    Other units
+      [ ]  No other unit is in, entering or leaving flushing.
+
     Reviewed by ____________________  Date __________
     Done by     ____________________  Date __________
 
