@@ -85,6 +85,17 @@ test "a lineup sheet says when other units have to stay out of a mode" {
   expect not lineup_sheet(draft, draft.plant.units[0], ModeId(2)).contains("other unit")
 }
 
+test "a checklist that may skip a shared pump's step says when a unit is using the pump" {
+  units = each("1", "1 2")
+  draft = drafts.draft(sketch("""
+    fluid sea; main tank carries sea; main header carries sea; drain sump air-gap; unit {units}
+    pump p P-9 tank header; valve outlet header sump
+    mode on; flow sea from tank to sump; mode off; change on to off; change off to on
+    """))
+  checklist = change_sheet(draft, draft.plant.units[0], draft.plant.changes[each(0, 1)])
+  expect checklist.contains("from its START step until its STOP step") == (units == "1 2")
+}
+
 test "a plant with one unit has nobody to share a pump with" {
   draft = drafts.draft(
     sketch("fluid sea; main a carries sea; main b carries sea; pump p P-1 a b; unit 1; mode off")
