@@ -8,7 +8,7 @@ import ./reader
 import ./sheets
 
 // `rows` has the words after each tick box, and `flows` the points and tags of each flow.
-data Sheet { rows: List<List<Text>> = [], flows: List<List<Text>> = [] }
+data Sheet { text: Text, rows: List<List<Text>> = [], flows: List<List<Text>> = [] }
 
 // A unit that isn't changing has the same mode in `from` and `to`.
 data Operator { unit: Text, from: Text, to: Text, steps_left: List<List<Text>> = [] }
@@ -28,7 +28,7 @@ fn printed_sheets(description: Str) -> Map<Text, Sheet> {
   sheets.write_sheets(draft, draft.plant.units, bytes => output.extend(bytes))
   text = output.into_text() else panic("the sheets are text")
   for page in text.split_text("\u{c}\n") {
-    var sheet = Sheet {}
+    var sheet = Sheet { text: page }
     for line in page.replace("\n    > ", " > ").lines() {
       words = line.words().map(word => copy word)
       if words is ["[", "]", ..] { sheet.rows.push(words[2..]) }
@@ -43,6 +43,10 @@ fn printed_sheets(description: Str) -> Map<Text, Sheet> {
 
 fn Floor.lineup(self, unit: Str, mode: Str) -> read Sheet {
   @sheets["Unit {unit}: lineup for {mode}"]
+}
+
+fn Floor.checklist(self, unit: Str, from: Str, to: Str) -> read Sheet {
+  @sheets["Unit {unit}: change from {from} to {to}"]
 }
 
 // The places that fluid can get to from `start`, in these units, by the connections that pass.
@@ -83,6 +87,13 @@ fn Floor.is_all_open(self, unit: Str, flow: [Text]) -> Bool {
   @tags(unit, "valve").all(valve => not flow.has(valve) or @on.has(valve))
 }
 
+fn Floor.has_open_path(self, operator: Operator, pump: Str) -> Bool {
+  [operator.from, operator.to].any(mode => {
+    @lineup(operator.unit, mode).flows
+      .any(flow => flow.has(pump) and @is_all_open(operator.unit, flow))
+  })
+}
+
 fn Floor.expect_nothing_mixes(self) {
   for start, fluids in @contents {
     met = @joined(start, @plant.units).flat_map(point => @contents.get(point) else [])
@@ -99,9 +110,7 @@ fn Floor.expect_turns_taken(self) {
 
 fn Floor.expect_pumps_have_paths(self) {
   for pump in @plant.units.flat_map(unit => @tags(unit, "pump")).filter(pump => @on.has(pump)) {
-    expect @operators.any(each => [each.from, each.to].any(mode => {
-      @lineup(each.unit, mode).flows.any(flow => flow.has(pump) and @is_all_open(each.unit, flow))
-    }))
+    expect @operators.any(each => @has_open_path(each, pump))
   }
 }
 
@@ -198,6 +207,18 @@ fn Floor.is_used_by_another(self, unit: Str, pump: Str) -> Bool {
   })
 }
 
+// Unless their checklist says otherwise, an operator takes a pump to be in use if they can see it
+// feeding another unit.
+fn Floor.seems_in_use(self, operator: Operator, pump: Str) -> Bool {
+  checklist = @checklist(operator.unit, operator.from, operator.to)
+  if checklist.text.contains("from its START step until its STOP step") {
+    return @is_used_by_another(operator.unit, pump)
+  }
+
+  @on.has(pump)
+    and @operators.any(other => other.unit != operator.unit and @has_open_path(other, pump))
+}
+
 fn Floor.take_step(edit self, index: Int) {
   step = @operators[index].steps_left.remove(0)
   (unit, verb, tag) = (copy @operators[index].unit, step[1], step[2])
@@ -206,7 +227,7 @@ fn Floor.take_step(edit self, index: Int) {
     expect not flows.is_empty() and flows.all(flow => @is_all_open(unit, flow))
   }
 
-  if step.has("unless") and @is_used_by_another(unit, tag) { return }
+  if step.has("unless") and @seems_in_use(@operators[index], tag) { return }
   turns_on = verb is "OPEN" | "START"
   expect @on.has(tag) != turns_on
   if turns_on { _ = @on.add(tag) } else { _ = @on.swap_remove(tag) }
@@ -226,7 +247,7 @@ fn Floor.expect_preconditions(self, sheet: Sheet, from: Str, to: Str) {
 
 fn Floor.begin_change(edit self, index: Int, to: Str) {
   operator = copy @operators[index]
-  sheet = copy @sheets["Unit {operator.unit}: change from {operator.from} to {to}"]
+  sheet = copy @checklist(operator.unit, operator.from, to)
   @expect_preconditions(sheet, operator.from, to)
   if @must_wait(operator.unit, sheet) { return }
 
