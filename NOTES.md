@@ -49,8 +49,6 @@
   supply down, and stop in the opposite order.
 - A pump runs right through a change only if its routes stay the same, and those of the other pumps
   on them do too. Otherwise it's stopped, and started again if the new mode needs it.
-- A unit is using a shared pump from its START step until its STOP step. Both steps are skipped while
-  another unit is using it.
 - Tags that differ only in the case of A to Z count as the same tag. Names are case-sensitive.
 - `--unit` only chooses what's printed. The whole plant is still checked.
 - A refusal leaves the `--out` file as it was, so it may still hold an earlier run's sheets.

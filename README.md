@@ -27,6 +27,9 @@ The sheets are plain text, with a form feed between them. Here is part of one:
       [ ]  6.  OPEN   XV-201  feed-suction
       [ ]  7.  START  P-201   feed-pump
 
+    A unit is using a shared pump from its START step until its STOP step, even if
+    it skips them. Ask the other units' operators, and don't go by their valves.
+
 If the description has a mistake, or asks for something unsafe, it writes no sheets, gives the first
 reason and exits with 1. For instance, if you add `change cleaning to producing` to the example:
 

@@ -13,6 +13,12 @@ const route_width = 78  // With its indent, a route fits a page of 80 columns.
 // A form feed, so that a printer starts each sheet on a new page.
 const page_break = "\u{c}\n"
 
+// Without this, two units that leave a mode together could each leave the pump on for the other.
+const shared_pump_note = """
+  A unit is using a shared pump from its START step until its STOP step, even if
+  it skips them. Ask the other units' operators, and don't go by their valves.
+  """
+
 // Passes each of these units' sheets to `add`.
 pub fn write_sheets<E>(draft: Draft, units: [Unit], add: fn([u8]) fails E) {
   for index, unit in units {
@@ -104,11 +110,11 @@ fn pump_rows(draft: Draft, unit: Unit, mode: ModeId) -> List<List<Text>> {
 
 // One unit's sheet mustn't take a shared pump away from another unit.
 fn unless_in_use(plant: Plant, pump: Link) -> List<Text> {
-  if tags.is_shared(pump) and plant.units.size > 1 {
-    ["unless another unit is using it"]
-  } else {
-    []
-  }
+  if has_other_users(plant, pump) { ["unless another unit is using it"] } else { [] }
+}
+
+fn has_other_users(plant: Plant, link: Link) -> Bool {
+  tags.is_shared(link) and plant.units.size > 1
 }
 
 fn change_sheet(draft: Draft, unit: Unit, change: Change) -> Text {
@@ -124,14 +130,20 @@ fn change_sheet(draft: Draft, unit: Unit, change: Change) -> Text {
 
   if turn_row(plant, change.to) is some(row) { before.push(row) }
 
+  checklist = draft.steps_of(change)
   var rows = List<List<Text>>()
-  for index, step in draft.steps_of(change) {
+  for index, step in checklist {
     rows.push([box, "{index + 1}."] + step_cells(plant, unit, step))
+  }
+
+  var instructions = section("Steps, in order. Confirm each one before the next", rows)
+  if checklist.any(step => has_other_users(plant, plant.links[step.link])) {
+    instructions.add("\n{shared_pump_note}\n")
   }
 
   sheet(plant, "Unit {unit.name}: change from {from.name} to {to.name}", [
     section("Before you begin", before),
-    section("Steps, in order. Confirm each one before the next", rows),
+    instructions,
     section("Afterward", [[box, "Unit {unit.name} matches its lineup sheet for {to.name}."]]),
   ])
 }

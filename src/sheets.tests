@@ -57,6 +57,9 @@ test "a change sheet numbers its steps, and leaves a shared pump to a unit that'
       [ ]  6.  OPEN   XV-201  feed-suction
       [ ]  7.  START  P-201   feed-pump
 
+    A unit is using a shared pump from its START step until its STOP step, even if
+    it skips them. Ask the other units' operators, and don't go by their valves.
+
     Afterward
       [ ]  Unit 2 matches its lineup sheet for producing.
 
