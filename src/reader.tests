@@ -47,6 +47,11 @@ test "skips comments, blank lines and a byte-order mark, and accepts tabs and CR
   expect described.fluids.map(fluid => fluid.name) == ["acid#2", "sea"]
 }
 
+test "a statement after a lone carriage return isn't lost in the line before it" {
+  expect mistake(each("# hazards", "point low") + "\rincompatible acid with sea")
+    == "this line has a line break in it that isn't LF or CR LF"
+}
+
 test "a mistake has its line number" {
   expect read_plant("\n# a note\nmain feed") fails Problem {
     line: 3,
