@@ -52,6 +52,31 @@ test "a statement after a lone carriage return isn't lost in the line before it"
     == "this line has a line break in it that isn't LF or CR LF"
 }
 
+// Those of Unicode's line breaking algorithm.
+const line_breaks: List<Text> = [
+  "\n",
+  "\r\n",
+  "\r",
+  "\u{b}",
+  "\u{c}",
+  "\u{85}",
+  "\u{2028}",
+  "\u{2029}",
+]
+
+test "whatever ends a line, the next is read as a line of its own, or the break is refused" {
+  lines = example.lines()
+  at = each(1..lines.size)
+  (above, below) = (lines[..at].join("\n"), lines[at..].join("\n"))
+  described = read_plant("{above}{each(line_breaks)}fluid added\n{below}") catch problem {
+    expect problem.line == at
+    return
+  }
+
+  expect described.fluids.map(fluid => fluid.name).sorted()
+    == ["added", "cleaner", "filtrate", "flush-water", "seawater"]
+}
+
 test "a mistake has its line number" {
   expect read_plant("\n# a note\nmain feed") fails Problem {
     line: 3,
