@@ -50,5 +50,6 @@
 - A pump runs right through a change only if its routes stay the same, and those of the other pumps
   on them do too. Otherwise it's stopped, and started again if the new mode needs it.
 - Tags that differ only in the case of A to Z count as the same tag. Names are case-sensitive.
+- Lines end with LF or CR LF. Any other line break inside one is refused, even in a comment.
 - `--unit` only chooses what's printed. The whole plant is still checked.
 - A refusal leaves the `--out` file as it was, so it may still hold an earlier run's sheets.

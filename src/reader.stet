@@ -50,7 +50,14 @@ pub fn read_plant(description: Str) -> Plant {
 
 fn Reader.problem(self, message: Str) -> Problem { Problem { line: @line, message } }
 
+// An editor may show one of these as the end of a line, and what follows as a statement.
+fn is_line_break(char: Char) -> Bool { char is '\n'..='\r' | '\u{85}' | '\u{2028}' | '\u{2029}' }
+
 fn Reader.read_line(edit self, line: Str) {
+  if line.trim().chars.any(is_line_break) {
+    fail @problem("this line has a line break in it that isn't LF or CR LF")
+  }
+
   var words = line.words().list()
   if words.find_where(word => word.starts_with("#")) is some(comment) { words.truncate(comment) }
   if words.any(word => word.chars.any(char => char.is_unsafe_to_print())) {
