@@ -36,3 +36,15 @@ test "a tag can't be on two things, even in different units or different cases" 
     ..,
   }
 }
+
+test "a pasted tag can't pass for a new one by a character that doesn't show" {
+  expect tags_by_unit("tag inlet XV-11\u{a0} in 11") fails Problem {
+    message: "the tag XV-11 is on both 'inlet' in unit 1 and 'inlet' in unit 11",
+    ..,
+  }
+
+  expect tags_by_unit("tag inlet XV-11\u{200b} in 11") fails Problem {
+    message: "this line has an invisible character, U+200B",
+    ..,
+  }
+}
