@@ -48,3 +48,16 @@ test "a pasted tag can't pass for a new one by a character that doesn't show" {
     ..,
   }
 }
+
+// A reader can't tell any of these from nothing at all, at the end of a word.
+const blanks = "\u{a0}\u{ad}\u{34f}\u{2002}\u{2009}\u{200b}\u{200d}\u{200e}\u{202f}\u{2060}\u{3000}\u{fe0f}\u{feff}"
+
+test "tags are refused if they read the same, however they were typed" {
+  taken = "valve vent V\{unit} feed top\ntag vent V\u{c1}L-1 in 1\n"
+  spelling = each("V\u{c1}L", "v\u{e1}l", "VA\u{301}L", "va\u{301}l")
+  expect tags_by_unit("{taken}tag inlet {spelling}-2 in 11")[1] == "{spelling}-2 P-9"
+
+  blank = each(blanks.char_list())
+  typed = each("{spelling}-1", "{blank}{spelling}-1", "{spelling}-1{blank}")
+  expect tags_by_unit("{taken}tag inlet {typed} in 11") fails Problem { .. }
+}
