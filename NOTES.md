@@ -49,7 +49,10 @@
   supply down, and stop in the opposite order.
 - A pump runs right through a change only if its routes stay the same, and those of the other pumps
   on them do too. Otherwise it's stopped, and started again if the new mode needs it.
-- Tags that differ only in the case of A to Z count as the same tag. Names are case-sensitive.
+- Tags that differ only in case, or in how an accent was typed, count as the same tag. Characters
+  that merely look alike, such as O and 0 or two kinds of dash, are different. Names are
+  case-sensitive.
+- Any Unicode space parts two words. An invisible character in a name or a tag is refused.
 - Lines end with LF or CR LF. Any other line break inside one is refused, even in a comment.
 - `--unit` only chooses what's printed. The whole plant is still checked.
 - A refusal leaves the `--out` file as it was, so it may still hold an earlier run's sheets.

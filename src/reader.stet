@@ -1,5 +1,6 @@
 // Reads a plant's description, which has one statement on each line. A name has to be declared
 // before it's used, so that a typing mistake can't make up a new point or fluid.
+import unicode
 import ./plant {
   Change, Flow, FluidId, Link, LinkId, LinkKind, Mode, ModeId, Part, Plant, Point, PointId,
   PointKind, Problem,
@@ -58,19 +59,28 @@ fn Reader.read_line(edit self, line: Str) {
     fail @problem("this line has a line break in it that isn't LF or CR LF")
   }
 
-  var words = line.words().list()
+  var words = unicode.words(line)
   if words.find_where(word => word.starts_with("#")) is some(comment) { words.truncate(comment) }
   if words.any(word => word.chars.any(char => char.is_unsafe_to_print())) {
     fail @problem("this line has a control character")
   }
 
   keyword = words.first() else return
+  if keyword != Statement.title.keyword { @check_visible(words) }
   statement = Statement.all.first_where(known => known.keyword == keyword) else {
     keywords = Statement.all.map(known => known.keyword).join(", ")
     fail @problem("'{keyword}' isn't a statement. A line begins with one of: {keywords}")
   }
 
   @read_statement(statement, words[1..])
+}
+
+// Two names or tags mustn't differ by something that the sheets don't show.
+fn Reader.check_visible(self, words: [Str]) {
+  for word in words {
+    char = word.chars.first_where(unicode.is_default_ignorable) else continue
+    fail @problem("this line has an invisible character, U+{Int(char).hex(4).upper_ascii()}")
+  }
 }
 
 fn Reader.read_statement(edit self, statement: Statement, words: [Str]) {

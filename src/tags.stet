@@ -1,4 +1,5 @@
 // The tags that are on each unit's valves and pumps.
+import unicode
 import ./plant { Link, LinkId, Plant, Problem, Unit }
 
 // Each unit's name takes the place of this in a tag.
@@ -23,7 +24,7 @@ pub spec fn is_device(plant: Plant, device: Device) -> Bool {
 }
 
 fn stamped_tag(plant: Plant, device: Device) -> Text {
-  tag_in(plant, plant.units[device.unit], device.link).upper_ascii()
+  unicode.name_key(tag_in(plant, plant.units[device.unit], device.link))
 }
 
 pub spec fn are_unique(plant: Plant) -> Bool {
