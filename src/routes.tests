@@ -79,6 +79,21 @@ test "a ring of plain pipe isn't a choice" {
   ) == "x y"
 }
 
+// The flow goes out to `far` by one side of the ring, and has to come back by the other.
+fn round_ring(sides: (Str, Str), statements: Str) -> Text {
+  pipes = "pipe a {sides.0}; pipe {sides.0} far; pipe a {sides.1}; pipe {sides.1} far"
+  traced("point far; valve x feed a; {pipes}; {statements}")
+}
+
+test "the engineer chooses a side of a ring of pipe, if that decides which valve opens" {
+  sides = each(("b", "c"), ("c", "b"))
+  outlets = "valve y b product; valve z c product; "
+  expect round_ring(sides, outlets + "flow sea from feed via far to product")
+    .starts_with("there are equally short routes from 'far' to 'product'")
+  expect round_ring(sides, outlets + "flow sea from feed via b far to product") == "x z"
+  expect round_ring(sides, outlets + "flow sea from feed via c far to product") == "x y"
+}
+
 const tee = "valve x feed a; valve y a product; "
 
 test "a flow that would leak to another main or a drain is refused" {
