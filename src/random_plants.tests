@@ -87,6 +87,44 @@ pub fn random_plant(edit rng: random.Rng, accepts: fn(RandomPlant) -> Bool) -> R
   plant
 }
 
+// A plant of one fluid, whose junctions are mostly piped in rings. Its mode `run` has one flow,
+// which may have no route.
+pub fn ringed_plant(edit rng: random.Rng) -> RandomPlant {
+  var plant = RandomPlant {
+    units: ["1"],
+    incompatible: [],
+    fluid_in: Map.of(mains, name => (copy name, copy fluids[0])),
+  }
+
+  var links: List<(Text, Text, Text)> = [("valve", "m1", pick(edit rng, junctions))]
+  for at, junction in junctions {
+    if rng.below(2) == 0 { links.push(("valve", junction, "m2")) }
+    for other in junctions[..at] {
+      if rng.below(5) == 0 { continue }
+      links.push(
+        (pick(edit rng, ["pipe", "pipe", "pipe", "pipe", "valve", "pump"]), junction, other)
+      )
+    }
+  }
+
+  rng.shuffle(edit links)
+  for number, (kind, from, to) in links {
+    tag = if kind == "pipe" { "" } else { "T{number}-\{unit}" }
+    plant.connections.push(Connection { kind, name: "n{number}", tag, ends: (from, to) })
+  }
+
+  var stops = junctions + plant.device_names()
+  rng.shuffle(edit stops)
+  var flow: List<Text> = ["m1"]
+  flow.extend(stops[..1 + rng.below(2)])
+  plant.modes["run"] = [flow + ["m2"]]
+  plant
+}
+
+fn RandomPlant.device_names(self) -> List<Text> {
+  @connections.filter(link => link.kind != "pipe").map(link => copy link.name)
+}
+
 // Gives each of three junctions its own fluid, a way out and a way to be rinsed. Piping that's all
 // random seldom leaves several fluids standing at once.
 fn RandomPlant.lay_out_spools(edit self, edit rng: random.Rng) {
@@ -159,7 +197,7 @@ fn RandomPlant.add_flow(edit self, edit rng: random.Rng, number: Int) {
 
 // A flow that pays no heed to the piping.
 fn RandomPlant.any_flow(self, edit rng: random.Rng) -> List<Text> {
-  devices = @connections.filter(link => link.kind != "pipe").map(link => copy link.name)
+  devices = @device_names()
   var flow: List<Text> = [pick(edit rng, mains)]
   for _ in 0..rng.below(3) {
     flow.push(pick(edit rng, pick(edit rng, [junctions, mains, devices])))

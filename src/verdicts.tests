@@ -14,6 +14,7 @@ type Way = List<Text>
 type Routes = Map<Text, List<Way>>  // for each mode
 
 // The rules let a flow take either side of a ring of plain pipe, so they give no one verdict.
+// The last test here covers those flows.
 type PipeRing {}
 
 // The fluid at each junction of a unit that has the valves of `mode` open.
@@ -281,4 +282,47 @@ test "a plant is accepted if the rules allow it, and only then" (seed: u32) {
 test "random plants get every verdict" {
   verdicts = List.filled_by(40, seed => compare_verdicts(seed)).join([])
   expect Verdict.all.all(verdict => verdicts.count(each => each == verdict) >= 5)
+}
+
+// Every way that's as short as can be at each stop, whichever side of a ring it takes.
+fn RandomPlant.shortest_ways(self, flow: List<Text>) -> List<Way> {
+  var ways: List<Way> = [[flow[0]]]
+  for at in 1..flow.size {
+    longer = ways.flat_map(way => @ways_to(way, flow[at], flow[at + 1..]))
+    fewest = longer.map(way => @devices(way).size).min()
+    ways = longer.filter(way => @devices(way).size == fewest)
+  }
+
+  ways
+}
+
+// Returns whether the program found a route where there was more than one way.
+fn compare_round_rings(edit rng: random.Rng) -> Bool {
+  var plant = random_plants.ringed_plant(edit rng)
+  ways = plant.shortest_ways(plant.modes["run"][0])
+  if plant.run_program() is (:accepted, [[route]]) {
+    expect ways.has(route)
+    for way in ways { expect plant.devices(way) == plant.devices(route) }
+    return ways.size > 1
+  }
+
+  // A longer via settles a refusal, in favor of whichever way the engineer wants.
+  for way in ways {
+    devices = plant.devices(way)
+    plant.modes["run"] = [
+      way.filter(name => devices.has(name) or not plant.connections.any(link => link.name == name)),
+    ]
+    expect plant.run_program() is (:accepted, [[route]]) and plant.devices(route) == devices
+  }
+
+  false
+}
+
+test "no side of a ring of pipe would have given a flow other valves or fewer" {
+  var rng = random.new(1), with_choices = 0
+  for _ in 0..3000 {
+    if compare_round_rings(edit rng) { with_choices += 1 }
+  }
+
+  expect with_choices >= 300
 }
