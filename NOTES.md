@@ -34,6 +34,8 @@
   unless the flow names it, or names one that's piped to it with no valve.
 - A route is traced a leg at a time, and an earlier leg isn't redone to suit a later one or to avoid
   an incompatible flow. If that gets a plant refused, a longer `via` settles it.
+- A flow may take either side of a ring of plain pipe, but that never decides which valves or pumps
+  it uses. Where it might, the plant is refused until a `via` names a side.
 - The flows of a mode may merge and split, but may not run against each other.
 - A flow flushes the points that it passes, and all those that are piped to them inside the unit with
   no valve, including dead legs. They then hold the fluids of all the mains that they're joined to,

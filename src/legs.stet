@@ -4,8 +4,8 @@ import graph
 import ./plant { LinkId, Part, Plant, PointId, PointKind }
 
 // `parts` leaves out the start. If another way is just as short, `rival` is a valve or a pump on
-// it.
-pub data Leg { parts: List<Part>, rival: LinkId? }
+// it. `unavoidable` has the parts that are on every way that's as short.
+pub data Leg { parts: List<Part>, rival: LinkId?, unavoidable: List<Part> }
 
 // Links are nodes of the graph, as points are, so that a leg can end at a valve or a pump.
 fn node_of(plant: Plant, part: Part) -> Int {
@@ -60,13 +60,32 @@ pub fn find_leg(plant: Plant, from: Part, to: Part, may_move: fn(Part, Part) -> 
   best = try from_start.path(node_of(plant, to))
   parts = best.nodes.map(node => part_at(plant, node))
 
+  dominators = without_detours(from_start, edges, costs).dominators(node_of(plant, from))
+  unavoidable = parts.filter(part => dominators.dominates(node_of(plant, part), node_of(plant, to)))
+
   on_leg = Set.of(parts)
   for id: LinkId, link in plant.links {
     if link.kind is :pipe or on_leg.has(:link(id)) { continue }
     before = from_start.cost(node_of(plant, :link(id))) else continue
     after = to_end.cost(node_of(plant, :link(id))) else continue
-    if before + after == best.cost { return Leg { parts: parts[1..], rival: id } }
+    if before + after == best.cost { return Leg { parts: parts[1..], rival: id, unavoidable } }
   }
 
-  Leg { parts: parts[1..], rival: none }
+  Leg { parts: parts[1..], rival: none, unavoidable }
+}
+
+// Keeps the edges that are on a shortest way to somewhere.
+fn without_detours(
+  from_start: graph.ShortestPaths,
+  edges: [(Int, Int)],
+  costs: [u32],
+) -> graph.Graph {
+  var direct = List<(Int, Int)>()
+  for at, (here, next) in edges {
+    so_far = from_start.cost(here) else continue
+    if from_start.cost(next) == so_far + costs[at] { direct.push((here, next)) }
+  }
+
+  graph.Graph.from_edges(from_start.node_count, direct)
+    else panic("these edges were in the network")
 }

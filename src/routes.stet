@@ -1,13 +1,17 @@
 // Traces the path that a flow takes.
 import ./containment
-import ./legs
+import ./legs { Leg }
 import ./plant { Flow, LinkId, LinkKind, Mode, Part, Plant, PointId, Problem }
 
 // `parts` has each point and link from source to destination. The other lists are in that order.
 pub data Route { parts: List<Part>, valves: List<LinkId>, pumps: List<LinkId> }
 
 // `tie` says where the first choice between equally short ways was made.
-type Attempt = found(parts: List<Part>, tie: Tie?) | stuck(from: Part, to: Part)
+type Attempt =
+  | found(parts: List<Part>, tie: Tie?)
+  | stuck(from: Part, to: Part)
+  | crosses_itself(from: Part, to: Part)  // where an earlier leg could have gone another way
+
 type Tie { from: Part, to: Part, rival: LinkId }
 
 // Whether a route is a path for this flow, and lists just the valves and pumps that are on it.
@@ -78,6 +82,10 @@ pub fn trace_flow(plant: Plant, mode: Mode, flow: Flow) -> Route {
       "there are equally short routes {between(plant, tie.from, tie.to)}, with and without "
         + "'{plant.links[tie.rival].name}'. Choose one by adding to the flow's via"
     }
+    :crosses_itself(from, to) => {
+      "the route {between(plant, from, to)} depends on which way the flow came. "
+        + "Choose that by adding to the flow's via"
+    }
     :stuck(from, to) =>
       explain_escape(plant, flow, escapes) else "there's no route {between(plant, from, to)}"
   }
@@ -87,31 +95,43 @@ pub fn trace_flow(plant: Plant, mode: Mode, flow: Flow) -> Route {
 
 fn attempt(plant: Plant, flow: Flow, avoid: [Part]) -> Attempt {
   stops = flow.via + [:point(flow.to)]
-  barred = Set.of(avoid)
   var parts: List<Part> = [:point(flow.from)], tie: Tie? = none
-  for index, stop in stops {
+
+  // A leg keeps clear of the earlier legs and the other stops. `surely_taken` leaves out what an
+  // earlier leg could have gone round, such as one side of a ring of plain pipe.
+  var taken = Set.of(avoid + parts + stops)
+  var surely_taken = copy taken
+  for stop in stops {
     start = parts[parts.size - 1]
-    behind = parts.get(parts.size - 2)
+    if avoid.has(stop) { return :stuck(start, stop) }
 
-    // A leg keeps clear of the earlier legs and the later stops. It may only come back to a point
-    // to end a loop, and then not by turning round in a valve.
-    var taken = Set.of(parts)
-    taken.extend(stops[index + 1..])
-    leg = legs.find_leg(plant, start, stop, (here, next) => {
-      is_free = if next == stop {
-        not (here == start and behind == next)
-      } else {
-        not taken.has(next)
-      }
+    // The side that was taken mustn't decide the valves, so they're chosen as if both were free.
+    best = next_leg(plant, parts, stop, surely_taken) else return :stuck(start, stop)
+    if tie is none and best.rival is some(rival) { tie = Tie { from: start, to: stop, rival } }
 
-      is_free and not barred.has(next)
-    }) else return :stuck(start, stop)
+    leg = next_leg(plant, parts, stop, taken) else return :crosses_itself(start, stop)
+    if tie is none and devices_on(plant, leg) != devices_on(plant, best) {
+      return :crosses_itself(start, stop)
+    }
 
-    if tie is none and leg.rival is some(rival) { tie = Tie { from: start, to: stop, rival } }
     parts.extend(leg.parts)
+    taken.extend(leg.parts)
+    surely_taken.extend(best.unavoidable)
   }
 
   :found(parts, tie)
+}
+
+// The stop is always free, though a loop can't get back to it by turning round in a valve.
+fn next_leg(plant: Plant, so_far: [Part], stop: Part, taken: Set<Part>) -> Leg? {
+  (start, behind) = (so_far[so_far.size - 1], so_far.get(so_far.size - 2))
+  legs.find_leg(plant, start, stop, (here, next) => {
+    if next == stop { not (here == start and behind == next) } else { not taken.has(next) }
+  })
+}
+
+fn devices_on(plant: Plant, leg: Leg) -> List<Part> {
+  leg.parts.filter(part => plant.is_device(part))
 }
 
 // If a flow only lacks a route because it couldn't be contained, this says where it would escape.

@@ -94,6 +94,13 @@ test "the engineer chooses a side of a ring of pipe, if that decides which valve
   expect round_ring(sides, outlets + "flow sea from feed via c far to product") == "x y"
 }
 
+test "a flow doesn't go the long way because it took the wrong side of a ring" {
+  outlets = "valve y b product; " + each("", "point d; valve u far d; valve v d product; ")
+  expect round_ring(("b", "c"), outlets + "flow sea from feed via far to product")
+    == "the route from 'far' to 'product' depends on which way the flow came. Choose that by adding to the flow's via"
+  expect round_ring(("b", "c"), outlets + "flow sea from feed via c far to product") == "x y"
+}
+
 const tee = "valve x feed a; valve y a product; "
 
 test "a flow that would leak to another main or a drain is refused" {

@@ -234,6 +234,7 @@ const reasons: List<(Text, Verdict)> = [
   ("the tag ", :same_tag),
   ("there's no route ", :no_route),
   ("there are equally short routes ", :no_route),
+  ("the route from ", :no_route),
   ("this flow ", :no_route),
   ("this mode's flows run against ", :opposed),
   ("an open path would join ", :mains_mix),
