@@ -66,6 +66,11 @@ pub fn Draft.steps_of(self, change: Change) -> List<Step> {
       and steps.is_running(from, result, id) == (@plant.link_is(id, :pump) and to.passes(id))
   }
 
+  // What's opened or closed is a valve, and what's started or stopped is a pump.
+  claim every step in result {
+    @plant.link_is(step.link, if step.action is :open | :close { :valve } else { :pump })
+  }
+
   // A valve is only listed if just one of the two modes uses it, and its step really moves it.
   claim every at, step in result {
     if step.action is :open | :close {

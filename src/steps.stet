@@ -74,6 +74,12 @@ pub fn steps_between(from: Lineup, to: Lineup) -> List<Step> {
     }
   }
 
+  // Only a pump that the old mode runs is stopped, and only one that the new mode runs is started.
+  claim every step in result {
+    (step.action is not :stop or from.running.has(step.link))
+      and (step.action is not :start or to.running.has(step.link))
+  }
+
   // At no step are valves open together that aren't open together in one of the two modes.
   claim every at in 0..=result.size {
     is_within(from, result[..at], from) or is_within(from, result[..at], to)
