@@ -13,7 +13,15 @@
    fluids mustn't meet in a sump, declare it as a drain that `carries` a fluid, which does join them.
 5. **How far must a flow be contained?** We say by its own unit's valves. Naming a main also names
    every main and drain that's piped to it with no valve, and other units may open it to further
-   ones, as long as no incompatible fluids meet.
+   ones, as long as no incompatible fluids meet. So if a pump has no suction valve, an open pipe
+   from its discharge to a trench isn't counted as a leak.
+6. **Does a flush clear a dead leg?** We say yes, even behind a stopped pump, which is the unsafe
+   answer. Cleaner between a closed valve and a dosing pump counts as gone once the filter is
+   flushed, so seawater may follow. The alternative is to flush only the points that a flow passes,
+   which would refuse a plant until it had a flush through each such leg.
+7. **Can a main be contaminated?** We say no, which is also the unsafe answer. A flush that carries
+   cleaner back to the flush tank is accepted, and so is a pump from the waste trench to the intake.
+   The alternative is to count a main as holding whatever any unit can send into it.
 
 ## Rules that must always hold
 

@@ -75,7 +75,8 @@ These are proved, for every plant that the program accepts:
 - At no step does an open path join two incompatible fluids, whether they stand in a main, were left
   in a unit or come through other units. Each unit may have begun in any mode, made any run of the
   requested changes, and be partway through another. This supposes that operators wait their turn
-  and finish flushing, as the sheets tell them to, and that pipes are flushed as NOTES.md says.
+  and finish flushing, as the sheets tell them to. It also supposes that a flush clears dead legs,
+  and that a main only ever holds its declared fluid (NOTES.md, questions 6 and 7).
   [src/safety.stet](src/safety.stet) has the claim.
 - Each mode has a route for each of its flows. It opens just the valves that those routes pass, and
   runs just those pumps. A change ends with every valve and pump as the new mode has it.
@@ -86,6 +87,7 @@ These are proved, for every plant that the program accepts:
 - In no mode does an open path lead from a flow to a main or a drain that the mode doesn't name. What's
   piped to a named main with no valve counts as part of it. This too takes one unit by itself.
 - No two valves or pumps have the same tag, counting a shared pump under its tag in the first unit.
+  Filling in a unit's tags, and which spellings count as the same tag, are only tested.
 
 It's also proved that the command writes no sheets for a plant that it refuses.
 
@@ -106,6 +108,10 @@ These are only tested:
 
 Besides examples, the tests make random plants and compare the program with two separate models. One
 judges each plant by brute force, and has to agree on whether it's refused, on the kind of reason and
-on every route. It skips a plant in which a flow could take either side of a ring of plain pipe. The
-other runs the accepted plants from their printed sheets, with all the units changing at once. A
-plant of 20 units with 1,000 valves each and 13 modes takes about a second.
+on every route. Where a flow could take either side of a ring of plain pipe, it checks only the
+route, on plants with one flow. The other runs the accepted plants from their printed sheets, with
+all the units changing at once.
+
+A plant of 20 units with 1,000 valves each and 13 modes takes about a second. The time grows with
+the square of the number of valves, and each `one-at-a-time` line multiplies the check between units
+by the number of modes on that line.
