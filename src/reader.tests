@@ -1,4 +1,4 @@
-import ./samples { example }
+import ./samples { example, lone_filter, refusal }
 
 const piping = """
   fluid sea acid
@@ -107,6 +107,16 @@ test "only a pump between shared points can have one tag for all units" {
   expect mistake("valve v V9 feed sump")
     == `each unit has its own 'v', so its tag needs {unit} in it`
   expect mistake(`pump p P{Unit} feed sump`) == `only {unit} can be substituted in a tag`
+}
+
+test "the waste trench can be pumped to an outfall, but not to the intake" {
+  piped = lone_filter("valve cleaner-inlet cleaning-tank filter")
+    + "change cleaning to flushing; change flushing to producing; "
+  expect refusal(piped + "pump recovery-pump P-930 waste-trench intake")
+    == "this pump would bring back whatever runs into the air gap at 'waste-trench'. "
+      + "Declare that as a main, or as a drain that carries a fluid"
+  expect refusal(piped + "drain outfall air-gap; pump trench-pump P-930 waste-trench outfall")
+    == "not refused"
 }
 
 test "a unit's own tag is for one of its valves or pumps" {

@@ -25,3 +25,19 @@ pub fn refusal(statements: Str) -> Text {
   _ = drafts.draft(sketch(statements)) catch problem { return problem.message }
   "not refused"
 }
+
+// One filter that's plumbed straight to its mains. `piping` has to let the cleaner in.
+pub fn lone_filter(piping: Str) -> Text {
+  """
+    fluid seawater filtrate flush-water cleaner; incompatible cleaner with seawater filtrate
+    main intake carries seawater; main filtrate-main carries filtrate
+    main flush-tank carries flush-water; main cleaning-tank carries cleaner
+    drain waste-trench air-gap; point filter; unit 1
+    valve feed-inlet intake filter; valve filtrate-outlet filter filtrate-main
+    valve flush-inlet flush-tank filter; valve waste-outlet filter waste-trench
+    {piping}
+    mode producing; flow seawater from intake to filtrate-main
+    mode cleaning; flow cleaner from cleaning-tank to waste-trench
+    mode flushing; flow flush-water from flush-tank via flush-inlet to waste-trench;
+    """
+}
