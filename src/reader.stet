@@ -6,6 +6,7 @@ import ./plant {
   PointKind, Problem,
 }
 import ./tags
+import ./zones
 
 table Statement | keyword: Str    | form: Str {
   title         | "plant"         | "plant TITLE"
@@ -36,6 +37,9 @@ type Reader {
 pub fn read_plant(description: Str) -> Plant {
   // No two valves or pumps have the same tag.
   claim if succeeds { tags.are_unique(result) }
+
+  // What runs into an air gap is never pumped back to a unit, a main or a closed drain.
+  claim if succeeds { zones.air_gaps_are_final(result) }
 
   var reader = Reader {}
   for index, line in description.trim_prefix("\u{feff}").lines() {

@@ -7,7 +7,15 @@ import ./random_plants { RandomPlant, air_gaps, junctions, place, random_plant }
 import ./reader
 import ./routes { Route }
 
-type Verdict = accepted | same_tag | no_route | opposed | mains_mix | leftovers_mix | units_mix
+type Verdict =
+  | accepted
+  | gap_pumped
+  | same_tag
+  | no_route
+  | opposed
+  | mains_mix
+  | leftovers_mix
+  | units_mix
 
 // The names of the points and connections that a flow passes, by turns.
 type Way = List<Text>
@@ -43,6 +51,12 @@ fn RandomPlant.openings(self, ways: [Way]) -> List<Opening> {
   @connections
     .filter(link => link.kind != "valve" or ways.any(way => way.has(link.name)))
     .map(link => link.ends)
+}
+
+fn RandomPlant.pumps_out_of_air_gap(self) -> Bool {
+  @connections.any(
+    link => link.kind == "pump" and air_gaps.has(link.ends.0) and not air_gaps.has(link.ends.1)
+  )
 }
 
 fn RandomPlant.has_repeated_tag(self) -> Bool {
@@ -206,6 +220,7 @@ fn RandomPlant.units_mix(
 
 // Returns the routes too, if the plant is accepted.
 fn RandomPlant.judge(self) -> (Verdict, List<List<Way>>) {
+  if @pumps_out_of_air_gap() { return (:gap_pumped, []) }
   if @has_repeated_tag() { return (:same_tag, []) }
 
   var routes = Routes()
@@ -231,6 +246,7 @@ fn RandomPlant.judge(self) -> (Verdict, List<List<Way>>) {
 }
 
 const reasons: List<(Text, Verdict)> = [
+  ("this pump would bring back ", :gap_pumped),
   ("the tag ", :same_tag),
   ("there's no route ", :no_route),
   ("there are equally short routes ", :no_route),

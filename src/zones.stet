@@ -12,6 +12,13 @@ pub spec fn is_air_gap(plant: Plant, id: PointId) -> Bool {
   plant.points.get(Int(id)) is some(point) and point.kind is :air_gap
 }
 
+// Whether pumps only ever empty an air gap into another. A pipe or a valve is taken to run into it.
+pub spec fn air_gaps_are_final(plant: Plant) -> Bool {
+  every link in plant.links {
+    if link.kind is :pump and is_air_gap(plant, link.from) { is_air_gap(plant, link.to) }
+  }
+}
+
 // Whether a point is a main or a closed drain.
 pub spec fn is_main(plant: Plant, id: PointId) -> Bool {
   plant.points.get(Int(id)) is some(point) and point.kind is :main(_) | :closed_drain(_)
