@@ -20,8 +20,8 @@
    flushed, so seawater may follow. The alternative is to flush only the points that a flow passes,
    which would refuse a plant until it had a flush through each such leg.
 7. **Can a main be contaminated?** We say no, which is also the unsafe answer. A flush that carries
-   cleaner back to the flush tank is accepted, and so is a pump from the waste trench to the intake.
-   The alternative is to count a main as holding whatever any unit can send into it.
+   cleaner back to the flush tank is accepted. The alternative is to count a main as holding whatever
+   any unit can send into it.
 
 ## Rules that must always hold
 
@@ -51,7 +51,8 @@
 - Two fluids that are left in one unit only count as meeting if one run of changes can leave both.
 - A flow may go on from a closed drain to a main or another drain. A sump that a unit draws from has
   to be declared as a main.
-- A flow ends at an air gap, whatever pump or pipe empties that.
+- A flow ends at an air gap. A pipe or a valve there is taken to run into it, whichever end is
+  written first.
 - A unit begins empty, in any mode. A main always holds just its declared fluid.
 - With two or more units, we suppose that there are enough for all the modes to be in use at once.
   That can refuse a plant whose danger needs more units than it has.

@@ -51,7 +51,7 @@ a comment.
 | `incompatible FLUID with FLUID...` | The first must never meet any of the others. |
 | `main NAME carries FLUID` | A shared main or tank, which is always full of that fluid. |
 | `drain NAME carries FLUID` | A shared closed drain. It's like a main, but no flow begins there, or runs from it to a unit's `point`. |
-| `drain NAME air-gap` | A shared open drain, which doesn't join the pipes that run into it. |
+| `drain NAME air-gap` | A shared open drain, which doesn't join the pipes that run into it. A pump may only empty it into another air gap. |
 | `point NAME...` | Places inside the unit, where pipes meet. |
 | `pipe POINT POINT` | Plain pipe, or equipment that doesn't isolate, such as a filter. Any POINT may be a main or a drain. |
 | `valve NAME TAG POINT POINT` | One of the unit's valves. The unit's name replaces `{unit}` in its tag. |
@@ -86,6 +86,7 @@ These are proved, for every plant that the program accepts:
   takes one unit by itself.
 - In no mode does an open path lead from a flow to a main or a drain that the mode doesn't name. What's
   piped to a named main with no valve counts as part of it. This too takes one unit by itself.
+- No pump draws from an air gap, unless it delivers to another.
 - No two valves or pumps have the same tag, counting a shared pump under its tag in the first unit.
   Filling in a unit's tags, and which spellings count as the same tag, are only tested.
 

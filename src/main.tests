@@ -59,6 +59,14 @@ test "one unsafe change means no sheets at all" with scenarios {
   })
 }
 
+test "a pump out of an air gap is refused at its own line" with scenarios {
+  with_plant(example + "pump recovery-pump P-930 waste-trench intake\nunit 5", () => {
+    refused = run_command("plant.txt")
+    expect refused.exit_code == 1 and refused.stdout == ""
+    expect refused.stderr.starts_with("plant.txt:{example.lines().size + 1}: this pump would")
+  })
+}
+
 test "--unit chooses whose sheets are written" with scenarios {
   with_plant(example, () => {
     expect titles(run_command("plant.txt --unit 4 -u 2").stdout) == titles_of("2") + titles_of("4")

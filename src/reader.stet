@@ -32,6 +32,7 @@ type Reader {
   fluids: Map<Text, FluidId> = Map(),
   parts: Map<Text, Part> = Map(),  // Points, valves and pumps share one set of names.
 }
+  claim zones.air_gaps_are_final(@plant)
 
 // Fails with a Problem at the first mistake.
 pub fn read_plant(description: Str) -> Plant {
@@ -156,6 +157,14 @@ fn Reader.add_device(edit self, name: Str, tag: Str, link: Link) {
   is_inside_unit = [link.from, link.to].any(end => @plant.points[end].kind is :junction)
   if (link.kind is :valve or is_inside_unit) and not tag.contains(tags.placeholder) {
     fail @problem("each unit has its own '{name}', so its tag needs {tags.placeholder} in it")
+  }
+
+  (from, to) = (@plant.points[link.from], @plant.points[link.to])
+  if link.kind is :pump and from.kind is :air_gap and to.kind is not :air_gap {
+    fail @problem(
+      "this pump would bring back whatever runs into the air gap at '{from.name}'. "
+        + "Declare that as a main, or as a drain that carries a fluid"
+    )
   }
 
   @name_part(name, :link(LinkId(@plant.links.size)))

@@ -15,7 +15,10 @@ pub spec fn is_air_gap(plant: Plant, id: PointId) -> Bool {
 // Whether pumps only ever empty an air gap into another. A pipe or a valve is taken to run into it.
 pub spec fn air_gaps_are_final(plant: Plant) -> Bool {
   every link in plant.links {
-    if link.kind is :pump and is_air_gap(plant, link.from) { is_air_gap(plant, link.to) }
+    if link.kind is :pump {
+      plant.points.get(Int(link.from)) is some(suction)
+        and (suction.kind is not :air_gap or is_air_gap(plant, link.to))
+    }
   }
 }
 
