@@ -1,4 +1,4 @@
-import ./samples { example, refusal }
+import ./samples { example, lone_filter, refusal }
 
 test "a unit can't go straight from cleaning to producing, or back" {
   expect refusal(example + "change cleaning to producing")
@@ -28,6 +28,19 @@ test "a unit that holds one fluid or another doesn't hold both" {
       mode idle; change cleaning to idle; change producing to idle; change idle to flushing
       """
   ) == "not refused"
+}
+
+// The cleaner comes in by a dead leg, which `link` joins to the filter.
+fn dosed_through(link: Str) -> Text {
+  lone_filter("point dosing-line; valve cleaner-inlet cleaning-tank dosing-line; {link}")
+    + "change cleaning to flushing; change flushing to producing"
+}
+
+test "a flush clears a dead leg of plain pipe, but not one behind a pump" {
+  expect refusal(dosed_through("pipe dosing-line filter")) == "not refused"
+  expect refusal(dosed_through("pump dosing-pump dosing-line filter"))
+    == "this change would join seawater in 'intake' to cleaner left in 'dosing-line' by cleaning, "
+      + "through 'feed-inlet'. Go by way of a mode that flushes it out"
 }
 
 // Acid runs through `a` and lye through `b`, and water can be sent through either or both.
