@@ -37,14 +37,28 @@ pub spec fn unit_alone(plant: Plant) -> Plant {
   Plant { ..plant, points }
 }
 
-// A flow flushes the junctions that it passes, and all those that are piped to them inside the
-// unit.
-pub spec fn flushes(plant: Plant, lineup: Lineup, point: PointId) -> Bool {
+// The same, without its valves and pumps.
+pub spec fn pipes_alone(plant: Plant) -> Plant {
+  unit_alone(Plant { ..plant, links: plant.links.filter(link => link.kind is :pipe) })
+}
+
+// Whether a flow passes a junction, or one that `piping` joins to it with no valve between.
+pub spec fn is_near_flow(plant: Plant, piping: Plant, lineup: Lineup, point: PointId) -> Bool {
   is_junction(plant, point) and any passed: PointId {
     is_junction(plant, passed)
       and lineups.is_on_route(plant, lineup, passed)
-      and zones.are_joined(unit_alone(plant), [], passed, point)
+      and zones.are_joined(piping, [], passed, point)
   }
+}
+
+// A flow flushes the junctions that it passes, and those that plain pipe joins to them in the unit.
+pub spec fn flushes(plant: Plant, lineup: Lineup, point: PointId) -> Bool {
+  is_near_flow(plant, pipes_alone(plant), lineup, point)
+}
+
+// Its fluid gets further than that, since a stopped pump stops nothing.
+pub spec fn wets(plant: Plant, lineup: Lineup, point: PointId) -> Bool {
+  is_near_flow(plant, unit_alone(plant), lineup, point)
 }
 
 // Whether a lineup joins a point to a main of this fluid. A closed drain supplies nothing.
@@ -54,8 +68,8 @@ pub spec fn is_supplied(plant: Plant, lineup: Lineup, point: PointId, fluid: Flu
   }
 }
 
-// Whether a fluid is left at a point. A unit begins empty, and a point keeps what it had until it's
-// flushed.
+// Whether a fluid is left at a point. A unit begins empty. A point gains the fluids that wet it,
+// and keeps them until it's flushed.
 pub spec fn is_left(
   plant: Plant,
   lined_up: [Lineup],
@@ -65,11 +79,9 @@ pub spec fn is_left(
 ) -> Bool {
   mode = history.last() else return false
   lineup = lined_up.get(Int(mode)) else return false
-  if flushes(plant, lineup, point) {
-    is_supplied(plant, lineup, point, fluid)
-  } else {
-    is_left(plant, lined_up, history[..history.size - 1], point, fluid)
-  }
+  (wets(plant, lineup, point) and is_supplied(plant, lineup, point, fluid))
+    or (not flushes(plant, lineup, point)
+      and is_left(plant, lined_up, history[..history.size - 1], point, fluid))
 }
 
 // Whether a fluid may be at a point while the last mode's valves are open. Flushing takes a while,

@@ -79,6 +79,11 @@ fn Floor.joined(self, start: Str, units: [Text]) -> List<Text> {
   @spread(start, units, (kind, tag, _) => kind != "valve" or @on.has(tag))
 }
 
+// Where fluid can get to from a junction without leaving its unit.
+fn Floor.inside(self, unit: Str, junction: Str, passes: fn(Text, Text) -> Bool) -> List<Text> {
+  @spread(place(unit, junction), [unit], (kind, tag, to) => passes(kind, tag) and to.contains("/"))
+}
+
 fn Floor.tags(self, unit: Str, kind: Str) -> List<Text> {
   @plant.connections.filter(each => each.kind == kind).map(each => @plant.tag(unit, each))
 }
@@ -168,7 +173,7 @@ fn Floor.settle(edit self, unit: Str, mode: Str) {
   named = asked.join([]).filter(name => @plant.fluid_in.has(name) or air_gaps.has(name))
   allowed = named.flat_map(point => @spread(point, [unit], (kind, _, _) => kind != "valve"))
 
-  var fills = Map<Text, List<Text>>()
+  var fills = Map<Text, List<Text>>(), flushed = Set<Text>()
   for flow in lineup.flows {
     reached = @joined(flow[0], [unit])
     expect reached.has(flow[flow.size - 1])
@@ -182,16 +187,17 @@ fn Floor.settle(edit self, unit: Str, mode: Str) {
 
     carried = reached.filter(point => mains.has(point)).map(main => @plant.fluid_in[main])
     for junction in flow.filter(point => junctions.has(point)) {
-      pocket = @spread(
-        place(unit, junction),
-        [unit],
-        (kind, _, to) => kind != "valve" and to.contains("/"),
-      )
-      for point in pocket { fills.get_or_insert(point, []) += carried }
+      flushed.extend(@inside(unit, junction, (kind, _) => kind == "pipe"))
+      for point in @inside(unit, junction, (kind, _) => kind != "valve") {
+        fills.get_or_insert(point, []) += carried
+      }
     }
   }
 
-  for point, fluids in fills { @contents[point] = fluids }
+  for point, fluids in fills {
+    kept = if flushed.has(point) { [] } else { @contents.get(point) else [] }
+    @contents[point] = Set.of(kept + fluids).keys()
+  }
 }
 
 // A unit uses a pump from its START step until its STOP step.

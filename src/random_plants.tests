@@ -71,7 +71,12 @@ pub fn random_plant(edit rng: random.Rng, accepts: fn(RandomPlant) -> Bool) -> R
   }
 
   plant.modes["idle"] = []
-  if rng.below(2) == 0 { plant.lay_out_spools(edit rng) }
+  match rng.below(5) {
+    0 | 1 => plant.lay_out_spools(edit rng)
+    2 => plant.lay_out_dosing_lines(edit rng)
+    else => {}
+  }
+
   for number in 10 + plant.connections.size..80 {
     var proposal = copy plant
     match number {
@@ -139,15 +144,32 @@ fn RandomPlant.lay_out_spools(edit self, edit rng: random.Rng) {
     valves.push((spool, junctions[(index + 1) % 3]))
   }
 
-  for ends in valves {
-    number = 10 + @connections.size
-    @connections.push(Connection {
-      kind: "valve",
-      name: "n{number}",
-      tag: "T{number}-\{unit}",
-      ends,
-    })
+  for ends in valves { @connect("valve", ends) }
+}
+
+// Gives each of three junctions its own fluid, and a mode that sends that out by way of `a`, which
+// can be flushed. Random flows seldom go past a pump that another has been through.
+fn RandomPlant.lay_out_dosing_lines(edit self, edit rng: random.Rng) {
+  for index, main in mains { @fluid_in[main] = fluids[min(index, 3)] }
+  @fluid_in["sewer"] = "water"
+
+  @connect("valve", ("m4", "a"))
+  @connect("valve", ("a", "sump"))
+  for index, line in junctions[1..] {
+    @connect("valve", (mains[index], line))
+    kind = pick(edit rng, ["pump", "pump", "pipe", "valve"])
+    @connect(kind, (line, pick(edit rng, junctions[..index + 1])))
+    if rng.below(2) == 0 { @connect("valve", ("m5", line)) }
   }
+
+  for main in mains[..4] { @modes["from-{main}"] = [[main, "sump"]] }
+  @turn_groups.push(["from-m4"])
+}
+
+fn RandomPlant.connect(edit self, kind: Str, take ends: (Text, Text)) {
+  number = 10 + @connections.size
+  tag = if kind == "pipe" { "" } else { "T{number}-\{unit}" }
+  @connections.push(Connection { kind, name: "n{number}", tag, ends })
 }
 
 fn RandomPlant.add_connection(edit self, edit rng: random.Rng, number: Int) {

@@ -46,6 +46,10 @@ fn spread(starts: [Text], openings: [Opening]) -> List<Text> {
   reached
 }
 
+fn inside_unit(openings: [Opening]) -> List<Opening> {
+  openings.filter(((a, b)) => junctions.has(a) and junctions.has(b))
+}
+
 // What's open in a unit whose valves are set for these routes.
 fn RandomPlant.openings(self, ways: [Way]) -> List<Opening> {
   @connections
@@ -151,13 +155,16 @@ fn RandomPlant.are_opposed(self, ways: [Way]) -> Bool {
 // What a unit holds once its flows have run for a while.
 fn RandomPlant.flushed(self, routes: Routes, state: UnitState) -> List<(Text, Text)> {
   ways = routes[state.mode]
-  inside = @openings([]).filter(((a, b)) => junctions.has(a) and junctions.has(b))
-  swept = spread(ways.join([]), inside)
-  junctions.flat_map(junction => {
-    if not swept.has(junction) { return state.contents.filter(held => held.0 == junction) }
+  pipes = @connections.filter(link => link.kind == "pipe").map(link => link.ends)
+  swept = spread(ways.join([]), inside_unit(pipes))
+  kept = state.contents.filter(held => not swept.has(held.0))
+  wetted = spread(swept, inside_unit(@openings([])))
+  gained = junctions.filter(junction => wetted.has(junction)).flat_map(junction => {
     sources = spread([junction], @openings(ways)).filter(point => random_plants.mains.has(point))
     sources.map(main => (copy junction, copy @fluid_in[main]))
   })
+
+  Set.of(kept + gained).keys().sorted()
 }
 
 fn RandomPlant.unit_states(self, routes: Routes) -> List<UnitState> {
