@@ -15,18 +15,14 @@
    every main and drain that's piped to it with no valve, and other units may open it to further
    ones, as long as no incompatible fluids meet. So if a pump has no suction valve, an open pipe
    from its discharge to a trench isn't counted as a leak.
-6. **Does a flush clear a dead leg?** We say yes, even behind a stopped pump, which is the unsafe
-   answer. Cleaner between a closed valve and a dosing pump counts as gone once the filter is
-   flushed, so seawater may follow. The alternative is to flush only the points that a flow passes,
-   which would refuse a plant until it had a flush through each such leg.
-7. **Can a main be contaminated?** We say no, which is also the unsafe answer. A flush that carries
+6. **Can a main be contaminated?** We say no, which is also the unsafe answer. A flush that carries
    cleaner back to the flush tank is accepted. The alternative is to count a main as holding whatever
    any unit can send into it.
 
 ## Rules that must always hold
 
 1. At no step does an open path join two fluids that I declared incompatible, whether they stand in
-   a main, were left in my unit, or come through another unit.
+   a main, were left in my unit, even behind a stopped pump, or come through another unit.
 2. Every valve has exactly one position in each mode.
 3. A change lists only valves that move, and leaves the unit in the mode that I asked for.
 4. A pump is started only after its whole path is open, and is stopped before any of it closes.
@@ -45,9 +41,10 @@
 - A flow may take either side of a ring of plain pipe, but that never decides which valves or pumps
   it uses. Where it might, the plant is refused until a `via` names a side.
 - The flows of a mode may merge and split, but may not run against each other.
-- A flow flushes the points that it passes, and all those that are piped to them inside the unit with
-  no valve, including dead legs. They then hold the fluids of all the mains that they're joined to,
-  but not a closed drain's. Everywhere else keeps what it had, through any run of requested changes.
+- A flow flushes the unit's points that it passes, and those that plain pipe alone joins to them
+  inside the unit. They then hold the fluids of all the mains that they're joined to, but not a
+  closed drain's. A point that's joined to them only through a pump gains those fluids, and keeps
+  what it had. Everywhere else just keeps what it had, through any run of requested changes.
 - Two fluids that are left in one unit only count as meeting if one run of changes can leave both.
 - A flow may go on from a closed drain to a main or another drain. A sump that a unit draws from has
   to be declared as a main.

@@ -66,17 +66,20 @@ a comment.
 A flow takes the way with the fewest valves and pumps from each place that it names to the next. If
 two ways tie, you're asked to choose by `via`. Valves on a flow's route are open, and all others are
 closed. A change stops pumps, closes valves, opens valves and starts pumps, in that order.
-[NOTES.md](NOTES.md) has what the program assumes about a plant, which a reviewer should read.
+
+A flush doesn't clear what stands behind a pump that it doesn't go through. But a description gives
+no lengths, so a dead leg of plain pipe counts as flushed, however long it is.
+[NOTES.md](NOTES.md) has what else the program assumes about a plant, which a reviewer should read.
 
 ## What's proved, and what's tested
 
 These are proved, for every plant that the program accepts:
 
 - At no step does an open path join two incompatible fluids, whether they stand in a main, were left
-  in a unit or come through other units. Each unit may have begun in any mode, made any run of the
-  requested changes, and be partway through another. This supposes that operators wait their turn
-  and finish flushing, as the sheets tell them to. It also supposes that a flush clears dead legs,
-  and that a main only ever holds its declared fluid (NOTES.md, questions 6 and 7).
+  in a unit, even behind a stopped pump, or come through other units. Each unit may have begun in any
+  mode, made any run of the requested changes, and be partway through another. This supposes that
+  operators wait their turn and finish flushing, as the sheets tell them to. It also supposes that a
+  flush clears dead legs of plain pipe, and that a main only ever holds its declared fluid.
   [src/safety.stet](src/safety.stet) has the claim.
 - Each mode has a route for each of its flows. It opens just the valves that those routes pass, and
   runs just those pumps. A change ends with every valve and pump as the new mode has it.

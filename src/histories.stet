@@ -2,7 +2,7 @@
 // standing fluid, and none of this is built. A history lists the modes that a unit has been in.
 import ./lineups { Lineup }
 import ./mixing
-import ./plant { FluidId, LinkId, ModeId, Plant, Point, PointId }
+import ./plant { FluidId, Link, LinkId, ModeId, Plant, Point, PointId }
 import ./zones
 
 // A history of any length.
@@ -37,9 +37,11 @@ pub spec fn unit_alone(plant: Plant) -> Plant {
   Plant { ..plant, points }
 }
 
-// The same, without its valves and pumps.
+// The same, with a valve in place of each pump.
 pub spec fn pipes_alone(plant: Plant) -> Plant {
-  unit_alone(Plant { ..plant, links: plant.links.filter(link => link.kind is :pipe) })
+  links =
+    plant.links.map(link => if link.kind is :pump { Link { ..link, kind: :valve } } else { link })
+  unit_alone(Plant { ..plant, links })
 }
 
 // Whether a flow passes a junction, or one that `piping` joins to it with no valve between.

@@ -6,7 +6,7 @@ import graph
 import ./histories { History, Sample }
 import ./lineups { Lineup }
 import ./mixing
-import ./plant { Change, FluidId, LinkId, ModeId, Part, Plant, PointId, Problem }
+import ./plant { Change, FluidId, Link, LinkId, ModeId, Part, Plant, PointId, Problem }
 import ./zones { Zones }
 
 // Fluid that the mode `left_by` put in a pocket of the unit, whose first junction is `point`.
@@ -16,8 +16,10 @@ pub data Leftover { point: PointId, fluid: FluidId, left_by: ModeId }
 pub data Body { point: PointId, fluid: FluidId, origin: Origin }
 pub type Origin = main | leftover(left_by: ModeId, opened_by: Change)
 
-// The pockets that each mode's flows run through, and so refill.
-type Refills = SideTable<ModeId, Set<PointId>>
+// A pocket is some junctions that plain pipe joins inside the unit. A mode's flows flush those that
+// they run through. They wet those, and any that pumps join to them.
+data Refill { flushed: Set<PointId>, wetted: Set<PointId> }
+type Refills = SideTable<ModeId, Refill>
 
 // All that may be standing in a unit in each mode, by one history or another.
 type Standing = SideTable<ModeId, Set<Leftover>>
@@ -39,7 +41,7 @@ pub fn follow(plant: Plant, lineups: SideTable<ModeId, Lineup>) -> Leftovers {
     }
 
     joined = zones.zones_of(plant, lineups[left_by].open)
-    pockets = refilled[left_by].keys()
+    pockets = refilled[left_by].wetted.keys()
     for at, point in pockets {
       invariant standing.items.size == plant.modes.size and is_carried_on(plant, refilled, standing)
       invariant every left: Leftover {
@@ -87,12 +89,13 @@ fn leave(edit standing: Standing, modes: Set<ModeId>, put_in: [Leftover]) {
   }
 }
 
-// The modes that a unit can get to from `start`, without refilling any of these pockets.
+// The modes that a unit can get to from `start`, without flushing any of these pockets.
 fn undisturbed(plant: Plant, refilled: Refills, start: ModeId, pockets: [PointId]) -> Set<ModeId> {
   claim result.has(start) and has_onward_modes(plant, refilled, pockets, result)
 
-  keeping =
-    plant.changes.filter(change => not pockets.any(pocket => refilled[change.to].has(pocket)))
+  keeping = plant.changes.filter(
+    change => not pockets.any(pocket => refilled[change.to].flushed.has(pocket))
+  )
   graph.reachable(
     [start],
     mode => keeping.filter(change => change.from == mode).map(change => change.to),
@@ -102,28 +105,73 @@ fn undisturbed(plant: Plant, refilled: Refills, start: ModeId, pockets: [PointId
 fn refills_of(plant: Plant, lineups: SideTable<ModeId, Lineup>) -> Refills {
   claim has_every_pocket(plant, lineups.items, result)
 
-  pockets = pockets_of(plant)
-  Refills.filled_by(lineups.items, lineup => pockets_passed(plant, pockets, lineup))
+  // A pump ends a pocket just as a valve does.
+  links =
+    plant.links.map(link => if link.kind is :pump { Link { ..link, kind: :valve } } else { link })
+  pipes = Plant { ..plant, links }
+  (pockets, stretches) = (joined_inside(pipes), joined_inside(plant))
+  prove identical(histories.unit_alone(pipes), histories.pipes_alone(plant))
+  prove zones.are_zones(histories.pipes_alone(plant), [], pockets)
+  proof pockets_are_inside_stretches(plant, pockets)
+  Refills.filled_by(lineups.items, lineup => refill_of(plant, pockets, stretches, lineup))
 }
 
-fn pockets_passed(plant: Plant, pockets: Zones, lineup: Lineup) -> Set<PointId> {
-  claim every point: PointId {
-    if zones.are_zones(histories.unit_alone(plant), [], pockets)
-        and histories.is_junction(plant, point) {
-      result.has(pockets[point]) == histories.flushes(plant, lineup, point)
+// A stretch is some pockets that pumps join to each other.
+fn refill_of(plant: Plant, pockets: Zones, stretches: Zones, lineup: Lineup) -> Refill {
+  claim if are_pockets(plant, pockets) {
+    every point: PointId {
+      if histories.is_junction(plant, point) {
+        result.flushed.has(pockets[point]) == histories.flushes(plant, lineup, point)
+      }
+    }
+  }
+
+  claim if are_pockets(plant, pockets)
+      and zones.are_zones(histories.unit_alone(plant), [], stretches) {
+    every point: PointId {
+      if histories.wets(plant, lineup, point) { result.wetted.has(pockets[point]) }
+    }
+  }
+
+  // The order decides which point a refusal names: the first that's declared in its stretch.
+  by_stretch = pockets.items.group_by(pocket => stretches[pocket])
+  wet = zones_passed(plant, stretches, lineup).keys()
+  prove every point: PointId {
+    if are_pockets(plant, pockets)
+        and zones.are_zones(histories.unit_alone(plant), [], stretches)
+        and histories.wets(plant, lineup, point) {
+      wet.has(stretches[point])
+        and stretches[point] == stretches[pockets[point]]
+        and by_stretch[stretches[point]].has(pockets[point])
+    }
+  }
+
+  Refill {
+    flushed: zones_passed(plant, pockets, lineup),
+    wetted: Set.of(wet.flat_map(stretch => by_stretch[stretch])),
+  }
+}
+
+fn zones_passed(plant: Plant, joined: Zones, lineup: Lineup) -> Set<PointId> {
+  claim every piping: Plant {
+    every point: PointId {
+      if zones.are_zones(piping, [], joined)
+          and piping.points.size == plant.points.size
+          and histories.is_junction(plant, point) {
+        result.has(joined[point]) == histories.is_near_flow(plant, piping, lineup, point)
+      }
     }
   }
 
   parts = lineup.routes.flat_map(route => route.parts)
   Set.of(parts.filter_map(part => {
     :point(id) = part else return none
-    if plant.points[id].kind is :junction { pockets[id] } else { none }
+    if plant.points[id].kind is :junction { joined[id] } else { none }
   }))
 }
 
-// A pocket is some junctions that are piped together inside the unit, with no valve between them. A
-// flow through one of them flushes them all. This gives the first junction of each one's pocket.
-fn pockets_of(plant: Plant) -> Zones {
+// For each junction, the first of those that it's joined to inside the unit with no valve between.
+fn joined_inside(plant: Plant) -> Zones {
   spec alone = histories.unit_alone(plant)
   claim zones.are_zones(alone, [], result)
   claim zones.are_joined_to_zones(alone, [], result)
@@ -159,9 +207,9 @@ fn pockets_of(plant: Plant) -> Zones {
     }
   }
 
-  pockets = Zones.filled_by(piped.labels(plant.points.size), first => PointId(first))
-  proof zones.zones_are_exact(alone, [], pockets)
-  pockets
+  joined = Zones.filled_by(piped.labels(plant.points.size), first => PointId(first))
+  proof zones.zones_are_exact(alone, [], joined)
+  joined
 }
 
 // The fluids of the mains that a point is joined to. A filter turns one fluid into another

@@ -43,6 +43,24 @@ test "a flush clears a dead leg of plain pipe, but not one behind a pump" {
       + "through 'feed-inlet'. Go by way of a mode that flushes it out"
 }
 
+test "what's behind a stopped pump gains the fluid that flows past it" {
+  spur = lone_filter("valve cleaner-inlet cleaning-tank filter; point spur; pump p spur filter")
+  expect refusal(spur + "change cleaning to flushing; change flushing to producing")
+    .contains("cleaner left in 'spur' by cleaning")
+}
+
+test "a flush that goes through a pump clears what's behind it" {
+  flushable =
+    dosed_through("pump dosing-pump dosing-line filter; valve hose flush-tank dosing-line")
+  expect refusal(flushable.replace("via flush-inlet", "via hose")) == "not refused"
+}
+
+test "a leftover that's on both sides of a pump is named by the point that's declared first" {
+  dosed = dosed_through("pump dosing-pump dosing-line filter")
+  expect refusal(dosed.replace("change cleaning to flushing", "change cleaning to producing"))
+    .contains("cleaner left in 'filter' by cleaning")
+}
+
 // Acid runs through `a` and lye through `b`, and water can be sent through either or both.
 const two_spools = """
   fluid acid lye water; incompatible acid with lye; drain sump air-gap; point a b; unit 1

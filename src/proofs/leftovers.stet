@@ -1,15 +1,20 @@
 // Why the tables in Leftovers miss nothing that any history leaves in a unit.
 part of leftovers
 
-spec fn refills(refilled: Refills, mode: ModeId, pocket: PointId) -> Bool {
-  refilled.items.get(Int(mode)) is some(pockets) and pockets.has(pocket)
+spec fn flushes(refilled: Refills, mode: ModeId, pocket: PointId) -> Bool {
+  refilled.items.get(Int(mode)) is some(refill) and refill.flushed.has(pocket)
+}
+
+spec fn wets(refilled: Refills, mode: ModeId, pocket: PointId) -> Bool {
+  refilled.items.get(Int(mode)) is some(refill) and refill.wetted.has(pocket)
 }
 
 spec fn lists(standing: Standing, mode: ModeId, left: Leftover) -> Bool {
   standing.items.get(Int(mode)) is some(listed) and listed.has(left)
 }
 
-// Whether a pocket is piped to a point, and is refilled by just the modes that flush that point.
+// Whether a pocket is piped to a point, is flushed by just the modes that flush that point, and is
+// wetted by all that wet it.
 spec fn stands_for(
   plant: Plant,
   lined_up: [Lineup],
@@ -19,7 +24,8 @@ spec fn stands_for(
 ) -> Bool {
   zones.are_joined(histories.unit_alone(plant), [], point, pocket) and every mode: ModeId {
     if Int(mode) < lined_up.size {
-      refills(refilled, mode, pocket) == histories.flushes(plant, lined_up[Int(mode)], point)
+      flushes(refilled, mode, pocket) == histories.flushes(plant, lined_up[Int(mode)], point)
+        and (wets(refilled, mode, pocket) or not histories.wets(plant, lined_up[Int(mode)], point))
     }
   }
 }
@@ -32,17 +38,42 @@ spec fn has_every_pocket(plant: Plant, lined_up: [Lineup], refilled: Refills) ->
   }
 }
 
+spec fn are_pockets(plant: Plant, pockets: Zones) -> Bool {
+  zones.are_zones(histories.pipes_alone(plant), [], pockets)
+    and zones.are_joined_to_zones(histories.unit_alone(plant), [], pockets)
+}
+
+proof fn pockets_are_inside_stretches(plant: Plant, pockets: Zones) {
+  require zones.are_joined_to_zones(histories.pipes_alone(plant), [], pockets)
+  claim zones.are_joined_to_zones(histories.unit_alone(plant), [], pockets)
+
+  prove every point: PointId {
+    if pockets.items.get(Int(point)) is some(pocket) {
+      zones.are_joined(histories.unit_alone(plant), [], point, pocket)
+    }
+  } by {
+    zones.more_links_join(
+      histories.pipes_alone(plant),
+      [],
+      histories.unit_alone(plant),
+      [],
+      point,
+      pockets[point],
+    )
+  }
+}
+
 spec fn is_put_in(plant: Plant, lined_up: [Lineup], refilled: Refills, left: Leftover) -> Bool {
-  refills(refilled, left.left_by, left.point)
+  wets(refilled, left.left_by, left.point)
     and lined_up.get(Int(left.left_by)) is some(lineup)
     and histories.is_supplied(plant, lineup, left.point, left.fluid)
 }
 
-// Whether each leftover is still listed after any change that doesn't refill its pocket.
+// Whether each leftover is still listed after any change that doesn't flush its pocket.
 spec fn is_carried_on(plant: Plant, refilled: Refills, standing: Standing) -> Bool {
   every change in plant.changes {
     every left: Leftover {
-      if lists(standing, change.from, left) and not refills(refilled, change.to, left.point) {
+      if lists(standing, change.from, left) and not flushes(refilled, change.to, left.point) {
         lists(standing, change.to, left)
       }
     }
@@ -58,7 +89,7 @@ pub spec fn Leftovers.accounts_for(self, plant: Plant, lined_up: [Lineup]) -> Bo
     }
 }
 
-// Whether every change out of these modes refills one of the pockets.
+// Whether every change out of these modes flushes one of the pockets.
 spec fn has_onward_modes(
   plant: Plant,
   refilled: Refills,
@@ -67,24 +98,21 @@ spec fn has_onward_modes(
 ) -> Bool {
   every change in plant.changes {
     if modes.has(change.from) and not modes.has(change.to) {
-      any pocket in pockets { refills(refilled, change.to, pocket) }
+      any pocket in pockets { flushes(refilled, change.to, pocket) }
     }
   }
 }
 
-// The last mode of a history that refilled a pocket.
-spec fn last_refill(refilled: Refills, history: [ModeId], pocket: PointId) -> ModeId? {
-  mode = history.last() else return none
-  if refills(refilled, mode, pocket) {
-    mode
-  } else {
-    last_refill(refilled, history[..history.size - 1], pocket)
-  }
+// Whether a history has the mode that put a leftover in, and none after it that flushed its pocket.
+spec fn is_unflushed(refilled: Refills, history: [ModeId], left: Leftover) -> Bool {
+  mode = history.last() else return false
+  mode == left.left_by
+    or (not flushes(refilled, mode, left.point)
+      and is_unflushed(refilled, history[..history.size - 1], left))
 }
 
 spec fn Leftovers.stands_after(self, history: [ModeId], left: Leftover) -> Bool {
-  last_refill(@refilled, history, left.point) == left.left_by
-    and lists(@standing, left.left_by, left)
+  is_unflushed(@refilled, history, left) and lists(@standing, left.left_by, left)
 }
 
 proof fn left_fluid_stands(
@@ -99,14 +127,16 @@ proof fn left_fluid_stands(
   require found.accounts_for(plant, lined_up),
     stands_for(plant, lined_up, found.refilled, pocket, point)
   require histories.is_left(plant, lined_up, history, point, fluid)
-  claim last_refill(found.refilled, history, pocket) is some(left_by)
-    and found.stands_after(history, Leftover { point: pocket, fluid, left_by })
+  claim any left_by: ModeId {
+    found.stands_after(history, Leftover { point: pocket, fluid, left_by })
+  }
 
-  left_by = history[history.size - 1]
-  lineup = lined_up[Int(left_by)]
-  if histories.flushes(plant, lineup, point) {
+  mode = history[history.size - 1]
+  lineup = lined_up[Int(mode)]
+  if histories.wets(plant, lineup, point) and histories.is_supplied(plant, lineup, point, fluid) {
     zones.more_links_join(histories.unit_alone(plant), [], plant, lineup.open, point, pocket)
     zones.joining_is_an_equivalence(plant, lineup.open)
+    prove found.stands_after(history, Leftover { point: pocket, fluid, left_by: mode })
   } else {
     left_fluid_stands(found, plant, lined_up, history[..history.size - 1], point, fluid, pocket)
   }
@@ -117,7 +147,7 @@ proof fn what_stands_is_listed(found: Leftovers, plant: Plant, history: [ModeId]
   require found.stands_after(history, left)
   claim lists(found.standing, history[history.size - 1], left)
 
-  if not refills(found.refilled, history[history.size - 1], left.point) {
+  if history[history.size - 1] != left.left_by {
     what_stands_is_listed(found, plant, history[..history.size - 1], left)
   }
 }
@@ -151,10 +181,10 @@ proof fn leftovers_last_together(
   spec mode = history[history.size - 1]
   claim found.last_together(plant, a, b, mode) or found.last_together(plant, b, a, mode)
 
-  if refills(found.refilled, mode, a.point) {
+  if mode == a.left_by {
     // `a` has just been left, so `b` is the earlier one.
     what_stands_is_listed(found, plant, history, b)
-  } else if refills(found.refilled, mode, b.point) {
+  } else if mode == b.left_by {
     // It's the other way round.
     what_stands_is_listed(found, plant, history, a)
   } else {
@@ -317,10 +347,15 @@ proof fn leftover_has_body(
   (earlier, open) = (histories.before_last(history), histories.open_after(lined_up, history))
   left_fluid_stands(found, plant, lined_up, earlier, sample.point, sample.fluid, pocket)
   zones.more_links_join(histories.unit_alone(plant), [], plant, open, sample.point, pocket)
-  if last_refill(found.refilled, earlier, pocket) is some(left_by)
-      and last_change(plant, history) is some(change) {
-    body = Body { point: pocket, fluid: sample.fluid, origin: :leftover(left_by, change) }
-    what_stands_is_listed(found, plant, earlier, left_as(body, left_by))
+  prove every left_by: ModeId {
+    if found.stands_after(earlier, Leftover { point: pocket, fluid: sample.fluid, left_by }) {
+      any body: Body { found.is_body_of(plant, lined_up, history, sample, body) }
+    }
+  } by {
+    if last_change(plant, history) is some(change) {
+      body = Body { point: pocket, fluid: sample.fluid, origin: :leftover(left_by, change) }
+      what_stands_is_listed(found, plant, earlier, left_as(body, left_by))
+    }
   }
 }
 

@@ -122,7 +122,11 @@ pub proof fn more_links_join(
   a: PointId,
   b: PointId,
 ) {
-  require are_joined(plant, open, a, b), plant.links == wider.links
+  require are_joined(plant, open, a, b), plant.links.size == wider.links.size
+  require every at, link in plant.links {
+    link == wider.links[at] or (link.kind is :valve and open.size == 0)
+  }
+
   require every valve in open { more.has(valve) }
   require every point: PointId {
     if is_air_gap(wider, point) { is_air_gap(plant, point) }
