@@ -16,6 +16,8 @@ pub type Draft { pub readonly plant: Plant, pub readonly lineups: SideTable<Mode
   claim histories.keeps_fluids_apart(@plant, @lineups.items)
   // Nor does a path through other units.
   claim galleries.keeps_fluids_apart(@plant, @lineups.items)
+  // No change carries a leftover into a main that's allowed to meet something that it mustn't.
+  claim histories.keeps_mains_clean(@plant, @lineups.items)
   // Each mode's lineup is traced from that mode's flows.
   claim @lineups.items.size == @plant.modes.size
   claim every at, mode in @plant.modes { lineups.is_lineup_for(@plant, mode, @lineups.items[at]) }

@@ -2,7 +2,7 @@
 // standing fluid, and none of this is built. A history lists the modes that a unit has been in.
 import ./lineups { Lineup }
 import ./mixing
-import ./plant { FluidId, Link, LinkId, ModeId, Plant, Point, PointId }
+import ./plant { FluidId, Link, LinkId, ModeId, Part, Plant, Point, PointId }
 import ./zones
 
 // A history of any length.
@@ -131,6 +131,61 @@ pub spec fn keeps_fluids_apart(plant: Plant, lined_up: [Lineup]) -> Bool {
   every history: History {
     every a: Sample {
       every b: Sample { not mix_in_unit(plant, lined_up, history.modes, a, b) }
+    }
+  }
+}
+
+// Whether one of these parts is a junction that an open path inside the unit joins to a point.
+pub spec fn picks_up(plant: Plant, open: [LinkId], parts: [Part], point: PointId) -> Bool {
+  any passed: PointId {
+    is_junction(plant, passed)
+      and parts.has(:point(passed))
+      and zones.are_joined(unit_alone(plant), open, passed, point)
+  }
+}
+
+// Whether a flow picks up what's at a point, and later gets to `main`, or to a main or a closed
+// drain that no valve shuts off from it.
+pub spec fn carries_into(plant: Plant, lineup: Lineup, point: PointId, main: PointId) -> Bool {
+  any route in lineup.routes {
+    any at, part in route.parts {
+      part is :point(reached)
+        and zones.is_main(plant, reached)
+        and zones.are_joined(plant, [], reached, main)
+        and picks_up(plant, lineup.open, route.parts[..at], point)
+    }
+  }
+}
+
+// Whether a point is a main that's allowed to meet something that this fluid mustn't.
+pub spec fn is_spoiled_by(plant: Plant, main: PointId, fluid: FluidId) -> Bool {
+  plant.points.get(Int(main)) is some(point) and point.kind is :main(own) and any other: FluidId {
+    mixing.must_not_meet(plant, fluid, other) and not mixing.must_not_meet(plant, own, other)
+  }
+}
+
+// Whether the last change of a history carries a leftover into a main that it spoils. It doesn't
+// count if the new mode runs that fluid there anyway.
+pub spec fn spoils_main(
+  plant: Plant,
+  lined_up: [Lineup],
+  history: [ModeId],
+  left: Sample,
+  main: PointId,
+) -> Bool {
+  mode = history.last() else return false
+  lineup = lined_up.get(Int(mode)) else return false
+  is_history(plant, history)
+    and is_left(plant, lined_up, before_last(history), left.point, left.fluid)
+    and carries_into(plant, lineup, left.point, main)
+    and is_spoiled_by(plant, main, left.fluid)
+    and not is_supplied(plant, lineup, left.point, left.fluid)
+}
+
+pub spec fn keeps_mains_clean(plant: Plant, lined_up: [Lineup]) -> Bool {
+  every history: History {
+    every left: Sample {
+      every main: PointId { not spoils_main(plant, lined_up, history.modes, left, main) }
     }
   }
 }

@@ -186,6 +186,7 @@ fn Floor.settle(edit self, unit: Str, mode: Str) {
     }
 
     carried = reached.filter(point => mains.has(point)).map(main => @plant.fluid_in[main])
+    @carry_leftovers(unit, points, carried)
     for junction in flow.filter(point => junctions.has(point)) {
       flushed.extend(@inside(unit, junction, (kind, _) => kind == "pipe"))
       for point in @inside(unit, junction, (kind, _) => kind != "valve") {
@@ -197,6 +198,26 @@ fn Floor.settle(edit self, unit: Str, mode: Str) {
   for point, fluids in fills {
     kept = if flushed.has(point) { [] } else { @contents.get(point) else [] }
     @contents[point] = Set.of(kept + fluids).keys()
+  }
+}
+
+// A flow past these points puts what it finds in the unit into the mains downstream, for good. Its
+// `own` fluids become what those mains carry.
+fn Floor.carry_leftovers(edit self, unit: Str, points: [Text], own: [Text]) {
+  var found = List<Text>()
+  for point in points {
+    if junctions.has(point) {
+      joined = @inside(unit, point, (kind, tag) => kind != "valve" or @on.has(tag))
+      found += joined
+        .flat_map(each => @contents.get(each) else [])
+        .filter(fluid => not own.has(fluid))
+      continue
+    }
+
+    piped = @spread(point, [unit], (kind, _, _) => kind != "valve")
+    for main in piped.filter(each => mains.has(each)) {
+      @contents[main] = Set.of(@contents[main] + found).keys()
+    }
   }
 }
 

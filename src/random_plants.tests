@@ -73,7 +73,10 @@ pub fn random_plant(edit rng: random.Rng, accepts: fn(RandomPlant) -> Bool) -> R
   plant.modes["idle"] = []
   match rng.below(5) {
     0 | 1 => plant.lay_out_spools(edit rng)
-    2 => plant.lay_out_dosing_lines(edit rng)
+    2 => {
+      plant.lay_out_dosing_lines(edit rng)
+      if rng.below(3) > 0 { plant.lay_out_rinse(edit rng) }
+    }
     else => {}
   }
 
@@ -164,6 +167,18 @@ fn RandomPlant.lay_out_dosing_lines(edit self, edit rng: random.Rng) {
 
   for main in mains[..4] { @modes["from-{main}"] = [[main, "sump"]] }
   @turn_groups.push(["from-m4"])
+}
+
+// Adds a way to rinse the dosing lines' `a` back to where the water came from, or on to another
+// main or the sewer, which may be pumped to that main.
+fn RandomPlant.lay_out_rinse(edit self, edit rng: random.Rng) {
+  to = pick(edit rng, ["m4", "m5", "sewer"])
+  if rng.below(2) == 0 { @connect("pump", ("sewer", "m5")) }
+  @connect("valve", ("a", to))
+  (inlet, outlet) = (@connections[0].name, @connections[@connections.size - 1].name)
+  @modes["rinse"] = [["m4", inlet, outlet, to]]
+  @modes["from-m4"] = [["m4", inlet, "sump"]]
+  @turn_groups[0].push("rinse")
 }
 
 fn RandomPlant.connect(edit self, kind: Str, take ends: (Text, Text)) {

@@ -16,6 +16,7 @@ type Verdict =
   | mains_mix
   | leftovers_mix
   | units_mix
+  | main_spoiled
 
 // The names of the points and connections that a flow passes, by turns.
 type Way = List<Text>
@@ -225,6 +226,35 @@ fn RandomPlant.units_mix(
   false
 }
 
+// The mains that a unit's flows carry what's at a junction into.
+fn RandomPlant.downstream_of(self, ways: [Way], junction: Text) -> List<Text> {
+  joined = spread([junction], inside_unit(@openings(ways)))
+  reached = ways.flat_map(way => {
+    at = way.find_where(name => joined.has(name)) else return []
+    way[at..].filter(name => @fluid_in.has(name))
+  })
+
+  spread(reached, @openings([])).filter(point => random_plants.mains.has(point))
+}
+
+fn RandomPlant.must_avoid(self, fluid: Text) -> Set<Text> {
+  Set.of(@incompatible.filter_map(((a, b)) => if a == fluid {
+    copy b
+  } else if b == fluid {
+    copy a
+  } else {
+    none
+  }))
+}
+
+fn RandomPlant.spoils_main(self, routes: Routes, state: UnitState) -> Bool {
+  own = @flushed(routes, UnitState { mode: state.mode, contents: [] })
+  state.contents.filter(held => not own.has(held)).any(((junction, fluid)) => {
+    @downstream_of(routes[state.mode], junction)
+      .any(main => not @must_avoid(@fluid_in[main]).has_all(@must_avoid(fluid)))
+  })
+}
+
 // Returns the routes too, if the plant is accepted.
 fn RandomPlant.judge(self) -> (Verdict, List<List<Way>>) {
   if @pumps_out_of_air_gap() { return (:gap_pumped, []) }
@@ -249,6 +279,8 @@ fn RandomPlant.judge(self) -> (Verdict, List<List<Way>>) {
     return (:units_mix, [])
   }
 
+  if states.any(state => @spoils_main(routes, state)) { return (:main_spoiled, []) }
+
   (:accepted, routes.values())
 }
 
@@ -263,6 +295,7 @@ const reasons: List<(Text, Verdict)> = [
   ("an open path would join ", :mains_mix),
   ("this change would join ", :leftovers_mix),
   ("units that are in ", :units_mix),
+  ("this change would carry ", :main_spoiled),
 ]
 
 fn RandomPlant.run_program(self) -> (Verdict, List<List<Way>>) {
