@@ -2,22 +2,10 @@
 
 ## Open questions about the spec
 
-1. **Does liquid that is left standing in a unit count as a fluid?** We say yes. A filter that has
-   just been cleaned is full of cleaner, so opening it to the product main is refused, even though
-   the cleaner's own valves were closed first. The change has to go through a mode that flushes it.
-2. **What are the other units doing meanwhile?** The spec doesn't say, so we assume anything: each
-   may be in any mode or partway through any change, unless the description says `one-at-a-time`.
-3. **Can valves be shared?** The spec gives valves to the unit, and a shared valve couldn't have one
-   position in a unit's mode. So every valve belongs to a unit. Mains, drains and pumps can be shared.
-4. **Does an open drain join what runs into it?** We say no, if it's declared `air-gap`. If two
-   fluids mustn't meet in a sump, declare it as a drain that `carries` a fluid, which does join them.
-5. **How far must a flow be contained?** We say by its own unit's valves. Naming a main also names
-   every main and drain that's piped to it with no valve, and other units may open it to further
-   ones, as long as no incompatible fluids meet. So if a pump has no suction valve, an open pipe
-   from its discharge to a trench isn't counted as a leak.
-6. **Can a main be contaminated?** We say no, which is also the unsafe answer. A flush that carries
-   cleaner back to the flush tank is accepted. The alternative is to count a main as holding whatever
-   any unit can send into it.
+1. **Should a leftover be followed beyond the flow that picks it up?** We say no, as the owner's rule
+   is worded. So if one flow sends cleaner to a closed drain, and another runs from that drain through
+   an open valve to a tank, the plant is accepted. So is one where a flow passes a tee that's piped
+   to a main, but doesn't run into that main. The safer answer would refuse both.
 
 ## Rules that must always hold
 
@@ -29,9 +17,22 @@
 5. What I said must flow has an open path, and doesn't escape to a main or drain that I didn't name.
 6. A tag on my sheet means one valve or pump in the whole plant.
 7. If any of this can't be met, I get the reason and no sheets at all.
+8. No change carries a leftover into a main that's allowed to meet something that the leftover
+   mustn't, unless the new mode runs that fluid there anyway.
 
 ## Other rules
 
+- Liquid that's left standing in a unit counts as a fluid. A filter that has just been cleaned is
+  full of cleaner, so it can't be opened to the product main until a mode has flushed it.
+- Each of the other units may be in any mode or partway through any change, unless the description
+  says `one-at-a-time`.
+- Every valve belongs to a unit. Mains, drains and pumps can be shared.
+- An air gap doesn't join what runs into it. If two fluids mustn't meet in a sump, it has to be
+  declared as a drain that `carries` a fluid.
+- A flow has to be contained by its own unit's valves. Naming a main also names every main and drain
+  that's piped to it with no valve, and other units may open it to further ones, as long as no
+  incompatible fluids meet. So if a pump has no suction valve, an open pipe from its discharge to a
+  trench isn't counted as a leak.
 - Only a closed valve or an air gap stops a fluid. A stopped pump doesn't, and there are no check
   valves, pressures or levels. One closed valve counts as enough, with no double block and bleed.
 - A route goes through a pump only forward, passes no point twice, and doesn't run through a main
@@ -45,12 +46,18 @@
   inside the unit. They then hold the fluids of all the mains that they're joined to, but not a
   closed drain's. A point that's joined to them only through a pump gains those fluids, and keeps
   what it had. Everywhere else just keeps what it had, through any run of requested changes.
+- In a change, a flow of the new mode picks up every leftover that an open path inside the unit joins
+  to one of the unit's points on its route. It carries that into each main or closed drain that its
+  route reaches after that point, and into every main that no valve shuts off from one of those. A
+  fluid that the new mode would itself leave at that point doesn't count.
+- If a plant would both join incompatible fluids and spoil a main, the joining is the reason given.
 - Two fluids that are left in one unit only count as meeting if one run of changes can leave both.
 - A flow may go on from a closed drain to a main or another drain. A sump that a unit draws from has
   to be declared as a main.
 - A flow ends at an air gap. A pipe or a valve there is taken to run into it, whichever end is
   written first.
-- A unit begins empty, in any mode. A main always holds just its declared fluid.
+- A unit begins empty, in any mode. A main counts as holding just its declared fluid, even after
+  it's been sent a leftover that doesn't spoil it.
 - With two or more units, we suppose that there are enough for all the modes to be in use at once.
   That can refuse a plant whose danger needs more units than it has.
 - Valves close from the supply down, and open from the outlet up. Pumps in series start from the

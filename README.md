@@ -67,6 +67,12 @@ A flow takes the way with the fewest valves and pumps from each place that it na
 two ways tie, you're asked to choose by `via`. Valves on a flow's route are open, and all others are
 closed. A change stops pumps, closes valves, opens valves and starts pumps, in that order.
 
+A flow carries what was left in the unit along with it. A change is refused if that would put a
+leftover into a main that's allowed to meet something that the leftover mustn't, as when a cleaned
+filter is rinsed back to the flush tank. A closed drain or an air gap may itself be sent any leftover.
+But a flow's own fluid is taken to become what its destination carries, as seawater becomes filtrate.
+So a mode that runs cleaner straight to the flush tank isn't refused for it.
+
 A flush doesn't clear what stands behind a pump that it doesn't go through. But a description gives
 no lengths, so a dead leg of plain pipe counts as flushed, however long it is.
 [NOTES.md](NOTES.md) has what else the program assumes about a plant, which a reviewer should read.
@@ -79,8 +85,12 @@ These are proved, for every plant that the program accepts:
   in a unit, even behind a stopped pump, or come through other units. Each unit may have begun in any
   mode, made any run of the requested changes, and be partway through another. This supposes that
   operators wait their turn and finish flushing, as the sheets tell them to. It also supposes that a
-  flush clears dead legs of plain pipe, and that a main only ever holds its declared fluid.
+  flush clears dead legs of plain pipe, and it counts a main as holding just its declared fluid.
   [src/safety.stet](src/safety.stet) has the claim.
+- After any run of the requested changes, no flow carries a leftover into a main that's allowed to
+  meet something that the leftover mustn't, unless the new mode runs that fluid where it stood anyway.
+  This covers each main further along that flow's route, and any that no valve shuts off from a main
+  or closed drain there. It doesn't follow a leftover that a second flow takes further.
 - Each mode has a route for each of its flows. It opens just the valves that those routes pass, and
   runs just those pumps. A change ends with every valve and pump as the new mode has it.
 - A change lists a valve only if the two modes differ on it, and each of those steps moves it.

@@ -1,1 +1,124 @@
 // Checks where a change's flows carry the fluids that were left in the unit.
+part proofs/carryover
+
+import ./histories { History, Sample }
+import ./leftovers { Body, Leftovers }
+import ./lineups { Lineup }
+import ./mixing
+import ./plant { Change, FluidId, LinkId, ModeId, Part, Plant, PointId, Problem }
+import ./zones { Outlets, Zones }
+
+// Fails if a change carries a leftover into a main that's allowed to meet something that the
+// leftover mustn't. Only strays count: those whose fluid the new mode wouldn't itself leave there.
+pub fn check_carryover(plant: Plant, lineups: SideTable<ModeId, Lineup>, standing: Leftovers) {
+  proved require standing.accounts_for(plant, lineups.items)
+  claim if succeeds { histories.keeps_mains_clean(plant, lineups.items) }
+
+  sections = zones.sections_of(plant)
+  outlets = zones.outlets_of(plant, sections)
+  for at, change in plant.changes {
+    invariant every done in plant.changes[..at] {
+      is_clean_change(plant, lineups.items, standing, done)
+    }
+
+    strays = standing.opened_by(change).filter(body => not standing.is_left_by(change.to, body))
+    check_routes(plant, sections, outlets, lineups[change.to], strays, change.line)
+  }
+
+  proof clean_changes_keep_mains_clean(plant, lineups.items, standing)
+}
+
+fn check_routes(
+  plant: Plant,
+  sections: Zones,
+  outlets: Outlets,
+  lineup: Lineup,
+  strays: [Body],
+  line: Int,
+) {
+  proved require zones.are_zones(plant, [], sections), zones.lists_outlets(plant, sections, outlets)
+  claim if succeeds {
+    every route in lineup.routes {
+      is_clean_until(plant, lineup.open, route.parts, route.parts.size, strays)
+    }
+  }
+
+  inside = leftovers.joined_inside(plant, lineup.open)
+  for index, route in lineup.routes {
+    invariant every done in lineup.routes[..index] {
+      is_clean_until(plant, lineup.open, done.parts, done.parts.size, strays)
+    }
+
+    for at, part in route.parts {
+      invariant is_clean_until(plant, lineup.open, route.parts, at, strays)
+
+      :point(reached) = part else continue
+      if plant.points[reached].fluid() is none { continue }
+      carried = picked_up(plant, inside, route.parts[..at], strays)
+
+      // The main that the route itself reaches is the one to name, if it's spoiled.
+      check_delivery(plant, carried, [reached] + outlets[sections[reached]], line)
+    }
+  }
+}
+
+// The bodies that share a zone with a junction among these parts.
+fn picked_up(plant: Plant, inside: Zones, parts: [Part], bodies: [Body]) -> List<Body> {
+  claim every body in bodies {
+    every id: PointId {
+      if histories.is_junction(plant, id)
+          and parts.has(:point(id))
+          and zones.share_zone(inside, id, body.point) {
+        result.has(body)
+      }
+    }
+  }
+
+  passed = Set.of(parts.filter_map(part => {
+    :point(id) = part else return none
+    if plant.points[id].kind is :junction { inside[id] } else { none }
+  }))
+
+  bodies.filter(body => passed.has(inside[body.point]))
+}
+
+fn check_delivery(plant: Plant, carried: [Body], outlets: [PointId], line: Int) {
+  claim if succeeds {
+    every main in outlets {
+      every body in carried { not histories.is_spoiled_by(plant, main, body.fluid) }
+    }
+  }
+
+  fluids = Set.of(carried.map(body => body.fluid)).keys()
+  for main in outlets {
+    :main(own) = plant.points[main].kind else continue
+    for fluid in fluids {
+      other = endangered(plant, own, fluid) else continue
+      body = carried.first_where(body => body.fluid == fluid) else panic("some body has the fluid")
+      fail Problem {
+        line,
+        message: "this change would carry {leftovers.describe(plant, body)} into "
+          + "'{plant.points[main].name}', whose {plant.fluids[own].name} is allowed to meet "
+          + "{plant.fluids[other].name}. Go by way of a mode that flushes it to a drain",
+      }
+    }
+  }
+}
+
+// A fluid that `own` is allowed to meet, and `added` isn't.
+fn endangered(plant: Plant, own: FluidId, added: FluidId) -> FluidId? {
+  require Int(own) < plant.fluids.size
+  claim if result is none {
+    every other: FluidId {
+      if mixing.must_not_meet(plant, added, other) { mixing.must_not_meet(plant, own, other) }
+    }
+  }
+
+  for other: FluidId, _ in plant.fluids {
+    if plant.are_incompatible(added, other) and not plant.are_incompatible(own, other) {
+      return other
+    }
+  }
+
+  none
+}

@@ -43,3 +43,56 @@ test "a unit that's full of seawater and brine may start producing again" {
     """)
     == "not refused"
 }
+
+const into_tank = "cleaner left in 'filter' by cleaning into 'flush-tank'"
+
+test "a leftover is still carried after a mode that doesn't flush it" {
+  plant = recirculated("") + "mode idle; change idle to rinsing; change flushing to idle; "
+  expect refusal(plant + "change cleaning to flushing") == "not refused"
+  expect refusal(plant + "change cleaning to idle").contains(into_tank)
+}
+
+test "a rinse picks up what stands behind a stopped pump, but not behind a closed valve" {
+  dosed = recirculated("pump dosing-pump dosing-line filter")
+    .replace("point filter", "point filter dosing-line")
+    .replace("cleaning-tank filter", "cleaning-tank dosing-line")
+  flushed_first = "change cleaning to flushing; change flushing to rinsing"
+  expect refusal(dosed + flushed_first)
+    .contains("cleaner left in 'dosing-line' by cleaning into 'flush-tank'")
+  expect refusal(dosed.replace("pump dosing-pump", "valve dosing-valve") + flushed_first)
+    == "not refused"
+}
+
+test "a leftover isn't carried into a main that the flow has already passed" {
+  boosted = lone_filter("""
+    valve cleaner-inlet cleaning-tank filter; main well carries flush-water; point strainer
+    valve well-inlet well strainer; valve tank-inlet strainer flush-tank
+    """)
+    + "mode rinsing; flow flush-water from well via flush-tank to waste-trench; "
+  expect refusal(boosted + "change cleaning to rinsing") == "not refused"
+}
+
+test "a flow picks up what another flow's open valve joins to it" {
+  branched = lone_filter("""
+    point spool; valve cleaner-inlet cleaning-tank spool; valve spool-drain spool waste-trench
+    valve crossover filter spool; valve rinse-return filter flush-tank
+    """)
+    + "mode rinsing; flow flush-water from flush-tank via flush-inlet rinse-return to flush-tank; "
+  expect refusal(branched + "change cleaning to rinsing") == "not refused"
+  expect refusal(
+    branched
+      + "flow flush-water from flush-tank via flush-inlet crossover to waste-trench; "
+      + "change cleaning to rinsing"
+  ).contains("cleaner left in 'spool' by cleaning into 'flush-tank'")
+}
+
+test "a main may take a leftover if it's kept from everything that the leftover is" {
+  rinsed = recirculated("") + "change cleaning to rinsing; incompatible flush-water with seawater"
+  expect refusal(rinsed).contains("whose flush-water is allowed to meet filtrate.")
+  expect refusal(rinsed + " filtrate") == "not refused"
+}
+
+test "joining incompatible fluids is the reason that comes first" {
+  expect refusal(recirculated("") + "change cleaning to rinsing; change cleaning to producing")
+    .starts_with("this change would join ")
+}

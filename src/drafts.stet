@@ -1,4 +1,5 @@
 // Works out everything that goes on the sheets, and refuses a plant that can't be run safely.
+import ./carryover
 import ./galleries
 import ./histories
 import ./leftovers
@@ -39,6 +40,7 @@ pub fn draft(take plant: Plant) -> Draft {
   for change in plant.changes { standing.check_change(plant, change, lined_up[change.to]) }
   proof leftovers.safe_changes_keep_fluids_apart(standing, plant, lined_up.items)
   neighbors.check_neighbors(plant, lined_up, standing)
+  carryover.check_carryover(plant, lined_up, standing)
 
   Draft { plant, lineups: lined_up }
 }

@@ -34,6 +34,7 @@ pub fn follow(plant: Plant, lineups: SideTable<ModeId, Lineup>) -> Leftovers {
   var standing = Standing.filled(plant.modes, Set())
   for left_by: ModeId, _ in plant.modes {
     invariant standing.items.size == plant.modes.size and is_carried_on(plant, refilled, standing)
+    invariant is_all_put_in(plant, lineups.items, refilled, standing)
     invariant every left: Leftover {
       if Int(left.left_by) < left_by and is_put_in(plant, lineups.items, refilled, left) {
         lists(standing, left.left_by, left)
@@ -44,6 +45,7 @@ pub fn follow(plant: Plant, lineups: SideTable<ModeId, Lineup>) -> Leftovers {
     pockets = refilled[left_by].wetted.keys()
     for at, point in pockets {
       invariant standing.items.size == plant.modes.size and is_carried_on(plant, refilled, standing)
+      invariant is_all_put_in(plant, lineups.items, refilled, standing)
       invariant every left: Leftover {
         if (left.left_by < left_by or (left.left_by == left_by and pockets[..at].has(left.point)))
             and is_put_in(plant, lineups.items, refilled, left) {
@@ -109,7 +111,7 @@ fn refills_of(plant: Plant, lineups: SideTable<ModeId, Lineup>) -> Refills {
   links =
     plant.links.map(link => if link.kind is :pump { Link { ..link, kind: :valve } } else { link })
   pipes = Plant { ..plant, links }
-  (pockets, stretches) = (joined_inside(pipes), joined_inside(plant))
+  (pockets, stretches) = (joined_inside(pipes, []), joined_inside(plant, []))
   prove identical(histories.unit_alone(pipes), histories.pipes_alone(plant))
   prove zones.are_zones(histories.pipes_alone(plant), [], pockets)
   proof pockets_are_inside_stretches(plant, pockets)
@@ -170,25 +172,25 @@ fn zones_passed(plant: Plant, joined: Zones, lineup: Lineup) -> Set<PointId> {
   }))
 }
 
-// For each junction, the first of those that it's joined to inside the unit with no valve between.
-fn joined_inside(plant: Plant) -> Zones {
+// For each junction, the first of those that an open path inside the unit joins it to.
+pub fn joined_inside(plant: Plant, open: [LinkId]) -> Zones {
   spec alone = histories.unit_alone(plant)
-  claim zones.are_zones(alone, [], result)
-  claim zones.are_joined_to_zones(alone, [], result)
+  claim zones.are_zones(alone, open, result)
+  claim zones.are_joined_to_zones(alone, open, result)
 
   var piped = graph.UnionFind.new()
-  proof zones.joins_each_point_to_itself(alone, [])
+  proof zones.joins_each_point_to_itself(alone, open)
   for id: LinkId, link in plant.links {
     invariant every point: PointId {
       every first: PointId {
         if Int(first) == piped.smallest_in_set(Int(point)) {
-          zones.are_joined(alone, [], point, first)
+          zones.are_joined(alone, open, point, first)
         }
       }
     }
 
-    invariant every done in plant.links[..Int(id)] {
-      if done.kind is not :valve
+    invariant every at, done in plant.links[..Int(id)] {
+      if (done.kind is not :valve or open.has(LinkId(at)))
           and not zones.is_air_gap(alone, done.from)
           and not zones.is_air_gap(alone, done.to) {
         Int(done.from) < plant.points.size
@@ -198,17 +200,17 @@ fn joined_inside(plant: Plant) -> Zones {
     }
 
     is_inside_unit = [link.from, link.to].all(end => plant.points[end].kind is :junction)
-    if is_inside_unit and link.kind is not :valve {
-      prove zones.are_joined(alone, [], link.from, PointId(piped.smallest_in_set(Int(link.from))))
-      prove zones.are_joined(alone, [], link.to, PointId(piped.smallest_in_set(Int(link.to))))
-      proof zones.link_joins(alone, [], link.from, link.to)
-      proof zones.joining_is_an_equivalence(alone, [])
+    if is_inside_unit and (link.kind is not :valve or open.has(id)) {
+      prove zones.are_joined(alone, open, link.from, PointId(piped.smallest_in_set(Int(link.from))))
+      prove zones.are_joined(alone, open, link.to, PointId(piped.smallest_in_set(Int(link.to))))
+      proof zones.link_joins(alone, open, link.from, link.to)
+      proof zones.joining_is_an_equivalence(alone, open)
       _ = piped.union(Int(link.from), Int(link.to))
     }
   }
 
   joined = Zones.filled_by(piped.labels(plant.points.size), first => PointId(first))
-  proof zones.zones_are_exact(alone, [], joined)
+  proof zones.zones_are_exact(alone, open, joined)
   joined
 }
 
@@ -217,6 +219,12 @@ fn joined_inside(plant: Plant) -> Zones {
 fn supplies(plant: Plant, joined: Zones, point: PointId) -> Set<FluidId> {
   claim every id: PointId, main in plant.points {
     if main.kind is :main(fluid) and zones.share_zone(joined, id, point) { result.has(fluid) }
+  }
+
+  claim every fluid in result {
+    any id: PointId, main in plant.points {
+      main.kind == :main(fluid) and zones.share_zone(joined, id, point)
+    }
   }
 
   var fluids = Set<FluidId>()
@@ -237,6 +245,13 @@ pub fn Leftovers.opened_by(self, change: Change) -> List<Body> {
     fluid: left.fluid,
     origin: :leftover(left.left_by, change),
   })
+}
+
+// Whether a mode itself leaves this body's fluid at its point.
+pub fn Leftovers.is_left_by(self, mode: ModeId, body: Body) -> Bool {
+  claim if result { lists(@standing, mode, left_as(body, mode)) }
+
+  @standing[mode].has(Leftover { point: body.point, fluid: body.fluid, left_by: mode })
 }
 
 // Whether one run of changes can leave both in a unit at once.

@@ -67,6 +67,25 @@ test "a pump out of an air gap is refused at its own line" with scenarios {
   })
 }
 
+test "spoiling a main is refused at the change's line, after any joining" with scenarios {
+  rinsed = example + """
+    valve rinse-return XV-\{unit}99 filter-bottom flush-tank
+    mode rinsing
+    flow flush-water from flush-tank via flush-inlet rinse-return to flush-tank
+    change cleaning to rinsing
+    """
+  with_plant(rinsed, () => {
+    expect run_command("plant.txt").stderr.starts_with("plant.txt: units that are in ")
+    write_file(
+      "plant.txt",
+      rinsed.replace("one-at-a-time flushing\n", "\n") + "\none-at-a-time flushing rinsing",
+    )
+    refused = run_command("plant.txt")
+    expect refused.exit_code == 1 and refused.stdout == ""
+    expect refused.stderr.starts_with("plant.txt:{rinsed.lines().size}: this change would carry")
+  })
+}
+
 test "--unit chooses whose sheets are written" with scenarios {
   with_plant(example, () => {
     expect titles(run_command("plant.txt --unit 4 -u 2").stdout) == titles_of("2") + titles_of("4")

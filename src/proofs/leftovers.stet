@@ -69,6 +69,19 @@ spec fn is_put_in(plant: Plant, lined_up: [Lineup], refilled: Refills, left: Lef
     and histories.is_supplied(plant, lineup, left.point, left.fluid)
 }
 
+spec fn is_all_put_in(
+  plant: Plant,
+  lined_up: [Lineup],
+  refilled: Refills,
+  standing: Standing,
+) -> Bool {
+  every mode: ModeId {
+    every left: Leftover {
+      if lists(standing, mode, left) { is_put_in(plant, lined_up, refilled, left) }
+    }
+  }
+}
+
 // Whether each leftover is still listed after any change that doesn't flush its pocket.
 spec fn is_carried_on(plant: Plant, refilled: Refills, standing: Standing) -> Bool {
   every change in plant.changes {
@@ -84,6 +97,7 @@ pub spec fn Leftovers.accounts_for(self, plant: Plant, lined_up: [Lineup]) -> Bo
   lined_up.size == plant.modes.size
     and has_every_pocket(plant, lined_up, @refilled)
     and is_carried_on(plant, @refilled, @standing)
+    and is_all_put_in(plant, lined_up, @refilled, @standing)
     and every left: Leftover {
       if is_put_in(plant, lined_up, @refilled, left) { lists(@standing, left.left_by, left) }
     }
@@ -288,13 +302,13 @@ pub proof fn sample_has_body(
 
   (point, fluid, open) = (sample.point, sample.fluid, histories.open_after(lined_up, history))
   if histories.is_left(plant, lined_up, histories.before_last(history), point, fluid) {
-    only_junctions_are_filled(plant, lined_up, histories.before_last(history), point, fluid)
-    prove every pocket: PointId {
-      if stands_for(plant, lined_up, found.refilled, pocket, point) {
-        any body: Body { found.is_body_of(plant, lined_up, history, sample, body) }
+    leftover_has_body(found, plant, lined_up, history, sample)
+    prove every body: Body {
+      if found.is_leftover_of(plant, history, sample, body) {
+        found.is_body_of(plant, lined_up, history, sample, body)
       }
     } by {
-      leftover_has_body(found, plant, lined_up, history, sample, pocket)
+      zones.more_links_join(histories.unit_alone(plant), [], plant, open, point, body.point)
     }
   } else {
     // It's in a main, or has just come from one.
@@ -325,36 +339,52 @@ proof fn only_junctions_are_filled(
   claim histories.is_junction(plant, point)
 }
 
-proof fn leftover_has_body(
+// Whether a body is a leftover that the last change opens, with a sample's fluid and no valve
+// between the two.
+pub spec fn Leftovers.is_leftover_of(
+  self,
+  plant: Plant,
+  history: [ModeId],
+  sample: Sample,
+  body: Body,
+) -> Bool {
+  body.origin is :leftover(_, _)
+    and @is_in(plant, history, body)
+    and body.fluid == sample.fluid
+    and zones.are_joined(histories.unit_alone(plant), [], sample.point, body.point)
+}
+
+pub proof fn leftover_has_body(
   found: Leftovers,
   plant: Plant,
   lined_up: [Lineup],
   history: [ModeId],
   sample: Sample,
-  pocket: PointId,
 ) {
-  require found.accounts_for(plant, lined_up), histories.is_history(plant, history)
-  require histories.is_left(
-    plant,
-    lined_up,
-    histories.before_last(history),
-    sample.point,
-    sample.fluid,
-  )
-  require stands_for(plant, lined_up, found.refilled, pocket, sample.point)
-  claim any body: Body { found.is_body_of(plant, lined_up, history, sample, body) }
+  spec earlier = histories.before_last(history)
 
-  (earlier, open) = (histories.before_last(history), histories.open_after(lined_up, history))
-  left_fluid_stands(found, plant, lined_up, earlier, sample.point, sample.fluid, pocket)
-  zones.more_links_join(histories.unit_alone(plant), [], plant, open, sample.point, pocket)
-  prove every left_by: ModeId {
-    if found.stands_after(earlier, Leftover { point: pocket, fluid: sample.fluid, left_by }) {
-      any body: Body { found.is_body_of(plant, lined_up, history, sample, body) }
+  require found.accounts_for(plant, lined_up), histories.is_history(plant, history)
+  require histories.is_left(plant, lined_up, earlier, sample.point, sample.fluid)
+
+  claim any body: Body { found.is_leftover_of(plant, history, sample, body) }
+
+  only_junctions_are_filled(plant, lined_up, earlier, sample.point, sample.fluid)
+  prove every pocket: PointId {
+    if stands_for(plant, lined_up, found.refilled, pocket, sample.point) {
+      any body: Body { found.is_leftover_of(plant, history, sample, body) }
     }
   } by {
-    if last_change(plant, history) is some(change) {
-      body = Body { point: pocket, fluid: sample.fluid, origin: :leftover(left_by, change) }
-      what_stands_is_listed(found, plant, earlier, left_as(body, left_by))
+    left_fluid_stands(found, plant, lined_up, earlier, sample.point, sample.fluid, pocket)
+    prove every left_by: ModeId {
+      if found.stands_after(earlier, Leftover { point: pocket, fluid: sample.fluid, left_by }) {
+        any body: Body { found.is_leftover_of(plant, history, sample, body) }
+      }
+    } by {
+      if last_change(plant, history) is some(change) {
+        body = Body { point: pocket, fluid: sample.fluid, origin: :leftover(left_by, change) }
+        what_stands_is_listed(found, plant, earlier, left_as(body, left_by))
+        prove found.is_leftover_of(plant, history, sample, body)
+      }
     }
   }
 }
