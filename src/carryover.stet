@@ -44,11 +44,7 @@ fn check_routes(
   }
 
   inside = leftovers.joined_inside(plant, lineup.open)
-  for index, route in lineup.routes {
-    invariant every done in lineup.routes[..index] {
-      is_clean_until(plant, lineup.open, done.parts, done.parts.size, strays)
-    }
-
+  for route in lineup.routes {
     for at, part in route.parts {
       invariant is_clean_until(plant, lineup.open, route.parts, at, strays)
 

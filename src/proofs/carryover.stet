@@ -81,8 +81,11 @@ proof fn pocket_goes_together(
   claim histories.carries_into(plant, lineup, pocket, main)
   claim not histories.is_supplied(plant, lineup, pocket, left.fluid)
 
+  // A junction that's joined to one inside the unit is joined to the other.
   zones.more_links_join(alone, [], alone, lineup.open, left.point, pocket)
   zones.joining_is_an_equivalence(alone, lineup.open)
+
+  // So is a main, in the whole plant.
   zones.more_links_join(alone, [], plant, lineup.open, left.point, pocket)
   zones.joining_is_an_equivalence(plant, lineup.open)
 }

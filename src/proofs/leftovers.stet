@@ -383,7 +383,6 @@ pub proof fn leftover_has_body(
       if last_change(plant, history) is some(change) {
         body = Body { point: pocket, fluid: sample.fluid, origin: :leftover(left_by, change) }
         what_stands_is_listed(found, plant, earlier, left_as(body, left_by))
-        prove found.is_leftover_of(plant, history, sample, body)
       }
     }
   }
