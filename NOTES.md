@@ -2,23 +2,24 @@
 
 ## Open questions about the spec
 
-1. **Should a leftover be followed beyond the flow that picks it up?** We say no, as the owner's rule
-   is worded. So if one flow sends cleaner to a closed drain, and another runs from that drain through
-   an open valve to a tank, the plant is accepted. So is one where a flow passes a tee that's piped
-   to a main, but doesn't run into that main. The safer answer would refuse both.
+None.
 
 ## Rules that must always hold
 
 1. At no step does an open path join two fluids that I declared incompatible, whether they stand in
    a main, were left in my unit, even behind a stopped pump, or come through another unit.
 2. Every valve has exactly one position in each mode.
-3. A change lists only valves that move, and leaves the unit in the mode that I asked for.
+3. A change lists only valves that move, bleeds included, and leaves the unit in the mode that I
+   asked for, with every valve as the new lineup sheet has it.
 4. A pump is started only after its whole path is open, and is stopped before any of it closes.
 5. What I said must flow has an open path, and doesn't escape to a main or drain that I didn't name.
 6. A tag on my sheet means one valve or pump in the whole plant.
 7. If any of this can't be met, I get the reason and no sheets at all.
 8. No change carries a leftover into a main that's allowed to meet something that the leftover
    mustn't, unless the new mode runs that fluid there anyway.
+9. At no step would one leaking valve join two fluids that I declared double-isolated.
+10. In every mode, a bleed is open if both its blocks are closed. At no step is it open together
+    with one of them, unless a flow of the old or the new mode runs through it.
 
 ## Other rules
 
@@ -34,7 +35,15 @@
   incompatible fluids meet. So if a pump has no suction valve, an open pipe from its discharge to a
   trench isn't counted as a leak.
 - Only a closed valve or an air gap stops a fluid. A stopped pump doesn't, and there are no check
-  valves, pressures or levels. One closed valve counts as enough, with no double block and bleed.
+  valves, pressures or levels. One closed valve counts as enough, unless the fluids are
+  double-isolated.
+- For double-isolated fluids, we suppose that any one closed valve in any one unit is open, and count
+  mains, leftovers and other units just as for incompatible ones. Two closed valves are enough, even
+  with no bleed, unless what's trapped between them is one valve from the other fluid. A supposed
+  leak leaves no leftovers, and changes no route.
+- A cavity's own pipes run between its points. One that runs to a main or a drain is refused.
+- A bleed doesn't affect routes. Bleeding empties its cavity, but as with a flush, the leftovers
+  still count while the unit enters the mode, and are gone by the next change.
 - A route goes through a pump only forward, passes no point twice, and doesn't run through a main
   unless the flow names it, or names one that's piped to it with no valve.
 - A route is traced a leg at a time, and an earlier leg isn't redone to suit a later one or to avoid
@@ -50,7 +59,9 @@
   to one of the unit's points on its route. It carries that into each main or closed drain that its
   route reaches after that point, and into every main that no valve shuts off from one of those. A
   fluid that the new mode would itself leave at that point doesn't count.
+- A leftover isn't followed beyond the flow that picks it up.
 - If a plant would both join incompatible fluids and spoil a main, the joining is the reason given.
+  A wrong `bleed` line comes before any reason about routes or fluids, and a leak after all others.
 - Two fluids that are left in one unit only count as meeting if one run of changes can leave both.
 - A flow may go on from a closed drain to a main or another drain. A sump that a unit draws from has
   to be declared as a main.
@@ -62,6 +73,9 @@
   That can refuse a plant whose danger needs more units than it has.
 - Valves close from the supply down, and open from the outlet up. Pumps in series start from the
   supply down, and stop in the opposite order.
+- Bleeds that were bleeding close after the old flows' valves, and those that will be open before the
+  new flows' valves. They go in the order of their `bleed` lines, as do the rows that say that
+  nothing is running from them.
 - A pump runs right through a change only if its routes stay the same, and those of the other pumps
   on them do too. Otherwise it's stopped, and started again if the new mode needs it.
 - Tags that differ only in case, or in how an accent was typed, count as the same tag. Characters

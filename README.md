@@ -73,6 +73,14 @@ filter is rinsed back to the flush tank. A closed drain or an air gap may itself
 But a flow's own fluid is taken to become what its destination carries, as seawater becomes filtrate.
 So a mode that runs cleaner straight to the flush tank isn't refused for it.
 
+A leftover isn't followed beyond the flow that picks it up. So these are both accepted, though
+cleaner could reach a tank:
+
+- One flow sends leftover cleaner to a closed drain, and another runs from that drain through an open
+  valve to a tank.
+- A flow that has picked up cleaner passes a tee that's piped to a main, but doesn't run into that
+  main.
+
 A flush doesn't clear what stands behind a pump that it doesn't go through. But a description gives
 no lengths, so a dead leg of plain pipe counts as flushed, however long it is.
 [NOTES.md](NOTES.md) has what else the program assumes about a plant, which a reviewer should read.
