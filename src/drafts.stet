@@ -1,5 +1,6 @@
 // Works out everything that goes on the sheets, and refuses a plant that can't be run safely.
 import ./carryover
+import ./cavities
 import ./galleries
 import ./histories
 import ./leftovers
@@ -27,6 +28,7 @@ pub type Draft { pub readonly plant: Plant, pub readonly lineups: SideTable<Mode
 
 // Fails with the first Problem that it finds.
 pub fn draft(take plant: Plant) -> Draft {
+  cavities.check_cavities(plant)
   mixing.check_mains(plant, open: [], line: none)
 
   var lined_up = SideTable<ModeId, Lineup>.new()

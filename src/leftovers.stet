@@ -107,15 +107,23 @@ fn undisturbed(plant: Plant, refilled: Refills, start: ModeId, pockets: [PointId
 fn refills_of(plant: Plant, lineups: SideTable<ModeId, Lineup>) -> Refills {
   claim has_every_pocket(plant, lineups.items, result)
 
+  (pockets, stretches) = (pockets_of(plant), joined_inside(plant, []))
+  Refills.filled_by(lineups.items, lineup => refill_of(plant, pockets, stretches, lineup))
+}
+
+// For each junction, the first of those that plain pipe joins it to inside the unit.
+pub fn pockets_of(plant: Plant) -> Zones {
+  claim are_pockets(plant, result)
+
   // A pump ends a pocket just as a valve does.
   links =
     plant.links.map(link => if link.kind is :pump { Link { ..link, kind: :valve } } else { link })
   pipes = Plant { ..plant, links }
-  (pockets, stretches) = (joined_inside(pipes, []), joined_inside(plant, []))
+  pockets = joined_inside(pipes, [])
   prove identical(histories.unit_alone(pipes), histories.pipes_alone(plant))
   prove zones.are_zones(histories.pipes_alone(plant), [], pockets)
   proof pockets_are_inside_stretches(plant, pockets)
-  Refills.filled_by(lineups.items, lineup => refill_of(plant, pockets, stretches, lineup))
+  pockets
 }
 
 // A stretch is some pockets that pumps join to each other.

@@ -7,6 +7,7 @@ pub data Plant {
   incompatible: List<(FluidId, FluidId)> = [],
   points: List<Point> = [],
   links: List<Link> = [],
+  bleeds: List<Bleed> = [],
   units: List<Unit> = [],
   modes: List<Mode> = [],
   changes: List<Change> = [],
@@ -34,6 +35,10 @@ pub type PointKind =
 pub data Link { kind: LinkKind, from: PointId, to: PointId, name: Text = "", tag: Text = "" }
 
 pub type LinkKind = pipe | valve | pump
+
+// A double block and bleed. `valve` runs between an air gap and `point`, which is in the cavity
+// between the blocks.
+pub data Bleed { line: Int, valve: LinkId, point: PointId, blocks: [LinkId; 2] }
 
 // `own_tags` has the tags that don't follow their link's pattern in this unit.
 pub data Unit { name: Text, own_tags: Map<LinkId, Text> = Map() }

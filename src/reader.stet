@@ -2,7 +2,7 @@
 // before it's used, so that a typing mistake can't make up a new point or fluid.
 import unicode
 import ./plant {
-  Change, Flow, FluidId, Link, LinkId, LinkKind, Mode, ModeId, Part, Plant, Point, PointId,
+  Bleed, Change, Flow, FluidId, Link, LinkId, LinkKind, Mode, ModeId, Part, Plant, Point, PointId,
   PointKind, Problem,
 }
 import ./tags
@@ -24,6 +24,7 @@ table Statement | keyword: Str    | form: Str {
   flow          | "flow"          | "flow FLUID from MAIN [via POINT-VALVE-OR-PUMP...] to MAIN-OR-DRAIN"
   change        | "change"        | "change MODE to MODE"
   turns         | "one-at-a-time" | "one-at-a-time MODE..."
+  bleed         | "bleed"         | "bleed BLEED between BLOCK BLOCK"
 }
 
 type Reader {
@@ -111,6 +112,7 @@ fn Reader.read_statement(edit self, statement: Statement, words: [Str]) {
     }
     (:change, [from, "to", to]) => @add_change(@mode(from), @mode(to))
     (:turns, [_, ..]) => @add_turn_group(words)
+    (:bleed, [name, "between", first, second]) => @add_bleed(name, first, second)
     else => fail @problem("expected: {statement.form}")
   }
 }
@@ -169,6 +171,32 @@ fn Reader.add_device(edit self, name: Str, tag: Str, link: Link) {
 
   @name_part(name, :link(LinkId(@plant.links.size)))
   @plant.links.push(Link { ..link, name, tag })
+}
+
+// The cavity is checked later, once all the piping is known.
+fn Reader.add_bleed(edit self, name: Str, first: Str, second: Str) {
+  valve = @valve_of_bleed(name, name)
+  blocks = [@valve_of_bleed(name, first), @valve_of_bleed(name, second)]
+  if blocks.has(valve) or first == second {
+    fail @problem("the bleed '{name}' and its blocks have to be three different valves")
+  }
+
+  link = @plant.links[valve]
+  point = match (@plant.points[link.from].kind, @plant.points[link.to].kind) {
+    (:junction, :air_gap) => link.from
+    (:air_gap, :junction) => link.to
+    else =>
+      fail @problem("the bleed '{name}' has to run between an air gap and one of the unit's points")
+  }
+
+  @plant.bleeds.push(Bleed { line: @line, valve, point, blocks })
+}
+
+fn Reader.valve_of_bleed(self, bleed: Str, name: Str) -> LinkId {
+  if @parts.get(name) is some(:link(id)) and @plant.links[id].kind is :valve { return id }
+  fail @problem(
+    "the bleed '{bleed}' takes three valves, but no valve named '{name}' is declared above"
+  )
 }
 
 fn Reader.add_unit(edit self, name: Str) {
