@@ -3,24 +3,30 @@ part proofs/lineups
 
 import graph
 import ./containment
-import ./plant { Flow, LinkId, Mode, Part, Plant, PointId, Problem }
+import ./plant { Bleed, Flow, LinkId, Mode, Part, Plant, PointId, Problem }
 import ./routes { Route }
 import ./zones
 
 // There's a route for each of the mode's flows. `open` and `running` have the valves and pumps on
-// those routes, upstream ones first. Every other valve is closed, and every other pump is stopped.
+// those routes, upstream ones first. `open` then has the valves of `bleeding`, in the order of
+// their lines. Every other valve is closed, and every other pump is stopped.
 pub type Lineup {
   pub readonly routes: List<Route>,
+  pub readonly bleeding: List<Bleed>,
   pub readonly open: List<LinkId>,
   pub readonly running: List<LinkId>,
 }
   claim every id: LinkId {
-    @open.has(id) == any route in @routes { route.valves.has(id) }
+    @open.has(id) == (@is_bleeding(id) or any route in @routes { route.valves.has(id) })
   }
   claim every id: LinkId {
     @running.has(id) == any route in @routes { route.pumps.has(id) }
   }
   claim has_no_repeats(@open)
+
+pub fn Lineup.is_bleeding(self, valve: LinkId) -> Bool {
+  @bleeding.any(bleed => bleed.valve == valve)
+}
 
 pub spec fn has_no_repeats(ids: [LinkId]) -> Bool {
   every i in 0..ids.size {
@@ -72,12 +78,17 @@ pub fn line_up(plant: Plant, mode: Mode) -> Lineup {
   }
 
   traced = mode.flows.map(flow => routes.trace_flow(plant, mode, flow))
+  carrying = traced.flat_map(route => route.valves)
+  bleeding = plant.bleeds.filter(bleed => not bleed.blocks.any(block => carrying.has(block)))
+  bleeds = bleeding.map(bleed => bleed.valve)
+
   var ranks = Map<LinkId, Int>()
-  for rank, id in upstream_first(plant, mode, traced) { ranks[id] = rank }
+  for rank, id in upstream_first(plant, mode, traced) + bleeds { ranks[id] = rank }
   Lineup {
-    open: in_order(traced.flat_map(route => route.valves), ranks),
+    open: in_order(carrying + bleeds, ranks),
     running: in_order(traced.flat_map(route => route.pumps), ranks),
     routes: traced,
+    bleeding,
   }
 }
 

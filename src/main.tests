@@ -123,6 +123,42 @@ test "--out can't be the description, or in a missing folder" with scenarios {
   })
 }
 
+const two_cavities: Str = embed "../test/cases/two-cavities.plant"
+const two_cavities_sheets: Str = embed "../test/cases/two-cavities.txt"
+
+test "the sheets work two bleeds that share a block, one of which a flow runs through"
+    with scenarios {
+  with_plant(two_cavities, () => {
+    expect run_command("plant.txt") == CommandResult { stdout: two_cavities_sheets }
+  })
+}
+
+fn expect_refused(description: Str, line: Int, reason: Str) {
+  with_plant(description, () => {
+    expect run_command("plant.txt")
+      == CommandResult { exit_code: 1, stderr: "plant.txt:{line}: {reason}\n" }
+  })
+}
+
+test "a valve that's added to a cavity later is refused at the bleed's line" with scenarios {
+  expect_refused(
+    two_cavities + `valve sample-tap XV-{unit}07 second trench`,
+    line: 11,
+    reason: "the cavity of 'second-bleed' may only touch its blocks and its own pipes, "
+      + "but touches 'sample-tap'",
+  )
+}
+
+test "a bleed into a closed drain is refused" with scenarios {
+  expect_refused(
+    two_cavities
+      .replace("point first", "drain sewer carries flush-water\npoint first")
+      .replace("second trench", "second sewer"),
+    line: 12,
+    reason: "the bleed 'second-bleed' has to run between an air gap and one of the unit's points",
+  )
+}
+
 // Replaces some of the example's words with others of its words, which gets further than random
 // text.
 test "a damaged description is drafted or refused, and never causes a panic" (

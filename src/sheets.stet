@@ -70,15 +70,19 @@ fn route_rows(plant: Plant, unit: Unit, route: Route) -> List<List<Text>> {
 
 fn valve_rows(draft: Draft, unit: Unit, mode: ModeId) -> List<List<Text>> {
   plant = draft.plant
-  open = draft.lineups[mode].open
-  joined = zones.zones_of(plant, open)
+  lineup = draft.lineups[mode]
+  joined = zones.zones_of(plant, lineup.open)
   flowing = plant.modes[mode].flows.map(flow => joined[flow.from])
 
   var rows = List<List<Text>>()
   for id: LinkId, link in plant.links {
     if link.kind is not :valve { continue }
-    (position, reason) = if open.has(id) {
+    (position, reason) = if lineup.is_bleeding(id) {
+      ("OPEN", "bleeds the cavity")
+    } else if lineup.open.has(id) {
       ("OPEN", "carries the flow")
+    } else if lineup.bleeding.any(bleed => bleed.blocks.has(id)) {
+      ("CLOSED", "double block")
     } else if flowing.has(joined[link.from]) or flowing.has(joined[link.to]) {
       ("CLOSED", "contains the flow")
     } else {
@@ -129,6 +133,9 @@ fn change_sheet(draft: Draft, unit: Unit, change: Change) -> Text {
   }
 
   if turn_row(plant, change.to) is some(row) { before.push(row) }
+  for bleed in draft.lineups[change.from].bleeding {
+    before.push([box, "Nothing is running from {tags.tag_in(plant, unit, bleed.valve)}."])
+  }
 
   checklist = draft.steps_of(change)
   var rows = List<List<Text>>()

@@ -58,7 +58,8 @@ pub spec fn is_unpumped(from: Lineup, done: [Step], valve: LinkId) -> Bool {
 
 // Everything closes before anything opens, so no path is ever open that one of the two modes
 // doesn't have. Within that, the supply is shut first and opened last, so that it never presses on
-// a closed outlet, and a pump starts after those that feed it and stops before them.
+// a closed outlet, and a pump starts after those that feed it and stops before them. A bleed that's
+// bleeding closes last and opens first, so that both its blocks are shut whenever it moves.
 pub fn steps_between(from: Lineup, to: Lineup) -> List<Step> {
   // The change ends with every valve and pump as the new mode has it.
   claim every link: LinkId {
@@ -107,11 +108,16 @@ pub fn steps_between(from: Lineup, to: Lineup) -> List<Step> {
   steady = steady_pumps(from, to)
   steps = steps_for(:stop, from.running.reversed(), steady)
     + steps_for(:close, from.open, to.open)
-    + steps_for(:open, to.open.reversed(), from.open)
+    + steps_for(:open, opening_order(to), from.open)
     + steps_for(:start, to.running, steady)
 
   proof plan_is_safe(from, to, steady, steps)
   steps
+}
+
+fn opening_order(lineup: Lineup) -> List<LinkId> {
+  lineup.open.filter(valve => lineup.is_bleeding(valve))
+    + lineup.open.reversed().filter(valve => not lineup.is_bleeding(valve))
 }
 
 fn steps_for(action: Action, links: [LinkId], left_alone: [LinkId]) -> List<Step> {

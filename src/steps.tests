@@ -67,3 +67,16 @@ test "nothing moves between modes that are lined up alike" {
     sketch(series + "mode n; flow sea from feed to north; mode m; flow sea from feed to north")
   expect change(plant, 0, 1) == ""
 }
+
+test "a bleed that a flow runs through moves with the flow's valves, and not with the bleeds" {
+  plant = sketch("""
+    fluid sea; main feed carries sea; drain sump air-gap; point a b; unit 1
+    valve outer feed a; valve middle a b; valve inner b sump; valve vent-a a sump
+    valve vent-b b sump; bleed vent-a between outer middle; bleed vent-b between middle inner
+    mode run; flow sea from feed via inner to sump
+    mode purge; flow sea from feed via vent-a to sump; mode idle
+    """)
+  expect change(plant, 0, 1) == "close middle, close inner, open vent-b, open vent-a"
+  expect change(plant, 1, 2) == "close outer"
+  expect change(plant, 2, 0) == "close vent-a, close vent-b, open inner, open middle, open outer"
+}
