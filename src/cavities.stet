@@ -1,8 +1,13 @@
 // Checks that each `bleed` line describes a cavity that only its two blocks and its bleed lead out
 // of. That takes the whole description, since a later line may add to the piping.
+import ./histories
 import ./leftovers
-import ./plant { Bleed, LinkId, Plant, Problem }
+import ./plant { Bleed, LinkId, Plant, PointId, Problem }
 import ./zones { Zones }
+
+pub spec fn is_in_cavity(plant: Plant, bleed: Bleed, point: PointId) -> Bool {
+  zones.are_joined(histories.pipes_alone(plant), [], bleed.point, point)
+}
 
 pub fn check_cavities(plant: Plant) {
   pockets = leftovers.pockets_of(plant)

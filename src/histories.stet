@@ -1,5 +1,6 @@
 // What a unit holds after any run of the requested changes. These are the terms of the claims about
 // standing fluid, and none of this is built. A history lists the modes that a unit has been in.
+import ./cavities
 import ./lineups { Lineup }
 import ./mixing
 import ./plant { FluidId, Link, LinkId, ModeId, Part, Plant, Point, PointId }
@@ -54,11 +55,13 @@ pub spec fn is_near_flow(plant: Plant, piping: Plant, lineup: Lineup, point: Poi
 }
 
 // A flow flushes the junctions that it passes, and those that plain pipe joins to them in the unit.
+// Bleeding clears a cavity just as well.
 pub spec fn flushes(plant: Plant, lineup: Lineup, point: PointId) -> Bool {
   is_near_flow(plant, pipes_alone(plant), lineup, point)
+    or any bleed in lineup.bleeding { cavities.is_in_cavity(plant, bleed, point) }
 }
 
-// Its fluid gets further than that, since a stopped pump stops nothing.
+// A flow's fluid gets further than it flushes, since a stopped pump stops nothing.
 pub spec fn wets(plant: Plant, lineup: Lineup, point: PointId) -> Bool {
   is_near_flow(plant, unit_alone(plant), lineup, point)
 }

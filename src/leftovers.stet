@@ -17,7 +17,8 @@ pub data Body { point: PointId, fluid: FluidId, origin: Origin }
 pub type Origin = main | leftover(left_by: ModeId, opened_by: Change)
 
 // A pocket is some junctions that plain pipe joins inside the unit. A mode's flows flush those that
-// they run through. They wet those, and any that pumps join to them.
+// they run through. They wet those, and any that pumps join to them. A cavity that's bleeding is
+// flushed and not wetted, which leaves it empty.
 data Refill { flushed: Set<PointId>, wetted: Set<PointId> }
 type Refills = SideTable<ModeId, Refill>
 
@@ -156,10 +157,9 @@ fn refill_of(plant: Plant, pockets: Zones, stretches: Zones, lineup: Lineup) -> 
     }
   }
 
-  Refill {
-    flushed: zones_passed(plant, pockets, lineup),
-    wetted: Set.of(wet.flat_map(stretch => by_stretch[stretch])),
-  }
+  var flushed = zones_passed(plant, pockets, lineup)
+  flushed.extend(lineup.bleeding.map(bleed => pockets[bleed.point]))
+  Refill { flushed, wetted: Set.of(wet.flat_map(stretch => by_stretch[stretch])) }
 }
 
 fn zones_passed(plant: Plant, joined: Zones, lineup: Lineup) -> Set<PointId> {

@@ -153,3 +153,19 @@ test "a flow can't carry a closed drain's fluid into a unit, to be left there" {
     """)
     == "there's no route from 'sewer' to 'sump'"
 }
+
+// Acid or lye can be sent through a cavity of two points, from either end.
+const shared_cavity = """
+  fluid acid lye; incompatible acid with lye; drain sump air-gap; point spool tee; unit 1
+  main acid-main carries acid; main lye-main carries lye; pipe spool tee
+  valve acid-in acid-main spool; valve lye-in lye-main spool; valve vent tee sump
+  mode acid; flow acid from acid-main to sump; mode lye; flow lye from lye-main to sump; mode idle
+  change acid to idle; change idle to lye;
+  """
+
+test "bleeding empties a cavity, but a change that leaves its bleed open doesn't" {
+  bled = shared_cavity + "bleed vent between acid-in lye-in; "
+  expect refusal(bled) == "not refused"
+  expect refusal(each(copy shared_cavity, bled + "change acid to lye"))
+    .starts_with("this change would join lye in 'lye-main' to acid left in 'spool' by acid")
+}
