@@ -3,7 +3,7 @@
 // rules, and shares no code with the program.
 import random
 import ./drafts
-import ./random_plants { RandomPlant, air_gaps, junctions, mains, pick, place, random_plant }
+import ./random_plants { RandomPlant, Style, air_gaps, junctions, mains, pick, place, random_plant }
 import ./reader
 import ./sheets
 
@@ -119,19 +119,36 @@ fn Floor.expect_pumps_have_paths(self) {
   }
 }
 
+// The tags of each of a unit's bleeds and its blocks.
+fn Floor.bleeds(self, unit: Str) -> List<List<Text>> {
+  @plant.bleeds.map(names => names.map(name => @as_printed(unit, name)))
+}
+
+fn Floor.is_double_blocked(self, tags: [Text]) -> Bool { not tags[1..].any(tag => @on.has(tag)) }
+
+fn Floor.expect_nothing_spills(self, operator: Operator) {
+  flows = [operator.from, operator.to].flat_map(mode => @lineup(operator.unit, mode).flows)
+  for tags in @bleeds(operator.unit).filter(tags => @on.has(tags[0])) {
+    expect @is_double_blocked(tags) or flows.any(flow => flow.has(tags[0]))
+  }
+}
+
 fn Floor.expect_rules_hold(self) {
   @expect_turns_taken()
   @expect_nothing_mixes()
   @expect_pumps_have_paths()
+  for operator in @operators { @expect_nothing_spills(operator) }
+}
+
+// A valve or a pump goes by its tag, and a point by its name.
+fn Floor.as_printed(self, unit: Str, name: Str) -> Text {
+  device = @plant.connections.first_where(link => link.name == name) else return name
+  @plant.tag(unit, device)
 }
 
 // Checks that a printed flow has the ends that were asked for, and the via in order between them.
 fn Floor.expect_passes(self, unit: Str, flow: [Text], asked: [Text]) {
-  stops = asked.map(name => {
-    device = @plant.connections.first_where(link => link.name == name) else return copy name
-    @plant.tag(unit, device)
-  })
-
+  stops = asked.map(name => @as_printed(unit, name))
   expect flow.filter(word => stops.has(word)) == stops
   expect flow[0] == stops[0] and flow[flow.size - 1] == stops[stops.size - 1]
 }
@@ -199,6 +216,18 @@ fn Floor.settle(edit self, unit: Str, mode: Str) {
     kept = if flushed.has(point) { [] } else { @contents.get(point) else [] }
     @contents[point] = Set.of(kept + fluids).keys()
   }
+
+  @bleed_cavities(unit)
+}
+
+fn Floor.bleed_cavities(edit self, unit: Str) {
+  for tags in @bleeds(unit).filter(tags => @is_double_blocked(tags)) {
+    expect @on.has(tags[0])
+    for link in @plant.connections.filter(link => @plant.tag(unit, link) == tags[0]) {
+      junction = if air_gaps.has(link.ends.0) { link.ends.1 } else { link.ends.0 }
+      for point in @inside(unit, junction, (kind, _) => kind == "pipe") { @contents[point] = [] }
+    }
+  }
 }
 
 // A flow past these points puts what it finds in the unit into the mains downstream, for good. Its
@@ -261,8 +290,9 @@ fn Floor.take_step(edit self, index: Int) {
   @steps_done += 1
 }
 
-// The proofs suppose that operators finish flushing and take turns, so a sheet has to tell them to.
-fn Floor.expect_preconditions(self, sheet: Sheet, from: Str, to: Str) {
+// The proofs suppose that operators finish flushing and bleeding, and take turns, so a sheet has to
+// tell them to.
+fn Floor.expect_preconditions(self, unit: Str, sheet: Sheet, from: Str, to: Str) {
   lines = sheet.rows.map(row => row.join(" "))
   expect lines.has("It has been in {from} long enough to displace what was in it before.")
     == not @plant.modes[from].is_empty()
@@ -270,12 +300,16 @@ fn Floor.expect_preconditions(self, sheet: Sheet, from: Str, to: Str) {
   groups = @plant.turn_groups.filter(group => group.has(to) and @plant.units.size > 1)
   expect lines.filter(line => line.starts_with("No other unit"))
     == groups.map(group => "No other unit is in, entering or leaving {group.join(" or ")}.")
+
+  bleeding = @bleeds(unit).filter(tags => @is_double_blocked(tags))
+  expect lines.filter(line => line.starts_with("Nothing"))
+    == bleeding.map(tags => "Nothing is running from {tags[0]}.")
 }
 
 fn Floor.begin_change(edit self, index: Int, to: Str) {
   operator = copy @operators[index]
   sheet = copy @checklist(operator.unit, operator.from, to)
-  @expect_preconditions(sheet, operator.from, to)
+  @expect_preconditions(operator.unit, sheet, operator.from, to)
   if @must_wait(operator.unit, sheet) { return }
 
   @operators[index].to = to
@@ -289,9 +323,9 @@ fn is_accepted(plant: RandomPlant) -> Bool {
 }
 
 // Returns how many steps the operators took.
-fn operate(seed: Int) -> Int {
+fn operate(seed: Int, style: Style) -> Int {
   var rng = random.new(seed)
-  plant = random_plant(edit rng, is_accepted)
+  plant = random_plant(edit rng, style, is_accepted)
   var floor = Floor { sheets: printed_sheets(plant.description()), plant }
   for point, fluid in plant.fluid_in { floor.contents[point] = [fluid] }
   for unit in plant.units { floor.begin_in(unit, pick(edit rng, plant.modes.keys())) }
@@ -318,8 +352,13 @@ fn operate(seed: Int) -> Int {
   floor.steps_done
 }
 
-test "operators who follow the sheets never break a rule" (seed: u32) { _ = operate(seed) }
+test "operators who follow the sheets never break a rule" (seed: u32) {
+  _ = operate(seed, :tangled)
+}
+
+test "nor do they in a plant with double blocks" (seed: u32) { _ = operate(seed, :double_blocked) }
 
 test "most random plants give their operators work to do" {
-  expect List.filled_by(40, seed => operate(seed)).count(steps => steps >= 20) >= 20
+  style = each(Style.all)
+  expect List.filled_by(40, seed => operate(seed, style)).count(steps => steps >= 20) >= 20
 }

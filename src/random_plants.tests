@@ -11,11 +11,15 @@ pub data RandomPlant {
   incompatible: List<(Text, Text)>,
   fluid_in: Map<Text, Text>,  // for each main and closed drain
   connections: List<Connection> = [],
+  bleeds: List<List<Text>> = [],               // the names of each bleed and its blocks
   own_tags: Map<(Text, Text), Text> = Map(),   // by the unit and the connection's name
   modes: Map<Text, List<List<Text>>> = Map(),  // each flow's source, via and destination
   turn_groups: List<List<Text>> = [],
   changes: List<(Text, Text)> = [],
 }
+
+// Piping that's all random hardly ever has a double block and bleed.
+pub type Style = tangled | double_blocked
 
 const fluids: List<Text> = ["sea", "acid", "lye", "water"]
 pub const mains: List<Text> = ["m1", "m2", "m3", "m4", "m5"]
@@ -40,6 +44,7 @@ pub fn RandomPlant.description(self) -> Text {
     text.add("{link.kind} {name} {link.tag} {link.ends.0} {link.ends.1}\n")
   }
 
+  for names in @bleeds { text.add("bleed {names[0]} between {names[1]} {names[2]}\n") }
   for (unit, name), tag in @own_tags { text.add("tag {name} {tag} in {unit}\n") }
   for mode, flows in @modes {
     text.add("mode {mode}\n")
@@ -63,7 +68,11 @@ pub fn place(unit: Str, point: Str) -> Text {
   if junctions.has(point) { "{point}/{unit}" } else { point }
 }
 
-pub fn random_plant(edit rng: random.Rng, accepts: fn(RandomPlant) -> Bool) -> RandomPlant {
+pub fn random_plant(
+  edit rng: random.Rng,
+  style: Style,
+  accepts: fn(RandomPlant) -> Bool,
+) -> RandomPlant {
   var plant = RandomPlant {
     units: ["1", "2", "3"][..1 + rng.below(3)].map(unit => copy unit),
     incompatible: [("acid", "lye"), (pick(edit rng, fluids[1..]), "sea")],
@@ -71,6 +80,8 @@ pub fn random_plant(edit rng: random.Rng, accepts: fn(RandomPlant) -> Bool) -> R
   }
 
   plant.modes["idle"] = []
+  if style is :double_blocked { return with_double_blocks(edit rng, plant, accepts) }
+
   match rng.below(5) {
     0 | 1 => plant.lay_out_spools(edit rng)
     2 => {
@@ -86,6 +97,28 @@ pub fn random_plant(edit rng: random.Rng, accepts: fn(RandomPlant) -> Bool) -> R
       10..=25 => proposal.add_connection(edit rng, number)
       26..=28 => proposal.add_own_tag(edit rng)
       29..=52 => proposal.add_flow(edit rng, number)
+      else => proposal.add_change(edit rng)
+    }
+
+    if proposal != plant and accepts(proposal) { plant = proposal }
+  }
+
+  plant
+}
+
+fn with_double_blocks(
+  edit rng: random.Rng,
+  take plant: RandomPlant,
+  accepts: fn(RandomPlant) -> Bool,
+) -> RandomPlant {
+  plant.lay_out_double_blocks(edit rng)
+  for number in 30..75 {
+    var proposal = copy plant
+    match number {
+      30..=39 => proposal.add_bleed(edit rng)
+      40..=42 => proposal.add_connection(edit rng, number)
+      43 => proposal.add_own_tag(edit rng)
+      44..=48 => proposal.add_flow(edit rng, number)
       else => proposal.add_change(edit rng)
     }
 
@@ -179,6 +212,34 @@ fn RandomPlant.lay_out_rinse(edit self, edit rng: random.Rng) {
   @modes["rinse"] = [["m4", inlet, outlet, to]]
   @modes["from-m4"] = [["m4", inlet, "sump"]]
   @turn_groups[0].push("rinse")
+}
+
+// Gives three junctions two blocks and a vent each. Seawater and acid get to `a` by one of them,
+// and the third is on the way from the water, or is one more on the way from the acid.
+fn RandomPlant.lay_out_double_blocks(edit self, edit rng: random.Rng) {
+  for index, main in mains { @fluid_in[main] = fluids[min(index, 3)] }
+
+  lines = pick(edit rng, ["m1 b a, m2 c a, m4 d a", "m1 b a, m2 c d a, m4 a"])
+  for line in lines.split(',') {
+    points = line.words().list()
+    for at in 1..points.size { @connect("valve", (copy points[at - 1], copy points[at])) }
+    @modes["from-{points[0]}"] = [[points[0], "a", "sump"]]
+  }
+
+  @connect("valve", ("a", "sump"))
+  for spool in junctions[1..] { @connect("valve", (spool, "trench")) }
+  if rng.below(4) > 0 { @turn_groups.push(["from-m4"]) }
+}
+
+// The valves are mostly those around one junction, with one that goes to an air gap as the bleed.
+fn RandomPlant.add_bleed(edit self, edit rng: random.Rng) {
+  junction = pick(edit rng, junctions)
+  var around = @connections.filter(link => link.ends.0 == junction or link.ends.1 == junction)
+  rng.shuffle(edit around)
+  around.sort_by(link => not air_gaps.has(link.ends.1))
+  var names = around[..3].map(link => copy link.name)
+  if rng.below(5) == 0 { names[rng.below(3)] = pick(edit rng, @device_names()) }
+  @bleeds.push(names)
 }
 
 fn RandomPlant.connect(edit self, kind: Str, take ends: (Text, Text)) {

@@ -3,7 +3,7 @@
 // program: it lists every way that a flow could go, and every state that a unit could be in.
 import random
 import ./drafts { Draft }
-import ./random_plants { RandomPlant, air_gaps, junctions, place, random_plant }
+import ./random_plants { RandomPlant, Style, air_gaps, junctions, place, random_plant }
 import ./reader
 import ./routes { Route }
 
@@ -11,6 +11,7 @@ type Verdict =
   | accepted
   | gap_pumped
   | same_tag
+  | wrong_bleed
   | no_route
   | opposed
   | mains_mix
@@ -72,6 +73,30 @@ fn RandomPlant.has_repeated_tag(self) -> Bool {
   }
 
   Set.of(tags).size < tags.size
+}
+
+fn RandomPlant.pipes(self) -> List<Opening> {
+  @connections.filter(link => link.kind == "pipe").map(link => link.ends)
+}
+
+fn RandomPlant.ends_of(self, name: Str) -> List<Text> {
+  @connections.filter(link => link.name == name).flat_map(link => [link.ends.0, link.ends.1])
+}
+
+fn RandomPlant.cavity(self, bleed: Str) -> List<Text> {
+  spread(@ends_of(bleed).filter(end => junctions.has(end)), inside_unit(@pipes()))
+}
+
+fn RandomPlant.is_double_block(self, names: [Text]) -> Bool {
+  cavity = @cavity(names[0])
+  Set.of(names).size == 3
+    and @ends_of(names[0]).any(end => air_gaps.has(end))
+    and @bleeds.count(other => @ends_of(other[0]).any(end => cavity.has(end))) == 1
+    and @connections.all(link => {
+      inside = @ends_of(link.name).count(end => cavity.has(end))
+      if names.has(link.name) { return link.kind == "valve" and inside == 1 }
+      inside == 0 or (link.kind == "pipe" and inside == 2)
+    })
 }
 
 fn RandomPlant.devices(self, way: Way) -> List<Text> {
@@ -156,9 +181,11 @@ fn RandomPlant.are_opposed(self, ways: [Way]) -> Bool {
 // What a unit holds once its flows have run for a while.
 fn RandomPlant.flushed(self, routes: Routes, state: UnitState) -> List<(Text, Text)> {
   ways = routes[state.mode]
-  pipes = @connections.filter(link => link.kind == "pipe").map(link => link.ends)
-  swept = spread(ways.join([]), inside_unit(pipes))
-  kept = state.contents.filter(held => not swept.has(held.0))
+  swept = spread(ways.join([]), inside_unit(@pipes()))
+  emptied = @bleeds
+    .filter(names => not ways.any(way => way.has(names[1]) or way.has(names[2])))
+    .flat_map(names => @cavity(names[0]))
+  kept = state.contents.filter(held => not swept.has(held.0) and not emptied.has(held.0))
   wetted = spread(swept, inside_unit(@openings([])))
   gained = junctions.filter(junction => wetted.has(junction)).flat_map(junction => {
     sources = spread([junction], @openings(ways)).filter(point => random_plants.mains.has(point))
@@ -259,6 +286,7 @@ fn RandomPlant.spoils_main(self, routes: Routes, state: UnitState) -> Bool {
 fn RandomPlant.judge(self) -> (Verdict, List<List<Way>>) {
   if @pumps_out_of_air_gap() { return (:gap_pumped, []) }
   if @has_repeated_tag() { return (:same_tag, []) }
+  if not @bleeds.all(names => @is_double_block(names)) { return (:wrong_bleed, []) }
 
   var routes = Routes()
   for mode, flows in @modes {
@@ -287,6 +315,8 @@ fn RandomPlant.judge(self) -> (Verdict, List<List<Way>>) {
 const reasons: List<(Text, Verdict)> = [
   ("this pump would bring back ", :gap_pumped),
   ("the tag ", :same_tag),
+  ("the bleed ", :wrong_bleed),
+  ("the cavity of ", :wrong_bleed),
   ("there's no route ", :no_route),
   ("there are equally short routes ", :no_route),
   ("the route from ", :no_route),
@@ -316,9 +346,9 @@ fn RandomPlant.way_of(self, draft: Draft, route: Route) -> Way {
 }
 
 // Compares the two on each plant that's proposed on the way to a random one.
-fn compare_verdicts(seed: Int) -> List<Verdict> {
+fn compare_verdicts(seed: Int, style: Style) -> List<Verdict> {
   var rng = random.new(seed), verdicts = List<Verdict>()
-  _ = random_plant(edit rng, plant => {
+  _ = random_plant(edit rng, style, plant => {
     actual = plant.run_program()
     expected = plant.judge() catch _ { return false }
     if actual != expected {
@@ -333,11 +363,14 @@ fn compare_verdicts(seed: Int) -> List<Verdict> {
 }
 
 test "a plant is accepted if the rules allow it, and only then" (seed: u32) {
-  _ = compare_verdicts(seed)
+  _ = compare_verdicts(seed, :tangled)
 }
 
+test "so is a plant with double blocks" (seed: u32) { _ = compare_verdicts(seed, :double_blocked) }
+
 test "random plants get every verdict" {
-  verdicts = List.filled_by(40, seed => compare_verdicts(seed)).join([])
+  verdicts =
+    Style.all.flat_map(style => List.filled_by(40, seed => compare_verdicts(seed, style)).join([]))
   expect Verdict.all.all(verdict => verdicts.count(each => each == verdict) >= 5)
 }
 
