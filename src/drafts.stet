@@ -3,6 +3,7 @@ import ./carryover
 import ./cavities
 import ./galleries
 import ./histories
+import ./leaks
 import ./leftovers
 import ./lineups { Lineup }
 import ./mixing
@@ -43,6 +44,7 @@ pub fn draft(take plant: Plant) -> Draft {
   proof leftovers.safe_changes_keep_fluids_apart(standing, plant, lined_up.items)
   neighbors.check_neighbors(plant, lined_up, standing)
   carryover.check_carryover(plant, lined_up, standing)
+  leaks.check_leaks(plant, lined_up, standing)
 
   Draft { plant, lineups: lined_up }
 }

@@ -263,7 +263,7 @@ pub fn Leftovers.is_left_by(self, mode: ModeId, body: Body) -> Bool {
 }
 
 // Whether one run of changes can leave both in a unit at once.
-fn Leftovers.can_share_unit(self, plant: Plant, a: Body, b: Body) -> Bool {
+pub fn Leftovers.can_share_unit(self, plant: Plant, a: Body, b: Body) -> Bool {
   claim if @coincide(plant, a, b) { result } by {
     prove every history: History {
       if @is_in(plant, history.modes, a) and @is_in(plant, history.modes, b) { result }

@@ -159,6 +159,47 @@ test "a bleed into a closed drain is refused" with scenarios {
   )
 }
 
+const one_filter: Str = embed "../test/cases/one-filter.plant"
+const one_filter_sheets: Str = embed "../test/cases/one-filter.txt"
+const two_filters: Str = embed "../test/cases/two-filters.plant"
+const two_filters_sheets: Str = embed "../test/cases/two-filters.txt"
+const primed_cavity: Str = embed "../test/cases/primed-cavity.plant"
+
+test "a plant whose cleaner is double-isolated gets its sheets" with scenarios {
+  with_plant(one_filter, () => {
+    expect run_command("plant.txt") == CommandResult { stdout: one_filter_sheets }
+    write_file("plant.txt", two_filters)
+    expect run_command("plant.txt --unit 2") == CommandResult { stdout: two_filters_sheets }
+  })
+}
+
+test "cleaner that's trapped between two blocks is one valve from seawater" with scenarios {
+  expect_refused(
+    one_filter.replace("bleed cleaner-bleed between cleaner-outer cleaner-inner\n", ""),
+    line: 3,
+    reason: "a leak in 'cleaner-inner', while its unit is in or entering filtering, would join "
+      + "cleaner left in 'cleaner-spool' by cleaning to seawater in 'intake'",
+  )
+}
+
+test "one unit's seawater is one valve from another's cleaner, by the flush main" with scenarios {
+  expect_refused(
+    one_filter.replace("unit 1", "unit 1 2"),
+    line: 3,
+    reason: "a leak in 'flush-inlet', while its unit is in or entering filtering, would join "
+      + "cleaner left in 'filter' by cleaning to seawater in 'intake'",
+  )
+}
+
+test "a cavity's leftover still counts while the unit enters a mode that bleeds it" with scenarios {
+  expect_refused(
+    primed_cavity,
+    line: 2,
+    reason: "a leak in 'cleaner-inner', while its unit is in or entering filtering, would join "
+      + "cleaner left in 'spool' by priming to seawater in 'intake'",
+  )
+}
+
 // Replaces some of the example's words with others of its words, which gets further than random
 // text.
 test "a damaged description is drafted or refused, and never causes a panic" (

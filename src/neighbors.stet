@@ -16,11 +16,17 @@ type Bridge { mode: ModeId, ends: (Int, Int) }
 
 // For each point of a unit, a main that it's joined to, if there is one. A main is known by its
 // section, so two that are piped together count as one.
-type Reach = SideTable<PointId, PointId?>
-type Reaches = SideTable<ModeId, Reach>
+pub type Reach = SideTable<PointId, PointId?>
+pub type Reaches = SideTable<ModeId, Reach>
 
 // The mains while there are units in each of these modes. `joined` has a zone for each section.
-type Mains { modes: [ModeId], sections: read Zones, reaches: read Reaches, joined: Zones }
+pub type Mains {
+  pub readonly modes: [ModeId],
+  sections: read Zones,
+  reaches: read Reaches,
+  bridges: List<Bridge>,
+  joined: Zones,
+}
 
 // A change only ever has part of one of its two modes open, so it's enough to look at whole modes.
 // We suppose that there are enough units for every mode to be in use at once.
@@ -35,17 +41,12 @@ pub fn check_neighbors(plant: Plant, lineups: SideTable<ModeId, Lineup>, standin
   }
 
   sections = zones.sections_of(plant)
-  reaches = Reaches.filled_by(lineups.items, lineup => reach_of(plant, sections, lineup))
+  reaches = reaches_of(plant, sections, lineups)
   in_use_together = combinations(plant)
   for at, modes in in_use_together {
     invariant every done in in_use_together[..at] { are_safe_together(plant, lineups.items, done) }
 
-    bridges = modes.flat_map(mode => bridges_of(plant, mode, sections, reaches[mode]))
-    prove every mode in modes {
-      reaches.items.get(Int(mode)) is some(reach) and has_bridges(plant, sections, reach, bridges)
-    }
-
-    mains = Mains { modes, sections, reaches, joined: join_mains(plant, bridges) }
+    mains = Mains(plant, modes, sections, reaches)
     bodies = shared_bodies(plant, standing, mains)
     (a, b) = standing.find_clash(plant, bodies, (a, b) => are_in_one_unit(plant, a, b)) else {
       proof no_clash_is_safe(plant, lineups.items, standing, mains, bodies)
@@ -53,9 +54,25 @@ pub fn check_neighbors(plant: Plant, lineups: SideTable<ModeId, Lineup>, standin
     }
 
     (from, to) = (mains.nearest(a), mains.nearest(b))
-    crossed = zones.edges_between(plant, bridges.map(bridge => bridge.ends), from, to)
-    fail explain(plant, a, b, crossed.map(index => bridges[index].mode))
+    crossed = zones.edges_between(plant, mains.bridges.map(bridge => bridge.ends), from, to)
+    fail explain(plant, a, b, crossed.map(index => mains.bridges[index].mode))
   }
+}
+
+pub fn Mains.new(plant: Plant, modes: [ModeId], sections: Zones, reaches: Reaches) -> Mains {
+  bridges = modes.flat_map(mode => bridges_of(plant, mode, sections, reaches[mode]))
+  prove every mode in modes {
+    reaches.items.get(Int(mode)) is some(reach) and has_bridges(plant, sections, reach, bridges)
+  }
+
+  Mains { modes, sections, reaches, joined: join_mains(plant, bridges), bridges }
+}
+
+// The zone of the joined mains that a point of a unit in `mode` is open to, if any.
+pub fn Mains.zone_in(self, mode: ModeId, point: PointId) -> PointId? {
+  reach = try @reaches.items.get(Int(mode))
+  some(some(main)) = reach.items.get(Int(point)) else return none
+  @joined.items.get(Int(main))
 }
 
 // Which mains the units join to each other, between them.
@@ -105,7 +122,7 @@ fn shared_bodies(plant: Plant, standing: Leftovers, mains: Mains) -> List<Zoned>
 
 // Each largest set of modes that can be in use at once: one from each group that takes turns, and
 // all of the rest.
-fn combinations(plant: Plant) -> List<List<ModeId>> {
+pub fn combinations(plant: Plant) -> List<List<ModeId>> {
   require every group in plant.turn_groups { not group.is_empty() }
   claim every gallery: Gallery {
     if galleries.is_possible(plant, gallery) {
@@ -138,6 +155,10 @@ fn combinations(plant: Plant) -> List<List<ModeId>> {
   }
 
   found
+}
+
+pub fn reaches_of(plant: Plant, sections: Zones, lineups: SideTable<ModeId, Lineup>) -> Reaches {
+  Reaches.filled_by(lineups.items, lineup => reach_of(plant, sections, lineup))
 }
 
 fn reach_of(plant: Plant, sections: Zones, lineup: Lineup) -> Reach {
@@ -176,7 +197,7 @@ fn Mains.nearest(self, body: Body) -> PointId {
 }
 
 // Two leftovers have to be in one unit if they're opened by a mode that only one unit may be in.
-fn are_in_one_unit(plant: Plant, a: Body, b: Body) -> Bool {
+pub fn are_in_one_unit(plant: Plant, a: Body, b: Body) -> Bool {
   (:leftover(_, a_change), :leftover(_, b_change)) = (a.origin, b.origin) else return false
   a_change.to == b_change.to and plant.turn_group(a_change.to) is not none
 }

@@ -5,6 +5,7 @@ pub data Plant {
   title: Text = "",
   fluids: List<Fluid> = [],
   incompatible: List<(FluidId, FluidId)> = [],
+  isolations: List<Isolation> = [],
   points: List<Point> = [],
   links: List<Link> = [],
   bleeds: List<Bleed> = [],
@@ -21,6 +22,9 @@ pub type LinkId = index of Plant.links
 pub type ModeId = index of Plant.modes
 
 pub data Fluid { name: Text }
+
+// Two incompatible fluids that even a leaking valve mustn't join.
+pub data Isolation { line: Int, first: FluidId, other: FluidId }
 
 // A place where pipes meet or end.
 pub data Point { name: Text, kind: PointKind }

@@ -2,29 +2,30 @@
 // before it's used, so that a typing mistake can't make up a new point or fluid.
 import unicode
 import ./plant {
-  Bleed, Change, Flow, FluidId, Link, LinkId, LinkKind, Mode, ModeId, Part, Plant, Point, PointId,
-  PointKind, Problem,
+  Bleed, Change, Flow, FluidId, Isolation, Link, LinkId, LinkKind, Mode, ModeId, Part, Plant, Point,
+  PointId, PointKind, Problem,
 }
 import ./tags
 import ./zones
 
-table Statement | keyword: Str    | form: Str {
-  title         | "plant"         | "plant TITLE"
-  fluid         | "fluid"         | "fluid NAME..."
-  incompatible  | "incompatible"  | "incompatible FLUID with FLUID..."
-  main          | "main"          | "main NAME carries FLUID"
-  drain         | "drain"         | "drain NAME carries FLUID, or drain NAME air-gap"
-  point         | "point"         | "point NAME..."
-  pipe          | "pipe"          | "pipe POINT POINT"
-  valve         | "valve"         | "valve NAME TAG POINT POINT"
-  pump          | "pump"          | "pump NAME TAG SUCTION DISCHARGE"
-  unit          | "unit"          | "unit NAME..."
-  tag           | "tag"           | "tag VALVE-OR-PUMP TAG in UNIT"
-  mode          | "mode"          | "mode NAME"
-  flow          | "flow"          | "flow FLUID from MAIN [via POINT-VALVE-OR-PUMP...] to MAIN-OR-DRAIN"
-  change        | "change"        | "change MODE to MODE"
-  turns         | "one-at-a-time" | "one-at-a-time MODE..."
-  bleed         | "bleed"         | "bleed BLEED between BLOCK BLOCK"
+table Statement | keyword: Str     | form: Str {
+  title         | "plant"          | "plant TITLE"
+  fluid         | "fluid"          | "fluid NAME..."
+  incompatible  | "incompatible"   | "incompatible FLUID with FLUID..."
+  main          | "main"           | "main NAME carries FLUID"
+  drain         | "drain"          | "drain NAME carries FLUID, or drain NAME air-gap"
+  point         | "point"          | "point NAME..."
+  pipe          | "pipe"           | "pipe POINT POINT"
+  valve         | "valve"          | "valve NAME TAG POINT POINT"
+  pump          | "pump"           | "pump NAME TAG SUCTION DISCHARGE"
+  unit          | "unit"           | "unit NAME..."
+  tag           | "tag"            | "tag VALVE-OR-PUMP TAG in UNIT"
+  mode          | "mode"           | "mode NAME"
+  flow          | "flow"           | "flow FLUID from MAIN [via POINT-VALVE-OR-PUMP...] to MAIN-OR-DRAIN"
+  change        | "change"         | "change MODE to MODE"
+  turns         | "one-at-a-time"  | "one-at-a-time MODE..."
+  bleed         | "bleed"          | "bleed BLEED between BLOCK BLOCK"
+  isolation     | "double-isolate" | "double-isolate FLUID from FLUID..."
 }
 
 type Reader {
@@ -113,6 +114,7 @@ fn Reader.read_statement(edit self, statement: Statement, words: [Str]) {
     (:change, [from, "to", to]) => @add_change(@mode(from), @mode(to))
     (:turns, [_, ..]) => @add_turn_group(words)
     (:bleed, [name, "between", first, second]) => @add_bleed(name, first, second)
+    (:isolation, [fluid, "from", _, ..]) => for other in words[2..] { @add_isolation(fluid, other) }
     else => fail @problem("expected: {statement.form}")
   }
 }
@@ -131,6 +133,11 @@ fn Reader.add_fluid(edit self, name: Str) {
 fn Reader.add_incompatible(edit self, first: Str, second: Str) {
   if first == second { fail @problem("{first} can't be incompatible with itself") }
   @plant.incompatible.push((@fluid(first), @fluid(second)))
+}
+
+fn Reader.add_isolation(edit self, first: Str, other: Str) {
+  @add_incompatible(first, other)
+  @plant.isolations.push(Isolation { line: @line, first: @fluid(first), other: @fluid(other) })
 }
 
 fn Reader.name_part(edit self, name: Str, part: Part) {

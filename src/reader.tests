@@ -96,6 +96,8 @@ test "refuses statements that make no sense" {
   expect mistake("pipe top top") == "both ends of this pipe are at 'top'"
   expect mistake("incompatible sea with sea") == "sea can't be incompatible with itself"
   expect mistake("incompatible sea acid") == "expected: incompatible FLUID with FLUID..."
+  expect mistake("double-isolate sea from acid sea") == "sea can't be incompatible with itself"
+  expect mistake("double-isolate sea from") == "expected: double-isolate FLUID from FLUID..."
   expect mistake("plant A\nplant B") == "the plant already has a title"
   expect mistake("point a\u{1b}b") == "this line has a control character"
   expect mistake("vlave a").starts_with("'vlave' isn't a statement. A line begins with one of: ")

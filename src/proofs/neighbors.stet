@@ -72,13 +72,6 @@ spec fn has_bridges(plant: Plant, sections: Zones, reach: Reach, bridges: [Bridg
   }
 }
 
-// The zone of the joined mains that a point of a unit in `mode` is open to, if any.
-spec fn Mains.zone_in(self, mode: ModeId, point: PointId) -> PointId? {
-  reach = try @reaches.items.get(Int(mode))
-  some(some(main)) = reach.items.get(Int(point)) else return none
-  @joined.items.get(Int(main))
-}
-
 spec fn Mains.zone_of(self, main: PointId) -> PointId? {
   @joined.items.get(Int(try @sections.items.get(Int(main))))
 }

@@ -1,0 +1,114 @@
+// Checks that no one leaking valve would join two fluids that are double-isolated. A leak makes one
+// region of those on its two sides, so it's enough to compare what they hold.
+import ./leftovers { Body, Leftovers }
+import ./lineups { Lineup }
+import ./neighbors { Mains }
+import ./plant { Isolation, LinkId, ModeId, Plant, PointId, Problem }
+import ./zones { Zones }
+
+// Some points that are joined while nothing leaks. Either they're open to the mains, or each unit
+// that's in `mode` has its own.
+type Region = mains(zone: PointId) | own(mode: ModeId, zone: PointId)
+
+type UnitZones = SideTable<ModeId, Zones>
+
+// The plant while there are units in each of `mains.modes`.
+type Regions { mains: read Mains, unit_zones: read UnitZones }
+
+data Held { region: Region, body: Body }
+
+// A valve of a unit that's in or entering `mode`.
+data Suspect { mode: ModeId, valve: LinkId }
+
+// A change only ever has part of one of its two modes open, so it's enough to look at whole modes.
+// This has to come after the checks for open paths, or it could blame a valve for one of those.
+pub fn check_leaks(plant: Plant, lineups: SideTable<ModeId, Lineup>, standing: Leftovers) {
+  if plant.isolations.is_empty() { return }
+
+  sections = zones.sections_of(plant)
+  reaches = neighbors.reaches_of(plant, sections, lineups)
+  unit_zones = UnitZones.filled_by(lineups.items, lineup => zones.zones_of(plant, lineup.open))
+  for modes in in_use_together(plant) {
+    mains = Mains(plant, modes, sections, reaches)
+    check_regions(plant, standing, Regions { mains, unit_zones })
+  }
+}
+
+fn in_use_together(plant: Plant) -> List<List<ModeId>> {
+  if plant.units.size != 1 { return neighbors.combinations(plant) }
+  List.filled_by(plant.modes.size, mode => [ModeId(mode)])
+}
+
+fn check_regions(plant: Plant, standing: Leftovers, regions: Regions) {
+  grouped = regions.contents(plant, standing).group_by(held => (held.region, held.body.fluid))
+  for (near, far), suspect in regions.joined_by_leaks(plant) {
+    for isolation in plant.isolations {
+      these = grouped.get((near, isolation.first)) else continue
+      those = grouped.get((far, isolation.other)) else continue
+      (a, b) = find_together(plant, standing, these, those) else continue
+      fail explain(plant, isolation, suspect, a, b)
+    }
+  }
+}
+
+fn Regions.region_of(self, mode: ModeId, point: PointId) -> Region {
+  zone = @mains.zone_in(mode, point) else return :own(mode, @unit_zones[mode][point])
+  :mains(zone)
+}
+
+// The fluids in the mains, and the leftovers that a unit may bring into any of the modes.
+fn Regions.contents(self, plant: Plant, standing: Leftovers) -> List<Held> {
+  @mains.modes.flat_map(mode => {
+    bodies_in(plant, standing, mode)
+      .map(body => Held { region: @region_of(mode, body.point), body })
+  })
+}
+
+fn bodies_in(plant: Plant, standing: Leftovers, mode: ModeId) -> List<Body> {
+  entries = plant.changes.filter(change => change.to == mode)
+  leftovers.bodies_in_mains(plant) + entries.flat_map(change => standing.opened_by(change))
+}
+
+// Each pair of regions that some leak would make one, in both orders, with the first such leak.
+fn Regions.joined_by_leaks(self, plant: Plant) -> Map<(Region, Region), Suspect> {
+  var pairs = Map<(Region, Region), Suspect>()
+  for mode in @mains.modes {
+    for valve: LinkId, link in plant.links {
+      if link.kind is not :valve { continue }
+      (from, to) = (@region_of(mode, link.from), @region_of(mode, link.to))
+      for pair in [(from, to), (to, from), (from, from), (to, to)] {
+        if not pairs.has(pair) { pairs[pair] = Suspect { mode, valve } }
+      }
+    }
+  }
+
+  pairs
+}
+
+// Returns one of these bodies and one of those that can be there at the same time.
+fn find_together(plant: Plant, standing: Leftovers, these: [Held], those: [Held]) -> (Body, Body)? {
+  for a in these {
+    b = those.first_where(
+      b => not are_in_one_unit(plant, a, b) or standing.can_share_unit(plant, a.body, b.body)
+    ) else continue
+    return (a.body, b.body)
+  }
+
+  none
+}
+
+// Only one unit leaks, so two bodies that are both shut off from the mains have to be in that one.
+fn are_in_one_unit(plant: Plant, a: Held, b: Held) -> Bool {
+  plant.units.size == 1
+    or (a.region is :own(_, _) and b.region is :own(_, _))
+    or neighbors.are_in_one_unit(plant, a.body, b.body)
+}
+
+fn explain(plant: Plant, isolation: Isolation, suspect: Suspect, a: Body, b: Body) -> Problem {
+  Problem {
+    line: isolation.line,
+    message: "a leak in '{plant.links[suspect.valve].name}', while its unit is in or entering "
+      + "{plant.modes[suspect.mode].name}, would join {leftovers.describe(plant, a)} "
+      + "to {leftovers.describe(plant, b)}",
+  }
+}
