@@ -106,6 +106,30 @@ fn Floor.expect_nothing_mixes(self) {
   }
 }
 
+fn Floor.expect_no_leak_mixes(self) {
+  for (a, b) in @plant.isolated {
+    (near, far) = (@reached_by(a), @reached_by(b))
+    for unit in @plant.units {
+      for link in @plant.connections {
+        ends = [place(unit, link.ends.0), place(unit, link.ends.1)]
+        expect not (ends.any(end => near.has(end)) and ends.any(end => far.has(end)))
+      }
+    }
+  }
+}
+
+// The places that a fluid is now open to, apart from air gaps.
+fn Floor.reached_by(self, fluid: Str) -> List<Text> {
+  @contents
+    .filter_map((start, fluids) => if fluids.has(fluid) {
+      @joined(start, @plant.units)
+    } else {
+      none
+    })
+    .join([])
+    .filter(point => not air_gaps.has(point))
+}
+
 // The proof that nothing mixes supposes this.
 fn Floor.expect_turns_taken(self) {
   for group in @plant.turn_groups {
@@ -136,6 +160,7 @@ fn Floor.expect_nothing_spills(self, operator: Operator) {
 fn Floor.expect_rules_hold(self) {
   @expect_turns_taken()
   @expect_nothing_mixes()
+  @expect_no_leak_mixes()
   @expect_pumps_have_paths()
   for operator in @operators { @expect_nothing_spills(operator) }
 }

@@ -9,7 +9,8 @@ pub data Connection { kind: Text, name: Text, tag: Text, ends: (Text, Text) }
 pub data RandomPlant {
   units: List<Text>,
   incompatible: List<(Text, Text)>,
-  fluid_in: Map<Text, Text>,  // for each main and closed drain
+  isolated: List<(Text, Text)> = [],  // those of `incompatible` that are double-isolated
+  fluid_in: Map<Text, Text>,          // for each main and closed drain
   connections: List<Connection> = [],
   bleeds: List<List<Text>> = [],               // the names of each bleed and its blocks
   own_tags: Map<(Text, Text), Text> = Map(),   // by the unit and the connection's name
@@ -33,7 +34,13 @@ pub fn pick<T: Copy + Owned>(edit rng: random.Rng, choices: [T]) -> T {
 
 pub fn RandomPlant.description(self) -> Text {
   var text = "fluid {fluids.join(" ")}\nunit {@units.join(" ")}\npoint {junctions.join(" ")}\n"
-  for (a, b) in @incompatible { text.add("incompatible {a} with {b}\n") }
+  for (a, b) in @incompatible {
+    is_isolated = @isolated.has((a, b))
+    text.add(
+      if is_isolated { "double-isolate {a} from {b}\n" } else { "incompatible {a} with {b}\n" }
+    )
+  }
+
   for name, fluid in @fluid_in {
     text.add("{if mains.has(name) { "main" } else { "drain" }} {name} carries {fluid}\n")
   }
@@ -91,12 +98,13 @@ pub fn random_plant(
     else => {}
   }
 
-  for number in 10 + plant.connections.size..80 {
+  for number in 10 + plant.connections.size..81 {
     var proposal = copy plant
     match number {
       10..=25 => proposal.add_connection(edit rng, number)
       26..=28 => proposal.add_own_tag(edit rng)
       29..=52 => proposal.add_flow(edit rng, number)
+      80 => proposal.add_isolation(edit rng)
       else => proposal.add_change(edit rng)
     }
 
@@ -116,9 +124,10 @@ fn with_double_blocks(
     var proposal = copy plant
     match number {
       30..=39 => proposal.add_bleed(edit rng)
-      40..=42 => proposal.add_connection(edit rng, number)
-      43 => proposal.add_own_tag(edit rng)
-      44..=48 => proposal.add_flow(edit rng, number)
+      40 | 65 => proposal.add_isolation(edit rng)
+      41..=43 | 70..=74 => proposal.add_connection(edit rng, number)
+      44 => proposal.add_own_tag(edit rng)
+      45..=49 => proposal.add_flow(edit rng, number)
       else => proposal.add_change(edit rng)
     }
 
@@ -240,6 +249,10 @@ fn RandomPlant.add_bleed(edit self, edit rng: random.Rng) {
   var names = around[..3].map(link => copy link.name)
   if rng.below(5) == 0 { names[rng.below(3)] = pick(edit rng, @device_names()) }
   @bleeds.push(names)
+}
+
+fn RandomPlant.add_isolation(edit self, edit rng: random.Rng) {
+  _ = @isolated.push_unique(pick(edit rng, @incompatible))
 }
 
 fn RandomPlant.connect(edit self, kind: Str, take ends: (Text, Text)) {

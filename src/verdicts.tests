@@ -6,6 +6,7 @@ import ./drafts { Draft }
 import ./random_plants { RandomPlant, Style, air_gaps, junctions, place, random_plant }
 import ./reader
 import ./routes { Route }
+import ./samples { refusal }
 
 type Verdict =
   | accepted
@@ -18,6 +19,7 @@ type Verdict =
   | leftovers_mix
   | units_mix
   | main_spoiled
+  | leak_mixes
 
 // The names of the points and connections that a flow passes, by turns.
 type Way = List<Text>
@@ -226,6 +228,11 @@ fn RandomPlant.mixes(
   })
 }
 
+fn RandomPlant.has_incompatible(self, contents: [(Text, Text)]) -> Bool {
+  fluids = contents.map(held => copy held.1)
+  @incompatible.any(((a, b)) => fluids.has(a) and fluids.has(b))
+}
+
 // Whether two units could mix fluids, while there's a unit in each of `modes`, and one more in a
 // mode of each of the groups.
 fn RandomPlant.units_mix(
@@ -248,6 +255,12 @@ fn RandomPlant.units_mix(
 
   for unit, these in may_hold {
     if @mixes(these, (may_hold[..unit] + may_hold[unit + 1..]).join([]), openings) { return true }
+
+    // Other units may also join two parts of this one.
+    for state in states.filter(state => state.mode == modes[unit]) {
+      held = state.contents.map(((point, fluid)) => (place("{unit}", point), copy fluid))
+      if @has_incompatible(held) and @mixes(held, held, openings) { return true }
+    }
   }
 
   false
@@ -282,8 +295,36 @@ fn RandomPlant.spoils_main(self, routes: Routes, state: UnitState) -> Bool {
   })
 }
 
-// Returns the routes too, if the plant is accepted.
-fn RandomPlant.judge(self) -> (Verdict, List<List<Way>>) {
+fn RandomPlant.free_modes(self) -> List<Text> {
+  @modes.keys().filter(mode => not @turn_groups.any(group => group.has(mode)))
+}
+
+// Whether double-isolated fluids could mix, if one unit that's in `mode` had this valve open too.
+fn RandomPlant.leak_mixes(
+  self,
+  routes: Routes,
+  states: [UnitState],
+  mode: Text,
+  valve: Text,
+) -> Bool {
+  strict = RandomPlant { ..self, incompatible: @isolated }
+  ways = routes[mode] + [[valve]]
+  leaking =
+    states.filter(state => state.mode == mode).map(state => UnitState { ..state, mode: "leaking" })
+  if leaking.any(state => strict.mixes(state.contents, state.contents, @openings(ways))) {
+    return true
+  }
+
+  var with_leak = copy routes
+  with_leak["leaking"] = ways
+  modes = @free_modes() + @free_modes() + ["leaking"]
+  groups = @turn_groups.filter(group => not group.has(mode))
+  @units.size > 1 and strict.units_mix(with_leak, states + leaking, modes, groups)
+}
+
+// Returns the routes too, if the plant is accepted. It supposes each leak that `may_leak` allows,
+// given a mode and a valve.
+fn RandomPlant.judge(self, may_leak: fn(Text, Text) -> Bool) -> (Verdict, List<List<Way>>) {
   if @pumps_out_of_air_gap() { return (:gap_pumped, []) }
   if @has_repeated_tag() { return (:same_tag, []) }
   if not @bleeds.all(names => @is_double_block(names)) { return (:wrong_bleed, []) }
@@ -302,12 +343,21 @@ fn RandomPlant.judge(self) -> (Verdict, List<List<Way>>) {
     return (:leftovers_mix, [])
   }
 
-  free = @modes.keys().filter(mode => not @turn_groups.any(group => group.has(mode)))
+  free = @free_modes()
   if @units.size > 1 and @units_mix(routes, states, free + free, @turn_groups) {
     return (:units_mix, [])
   }
 
   if states.any(state => @spoils_main(routes, state)) { return (:main_spoiled, []) }
+
+  valves = @connections.filter(link => link.kind == "valve" and not @isolated.is_empty())
+  for mode, ways in routes {
+    for valve in valves.filter(valve => not ways.any(way => way.has(valve.name))) {
+      if may_leak(mode, valve.name) and @leak_mixes(routes, states, mode, valve.name) {
+        return (:leak_mixes, [])
+      }
+    }
+  }
 
   (:accepted, routes.values())
 }
@@ -326,6 +376,7 @@ const reasons: List<(Text, Verdict)> = [
   ("this change would join ", :leftovers_mix),
   ("units that are in ", :units_mix),
   ("this change would carry ", :main_spoiled),
+  ("a leak in ", :leak_mixes),
 ]
 
 fn RandomPlant.run_program(self) -> (Verdict, List<List<Way>>) {
@@ -345,16 +396,29 @@ fn RandomPlant.way_of(self, draft: Draft, route: Route) -> Way {
   })
 }
 
+// Several leaks may qualify, so this checks that the one in the reason does.
+fn RandomPlant.expect_named_leak_mixes(self) {
+  reason = refusal(@description())
+  (verdict, _) = @judge((mode, valve) => {
+    reason.starts_with("a leak in '{valve}', while its unit is in or entering {mode},")
+  }) catch _ {
+    panic("the plant has been judged before")
+  }
+
+  expect verdict is :leak_mixes
+}
+
 // Compares the two on each plant that's proposed on the way to a random one.
 fn compare_verdicts(seed: Int, style: Style) -> List<Verdict> {
   var rng = random.new(seed), verdicts = List<Verdict>()
   _ = random_plant(edit rng, style, plant => {
     actual = plant.run_program()
-    expected = plant.judge() catch _ { return false }
+    expected = plant.judge((_, _) => true) catch _ { return false }
     if actual != expected {
       panic("expected {expected}, but got {actual}, for\n{plant.description()}")
     }
 
+    if expected.0 is :leak_mixes { plant.expect_named_leak_mixes() }
     verdicts.push(expected.0)
     expected.0 is :accepted
   })
