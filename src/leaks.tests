@@ -69,3 +69,15 @@ test "two leftovers in one unit only count if one run of changes leaves both" {
   // Two units that rinse at once can bring one each.
   expect refusal(two_spools) == joined
 }
+
+test "leftovers that are shut in two different units aren't one valve apart" {
+  plant = acid_and_lye + """
+    point left right; unit 1 2; valve left-out left sump; valve right-out right sump
+    valve acid-in acid-main left; valve lye-in lye-main right; valve tie left right
+    mode acid; flow acid from acid-main to sump; mode lye; flow lye from lye-main to sump
+    mode idle; change acid to idle; change lye to idle;
+    """
+  expect refusal(plant) == "not refused"
+  expect refusal(plant + "change idle to lye")
+    == leak("tie", "lye", "left in 'left' by acid", "in 'lye-main'")
+}
