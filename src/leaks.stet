@@ -45,7 +45,12 @@ fn check_regions(plant: Plant, standing: Leftovers, regions: Regions) {
     for isolation in plant.isolations {
       these = grouped.get((near, isolation.first)) else continue
       those = grouped.get((far, isolation.other)) else continue
-      (a, b) = find_together(plant, standing, these, those) else continue
+      (a, b) = standing.find_together(
+        plant,
+        these.map(held => held.body),
+        those.map(held => held.body),
+        (a, b) => is_within_unit(plant, near, far) or neighbors.are_in_one_unit(plant, a, b),
+      ) else continue
       fail explain(plant, isolation, suspect, a, b)
     }
   }
@@ -85,23 +90,9 @@ fn Regions.joined_by_leaks(self, plant: Plant) -> Map<(Region, Region), Suspect>
   pairs
 }
 
-// Returns one of these bodies and one of those that can be there at the same time.
-fn find_together(plant: Plant, standing: Leftovers, these: [Held], those: [Held]) -> (Body, Body)? {
-  for a in these {
-    b = those.first_where(
-      b => not are_in_one_unit(plant, a, b) or standing.can_share_unit(plant, a.body, b.body)
-    ) else continue
-    return (a.body, b.body)
-  }
-
-  none
-}
-
-// Only one unit leaks, so two bodies that are both shut off from the mains have to be in that one.
-fn are_in_one_unit(plant: Plant, a: Held, b: Held) -> Bool {
-  plant.units.size == 1
-    or (a.region is :own(_, _) and b.region is :own(_, _))
-    or neighbors.are_in_one_unit(plant, a.body, b.body)
+// Whether the bodies in two regions that a leak joins are all in the unit that leaks.
+fn is_within_unit(plant: Plant, near: Region, far: Region) -> Bool {
+  plant.units.size == 1 or (near is :own(_, _) and far is :own(_, _))
 }
 
 fn explain(plant: Plant, isolation: Isolation, suspect: Suspect, a: Body, b: Body) -> Problem {

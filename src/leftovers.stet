@@ -263,7 +263,7 @@ pub fn Leftovers.is_left_by(self, mode: ModeId, body: Body) -> Bool {
 }
 
 // Whether one run of changes can leave both in a unit at once.
-pub fn Leftovers.can_share_unit(self, plant: Plant, a: Body, b: Body) -> Bool {
+fn Leftovers.can_share_unit(self, plant: Plant, a: Body, b: Body) -> Bool {
   claim if @coincide(plant, a, b) { result } by {
     prove every history: History {
       if @is_in(plant, history.modes, a) and @is_in(plant, history.modes, b) { result }
@@ -338,13 +338,13 @@ pub fn Leftovers.find_clash(
   self,
   plant: Plant,
   bodies: [Zoned],
-  are_in_one_unit: fn(Body, Body) -> Bool,
+  are_in_one_unit: fn(Origin, Origin) -> Bool,
 ) -> (Body, Body)? {
   claim if result is none {
     every a in bodies {
       every b in bodies {
         if would_clash(plant, a, b) {
-          are_in_one_unit(a.body, b.body) and not @coincide(plant, a.body, b.body)
+          are_in_one_unit(a.body.origin, b.body.origin) and not @coincide(plant, a.body, b.body)
         }
       }
     }
@@ -359,7 +359,7 @@ pub fn Leftovers.find_clash(
     invariant every a in bodies {
       every b in bodies {
         if not _rest.has((a.zone, a.body.fluid)) and would_clash(plant, a, b) {
-          are_in_one_unit(a.body, b.body) and not @coincide(plant, a.body, b.body)
+          are_in_one_unit(a.body.origin, b.body.origin) and not @coincide(plant, a.body, b.body)
         }
       }
     }
@@ -368,29 +368,60 @@ pub fn Leftovers.find_clash(
       invariant every a in group {
         every b in bodies {
           if Int(b.body.fluid) < other_fluid and would_clash(plant, a, b) {
-            are_in_one_unit(a.body, b.body) and not @coincide(plant, a.body, b.body)
+            are_in_one_unit(a.body.origin, b.body.origin) and not @coincide(plant, a.body, b.body)
           }
         }
       }
 
       if not plant.are_incompatible(fluid, other_fluid) { continue }
       others = grouped.get((zone, other_fluid)) else continue
-      for at, a in group {
-        invariant every done in group[..at] {
-          every b in others {
-            are_in_one_unit(done.body, b.body) and not @coincide(plant, done.body, b.body)
-          }
-        }
-
-        clashing = others.first_where(
-          b => not are_in_one_unit(a.body, b.body) or @can_share_unit(plant, a.body, b.body)
-        )
-        if clashing is some(b) { return (a.body, b.body) }
-      }
+      (these, those) = (group.map(each => each.body), others.map(each => each.body))
+      if @find_together(plant, these, those, are_in_one_unit) is some(pair) { return pair }
     }
   }
 
   none
+}
+
+// Returns one of these bodies and one of those that can be there at the same time.
+pub fn Leftovers.find_together(
+  self,
+  plant: Plant,
+  these: [Body],
+  those: [Body],
+  are_in_one_unit: fn(Origin, Origin) -> Bool,
+) -> (Body, Body)? {
+  claim if result is none {
+    every a in these {
+      every b in those {
+        are_in_one_unit(a.origin, b.origin) and not @coincide(plant, a, b)
+      }
+    }
+  }
+
+  // There are far fewer origins than bodies, and they usually rule out every pair.
+  (ours, theirs) = (origins_of(these), origins_of(those))
+  may_meet = ours.any(a => theirs.any(b => not are_in_one_unit(a, b)))
+    or these.any(a => theirs.any(b => @may_be_there_for(a, b)))
+    or those.any(b => ours.any(a => @may_be_there_for(b, a)))
+  if not may_meet { return none }
+
+  for a in these {
+    b = those.first_where(
+      b => not are_in_one_unit(a.origin, b.origin) or @can_share_unit(plant, a, b)
+    ) else continue
+    return (a, b)
+  }
+
+  none
+}
+
+fn origins_of(bodies: [Body]) -> List<Origin> { Set.of(bodies.map(body => body.origin)).keys() }
+
+// Whether a body may still be there when one of a later origin is left.
+fn Leftovers.may_be_there_for(self, body: Body, later: Origin) -> Bool {
+  (:leftover(left_by, _), :leftover(mode, _)) = (body.origin, later) else return true
+  @standing[mode].has(Leftover { point: body.point, fluid: body.fluid, left_by })
 }
 
 pub fn describe(plant: Plant, body: Body) -> Text {

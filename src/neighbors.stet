@@ -5,7 +5,7 @@ part proofs/neighbors
 import graph
 import ./galleries { Gallery, Meeting, Place }
 import ./histories { History, Sample }
-import ./leftovers { Body, Leftovers, Zoned }
+import ./leftovers { Body, Leftovers, Origin, Zoned }
 import ./lineups { Lineup }
 import ./mixing
 import ./plant { LinkId, ModeId, Plant, PointId, Problem }
@@ -197,8 +197,8 @@ fn Mains.nearest(self, body: Body) -> PointId {
 }
 
 // Two leftovers have to be in one unit if they're opened by a mode that only one unit may be in.
-pub fn are_in_one_unit(plant: Plant, a: Body, b: Body) -> Bool {
-  (:leftover(_, a_change), :leftover(_, b_change)) = (a.origin, b.origin) else return false
+pub fn are_in_one_unit(plant: Plant, a: Origin, b: Origin) -> Bool {
+  (:leftover(_, a_change), :leftover(_, b_change)) = (a, b) else return false
   a_change.to == b_change.to and plant.turn_group(a_change.to) is not none
 }
 

@@ -238,7 +238,8 @@ proof fn no_clash_is_safe(
   require every a in bodies {
     every b in bodies {
       if leftovers.would_clash(plant, a, b) {
-        are_in_one_unit(plant, a.body, b.body) and not standing.coincide(plant, a.body, b.body)
+        are_in_one_unit(plant, a.body.origin, b.body.origin)
+          and not standing.coincide(plant, a.body, b.body)
       }
     }
   }
