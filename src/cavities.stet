@@ -1,17 +1,58 @@
 // Checks that each `bleed` line describes a cavity that only its two blocks and its bleed lead out
 // of. That takes the whole description, since a later line may add to the piping.
+part proofs/cavities
+
 import ./histories
 import ./leftovers
-import ./plant { Bleed, LinkId, Plant, PointId, Problem }
+import ./plant { Bleed, Flow, Link, LinkId, Part, Plant, PointId, Problem }
+import ./routes
 import ./zones { Zones }
 
 pub spec fn is_in_cavity(plant: Plant, bleed: Bleed, point: PointId) -> Bool {
   zones.are_joined(histories.pipes_alone(plant), [], bleed.point, point)
 }
 
+// Whether a bleed and its blocks are different valves, and it runs from its junction to an air gap.
+pub spec fn is_well_formed(plant: Plant, bleed: Bleed) -> Bool {
+  link = plant.links.get(Int(bleed.valve)) else return false
+  link.kind is :valve
+    and histories.is_junction(plant, bleed.point)
+    and ((link.from == bleed.point and zones.is_air_gap(plant, link.to))
+      or (link.to == bleed.point and zones.is_air_gap(plant, link.from)))
+    and every block in bleed.blocks { block != bleed.valve and plant.link_is(block, :valve) }
+}
+
+// Whether only its bleed and its blocks lead out of a cavity.
+pub spec fn is_sealed(plant: Plant, bleed: Bleed) -> Bool {
+  is_well_formed(plant, bleed) and every id: LinkId, link in plant.links {
+    id == bleed.valve or leads_out(plant, bleed, link) == bleed.blocks.has(id)
+  }
+}
+
+spec fn leads_out(plant: Plant, bleed: Bleed, link: Link) -> Bool {
+  is_in_cavity(plant, bleed, link.from) != is_in_cavity(plant, bleed, link.to)
+}
+
+// Whether every cavity is sealed, and its bleed isn't a block or the bleed of another.
+pub spec fn are_sound(plant: Plant) -> Bool {
+  every bleed in plant.bleeds {
+    is_sealed(plant, bleed) and every other in plant.bleeds {
+      not other.blocks.has(bleed.valve) and (other.valve != bleed.valve or other == bleed)
+    }
+  }
+}
+
 pub fn check_cavities(plant: Plant) {
+  proved require every bleed in plant.bleeds { is_well_formed(plant, bleed) }
+  claim if succeeds { are_sound(plant) }
+
   pockets = leftovers.pockets_of(plant)
   for at, bleed in plant.bleeds {
+    invariant every done in plant.bleeds[..at] { is_sealed(plant, done) }
+    invariant every a in plant.bleeds[..at] {
+      every b in plant.bleeds[..at] { a == b or not zones.share_zone(pockets, a.point, b.point) }
+    }
+
     rival = plant.bleeds[..at].first_where(other => pockets[other.point] == pockets[bleed.point])
     if rival is some(earlier) {
       fail problem(plant, bleed, "already has a bleed, on line {earlier.line}")
@@ -19,9 +60,15 @@ pub fn check_cavities(plant: Plant) {
 
     check_cavity(plant, pockets, bleed)
   }
+
+  proof separate_cavities_are_sound(plant)
 }
 
 fn check_cavity(plant: Plant, pockets: Zones, bleed: Bleed) {
+  proved require zones.are_zones(histories.pipes_alone(plant), [], pockets),
+    is_well_formed(plant, bleed)
+  claim if succeeds { is_sealed(plant, bleed) }
+
   for block in bleed.blocks {
     if ends_in_cavity(plant, pockets, bleed, block) != 1 {
       fail problem(plant, bleed, "must have exactly one end of '{plant.links[block].name}' in it")

@@ -26,9 +26,14 @@ pub type Draft { pub readonly plant: Plant, pub readonly lineups: SideTable<Mode
   claim every at, mode in @plant.modes { lineups.is_lineup_for(@plant, mode, @lineups.items[at]) }
   // No flow escapes to a main or a drain that its mode doesn't name.
   claim every at, mode in @plant.modes { lineups.contains_flows(@plant, mode, @lineups.items[at]) }
+  // In every mode, a bleed is open if both its blocks are closed, and otherwise only for a flow.
+  claim every lineup in @lineups.items { lineups.bleeds_cavities(@plant, lineup) }
+  claim cavities.are_sound(@plant)
 
 // Fails with the first Problem that it finds.
 pub fn draft(take plant: Plant) -> Draft {
+  proved require every bleed in plant.bleeds { cavities.is_well_formed(plant, bleed) }
+
   cavities.check_cavities(plant)
   mixing.check_mains(plant, open: [], line: none)
 
@@ -68,9 +73,10 @@ pub fn Draft.steps_of(self, change: Change) -> List<Step> {
   spec from = @lineups[change.from]
   spec to = @lineups[change.to]
 
-  // In the end, just the valves and pumps that the new mode's flows pass are open and running.
+  // In the end, just the valves and pumps that the new mode's flows pass are open and running,
+  // along with the bleeds between blocks that they don't.
   claim every id: LinkId {
-    steps.is_open(from, result, id) == (@plant.link_is(id, :valve) and to.passes(id))
+    steps.is_open(from, result, id) == lineups.must_be_open(@plant, to, id)
       and steps.is_running(from, result, id) == (@plant.link_is(id, :pump) and to.passes(id))
   }
 
@@ -79,10 +85,10 @@ pub fn Draft.steps_of(self, change: Change) -> List<Step> {
     @plant.link_is(step.link, if step.action is :open | :close { :valve } else { :pump })
   }
 
-  // A valve is only listed if just one of the two modes uses it, and its step really moves it.
+  // A valve is only listed if just one of the two modes opens it, and its step really moves it.
   claim every at, step in result {
     if step.action is :open | :close {
-      from.passes(step.link) != to.passes(step.link)
+      lineups.must_be_open(@plant, from, step.link) != lineups.must_be_open(@plant, to, step.link)
         and steps.is_open(from, result[..at], step.link) == (step.action is :close)
     }
   }
@@ -90,6 +96,16 @@ pub fn Draft.steps_of(self, change: Change) -> List<Step> {
   // At no step are valves open together that aren't open together in one of the two modes.
   claim every at in 0..=result.size {
     steps.is_within(from, result[..at], from) or steps.is_within(from, result[..at], to)
+  }
+
+  // At no step is a bleed open together with one of its blocks, unless a flow runs through it.
+  claim every at in 0..=result.size {
+    every bleed in @plant.bleeds {
+      if steps.is_open(from, result[..at], bleed.valve)
+          and any block in bleed.blocks { steps.is_open(from, result[..at], block) } {
+        from.passes(bleed.valve) or to.passes(bleed.valve)
+      }
+    }
   }
 
   // A pump is started only after its whole path is open.

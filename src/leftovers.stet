@@ -404,6 +404,16 @@ pub fn Leftovers.find_together(
   may_meet = ours.any(a => theirs.any(b => not are_in_one_unit(a, b)))
     or these.any(a => theirs.any(b => @may_be_there_for(a, b)))
     or those.any(b => ours.any(a => @may_be_there_for(b, a)))
+  prove every a in these {
+    every b in those {
+      every history: History {
+        if @is_in(plant, history.modes, a) and @is_in(plant, history.modes, b) { may_meet }
+      }
+    }
+  } by {
+    bodies_last_together(self, plant, history.modes, a, b)
+  }
+
   if not may_meet { return none }
 
   for a in these {

@@ -2,7 +2,9 @@
 part proofs/lineups
 
 import graph
+import ./cavities
 import ./containment
+import ./histories
 import ./plant { Bleed, Flow, LinkId, Mode, Part, Plant, PointId, Problem }
 import ./routes { Route }
 import ./zones
@@ -34,10 +36,17 @@ pub spec fn has_no_repeats(ids: [LinkId]) -> Bool {
   }
 }
 
-// Whether a lineup has a route for each of this mode's flows, and no others.
+// Whether a lineup has a route for each of this mode's flows, and no others, and bleeds just the
+// cavities whose blocks they don't open.
 pub spec fn is_lineup_for(plant: Plant, mode: Mode, lineup: Lineup) -> Bool {
   lineup.routes.size == mode.flows.size
-    and every at, flow in mode.flows { routes.is_route_for(plant, flow, lineup.routes[at]) }
+    and (every at, flow in mode.flows { routes.is_route_for(plant, flow, lineup.routes[at]) })
+    and every bleed: Bleed {
+      lineup.bleeding.has(bleed)
+        == (plant.bleeds.has(bleed) and every route in lineup.routes {
+          every block in bleed.blocks { not route.valves.has(block) }
+        })
+    }
 }
 
 // Whether no open path leads from any of a mode's flows to a main or a drain that it doesn't name.
@@ -59,22 +68,45 @@ pub spec fn Lineup.passes(self, id: LinkId) -> Bool {
   any route in @routes { route.parts.has(:link(id)) }
 }
 
-// A mode opens just the valves that its flows run through, and runs just those pumps.
-pub proof fn works_what_it_passes(plant: Plant, mode: Mode, lineup: Lineup) {
-  require is_lineup_for(plant, mode, lineup)
-  claim every id: LinkId {
-    lineup.open.has(id) == (plant.link_is(id, :valve) and lineup.passes(id))
+// Whether a valve is a bleed, and none of a mode's flows runs through either of its blocks.
+pub spec fn is_blocked_in(plant: Plant, lineup: Lineup, id: LinkId) -> Bool {
+  any bleed in plant.bleeds {
+    bleed.valve == id and every block in bleed.blocks { not lineup.passes(block) }
   }
+}
+
+pub spec fn must_be_open(plant: Plant, lineup: Lineup, id: LinkId) -> Bool {
+  plant.link_is(id, :valve) and (lineup.passes(id) or is_blocked_in(plant, lineup, id))
+}
+
+// A mode opens just the valves that its flows run through, and the bleeds between blocks that they
+// don't. It runs just the pumps that they run through.
+pub proof fn works_what_it_passes(plant: Plant, mode: Mode, lineup: Lineup) {
+  require cavities.are_sound(plant), is_lineup_for(plant, mode, lineup)
+  claim every id: LinkId { lineup.open.has(id) == must_be_open(plant, lineup, id) }
 
   claim every id: LinkId {
     lineup.running.has(id) == (plant.link_is(id, :pump) and lineup.passes(id))
   }
 }
 
+// Whether each bleed is open if both its blocks are closed, and otherwise only to carry a flow.
+pub spec fn bleeds_cavities(plant: Plant, lineup: Lineup) -> Bool {
+  every bleed in plant.bleeds {
+    lineup.open.has(bleed.valve)
+      == (lineup.passes(bleed.valve) or every block in bleed.blocks { not lineup.open.has(block) })
+  }
+}
+
 pub fn line_up(plant: Plant, mode: Mode) -> Lineup {
+  proved require cavities.are_sound(plant)
   claim if succeeds { is_lineup_for(plant, mode, result) }
   claim if succeeds { contains_flows(plant, mode, result) } by {
     lineup_is_contained(plant, mode, result)
+  }
+
+  claim if succeeds { bleeds_cavities(plant, result) } by {
+    lineup_bleeds_cavities(plant, mode, result)
   }
 
   traced = mode.flows.map(flow => routes.trace_flow(plant, mode, flow))

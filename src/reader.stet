@@ -1,6 +1,7 @@
 // Reads a plant's description, which has one statement on each line. A name has to be declared
 // before it's used, so that a typing mistake can't make up a new point or fluid.
 import unicode
+import ./cavities
 import ./plant {
   Bleed, Change, Flow, FluidId, Isolation, Link, LinkId, LinkKind, Mode, ModeId, Part, Plant, Point,
   PointId, PointKind, Problem,
@@ -35,6 +36,7 @@ type Reader {
   parts: Map<Text, Part> = Map(),  // Points, valves and pumps share one set of names.
 }
   claim zones.air_gaps_are_final(@plant)
+  claim every bleed in @plant.bleeds { cavities.is_well_formed(@plant, bleed) }
 
 // Fails with a Problem at the first mistake.
 pub fn read_plant(description: Str) -> Plant {
@@ -43,6 +45,10 @@ pub fn read_plant(description: Str) -> Plant {
 
   // What runs into an air gap is never pumped back to a unit, a main or a closed drain.
   claim if succeeds { zones.air_gaps_are_final(result) }
+
+  claim if succeeds {
+    every bleed in result.bleeds { cavities.is_well_formed(result, bleed) }
+  }
 
   var reader = Reader {}
   for index, line in description.trim_prefix("\u{feff}").lines() {

@@ -35,6 +35,7 @@ pub spec fn can_be_contained(plant: Plant, mode: Mode, route: Route) -> Bool {
 pub fn is_path_for(plant: Plant, flow: Flow, parts: [Part]) -> Bool {
   parts.size > 0
     and parts[0] == :point(flow.from)
+    and plant.points.get(Int(flow.from))?.kind is some(:main(_))
     and parts[parts.size - 1] == :point(flow.to)
     and parts.filter(part => flow.via.has(part)) == flow.via
     and every at in 1..parts.size {

@@ -116,6 +116,9 @@ pub fn steps_between(from: Lineup, to: Lineup) -> List<Step> {
 }
 
 fn opening_order(lineup: Lineup) -> List<LinkId> {
+  claim every valve: LinkId { result.has(valve) == lineup.open.has(valve) }
+  claim lineups.has_no_repeats(result)
+
   lineup.open.filter(valve => lineup.is_bleeding(valve))
     + lineup.open.reversed().filter(valve => not lineup.is_bleeding(valve))
 }

@@ -1,5 +1,6 @@
-// Why a lineup contains its flows. An open valve has a route at both ends, so an open path never
-// leaves the sections that the routes pass, and each of those is contained.
+// Why a lineup contains its flows. An open valve has a route at both ends, or else bleeds a cavity
+// that's shut off from the routes. So an open path never leaves the sections that the routes pass,
+// and each of those is contained.
 part of lineups
 
 spec fn is_beside_route(plant: Plant, lineup: Lineup, point: PointId) -> Bool {
@@ -18,10 +19,32 @@ spec fn is_passed_or_named(plant: Plant, mode: Mode, lineup: Lineup, point: Poin
 
 spec fn opens_only_onto_routes(plant: Plant, mode: Mode, lineup: Lineup) -> Bool {
   every id: LinkId, link in plant.links {
-    if lineup.open.has(id) {
+    if lineup.is_bleeding(id) {
+      not is_beside_route(plant, lineup, link.from) and not is_beside_route(plant, lineup, link.to)
+    } else if lineup.open.has(id) {
       is_passed_or_named(plant, mode, lineup, link.from)
         and is_passed_or_named(plant, mode, lineup, link.to)
     }
+  }
+}
+
+proof fn bleeding_is_shut_off(plant: Plant, mode: Mode, lineup: Lineup, bleed: Bleed) {
+  require cavities.are_sound(plant), is_lineup_for(plant, mode, lineup), lineup.bleeding.has(bleed)
+  claim not is_beside_route(plant, lineup, bleed.point)
+
+  zones.joins_each_point_to_itself(histories.pipes_alone(plant), [])
+  prove every index, route in lineup.routes {
+    every at, part in route.parts {
+      if part is :point(id) { not cavities.is_in_cavity(plant, bleed, id) }
+    }
+  } by {
+    cavities.route_stays_out(plant, bleed, mode.flows[index], route.parts, at)
+  }
+
+  prove every passed: PointId {
+    if zones.are_joined(plant, [], passed, bleed.point) { not is_on_route(plant, lineup, passed) }
+  } by {
+    cavities.section_stays_out(plant, bleed, passed, bleed.point)
   }
 }
 
@@ -33,11 +56,25 @@ proof fn route_passes_both_ends(plant: Plant, flow: Flow, route: Route, id: Link
 }
 
 proof fn valves_open_onto_routes(plant: Plant, mode: Mode, lineup: Lineup) {
-  require is_lineup_for(plant, mode, lineup)
+  require cavities.are_sound(plant), is_lineup_for(plant, mode, lineup)
   claim opens_only_onto_routes(plant, mode, lineup)
 
+  prove every bleed in lineup.bleeding { not is_beside_route(plant, lineup, bleed.point) } by {
+    bleeding_is_shut_off(plant, mode, lineup, bleed)
+  }
+
+  prove every passed: PointId {
+    every point: PointId {
+      if is_on_route(plant, lineup, passed) and zones.are_joined(plant, [], passed, point) {
+        not zones.is_air_gap(plant, point)
+      }
+    }
+  } by {
+    zones.air_gap_joins_nothing(plant, [], passed, point)
+  }
+
   prove every id: LinkId, link in plant.links {
-    if lineup.open.has(id) {
+    if lineup.open.has(id) and not lineup.is_bleeding(id) {
       is_passed_or_named(plant, mode, lineup, link.from)
         and is_passed_or_named(plant, mode, lineup, link.to)
     }
@@ -79,7 +116,7 @@ proof fn path_stays_beside_routes(plant: Plant, mode: Mode, lineup: Lineup, path
 }
 
 proof fn lineup_is_contained(plant: Plant, mode: Mode, lineup: Lineup) {
-  require is_lineup_for(plant, mode, lineup)
+  require cavities.are_sound(plant), is_lineup_for(plant, mode, lineup)
   require every route in lineup.routes { routes.can_be_contained(plant, mode, route) }
   claim contains_flows(plant, mode, lineup)
 
@@ -110,4 +147,11 @@ proof fn lineup_is_contained(plant: Plant, mode: Mode, lineup: Lineup) {
       path_stays_beside_routes(plant, mode, lineup, walk.points)
     }
   }
+}
+
+proof fn lineup_bleeds_cavities(plant: Plant, mode: Mode, lineup: Lineup) {
+  require cavities.are_sound(plant), is_lineup_for(plant, mode, lineup)
+  claim bleeds_cavities(plant, lineup)
+
+  works_what_it_passes(plant, mode, lineup)
 }
