@@ -19,6 +19,8 @@ pub type Draft { pub readonly plant: Plant, pub readonly lineups: SideTable<Mode
   claim histories.keeps_fluids_apart(@plant, @lineups.items)
   // Nor does a path through other units.
   claim galleries.keeps_fluids_apart(@plant, @lineups.items)
+  // Nor would one leaking valve join fluids that are double-isolated.
+  claim galleries.withstands_leaks(@plant, @lineups.items)
   // No change carries a leftover into a main that's allowed to meet something that it mustn't.
   claim histories.keeps_mains_clean(@plant, @lineups.items)
   // Each mode's lineup is traced from that mode's flows.
@@ -33,6 +35,7 @@ pub type Draft { pub readonly plant: Plant, pub readonly lineups: SideTable<Mode
 // Fails with the first Problem that it finds.
 pub fn draft(take plant: Plant) -> Draft {
   proved require every bleed in plant.bleeds { cavities.is_well_formed(plant, bleed) }
+  proved require mixing.isolates_incompatible_fluids(plant)
 
   cavities.check_cavities(plant)
   mixing.check_mains(plant, open: [], line: none)

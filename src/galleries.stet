@@ -74,3 +74,54 @@ pub spec fn keeps_fluids_apart(plant: Plant, lined_up: [Lineup]) -> Bool {
     if is_possible(plant, gallery) { is_safe(plant, lined_up, gallery) }
   }
 }
+
+// One valve of one unit, which lets fluid by even when it's closed.
+pub spec data Leak { unit: Int, valve: LinkId }
+
+pub spec fn crosses(plant: Plant, leak: Leak, a: Place, b: Place) -> Bool {
+  a.unit == leak.unit
+    and b.unit == leak.unit
+    and plant.links.get(Int(leak.valve)) is some(link)
+    and link.kind is :valve
+    and zones.runs_between(link, a.point, b.point)
+    and not zones.is_air_gap(plant, a.point)
+    and not zones.is_air_gap(plant, b.point)
+}
+
+// Whether a path would be open if the leaking valve were.
+pub spec fn is_leaky_path(plant: Plant, open: [List<LinkId>], leak: Leak, path: [Place]) -> Bool {
+  path.size > 0
+    and (every place in path { 0 <= place.unit < open.size })
+    and every at in 1..path.size {
+      are_adjacent(plant, open, path[at - 1], path[at])
+        or crosses(plant, leak, path[at - 1], path[at])
+    }
+}
+
+pub spec fn leak_mixes(
+  plant: Plant,
+  lined_up: [Lineup],
+  gallery: Gallery,
+  leak: Leak,
+  meeting: Meeting,
+) -> Bool {
+  if not is_leaky_path(plant, open_valves(lined_up, gallery), leak, meeting.path) { return false }
+  (a, b) = (meeting.path[0], meeting.path[meeting.path.size - 1])
+  histories.may_hold(plant, lined_up, gallery.units[a.unit].modes, a.point, meeting.first)
+    and histories.may_hold(plant, lined_up, gallery.units[b.unit].modes, b.point, meeting.last)
+    and mixing.is_isolated_from(plant, meeting.first, meeting.last)
+}
+
+pub spec fn is_leakproof(plant: Plant, lined_up: [Lineup], gallery: Gallery) -> Bool {
+  opaque
+  every leak: Leak {
+    every meeting: Meeting { not leak_mixes(plant, lined_up, gallery, leak, meeting) }
+  }
+}
+
+// Whether no one leak would join double-isolated fluids, whatever the units have done.
+pub spec fn withstands_leaks(plant: Plant, lined_up: [Lineup]) -> Bool {
+  every gallery: Gallery {
+    if is_possible(plant, gallery) { is_leakproof(plant, lined_up, gallery) }
+  }
+}

@@ -1,7 +1,12 @@
 // Checks that no one leaking valve would join two fluids that are double-isolated. A leak makes one
 // region of those on its two sides, so it's enough to compare what they hold.
+part proofs/leaks
+
+import ./galleries { Gallery, Leak, Meeting, Place }
+import ./histories { History, Sample }
 import ./leftovers { Body, Leftovers }
 import ./lineups { Lineup }
+import ./mixing
 import ./neighbors { Mains }
 import ./plant { Isolation, LinkId, ModeId, Plant, PointId, Problem }
 import ./zones { Zones }
@@ -20,29 +25,74 @@ data Held { region: Region, body: Body }
 // A valve of a unit that's in or entering `mode`.
 data Suspect { mode: ModeId, valve: LinkId }
 
+// Each pair of regions that some leak would make one, in both orders, with the first such leak.
+type Pairs = Map<(Region, Region), Suspect>
+
 // A change only ever has part of one of its two modes open, so it's enough to look at whole modes.
 // This has to come after the checks for open paths, or it could blame a valve for one of those.
 pub fn check_leaks(plant: Plant, lineups: SideTable<ModeId, Lineup>, standing: Leftovers) {
+  proved require standing.accounts_for(plant, lineups.items)
+  proved require galleries.keeps_fluids_apart(plant, lineups.items),
+    mixing.isolates_incompatible_fluids(plant)
+  claim if succeeds { galleries.withstands_leaks(plant, lineups.items) }
+
   if plant.isolations.is_empty() { return }
 
   sections = zones.sections_of(plant)
   reaches = neighbors.reaches_of(plant, sections, lineups)
   unit_zones = UnitZones.filled_by(lineups.items, lineup => zones.zones_of(plant, lineup.open))
-  for modes in in_use_together(plant) {
+  combinations = in_use_together(plant)
+  for at, modes in combinations {
+    invariant every done in combinations[..at] {
+      withstand_leaks_together(plant, lineups.items, done)
+    }
+
     mains = Mains(plant, modes, sections, reaches)
-    check_regions(plant, standing, Regions { mains, unit_zones })
+    regions = Regions { mains, unit_zones }
+    (contents, pairs) = (regions.contents(plant, standing), regions.joined_by_leaks(plant))
+    check_pairs(plant, standing, contents, pairs)
+    proof safe_pairs_withstand_leaks(plant, lineups.items, standing, regions, contents, pairs)
   }
 }
 
 fn in_use_together(plant: Plant) -> List<List<ModeId>> {
+  claim every gallery: Gallery {
+    if galleries.is_possible(plant, gallery) {
+      any modes in result { neighbors.covers(modes, [], gallery) }
+    }
+  } by {
+    if plant.units.size == 1 and mode_of(gallery, 0) is some(mode) {
+      prove neighbors.covers(result[Int(mode)], [], gallery)
+    }
+  }
+
   if plant.units.size != 1 { return neighbors.combinations(plant) }
   List.filled_by(plant.modes.size, mode => [ModeId(mode)])
 }
 
-fn check_regions(plant: Plant, standing: Leftovers, regions: Regions) {
-  grouped = regions.contents(plant, standing).group_by(held => (held.region, held.body.fluid))
-  for (near, far), suspect in regions.joined_by_leaks(plant) {
-    for isolation in plant.isolations {
+fn check_pairs(plant: Plant, standing: Leftovers, contents: [Held], pairs: Pairs) {
+  claim if succeeds {
+    every (near, far), _ in pairs { are_safe_to_join(plant, standing, contents, near, far) }
+  }
+
+  grouped = contents.group_by(held => (held.region, held.body.fluid))
+  prove every held in contents {
+    grouped.get((held.region, held.body.fluid)) is some(group) and group.has(held)
+  }
+
+  for (near, far), suspect in pairs {
+    for at, isolation in plant.isolations {
+      invariant every done in plant.isolations[..at] {
+        every a in contents {
+          every b in contents {
+            if (a.region, a.body.fluid, b.region, b.body.fluid)
+                == (near, done.first, far, done.other) {
+              never_meet(plant, standing, a, b)
+            }
+          }
+        }
+      }
+
       these = grouped.get((near, isolation.first)) else continue
       those = grouped.get((far, isolation.other)) else continue
       (a, b) = standing.find_together(
@@ -57,12 +107,16 @@ fn check_regions(plant: Plant, standing: Leftovers, regions: Regions) {
 }
 
 fn Regions.region_of(self, mode: ModeId, point: PointId) -> Region {
+  claim @at(mode, point) == result
+
   zone = @mains.zone_in(mode, point) else return :own(mode, @unit_zones[mode][point])
   :mains(zone)
 }
 
 // The fluids in the mains, and the leftovers that a unit may bring into any of the modes.
 fn Regions.contents(self, plant: Plant, standing: Leftovers) -> List<Held> {
+  claim has_contents(plant, standing, self, result)
+
   @mains.modes.flat_map(mode => {
     bodies_in(plant, standing, mode)
       .map(body => Held { region: @region_of(mode, body.point), body })
@@ -70,15 +124,28 @@ fn Regions.contents(self, plant: Plant, standing: Leftovers) -> List<Held> {
 }
 
 fn bodies_in(plant: Plant, standing: Leftovers, mode: ModeId) -> List<Body> {
+  claim every body: Body {
+    if is_brought_in(plant, standing, mode, body) { result.has(body) }
+  }
+
   entries = plant.changes.filter(change => change.to == mode)
   leftovers.bodies_in_mains(plant) + entries.flat_map(change => standing.opened_by(change))
 }
 
-// Each pair of regions that some leak would make one, in both orders, with the first such leak.
-fn Regions.joined_by_leaks(self, plant: Plant) -> Map<(Region, Region), Suspect> {
-  var pairs = Map<(Region, Region), Suspect>()
-  for mode in @mains.modes {
+fn Regions.joined_by_leaks(self, plant: Plant) -> Pairs {
+  claim every suspect: Suspect {
+    if @mains.modes.has(suspect.mode) { has_sides(plant, self, suspect, result) }
+  }
+
+  var pairs = Pairs()
+  for at, mode in @mains.modes {
     for valve: LinkId, link in plant.links {
+      invariant every done: Suspect {
+        if @mains.modes[..at].has(done.mode) or (done.mode == mode and Int(done.valve) < valve) {
+          has_sides(plant, self, done, pairs)
+        }
+      }
+
       if link.kind is not :valve { continue }
       (from, to) = (@region_of(mode, link.from), @region_of(mode, link.to))
       for pair in [(from, to), (to, from), (from, from), (to, to)] {

@@ -30,6 +30,15 @@ pub spec fn must_not_meet(plant: Plant, x: FluidId, y: FluidId) -> Bool {
     and any pair in plant.incompatible { pair == (x, y) or pair == (y, x) }
 }
 
+// Whether a `double-isolate` line has `first` before its `from`, and `other` after it.
+pub spec fn is_isolated_from(plant: Plant, first: FluidId, other: FluidId) -> Bool {
+  any isolation in plant.isolations { isolation.first == first and isolation.other == other }
+}
+
+pub spec fn isolates_incompatible_fluids(plant: Plant) -> Bool {
+  every isolation in plant.isolations { must_not_meet(plant, isolation.first, isolation.other) }
+}
+
 fn must_stay_apart(plant: Plant, a: PointId, b: PointId) -> Bool {
   claim result == hold_incompatible_fluids(plant, a, b)
 

@@ -60,6 +60,12 @@ pub fn check_neighbors(plant: Plant, lineups: SideTable<ModeId, Lineup>, standin
 }
 
 pub fn Mains.new(plant: Plant, modes: [ModeId], sections: Zones, reaches: Reaches) -> Mains {
+  proved require every section in sections.items { Int(section) < plant.points.size }
+  claim result.modes == modes and identical(result.reaches, reaches)
+  claim if every reach in reaches.items { reaches_mains(plant, reach) } {
+    agree_on_mains(plant, result)
+  }
+
   bridges = modes.flat_map(mode => bridges_of(plant, mode, sections, reaches[mode]))
   prove every mode in modes {
     reaches.items.get(Int(mode)) is some(reach) and has_bridges(plant, sections, reach, bridges)
@@ -158,6 +164,9 @@ pub fn combinations(plant: Plant) -> List<List<ModeId>> {
 }
 
 pub fn reaches_of(plant: Plant, sections: Zones, lineups: SideTable<ModeId, Lineup>) -> Reaches {
+  proved require lineups.items.size == plant.modes.size
+  claim are_reaches(plant, lineups.items, result)
+
   Reaches.filled_by(lineups.items, lineup => reach_of(plant, sections, lineup))
 }
 

@@ -2,6 +2,7 @@
 // before it's used, so that a typing mistake can't make up a new point or fluid.
 import unicode
 import ./cavities
+import ./mixing
 import ./plant {
   Bleed, Change, Flow, FluidId, Isolation, Link, LinkId, LinkKind, Mode, ModeId, Part, Plant, Point,
   PointId, PointKind, Problem,
@@ -37,6 +38,8 @@ type Reader {
 }
   claim zones.air_gaps_are_final(@plant)
   claim every bleed in @plant.bleeds { cavities.is_well_formed(@plant, bleed) }
+  claim every _, fluid in @fluids { Int(fluid) < @plant.fluids.size }
+  claim mixing.isolates_incompatible_fluids(@plant)
 
 // Fails with a Problem at the first mistake.
 pub fn read_plant(description: Str) -> Plant {
@@ -49,6 +52,9 @@ pub fn read_plant(description: Str) -> Plant {
   claim if succeeds {
     every bleed in result.bleeds { cavities.is_well_formed(result, bleed) }
   }
+
+  // Fluids that are double-isolated are incompatible too.
+  claim if succeeds { mixing.isolates_incompatible_fluids(result) }
 
   var reader = Reader {}
   for index, line in description.trim_prefix("\u{feff}").lines() {

@@ -1,7 +1,7 @@
-// The first rule, for the whole plant: at no step does an open path join two incompatible fluids,
-// whatever each unit has done, and however far it has got with a checklist. None of this is built.
+// The rules about joining fluids, for the whole plant. They hold whatever each unit has done, and
+// however far it has got with a checklist. None of this is built.
 import ./drafts { Draft }
-import ./galleries { Gallery, Meeting }
+import ./galleries { Gallery, Leak, Meeting }
 import ./histories { History }
 import ./mixing
 import ./plant { Change, FluidId, LinkId, ModeId, Plant, PointId }
@@ -96,6 +96,53 @@ pub proof fn no_step_joins_incompatible_fluids(draft: Draft, units: [Progress], 
 
   // This is what a Draft claims of whole modes.
   prove not galleries.mixes(draft.plant, draft.lineups.items, gallery, meeting)
+}
+
+// At no step would one leaking valve, in any one unit, join two fluids that are double-isolated.
+pub proof fn no_leak_joins_isolated_fluids(
+  draft: Draft,
+  units: [Progress],
+  leak: Leak,
+  meeting: Meeting,
+) {
+  require units.size == draft.plant.units.size, take_turns(draft.plant, units)
+  require every unit in units { is_consistent(draft, unit) }
+  require every unit in units {
+    if unit.change is some(change) {
+      draft.steps_of(change) returns _ and unit.done.is_prefix_of(draft.steps_of(change))
+    }
+  }
+
+  require galleries.is_leaky_path(draft.plant, units.map(unit => unit.open), leak, meeting.path)
+
+  spec start = meeting.path[0]
+  spec end = meeting.path[meeting.path.size - 1]
+
+  require may_hold(draft, units[start.unit], start.point, meeting.first)
+  require may_hold(draft, units[end.unit], end.point, meeting.last)
+
+  claim not mixing.is_isolated_from(draft.plant, meeting.first, meeting.last)
+
+  // The path is still open if each unit opens the rest of a whole mode's valves.
+  gallery = Gallery { units: units.map(unit => in_whole_mode(draft, unit)) }
+  open = galleries.open_valves(draft.lineups.items, gallery)
+  prove every at, unit in units {
+    every valve in unit.open { open[at].has(valve) }
+  }
+
+  prove galleries.is_leaky_path(draft.plant, open, leak, meeting.path)
+  prove every unit in units {
+    histories.is_history(draft.plant, in_whole_mode(draft, unit).modes)
+  }
+
+  prove galleries.is_possible(draft.plant, gallery)
+  whole_mode_has_fluid(draft, units[start.unit], start.point, meeting.first)
+
+  // The same goes for the fluid at the other end.
+  whole_mode_has_fluid(draft, units[end.unit], end.point, meeting.last)
+
+  // This is what a Draft claims of whole modes.
+  prove not galleries.leak_mixes(draft.plant, draft.lineups.items, gallery, leak, meeting)
 }
 
 // A unit counts as in its old mode until it opens a valve that's closed in that mode.

@@ -4,7 +4,7 @@
 part of neighbors
 
 // Whether each unit is in one of these modes, or in one of these groups.
-spec fn covers(modes: [ModeId], groups: [List<ModeId>], gallery: Gallery) -> Bool {
+pub spec fn covers(modes: [ModeId], groups: [List<ModeId>], gallery: Gallery) -> Bool {
   every unit in gallery.units {
     galleries.is_in_group(unit, modes) or any group in groups { galleries.is_in_group(unit, group) }
   }
@@ -44,20 +44,23 @@ spec fn are_safe_together(plant: Plant, lined_up: [Lineup], modes: [ModeId]) -> 
   }
 }
 
-spec fn is_reach(plant: Plant, lineup: Lineup, reach: Reach) -> Bool {
-  (every main: PointId {
+spec fn reaches_mains(plant: Plant, reach: Reach) -> Bool {
+  every main: PointId {
     if zones.is_main(plant, main) { reach.items.get(Int(main)) is some(some(_)) }
-  })
-    and every a: PointId {
-      every b: PointId {
-        if zones.are_joined(plant, lineup.open, a, b) {
-          reach.items.get(Int(a)) == reach.items.get(Int(b))
-        }
-      }
-    }
+  }
 }
 
-spec fn are_reaches(plant: Plant, lined_up: [Lineup], reaches: Reaches) -> Bool {
+spec fn is_reach(plant: Plant, lineup: Lineup, reach: Reach) -> Bool {
+  reaches_mains(plant, reach) and every a: PointId {
+    every b: PointId {
+      if zones.are_joined(plant, lineup.open, a, b) {
+        reach.items.get(Int(a)) == reach.items.get(Int(b))
+      }
+    }
+  }
+}
+
+pub spec fn are_reaches(plant: Plant, lined_up: [Lineup], reaches: Reaches) -> Bool {
   reaches.items.size == lined_up.size
     and lined_up.size == plant.modes.size
     and every at, lineup in lined_up { is_reach(plant, lineup, reaches.items[at]) }
@@ -85,6 +88,10 @@ spec fn agree_on_mains(plant: Plant, mains: Mains) -> Bool {
       }
     }
   }
+}
+
+pub spec fn Mains.accounts_for(self, plant: Plant, lined_up: [Lineup]) -> Bool {
+  are_reaches(plant, lined_up, @reaches) and agree_on_mains(plant, self)
 }
 
 spec fn has_shared_bodies(

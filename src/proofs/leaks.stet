@@ -1,0 +1,288 @@
+// Why `check_leaks` misses no path. One that doesn't cross the leak is open anyway, and so is safe.
+// Any other has both its ends in the regions beside the leak, and the fluid at each has a body
+// there.
+part of leaks
+
+spec fn Regions.at(self, mode: ModeId, point: PointId) -> Region? {
+  if @mains.zone_in(mode, point) is some(zone) { return :mains(zone) }
+  joined = try @unit_zones.items.get(Int(mode))
+  :own(mode, try joined.items.get(Int(point)))
+}
+
+spec fn are_regions(plant: Plant, lined_up: [Lineup], regions: Regions) -> Bool {
+  regions.mains.accounts_for(plant, lined_up)
+    and regions.unit_zones.items.size == lined_up.size
+    and every at, lineup in lined_up {
+      zones.are_zones(plant, lineup.open, regions.unit_zones.items[at])
+    }
+}
+
+// Whether a body is in a main, or is a leftover that some change into this mode opens.
+spec fn is_brought_in(plant: Plant, standing: Leftovers, mode: ModeId, body: Body) -> Bool {
+  leftovers.is_in_main(plant, body)
+    or any change in plant.changes { change.to == mode and standing.is_opened_by(change, body) }
+}
+
+spec fn has_contents(
+  plant: Plant,
+  standing: Leftovers,
+  regions: Regions,
+  contents: [Held],
+) -> Bool {
+  every mode in regions.mains.modes {
+    every body: Body {
+      if is_brought_in(plant, standing, mode, body)
+          and regions.at(mode, body.point) is some(region) {
+        contents.has(Held { region, body })
+      }
+    }
+  }
+}
+
+spec fn is_side(plant: Plant, regions: Regions, suspect: Suspect, region: Region) -> Bool {
+  plant.links.get(Int(suspect.valve)) is some(link)
+    and link.kind is :valve
+    and (regions.at(suspect.mode, link.from) == region
+      or regions.at(suspect.mode, link.to) == region)
+}
+
+// Whether each end of a valve is in some region.
+spec fn is_mapped(plant: Plant, regions: Regions, suspect: Suspect) -> Bool {
+  link = plant.links.get(Int(suspect.valve)) else return true
+  link.kind is not :valve
+    or (regions.at(suspect.mode, link.from) is not none
+      and regions.at(suspect.mode, link.to) is not none)
+}
+
+spec fn has_sides(plant: Plant, regions: Regions, suspect: Suspect, pairs: Pairs) -> Bool {
+  is_mapped(plant, regions, suspect) and every near: Region {
+    every far: Region {
+      if is_side(plant, regions, suspect, near) and is_side(plant, regions, suspect, far) {
+        pairs.has((near, far))
+      }
+    }
+  }
+}
+
+// Whether two bodies would have to be in one unit, and no history puts them there.
+spec fn never_meet(plant: Plant, standing: Leftovers, a: Held, b: Held) -> Bool {
+  (is_within_unit(plant, a.region, b.region)
+      or neighbors.are_in_one_unit(plant, a.body.origin, b.body.origin))
+    and not standing.coincide(plant, a.body, b.body)
+}
+
+spec fn are_safe_to_join(
+  plant: Plant,
+  standing: Leftovers,
+  contents: [Held],
+  near: Region,
+  far: Region,
+) -> Bool {
+  every a in contents {
+    every b in contents {
+      if a.region == near
+          and b.region == far
+          and mixing.is_isolated_from(plant, a.body.fluid, b.body.fluid) {
+        never_meet(plant, standing, a, b)
+      }
+    }
+  }
+}
+
+spec fn withstand_leaks_together(plant: Plant, lined_up: [Lineup], modes: [ModeId]) -> Bool {
+  every gallery: Gallery {
+    if galleries.is_possible(plant, gallery) and neighbors.covers(modes, [], gallery) {
+      galleries.is_leakproof(plant, lined_up, gallery)
+    }
+  }
+}
+
+spec fn mode_of(gallery: Gallery, unit: Int) -> ModeId? {
+  (try gallery.units.get(unit)).modes.last()
+}
+
+spec fn region_at(regions: Regions, gallery: Gallery, place: Place) -> Region? {
+  regions.at(try mode_of(gallery, place.unit), place.point)
+}
+
+// Whether two places are in one region, and in one unit unless that's open to the mains.
+spec fn share_region(regions: Regions, gallery: Gallery, a: Place, b: Place) -> Bool {
+  region_at(regions, gallery, a) == region_at(regions, gallery, b)
+    and (a.unit == b.unit or region_at(regions, gallery, a) is some(:mains(_)))
+}
+
+spec fn is_beside(
+  plant: Plant,
+  regions: Regions,
+  gallery: Gallery,
+  leak: Leak,
+  place: Place,
+) -> Bool {
+  mode = mode_of(gallery, leak.unit) else return false
+  region = region_at(regions, gallery, place) else return false
+  is_side(plant, regions, Suspect { mode, valve: leak.valve }, region)
+    and (place.unit == leak.unit or region is :mains(_))
+}
+
+proof fn joined_points_share_region(
+  plant: Plant,
+  lined_up: [Lineup],
+  regions: Regions,
+  mode: ModeId,
+  a: PointId,
+  b: PointId,
+) {
+  require are_regions(plant, lined_up, regions), Int(mode) < lined_up.size
+  require zones.are_joined(plant, lined_up[Int(mode)].open, a, b)
+  claim regions.at(mode, a) == regions.at(mode, b)
+}
+
+proof fn step_stays_in_region(
+  plant: Plant,
+  lined_up: [Lineup],
+  regions: Regions,
+  gallery: Gallery,
+  a: Place,
+  b: Place,
+) {
+  require are_regions(plant, lined_up, regions), galleries.is_possible(plant, gallery)
+  require neighbors.covers(regions.mains.modes, [], gallery), 0 <= b.unit < gallery.units.size
+  require galleries.are_adjacent(plant, galleries.open_valves(lined_up, gallery), a, b)
+  claim share_region(regions, gallery, a, b)
+
+  if a.unit == b.unit and mode_of(gallery, a.unit) is some(mode) {
+    zones.link_joins(plant, lined_up[Int(mode)].open, a.point, b.point)
+    joined_points_share_region(plant, lined_up, regions, mode, a.point, b.point)
+  }
+}
+
+proof fn path_stays_beside_leak(
+  plant: Plant,
+  lined_up: [Lineup],
+  regions: Regions,
+  gallery: Gallery,
+  leak: Leak,
+  path: [Place],
+) {
+  spec open = galleries.open_valves(lined_up, gallery)
+
+  require are_regions(plant, lined_up, regions), galleries.is_possible(plant, gallery)
+  require neighbors.covers(regions.mains.modes, [], gallery)
+  require galleries.is_leaky_path(plant, open, leak, path)
+  require if mode_of(gallery, leak.unit) is some(mode) {
+    is_mapped(plant, regions, Suspect { mode, valve: leak.valve })
+  }
+
+  claim (galleries.is_open_path(plant, open, path)
+      and share_region(regions, gallery, path[0], path[path.size - 1]))
+    or (is_beside(plant, regions, gallery, leak, path[0])
+      and is_beside(plant, regions, gallery, leak, path[path.size - 1]))
+
+  if path.size > 1 {
+    (a, b) = (path[path.size - 2], path[path.size - 1])
+    path_stays_beside_leak(plant, lined_up, regions, gallery, leak, path[..path.size - 1])
+    if galleries.are_adjacent(plant, open, a, b) {
+      step_stays_in_region(plant, lined_up, regions, gallery, a, b)
+    } else {
+      prove is_beside(plant, regions, gallery, leak, a)
+        and is_beside(plant, regions, gallery, leak, b)
+    }
+  }
+}
+
+// Whether a body is in a unit, and has the fluid and the region of a sample from it.
+spec fn is_held(
+  plant: Plant,
+  standing: Leftovers,
+  regions: Regions,
+  unit: History,
+  sample: Sample,
+  held: Held,
+) -> Bool {
+  unit.modes.last() is some(mode)
+    and regions.at(mode, sample.point) == held.region
+    and held.body.fluid == sample.fluid
+    and standing.is_in(plant, unit.modes, held.body)
+}
+
+proof fn sample_is_held(
+  plant: Plant,
+  lined_up: [Lineup],
+  standing: Leftovers,
+  regions: Regions,
+  contents: [Held],
+  unit: History,
+  sample: Sample,
+) {
+  require standing.accounts_for(plant, lined_up), are_regions(plant, lined_up, regions)
+  require has_contents(plant, standing, regions, contents)
+  require histories.is_history(plant, unit.modes), galleries.is_in_group(unit, regions.mains.modes)
+  require histories.may_hold(plant, lined_up, unit.modes, sample.point, sample.fluid)
+
+  spec mode = unit.modes[unit.modes.size - 1]
+
+  require regions.at(mode, sample.point) is not none
+
+  claim any held in contents { is_held(plant, standing, regions, unit, sample, held) }
+
+  leftovers.sample_has_body(standing, plant, lined_up, unit.modes, sample)
+  prove every body: Body {
+    if standing.is_body_of(plant, lined_up, unit.modes, sample, body) {
+      is_brought_in(plant, standing, mode, body)
+        and regions.at(mode, sample.point) == regions.at(mode, body.point)
+    }
+  } by {
+    joined_points_share_region(plant, lined_up, regions, mode, sample.point, body.point)
+  }
+}
+
+proof fn safe_pairs_withstand_leaks(
+  plant: Plant,
+  lined_up: [Lineup],
+  standing: Leftovers,
+  regions: Regions,
+  contents: [Held],
+  pairs: Pairs,
+) {
+  require standing.accounts_for(plant, lined_up), are_regions(plant, lined_up, regions)
+  require galleries.keeps_fluids_apart(plant, lined_up), mixing.isolates_incompatible_fluids(plant)
+  require has_contents(plant, standing, regions, contents)
+  require every suspect: Suspect {
+    if regions.mains.modes.has(suspect.mode) { has_sides(plant, regions, suspect, pairs) }
+  }
+
+  require every (near, far), _ in pairs { are_safe_to_join(plant, standing, contents, near, far) }
+  claim withstand_leaks_together(plant, lined_up, regions.mains.modes)
+
+  prove every gallery: Gallery {
+    every leak: Leak {
+      every meeting: Meeting {
+        if galleries.is_possible(plant, gallery)
+            and neighbors.covers(regions.mains.modes, [], gallery) {
+          not galleries.leak_mixes(plant, lined_up, gallery, leak, meeting)
+        }
+      }
+    }
+  } by {
+    (start, end) = (meeting.path[0], meeting.path[meeting.path.size - 1])
+    path_stays_beside_leak(plant, lined_up, regions, gallery, leak, meeting.path)
+    prove not galleries.mixes(plant, lined_up, gallery, meeting)
+    prove is_beside(plant, regions, gallery, leak, start)
+      and is_beside(plant, regions, gallery, leak, end)
+
+    (one, a) = (gallery.units[start.unit], Sample { point: start.point, fluid: meeting.first })
+    (other, b) = (gallery.units[end.unit], Sample { point: end.point, fluid: meeting.last })
+    sample_is_held(plant, lined_up, standing, regions, contents, one, a)
+    sample_is_held(plant, lined_up, standing, regions, contents, other, b)
+    prove every first in contents {
+      every second in contents {
+        not (is_held(plant, standing, regions, one, a, first)
+          and is_held(plant, standing, regions, other, b, second))
+      }
+    } by {
+      prove pairs.has((first.region, second.region))
+      prove never_meet(plant, standing, first, second)
+      prove start.unit == end.unit
+    }
+  }
+}
