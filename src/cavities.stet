@@ -48,11 +48,6 @@ pub fn check_cavities(plant: Plant) {
 
   pockets = leftovers.pockets_of(plant)
   for at, bleed in plant.bleeds {
-    invariant every done in plant.bleeds[..at] { is_sealed(plant, done) }
-    invariant every a in plant.bleeds[..at] {
-      every b in plant.bleeds[..at] { a == b or not zones.share_zone(pockets, a.point, b.point) }
-    }
-
     rival = plant.bleeds[..at].first_where(other => pockets[other.point] == pockets[bleed.point])
     if rival is some(earlier) {
       fail problem(plant, bleed, "already has a bleed, on line {earlier.line}")

@@ -148,6 +148,8 @@ fn Regions.joined_by_leaks(self, plant: Plant) -> Pairs {
 
       if link.kind is not :valve { continue }
       (from, to) = (@region_of(mode, link.from), @region_of(mode, link.to))
+
+      // A path may cross the leak and come back, so each side is paired with itself too.
       for pair in [(from, to), (to, from), (from, from), (to, to)] {
         if not pairs.has(pair) { pairs[pair] = Suspect { mode, valve } }
       }

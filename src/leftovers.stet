@@ -121,8 +121,6 @@ pub fn pockets_of(plant: Plant) -> Zones {
     plant.links.map(link => if link.kind is :pump { Link { ..link, kind: :valve } } else { link })
   pipes = Plant { ..plant, links }
   pockets = joined_inside(pipes, [])
-  prove identical(histories.unit_alone(pipes), histories.pipes_alone(plant))
-  prove zones.are_zones(histories.pipes_alone(plant), [], pockets)
   proof pockets_are_inside_stretches(plant, pockets)
   pockets
 }

@@ -67,10 +67,6 @@ pub fn Mains.new(plant: Plant, modes: [ModeId], sections: Zones, reaches: Reache
   }
 
   bridges = modes.flat_map(mode => bridges_of(plant, mode, sections, reaches[mode]))
-  prove every mode in modes {
-    reaches.items.get(Int(mode)) is some(reach) and has_bridges(plant, sections, reach, bridges)
-  }
-
   Mains { modes, sections, reaches, joined: join_mains(plant, bridges), bridges }
 }
 

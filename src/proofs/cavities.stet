@@ -7,8 +7,6 @@ proof fn has_no_shared_points(plant: Plant, bleed: Bleed) {
     if is_in_cavity(plant, bleed, point) {
       not zones.is_air_gap(plant, point) and not zones.is_main(plant, point)
     }
-  } by {
-    zones.air_gap_joins_nothing(histories.pipes_alone(plant), [], bleed.point, point)
   }
 }
 

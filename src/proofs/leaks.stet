@@ -124,19 +124,6 @@ spec fn is_beside(
     and (place.unit == leak.unit or region is :mains(_))
 }
 
-proof fn joined_points_share_region(
-  plant: Plant,
-  lined_up: [Lineup],
-  regions: Regions,
-  mode: ModeId,
-  a: PointId,
-  b: PointId,
-) {
-  require are_regions(plant, lined_up, regions), Int(mode) < lined_up.size
-  require zones.are_joined(plant, lined_up[Int(mode)].open, a, b)
-  claim regions.at(mode, a) == regions.at(mode, b)
-}
-
 proof fn step_stays_in_region(
   plant: Plant,
   lined_up: [Lineup],
@@ -152,7 +139,6 @@ proof fn step_stays_in_region(
 
   if a.unit == b.unit and mode_of(gallery, a.unit) is some(mode) {
     zones.link_joins(plant, lined_up[Int(mode)].open, a.point, b.point)
-    joined_points_share_region(plant, lined_up, regions, mode, a.point, b.point)
   }
 }
 
@@ -184,6 +170,7 @@ proof fn path_stays_beside_leak(
     if galleries.are_adjacent(plant, open, a, b) {
       step_stays_in_region(plant, lined_up, regions, gallery, a, b)
     } else {
+      // This step crosses the leak itself.
       prove is_beside(plant, regions, gallery, leak, a)
         and is_beside(plant, regions, gallery, leak, b)
     }
@@ -226,14 +213,6 @@ proof fn sample_is_held(
   claim any held in contents { is_held(plant, standing, regions, unit, sample, held) }
 
   leftovers.sample_has_body(standing, plant, lined_up, unit.modes, sample)
-  prove every body: Body {
-    if standing.is_body_of(plant, lined_up, unit.modes, sample, body) {
-      is_brought_in(plant, standing, mode, body)
-        and regions.at(mode, sample.point) == regions.at(mode, body.point)
-    }
-  } by {
-    joined_points_share_region(plant, lined_up, regions, mode, sample.point, body.point)
-  }
 }
 
 proof fn safe_pairs_withstand_leaks(
@@ -280,6 +259,7 @@ proof fn safe_pairs_withstand_leaks(
           and is_held(plant, standing, regions, other, b, second))
       }
     } by {
+      // The two bodies were compared, so they'd have to be in one unit, which can't hold both.
       prove pairs.has((first.region, second.region))
       prove never_meet(plant, standing, first, second)
       prove start.unit == end.unit

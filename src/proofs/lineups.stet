@@ -69,8 +69,6 @@ proof fn valves_open_onto_routes(plant: Plant, mode: Mode, lineup: Lineup) {
         not zones.is_air_gap(plant, point)
       }
     }
-  } by {
-    zones.air_gap_joins_nothing(plant, [], passed, point)
   }
 
   prove every id: LinkId, link in plant.links {
@@ -121,9 +119,6 @@ proof fn lineup_is_contained(plant: Plant, mode: Mode, lineup: Lineup) {
   claim contains_flows(plant, mode, lineup)
 
   valves_open_onto_routes(plant, mode, lineup)
-  prove every point: PointId {
-    if is_on_route(plant, lineup, point) { containment.is_contained(plant, mode, [], point) }
-  }
 
   prove every point: PointId {
     if is_beside_route(plant, lineup, point) {

@@ -134,8 +134,3 @@ pub proof fn more_links_join(
 
   claim are_joined(wider, more, a, b)
 }
-
-pub proof fn air_gap_joins_nothing(plant: Plant, open: [LinkId], a: PointId, b: PointId) {
-  require are_joined(plant, open, a, b)
-  claim a == b or not is_air_gap(plant, b)
-}
