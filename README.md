@@ -40,15 +40,17 @@ It exits with 2 for a wrong command line or an unreadable file, and 3 if it can'
 
 ## Describing a plant
 
-[examples/gulf-coast.plant](examples/gulf-coast.plant) is a whole description. Each line has one
-statement. A name is one word, and is declared before it's used. A word that begins with `#` starts
-a comment.
+[examples/gulf-coast.plant](examples/gulf-coast.plant) is a whole description, and
+[examples/double-block.plant](examples/double-block.plant) is one with bleeds and double isolation.
+Each line has one statement. A name is one word, and is declared before it's used. A word that begins
+with `#` starts a comment.
 
 | Statement | Meaning |
 |-|-|
 | `plant TITLE` | The heading of each sheet. |
 | `fluid NAME...` | Declares fluids. |
 | `incompatible FLUID with FLUID...` | The first must never meet any of the others. |
+| `double-isolate FLUID from FLUID...` | The same, even if any one valve leaks. |
 | `main NAME carries FLUID` | A shared main or tank, which is always full of that fluid. |
 | `drain NAME carries FLUID` | A shared closed drain. It's like a main, but no flow begins there, or runs from it to a unit's `point`. |
 | `drain NAME air-gap` | A shared open drain, which doesn't join the pipes that run into it. A pump may only empty it into another air gap. |
@@ -56,6 +58,7 @@ a comment.
 | `pipe POINT POINT` | Plain pipe, or equipment that doesn't isolate, such as a filter. Any POINT may be a main or a drain. |
 | `valve NAME TAG POINT POINT` | One of the unit's valves. The unit's name replaces `{unit}` in its tag. |
 | `pump NAME TAG SUCTION DISCHARGE` | A pump. One between mains is shared if its tag has no `{unit}`. |
+| `bleed BLEED between BLOCK BLOCK` | Three valves that make a double block and bleed. |
 | `unit NAME...` | The matching units. |
 | `tag VALVE-OR-PUMP TAG in UNIT` | A tag that breaks the pattern in one unit. |
 | `mode NAME` | Begins a mode. One with no flows has everything shut. |
@@ -64,8 +67,9 @@ a comment.
 | `change MODE to MODE` | Asks for a checklist. |
 
 A flow takes the way with the fewest valves and pumps from each place that it names to the next. If
-two ways tie, you're asked to choose by `via`. Valves on a flow's route are open, and all others are
-closed. A change stops pumps, closes valves, opens valves and starts pumps, in that order.
+two ways tie, you're asked to choose by `via`. Valves on a flow's route are open, as is a bleed between
+two closed blocks, and all others are closed. A change stops pumps, closes valves, opens valves and
+starts pumps, in that order.
 
 A flow carries what was left in the unit along with it. A change is refused if that would put a
 leftover into a main that's allowed to meet something that the leftover mustn't, as when a cleaned
@@ -85,6 +89,40 @@ A flush doesn't clear what stands behind a pump that it doesn't go through. But 
 no lengths, so a dead leg of plain pipe counts as flushed, however long it is.
 [NOTES.md](NOTES.md) has what else the program assumes about a plant, which a reviewer should read.
 
+### Double block and bleed
+
+    valve cleaner-outer XV-{unit}41 cleaning-supply cleaner-spool
+    valve cleaner-inner XV-{unit}42 cleaner-spool   filter
+    valve cleaner-bleed XV-{unit}43 cleaner-spool   waste-trench
+    bleed cleaner-bleed between cleaner-outer cleaner-inner
+
+The bleed runs between an air gap and one of the unit's points. That point, with the unit's points
+that plain pipe joins to it, is the cavity. Each block has exactly one end in the cavity, and nothing
+else may touch it but its own pipes. A cavity has one `bleed` line, but a block may serve two cavities.
+
+In a mode with both blocks closed, the bleed is bleeding. The lineup sheet shows it OPEN with `bleeds
+the cavity`, and its blocks CLOSED with `double block`. Otherwise it's an ordinary valve, open only if
+a flow runs through it. A flow to that air gap will take it if it's the shortest way, so name the
+outlet that you mean by `via`.
+
+A change closes the old flows' valves, closes bleeds that were bleeding, opens those that will be, and
+then opens the new flows' valves. It doesn't list a valve that's open in both modes. Before it begins,
+the operator confirms that nothing is running from each bleed that's bleeding. So a cavity's leftovers
+still count while the unit enters a mode that bleeds it, and are gone by the next change.
+
+### Double isolation
+
+`double-isolate cleaner from seawater filtrate` declares those fluids incompatible, and also refuses
+the plant if, at any step, opening any one closed valve in any one unit would join cleaner to either
+of the others. Mains, leftovers and other units all count. A supposed leak leaves no leftovers, and
+changes no route. Any other reason to refuse the plant is given first.
+
+Two closed valves are enough, even with no bleed, unless what's trapped between them is itself one
+valve from the other fluid. If you take the cleaner's `bleed` line out of the second example:
+
+    a leak in 'cleaner-inner', while its unit is in or entering producing, would join
+    cleaner left in 'cleaner-spool' by cleaning to seawater in 'intake'
+
 ## What's proved, and what's tested
 
 These are proved, for every plant that the program accepts:
@@ -92,16 +130,22 @@ These are proved, for every plant that the program accepts:
 - At no step does an open path join two incompatible fluids, whether they stand in a main, were left
   in a unit, even behind a stopped pump, or come through other units. Each unit may have begun in any
   mode, made any run of the requested changes, and be partway through another. This supposes that
-  operators wait their turn and finish flushing, as the sheets tell them to. It also supposes that a
-  flush clears dead legs of plain pipe, and it counts a main as holding just its declared fluid.
-  [src/safety.stet](src/safety.stet) has the claim.
+  operators wait their turn and finish flushing and bleeding, as the sheets tell them to. It also
+  supposes that a flush clears dead legs of plain pipe, and it counts a main as holding just its
+  declared fluid.
+- On the same terms, at no step would one leaking valve, in any one unit, join two double-isolated
+  fluids. [src/safety.stet](src/safety.stet) has both claims.
 - After any run of the requested changes, no flow carries a leftover into a main that's allowed to
   meet something that the leftover mustn't, unless the new mode runs that fluid where it stood anyway.
   This covers each main further along that flow's route, and any that no valve shuts off from a main
   or closed drain there. It doesn't follow a leftover that a second flow takes further.
 - Each mode has a route for each of its flows. It opens just the valves that those routes pass, and
-  runs just those pumps. A change ends with every valve and pump as the new mode has it.
-- A change lists a valve only if the two modes differ on it, and each of those steps moves it.
+  each bleed whose blocks are both closed. It runs just the pumps that they pass. A change ends with
+  every valve and pump as the new mode has it.
+- A change lists a valve, even a bleed, only if the two modes differ on it, and each of those steps
+  moves it.
+- At no step is a bleed open together with one of its blocks, unless a flow of the old or the new mode
+  runs through it. Nothing but its bleed and its blocks leads out of a cavity.
 - A pump is started only after every valve on its routes is open, and is stopped before any of them
   closes. Whenever it runs, all its routes in the old mode or all those in the new one are open. This
   takes one unit by itself.
@@ -122,7 +166,8 @@ These are only tested:
 
 - Reading the description. The proofs begin with the plant as it was read.
 - Printing the sheets: that each has the right tags, lists every valve once, gives the steps in
-  order, and tells the operator when to wait.
+  order, and tells the operator when to wait and which bleeds to look at.
+- The rest of what a `bleed` line has to meet, and that a reason names the right valve and mode.
 - The sharing of a pump among units.
 - That a route is the shortest, that ties and opposed flows are refused, and the order among the
   valves, or the pumps, that a change works.
@@ -132,8 +177,9 @@ Besides examples, the tests make random plants and compare the program with two 
 judges each plant by brute force, and has to agree on whether it's refused, on the kind of reason and
 on every route. Where a flow could take either side of a ring of plain pipe, it checks only the
 route, on plants with one flow. The other runs the accepted plants from their printed sheets, with
-all the units changing at once.
+all the units changing at once. Both follow bleeds, and try a leak in every valve.
 
 A plant of 20 units with 1,000 valves each and 13 modes takes about a second. The time grows with
 the square of the number of valves, and each `one-at-a-time` line multiplies the check between units
-by the number of modes on that line.
+and the check for leaks by the number of modes on that line. A double-isolated plant of 20 units with
+200 valves each and 13 modes takes about a second, even when its modes take turns in six pairs.

@@ -1,4 +1,4 @@
-import ./samples { refusal }
+import ./samples { double_blocked, refusal }
 
 const acid_and_lye = """
   fluid acid lye water; double-isolate acid from lye; drain sump air-gap
@@ -80,4 +80,11 @@ test "leftovers that are shut in two different units aren't one valve apart" {
   expect refusal(plant) == "not refused"
   expect refusal(plant + "change idle to lye")
     == leak("tie", "lye", "left in 'left' by acid", "in 'lye-main'")
+}
+
+test "the second example is accepted, but not without the cleaner's bleed" {
+  expect refusal(double_blocked) == "not refused"
+  expect refusal(double_blocked.replace("bleed cleaner-bleed", "# cleaner-bleed"))
+    == "a leak in 'cleaner-inner', while its unit is in or entering producing, would join "
+      + "cleaner left in 'cleaner-spool' by cleaning to seawater in 'intake'"
 }

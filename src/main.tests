@@ -1,6 +1,6 @@
 // These tests run the real main on a simulated machine.
 import server/scenarios { CommandResult, read_file, run_command, write_file }
-import ./samples { example }
+import ./samples { double_blocked, example }
 
 // Runs a test's commands on a machine that has this description in plant.txt.
 fn with_plant(description: Str, scene: fn()) {
@@ -205,7 +205,7 @@ test "a cavity's leftover still counts while the unit enters a mode that bleeds 
 test "a damaged description is drafted or refused, and never causes a panic" (
   swaps: List<(u16, u16)>,
 ) {
-  var words = example.replace("\n", " ; ").words().map(word => copy word)
+  var words = each(example, double_blocked).replace("\n", " ; ").words().map(word => copy word)
   for (to, from) in swaps.first_items(3) {
     words[Int(to) % words.size] = words[Int(from) % words.size]
   }

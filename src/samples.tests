@@ -4,6 +4,7 @@ import ./plant { LinkId, Plant }
 import ./reader
 
 pub const example: Str = embed "../examples/gulf-coast.plant"
+pub const double_blocked: Str = embed "../examples/double-block.plant"
 
 // Reads a description in brief: semicolons may part its statements, and a valve or a pump whose tag
 // is left out gets one.
