@@ -20,6 +20,8 @@ None.
 9. At no step would one leaking valve join two fluids that I declared double-isolated.
 10. In every mode, a bleed is open if both its blocks are closed. At no step is it open together
     with one of them, unless a flow of the old or the new mode runs through it.
+11. A locked-open valve is OPEN on every lineup sheet of every unit.
+12. No checklist tells anyone to move a locked-open valve.
 
 ## Other rules
 
@@ -34,6 +36,10 @@ None.
   that's piped to it with no valve, and other units may open it to further ones, as long as no
   incompatible fluids meet. So if a pump has no suction valve, an open pipe from its discharge to a
   trench isn't counted as a leak.
+- A locked-open valve contains nothing, and naming a main doesn't name what's beyond one. So if one
+  opens a flow to a main or a drain, even from the flow's own source, the mode has to name that.
+- A route keeps clear of the points where it couldn't be contained, whether a pipe or a locked-open
+  valve is the cause. It takes a longer way if there is one, and otherwise the plant is refused.
 - Only a closed valve or an air gap stops a fluid. A stopped pump doesn't, and there are no check
   valves, pressures or levels. One closed valve counts as enough, unless the fluids are
   double-isolated.
@@ -44,6 +50,10 @@ None.
 - A cavity's own pipes run between its points. One that runs to a main or a drain is refused.
 - A bleed doesn't affect routes. Bleeding empties its cavity, but as with a flush, the leftovers
   still count while the unit enters the mode, and are gone by the next change.
+- A block may be locked open. Its cavity is then never bled, and the bleed is an ordinary valve.
+- A bleed may be locked open, but a mode that has one of its blocks open is then refused, unless a
+  flow of that mode runs through the bleed. While it's bleeding, its row says `locked open`, and a
+  checklist still begins by confirming that nothing is running from it.
 - A route goes through a pump only forward, passes no point twice, and doesn't run through a main
   unless the flow names it, or names one that's piped to it with no valve.
 - A route is traced a leg at a time, and an earlier leg isn't redone to suit a later one or to avoid
@@ -53,12 +63,14 @@ None.
 - The flows of a mode may merge and split, but may not run against each other.
 - A flow flushes the unit's points that it passes, and those that plain pipe alone joins to them
   inside the unit. They then hold the fluids of all the mains that they're joined to, but not a
-  closed drain's. A point that's joined to them only through a pump gains those fluids, and keeps
-  what it had. Everywhere else just keeps what it had, through any run of requested changes.
+  closed drain's. A point that's joined to them only through a pump or a locked-open valve gains
+  those fluids, and keeps what it had. Everywhere else just keeps what it had, through any run of
+  requested changes.
 - In a change, a flow of the new mode picks up every leftover that an open path inside the unit joins
   to one of the unit's points on its route. It carries that into each main or closed drain that its
   route reaches after that point, and into every main that no valve shuts off from one of those. A
-  fluid that the new mode would itself leave at that point doesn't count.
+  locked-open valve shuts nothing off. A fluid that the new mode would itself leave at that point
+  doesn't count.
 - A leftover isn't followed beyond the flow that picks it up.
 - If a plant would both join incompatible fluids and spoil a main, the joining is the reason given.
   A wrong `bleed` line comes before any reason about routes or fluids, and a leak after all others.
