@@ -9,6 +9,8 @@ pub data Plant {
   points: List<Point> = [],
   links: List<Link> = [],
   bleeds: List<Bleed> = [],
+  // The valves that are chained open, in every unit and every mode.
+  locked: List<LinkId> = [],
   units: List<Unit> = [],
   modes: List<Mode> = [],
   changes: List<Change> = [],
@@ -76,6 +78,10 @@ pub fn Point.fluid(self) -> FluidId? {
 
 pub spec fn Plant.link_is(self, id: LinkId, kind: LinkKind) -> Bool {
   @links.get(Int(id)) is some(link) and link.kind == kind
+}
+
+pub spec fn Plant.locks_only_valves(self) -> Bool {
+  every id in @locked { @link_is(id, :valve) }
 }
 
 pub fn Plant.name_of(self, part: Part) -> Str {

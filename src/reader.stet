@@ -28,6 +28,7 @@ table Statement | keyword: Str     | form: Str {
   turns         | "one-at-a-time"  | "one-at-a-time MODE..."
   bleed         | "bleed"          | "bleed BLEED between BLOCK BLOCK"
   isolation     | "double-isolate" | "double-isolate FLUID from FLUID..."
+  lock          | "locked-open"    | "locked-open VALVE..."
 }
 
 type Reader {
@@ -40,6 +41,7 @@ type Reader {
   claim every bleed in @plant.bleeds { cavities.is_well_formed(@plant, bleed) }
   claim every _, fluid in @fluids { Int(fluid) < @plant.fluids.size }
   claim mixing.isolates_incompatible_fluids(@plant)
+  claim @plant.locks_only_valves()
 
 // Fails with a Problem at the first mistake.
 pub fn read_plant(description: Str) -> Plant {
@@ -55,6 +57,8 @@ pub fn read_plant(description: Str) -> Plant {
 
   // Fluids that are double-isolated are incompatible too.
   claim if succeeds { mixing.isolates_incompatible_fluids(result) }
+
+  claim if succeeds { result.locks_only_valves() }
 
   var reader = Reader {}
   for index, line in description.trim_prefix("\u{feff}").lines() {
@@ -127,6 +131,7 @@ fn Reader.read_statement(edit self, statement: Statement, words: [Str]) {
     (:turns, [_, ..]) => @add_turn_group(words)
     (:bleed, [name, "between", first, second]) => @add_bleed(name, first, second)
     (:isolation, [fluid, "from", _, ..]) => for other in words[2..] { @add_isolation(fluid, other) }
+    (:lock, [_, ..]) => for name in words { @lock_open(name) }
     else => fail @problem("expected: {statement.form}")
   }
 }
@@ -212,10 +217,19 @@ fn Reader.add_bleed(edit self, name: Str, first: Str, second: Str) {
 }
 
 fn Reader.valve_of_bleed(self, bleed: Str, name: Str) -> LinkId {
-  if @parts.get(name) is some(:link(id)) and @plant.links[id].kind is :valve { return id }
-  fail @problem(
+  @find_valve(name) else fail @problem(
     "the bleed '{bleed}' takes three valves, but no valve named '{name}' is declared above"
   )
+}
+
+fn Reader.lock_open(edit self, name: Str) {
+  valve = @find_valve(name) else fail @problem("no valve named '{name}' is declared above")
+  if @plant.locked.has(valve) { fail @problem("'{name}' is already locked open") }
+  @plant.locked.push(valve)
+}
+
+fn Reader.find_valve(self, name: Str) -> LinkId? {
+  if @parts.get(name) is some(:link(id)) and @plant.links[id].kind is :valve { id } else { none }
 }
 
 fn Reader.add_unit(edit self, name: Str) {

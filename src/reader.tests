@@ -177,6 +177,32 @@ test "a mode is in one group that takes turns, at most" {
   expect mistake("one-at-a-time idle\none-at-a-time idle") == "idle is already one-at-a-time"
 }
 
+const more_valves = "valve outlet W\{unit} top sump\nvalve vent X\{unit} top sump\n"
+
+test "valves may be locked open on one line or on several" {
+  lines = each("locked-open vent inlet", "locked-open vent\nlocked-open inlet")
+  expect read_plant(piping + more_valves + lines).locked == [LinkId(2), LinkId(0)]
+}
+
+test "only a valve that's declared above can be locked open" {
+  wrong = each("booster", "top", "feed", "sea", "typo", "vent")
+  lines = "pump booster P\{unit} feed top\nlocked-open inlet {wrong}\n"
+  expect mistake(lines + more_valves) == "no valve named '{wrong}' is declared above"
+}
+
+test "a valve is locked open once" {
+  lines = each("\nlocked-open vent inlet vent", "locked-open vent\nlocked-open inlet vent")
+  expect read_plant(piping + more_valves + lines) fails Problem {
+    line: 11,
+    message: "'vent' is already locked open",
+  }
+}
+
+test "locked-open needs a name, and is among the statements" {
+  expect mistake("locked-open # inlet") == "expected: locked-open VALVE..."
+  expect mistake("locked inlet").ends_with(", bleed, double-isolate, locked-open")
+}
+
 test "a plant needs a unit and a mode" {
   expect read_plant("") fails Problem { message: "no unit is declared", .. }
   expect read_plant("unit 1") fails Problem { message: "no mode is declared", .. }
