@@ -31,14 +31,19 @@ pub type Draft { pub readonly plant: Plant, pub readonly lineups: SideTable<Mode
   // In every mode, a bleed is open if both its blocks are closed, and otherwise only for a flow.
   claim every lineup in @lineups.items { lineups.bleeds_cavities(@plant, lineup) }
   claim cavities.are_sound(@plant)
+  // A locked-open valve is open in every mode.
+  claim every lineup in @lineups.items {
+    every valve in @plant.locked { lineup.open.has(valve) }
+  }
+  claim @plant.locks_only_valves()
 
 // Fails with the first Problem that it finds.
 pub fn draft(take plant: Plant) -> Draft {
   proved require every bleed in plant.bleeds { cavities.is_well_formed(plant, bleed) }
-  proved require mixing.isolates_incompatible_fluids(plant)
+  proved require mixing.isolates_incompatible_fluids(plant), plant.locks_only_valves()
 
   cavities.check_cavities(plant)
-  mixing.check_mains(plant, open: [], line: none)
+  mixing.check_mains(plant, open: plant.locked, line: none)
 
   var lined_up = SideTable<ModeId, Lineup>.new()
   for mode in plant.modes {
@@ -77,7 +82,7 @@ pub fn Draft.steps_of(self, change: Change) -> List<Step> {
   spec to = @lineups[change.to]
 
   // In the end, just the valves and pumps that the new mode's flows pass are open and running,
-  // along with the bleeds between blocks that they don't.
+  // along with the locked-open valves, and the bleeds between closed blocks.
   claim every id: LinkId {
     steps.is_open(from, result, id) == lineups.must_be_open(@plant, to, id)
       and steps.is_running(from, result, id) == (@plant.link_is(id, :pump) and to.passes(id))
@@ -94,6 +99,12 @@ pub fn Draft.steps_of(self, change: Change) -> List<Step> {
       lineups.must_be_open(@plant, from, step.link) != lineups.must_be_open(@plant, to, step.link)
         and steps.is_open(from, result[..at], step.link) == (step.action is :close)
     }
+  }
+
+  // No step names a locked-open valve, and each of them is open throughout.
+  claim every step in result { not @plant.locked.has(step.link) }
+  claim every at in 0..=result.size {
+    every valve in @plant.locked { steps.is_open(from, result[..at], valve) }
   }
 
   // At no step are valves open together that aren't open together in one of the two modes.

@@ -20,6 +20,13 @@ test "one closed valve between two mains isn't enough, but two are" {
     == "not refused"
 }
 
+test "a locked-open valve isn't one of the two" {
+  expect refusal(
+    acid_and_lye
+      + "unit 1; mode idle; point a; valve x acid-main a; valve y a lye-main; locked-open x"
+  ) == leak("y", "idle", "in 'acid-main'", "in 'lye-main'")
+}
+
 test "a leak into an air gap joins nothing" {
   expect refusal(acid_and_lye + "unit 1 2; mode idle; valve x acid-main sump; pipe lye-main sump")
     == "not refused"

@@ -11,15 +11,18 @@ import ./zones
 
 // There's a route for each of the mode's flows. `open` and `running` have the valves and pumps on
 // those routes, upstream ones first. `open` then has the valves of `bleeding`, in the order of
-// their lines. Every other valve is closed, and every other pump is stopped.
+// their lines. Those of `locked` come last, even if they're on a route or bleeding. Every other
+// valve is closed, and every other pump is stopped.
 pub type Lineup {
   pub readonly routes: List<Route>,
   pub readonly bleeding: List<Bleed>,
+  pub readonly locked: List<LinkId>,
   pub readonly open: List<LinkId>,
   pub readonly running: List<LinkId>,
 }
   claim every id: LinkId {
-    @open.has(id) == (@is_bleeding(id) or any route in @routes { route.valves.has(id) })
+    @open.has(id)
+      == (@locked.has(id) or @is_bleeding(id) or any route in @routes { route.valves.has(id) })
   }
   claim every id: LinkId {
     @running.has(id) == any route in @routes { route.pumps.has(id) }
@@ -36,11 +39,12 @@ pub spec fn has_no_repeats(ids: [LinkId]) -> Bool {
   }
 }
 
-// Whether a lineup has a route for each of this mode's flows, and no others, and bleeds just the
-// cavities whose blocks they don't open.
+// Whether a lineup has a route for each of this mode's flows, and no others, has the plant's locks,
+// and bleeds just the cavities whose blocks the flows don't open.
 pub spec fn is_lineup_for(plant: Plant, mode: Mode, lineup: Lineup) -> Bool {
   lineup.routes.size == mode.flows.size
     and (every at, flow in mode.flows { routes.is_route_for(plant, flow, lineup.routes[at]) })
+    and lineup.locked == plant.locked
     and every bleed: Bleed {
       lineup.bleeding.has(bleed)
         == (plant.bleeds.has(bleed) and every route in lineup.routes {
@@ -76,13 +80,14 @@ pub spec fn is_blocked_in(plant: Plant, lineup: Lineup, id: LinkId) -> Bool {
 }
 
 pub spec fn must_be_open(plant: Plant, lineup: Lineup, id: LinkId) -> Bool {
-  plant.link_is(id, :valve) and (lineup.passes(id) or is_blocked_in(plant, lineup, id))
+  plant.link_is(id, :valve)
+    and (plant.locked.has(id) or lineup.passes(id) or is_blocked_in(plant, lineup, id))
 }
 
-// A mode opens just the valves that its flows run through, and the bleeds between blocks that they
-// don't. It runs just the pumps that they run through.
+// A mode opens just the valves that are locked open or that its flows run through, and the bleeds
+// between other valves. It runs just the pumps that its flows run through.
 pub proof fn works_what_it_passes(plant: Plant, mode: Mode, lineup: Lineup) {
-  require cavities.are_sound(plant), is_lineup_for(plant, mode, lineup)
+  require cavities.are_sound(plant), plant.locks_only_valves(), is_lineup_for(plant, mode, lineup)
   claim every id: LinkId { lineup.open.has(id) == must_be_open(plant, lineup, id) }
 
   claim every id: LinkId {
@@ -99,7 +104,7 @@ pub spec fn bleeds_cavities(plant: Plant, lineup: Lineup) -> Bool {
 }
 
 pub fn line_up(plant: Plant, mode: Mode) -> Lineup {
-  proved require cavities.are_sound(plant)
+  proved require cavities.are_sound(plant), plant.locks_only_valves()
   claim if succeeds { is_lineup_for(plant, mode, result) }
   claim if succeeds { contains_flows(plant, mode, result) } by {
     lineup_is_contained(plant, mode, result)
@@ -115,12 +120,13 @@ pub fn line_up(plant: Plant, mode: Mode) -> Lineup {
   bleeds = bleeding.map(bleed => bleed.valve)
 
   var ranks = Map<LinkId, Int>()
-  for rank, id in upstream_first(plant, mode, traced) + bleeds { ranks[id] = rank }
+  for rank, id in upstream_first(plant, mode, traced) + bleeds + plant.locked { ranks[id] = rank }
   Lineup {
-    open: in_order(carrying + bleeds, ranks),
+    open: in_order(carrying + bleeds + plant.locked, ranks),
     running: in_order(traced.flat_map(route => route.pumps), ranks),
     routes: traced,
     bleeding,
+    locked: plant.locked,
   }
 }
 

@@ -200,12 +200,54 @@ test "a cavity's leftover still counts while the unit enters a mode that bleeds 
   )
 }
 
+const locked_suction: Str = embed "../test/cases/locked-suction.plant"
+const locked_suction_sheets: Str = embed "../test/cases/locked-suction.txt"
+const locked_loop: Str = embed "../test/cases/locked-loop.plant"
+const locked_loop_sheets: Str = embed "../test/cases/locked-loop.txt"
+const locked_roots: Str = embed "../test/cases/locked-roots.plant"
+const locked_roots_sheets: Str = embed "../test/cases/locked-roots.txt"
+
+test "a locked-open valve is on every lineup sheet, and on no checklist" with scenarios {
+  with_plant(locked_suction, () => {
+    expect run_command("plant.txt --unit 2") == CommandResult { stdout: locked_suction_sheets }
+    write_file("plant.txt", locked_loop)
+    expect run_command("plant.txt") == CommandResult { stdout: locked_loop_sheets }
+    write_file("plant.txt", locked_roots)
+    expect run_command("plant.txt") == CommandResult { stdout: locked_roots_sheets }
+  })
+}
+
+test "a pump can't be locked open" with scenarios {
+  expect_refused(
+    locked_loop.replace("pump-suction pump-discharge", "pump-suction mixer"),
+    line: 13,
+    reason: "no valve named 'mixer' is declared above",
+  )
+}
+
+test "nor can a valve that's locked already" with scenarios {
+  expect_refused(
+    locked_loop + "locked-open pump-discharge",
+    line: 14,
+    reason: "'pump-discharge' is already locked open",
+  )
+}
+
+test "nor one that's declared below" with scenarios {
+  expect_refused(
+    locked_loop.replace("valve pump-discharge", "locked-open pump-discharge\nvalve pump-discharge"),
+    line: 6,
+    reason: "no valve named 'pump-discharge' is declared above",
+  )
+}
+
 // Replaces some of the example's words with others of its words, which gets further than random
 // text.
 test "a damaged description is drafted or refused, and never causes a panic" (
   swaps: List<(u16, u16)>,
 ) {
-  var words = each(example, double_blocked).replace("\n", " ; ").words().map(word => copy word)
+  var words =
+    each(example, double_blocked, locked_roots).replace("\n", " ; ").words().map(word => copy word)
   for (to, from) in swaps.first_items(3) {
     words[Int(to) % words.size] = words[Int(from) % words.size]
   }

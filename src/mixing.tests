@@ -1,4 +1,5 @@
-import ./samples { example, refusal }
+import ./drafts
+import ./samples { example, refusal, sketch }
 
 const dosed = """
   fluid sea acid; main feed carries sea; main tank carries acid; drain sump air-gap; point a b
@@ -25,4 +26,12 @@ test "incompatible flows may run side by side into an air gap, but not into a cl
 test "a stopped pump doesn't keep two mains apart" {
   expect refusal(dosed + "pipe b sump; pump idle feed tank" + apart)
     == "an open path would join sea in 'feed' to acid in 'tank', with no valve between them"
+}
+
+test "nor does a locked-open valve, whatever the mode" {
+  tied = dosed + "pipe b sump; valve tie feed tank; locked-open tie" + apart
+  expect drafts.draft(sketch(tied)) fails Problem {
+    line: none,
+    message: "an open path would join sea in 'feed' to acid in 'tank', through 'tie'",
+  }
 }

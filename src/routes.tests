@@ -73,6 +73,14 @@ test "the engineer chooses between equally short routes" {
   expect traced(spared + "flow sea from feed via spare to product") == "spare x"
 }
 
+test "a locked-open valve counts as one valve, and a via may name it" {
+  sides = "valve w feed a; valve x a product; valve y feed b; valve z b product; locked-open w; "
+  expect traced(sides + "flow sea from feed to product")
+    .starts_with("there are equally short routes from 'feed' to 'product'")
+  expect traced(sides + "flow sea from feed via w to product") == "w x"
+  expect traced(two_ways + "locked-open y z; flow sea from feed to product") == "x bypass"
+}
+
 test "a ring of plain pipe isn't a choice" {
   expect traced(
     "valve x feed a; pipe a b; pipe a b; valve y b product; flow sea from feed to product"
