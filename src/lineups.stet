@@ -40,15 +40,16 @@ pub spec fn has_no_repeats(ids: [LinkId]) -> Bool {
 }
 
 // Whether a lineup has a route for each of this mode's flows, and no others, has the plant's locks,
-// and bleeds just the cavities whose blocks the flows don't open.
+// and bleeds just the cavities whose blocks are neither locked open nor on a route.
 pub spec fn is_lineup_for(plant: Plant, mode: Mode, lineup: Lineup) -> Bool {
   lineup.routes.size == mode.flows.size
     and (every at, flow in mode.flows { routes.is_route_for(plant, flow, lineup.routes[at]) })
     and lineup.locked == plant.locked
     and every bleed: Bleed {
       lineup.bleeding.has(bleed)
-        == (plant.bleeds.has(bleed) and every route in lineup.routes {
-          every block in bleed.blocks { not route.valves.has(block) }
+        == (plant.bleeds.has(bleed) and every block in bleed.blocks {
+          not plant.locked.has(block)
+            and every route in lineup.routes { not route.valves.has(block) }
         })
     }
 }
@@ -72,10 +73,11 @@ pub spec fn Lineup.passes(self, id: LinkId) -> Bool {
   any route in @routes { route.parts.has(:link(id)) }
 }
 
-// Whether a valve is a bleed, and none of a mode's flows runs through either of its blocks.
+// Whether a valve is a bleed, and neither of its blocks is locked open or passed by a mode's flows.
 pub spec fn is_blocked_in(plant: Plant, lineup: Lineup, id: LinkId) -> Bool {
   any bleed in plant.bleeds {
-    bleed.valve == id and every block in bleed.blocks { not lineup.passes(block) }
+    bleed.valve == id
+      and every block in bleed.blocks { not plant.locked.has(block) and not lineup.passes(block) }
   }
 }
 
@@ -116,17 +118,40 @@ pub fn line_up(plant: Plant, mode: Mode) -> Lineup {
 
   traced = mode.flows.map(flow => routes.trace_flow(plant, mode, flow))
   carrying = traced.flat_map(route => route.valves)
-  bleeding = plant.bleeds.filter(bleed => not bleed.blocks.any(block => carrying.has(block)))
+  held_open = carrying + plant.locked
+  bleeding = plant.bleeds.filter(bleed => not bleed.blocks.any(block => held_open.has(block)))
   bleeds = bleeding.map(bleed => bleed.valve)
+  check_locked_bleeds(plant, mode, carrying)
 
   var ranks = Map<LinkId, Int>()
   for rank, id in upstream_first(plant, mode, traced) + bleeds + plant.locked { ranks[id] = rank }
   Lineup {
-    open: in_order(carrying + bleeds + plant.locked, ranks),
+    open: in_order(held_open + bleeds, ranks),
     running: in_order(traced.flat_map(route => route.pumps), ranks),
     routes: traced,
     bleeding,
     locked: plant.locked,
+  }
+}
+
+// A bleed that can't be closed would spill whatever an open block lets into its cavity. That's only
+// allowed if it's one of the valves that are `carrying` the mode's flows.
+fn check_locked_bleeds(plant: Plant, mode: Mode, carrying: [LinkId]) {
+  claim fails == any bleed in plant.bleeds {
+    plant.locked.has(bleed.valve)
+      and not carrying.has(bleed.valve)
+      and any block in bleed.blocks { plant.locked.has(block) or carrying.has(block) }
+  }
+
+  for bleed in plant.bleeds {
+    if not plant.locked.has(bleed.valve) or carrying.has(bleed.valve) { continue }
+    block = bleed.blocks.first_where(block => plant.locked.has(block) or carrying.has(block))
+      else continue
+    fail Problem {
+      line: mode.line,
+      message: "this mode has the block '{plant.links[block].name}' open, but its bleed "
+        + "'{plant.links[bleed.valve].name}' is locked open, and no flow runs through that",
+    }
   }
 }
 

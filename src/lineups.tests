@@ -1,5 +1,5 @@
 import ./reader { read_plant }
-import ./samples { example, names, sketch }
+import ./samples { example, names, refusal, sketch }
 
 fn positions(plant: Plant, mode: Int) -> (Text, Text) {
   lineup = line_up(plant, plant.modes[mode])
@@ -48,4 +48,38 @@ test "flows can't each be upstream of the other" {
     message: "this mode's flows run against each other between 'east' and 'west'",
     ..,
   }
+}
+
+const double_block = """
+  fluid sea; main feed carries sea; drain sump air-gap; point spool filter; unit 1
+  valve outer feed spool; valve inner spool filter; valve outlet filter sump; valve vent spool sump
+  bleed vent between outer inner; mode idle;
+  """
+
+const through_blocks = "mode run; flow sea from feed via outlet to sump; "
+const through_bleed = "mode purge; flow sea from feed via vent to sump; "
+
+test "a cavity with a locked-open block isn't bled" {
+  block = each("outer", "inner")
+  plant = sketch(double_block + "locked-open {block}")
+  expect positions(plant, 0) == (block, "")
+  expect line_up(plant, plant.modes[0]).bleeding.is_empty()
+}
+
+test "a bleed may be locked open, if a block only opens for a flow that runs through it" {
+  plant = sketch(double_block + through_bleed + "locked-open vent")
+  expect positions(plant, 0) == ("vent", "")
+  expect positions(plant, 1) == ("outer vent", "")
+}
+
+test "a locked-open bleed can't be beside an open block otherwise" {
+  spills = "this mode has the block 'outer' open, but its bleed 'vent' is locked open, "
+    + "and no flow runs through that"
+  expect positions(sketch(double_block + through_blocks + "locked-open vent"), 1) fails Problem {
+    line: 12,
+    ..,
+  }
+
+  expect refusal(double_block + each(through_blocks + "locked-open vent", "locked-open vent outer"))
+    == spills
 }

@@ -106,3 +106,25 @@ test "a plant with one unit has nobody to share a pump with" {
   expect lineup_sheet(draft, draft.plant.units[0], ModeId(0))
     .contains("Flows\n  none\n\nValves\n  none\n\nPumps\n  [ ]  STOPPED  P-1  p\n")
 }
+
+test "a bleed that's locked open says so, and is looked at but never moved" {
+  draft = drafts.draft(sketch("""
+    fluid sea; main feed carries sea; drain sump air-gap; point spool filter; unit 1
+    valve outer feed spool; valve inner spool filter; valve vent spool sump
+    bleed vent between outer inner; locked-open vent
+    mode idle; mode purge; flow sea from feed to sump; change idle to purge
+    """))
+  expect lineup_sheet(draft, draft.plant.units[0], ModeId(0)).contains("""
+    Valves
+      [ ]  CLOSED  outer-1  outer  double block
+      [ ]  CLOSED  inner-1  inner  double block
+      [ ]  OPEN    vent-1   vent   locked open
+    """)
+  expect change_sheet(draft, draft.plant.units[0], draft.plant.changes[0]).contains("""
+    Nothing is running from vent-1.
+
+    Steps, in order. Confirm each one before the next
+      [ ]  1.  OPEN  outer-1  outer
+
+    """)
+}
