@@ -36,7 +36,8 @@ fn check_routes(
   strays: [Body],
   line: Int,
 ) {
-  proved require zones.are_zones(plant, [], sections), zones.lists_outlets(plant, sections, outlets)
+  proved require zones.are_zones(plant, plant.locked, sections),
+    zones.lists_outlets(plant, sections, outlets)
   claim if succeeds {
     every route in lineup.routes {
       is_clean_until(plant, lineup.open, route.parts, route.parts.size, strays)

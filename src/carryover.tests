@@ -25,6 +25,16 @@ test "nor can it go by a closed drain that's pumped to a tank" {
   ).contains("cleaner left in 'filter' by cleaning into 'recovery-tank'")
 }
 
+test "nor by a closed drain whose valve to the tank is locked open" {
+  drained = lone_filter("""
+    valve cleaner-inlet cleaning-tank filter; drain rinse-drain carries flush-water
+    valve rinse-outlet filter rinse-drain; valve recovery rinse-drain flush-tank
+    """)
+    + "flow flush-water from flush-tank via rinse-outlet to rinse-drain; change cleaning to flushing; "
+  expect refusal(drained) == "not refused"
+  expect refusal(drained + "locked-open recovery").contains(into_tank)
+}
+
 test "a closed drain may itself be sent any leftover" {
   sewered = recirculated("drain sewer carries flush-water; valve sewer-outlet filter sewer")
     .replace("via flush-inlet to waste-trench", "via flush-inlet to sewer")

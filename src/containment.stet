@@ -43,18 +43,14 @@ fn named_points(flow: Flow) -> List<PointId> {
 
 // The points that a flow has to keep out of, each with the main or drain that it would escape to.
 pub fn escapes_of(plant: Plant, mode: Mode, flow: Flow) -> Map<Part, PointId> {
-  proved require mode.flows.has(flow)
   claim every id: PointId, point in plant.points {
-    point.kind is :air_gap or result.has(:point(id)) or is_contained(plant, mode, [], id)
+    point.kind is :air_gap or result.has(:point(id)) or is_contained(plant, mode, plant.locked, id)
   }
 
-  sections = zones.sections_of(plant)
-  outlets = zones.outlets_of(plant, sections)
-  named_by_flow = Set.of(named_points(flow))
-  named_by_mode = Set.of(mode.flows.flat_map(other => named_points(other)))
-  prove every point: PointId {
-    if named_by_flow.has(point) or named_by_mode.has(point) { is_named(mode, point) }
-  }
+  (piped, sections) = (zones.zones_of(plant, []), zones.sections_of(plant))
+  outlets = zones.outlets_of(plant, piped)
+  leaks = leaks_of(plant, mode, piped, outlets, sections)
+  named = Set.of(named_points(flow))
 
   var escapes = Map<Part, PointId>()
   for id: PointId, point in plant.points {
@@ -62,25 +58,15 @@ pub fn escapes_of(plant: Plant, mode: Mode, flow: Flow) -> Map<Part, PointId> {
       if Int(done) < id {
         zones.is_air_gap(plant, done)
           or escapes.has(:point(done))
-          or is_contained(plant, mode, [], done)
+          or is_contained(plant, mode, plant.locked, done)
       }
     }
 
     if point.kind is :air_gap { continue }  // A flow ends there, whatever empties it.
 
-    mains = outlets[sections[id]].filter(outlet => plant.points[outlet].fluid() is not none)
-    proof named_outlets_contain(plant, mode, sections, outlets, id)
-    prove every main in mains {
-      zones.is_main(plant, main) and zones.is_outlet(sections, outlets, id, main)
-    }
-
-    if mains.any(main => named_by_flow.has(main)) { continue }
-
-    if point.fluid() is not none {
+    if point.fluid() is not none and not has_named_main(plant, named, outlets[piped[id]]) {
       escapes[:point(id)] = id  // Another flow's main isn't a short cut either.
-    } else if not mains.any(main => named_by_mode.has(main)) {
-      outlet =
-        outlets[sections[id]].first_where(outlet => not named_by_mode.has(outlet)) else continue
+    } else if leaks.get(sections[id]) is some(outlet) {
       escapes[:point(id)] = outlet
     }
   }
@@ -88,19 +74,73 @@ pub fn escapes_of(plant: Plant, mode: Mode, flow: Flow) -> Map<Part, PointId> {
   escapes
 }
 
-// A section is contained if the mode names one of its mains, or all of its outlets.
+// The sections that are open to a main or a drain that the mode doesn't name, each with the first
+// of those. To name a main is only to name what's `piped` to it, which may be part of its section.
+fn leaks_of(
+  plant: Plant,
+  mode: Mode,
+  piped: zones.Zones,
+  outlets: zones.Outlets,
+  sections: zones.Zones,
+) -> Map<PointId, PointId> {
+  proved require zones.are_zones(plant, [], piped), sections.items.size == plant.points.size
+  proved require zones.lists_outlets(plant, piped, outlets),
+    zones.has_no_stray_mains(plant, piped, outlets)
+  claim every id: PointId, point in plant.points {
+    point.kind is :air_gap or result.has(sections[id]) or not is_leak(plant, mode, plant.locked, id)
+  }
+
+  named = Set.of(mode.flows.flat_map(flow => named_points(flow)))
+  prove every point: PointId {
+    if named.has(point) { is_named(mode, point) }
+  }
+
+  var leaks = Map<PointId, PointId>()
+  for id: PointId, point in plant.points {
+    invariant every done: PointId {
+      if Int(done) < id {
+        zones.is_air_gap(plant, done)
+          or leaks.has(sections[done])
+          or is_contained(plant, mode, [], done)
+      }
+    }
+
+    proof named_outlets_contain(plant, mode, piped, outlets, id)
+    if point.kind is :air_gap or has_named_main(plant, named, outlets[piped[id]]) { continue }
+    outlet = outlets[piped[id]].first_where(outlet => not named.has(outlet)) else continue
+    _ = leaks.get_or_insert(sections[id], outlet)
+  }
+
+  for valve in plant.locked {
+    link = plant.links[valve]
+    for (inlet, gap) in [(link.from, link.to), (link.to, link.from)] {
+      if plant.points[gap].kind is :air_gap and not named.has(gap) {
+        _ = leaks.get_or_insert(sections[inlet], gap)
+      }
+    }
+  }
+
+  leaks
+}
+
+fn has_named_main(plant: Plant, named: Set<PointId>, outlets: [PointId]) -> Bool {
+  outlets.any(outlet => plant.points[outlet].fluid() is not none and named.has(outlet))
+}
+
+// With every valve closed, what's piped together is contained if the mode names one of its mains,
+// or all of its outlets.
 proof fn named_outlets_contain(
   plant: Plant,
   mode: Mode,
-  sections: zones.Zones,
+  piped: zones.Zones,
   outlets: zones.Outlets,
   start: PointId,
 ) {
-  require zones.are_zones(plant, [], sections), Int(start) < plant.points.size
-  require zones.lists_outlets(plant, sections, outlets),
-    zones.has_no_stray_mains(plant, sections, outlets)
+  require zones.are_zones(plant, [], piped), Int(start) < plant.points.size
+  require zones.lists_outlets(plant, piped, outlets),
+    zones.has_no_stray_mains(plant, piped, outlets)
   claim every main: PointId {
-    if zones.is_outlet(sections, outlets, start, main)
+    if zones.is_outlet(piped, outlets, start, main)
         and zones.is_main(plant, main)
         and is_named(mode, main) {
       is_contained(plant, mode, [], start)
@@ -108,7 +148,7 @@ proof fn named_outlets_contain(
   }
 
   claim if every outlet: PointId {
-    if zones.is_outlet(sections, outlets, start, outlet) { is_named(mode, outlet) }
+    if zones.is_outlet(piped, outlets, start, outlet) { is_named(mode, outlet) }
   } {
     is_contained(plant, mode, [], start)
   }

@@ -148,13 +148,13 @@ pub spec fn picks_up(plant: Plant, open: [LinkId], parts: [Part], point: PointId
 }
 
 // Whether a flow picks up what's at a point, and later gets to `main`, or to a main or a closed
-// drain that no valve shuts off from it.
+// drain that no valve can shut off from it.
 pub spec fn carries_into(plant: Plant, lineup: Lineup, point: PointId, main: PointId) -> Bool {
   any route in lineup.routes {
     any at, part in route.parts {
       part is :point(reached)
         and zones.is_main(plant, reached)
-        and zones.are_joined(plant, [], reached, main)
+        and zones.are_joined(plant, plant.locked, reached, main)
         and picks_up(plant, lineup.open, route.parts[..at], point)
     }
   }

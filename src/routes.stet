@@ -2,6 +2,7 @@
 import ./containment
 import ./legs { Leg }
 import ./plant { Flow, LinkId, LinkKind, Mode, Part, Plant, PointId, Problem }
+import ./zones
 
 // `parts` has each point and link from source to destination. The other lists are in that order.
 pub data Route { parts: List<Part>, valves: List<LinkId>, pumps: List<LinkId> }
@@ -26,7 +27,7 @@ pub spec fn is_route_for(plant: Plant, flow: Flow, route: Route) -> Bool {
 pub spec fn can_be_contained(plant: Plant, mode: Mode, route: Route) -> Bool {
   every id: PointId, point in plant.points {
     if route.parts.has(:point(id)) and point.kind is not :air_gap {
-      containment.is_contained(plant, mode, [], id)
+      containment.is_contained(plant, mode, plant.locked, id)
     }
   }
 }
@@ -62,7 +63,6 @@ fn can_cross(plant: Plant, inlet: PointId, id: LinkId, outlet: PointId) -> Bool 
 
 // Fails if the flow has no route that valves can contain, or has two that are equally short.
 pub fn trace_flow(plant: Plant, mode: Mode, flow: Flow) -> Route {
-  proved require mode.flows.has(flow)
   claim if succeeds {
     is_route_for(plant, flow, result) and can_be_contained(plant, mode, result)
   }
@@ -104,7 +104,7 @@ fn attempt(plant: Plant, flow: Flow, avoid: [Part]) -> Attempt {
   var surely_taken = copy taken
   for stop in stops {
     start = parts[parts.size - 1]
-    if avoid.has(stop) { return :stuck(start, stop) }
+    if avoid.has(start) or avoid.has(stop) { return :stuck(start, stop) }
 
     // The side that was taken mustn't decide the valves, so they're chosen as if both were free.
     best = next_leg(plant, parts, stop, surely_taken) else return :stuck(start, stop)
@@ -138,13 +138,17 @@ fn devices_on(plant: Plant, leg: Leg) -> List<Part> {
 // If a flow only lacks a route because it couldn't be contained, this says where it would escape.
 fn explain_escape(plant: Plant, flow: Flow, escapes: Map<Part, PointId>) -> Text? {
   :found(parts, _) = attempt(plant, flow, avoid: []) else return none
-  leak = try parts.first_where(part => escapes.has(part))
-  outlet = plant.points[escapes[leak]].name
-  if leak == :point(escapes[leak]) {
-    "this flow would have to run through '{outlet}'. If it's meant to, add that to its via"
-  } else {
-    "this flow can't be contained: no valve shuts '{plant.name_of(leak)}' off from '{outlet}'"
+  some(:point(leak)) = parts.first_where(part => escapes.has(part)) else return none
+  outlet = escapes[:point(leak)]
+  (from, to) = (plant.points[leak].name, plant.points[outlet].name)
+  if leak == outlet {
+    return "this flow would have to run through '{to}'. If it's meant to, add that to its via"
   }
+
+  locks =
+    zones.valves_between(plant, plant.locked, leak, outlet).map(id => "'{plant.links[id].name}'")
+  cause = if locks.is_empty() { "" } else { ", with {locks.join(", ")} locked open" }
+  "this flow can't be contained: no valve shuts '{from}' off from '{to}'{cause}"
 }
 
 fn between(plant: Plant, from: Part, to: Part) -> Text {

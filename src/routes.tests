@@ -128,6 +128,39 @@ test "an outlet isn't a leak if another flow of the mode names it" {
     == "x y"
 }
 
+test "a locked-open valve doesn't contain a flow" {
+  run = tee + "main other carries sea; drain sewer carries sea; flow sea from feed to product; "
+  outlet = each("sump", "sewer", "other")
+  escapes = "this flow can't be contained: no valve shuts 'a' off from '{outlet}', with"
+  expect traced(run + "valve z {each("a {outlet}", "{outlet} a")}; locked-open z")
+    == "{escapes} 'z' locked open"
+
+  branch = run + "valve u a b; pump p c b; valve z c {outlet}; "
+  expect traced(branch + "locked-open z u") == "{escapes} 'u', 'z' locked open"
+  expect traced(branch + "locked-open {each("u", "z")}") == "x y"
+}
+
+test "nor does it contain one at its source or its destination" {
+  (main, outlet) = (each("feed", "product"), each("sump", "other"))
+  expect traced(
+    tee
+      + "main other carries sea; valve z {main} {outlet}; locked-open z; flow sea from feed to product"
+  )
+    == "this flow can't be contained: no valve shuts '{main}' off from '{outlet}', with 'z' locked open"
+}
+
+test "a flow takes a longer way round a locked-open valve that it would escape by" {
+  detour = "valve z a sump; locked-open z; valve u feed b; valve v b c; valve w c product; "
+  expect traced(tee + detour + "flow sea from feed to product") == "u v w"
+}
+
+test "a locked-open valve may lead to what the mode names, or to what's piped to that" {
+  run = tee + "flow sea from feed to product; "
+  expect traced(run + "valve z a sump; locked-open z; flow sea from feed to sump") == "x y"
+  expect traced(run + "main tank carries sea; pipe tank feed; valve z b tank; locked-open z")
+    == "x y"
+}
+
 test "a flow doesn't escape by what empties its air gap" {
   sump_pump = "drain outfall air-gap; pump p sump outfall; "
   expect traced(sump_pump + "valve x feed sump; flow sea from feed to sump") == "x"
@@ -138,6 +171,9 @@ test "a flow only runs through a main that it names, or that's piped to one" {
   expect traced(header + "valve x feed header; flow sea from feed to product")
     == "this flow would have to run through 'header'. If it's meant to, add that to its via"
   expect traced(header + "valve x feed header; flow sea from feed via header to product") == "x y"
+  expect traced(
+    header + "valve x feed header; locked-open x; flow sea from feed via header to product"
+  ) == "x y"
   expect traced(header + "pump p feed header; flow sea from feed to product") == "p y"
 }
 

@@ -132,11 +132,12 @@ pub fn zones_of(plant: Plant, open: [LinkId]) -> Zones {
   zones
 }
 
-// A section is what's still joined when every valve is closed.
-pub fn sections_of(plant: Plant) -> Zones { zones_of(plant, []) }
+// A section is what's still joined when every valve is closed, apart from those that are locked
+// open.
+pub fn sections_of(plant: Plant) -> Zones { zones_of(plant, plant.locked) }
 
 // The shared points that no valve shuts off from each section: the mains and closed drains in it,
-// and the air gaps that it runs into.
+// and the air gaps that its pipes and pumps run into.
 pub type Outlets = SideTable<PointId, List<PointId>>
 
 pub spec fn is_outlet(sections: Zones, outlets: Outlets, point: PointId, outlet: PointId) -> Bool {
@@ -200,11 +201,14 @@ pub fn outlets_of(plant: Plant, sections: Zones) -> Outlets {
   outlets
 }
 
-// The valves on an open path between two points, which have to be in one zone.
+// The valves on an open path between two points. There has to be one, and it may end at an air gap.
 pub fn valves_between(plant: Plant, open: [LinkId], from: PointId, to: PointId) -> List<LinkId> {
   var ids = List<LinkId>(), edges = List<(Int, Int)>()
   for id: LinkId, link in plant.links {
-    if not conducts(plant, open, id) { continue }
+    ends_path = plant.points[to].kind is :air_gap
+      and (link.from == to or link.to == to)
+      and (link.kind is not :valve or open.has(id))
+    if not conducts(plant, open, id) and not ends_path { continue }
     ids.push(id)
     edges.push((Int(link.from), Int(link.to)))
   }
