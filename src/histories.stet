@@ -45,25 +45,32 @@ pub spec fn pipes_alone(plant: Plant) -> Plant {
   unit_alone(Plant { ..plant, links })
 }
 
-// Whether a flow passes a junction, or one that `piping` joins to it with no valve between.
-pub spec fn is_near_flow(plant: Plant, piping: Plant, lineup: Lineup, point: PointId) -> Bool {
+// Whether a flow passes a junction, or one that `piping` joins to it with just these valves open.
+pub spec fn is_near_flow(
+  plant: Plant,
+  piping: Plant,
+  open: [LinkId],
+  lineup: Lineup,
+  point: PointId,
+) -> Bool {
   is_junction(plant, point) and any passed: PointId {
     is_junction(plant, passed)
       and lineups.is_on_route(plant, lineup, passed)
-      and zones.are_joined(piping, [], passed, point)
+      and zones.are_joined(piping, open, passed, point)
   }
 }
 
 // A flow flushes the junctions that it passes, and those that plain pipe joins to them in the unit.
 // Bleeding clears a cavity just as well.
 pub spec fn flushes(plant: Plant, lineup: Lineup, point: PointId) -> Bool {
-  is_near_flow(plant, pipes_alone(plant), lineup, point)
+  is_near_flow(plant, pipes_alone(plant), [], lineup, point)
     or any bleed in lineup.bleeding { cavities.is_in_cavity(plant, bleed, point) }
 }
 
-// A flow's fluid gets further than it flushes, since a stopped pump stops nothing.
+// A flow's fluid gets further than it flushes, since neither a stopped pump nor a locked-open valve
+// stops it.
 pub spec fn wets(plant: Plant, lineup: Lineup, point: PointId) -> Bool {
-  is_near_flow(plant, unit_alone(plant), lineup, point)
+  is_near_flow(plant, unit_alone(plant), plant.locked, lineup, point)
 }
 
 // Whether a lineup joins a point to a main of this fluid. A closed drain supplies nothing.

@@ -17,8 +17,8 @@ pub data Body { point: PointId, fluid: FluidId, origin: Origin }
 pub type Origin = main | leftover(left_by: ModeId, opened_by: Change)
 
 // A pocket is some junctions that plain pipe joins inside the unit. A mode's flows flush those that
-// they run through. They wet those, and any that pumps join to them. A cavity that's bleeding is
-// flushed and not wetted, which leaves it empty.
+// they run through. They wet those, and any that pumps or locked-open valves join to them. A cavity
+// that's bleeding is flushed and not wetted, which leaves it empty.
 data Refill { flushed: Set<PointId>, wetted: Set<PointId> }
 type Refills = SideTable<ModeId, Refill>
 
@@ -108,7 +108,7 @@ fn undisturbed(plant: Plant, refilled: Refills, start: ModeId, pockets: [PointId
 fn refills_of(plant: Plant, lineups: SideTable<ModeId, Lineup>) -> Refills {
   claim has_every_pocket(plant, lineups.items, result)
 
-  (pockets, stretches) = (pockets_of(plant), joined_inside(plant, []))
+  (pockets, stretches) = (pockets_of(plant), joined_inside(plant, plant.locked))
   Refills.filled_by(lineups.items, lineup => refill_of(plant, pockets, stretches, lineup))
 }
 
@@ -125,7 +125,7 @@ pub fn pockets_of(plant: Plant) -> Zones {
   pockets
 }
 
-// A stretch is some pockets that pumps join to each other.
+// A stretch is some pockets that pumps or locked-open valves join to each other.
 fn refill_of(plant: Plant, pockets: Zones, stretches: Zones, lineup: Lineup) -> Refill {
   claim if are_pockets(plant, pockets) {
     every point: PointId {
@@ -136,7 +136,7 @@ fn refill_of(plant: Plant, pockets: Zones, stretches: Zones, lineup: Lineup) -> 
   }
 
   claim if are_pockets(plant, pockets)
-      and zones.are_zones(histories.unit_alone(plant), [], stretches) {
+      and zones.are_zones(histories.unit_alone(plant), plant.locked, stretches) {
     every point: PointId {
       if histories.wets(plant, lineup, point) { result.wetted.has(pockets[point]) }
     }
@@ -147,7 +147,7 @@ fn refill_of(plant: Plant, pockets: Zones, stretches: Zones, lineup: Lineup) -> 
   wet = zones_passed(plant, stretches, lineup).keys()
   prove every point: PointId {
     if are_pockets(plant, pockets)
-        and zones.are_zones(histories.unit_alone(plant), [], stretches)
+        and zones.are_zones(histories.unit_alone(plant), plant.locked, stretches)
         and histories.wets(plant, lineup, point) {
       wet.has(stretches[point])
         and stretches[point] == stretches[pockets[point]]
@@ -162,11 +162,13 @@ fn refill_of(plant: Plant, pockets: Zones, stretches: Zones, lineup: Lineup) -> 
 
 fn zones_passed(plant: Plant, joined: Zones, lineup: Lineup) -> Set<PointId> {
   claim every piping: Plant {
-    every point: PointId {
-      if zones.are_zones(piping, [], joined)
-          and piping.points.size == plant.points.size
-          and histories.is_junction(plant, point) {
-        result.has(joined[point]) == histories.is_near_flow(plant, piping, lineup, point)
+    every open: List<LinkId> {
+      every point: PointId {
+        if zones.are_zones(piping, open, joined)
+            and piping.points.size == plant.points.size
+            and histories.is_junction(plant, point) {
+          result.has(joined[point]) == histories.is_near_flow(plant, piping, open, lineup, point)
+        }
       }
     }
   }

@@ -55,6 +55,23 @@ test "a flush that goes through a pump clears what's behind it" {
   expect refusal(flushable.replace("via flush-inlet", "via hose")) == "not refused"
 }
 
+test "what's behind a locked-open valve gains the fluid that flows past it, and isn't flushed" {
+  spur = lone_filter("valve cleaner-inlet cleaning-tank filter; point spur; valve root spur filter")
+    + "change cleaning to flushing; change flushing to producing; "
+  expect refusal(spur) == "not refused"
+  expect refusal(spur + "locked-open root")
+    == "this change would join seawater in 'intake' to cleaner left in 'spur' by cleaning, "
+      + "through 'feed-inlet', 'root'. Go by way of a mode that flushes it out"
+}
+
+test "a flush that goes through a locked-open valve clears what's behind it" {
+  dosed = dosed_through(
+    "valve root dosing-line filter; locked-open root; valve hose flush-tank dosing-line"
+  )
+  expect refusal(dosed).contains("cleaner left in 'dosing-line' by cleaning")
+  expect refusal(dosed.replace("via flush-inlet", "via hose")) == "not refused"
+}
+
 test "a leftover that's on both sides of a pump is named by the point that's declared first" {
   dosed = dosed_through("pump dosing-pump dosing-line filter")
   expect refusal(dosed.replace("change cleaning to flushing", "change cleaning to producing"))
