@@ -3,7 +3,9 @@
 // rules, and shares no code with the program.
 import random
 import ./drafts
-import ./random_plants { RandomPlant, Style, air_gaps, junctions, mains, pick, place, random_plant }
+import ./random_plants {
+  RandomPlant, Style, air_gaps, junctions, is_accepted, mains, pick, place, random_plant,
+}
 import ./reader
 import ./sheets
 
@@ -39,6 +41,10 @@ fn printed_sheets(description: Str) -> Map<Text, Sheet> {
   }
 
   found
+}
+
+fn Sheet.steps(self) -> List<List<Text>> {
+  @rows.filter(row => row[0].trim_suffix(".").to_int() is not none)
 }
 
 fn Floor.lineup(self, unit: Str, mode: Str) -> read Sheet {
@@ -157,6 +163,24 @@ fn Floor.expect_nothing_spills(self, operator: Operator) {
   }
 }
 
+fn Floor.locked(self, unit: Str) -> List<Text> {
+  @plant.locked.map(name => @as_printed(unit, name))
+}
+
+// This reads all the sheets, even those that no operator gets to use.
+fn Floor.expect_locks_shown(self, unit: Str) {
+  for mode, _ in @plant.modes {
+    rows = @lineup(unit, mode).rows.filter(row => row is ["OPEN", _, _, "locked", "open"])
+    expect rows.map(row => copy row[1]).sorted() == @locked(unit).sorted()
+  }
+
+  for (from, to) in @plant.changes {
+    for index, step in @checklist(unit, from, to).steps() {
+      expect step[0] == "{index + 1}." and not @locked(unit).has(step[2])
+    }
+  }
+}
+
 fn Floor.expect_rules_hold(self) {
   @expect_turns_taken()
   @expect_nothing_mixes()
@@ -231,7 +255,7 @@ fn Floor.settle(edit self, unit: Str, mode: Str) {
     @carry_leftovers(unit, points, carried)
     for junction in flow.filter(point => junctions.has(point)) {
       flushed.extend(@inside(unit, junction, (kind, _) => kind == "pipe"))
-      for point in @inside(unit, junction, (kind, _) => kind != "valve") {
+      for point in @inside(unit, junction, (kind, tag) => kind != "valve" or @on.has(tag)) {
         fills.get_or_insert(point, []) += carried
       }
     }
@@ -268,8 +292,8 @@ fn Floor.carry_leftovers(edit self, unit: Str, points: [Text], own: [Text]) {
       continue
     }
 
-    piped = @spread(point, [unit], (kind, _, _) => kind != "valve")
-    for main in piped.filter(each => mains.has(each)) {
+    unshut = @spread(point, [unit], (kind, tag, _) => kind != "valve" or @locked(unit).has(tag))
+    for main in unshut.filter(each => mains.has(each)) {
       @contents[main] = Set.of(@contents[main] + found).keys()
     }
   }
@@ -338,13 +362,7 @@ fn Floor.begin_change(edit self, index: Int, to: Str) {
   if @must_wait(operator.unit, sheet) { return }
 
   @operators[index].to = to
-  @operators[index].steps_left =
-    sheet.rows.filter(row => row[0].trim_suffix(".").to_int() is not none)
-}
-
-fn is_accepted(plant: RandomPlant) -> Bool {
-  _ = drafts.draft(reader.read_plant(plant.description())) catch _ { return false }
-  true
+  @operators[index].steps_left = sheet.steps()
 }
 
 // Returns how many steps the operators took.
@@ -353,6 +371,7 @@ fn operate(seed: Int, style: Style) -> Int {
   plant = random_plant(edit rng, style, is_accepted)
   var floor = Floor { sheets: printed_sheets(plant.description()), plant }
   for point, fluid in plant.fluid_in { floor.contents[point] = [fluid] }
+  for unit in plant.units { floor.expect_locks_shown(unit) }
   for unit in plant.units { floor.begin_in(unit, pick(edit rng, plant.modes.keys())) }
   for operator in copy floor.operators { floor.settle(operator.unit, operator.to) }
   floor.expect_rules_hold()
@@ -383,7 +402,18 @@ test "operators who follow the sheets never break a rule" (seed: u32) {
 
 test "nor do they in a plant with double blocks" (seed: u32) { _ = operate(seed, :double_blocked) }
 
+test "nor in one with locked-open valves" (seed: u32) { _ = operate(seed, :locked) }
+
 test "most random plants give their operators work to do" {
   style = each(Style.all)
   expect List.filled_by(40, seed => operate(seed, style)).count(steps => steps >= 20) >= 20
+}
+
+test "most plants that may have locked-open valves do have several" {
+  counts = List.filled_by(40, seed => {
+    var rng = random.new(seed)
+    random_plant(edit rng, :locked, is_accepted).locked.size
+  })
+
+  expect counts.count(count => count >= 2) >= 30
 }

@@ -1,6 +1,8 @@
 // Makes small, tangled plants that are acceptable, but only just: additions are proposed at random,
 // and each is kept unless the plant is then refused.
 import random
+import ./drafts
+import ./reader
 
 // A pipe has no tag, and its name isn't in the description.
 pub data Connection { kind: Text, name: Text, tag: Text, ends: (Text, Text) }
@@ -13,14 +15,16 @@ pub data RandomPlant {
   fluid_in: Map<Text, Text>,          // for each main and closed drain
   connections: List<Connection> = [],
   bleeds: List<List<Text>> = [],               // the names of each bleed and its blocks
+  locked: List<Text> = [],                     // the names of the valves that are locked open
   own_tags: Map<(Text, Text), Text> = Map(),   // by the unit and the connection's name
   modes: Map<Text, List<List<Text>>> = Map(),  // each flow's source, via and destination
   turn_groups: List<List<Text>> = [],
   changes: List<(Text, Text)> = [],
 }
 
-// Piping that's all random hardly ever has a double block and bleed.
-pub type Style = tangled | double_blocked
+// Piping that's all random hardly ever has a double block and bleed. A `locked` plant begins as one
+// of the others.
+pub type Style = tangled | double_blocked | locked
 
 const fluids: List<Text> = ["sea", "acid", "lye", "water"]
 pub const mains: List<Text> = ["m1", "m2", "m3", "m4", "m5"]
@@ -52,6 +56,7 @@ pub fn RandomPlant.description(self) -> Text {
   }
 
   for names in @bleeds { text.add("bleed {names[0]} between {names[1]} {names[2]}\n") }
+  if not @locked.is_empty() { text.add("locked-open {@locked.join(" ")}\n") }
   for (unit, name), tag in @own_tags { text.add("tag {name} {tag} in {unit}\n") }
   for mode, flows in @modes {
     text.add("mode {mode}\n")
@@ -76,6 +81,39 @@ pub fn place(unit: Str, point: Str) -> Text {
 }
 
 pub fn random_plant(
+  edit rng: random.Rng,
+  style: Style,
+  accepts: fn(RandomPlant) -> Bool,
+) -> RandomPlant {
+  if style is not :locked { return unlocked_plant(edit rng, style, accepts) }
+
+  // Only the proposals that come after this are new, so the others aren't judged again.
+  base = pick(edit rng, [Style.tangled, Style.double_blocked])
+  var plant = unlocked_plant(edit rng, base, is_accepted)
+  for number in 100..145 {
+    var proposal = copy plant
+    match number {
+      100..=109 | 135..=144 => proposal.add_lock(edit rng)
+      110..=119 => {
+        proposal.add_connection(edit rng, number)
+        proposal.lock(proposal.connections[proposal.connections.size - 1])
+      }
+      120..=126 => proposal.add_flow(edit rng, number)
+      else => proposal.add_change(edit rng)
+    }
+
+    if proposal != plant and accepts(proposal) { plant = proposal }
+  }
+
+  plant
+}
+
+pub fn is_accepted(plant: RandomPlant) -> Bool {
+  _ = drafts.draft(reader.read_plant(plant.description())) catch _ { return false }
+  true
+}
+
+fn unlocked_plant(
   edit rng: random.Rng,
   style: Style,
   accepts: fn(RandomPlant) -> Bool,
@@ -253,6 +291,12 @@ fn RandomPlant.add_bleed(edit self, edit rng: random.Rng) {
 
 fn RandomPlant.add_isolation(edit self, edit rng: random.Rng) {
   _ = @isolated.push_unique(pick(edit rng, @incompatible))
+}
+
+fn RandomPlant.add_lock(edit self, edit rng: random.Rng) { @lock(pick(edit rng, @connections)) }
+
+fn RandomPlant.lock(edit self, link: Connection) {
+  if link.kind == "valve" { _ = @locked.push_unique(link.name) }
 }
 
 fn RandomPlant.connect(edit self, kind: Str, take ends: (Text, Text)) {

@@ -14,6 +14,7 @@ type Verdict =
   | same_tag
   | wrong_bleed
   | no_route
+  | bleed_spills
   | opposed
   | mains_mix
   | leftovers_mix
@@ -57,8 +58,13 @@ fn inside_unit(openings: [Opening]) -> List<Opening> {
 // What's open in a unit whose valves are set for these routes.
 fn RandomPlant.openings(self, ways: [Way]) -> List<Opening> {
   @connections
-    .filter(link => link.kind != "valve" or ways.any(way => way.has(link.name)))
+    .filter(link => link.kind != "valve" or @is_open(ways, link.name))
     .map(link => link.ends)
+}
+
+// This leaves out a bleed that's bleeding, which joins nothing.
+fn RandomPlant.is_open(self, ways: [Way], valve: Text) -> Bool {
+  @locked.has(valve) or ways.any(way => way.has(valve))
 }
 
 fn RandomPlant.pumps_out_of_air_gap(self) -> Bool {
@@ -135,15 +141,22 @@ fn RandomPlant.ways_to(self, way: Way, stop: Str, barred: [Text]) -> List<Way> {
   found
 }
 
-// The mains that a flow doesn't name, and the junctions that would leak to what its mode doesn't.
-// What's piped to a named main counts as part of that main.
+// The mains that a flow doesn't name, and the points that would leak to what its mode doesn't.
+// What's piped to a named main counts as part of that main, but what's past a locked valve doesn't.
 fn RandomPlant.off_limits(self, flows: [List<Text>], flow: [Text]) -> List<Text> {
-  piped = @openings([])
+  piped = @connections.filter(link => link.kind != "valve").map(link => link.ends)
   own = spread(flow.filter(name => not junctions.has(name)), piped)
   named = flows.join([]).filter(name => not junctions.has(name))
-  leaky = junctions.filter(junction => {
-    not spread(named, piped).has(junction)
-      and spread([junction], piped).any(point => not (named + junctions).has(point))
+  ours = spread(named, piped).filter(point => not air_gaps.has(point))
+  unshut = @connections
+    .filter(link => {
+      ends = [link.ends.0, link.ends.1]
+      is_overflow = ends.any(end => air_gaps.has(end)) and ends.any(end => ours.has(end))
+      if link.kind == "valve" { @locked.has(link.name) } else { not is_overflow }
+    })
+    .map(link => link.ends)
+  leaky = (junctions + @fluid_in.keys()).filter(start => {
+    spread([start], unshut).any(point => not (named + ours + junctions).has(point))
   })
 
   @fluid_in.keys().filter(main => not own.has(main)) + leaky
@@ -180,12 +193,21 @@ fn RandomPlant.are_opposed(self, ways: [Way]) -> Bool {
   })
 }
 
+// Whether a bleed is open together with one of its blocks, and no flow runs through it.
+fn RandomPlant.has_spilling_bleed(self, ways: [Way]) -> Bool {
+  @bleeds.any(names => {
+    @is_open(ways, names[0])
+      and names[1..].any(block => @is_open(ways, block))
+      and not ways.any(way => way.has(names[0]))
+  })
+}
+
 // What a unit holds once its flows have run for a while.
 fn RandomPlant.flushed(self, routes: Routes, state: UnitState) -> List<(Text, Text)> {
   ways = routes[state.mode]
   swept = spread(ways.join([]), inside_unit(@pipes()))
   emptied = @bleeds
-    .filter(names => not ways.any(way => way.has(names[1]) or way.has(names[2])))
+    .filter(names => not names[1..].any(block => @is_open(ways, block)))
     .flat_map(names => @cavity(names[0]))
   kept = state.contents.filter(held => not swept.has(held.0) and not emptied.has(held.0))
   wetted = spread(swept, inside_unit(@openings([])))
@@ -329,10 +351,13 @@ fn RandomPlant.judge(self, may_leak: fn(Text, Text) -> Bool) -> (Verdict, List<L
   if @has_repeated_tag() { return (:same_tag, []) }
   if not @bleeds.all(names => @is_double_block(names)) { return (:wrong_bleed, []) }
 
+  if @mixes([], [], @openings([])) { return (:mains_mix, []) }
+
   var routes = Routes()
   for mode, flows in @modes {
     ways = flows.filter_map(flow => @route(flows, flow))
     if ways.size < flows.size { return (:no_route, []) }
+    if @has_spilling_bleed(ways) { return (:bleed_spills, []) }
     if @are_opposed(ways) { return (:opposed, []) }
     if @mixes([], [], @openings(ways)) { return (:mains_mix, []) }
     routes[mode] = ways
@@ -352,7 +377,7 @@ fn RandomPlant.judge(self, may_leak: fn(Text, Text) -> Bool) -> (Verdict, List<L
 
   valves = @connections.filter(link => link.kind == "valve" and not @isolated.is_empty())
   for mode, ways in routes {
-    for valve in valves.filter(valve => not ways.any(way => way.has(valve.name))) {
+    for valve in valves.filter(valve => not @is_open(ways, valve.name)) {
       if may_leak(mode, valve.name) and @leak_mixes(routes, states, mode, valve.name) {
         return (:leak_mixes, [])
       }
@@ -371,6 +396,7 @@ const reasons: List<(Text, Verdict)> = [
   ("there are equally short routes ", :no_route),
   ("the route from ", :no_route),
   ("this flow ", :no_route),
+  ("this mode has the block ", :bleed_spills),
   ("this mode's flows run against ", :opposed),
   ("an open path would join ", :mains_mix),
   ("this change would join ", :leftovers_mix),
@@ -432,7 +458,10 @@ test "a plant is accepted if the rules allow it, and only then" (seed: u32) {
 
 test "so is a plant with double blocks" (seed: u32) { _ = compare_verdicts(seed, :double_blocked) }
 
+test "so is a plant with locked-open valves" (seed: u32) { _ = compare_verdicts(seed, :locked) }
+
 test "random plants get every verdict" {
+  set_time_limit(120s)
   verdicts =
     Style.all.flat_map(style => List.filled_by(40, seed => compare_verdicts(seed, style)).join([]))
   expect Verdict.all.all(verdict => verdicts.count(each => each == verdict) >= 5)
