@@ -111,14 +111,34 @@ fn leaks_of(
     _ = leaks.get_or_insert(sections[id], outlet)
   }
 
-  for valve in plant.locked {
-    link = plant.links[valve]
-    for (inlet, gap) in [(link.from, link.to), (link.to, link.from)] {
-      if plant.points[gap].kind is :air_gap and not named.has(gap) {
-        _ = leaks.get_or_insert(sections[inlet], gap)
+  ends = plant.locked.map(valve => (plant.links[valve].from, plant.links[valve].to))
+  both_ways = ends + ends.map(((from, to)) => (to, from))
+  prove every inlet: PointId {
+    every gap: PointId {
+      if zones.spills(plant, plant.locked, inlet, gap) {
+        zones.spills(plant, [], inlet, gap) or both_ways.has((inlet, gap))
       }
     }
   }
+
+  spec piped_leaks = leaks
+  for at, (inlet, gap) in both_ways {
+    invariant every section: PointId {
+      if piped_leaks.has(section) { leaks.has(section) }
+    }
+
+    invariant every (from, to) in both_ways[..at] {
+      if zones.is_air_gap(plant, to) and not named.has(to) {
+        sections.items.get(Int(from)) is some(section) and leaks.has(section)
+      }
+    }
+
+    if plant.points[gap].kind is :air_gap and not named.has(gap) {
+      _ = leaks.get_or_insert(sections[inlet], gap)
+    }
+  }
+
+  proof zones.joins_each_point_to_itself(plant, [])
 
   leaks
 }

@@ -63,6 +63,7 @@ pub fn follow(plant: Plant, lineups: SideTable<ModeId, Lineup>) -> Leftovers {
         }
       }
 
+      prove every left in put_in { is_put_in(plant, lineups.items, refilled, left) }
       leave(edit standing, undisturbed(plant, refilled, left_by, [point]), put_in)
     }
   }
@@ -145,6 +146,7 @@ fn refill_of(plant: Plant, pockets: Zones, stretches: Zones, lineup: Lineup) -> 
   // The order decides which point a refusal names: the first that's declared in its stretch.
   by_stretch = pockets.items.group_by(pocket => stretches[pocket])
   wet = zones_passed(plant, stretches, lineup).keys()
+  proof pockets_share_stretches(plant, pockets, stretches)
   prove every point: PointId {
     if are_pockets(plant, pockets)
         and zones.are_zones(histories.unit_alone(plant), plant.locked, stretches)

@@ -36,11 +36,12 @@ pub proof fn route_stays_out(plant: Plant, bleed: Bleed, flow: Flow, parts: [Par
 }
 
 pub proof fn section_stays_out(plant: Plant, bleed: Bleed, a: PointId, b: PointId) {
-  require is_sealed(plant, bleed), zones.are_joined(plant, [], a, b)
+  require is_sealed(plant, bleed), zones.are_joined(plant, plant.locked, a, b)
+  require every block in bleed.blocks { not plant.locked.has(block) }
   claim is_in_cavity(plant, bleed, a) == is_in_cavity(plant, bleed, b)
 
   prove every walk: zones.Walk {
-    if zones.leads(plant, [], walk, a, b) {
+    if zones.leads(plant, plant.locked, walk, a, b) {
       is_in_cavity(plant, bleed, a) == is_in_cavity(plant, bleed, b)
     }
   } by {
@@ -49,7 +50,8 @@ pub proof fn section_stays_out(plant: Plant, bleed: Bleed, a: PointId, b: PointI
 }
 
 proof fn path_stays_out(plant: Plant, bleed: Bleed, path: [PointId]) {
-  require is_sealed(plant, bleed), zones.is_open_path(plant, [], path)
+  require is_sealed(plant, bleed), zones.is_open_path(plant, plant.locked, path)
+  require every block in bleed.blocks { not plant.locked.has(block) }
   claim is_in_cavity(plant, bleed, path[0]) == is_in_cavity(plant, bleed, path[path.size - 1])
 
   if path.size > 1 { path_stays_out(plant, bleed, path[..path.size - 1]) }

@@ -63,6 +63,20 @@ proof fn pockets_are_inside_stretches(plant: Plant, pockets: Zones) {
   }
 }
 
+proof fn pockets_share_stretches(plant: Plant, pockets: Zones, stretches: Zones) {
+  spec alone = histories.unit_alone(plant)
+
+  claim every point: PointId {
+    if are_pockets(plant, pockets)
+        and zones.are_zones(alone, plant.locked, stretches)
+        and Int(point) < plant.points.size {
+      zones.share_zone(stretches, point, pockets[point])
+    }
+  } by {
+    zones.more_links_join(alone, [], alone, plant.locked, point, pockets[point])
+  }
+}
+
 spec fn is_put_in(plant: Plant, lined_up: [Lineup], refilled: Refills, left: Leftover) -> Bool {
   wets(refilled, left.left_by, left.point)
     and lined_up.get(Int(left.left_by)) is some(lineup)

@@ -1,11 +1,11 @@
-// Why a lineup contains its flows. An open valve has a route at both ends, or else bleeds a cavity
-// that's shut off from the routes. So an open path never leaves the sections that the routes pass,
-// and each of those is contained.
+// Why a lineup contains its flows. An open valve that isn't locked has a route at both ends, or
+// else bleeds a cavity that's shut off from the routes. So an open path never leaves the sections
+// that the routes pass, and each of those is contained.
 part of lineups
 
 spec fn is_beside_route(plant: Plant, lineup: Lineup, point: PointId) -> Bool {
   any passed: PointId {
-    is_on_route(plant, lineup, passed) and zones.are_joined(plant, [], passed, point)
+    is_on_route(plant, lineup, passed) and zones.are_joined(plant, plant.locked, passed, point)
   }
 }
 
@@ -21,7 +21,7 @@ spec fn opens_only_onto_routes(plant: Plant, mode: Mode, lineup: Lineup) -> Bool
   every id: LinkId, link in plant.links {
     if lineup.is_bleeding(id) {
       not is_beside_route(plant, lineup, link.from) and not is_beside_route(plant, lineup, link.to)
-    } else if lineup.open.has(id) {
+    } else if lineup.open.has(id) and not plant.locked.has(id) {
       is_passed_or_named(plant, mode, lineup, link.from)
         and is_passed_or_named(plant, mode, lineup, link.to)
     }
@@ -42,7 +42,9 @@ proof fn bleeding_is_shut_off(plant: Plant, mode: Mode, lineup: Lineup, bleed: B
   }
 
   prove every passed: PointId {
-    if zones.are_joined(plant, [], passed, bleed.point) { not is_on_route(plant, lineup, passed) }
+    if zones.are_joined(plant, plant.locked, passed, bleed.point) {
+      not is_on_route(plant, lineup, passed)
+    }
   } by {
     cavities.section_stays_out(plant, bleed, passed, bleed.point)
   }
@@ -65,14 +67,15 @@ proof fn valves_open_onto_routes(plant: Plant, mode: Mode, lineup: Lineup) {
 
   prove every passed: PointId {
     every point: PointId {
-      if is_on_route(plant, lineup, passed) and zones.are_joined(plant, [], passed, point) {
+      if is_on_route(plant, lineup, passed)
+          and zones.are_joined(plant, plant.locked, passed, point) {
         not zones.is_air_gap(plant, point)
       }
     }
   }
 
   prove every id: LinkId, link in plant.links {
-    if lineup.open.has(id) and not lineup.is_bleeding(id) {
+    if lineup.open.has(id) and not lineup.is_bleeding(id) and not plant.locked.has(id) {
       is_passed_or_named(plant, mode, lineup, link.from)
         and is_passed_or_named(plant, mode, lineup, link.to)
     }
@@ -95,10 +98,10 @@ proof fn link_stays_beside_routes(
   require is_beside_route(plant, lineup, a)
   claim is_beside_route(plant, lineup, b)
 
-  if zones.are_linked(plant, [], a, b) {
-    zones.joining_is_an_equivalence(plant, [])
+  if zones.are_linked(plant, plant.locked, a, b) {
+    zones.joining_is_an_equivalence(plant, plant.locked)
   } else {
-    zones.joins_each_point_to_itself(plant, [])
+    zones.joins_each_point_to_itself(plant, plant.locked)
   }
 }
 
@@ -133,7 +136,7 @@ proof fn lineup_is_contained(plant: Plant, mode: Mode, lineup: Lineup) {
       }
     }
   } by {
-    zones.joins_each_point_to_itself(plant, [])
+    zones.joins_each_point_to_itself(plant, plant.locked)
     prove every walk: zones.Walk {
       if zones.leads(plant, lineup.open, walk, start, point) {
         is_beside_route(plant, lineup, point)
@@ -146,6 +149,11 @@ proof fn lineup_is_contained(plant: Plant, mode: Mode, lineup: Lineup) {
 
 proof fn lineup_bleeds_cavities(plant: Plant, mode: Mode, lineup: Lineup) {
   require cavities.are_sound(plant), is_lineup_for(plant, mode, lineup)
+  require plant.locks_only_valves()
+  require every bleed in plant.bleeds {
+    if plant.locked.has(bleed.valve) { lineup.bleeding.has(bleed) or lineup.passes(bleed.valve) }
+  }
+
   claim bleeds_cavities(plant, lineup)
 
   works_what_it_passes(plant, mode, lineup)
