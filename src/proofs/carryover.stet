@@ -87,5 +87,7 @@ proof fn pocket_goes_together(
 
   // So is a main, in the whole plant.
   zones.more_links_join(alone, [], plant, lineup.open, left.point, pocket)
+
+  // So a main that supplied the pocket would supply the point.
   zones.joining_is_an_equivalence(plant, lineup.open)
 }
