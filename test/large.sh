@@ -32,3 +32,9 @@ valves=${VALVES:-1000}
 
 # A change closes one inlet and opens another, and leaves the train alone.
 [ "$(grep -cE '[0-9]\.  (OPEN|CLOSE) ' sheets)" = $((20 * 24 * 2)) ]
+
+# With the whole train locked open, every lineup sheet shows it so, and no checklist grows.
+echo "locked-open $(seq -s ' ' -f 'v%g' 1 "$valves")" >> large.plant
+"$PROGRAM" large.plant --out sheets
+[ "$(grep -c 'OPEN .* locked open$' sheets)" = $((20 * 13 * valves)) ]
+[ "$(grep -cE '[0-9]\.  (OPEN|CLOSE) ' sheets)" = $((20 * 24 * 2)) ]
