@@ -59,17 +59,18 @@ with `#` starts a comment.
 | `valve NAME TAG POINT POINT` | One of the unit's valves. The unit's name replaces `{unit}` in its tag. |
 | `pump NAME TAG SUCTION DISCHARGE` | A pump. One between mains is shared if its tag has no `{unit}`. |
 | `bleed BLEED between BLOCK BLOCK` | Three valves that make a double block and bleed. |
+| `locked-open VALVE...` | Valves that are chained open, in every unit and every mode. |
 | `unit NAME...` | The matching units. |
 | `tag VALVE-OR-PUMP TAG in UNIT` | A tag that breaks the pattern in one unit. |
-| `mode NAME` | Begins a mode. One with no flows has everything shut. |
+| `mode NAME` | Begins a mode. One with no flows has everything shut, but for bleeds and locked-open valves. |
 | `flow FLUID from MAIN [via NAME...] to MAIN-OR-DRAIN` | What must flow in the mode above. `via` lists points, valves or pumps to pass, in order. A flow may come back to where it began. |
 | `one-at-a-time MODE...` | Only one unit at a time may be in, entering or leaving any of these modes. Their lineup sheets say so, and so do the checklists that lead to them. |
 | `change MODE to MODE` | Asks for a checklist. |
 
 A flow takes the way with the fewest valves and pumps from each place that it names to the next. If
-two ways tie, you're asked to choose by `via`. Valves on a flow's route are open, as is a bleed between
-two closed blocks, and all others are closed. A change stops pumps, closes valves, opens valves and
-starts pumps, in that order.
+two ways tie, you're asked to choose by `via`. Valves on a flow's route are open, as are locked-open
+valves and a bleed between two closed blocks, and all others are closed. A change stops pumps, closes
+valves, opens valves and starts pumps, in that order.
 
 A flow carries what was left in the unit along with it. A change is refused if that would put a
 leftover into a main that's allowed to meet something that the leftover mustn't, as when a cleaned
@@ -82,11 +83,11 @@ cleaner could reach a tank:
 
 - One flow sends leftover cleaner to a closed drain, and another runs from that drain through an open
   valve to a tank.
-- A flow that has picked up cleaner passes a tee that's piped to a main, but doesn't run into that
-  main.
+- A flow that has picked up cleaner passes a tee that's open to a main, by a pipe or a locked-open
+  valve, but doesn't run into that main.
 
-A flush doesn't clear what stands behind a pump that it doesn't go through. But a description gives
-no lengths, so a dead leg of plain pipe counts as flushed, however long it is.
+A flush doesn't clear what stands behind a pump or a locked-open valve that it doesn't go through. But
+a description gives no lengths, so a dead leg of plain pipe counts as flushed, however long it is.
 [NOTES.md](NOTES.md) has what else the program assumes about a plant, which a reviewer should read.
 
 ### Double block and bleed
@@ -123,25 +124,51 @@ valve from the other fluid. If you take the cleaner's `bleed` line out of the se
     a leak in 'cleaner-inner', while its unit is in or entering producing, would join
     cleaner left in 'cleaner-spool' by cleaning to seawater in 'intake'
 
+### Locked-open valves
+
+    valve feed-suction HV-{unit}01 intake suction
+    locked-open feed-suction
+
+The line names one or more valves that are declared above, and there may be several such lines. A
+valve is only locked once. Each lineup sheet shows it in its usual row, whether or not a flow runs
+through it, and no checklist has a step for it:
+
+    [ ]  OPEN    HV-201  feed-suction     locked open
+
+On a route it counts as one valve, and `via` may name it. But it shuts nothing off, so locking a valve
+can get a plant refused:
+
+- It doesn't keep two fluids apart, or count as one of the two valves between double-isolated ones.
+- It doesn't contain a flow. If it opens part of a route to a main or a drain that the mode doesn't
+  name, the flow takes a longer way. If there's none, the reason is like this:
+
+      this flow can't be contained: no valve shuts 'filter' off from 'trench', with 'vent' locked open
+
+- A flow's fluid gets behind it, and stays there until a flow runs through that part. And a leftover
+  that's carried into a main or a closed drain goes on through it to other mains.
+- If it's a block, its cavity is never bled. If it's a bleed, a mode may only have one of its blocks
+  open while a flow of that mode runs through the bleed.
+
 ## What's proved, and what's tested
 
 These are proved, for every plant that the program accepts:
 
 - At no step does an open path join two incompatible fluids, whether they stand in a main, were left
-  in a unit, even behind a stopped pump, or come through other units. Each unit may have begun in any
-  mode, made any run of the requested changes, and be partway through another. This supposes that
-  operators wait their turn and finish flushing and bleeding, as the sheets tell them to. It also
-  supposes that a flush clears dead legs of plain pipe, and it counts a main as holding just its
-  declared fluid.
+  in a unit, even behind a stopped pump or a locked-open valve, or come through other units. Each
+  unit may have begun in any mode, made any run of the requested changes, and be partway through
+  another. This supposes that operators wait their turn and finish flushing and bleeding, as the
+  sheets tell them to. It also supposes that a flush clears dead legs of plain pipe, and it counts a
+  main as holding just its declared fluid.
 - On the same terms, at no step would one leaking valve, in any one unit, join two double-isolated
   fluids. [src/safety.stet](src/safety.stet) has both claims.
 - After any run of the requested changes, no flow carries a leftover into a main that's allowed to
   meet something that the leftover mustn't, unless the new mode runs that fluid where it stood anyway.
-  This covers each main further along that flow's route, and any that no valve shuts off from a main
-  or closed drain there. It doesn't follow a leftover that a second flow takes further.
-- Each mode has a route for each of its flows. It opens just the valves that those routes pass, and
-  each bleed whose blocks are both closed. It runs just the pumps that they pass. A change ends with
-  every valve and pump as the new mode has it.
+  This covers each main further along that flow's route, and any that no valve can shut off from a
+  main or closed drain there. It doesn't follow a leftover that a second flow takes further.
+- Each mode has a route for each of its flows. It opens just the valves that those routes pass, the
+  locked-open ones, and each bleed whose blocks are both closed. It runs just the pumps that the routes
+  pass. A change ends with every valve and pump as the new mode has it.
+- A locked-open valve is open in every mode and at every step of a change, and no step names it.
 - A change lists a valve, even a bleed, only if the two modes differ on it, and each of those steps
   moves it.
 - At no step is a bleed open together with one of its blocks, unless a flow of the old or the new mode
@@ -150,7 +177,8 @@ These are proved, for every plant that the program accepts:
   closes. Whenever it runs, all its routes in the old mode or all those in the new one are open. This
   takes one unit by itself.
 - In no mode does an open path lead from a flow to a main or a drain that the mode doesn't name. What's
-  piped to a named main with no valve counts as part of it. This too takes one unit by itself.
+  piped to a named main with no valve counts as part of it, but what's past a locked-open valve
+  doesn't. This too takes one unit by itself.
 - No pump draws from an air gap, unless it delivers to another.
 - No two valves or pumps have the same tag, counting a shared pump under its tag in the first unit.
   Filling in a unit's tags, and which spellings count as the same tag, are only tested.
@@ -165,8 +193,9 @@ panic, before it wrote anything.
 These are only tested:
 
 - Reading the description. The proofs begin with the plant as it was read.
-- Printing the sheets: that each has the right tags, lists every valve once, gives the steps in
-  order, and tells the operator when to wait and which bleeds to look at.
+- Printing the sheets: that each has the right tags, lists every valve once, shows a locked one
+  as `locked open`, gives and numbers the steps in order, and tells the operator when to wait and which
+  bleeds to look at.
 - The rest of what a `bleed` line has to meet, and that a reason names the right valve and mode.
 - The sharing of a pump among units.
 - That a route is the shortest, that ties and opposed flows are refused, and the order among the
@@ -177,7 +206,8 @@ Besides examples, the tests make random plants and compare the program with two 
 judges each plant by brute force, and has to agree on whether it's refused, on the kind of reason and
 on every route. Where a flow could take either side of a ring of plain pipe, it checks only the
 route, on plants with one flow. The other runs the accepted plants from their printed sheets, with
-all the units changing at once. Both follow bleeds, and try a leak in every valve.
+all the units changing at once. Both follow bleeds and locked-open valves, and try a leak in every
+valve.
 
 A plant of 20 units with 1,000 valves each and 13 modes takes about a second. The time grows with
 the square of the number of valves, and each `one-at-a-time` line multiplies the check between units
