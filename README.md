@@ -156,15 +156,14 @@ These are proved, for every plant that the program accepts:
 - At no step does an open path join two incompatible fluids, whether they stand in a main, were left
   in a unit, even behind a stopped pump or a locked-open valve, or come through other units. Each
   unit may have begun in any mode, made any run of the requested changes, and be partway through
-  another. This supposes that operators wait their turn and finish flushing and bleeding, as the
-  sheets tell them to. It also supposes that a flush clears dead legs of plain pipe, and it counts a
-  main as holding just its declared fluid.
+  another.
 - On the same terms, at no step would one leaking valve, in any one unit, join two double-isolated
   fluids. [src/safety.stet](src/safety.stet) has both claims.
 - After any run of the requested changes, no flow carries a leftover into a main that's allowed to
-  meet something that the leftover mustn't, unless the new mode runs that fluid where it stood anyway.
-  This covers each main further along that flow's route, and any that no valve can shut off from a
-  main or closed drain there. It doesn't follow a leftover that a second flow takes further.
+  meet something that the leftover mustn't. This covers each main further along that flow's route,
+  and any that no valve can shut off from a main or closed drain there. It leaves out a leftover that
+  the new mode joins to a main of the same fluid, even a downstream one. So a rinse that splits
+  between the cleaning tank and the flush tank is accepted, though it carries cleaner into both.
 - Each mode has a route for each of its flows. It opens just the valves that those routes pass, the
   locked-open ones, and each bleed whose blocks are both closed. It runs just the pumps that the routes
   pass. A change ends with every valve and pump as the new mode has it.
@@ -176,19 +175,27 @@ These are proved, for every plant that the program accepts:
 - A pump is started only after every valve on its routes is open, and is stopped before any of them
   closes. Whenever it runs, all its routes in the old mode or all those in the new one are open. This
   takes one unit by itself.
-- In no mode does an open path lead from a flow to a main or a drain that the mode doesn't name. What's
-  piped to a named main with no valve counts as part of it, but what's past a locked-open valve
-  doesn't. This too takes one unit by itself.
+- In no mode does an open path lead from a flow to a main or a drain that the mode doesn't name. What
+  pipes and pumps alone join to a named main counts as part of it, but what's past a locked-open valve
+  doesn't. This too takes one unit by itself. A main that no flow reaches may still be open to a drain.
 - No pump draws from an air gap, unless it delivers to another.
 - No two valves or pumps have the same tag, counting a shared pump under its tag in the first unit.
   Filling in a unit's tags, and which spellings count as the same tag, are only tested.
 
 It's also proved that the command writes no sheets for a plant that it refuses.
 
+The first three rules, on keeping fluids apart, suppose that:
+
+- Operators wait their turn and finish flushing and bleeding, as the sheets tell them to.
+- Each unit begins empty, and a main holds just its declared fluid, whatever is sent into it.
+- Fluids don't meet in an air gap, and neither a closed drain nor a leak leaves anything in a unit.
+- A flush clears dead legs of plain pipe.
+- What's flushed out doesn't lodge further along, even behind a pump or a locked-open valve.
+
 The search for a route isn't proved, so its answer is checked on every run, and the proofs rely on
 that check. A route has to run unbroken from the flow's source to its destination, by its `via` in
-order, forward through pumps and clear of any leak. One that didn't would stop the program with a
-panic, before it wrote anything.
+order, forward through pumps and only where valves can contain it. One that didn't would stop the
+program with a panic, before it wrote anything.
 
 These are only tested:
 
@@ -199,7 +206,8 @@ These are only tested:
 - The rest of what a `bleed` line has to meet, and that a reason names the right valve and mode.
 - The sharing of a pump among units.
 - That a route is the shortest, that ties and opposed flows are refused, and the order among the
-  valves, or the pumps, that a change works.
+  valves, or the pumps, that a change works. Pumps in series can be put in the wrong order if no one
+  flow passes both: see [REVIEWS.md](REVIEWS.md).
 - Accepting plants that are safe.
 
 Besides examples, the tests make random plants and compare the program with two separate models. One
@@ -209,7 +217,8 @@ route, on plants with one flow. The other runs the accepted plants from their pr
 all the units changing at once. Both follow bleeds and locked-open valves, and try a leak in every
 valve.
 
-A plant of 20 units with 1,000 valves each and 13 modes takes about a second. The time grows with
+The tests' plant of 20 units with 1,000 valves each and 13 modes takes about a second. So does their
+double-isolated one with 200 valves each, whose modes take turns in six pairs. The time grows with
 the square of the number of valves, and each `one-at-a-time` line multiplies the check between units
-and the check for leaks by the number of modes on that line. A double-isolated plant of 20 units with
-200 valves each and 13 modes takes about a second, even when its modes take turns in six pairs.
+and the check for leaks by the number of modes on that line. A plant whose units can hold incompatible
+leftovers at once may take far longer: one with 1,000 valves took three minutes.
