@@ -90,3 +90,149 @@ README.md or break none, but could hurt a user. The worst are first.
     counted as a bug, since no real unit has 1,000 valves.
 11. **With a ring of plain pipe, the order of the piping lines can decide whether a longer `via` is
     asked for.** It never changed the valves of an accepted plant.
+
+## 2027-01-08, at 761cf76 (a second look at the same code)
+
+Three bugs: one on a checklist, and two in the reasons for a refusal. None joins incompatible fluids.
+The bug above hasn't been fixed yet.
+
+Tried, with the built program:
+
+- Pumps that run right through a change, flows that chain or recirculate, several flows on one ring
+  of pipe, and whether a reason names the line that's at fault.
+- 8,000 random plants (4,865 accepted). Each was run again with its valves and pipes written end for
+  end, its points shuffled, its piping shuffled, its modes, flows and changes shuffled, and every flow
+  written twice. Nothing panicked. Only the order of the piping ever changed a verdict (16 plants: see
+  11 above and 3 below), and nothing changed a position or which steps were listed. Along any one
+  flow, the steps were always in order.
+- Turns that can't be taken, and ten `one-at-a-time` lines of three modes each (5 s with 60 valves).
+- Odd command lines, `--out` onto a hard link to the description, two runs that write one `--out` at
+  once, UTF-16, and the sheets as a description.
+
+### Bug 1: a pump is left running while its supply is stopped, or its outlet is shut
+
+    fluid water
+    main tank carries water
+    main header carries water
+    drain trench air-gap
+    point suction discharge
+    pump duty P-910 tank header
+    pump standby P-911 tank header
+    valve inlet XV-{unit}01 header suction
+    pump booster P-{unit}01 suction discharge
+    valve outlet XV-{unit}02 discharge trench
+    unit 1
+    mode on-duty
+      flow water from tank via duty to header
+      flow water from header to trench
+    mode on-standby
+      flow water from tank via standby to header
+      flow water from header to trench
+    change on-duty to on-standby
+
+**Right answer:** stop P-101, stop P-910, start P-911, start P-101. NOTES.md says "Pumps in series
+start from the supply down, and stop in the opposite order". The program gives just these steps if
+each mode is written as one flow from `tank` to `trench`.
+
+**What it did:** it exits with 0, and the booster runs on while nothing feeds its header.
+
+    1.  STOP   P-910  duty
+    2.  START  P-911  standby
+
+This isn't the earlier bug again. The supply's flow is written first here, and the booster's steps are
+missing, so no reordering would mend it. README.md warns only of a wrong order.
+
+Two more cases of flows that meet at a main:
+
+- Both modes have `flow water from tank to header`, by a pump. One goes on from `header` to the trench
+  by branch `a`, and the other by branch `b`, each with two valves. The change closes `a` and then
+  opens `b`, with no STOP, so the pump runs against closed valves. Written as one flow, it's stopped.
+- With a valve from `tank` to `header`, another from there to the trench, and the flow from `header`
+  written first, the supply valve opens first and closes last. NOTES.md says "Valves close from the
+  supply down, and open from the outlet up". So the earlier bug affects valves too.
+
+### Bug 2: a refusal blames a change that only closes valves
+
+    fluid seawater cleaner
+    incompatible cleaner with seawater
+    main intake carries seawater
+    main cip carries cleaner
+    drain trench air-gap
+    point filter gauge
+    valve feed XV-{unit}01 intake filter
+    valve dose XV-{unit}02 cip filter
+    valve waste XV-{unit}03 filter trench
+    valve root HV-{unit}04 filter gauge
+    locked-open root
+    unit 1
+    mode idle
+    mode producing
+      flow seawater from intake to trench
+    mode cleaning
+      flow cleaner from cip to trench
+    change producing to idle
+    change cleaning to producing
+
+**Right answer:** refuse line 19, `change cleaning to producing`, which is what lets seawater in on
+the cleaner. Without that line the plant is accepted. Without line 18 it's still refused.
+
+**What it did:** it refuses line 18, whose only steps are to close `feed` and `waste`. That sends the
+engineer to add a flush to the wrong change.
+
+    18: this change would join seawater left in 'filter' by producing to cleaner left in 'gauge' by
+    cleaning, through 'root'. Go by way of a mode that flushes it out
+
+It happens with no lock too, if the leftover is behind a pump. Of the 206 random plants that were
+refused for a change that joins fluids, 5 blamed a change to a mode with no flows.
+
+### Bug 3: flows that go the same way round a loop are said to run against each other
+
+    fluid cleaner
+    main day-tank carries cleaner
+    main loop-tank carries cleaner
+    drain trench air-gap
+    point discharge filter return
+    pump circ P-{unit}01 loop-tank discharge
+    valve inlet XV-{unit}01 discharge filter
+    valve recycle XV-{unit}02 filter return
+    valve back XV-{unit}03 return loop-tank
+    valve makeup XV-{unit}04 day-tank return
+    valve purge XV-{unit}05 filter trench
+    unit 1
+    mode cleaning
+      flow cleaner from loop-tank via circ recycle to loop-tank
+      flow cleaner from day-tank via loop-tank circ to trench
+
+**Right answer:** sheets, with all five valves open and the pump running. This is a recirculating
+clean with make-up and a purge. NOTES.md lets flows merge and split, and these two pass everything
+that they share in the same direction. It gets those sheets if the second flow is cut in two at
+`loop-tank`.
+
+**What it did:** it exits with 1, and names the pump, which both flows go through forward.
+
+    13: this mode's flows run against each other between 'loop-tank' and 'discharge'
+
+The test "flows can't each be upstream of the other" expects a refusal of this kind. If the owner
+wants one, it needs a reason that's true, and a line in NOTES.md.
+
+### For the owner to decide
+
+Each of these was run, and the worst are first.
+
+1. **Two `one-at-a-time` lines can leave two units waiting for each other for good.** In the first
+   example, add a mode `rinsing` with the flow of `flushing`. Ask only for the changes from producing
+   to flushing, to cleaning, to rinsing and back to producing. Give `one-at-a-time flushing rinsing`
+   and `one-at-a-time cleaning`. It's accepted. A unit may begin flushing while another is cleaning,
+   and then each one's only checklist waits for the other. The way out is to ignore a wait, which the
+   proofs suppose that nobody does. Should this be refused?
+2. **Turns that the units can never keep are accepted.** With `one-at-a-time producing flushing
+   cleaning`, the first example's four units get sheets, though a second unit has no mode to be in.
+   What's proved about the whole plant then covers no state at all.
+3. **On a ring of plain pipe, the order of the `pipe` lines decides whether two flows are "against each
+   other".** Pipe `n`, `e`, `s` and `w` in a ring, and run one flow from `n` to `s` and another from `e`
+   to `w`. Of the 24 orders of those four lines, 12 are accepted and 12 refused. The reason doesn't
+   suggest a `via`.
+4. **Some ordinary ways of writing are misread without a word.** `unit 1-4` is one unit, so nothing is
+   checked between units: the first example is then accepted without its `one-at-a-time` line.
+   `unit 1, 2, 3, 4` gives tags such as `XV-1,01`. `plant Gallery #2 North` loses `#2 North`, so two
+   galleries can get the same heading. All three show on the sheets.
