@@ -241,6 +241,31 @@ test "nor one that's declared below" with scenarios {
   )
 }
 
+const split_rinse: Str = embed "../test/cases/split-rinse.plant"
+const two_intakes: Str = embed "../test/cases/two-intakes.plant"
+const two_intakes_sheets: Str = embed "../test/cases/two-intakes.txt"
+
+fn expect_sheets(description: Str, expected: Str) {
+  with_plant(description, () => {
+    expect run_command("plant.txt") == CommandResult { stdout: expected }
+  })
+}
+
+test "a rinse spoils the flush tank, even if part of it goes to the cleaning return"
+    with scenarios {
+  expect_refused(
+    split_rinse,
+    line: 52,
+    reason: "this change would carry cleaner left in 'filter-top' by cleaning into 'flush-tank', "
+      + "whose flush-water is allowed to meet seawater. Go by way of a mode that flushes it to a drain",
+  )
+}
+
+test "a membrane's brine isn't supplied, so it may be there when the intake changes"
+    with scenarios {
+  expect_sheets(two_intakes, two_intakes_sheets)
+}
+
 // Replaces some of the example's words with others of its words, which gets further than random
 // text.
 test "a damaged description is drafted or refused, and never causes a panic" (
