@@ -73,8 +73,8 @@ pub spec fn wets(plant: Plant, lineup: Lineup, point: PointId) -> Bool {
   is_near_flow(plant, unit_alone(plant), plant.locked, lineup, point)
 }
 
-// Whether a lineup joins a point to a main of this fluid. A closed drain supplies nothing.
-pub spec fn is_supplied(plant: Plant, lineup: Lineup, point: PointId, fluid: FluidId) -> Bool {
+// Whether a lineup joins a point to a main of this fluid. A closed drain doesn't count.
+pub spec fn is_open_to(plant: Plant, lineup: Lineup, point: PointId, fluid: FluidId) -> Bool {
   any id: PointId, main in plant.points {
     main.kind == :main(fluid) and zones.are_joined(plant, lineup.open, id, point)
   }
@@ -91,9 +91,26 @@ pub spec fn is_left(
 ) -> Bool {
   mode = history.last() else return false
   lineup = lined_up.get(Int(mode)) else return false
-  (wets(plant, lineup, point) and is_supplied(plant, lineup, point, fluid))
+  (wets(plant, lineup, point) and is_open_to(plant, lineup, point, fluid))
     or (not flushes(plant, lineup, point)
       and is_left(plant, lined_up, history[..history.size - 1], point, fluid))
+}
+
+// The same, for just what one mode of the history left.
+pub spec fn is_left_by(
+  plant: Plant,
+  lined_up: [Lineup],
+  history: [ModeId],
+  left: Sample,
+  left_by: ModeId,
+) -> Bool {
+  mode = history.last() else return false
+  lineup = lined_up.get(Int(mode)) else return false
+  (mode == left_by
+      and wets(plant, lineup, left.point)
+      and is_open_to(plant, lineup, left.point, left.fluid))
+    or (not flushes(plant, lineup, left.point)
+      and is_left_by(plant, lined_up, history[..history.size - 1], left, left_by))
 }
 
 // Whether a fluid may be at a point while the last mode's valves are open. Flushing takes a while,
@@ -174,8 +191,44 @@ pub spec fn is_spoiled_by(plant: Plant, main: PointId, fluid: FluidId) -> Bool {
   }
 }
 
-// Whether the last change of a history carries a leftover into a main that it spoils. It doesn't
-// count if the new mode runs that fluid there anyway.
+// Whether a route passes a main of a fluid, and later the point or one that an open path inside the
+// unit joins to it.
+pub spec fn supplies(plant: Plant, lineup: Lineup, sample: Sample) -> Bool {
+  any route in lineup.routes {
+    any at in 0..route.parts.size { supplies_from(plant, lineup.open, route.parts, at, sample) }
+  }
+}
+
+pub spec fn supplies_from(
+  plant: Plant,
+  open: [LinkId],
+  parts: [Part],
+  at: Int,
+  sample: Sample,
+) -> Bool {
+  parts.get(at) is some(:point(id))
+    and plant.points.get(Int(id)) is some(main)
+    and main.kind == :main(sample.fluid)
+    and picks_up(plant, open, parts[at..], sample.point)
+}
+
+// Whether some of a leftover was supplied by the mode that left it.
+pub spec fn was_supplied(
+  plant: Plant,
+  lined_up: [Lineup],
+  history: [ModeId],
+  left: Sample,
+) -> Bool {
+  any left_by: ModeId {
+    is_left_by(plant, lined_up, history, left, left_by)
+      and lined_up.get(Int(left_by)) is some(lineup)
+      and supplies(plant, lineup, left)
+  }
+}
+
+// Whether the last change of a history carries a leftover into a main that it spoils. To be
+// excused, it has to be open to a main of its fluid in the new mode, and supplied again if it was
+// supplied.
 pub spec fn spoils_main(
   plant: Plant,
   lined_up: [Lineup],
@@ -189,7 +242,9 @@ pub spec fn spoils_main(
     and is_left(plant, lined_up, before_last(history), left.point, left.fluid)
     and carries_into(plant, lineup, left.point, main)
     and is_spoiled_by(plant, main, left.fluid)
-    and not is_supplied(plant, lineup, left.point, left.fluid)
+    and (not is_open_to(plant, lineup, left.point, left.fluid)
+      or (was_supplied(plant, lined_up, before_last(history), left)
+        and not supplies(plant, lineup, left)))
 }
 
 pub spec fn keeps_mains_clean(plant: Plant, lined_up: [Lineup]) -> Bool {

@@ -54,7 +54,7 @@ pub fn follow(plant: Plant, lineups: SideTable<ModeId, Lineup>) -> Leftovers {
         }
       }
 
-      put_in = supplies(plant, joined, point).map(fluid => Leftover { point, fluid, left_by })
+      put_in = joined_fluids(plant, joined, point).map(fluid => Leftover { point, fluid, left_by })
       prove every left: Leftover {
         if left.left_by == left_by
             and left.point == point
@@ -226,7 +226,7 @@ pub fn joined_inside(plant: Plant, open: [LinkId]) -> Zones {
 
 // The fluids of the mains that a point is joined to. A filter turns one fluid into another
 // somewhere along the way, so the pipes may hold the destination's as well as the source's.
-fn supplies(plant: Plant, joined: Zones, point: PointId) -> Set<FluidId> {
+fn joined_fluids(plant: Plant, joined: Zones, point: PointId) -> Set<FluidId> {
   claim every id: PointId, main in plant.points {
     if main.kind is :main(fluid) and zones.share_zone(joined, id, point) { result.has(fluid) }
   }

@@ -250,7 +250,8 @@ fn RandomPlant.lay_out_dosing_lines(edit self, edit rng: random.Rng) {
 }
 
 // Adds a way to rinse the dosing lines' `a` back to where the water came from, or on to another
-// main or the sewer, which may be pumped to that main.
+// main or the sewer, which may be pumped to that main. Part of a rinse that goes back may split off
+// to a dosing main, by the sewer.
 fn RandomPlant.lay_out_rinse(edit self, edit rng: random.Rng) {
   to = pick(edit rng, ["m4", "m5", "sewer"])
   if rng.below(2) == 0 { @connect("pump", ("sewer", "m5")) }
@@ -259,6 +260,11 @@ fn RandomPlant.lay_out_rinse(edit self, edit rng: random.Rng) {
   @modes["rinse"] = [["m4", inlet, outlet, to]]
   @modes["from-m4"] = [["m4", inlet, "sump"]]
   @turn_groups[0].push("rinse")
+  if to == "m4" and rng.below(2) == 0 {
+    @connect("valve", ("a", "sewer"))
+    @connect("pipe", ("sewer", pick(edit rng, mains[1..3])))
+    @modes["rinse"].push(["m4", inlet, "sewer"])
+  }
 }
 
 // Gives three junctions two blocks and a vent each. Seawater and acid get to `a` by one of them,

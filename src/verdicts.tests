@@ -30,8 +30,9 @@ type Routes = Map<Text, List<Way>>  // for each mode
 // The last test here covers those flows.
 type PipeRing {}
 
-// The fluid at each junction of a unit that has the valves of `mode` open.
-data UnitState { mode: Text, contents: List<(Text, Text)> }
+// The fluid at each junction of a unit that has the valves of `mode` open. `supplied` has what was
+// supplied by the mode that left it.
+data UnitState { mode: Text, contents: List<(Text, Text)> = [], supplied: List<(Text, Text)> = [] }
 
 // A connection that fluid can cross, either way.
 type Opening = (Text, Text)
@@ -203,7 +204,7 @@ fn RandomPlant.has_spilling_bleed(self, ways: [Way]) -> Bool {
 }
 
 // What a unit holds once its flows have run for a while.
-fn RandomPlant.flushed(self, routes: Routes, state: UnitState) -> List<(Text, Text)> {
+fn RandomPlant.flushed(self, routes: Routes, state: UnitState) -> UnitState {
   ways = routes[state.mode]
   swept = spread(ways.join([]), inside_unit(@pipes()))
   emptied = @bleeds
@@ -216,16 +217,30 @@ fn RandomPlant.flushed(self, routes: Routes, state: UnitState) -> List<(Text, Te
     sources.map(main => (copy junction, copy @fluid_in[main]))
   })
 
-  Set.of(kept + gained).keys().sorted()
+  supplied = state.supplied.filter(held => kept.has(held))
+    + gained.filter(((junction, fluid)) => @supplies(ways, junction, fluid))
+  UnitState {
+    mode: state.mode,
+    contents: Set.of(kept + gained).keys().sorted(),
+    supplied: Set.of(supplied).keys().sorted(),
+  }
+}
+
+fn RandomPlant.supplies(self, ways: [Way], junction: Text, fluid: Text) -> Bool {
+  joined = spread([junction], inside_unit(@openings(ways)))
+  ways.any(way => {
+    at = way.find_last_where(name => joined.has(name)) else return false
+    way[..at].any(name => random_plants.mains.has(name) and @fluid_in[name] == fluid)
+  })
 }
 
 fn RandomPlant.unit_states(self, routes: Routes) -> List<UnitState> {
-  var states = @modes.keys().map(mode => UnitState { mode, contents: [] }), next = 0
+  var states = @modes.keys().map(mode => UnitState { mode }), next = 0
   while next < states.size {
-    (mode, contents) = (copy states[next].mode, @flushed(routes, states[next]))
-    _ = states.push_unique(UnitState { mode, contents })
+    settled = @flushed(routes, states[next])
+    _ = states.push_unique(settled)
     for (from, to) in @changes {
-      if from == mode { _ = states.push_unique(UnitState { mode: to, contents }) }
+      if from == settled.mode { _ = states.push_unique(UnitState { ..settled, mode: to }) }
     }
 
     next += 1
@@ -310,8 +325,12 @@ fn RandomPlant.must_avoid(self, fluid: Text) -> Set<Text> {
 }
 
 fn RandomPlant.spoils_main(self, routes: Routes, state: UnitState) -> Bool {
-  own = @flushed(routes, UnitState { mode: state.mode, contents: [] })
-  state.contents.filter(held => not own.has(held)).any(((junction, fluid)) => {
+  own = @flushed(routes, UnitState { mode: state.mode })
+  strays = state.contents.filter(held => {
+    not if state.supplied.has(held) { own.supplied.has(held) } else { own.contents.has(held) }
+  })
+
+  strays.any(((junction, fluid)) => {
     @downstream_of(routes[state.mode], junction)
       .any(main => not @must_avoid(@fluid_in[main]).has_all(@must_avoid(fluid)))
   })

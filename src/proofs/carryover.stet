@@ -36,7 +36,7 @@ spec fn is_clean_change(
       if standing.is_opened_by(change, body)
           and histories.carries_into(plant, to, body.point, main)
           and histories.is_spoiled_by(plant, main, body.fluid) {
-        histories.is_supplied(plant, to, body.point, body.fluid)
+        histories.is_open_to(plant, to, body.point, body.fluid)
       }
     }
   }
@@ -76,10 +76,10 @@ proof fn pocket_goes_together(
 
   require zones.are_joined(alone, [], left.point, pocket)
   require histories.carries_into(plant, lineup, left.point, main)
-  require not histories.is_supplied(plant, lineup, left.point, left.fluid)
+  require not histories.is_open_to(plant, lineup, left.point, left.fluid)
 
   claim histories.carries_into(plant, lineup, pocket, main)
-  claim not histories.is_supplied(plant, lineup, pocket, left.fluid)
+  claim not histories.is_open_to(plant, lineup, pocket, left.fluid)
 
   // A junction that's joined to one inside the unit is joined to the other.
   zones.more_links_join(alone, [], alone, lineup.open, left.point, pocket)

@@ -80,7 +80,7 @@ proof fn pockets_share_stretches(plant: Plant, pockets: Zones, stretches: Zones)
 spec fn is_put_in(plant: Plant, lined_up: [Lineup], refilled: Refills, left: Leftover) -> Bool {
   wets(refilled, left.left_by, left.point)
     and lined_up.get(Int(left.left_by)) is some(lineup)
-    and histories.is_supplied(plant, lineup, left.point, left.fluid)
+    and histories.is_open_to(plant, lineup, left.point, left.fluid)
 }
 
 spec fn is_all_put_in(
@@ -161,7 +161,7 @@ proof fn left_fluid_stands(
 
   mode = history[history.size - 1]
   lineup = lined_up[Int(mode)]
-  if histories.wets(plant, lineup, point) and histories.is_supplied(plant, lineup, point, fluid) {
+  if histories.wets(plant, lineup, point) and histories.is_open_to(plant, lineup, point, fluid) {
     zones.more_links_join(histories.unit_alone(plant), [], plant, lineup.open, point, pocket)
     zones.joining_is_an_equivalence(plant, lineup.open)
     prove found.stands_after(history, Leftover { point: pocket, fluid, left_by: mode })
