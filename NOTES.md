@@ -16,7 +16,8 @@ None.
 6. A tag on my sheet means one valve or pump in the whole plant.
 7. If any of this can't be met, I get the reason and no sheets at all.
 8. No change carries a leftover into a main that's allowed to meet something that the leftover
-   mustn't, unless the new mode runs that fluid there anyway.
+   mustn't, unless the new mode would itself leave that fluid there. If the leftover was supplied by
+   the mode that left it, the new mode has to supply that fluid there too.
 9. At no step would one leaking valve join two fluids that I declared double-isolated.
 10. In every mode, a bleed is open if both its blocks are closed. At no step is it open together
     with one of them, unless a flow of the old or the new mode runs through it.
@@ -69,8 +70,7 @@ None.
 - In a change, a flow of the new mode picks up every leftover that an open path inside the unit joins
   to one of the unit's points on its route. It carries that into each main or closed drain that its
   route reaches after that point, and into every main that no valve shuts off from one of those. A
-  locked-open valve shuts nothing off. A fluid that the new mode would itself leave at that point
-  doesn't count.
+  locked-open valve shuts nothing off.
 - A leftover isn't followed beyond the flow that picks it up.
 - If a plant would both join incompatible fluids and spoil a main, the joining is the reason given.
   A wrong `bleed` line comes before any reason about routes or fluids, and a leak after all others.

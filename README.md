@@ -78,6 +78,12 @@ filter is rinsed back to the flush tank. A closed drain or an air gap may itself
 But a flow's own fluid is taken to become what its destination carries, as seawater becomes filtrate.
 So a mode that runs cleaner straight to the flush tank isn't refused for it.
 
+A mode *supplies* a fluid to a point if one of its routes passes a main of that fluid, and later that
+point or one that an open path inside the unit joins to it. A leftover that was supplied by the mode
+that left it is excused only if the new mode supplies that fluid there too. So it doesn't help to send
+part of the rinse to the cleaning tank. Any other leftover, such as a membrane's brine, is excused if
+the new mode joins it to a main of the same fluid, even a downstream one.
+
 A leftover isn't followed beyond the flow that picks it up. So these are both accepted, though
 cleaner could reach a tank:
 

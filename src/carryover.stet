@@ -8,24 +8,59 @@ import ./mixing
 import ./plant { Change, FluidId, LinkId, ModeId, Part, Plant, PointId, Problem }
 import ./zones { Outlets, Zones }
 
+// What each mode supplies to each of the unit's points.
+type Supplies = SideTable<ModeId, Set<Sample>>
+
 // Fails if a change carries a leftover into a main that's allowed to meet something that the
-// leftover mustn't. Only strays count: those whose fluid the new mode wouldn't itself leave there.
+// leftover mustn't. Only strays count: those that aren't excused.
 pub fn check_carryover(plant: Plant, lineups: SideTable<ModeId, Lineup>, standing: Leftovers) {
   proved require standing.accounts_for(plant, lineups.items)
   claim if succeeds { histories.keeps_mains_clean(plant, lineups.items) }
 
   sections = zones.sections_of(plant)
   outlets = zones.outlets_of(plant, sections)
+  supplies = Supplies.filled_by(lineups.items, lineup => supplied_by(plant, lineup))
   for at, change in plant.changes {
     invariant every done in plant.changes[..at] {
       is_clean_change(plant, lineups.items, standing, done)
     }
 
-    strays = standing.opened_by(change).filter(body => not standing.is_left_by(change.to, body))
+    strays =
+      standing.opened_by(change).filter(body => not is_excused(standing, supplies, change.to, body))
     check_routes(plant, sections, outlets, lineups[change.to], strays, change.line)
   }
 
   proof clean_changes_keep_mains_clean(plant, lineups.items, standing)
+}
+
+// A leftover is excused if the new mode would itself leave that fluid there. That takes no more
+// than being open to a downstream main of it, so one that was supplied has to be supplied again
+// too.
+fn is_excused(standing: Leftovers, supplies: Supplies, to: ModeId, body: Body) -> Bool {
+  sample = Sample { point: body.point, fluid: body.fluid }
+  was_supplied = body.origin is :leftover(left_by, _) and supplies[left_by].has(sample)
+  standing.is_left_by(to, body) and (not was_supplied or supplies[to].has(sample))
+}
+
+fn supplied_by(plant: Plant, lineup: Lineup) -> Set<Sample> {
+  claim every sample: Sample {
+    result.has(sample) == histories.supplies(plant, lineup, sample)
+  }
+
+  inside = leftovers.joined_inside(plant, lineup.open)
+  var supplied = Set<Sample>()
+  for route in lineup.routes {
+    for at, part in route.parts {
+      :point(id) = part else continue
+      :main(fluid) = plant.points[id].kind else continue
+      passed = zones_passed(plant, inside, route.parts[at..])
+      for point: PointId, _ in plant.points {
+        if passed.has(inside[point]) { supplied.add(Sample { point, fluid }) }
+      }
+    }
+  }
+
+  supplied
 }
 
 fn check_routes(
@@ -71,12 +106,16 @@ fn picked_up(plant: Plant, inside: Zones, parts: [Part], bodies: [Body]) -> List
     }
   }
 
-  passed = Set.of(parts.filter_map(part => {
+  passed = zones_passed(plant, inside, parts)
+  bodies.filter(body => passed.has(inside[body.point]))
+}
+
+// The zones of the junctions among these parts.
+fn zones_passed(plant: Plant, inside: Zones, parts: [Part]) -> Set<PointId> {
+  Set.of(parts.filter_map(part => {
     :point(id) = part else return none
     if plant.points[id].kind is :junction { inside[id] } else { none }
   }))
-
-  bodies.filter(body => passed.has(inside[body.point]))
 }
 
 fn check_delivery(plant: Plant, carried: [Body], outlets: [PointId], line: Int) {

@@ -62,6 +62,28 @@ test "a leftover is still carried after a mode that doesn't flush it" {
   expect refusal(plant + "change cleaning to idle").contains(into_tank)
 }
 
+const split_off = "flow flush-water from flush-tank via flush-inlet to cleaning-tank; "
+
+test "a supplied leftover is only excused if it's supplied again, whatever came between" {
+  plant = recirculated("")
+    + split_off
+    + each(
+      "change cleaning to rinsing",
+      "mode idle; change cleaning to idle; change idle to rinsing",
+    )
+  expect refusal(plant).contains(into_tank)
+
+  dosed = "flow cleaner from cleaning-tank via rinse-return to flush-tank; "
+  expect refusal(recirculated("") + dosed + "change cleaning to rinsing") == "not refused"
+}
+
+test "a leftover is supplied by any main on the route, and even behind a pump" {
+  spur = recirculated("point spur; pump p spur filter; valve fill flush-tank cleaning-tank")
+    .replace("cleaner from cleaning-tank", "flush-water from flush-tank via fill cleaning-tank")
+  expect refusal(spur + split_off + "change cleaning to flushing; change flushing to rinsing")
+    .contains("cleaner left in 'spur' by cleaning into 'flush-tank'")
+}
+
 test "a rinse picks up what stands behind a stopped pump, but not behind a closed valve" {
   dosed = recirculated("pump dosing-pump dosing-line filter")
     .replace("point filter", "point filter dosing-line")
