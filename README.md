@@ -167,9 +167,9 @@ These are proved, for every plant that the program accepts:
   fluids. [src/safety.stet](src/safety.stet) has both claims.
 - After any run of the requested changes, no flow carries a leftover into a main that's allowed to
   meet something that the leftover mustn't. This covers each main further along that flow's route,
-  and any that no valve can shut off from a main or closed drain there. It leaves out a leftover that
-  the new mode joins to a main of the same fluid, even a downstream one. So a rinse that splits
-  between the cleaning tank and the flush tank is accepted, though it carries cleaner into both.
+  and any that no valve can shut off from a main or closed drain there. It leaves out a leftover that's
+  excused: the new mode joins it to a main of the same fluid, and supplies it there if the mode that
+  left it did.
 - Each mode has a route for each of its flows. It opens just the valves that those routes pass, the
   locked-open ones, and each bleed whose blocks are both closed. It runs just the pumps that the routes
   pass. A change ends with every valve and pump as the new mode has it.

@@ -6,6 +6,7 @@ import ./leftovers { Body, Leftovers }
 import ./lineups { Lineup }
 import ./mixing
 import ./plant { Change, FluidId, LinkId, ModeId, Part, Plant, PointId, Problem }
+import ./routes { Route }
 import ./zones { Outlets, Zones }
 
 // What each mode supplies to each of the unit's points.
@@ -20,6 +21,7 @@ pub fn check_carryover(plant: Plant, lineups: SideTable<ModeId, Lineup>, standin
   sections = zones.sections_of(plant)
   outlets = zones.outlets_of(plant, sections)
   supplies = Supplies.filled_by(lineups.items, lineup => supplied_by(plant, lineup))
+  prove are_supplies(plant, lineups.items, supplies)
   for at, change in plant.changes {
     invariant every done in plant.changes[..at] {
       is_clean_change(plant, lineups.items, standing, done)
@@ -37,6 +39,24 @@ pub fn check_carryover(plant: Plant, lineups: SideTable<ModeId, Lineup>, standin
 // than being open to a downstream main of it, so one that was supplied has to be supplied again
 // too.
 fn is_excused(standing: Leftovers, supplies: Supplies, to: ModeId, body: Body) -> Bool {
+  claim every plant: Plant {
+    every lined_up: List<Lineup> {
+      if result
+          and standing.accounts_for(plant, lined_up)
+          and are_supplies(plant, lined_up, supplies)
+          and body.origin is :leftover(left_by, _) {
+        lined_up.get(Int(to)) is some(lineup)
+          and has_excuse(
+            plant,
+            lined_up,
+            lineup,
+            Sample { point: body.point, fluid: body.fluid },
+            left_by,
+          )
+      }
+    }
+  }
+
   sample = Sample { point: body.point, fluid: body.fluid }
   was_supplied = body.origin is :leftover(left_by, _) and supplies[left_by].has(sample)
   standing.is_left_by(to, body) and (not was_supplied or supplies[to].has(sample))
@@ -49,18 +69,50 @@ fn supplied_by(plant: Plant, lineup: Lineup) -> Set<Sample> {
 
   inside = leftovers.joined_inside(plant, lineup.open)
   var supplied = Set<Sample>()
-  for route in lineup.routes {
+  for index, route in lineup.routes {
+    invariant lists_supplies(plant, lineup.open, lineup.routes[..index], supplied)
+
+    spec earlier = supplied
     for at, part in route.parts {
+      invariant every sample: Sample {
+        supplied.has(sample)
+          == (earlier.has(sample) or any done in 0..at {
+            histories.supplies_from(plant, lineup.open, route.parts, done, sample)
+          })
+      }
+
       :point(id) = part else continue
       :main(fluid) = plant.points[id].kind else continue
-      passed = zones_passed(plant, inside, route.parts[at..])
-      for point: PointId, _ in plant.points {
-        if passed.has(inside[point]) { supplied.add(Sample { point, fluid }) }
-      }
+      reached = points_joined_to(plant, inside, route.parts[at..])
+      supplied.extend(reached.map(point => Sample { point, fluid }))
     }
   }
 
   supplied
+}
+
+// The points that share a zone with a junction among these parts.
+fn points_joined_to(plant: Plant, inside: Zones, parts: [Part]) -> List<PointId> {
+  claim every open: List<LinkId> {
+    every point: PointId {
+      if zones.are_zones(histories.unit_alone(plant), open, inside) {
+        result.has(point) == histories.picks_up(plant, open, parts, point)
+      }
+    }
+  }
+
+  passed = zones_passed(plant, inside, parts)
+  var joined = List<PointId>()
+  for point: PointId, _ in plant.points {
+    invariant every done: PointId {
+      joined.has(done)
+        == (Int(done) < point and inside.items.get(Int(done)) is some(zone) and passed.has(zone))
+    }
+
+    if passed.has(inside[point]) { joined.push(point) }
+  }
+
+  joined
 }
 
 fn check_routes(

@@ -194,6 +194,7 @@ pub spec fn is_spoiled_by(plant: Plant, main: PointId, fluid: FluidId) -> Bool {
 // Whether a route passes a main of a fluid, and later the point or one that an open path inside the
 // unit joins to it.
 pub spec fn supplies(plant: Plant, lineup: Lineup, sample: Sample) -> Bool {
+  opaque
   any route in lineup.routes {
     any at in 0..route.parts.size { supplies_from(plant, lineup.open, route.parts, at, sample) }
   }

@@ -143,30 +143,44 @@ spec fn Leftovers.stands_after(self, history: [ModeId], left: Leftover) -> Bool 
   is_unflushed(@refilled, history, left) and lists(@standing, left.left_by, left)
 }
 
+pub proof fn some_mode_left_it(plant: Plant, lined_up: [Lineup], history: [ModeId], left: Sample) {
+  require histories.is_left(plant, lined_up, history, left.point, left.fluid)
+  claim any left_by: ModeId {
+    histories.is_left_by(plant, lined_up, history, left, left_by)
+  }
+
+  if not histories.is_left_by(plant, lined_up, history, left, history[history.size - 1]) {
+    some_mode_left_it(plant, lined_up, history[..history.size - 1], left)
+    prove every left_by: ModeId {
+      if histories.is_left_by(plant, lined_up, history[..history.size - 1], left, left_by) {
+        histories.is_left_by(plant, lined_up, history, left, left_by)
+      }
+    }
+  }
+}
+
 proof fn left_fluid_stands(
   found: Leftovers,
   plant: Plant,
   lined_up: [Lineup],
   history: [ModeId],
-  point: PointId,
-  fluid: FluidId,
-  pocket: PointId,
+  sample: Sample,
+  left: Leftover,
 ) {
-  require found.accounts_for(plant, lined_up),
-    stands_for(plant, lined_up, found.refilled, pocket, point)
-  require histories.is_left(plant, lined_up, history, point, fluid)
-  claim any left_by: ModeId {
-    found.stands_after(history, Leftover { point: pocket, fluid, left_by })
-  }
+  require found.accounts_for(plant, lined_up), left.fluid == sample.fluid
+  require stands_for(plant, lined_up, found.refilled, left.point, sample.point)
+  require histories.is_left_by(plant, lined_up, history, sample, left.left_by)
+  claim found.stands_after(history, left)
 
-  mode = history[history.size - 1]
+  (mode, point) = (history[history.size - 1], sample.point)
   lineup = lined_up[Int(mode)]
-  if histories.wets(plant, lineup, point) and histories.is_open_to(plant, lineup, point, fluid) {
-    zones.more_links_join(histories.unit_alone(plant), [], plant, lineup.open, point, pocket)
+  if mode == left.left_by
+      and histories.wets(plant, lineup, point)
+      and histories.is_open_to(plant, lineup, point, left.fluid) {
+    zones.more_links_join(histories.unit_alone(plant), [], plant, lineup.open, point, left.point)
     zones.joining_is_an_equivalence(plant, lineup.open)
-    prove found.stands_after(history, Leftover { point: pocket, fluid, left_by: mode })
   } else {
-    left_fluid_stands(found, plant, lined_up, history[..history.size - 1], point, fluid, pocket)
+    left_fluid_stands(found, plant, lined_up, history[..history.size - 1], sample, left)
   }
 }
 
@@ -315,14 +329,22 @@ pub proof fn sample_has_body(
   claim any body: Body { found.is_body_of(plant, lined_up, history, sample, body) }
 
   (point, fluid, open) = (sample.point, sample.fluid, histories.open_after(lined_up, history))
-  if histories.is_left(plant, lined_up, histories.before_last(history), point, fluid) {
-    leftover_has_body(found, plant, lined_up, history, sample)
-    prove every body: Body {
-      if found.is_leftover_of(plant, history, sample, body) {
-        found.is_body_of(plant, lined_up, history, sample, body)
+  earlier = histories.before_last(history)
+  if histories.is_left(plant, lined_up, earlier, point, fluid) {
+    some_mode_left_it(plant, lined_up, earlier, sample)
+    prove every left_by: ModeId {
+      if histories.is_left_by(plant, lined_up, earlier, sample, left_by) {
+        any body: Body { found.is_body_of(plant, lined_up, history, sample, body) }
       }
     } by {
-      zones.more_links_join(histories.unit_alone(plant), [], plant, open, point, body.point)
+      leftover_has_body(found, plant, lined_up, history, sample, left_by)
+      prove every body: Body {
+        if found.is_leftover_of(plant, history, sample, left_by, body) {
+          found.is_body_of(plant, lined_up, history, sample, body)
+        }
+      } by {
+        zones.more_links_join(histories.unit_alone(plant), [], plant, open, point, body.point)
+      }
     }
   } else {
     // It's in a main, or has just come from one.
@@ -346,23 +368,25 @@ proof fn only_junctions_are_filled(
   plant: Plant,
   lined_up: [Lineup],
   history: [ModeId],
-  point: PointId,
-  fluid: FluidId,
+  left: Sample,
+  left_by: ModeId,
 ) {
-  require histories.is_left(plant, lined_up, history, point, fluid)
-  claim histories.is_junction(plant, point)
+  require histories.is_left_by(plant, lined_up, history, left, left_by)
+  claim histories.is_junction(plant, left.point)
 }
 
-// Whether a body is a leftover that the last change opens, with a sample's fluid and no valve
-// between the two.
+// Whether a body is a leftover of `left_by` that the last change opens, with a sample's fluid and
+// no valve between the two.
 pub spec fn Leftovers.is_leftover_of(
   self,
   plant: Plant,
   history: [ModeId],
   sample: Sample,
+  left_by: ModeId,
   body: Body,
 ) -> Bool {
-  body.origin is :leftover(_, _)
+  body.origin is :leftover(mode, _)
+    and mode == left_by
     and @is_in(plant, history, body)
     and body.fluid == sample.fluid
     and zones.are_joined(histories.unit_alone(plant), [], sample.point, body.point)
@@ -374,30 +398,26 @@ pub proof fn leftover_has_body(
   lined_up: [Lineup],
   history: [ModeId],
   sample: Sample,
+  left_by: ModeId,
 ) {
   spec earlier = histories.before_last(history)
 
   require found.accounts_for(plant, lined_up), histories.is_history(plant, history)
-  require histories.is_left(plant, lined_up, earlier, sample.point, sample.fluid)
+  require histories.is_left_by(plant, lined_up, earlier, sample, left_by)
 
-  claim any body: Body { found.is_leftover_of(plant, history, sample, body) }
+  claim any body: Body { found.is_leftover_of(plant, history, sample, left_by, body) }
 
-  only_junctions_are_filled(plant, lined_up, earlier, sample.point, sample.fluid)
+  only_junctions_are_filled(plant, lined_up, earlier, sample, left_by)
   prove every pocket: PointId {
     if stands_for(plant, lined_up, found.refilled, pocket, sample.point) {
-      any body: Body { found.is_leftover_of(plant, history, sample, body) }
+      any body: Body { found.is_leftover_of(plant, history, sample, left_by, body) }
     }
   } by {
-    left_fluid_stands(found, plant, lined_up, earlier, sample.point, sample.fluid, pocket)
-    prove every left_by: ModeId {
-      if found.stands_after(earlier, Leftover { point: pocket, fluid: sample.fluid, left_by }) {
-        any body: Body { found.is_leftover_of(plant, history, sample, body) }
-      }
-    } by {
-      if last_change(plant, history) is some(change) {
-        body = Body { point: pocket, fluid: sample.fluid, origin: :leftover(left_by, change) }
-        what_stands_is_listed(found, plant, earlier, left_as(body, left_by))
-      }
+    left = Leftover { point: pocket, fluid: sample.fluid, left_by }
+    left_fluid_stands(found, plant, lined_up, earlier, sample, left)
+    if last_change(plant, history) is some(change) {
+      body = Body { point: pocket, fluid: sample.fluid, origin: :leftover(left_by, change) }
+      what_stands_is_listed(found, plant, earlier, left_as(body, left_by))
     }
   }
 }
