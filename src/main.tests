@@ -266,6 +266,19 @@ test "a membrane's brine isn't supplied, so it may be there when the intake chan
   expect_sheets(two_intakes, two_intakes_sheets)
 }
 
+const standby_pump: Str = embed "../test/cases/standby-pump.plant"
+const standby_pump_sheets: Str = embed "../test/cases/standby-pump.txt"
+const two_branches: Str = embed "../test/cases/two-branches.plant"
+const two_branches_sheets: Str = embed "../test/cases/two-branches.txt"
+
+test "a booster stops while the pumps that feed its header are swapped" with scenarios {
+  expect_sheets(standby_pump, standby_pump_sheets)
+}
+
+test "a supply pump stops while its branches are swapped, and another runs on" with scenarios {
+  expect_sheets(two_branches, two_branches_sheets)
+}
+
 // Replaces some of the example's words with others of its words, which gets further than random
 // text.
 test "a damaged description is drafted or refused, and never causes a panic" (
