@@ -1,6 +1,7 @@
 // Works out everything that goes on the sheets, and refuses a plant that can't be run safely.
 import ./carryover
 import ./cavities
+import ./feeding
 import ./galleries
 import ./histories
 import ./leaks
@@ -63,15 +64,22 @@ pub fn draft(take plant: Plant) -> Draft {
 }
 
 // Whether some of a mode's flows run through a pump, and these steps leave every valve on them
-// open.
+// open, and on the flows in series with them.
 spec fn can_pump(plant: Plant, from: Lineup, done: [Step], pump: LinkId, lineup: Lineup) -> Bool {
-  lineup.passes(pump) and every route in lineup.routes {
-    every valve: LinkId {
-      if route.parts.has(:link(pump))
-          and route.parts.has(:link(valve))
-          and plant.link_is(valve, :valve) {
-        steps.is_open(from, done, valve)
-      }
+  lineup.passes(pump) and every valve: LinkId {
+    if plant.link_is(valve, :valve) and is_in_series(plant, lineup, pump, valve) {
+      steps.is_open(from, done, valve)
+    }
+  }
+}
+
+// Whether a link is on one of a pump's flows, on one that feeds those, or on one that they feed.
+spec fn is_in_series(plant: Plant, lineup: Lineup, pump: LinkId, link: LinkId) -> Bool {
+  any own, route in lineup.routes {
+    any other, other_route in lineup.routes {
+      route.parts.has(:link(pump))
+        and other_route.parts.has(:link(link))
+        and (own == other or feeding.are_in_series(plant, lineup.routes, own, other))
     }
   }
 }
@@ -140,12 +148,21 @@ pub fn Draft.steps_of(self, change: Change) -> List<Step> {
     }
   }
 
-  // No pump ever runs against a closed valve.
+  // No pump ever runs against a closed valve, or with its supply shut.
   claim every at in 0..=result.size {
     every pump: LinkId {
       if steps.is_running(from, result[..at], pump) {
         can_pump(@plant, from, result[..at], pump, from)
           or can_pump(@plant, from, result[..at], pump, to)
+      }
+    }
+  }
+
+  // A pump only runs right through a change if those in series with it do.
+  claim every pump in from.running {
+    every step in result {
+      if step.action is :stop and is_in_series(@plant, from, pump, step.link) {
+        result.has(Step { action: :stop, link: pump })
       }
     }
   }

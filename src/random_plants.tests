@@ -1,8 +1,9 @@
 // Makes small, tangled plants that are acceptable, but only just: additions are proposed at random,
 // and each is kept unless the plant is then refused.
 import random
-import ./drafts
+import ./drafts { Draft }
 import ./reader
+import ./routes { Route }
 
 // A pipe has no tag, and its name isn't in the description.
 pub data Connection { kind: Text, name: Text, tag: Text, ends: (Text, Text) }
@@ -21,6 +22,9 @@ pub data RandomPlant {
   turn_groups: List<List<Text>> = [],
   changes: List<(Text, Text)> = [],
 }
+
+// The names of the points and connections that a flow passes, by turns.
+pub type Way = List<Text>
 
 // Piping that's all random hardly ever has a double block and bleed. A `locked` plant begins as one
 // of the others.
@@ -73,6 +77,13 @@ pub fn RandomPlant.description(self) -> Text {
 
 pub fn RandomPlant.tag(self, unit: Str, link: Connection) -> Text {
   @own_tags.get((copy unit, copy link.name)) else link.tag.replace(`{unit}`, unit)
+}
+
+pub fn RandomPlant.way_of(self, draft: Draft, route: Route) -> Way {
+  route.parts.map(part => match part {
+    :point(id) => copy draft.plant.points[id].name
+    :link(id) => copy @connections[Int(id)].name
+  })
 }
 
 // Each unit has its own junctions.
@@ -206,6 +217,40 @@ pub fn ringed_plant(edit rng: random.Rng) -> RandomPlant {
   var flow: List<Text> = ["m1"]
   flow.extend(stops[..1 + rng.below(2)])
   plant.modes["run"] = [flow + ["m2"]]
+  plant
+}
+
+// A plant of one fluid, whose flows often meet at mains or go round in loops. Its running modes
+// have most of their flows in common, and there's a change from each mode to every other.
+pub fn headered_plant(edit rng: random.Rng) -> RandomPlant {
+  var plant = RandomPlant {
+    units: ["1"],
+    incompatible: [],
+    fluid_in: Map.of(mains + ["sewer"], name => (copy name, copy fluids[0])),
+  }
+
+  for _ in 0..14 {
+    ends = (pick(edit rng, junctions + plant.fluid_in.keys()), pick(edit rng, junctions + outlets))
+    kind = pick(edit rng, ["valve", "valve", "valve", "valve", "pump", "pump", "pipe"])
+    if ends.0 != ends.1 { plant.connect(kind, ends) }
+  }
+
+  plant.modes["idle"] = []
+  flows = List.filled_by(16, _ => plant.walked_flow(edit rng))
+  for mode in ["one", "two", "three"] {
+    plant.modes[mode] = []
+    for flow in flows {
+      if plant.modes[mode].size == 5 or rng.below(6) == 0 { continue }
+      plant.modes[mode].push(flow)
+      if not is_accepted(plant) { _ = plant.modes[mode].pop() }
+    }
+  }
+
+  for from in plant.modes.keys() {
+    rng.shuffle(edit plant.modes[from])
+    for to in plant.modes.keys().filter(to => to != from) { plant.changes.push((from, to)) }
+  }
+
   plant
 }
 

@@ -2,10 +2,9 @@
 // for the same kind of reason. The model is written from the rules, and shares no code with the
 // program: it lists every way that a flow could go, and every state that a unit could be in.
 import random
-import ./drafts { Draft }
-import ./random_plants { RandomPlant, Style, air_gaps, junctions, place, random_plant }
+import ./drafts
+import ./random_plants { RandomPlant, Style, Way, air_gaps, junctions, place, random_plant }
 import ./reader
-import ./routes { Route }
 import ./samples { refusal }
 
 type Verdict =
@@ -22,8 +21,6 @@ type Verdict =
   | main_spoiled
   | leak_mixes
 
-// The names of the points and connections that a flow passes, by turns.
-type Way = List<Text>
 type Routes = Map<Text, List<Way>>  // for each mode
 
 // The rules let a flow take either side of a ring of plain pipe, so they give no one verdict.
@@ -432,13 +429,6 @@ fn RandomPlant.run_program(self) -> (Verdict, List<List<Way>>) {
   }
 
   (:accepted, draft.lineups.items.map(lineup => lineup.routes.map(route => @way_of(draft, route))))
-}
-
-fn RandomPlant.way_of(self, draft: Draft, route: Route) -> Way {
-  route.parts.map(part => match part {
-    :point(id) => copy draft.plant.points[id].name
-    :link(id) => copy @connections[Int(id)].name
-  })
 }
 
 // Several leaks may qualify, so this checks that the one in the reason does.

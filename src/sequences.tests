@@ -1,0 +1,146 @@
+// Checks the steps of every change, on random plants whose flows meet at mains. The model is
+// written from the rules, and takes nothing but the routes from the program.
+import random
+import ./drafts
+import ./random_plants { RandomPlant, Way, air_gaps }
+import ./reader
+
+// Where one flow feeds another. `before` and `after` are their parts on each side of the main.
+data Handover { feeder: Int, fed: Int, before: Way, after: Way }
+
+// Each step is an action and the name of a valve or a pump.
+data Checklist { from: List<Way>, to: List<Way>, steps: List<(Text, Text)> }
+
+// All that these pairs lead to from `start`, which comes first.
+fn closure<T: Equal + Copy + Owned>(start: T, pairs: [(T, T)]) -> List<T> {
+  var reached: List<T> = [start], next = 0
+  while next < reached.size {
+    for (from, to) in pairs {
+      if from == reached[next] { _ = reached.push_unique(to) }
+    }
+
+    next += 1
+  }
+
+  reached
+}
+
+fn RandomPlant.named(self, kind: Str, way: [Text]) -> List<Text> {
+  way.filter(name => @connections.any(link => link.name == name and link.kind == kind))
+}
+
+// A main, with the pipes and points that count as part of it.
+fn RandomPlant.header(self, main: Text) -> List<Text> {
+  var pairs = List<(Text, Text)>()
+  for link in @connections.filter(link => link.kind == "pipe") {
+    for end in [link.ends.0, link.ends.1].filter(end => not air_gaps.has(end)) {
+      pairs.push((end, link.name))
+      pairs.push((link.name, end))
+    }
+  }
+
+  closure(main, pairs)
+}
+
+fn RandomPlant.handovers(self, ways: [Way]) -> List<Handover> {
+  var found = List<Handover>()
+  for feeder, first in ways {
+    for i, main in first {
+      if not @fluid_in.has(main) { continue }
+      header = Set.of(@header(main))
+      if header.has_all(Set.of(first[..i])) { continue }
+      for fed, second in ways {
+        for j, other in second {
+          if fed == feeder or not @fluid_in.has(other) or not header.has(other) { continue }
+          if header.has_all(Set.of(second[j..])) { continue }
+          if header.has_all(Set.of(first[i..])) or header.has_all(Set.of(second[..j])) {
+            found.push(Handover { feeder, fed, before: first[..i], after: second[j..] })
+          }
+        }
+      }
+    }
+  }
+
+  found
+}
+
+// For each pump that runs, its own ways, those that feed them and those that they feed.
+fn RandomPlant.relied_on(self, ways: [Way]) -> Map<Text, Set<Way>> {
+  onward = @handovers(ways).map(each => (each.feeder, each.fed))
+  backward = onward.map(((feeder, fed)) => (fed, feeder))
+  var found = Map<Text, Set<Way>>()
+  for own, way in ways {
+    for pump in @named("pump", way) {
+      flows = closure(own, onward) + closure(own, backward)
+      found.get_or_insert(pump, Set()).extend(flows.map(flow => copy ways[flow]))
+    }
+  }
+
+  found
+}
+
+fn RandomPlant.checklists(self) -> List<Checklist> {
+  draft = drafts.draft(reader.read_plant(@description()))
+  draft.plant.changes.map(change => Checklist {
+    from: draft.lineups[change.from].routes.map(route => @way_of(draft, route)),
+    to: draft.lineups[change.to].routes.map(route => @way_of(draft, route)),
+    steps: draft.steps_of(change)
+      .map(step => (copy step.action.name, copy draft.plant.links[step.link].name)),
+  })
+}
+
+fn Checklist.worked(self, action: Str) -> List<Text> {
+  @steps.filter(step => step.0 == action).map(step => copy step.1)
+}
+
+fn RandomPlant.expect_pumps_have_open_flows(self, change: Checklist) {
+  (before, after) = (@relied_on(change.from), @relied_on(change.to))
+  var on = Set.of(change.from.join([])), started = Set<Text>()
+  for (action, name) in change.steps {
+    if action is "open" | "start" { _ = on.add(name) } else { _ = on.swap_remove(name) }
+    if action == "start" { _ = started.add(name) }
+    for pump in @named("pump", on.keys()) {
+      ways = if started.has(pump) { after[pump] } else { before[pump] }
+      expect ways.all(way => @named("valve", way).all(valve => on.has(valve)))
+    }
+  }
+}
+
+// Returns how many pumps were stopped, though their own ways stayed the same.
+fn RandomPlant.expect_only_needed_stops(self, change: Checklist) -> Int {
+  (before, after) = (@relied_on(change.from), @relied_on(change.to))
+  var causes = List<(Text, Text)>()
+  for pump, ways in before {
+    if after.get(pump) != ways { causes.push(("change", pump)) }
+    for other in @named("pump", ways.keys().join([])) { causes.push((other, pump)) }
+  }
+
+  stopped = closure<Text>("change", causes)[1..].sorted()
+  expect change.worked("stop").sorted() == stopped
+  stopped.count(pump => {
+    Set.of(change.from.filter(way => way.has(pump)))
+      == Set.of(change.to.filter(way => way.has(pump)))
+  })
+}
+
+fn plant_for(seed: Int) -> RandomPlant {
+  var rng = random.new(seed)
+  random_plants.headered_plant(edit rng)
+}
+
+test "a pump runs only while the flows in series with its own are open, and isn't stopped needlessly" (
+  seed: u32,
+) {
+  plant = plant_for(seed)
+  for change in plant.checklists() {
+    plant.expect_pumps_have_open_flows(change)
+    _ = plant.expect_only_needed_stops(change)
+  }
+}
+
+test "many random plants stop a pump for the sake of another flow" {
+  plants = List.filled_by(40, seed => plant_for(seed))
+  expect plants.count(
+    plant => plant.checklists().any(change => plant.expect_only_needed_stops(change) > 0)
+  ) >= 20
+}
