@@ -23,6 +23,7 @@ None.
     with one of them, unless a flow of the old or the new mode runs through it.
 11. A locked-open valve is OPEN on every lineup sheet of every unit.
 12. No checklist tells anyone to move a locked-open valve.
+13. A pump runs only while the flows that feed it, and those it feeds, are open.
 
 ## Other rules
 
@@ -88,8 +89,6 @@ None.
 - Bleeds that were bleeding close after the old flows' valves, and those that will be open before the
   new flows' valves. They go in the order of their `bleed` lines, as do the rows that say that
   nothing is running from them.
-- A pump runs right through a change only if its routes stay the same, and those of the other pumps
-  on them do too. Otherwise it's stopped, and started again if the new mode needs it.
 - Tags that differ only in case, or in how an accent was typed, count as the same tag. Characters
   that merely look alike, such as O and 0 or two kinds of dash, are different. Names are
   case-sensitive.

@@ -96,6 +96,26 @@ A flush doesn't clear what stands behind a pump or a locked-open valve that it d
 a description gives no lengths, so a dead leg of plain pipe counts as flushed, however long it is.
 [NOTES.md](NOTES.md) has what else the program assumes about a plant, which a reviewer should read.
 
+### Flows that meet at a main
+
+    flow water from tank to header
+    flow water from header to trench
+
+Within a mode, one flow *feeds* another if it runs into a main or closed drain that the other runs out
+of, and either the first ends there or the second begins there. Mains and closed drains that plain
+pipe joins count as one, even if that pipe passes one of the unit's points. Feeding carries on through
+further flows.
+
+A pump runs right through a change only if its own routes, those that feed them and those that they
+feed are the same in both modes, and no pump on any of them is stopped. Otherwise it's stopped, and
+started again if the new mode needs it. Unrelated pumps run on.
+
+- A description gives no levels, so a tank is treated like a header. A pump that draws from a full
+  tank is stopped while the flow that fills it changes.
+- Two flows that both just pass through a main don't feed each other.
+- Feeding is within one unit's mode. If one unit draws from a main that another fills, their sheets
+  don't wait for each other. And a shared pump stays on for as long as another unit is using it.
+
 ### Double block and bleed
 
     valve cleaner-outer XV-{unit}41 cleaning-supply cleaner-spool

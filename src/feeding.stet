@@ -1,8 +1,14 @@
 // Which of a mode's flows feed which. They meet at a header: a main or a closed drain, together
 // with any others that plain pipe joins to it.
-import ./plant { Link, Part, Plant }
+import graph
+import ./plant { Link, LinkId, Part, Plant, PointId }
 import ./routes { Route }
 import ./zones
+
+// A flow at a header, which may be where it begins or ends. `flow` is its position in the mode.
+pub data Visit { flow: Int, header: PointId, begins: Bool, ends: Bool }
+
+pub data Feed { feeder: Visit, fed: Visit }
 
 // The plant with a valve in place of each pump.
 spec fn plain_pipes(plant: Plant) -> Plant {
@@ -55,4 +61,55 @@ pub spec fn are_in_series(plant: Plant, traced: [Route], a: Int, b: Int) -> Bool
       and ((chain.flows[0] == a and chain.flows[chain.flows.size - 1] == b)
         or (chain.flows[0] == b and chain.flows[chain.flows.size - 1] == a))
   }
+}
+
+pub fn feeds_among(plant: Plant, traced: [Route]) -> List<Feed> {
+  headers = zones.zones_of(plant.without_pumps(), [])
+  var visits = Set<Visit>()
+  for flow, route in traced { visits.extend(visits_of(plant, headers, flow, route.parts)) }
+
+  visits.keys()
+    .flat_map(feeder => visits.keys()
+      .filter(fed => hands_over(feeder, fed))
+      .map(fed => Feed { feeder, fed }))
+}
+
+fn hands_over(feeder: Visit, fed: Visit) -> Bool {
+  feeder.header == fed.header and not feeder.begins and not fed.ends and (feeder.ends or fed.begins)
+}
+
+fn visits_of(plant: Plant, headers: zones.Zones, flow: Int, parts: [Part]) -> List<Visit> {
+  var visits = List<Visit>()
+  for at, part in parts {
+    :point(id) = part else continue
+    if plant.points[id].fluid() is none { continue }
+    visits.push(Visit {
+      flow,
+      header: headers[id],
+      begins: stays_in_header(plant, parts[..at]),
+      ends: stays_in_header(plant, parts[at..]),
+    })
+  }
+
+  visits
+}
+
+fn stays_in_header(plant: Plant, parts: [Part]) -> Bool {
+  not parts.any(
+    part => plant.is_device(part) or (part is :point(id) and plant.points[id].kind is :air_gap)
+  )
+}
+
+// For each route, the pumps that are on it, on a route that feeds it, or on one that it feeds.
+pub fn pumps_in_series(traced: [Route], found: [Feed]) -> List<Set<LinkId>> {
+  onward = found.map(feed => (feed.feeder.flow, feed.fed.flow))
+  backward = found.map(feed => (feed.fed.flow, feed.feeder.flow))
+  List.filled_by(traced.size, flow => {
+    in_series = reached_from(flow, onward) + reached_from(flow, backward)
+    Set.of(in_series.flat_map(other => traced[other].pumps))
+  })
+}
+
+fn reached_from(start: Int, pairs: [(Int, Int)]) -> List<Int> {
+  graph.reachable([start], flow => pairs.filter(pair => pair.0 == flow).map(pair => pair.1)).keys()
 }

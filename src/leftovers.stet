@@ -6,7 +6,7 @@ import graph
 import ./histories { History, Sample }
 import ./lineups { Lineup }
 import ./mixing
-import ./plant { Change, FluidId, Link, LinkId, ModeId, Part, Plant, PointId, Problem }
+import ./plant { Change, FluidId, LinkId, ModeId, Part, Plant, PointId, Problem }
 import ./zones { Zones }
 
 // Fluid that the mode `left_by` put in a pocket of the unit, whose first junction is `point`.
@@ -118,10 +118,7 @@ pub fn pockets_of(plant: Plant) -> Zones {
   claim are_pockets(plant, result)
 
   // A pump ends a pocket just as a valve does.
-  links =
-    plant.links.map(link => if link.kind is :pump { Link { ..link, kind: :valve } } else { link })
-  pipes = Plant { ..plant, links }
-  pockets = joined_inside(pipes, [])
+  pockets = joined_inside(plant.without_pumps(), [])
   proof pockets_are_inside_stretches(plant, pockets)
   pockets
 }

@@ -4,6 +4,7 @@ part proofs/lineups
 import graph
 import ./cavities
 import ./containment
+import ./feeding
 import ./histories
 import ./plant { Bleed, Flow, LinkId, Mode, Part, Plant, PointId, Problem }
 import ./routes { Route }
@@ -19,6 +20,8 @@ pub type Lineup {
   pub readonly locked: List<LinkId>,
   pub readonly open: List<LinkId>,
   pub readonly running: List<LinkId>,
+  // For each route, the pumps that need it: its own, and those of the routes in series with it.
+  pub readonly needed_by: List<Set<LinkId>>,
 }
   claim every id: LinkId {
     @open.has(id)
@@ -123,11 +126,13 @@ pub fn line_up(plant: Plant, mode: Mode) -> Lineup {
   bleeds = bleeding.map(bleed => bleed.valve)
   check_locked_bleeds(plant, mode, carrying)
 
+  feeds = feeding.feeds_among(plant, traced)
   var ranks = Map<LinkId, Int>()
   for rank, id in upstream_first(plant, mode, traced) + bleeds + plant.locked { ranks[id] = rank }
   Lineup {
     open: in_order(held_open + bleeds, ranks),
     running: in_order(traced.flat_map(route => route.pumps), ranks),
+    needed_by: feeding.pumps_in_series(traced, feeds),
     routes: traced,
     bleeding,
     locked: plant.locked,

@@ -99,3 +99,9 @@ pub fn Plant.is_device(self, part: Part) -> Bool {
 pub fn Plant.turn_group(self, mode: ModeId) -> read List<ModeId>? {
   @turn_groups.first_where(group => group.has(mode))
 }
+
+// The plant with a valve in place of each pump, so that only plain pipe joins its points.
+pub fn Plant.without_pumps(self) -> Plant {
+  links = @links.map(link => if link.kind is :pump { Link { ..link, kind: :valve } } else { link })
+  Plant { ..self, links }
+}

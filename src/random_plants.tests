@@ -229,18 +229,12 @@ pub fn headered_plant(edit rng: random.Rng) -> RandomPlant {
     fluid_in: Map.of(mains + ["sewer"], name => (copy name, copy fluids[0])),
   }
 
-  for _ in 0..14 {
-    ends = (pick(edit rng, junctions + plant.fluid_in.keys()), pick(edit rng, junctions + outlets))
-    kind = pick(edit rng, ["valve", "valve", "valve", "valve", "pump", "pump", "pipe"])
-    if ends.0 != ends.1 { plant.connect(kind, ends) }
-  }
-
   plant.modes["idle"] = []
-  flows = List.filled_by(16, _ => plant.walked_flow(edit rng))
+  flows = List.filled_by(8, _ => plant.lay_out_flow(edit rng))
   for mode in ["one", "two", "three"] {
     plant.modes[mode] = []
     for flow in flows {
-      if plant.modes[mode].size == 5 or rng.below(6) == 0 { continue }
+      if rng.below(4) == 0 { continue }
       plant.modes[mode].push(flow)
       if not is_accepted(plant) { _ = plant.modes[mode].pop() }
     }
@@ -252,6 +246,29 @@ pub fn headered_plant(edit rng: random.Rng) -> RandomPlant {
   }
 
   plant
+}
+
+// Makes up a flow, and adds any piping that it lacks. It may come back to where it began.
+fn RandomPlant.lay_out_flow(edit self, edit rng: random.Rng) -> List<Text> {
+  (from, to) = (pick(edit rng, mains), pick(edit rng, outlets))
+  var others = (junctions + @fluid_in.keys()).filter(point => point != from and point != to)
+  rng.shuffle(edit others)
+
+  var flow: List<Text> = [from]
+  flow.extend(others[..rng.below(3) + if from == to { 1 } else { 0 }])
+  flow.push(to)
+  for at in reverse 1..flow.size {
+    ends = (copy flow[at - 1], copy flow[at])
+    if not @connections.any(link => link.ends == ends) {
+      kind = pick(edit rng, ["valve", "valve", "valve", "pump", "pump", "pipe"])
+      @connect(kind, ends)
+    }
+
+    link = @connections.first_where(link => link.ends == ends) else panic("it's been added")
+    if link.kind != "pipe" { flow.insert(at, link.name) }
+  }
+
+  flow
 }
 
 fn RandomPlant.device_names(self) -> List<Text> {

@@ -134,24 +134,26 @@ fn steps_for(action: Action, links: [LinkId], left_alone: [LinkId]) -> List<Step
   links.filter(link => not left_alone.has(link)).map(link => Step { action, link })
 }
 
-// The pumps that can run right through a change. Each has the same routes in both modes, and so do
-// the other pumps on them, or it could be left to run dry.
+// The pumps that can run right through a change. Each needs the same routes in both modes, and so
+// do the other pumps on those, or it could be left with no supply or no outlet.
 fn steady_pumps(from: Lineup, to: Lineup) -> List<LinkId> {
   claim every pump in result { from.running.has(pump) and keeps_routes(pump, from, to) }
 
   var steady =
     from.running.filter(pump => keeps_routes(pump, from, to) and keeps_routes(pump, to, from))
   loop {
-    supported = steady.filter(pump => from.routes.all(route => {
-      not route.pumps.has(pump) or route.pumps.all(other => steady.has(other))
-    }))
+    supported = steady.filter(pump => every at, route in from.routes {
+      not from.needed_by[at].has(pump) or route.pumps.all(other => steady.has(other))
+    })
 
     if supported.size == steady.size { return steady }
     steady = supported
   }
 }
 
-// Whether `other` has all of the pump's routes in `lineup`.
+// Whether `other` has all the routes that the pump needs in `lineup`.
 fn keeps_routes(pump: LinkId, lineup: Lineup, other: Lineup) -> Bool {
-  lineup.routes.all(route => not route.pumps.has(pump) or other.routes.has(route))
+  every at, route in lineup.routes {
+    not lineup.needed_by[at].has(pump) or other.routes.has(route)
+  }
 }

@@ -80,3 +80,45 @@ test "a bleed that a flow runs through moves with the flow's valves, and not wit
   expect change(plant, 1, 2) == "close outer"
   expect change(plant, 2, 0) == "close vent-a, close vent-b, open inner, open middle, open outer"
 }
+
+// `supply` fills the header from the tank, and `booster` draws from `branch`.
+const headers = """
+  fluid sea; main tank carries sea; main header carries sea; main branch carries sea; unit 1
+  drain north air-gap; drain south air-gap; valve spill header south; pump booster branch north;
+  """
+
+// The change from a mode with some flows to one that has another too.
+fn adding(piping: Str, flows: Str, added: Str) -> Text {
+  change(sketch(headers + "{piping}; mode a; {flows}; mode b; {flows}; {added}"), 0, 1)
+}
+
+const boosted = "flow sea from tank to header; flow sea from branch to north"
+const spilled = "flow sea from header to south"
+
+test "a branch only stops for another branch's sake if they share a supply pump" {
+  piped = each("pipe header branch", "point tee; pipe header tee; pipe tee branch")
+  expect adding("valve supply tank header; {piped}", boosted, spilled) == "open spill"
+  expect adding("pump supply tank header; {piped}", boosted, spilled)
+    == "stop booster, stop supply, open spill, start supply, start booster"
+}
+
+test "feeding carries on through a flow that has no pump" {
+  piping = "valve supply tank header; valve cross header branch"
+  crossed = "flow sea from header to branch; flow sea from branch to north"
+  expect adding(piping, crossed, "flow sea from tank to header")
+    == "stop booster, open supply, start booster"
+}
+
+test "flows that both begin at a header, or both pass it, don't feed each other" {
+  piping = "valve supply tank header; pipe header branch"
+  source = each("header", "tank via header")
+  expect adding(piping, "flow sea from {source} to north", "flow sea from {source} to south")
+    == "open spill"
+}
+
+test "a flow that ends at a closed drain feeds one that's pumped out of it" {
+  piping =
+    "drain sewer carries sea; valve x tank sewer; valve y header sewer; pump lift sewer north"
+  expect adding(piping, "flow sea from tank via sewer to north", "flow sea from header to sewer")
+    == "stop lift, open y, start lift"
+}
