@@ -279,6 +279,19 @@ test "a supply pump stops while its branches are swapped, and another runs on" w
   expect_sheets(two_branches, two_branches_sheets)
 }
 
+const booster_first: Str = embed "../test/cases/booster-first.plant"
+const booster_first_sheets: Str = embed "../test/cases/booster-first.txt"
+const two_flow_loop: Str = embed "../test/cases/two-flow-loop.plant"
+const two_flow_loop_sheets: Str = embed "../test/cases/two-flow-loop.txt"
+
+test "a booster starts after its supply, even if its flow is written first" with scenarios {
+  expect_sheets(booster_first, booster_first_sheets)
+}
+
+test "of two flows that feed each other, the earlier counts as the feeder" with scenarios {
+  expect_sheets(two_flow_loop, two_flow_loop_sheets)
+}
+
 // Replaces some of the example's words with others of its words, which gets further than random
 // text.
 test "a damaged description is drafted or refused, and never causes a panic" (
