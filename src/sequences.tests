@@ -123,6 +123,65 @@ fn RandomPlant.expect_only_needed_stops(self, change: Checklist) -> Int {
   })
 }
 
+// Pairs of connections, with the upstream one first.
+type Pairs = List<(Text, Text)>
+
+fn RandomPlant.pairs(self, before: [Text], after: [Text]) -> Pairs {
+  later = @connections.filter(link => after.has(link.name))
+  @connections
+    .filter(link => before.has(link.name))
+    .flat_map(a => later.map(b => (copy a.name, copy b.name)))
+}
+
+// What each flow and each handover asks for, from the highest rank to the lowest.
+fn RandomPlant.ranked_orders(self, ways: [Way]) -> List<Pairs> {
+  own = ways.map(way => List.filled_by(way.size, at => @pairs(way[..at], [way[at]])).join([]))
+  handovers = @handovers(ways)
+  own + [true, false].map(is_earlier => {
+    handovers
+      .filter(each => (each.feeder < each.fed) == is_earlier)
+      .flat_map(each => @pairs(each.before, each.after))
+  })
+}
+
+// A pair may only give way to orders that rank at least as high.
+fn RandomPlant.binding_pairs(self, ways: [Way]) -> Pairs {
+  var asked = Pairs(), binding = Pairs()
+  for order in @ranked_orders(ways) {
+    asked = Set.of(asked + order).keys()
+    binding += Set.of(order).keys().filter(((a, b)) => not closure(b, asked).has(a))
+  }
+
+  binding
+}
+
+fn expect_in_order(names: [Text], pairs: Pairs) {
+  for (a, b) in pairs {
+    if names.find(a) is some(first) and names.find(b) is some(second) { expect first < second }
+  }
+}
+
+fn RandomPlant.expect_steps_in_order(self, change: Checklist) {
+  (before, after) = (@binding_pairs(change.from), @binding_pairs(change.to))
+  expect_in_order(change.worked("stop").reversed(), before)
+  expect_in_order(change.worked("close"), before)
+  expect_in_order(change.worked("open").reversed(), after)
+  expect_in_order(change.worked("start"), after)
+
+  // No pump runs while one that's upstream of it is stopped.
+  var running = Set.of(@named("pump", change.from.join([])))
+  for (action, name) in change.steps {
+    if action == "stop" {
+      _ = running.swap_remove(name)
+      expect not before.any(((a, b)) => a == name and running.has(b))
+    } else if action == "start" {
+      suppliers = after.filter(pair => pair.1 == name).map(pair => copy pair.0)
+      expect @named("pump", suppliers).all(pump => running.has(pump))
+      _ = running.add(name)
+    }
+  }
+}
+
 fn plant_for(seed: Int) -> RandomPlant {
   var rng = random.new(seed)
   random_plants.headered_plant(edit rng)
@@ -143,4 +202,9 @@ test "many random plants stop a pump for the sake of another flow" {
   expect plants.count(
     plant => plant.checklists().any(change => plant.expect_only_needed_stops(change) > 0)
   ) >= 20
+}
+
+test "steps go in the order of the flows, however their lines are ordered" (seed: u32) {
+  plant = plant_for(seed)
+  for change in plant.checklists() { plant.expect_steps_in_order(change) }
 }
