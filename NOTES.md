@@ -2,7 +2,9 @@
 
 ## Open questions about the spec
 
-None.
+- Where three or more flows feed each other in a ring, and aren't written in that order, which of them
+  does "the earlier `flow` line counts as the feeder" put first? We begin at the earliest line and
+  follow the fluid round, so that just one pump starts before its supply.
 
 ## Rules that must always hold
 
@@ -24,6 +26,7 @@ None.
 11. A locked-open valve is OPEN on every lineup sheet of every unit.
 12. No checklist tells anyone to move a locked-open valve.
 13. A pump runs only while the flows that feed it, and those it feeds, are open.
+14. Outside a loop, no pump runs while a feeding flow's upstream pump is stopped.
 
 ## Other rules
 

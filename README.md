@@ -110,6 +110,12 @@ A pump runs right through a change only if its own routes, those that feed them 
 feed are the same in both modes, and no pump on any of them is stopped. Otherwise it's stopped, and
 started again if the new mode needs it. Unrelated pumps run on.
 
+Valves close from the supply down, and open from the outlet up. Pumps start from the supply down, and
+stop in the opposite order. Where one flow feeds another, everything on the first up to that main is
+upstream of everything on the second after it, however the lines are ordered.
+
+These rules have limits:
+
 - A description gives no levels, so a tank is treated like a header. A pump that draws from a full
   tank is stopped while the flow that fills it changes.
 - Two flows that both just pass through a main don't feed each other.
@@ -232,8 +238,7 @@ These are only tested:
 - The rest of what a `bleed` line has to meet, and that a reason names the right valve and mode.
 - The sharing of a pump among units.
 - That a route is the shortest, that ties and opposed flows are refused, and the order among the
-  valves, or the pumps, that a change works. Pumps in series can be put in the wrong order if no one
-  flow passes both: see [REVIEWS.md](REVIEWS.md).
+  valves, or the pumps, that a change works.
 - Accepting plants that are safe.
 
 Besides examples, the tests make random plants and compare the program with two separate models. One

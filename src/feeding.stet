@@ -5,8 +5,9 @@ import ./plant { Link, LinkId, Part, Plant, PointId }
 import ./routes { Route }
 import ./zones
 
-// A flow at a header, which may be where it begins or ends. `flow` is its position in the mode.
-pub data Visit { flow: Int, header: PointId, begins: Bool, ends: Bool }
+// A flow at a header, which may be where it begins or ends. `flow` is its position in the mode, and
+// `passed` counts the valves and pumps that it has been through.
+pub data Visit { flow: Int, header: PointId, passed: Int, begins: Bool, ends: Bool }
 
 pub data Feed { feeder: Visit, fed: Visit }
 
@@ -86,6 +87,7 @@ fn visits_of(plant: Plant, headers: zones.Zones, flow: Int, parts: [Part]) -> Li
     visits.push(Visit {
       flow,
       header: headers[id],
+      passed: parts[..at].count(earlier => plant.is_device(earlier)),
       begins: stays_in_header(plant, parts[..at]),
       ends: stays_in_header(plant, parts[at..]),
     })

@@ -6,6 +6,7 @@ import ./cavities
 import ./containment
 import ./feeding
 import ./histories
+import ./ordering
 import ./plant { Bleed, Flow, LinkId, Mode, Part, Plant, PointId, Problem }
 import ./routes { Route }
 import ./zones
@@ -125,10 +126,14 @@ pub fn line_up(plant: Plant, mode: Mode) -> Lineup {
   bleeding = plant.bleeds.filter(bleed => not bleed.blocks.any(block => held_open.has(block)))
   bleeds = bleeding.map(bleed => bleed.valve)
   check_locked_bleeds(plant, mode, carrying)
+  check_directions(plant, mode, traced)
 
   feeds = feeding.feeds_among(plant, traced)
   var ranks = Map<LinkId, Int>()
-  for rank, id in upstream_first(plant, mode, traced) + bleeds + plant.locked { ranks[id] = rank }
+  for rank, id in ordering.upstream_first(plant, traced, feeds) + bleeds + plant.locked {
+    ranks[id] = rank
+  }
+
   Lineup {
     open: in_order(held_open + bleeds, ranks),
     running: in_order(traced.flat_map(route => route.pumps), ranks),
@@ -175,9 +180,8 @@ fn in_order(ids: [LinkId], ranks: Map<LinkId, Int>) -> List<LinkId> {
   ordered
 }
 
-// The links of all the routes, each once, and after every link that's before it on any route.
-// There's no such order if flows oppose each other, and then this fails.
-fn upstream_first(plant: Plant, mode: Mode, traced: [Route]) -> List<LinkId> {
+// Fails if flows oppose each other.
+fn check_directions(plant: Plant, mode: Mode, traced: [Route]) {
   var inlets = Map<LinkId, Part>(), feeds = List<(LinkId, LinkId)>()
   for route in traced {
     var previous: LinkId? = none
@@ -190,9 +194,8 @@ fn upstream_first(plant: Plant, mode: Mode, traced: [Route]) -> List<LinkId> {
     }
   }
 
-  match graph.dependency_order(inlets.keys(), feeds) {
-    :sorted(order) => order
-    :cycle(ring) => fail opposed(plant, mode, ring[0])
+  if graph.dependency_order(inlets.keys(), feeds) is :cycle(ring) {
+    fail opposed(plant, mode, ring[0])
   }
 }
 

@@ -7,6 +7,10 @@ import ./zones
 // `parts` has each point and link from source to destination. The other lists are in that order.
 pub data Route { parts: List<Part>, valves: List<LinkId>, pumps: List<LinkId> }
 
+pub fn Route.links(self) -> List<LinkId> {
+  @parts.filter_map(part => if part is :link(id) { id } else { none })
+}
+
 // `tie` says where the first choice between equally short ways was made.
 type Attempt =
   | found(parts: List<Part>, tie: Tie?)
