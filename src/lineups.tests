@@ -39,15 +39,12 @@ test "flows can't use a valve in opposite directions" {
   }
 }
 
-test "flows can't each be upstream of the other" {
+test "flows that go the same way round a loop aren't opposed, and the earlier keeps its order" {
   plant = sketch("""
     fluid sea; main east carries sea; main west carries sea; valve x east west; valve y west east
     unit 1; mode run; flow sea from east via x west y to east; flow sea from west via y east x to west
     """)
-  expect positions(plant, 0) fails Problem {
-    message: "this mode's flows run against each other between 'east' and 'west'",
-    ..,
-  }
+  expect positions(plant, 0) == ("x y", "")
 }
 
 const double_block = """

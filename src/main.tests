@@ -292,6 +292,13 @@ test "of two flows that feed each other, the earlier counts as the feeder" with 
   expect_sheets(two_flow_loop, two_flow_loop_sheets)
 }
 
+const purged_loop: Str = embed "../test/cases/purged-loop.plant"
+const purged_loop_sheets: Str = embed "../test/cases/purged-loop.txt"
+
+test "a loop with make-up and a purge gets its sheets" with scenarios {
+  expect_sheets(purged_loop, purged_loop_sheets)
+}
+
 // Replaces some of the example's words with others of its words, which gets further than random
 // text.
 test "a damaged description is drafted or refused, and never causes a panic" (
