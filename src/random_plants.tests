@@ -86,6 +86,10 @@ pub fn RandomPlant.way_of(self, draft: Draft, route: Route) -> Way {
   })
 }
 
+pub fn RandomPlant.devices(self, way: Way) -> List<Text> {
+  way.filter(name => @connections.any(link => link.name == name and link.kind != "pipe"))
+}
+
 // Each unit has its own junctions.
 pub fn place(unit: Str, point: Str) -> Text {
   if junctions.has(point) { "{point}/{unit}" } else { point }
@@ -222,7 +226,7 @@ pub fn ringed_plant(edit rng: random.Rng) -> RandomPlant {
 
 // A plant of one fluid, whose flows often meet at mains or go round in loops. Its running modes
 // have most of their flows in common, and there's a change from each mode to every other.
-pub fn headered_plant(edit rng: random.Rng) -> RandomPlant {
+pub fn headered_plant(edit rng: random.Rng, accepts: fn(RandomPlant) -> Bool) -> RandomPlant {
   var plant = RandomPlant {
     units: ["1"],
     incompatible: [],
@@ -230,13 +234,14 @@ pub fn headered_plant(edit rng: random.Rng) -> RandomPlant {
   }
 
   plant.modes["idle"] = []
-  flows = List.filled_by(8, _ => plant.lay_out_flow(edit rng))
+  var flows = List.filled_by(6, _ => plant.lay_out_flow(edit rng))
+  for _ in 0..2 { flows.push(plant.lay_out_rejoining_flow(edit rng, flows)) }
   for mode in ["one", "two", "three"] {
     plant.modes[mode] = []
     for flow in flows {
       if rng.below(4) == 0 { continue }
       plant.modes[mode].push(flow)
-      if not is_accepted(plant) { _ = plant.modes[mode].pop() }
+      if not accepts(plant) { _ = plant.modes[mode].pop() }
     }
   }
 
@@ -256,7 +261,26 @@ fn RandomPlant.lay_out_flow(edit self, edit rng: random.Rng) -> List<Text> {
 
   var flow: List<Text> = [from]
   flow.extend(others[..rng.below(3) + if from == to { 1 } else { 0 }])
-  flow.push(to)
+  @lay_out_along(edit rng, flow + [to])
+}
+
+// Makes up a flow that joins a loop at its last point and goes on round, if there's a loop.
+fn RandomPlant.lay_out_rejoining_flow(
+  edit self,
+  edit rng: random.Rng,
+  flows: [List<Text>],
+) -> List<Text> {
+  ring =
+    flows.first_where(flow => flow[0] == flow[flow.size - 1]) else return @lay_out_flow(edit rng)
+  points = ring.filter(name => not @device_names().has(name))
+  var ends = mains.filter(main => not points.has(main))
+  rng.shuffle(edit ends)
+  common = Set.of(points[points.size - 2..] + points[1..3]).keys()
+  @lay_out_along(edit rng, ends[..1] + common + [pick(edit rng, ends + air_gaps)])
+}
+
+// Returns a flow by these points, which names the valves and pumps between them too.
+fn RandomPlant.lay_out_along(edit self, edit rng: random.Rng, take flow: List<Text>) -> List<Text> {
   for at in reverse 1..flow.size {
     ends = (copy flow[at - 1], copy flow[at])
     if not @connections.any(link => link.ends == ends) {

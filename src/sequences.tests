@@ -140,19 +140,45 @@ fn RandomPlant.ranked_orders(self, ways: [Way]) -> List<Pairs> {
   own + [true, false].map(is_earlier => {
     handovers
       .filter(each => (each.feeder < each.fed) == is_earlier)
-      .flat_map(each => @pairs(each.before, each.after))
+      .flat_map(each => @pairs(@devices(each.before), @devices(each.after)))
   })
+}
+
+// What runs into a loop is upstream of all of it, and what leaves it is downstream.
+fn RandomPlant.round_loops(self, ways: [Way]) -> Pairs {
+  var moves = Pairs()
+  for way in ways {
+    places = way.map(name => if @fluid_in.has(name) {
+      @header(name).sorted().join("+")
+    } else {
+      copy name
+    })
+
+    for at in 1..places.size { _ = moves.push_unique((places[at - 1], places[at])) }
+  }
+
+  backward = moves.map(((from, to)) => (copy to, copy from))
+  var found = Pairs()
+  for device in @devices(Set.of(ways.join([])).keys()) {
+    ring = Set.of(closure(device, moves)).intersection(Set.of(closure(device, backward)))
+    for (from, to) in moves {
+      if ring.size == 1 or ring.has(from) == ring.has(to) { continue }
+      found.push(if ring.has(to) { (from, device) } else { (device, to) })
+    }
+  }
+
+  found
 }
 
 // A pair may only give way to orders that rank at least as high.
 fn RandomPlant.binding_pairs(self, ways: [Way]) -> Pairs {
-  var asked = Pairs(), binding = Pairs()
+  var asked = Pairs(), binding = @round_loops(ways)
   for order in @ranked_orders(ways) {
     asked = Set.of(asked + order).keys()
     binding += Set.of(order).keys().filter(((a, b)) => not closure(b, asked).has(a))
   }
 
-  binding
+  @connections.flat_map(link => @pairs([link.name], closure(link.name, binding)[1..]))
 }
 
 fn expect_in_order(names: [Text], pairs: Pairs) {
@@ -184,7 +210,7 @@ fn RandomPlant.expect_steps_in_order(self, change: Checklist) {
 
 fn plant_for(seed: Int) -> RandomPlant {
   var rng = random.new(seed)
-  random_plants.headered_plant(edit rng)
+  random_plants.headered_plant(edit rng, random_plants.is_accepted)
 }
 
 test "a pump runs only while the flows in series with its own are open, and isn't stopped needlessly" (

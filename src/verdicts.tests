@@ -105,10 +105,6 @@ fn RandomPlant.is_double_block(self, names: [Text]) -> Bool {
     })
 }
 
-fn RandomPlant.devices(self, way: Way) -> List<Text> {
-  way.filter(name => @connections.any(link => link.name == name and link.kind != "pipe"))
-}
-
 // Where a flow could go next, without turning round.
 fn RandomPlant.onward(self, way: Way) -> List<Text> {
   here = way[way.size - 1]
@@ -176,18 +172,11 @@ fn RandomPlant.route(self, flows: [List<Text>], flow: [Text]) -> Way? {
   way
 }
 
-// Whether a connection is used in both directions, or is downstream of itself.
+// Whether a connection is used in both directions.
 fn RandomPlant.are_opposed(self, ways: [Way]) -> Bool {
   @connections.any(link => {
     inlets = ways.filter_map(way => way.find(link.name).map(at => copy way[at - 1]))
-    var downstream: List<Text> = [link.name]
-    for _ in @connections {
-      next =
-        ways.flat_map(way => downstream.filter_map(name => copy way.get((try way.find(name)) + 2)))
-      downstream = Set.of(next).keys()
-    }
-
-    Set.of(inlets).size > 1 or not downstream.is_empty()
+    Set.of(inlets).size > 1
   })
 }
 
@@ -468,6 +457,15 @@ test "a plant is accepted if the rules allow it, and only then" (seed: u32) {
 test "so is a plant with double blocks" (seed: u32) { _ = compare_verdicts(seed, :double_blocked) }
 
 test "so is a plant with locked-open valves" (seed: u32) { _ = compare_verdicts(seed, :locked) }
+
+test "flows that go round loops are only opposed if they pass something both ways" (seed: u32) {
+  var rng = random.new(seed)
+  _ = random_plants.headered_plant(edit rng, plant => {
+    expected = plant.judge((_, _) => true) catch _ { return false }
+    expect plant.run_program() == expected
+    expected.0 is :accepted
+  })
+}
 
 test "random plants get every verdict" {
   set_time_limit(120s)
