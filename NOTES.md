@@ -5,6 +5,8 @@
 - Where three or more flows feed each other in a ring, and aren't written in that order, which of them
   does "the earlier `flow` line counts as the feeder" put first? We begin at the earliest line and
   follow the fluid round, so that just one pump starts before its supply.
+- Does a flow that only crosses a loop inside the unit, and so doesn't feed it, still "run into" it?
+  We say that it does: a loop is any way that a mode's routes let fluid go all the way round.
 
 ## Rules that must always hold
 
@@ -65,7 +67,6 @@
   an incompatible flow. If that gets a plant refused, a longer `via` settles it.
 - A flow may take either side of a ring of plain pipe, but that never decides which valves or pumps
   it uses. Where it might, the plant is refused until a `via` names a side.
-- The flows of a mode may merge and split, but may not run against each other.
 - A flow flushes the unit's points that it passes, and those that plain pipe alone joins to them
   inside the unit. They then hold the fluids of all the mains that they're joined to, but not a
   closed drain's. A point that's joined to them only through a pump or a locked-open valve gains
@@ -87,8 +88,6 @@
   it's been sent a leftover that doesn't spoil it.
 - With two or more units, we suppose that there are enough for all the modes to be in use at once.
   That can refuse a plant whose danger needs more units than it has.
-- Valves close from the supply down, and open from the outlet up. Pumps in series start from the
-  supply down, and stop in the opposite order.
 - Bleeds that were bleeding close after the old flows' valves, and those that will be open before the
   new flows' valves. They go in the order of their `bleed` lines, as do the rows that say that
   nothing is running from them.

@@ -114,8 +114,15 @@ Valves close from the supply down, and open from the outlet up. Pumps start from
 stop in the opposite order. Where one flow feeds another, everything on the first up to that main is
 upstream of everything on the second after it, however the lines are ordered.
 
+A mode's flows may merge, split and go round loops. They're only refused for running against each
+other if they pass one pipe, valve or pump in opposite directions. What runs into a loop is upstream
+of all of it, and what leaves it is downstream. Within it, a flow's own order outranks feeding, and
+otherwise the earlier `flow` line keeps its order, or counts as the feeder.
+
 These rules have limits:
 
+- Round a loop, no order suits everything, so a pump there may run before one that feeds it. Write
+  first the flow that should start first.
 - A description gives no levels, so a tank is treated like a header. A pump that draws from a full
   tank is stopped while the flow that fills it changes.
 - Two flows that both just pass through a main don't feed each other.

@@ -64,8 +64,11 @@ pub spec fn are_in_series(plant: Plant, traced: [Route], a: Int, b: Int) -> Bool
   }
 }
 
+// Two mains or closed drains share a zone if they're one header.
+pub fn headers_of(plant: Plant) -> zones.Zones { zones.zones_of(plant.without_pumps(), []) }
+
 pub fn feeds_among(plant: Plant, traced: [Route]) -> List<Feed> {
-  headers = zones.zones_of(plant.without_pumps(), [])
+  headers = headers_of(plant)
   var visits = Set<Visit>()
   for flow, route in traced { visits.extend(visits_of(plant, headers, flow, route.parts)) }
 

@@ -1,7 +1,6 @@
 // A lineup is the position of every valve and pump of a unit in one mode.
 part proofs/lineups
 
-import graph
 import ./cavities
 import ./containment
 import ./feeding
@@ -180,22 +179,15 @@ fn in_order(ids: [LinkId], ranks: Map<LinkId, Int>) -> List<LinkId> {
   ordered
 }
 
-// Fails if flows oppose each other.
+// Fails if two flows pass one link in opposite directions.
 fn check_directions(plant: Plant, mode: Mode, traced: [Route]) {
-  var inlets = Map<LinkId, Part>(), feeds = List<(LinkId, LinkId)>()
+  var inlets = Map<LinkId, Part>()
   for route in traced {
-    var previous: LinkId? = none
     for index, part in route.parts {
       :link(id) = part else continue
       inlet = route.parts[index - 1]
       if inlets.get_or_insert(id, inlet) != inlet { fail opposed(plant, mode, id) }
-      if previous is some(upstream) { feeds.push((id, upstream)) }
-      previous = id
     }
-  }
-
-  if graph.dependency_order(inlets.keys(), feeds) is :cycle(ring) {
-    fail opposed(plant, mode, ring[0])
   }
 }
 

@@ -3,12 +3,17 @@
 import bitset { BitSet }
 import graph
 import ./feeding { Feed }
-import ./plant { LinkId, Plant }
+import ./plant { LinkId, Plant, PointId }
 import ./routes { Route }
 
 // `pairs` has a link and then one that's upstream of it. `upstream` has each link itself, and all
 // that those pairs lead to from it.
 type Order { pairs: List<(LinkId, LinkId)> = [], upstream: SideTable<LinkId, BitSet> }
+
+// A flow has gone round a loop if it gets back to any part of a header.
+type Place = header(PointId) | point(PointId)
+
+data Crossing { inlet: Place, link: LinkId, outlet: Place }
 
 // The links of all the routes, each once.
 pub fn upstream_first(plant: Plant, traced: [Route], feeds: [Feed]) -> List<LinkId> {
@@ -26,6 +31,7 @@ pub fn upstream_first(plant: Plant, traced: [Route], feeds: [Feed]) -> List<Link
     )
   }
 
+  order.put_round_loops(plant, crossings_of(plant, traced))
   :sorted(links) =
     graph.dependency_order(paths.join([]), order.pairs) else panic("no pair contradicts the others")
   links
@@ -35,6 +41,23 @@ pub fn upstream_first(plant: Plant, traced: [Route], feeds: [Feed]) -> List<Link
 // the earliest line come last, so that a loop of several flows begins there.
 fn rank(feed: Feed) -> (Int, Int) {
   if feed.feeder.flow < feed.fed.flow { (0, feed.feeder.flow) } else { (1, -feed.fed.flow) }
+}
+
+fn crossings_of(plant: Plant, traced: [Route]) -> List<Crossing> {
+  headers = feeding.headers_of(plant)
+  var crossings = Set<Crossing>()
+  for route in traced {
+    places = route.parts.filter_map(part => {
+      :point(id) = part else return none
+      if plant.points[id].fluid() is none { Place.point(id) } else { Place.header(headers[id]) }
+    })
+
+    for at, link in route.links() {
+      crossings.add(Crossing { inlet: places[at], link, outlet: places[at + 1] })
+    }
+  }
+
+  crossings.keys()
 }
 
 fn Order.new(plant: Plant) -> Order {
@@ -54,6 +77,27 @@ fn Order.put_before(edit self, earlier: [LinkId], later: [LinkId]) {
       for edit links in @upstream.items {
         if links.has(Int(below)) { links.add_all(gained) }
       }
+    }
+  }
+}
+
+// Puts what runs into a loop upstream of all of it, and what leaves it downstream.
+fn Order.put_round_loops(edit self, plant: Plant, crossings: [Crossing]) {
+  moves = crossings.map(each => (each.inlet, each.outlet))
+  var groups = Map<Place, Int>()
+  for group, places in graph.strongly_connected_components(moves.map(move => move.0), moves) {
+    for place in places { groups[place] = group }
+  }
+
+  between = crossings.filter(each => groups[each.inlet] != groups[each.outlet])
+  looped = crossings.filter(
+    each => groups[each.inlet] == groups[each.outlet] and plant.is_device(:link(each.link))
+  )
+  for group, members in looped.group_by(each => groups[each.inlet]) {
+    inside = members.map(each => each.link)
+    for each in between {
+      if groups[each.outlet] == group { @put_before([each.link], inside) }
+      if groups[each.inlet] == group { @put_before(inside, [each.link]) }
     }
   }
 }

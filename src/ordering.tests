@@ -30,3 +30,21 @@ test "a loop of flows begins at the earliest line, and follows the fluid" {
 test "a flow's own order outranks feeding, even by an earlier line" {
   expect ordered("pump ab a b; pump ba b a", "b to a, a via b to a") == ("", "ab ba")
 }
+
+const circuit = """
+  point x y z; valve out a x; valve on x y; valve further y z; valve back z a
+  valve makeup b z; valve purge x sump; valve waste z sump
+  """
+
+test "what runs into a loop comes before all of it, and what leaves it after" {
+  (round, through) = ("a via x y z to a", "b via a purge to sump")
+  expect ordered(circuit, "{round}, {through}") == ("makeup out on further back purge", "")
+  expect ordered(circuit, "{through}, {round}") == ("makeup back out on further purge", "")
+}
+
+test "so it does if it only crosses the loop inside the unit" {
+  expect ordered(
+    circuit,
+    each("a via x y z to a, b via waste to sump", "b via waste to sump, a via x y z to a"),
+  ) == ("makeup out on further back waste", "")
+}

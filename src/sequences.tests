@@ -194,18 +194,28 @@ fn RandomPlant.expect_steps_in_order(self, change: Checklist) {
   expect_in_order(change.worked("open").reversed(), after)
   expect_in_order(change.worked("start"), after)
 
-  // No pump runs while one that's upstream of it is stopped.
+  // No pump runs while one that's upstream of it, and in series with it, is stopped.
+  (fed_before, fed_after) = (@in_series(change.from, before), @in_series(change.to, after))
   var running = Set.of(@named("pump", change.from.join([])))
   for (action, name) in change.steps {
     if action == "stop" {
       _ = running.swap_remove(name)
-      expect not before.any(((a, b)) => a == name and running.has(b))
+      expect not fed_before.any(((a, b)) => a == name and running.has(b))
     } else if action == "start" {
-      suppliers = after.filter(pair => pair.1 == name).map(pair => copy pair.0)
-      expect @named("pump", suppliers).all(pump => running.has(pump))
+      expect fed_after.all(((a, b)) => b != name or running.has(a))
       _ = running.add(name)
     }
   }
+}
+
+// Those of these pairs that are two pumps in series.
+fn RandomPlant.in_series(self, ways: [Way], pairs: Pairs) -> Pairs {
+  relied_on = @relied_on(ways)
+  pairs.filter(
+    ((a, b)) => relied_on.has(a)
+      and relied_on.get(b) is some(needed)
+      and needed.any(way => way.has(a))
+  )
 }
 
 fn plant_for(seed: Int) -> RandomPlant {
