@@ -299,6 +299,17 @@ test "a loop with make-up and a purge gets its sheets" with scenarios {
   expect_sheets(purged_loop, purged_loop_sheets)
 }
 
+const gauge_leg: Str = embed "../test/cases/gauge-leg.plant"
+
+test "a change that only closes valves isn't blamed for joining fluids" with scenarios {
+  expect_refused(
+    gauge_leg,
+    line: 19,
+    reason: "this change would join seawater in 'intake' to cleaner left in 'filter' by cleaning, "
+      + "through 'feed'. Go by way of a mode that flushes it out",
+  )
+}
+
 // Replaces some of the example's words with others of its words, which gets further than random
 // text.
 test "a damaged description is drafted or refused, and never causes a panic" (
