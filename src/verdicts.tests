@@ -474,6 +474,55 @@ test "random plants get every verdict" {
   expect Verdict.all.all(verdict => verdicts.count(each => each == verdict) >= 5)
 }
 
+// The incompatible fluids that a change can find apart, and leave joined.
+fn RandomPlant.brought_together(
+  self,
+  routes: Routes,
+  states: [UnitState],
+  change: (Text, Text),
+) -> List<(Text, Text)> {
+  settled =
+    states.filter(state => state.mode == change.0).map(state => @flushed(routes, state).contents)
+  @incompatible.filter(pair => {
+    plant = RandomPlant { ..self, incompatible: [pair] }
+    settled.any(held => {
+      not plant.mixes(held, held, @openings(routes[change.0]))
+        and plant.mixes(held, held, @openings(routes[change.1]))
+    })
+  })
+}
+
+fn RandomPlant.expect_blame_is_fair(self, routes: Routes) {
+  _ = drafts.draft(reader.read_plant(@description())) catch problem {
+    if not problem.message.starts_with("this change would join ") { return }
+    states = @unit_states(routes)
+    change = @changes.first_where(
+      change => not @brought_together(routes, states, change).is_empty()
+    ) else panic("some change is at fault")
+    expect problem.line
+      == @description().lines().find("change {change.0} to {change.1}").map(at => at + 1)
+    expect @brought_together(routes, states, change)
+      .any(((a, b)) => problem.message.contains(" {a} ") and problem.message.contains(" {b} "))
+  }
+}
+
+test "the change that's blamed is the first that itself brings two fluids together" (seed: u32) {
+  var rng = random.new(seed)
+  var plant = random_plant(edit rng, :locked, random_plants.is_accepted), routes = Routes()
+  for at, ways in plant.run_program().1 { routes[plant.modes.keys()[at]] = ways }
+
+  var changes = List<(Text, Text)>()
+  for from in routes.keys() {
+    for to in routes.keys().filter(to => to != from) { changes.push((from, to)) }
+  }
+
+  for _ in 0..5 {
+    rng.shuffle(edit changes)
+    plant.changes = changes.first_items(10)
+    plant.expect_blame_is_fair(routes)
+  }
+}
+
 // Every way that's as short as can be at each stop, whichever side of a ring it takes.
 fn RandomPlant.shortest_ways(self, flow: List<Text>) -> List<Way> {
   var ways: List<Way> = [[flow[0]]]
