@@ -36,6 +36,10 @@ reason and exits with 1. For instance, if you add `change cleaning to producing`
     this change would join seawater in 'intake' to cleaner left in 'filter-top' by cleaning,
     through 'feed-suction', 'feed-inlet'. Go by way of a mode that flushes it out
 
+Such a reason only blames a change that itself brings the two fluids together: the first that some
+run of changes reaches with them still apart. One that always finds them joined already isn't blamed,
+so it may be refused later, once the change at fault has been mended.
+
 It exits with 2 for a wrong command line or an unreadable file, and 3 if it can't write the sheets.
 
 ## Describing a plant

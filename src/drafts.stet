@@ -1,4 +1,5 @@
 // Works out everything that goes on the sheets, and refuses a plant that can't be run safely.
+import ./blame
 import ./carryover
 import ./cavities
 import ./feeding
@@ -54,7 +55,7 @@ pub fn draft(take plant: Plant) -> Draft {
   }
 
   standing = leftovers.follow(plant, lined_up)
-  for change in plant.changes { standing.check_change(plant, change, lined_up[change.to]) }
+  blame.check_changes(plant, lined_up, standing)
   proof leftovers.safe_changes_keep_fluids_apart(standing, plant, lined_up.items)
   neighbors.check_neighbors(plant, lined_up, standing)
   carryover.check_carryover(plant, lined_up, standing)

@@ -6,7 +6,7 @@ import graph
 import ./histories { History, Sample }
 import ./lineups { Lineup }
 import ./mixing
-import ./plant { Change, FluidId, LinkId, ModeId, Part, Plant, PointId, Problem }
+import ./plant { Change, FluidId, LinkId, ModeId, Part, Plant, PointId }
 import ./zones { Zones }
 
 // Fluid that the mode `left_by` put in a pocket of the unit, whose first junction is `point`.
@@ -261,6 +261,10 @@ pub fn Leftovers.is_left_by(self, mode: ModeId, body: Body) -> Bool {
   @standing[mode].has(Leftover { point: body.point, fluid: body.fluid, left_by: mode })
 }
 
+pub fn Leftovers.is_flushed_by(self, mode: ModeId, body: Body) -> Bool {
+  @refilled[mode].flushed.has(body.point)
+}
+
 // Whether one run of changes can leave both in a unit at once.
 fn Leftovers.can_share_unit(self, plant: Plant, a: Body, b: Body) -> Bool {
   claim if @coincide(plant, a, b) { result } by {
@@ -294,9 +298,9 @@ fn Leftovers.both_last_until(
     and undisturbed(plant, @refilled, later.left_by, [earlier.point, later.point]).has(mode)
 }
 
-// Fails if a change to the lineup `to` could join a leftover to a fluid that it mustn't meet.
-pub fn Leftovers.check_change(self, plant: Plant, change: Change, to: Lineup) {
-  claim if succeeds { @is_safe_change(plant, change, to.open) }
+// Returns two bodies of incompatible fluids that could be joined after a change to the lineup `to`.
+pub fn Leftovers.find_joined(self, plant: Plant, change: Change, to: Lineup) -> (Body, Body)? {
+  claim if result is none { @is_safe_change(plant, change, to.open) }
 
   joined = zones.zones_of(plant, to.open)
   bodies = bodies_in_mains(plant) + @opened_by(change)
@@ -309,12 +313,7 @@ pub fn Leftovers.check_change(self, plant: Plant, change: Change, to: Lineup) {
   }
 
   zoned = bodies.map(body => Zoned { zone: joined[body.point], body })
-  (a, b) = @find_clash(plant, zoned, (_, _) => true) else return
-  fail Problem {
-    line: change.line,
-    message: "this change would join {describe(plant, a)} to {describe(plant, b)}, "
-      + "{mixing.describe_path(plant, to.open, a.point, b.point)}. Go by way of a mode that flushes it out",
-  }
+  @find_clash(plant, zoned, (_, _) => true)
 }
 
 pub fn bodies_in_mains(plant: Plant) -> List<Body> {
