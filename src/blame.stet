@@ -65,7 +65,7 @@ fn Suspect.first_meeting(self, plant: Plant, standing: Leftovers) -> (Body, Body
   bodies = @bodies_that_matter(plant, standing)
 
   // A unit can be in very many states, and this usually spares a harmless change the search.
-  if @joined_pair(bodies.filter(body => @can_stay_pure(plant, standing, body)), @after) is none {
+  if not @opens_path_among(bodies.filter(body => @can_stay_pure(plant, standing, body))) {
     return none
   }
 
@@ -107,6 +107,14 @@ fn Suspect.joined_pair(self, bodies: [Body], joined: Zones) -> (Body, Body)? {
   }
 
   none
+}
+
+// Whether the change opens a path between a body of each fluid, where there was none.
+fn Suspect.opens_path_among(self, bodies: [Body]) -> Bool {
+  bodies.group_by(body => @after[body.point]).any((_, joined) => {
+    joined.any(body => body.fluid != joined[0].fluid)
+      and joined.any(body => @before[body.point] != @before[joined[0].point])
+  })
 }
 
 // Whether a body can last until the change, with no mode leaving the other fluid at its point.

@@ -44,3 +44,25 @@ test "a change that finds two fluids joined is still blamed for joining two othe
   expect change == "drawing to sweetening"
   expect reason.starts_with("this change would join lye in 'lye-main' to acid left in 'spool'")
 }
+
+test "a harmless change is passed over without trying every set of full spools" {
+  var spools = """
+    fluid acid lye water; incompatible acid with lye; drain sump air-gap; unit 1; mode idle
+    main acid-main carries acid; main lye-main carries lye; main s0 carries water;
+    """
+  for n in 1..=30 {
+    fluid = if n % 2 == 0 { "acid" } else { "lye" }
+    spools.add("""
+      point s{n} leg{n}; pump p{n} leg{n} s{n}; valve cross{n} s{n - 1} s{n}
+      valve in{n} {fluid}-main s{n}; valve out{n} s{n} sump
+      mode fill{n}; flow {fluid} from {fluid}-main via in{n} to sump
+      change idle to fill{n}; change fill{n} to idle;
+      """)
+  }
+
+  for mode in ["rinse", "again"] {
+    spools.add("mode {mode}; flow water from s0 via out30 to sump; ")
+  }
+
+  expect blamed(spools, "rinse to again, idle to rinse").0 == "idle to rinse"
+}
