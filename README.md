@@ -215,9 +215,10 @@ These are proved, for every plant that the program accepts:
   moves it.
 - At no step is a bleed open together with one of its blocks, unless a flow of the old or the new mode
   runs through it. Nothing but its bleed and its blocks leads out of a cavity.
-- A pump is started only after every valve on its routes is open, and is stopped before any of them
-  closes. Whenever it runs, all its routes in the old mode or all those in the new one are open. This
-  takes one unit by itself.
+- A pump is stopped before any valve on its routes closes. It's started only after every valve is open
+  on its routes, on those that feed them and on those that they feed. Whenever it runs, all of those
+  in the old mode or all of those in the new one are open. It only runs right through a change if no
+  pump on them in the old mode is stopped. This takes one unit by itself.
 - In no mode does an open path lead from a flow to a main or a drain that the mode doesn't name. What
   pipes and pumps alone join to a named main counts as part of it, but what's past a locked-open valve
   doesn't. This too takes one unit by itself. A main that no flow reaches may still be open to a drain.

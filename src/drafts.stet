@@ -1,4 +1,6 @@
 // Works out everything that goes on the sheets, and refuses a plant that can't be run safely.
+part proofs/drafts
+
 import ./blame
 import ./carryover
 import ./cavities
@@ -28,6 +30,9 @@ pub type Draft { pub readonly plant: Plant, pub readonly lineups: SideTable<Mode
   // Each mode's lineup is traced from that mode's flows.
   claim @lineups.items.size == @plant.modes.size
   claim every at, mode in @plant.modes { lineups.is_lineup_for(@plant, mode, @lineups.items[at]) }
+  claim every lineup in @lineups.items {
+    feeding.has_pumps_in_series(@plant, lineup.routes, lineup.needed_by)
+  }
   // No flow escapes to a main or a drain that its mode doesn't name.
   claim every at, mode in @plant.modes { lineups.contains_flows(@plant, mode, @lineups.items[at]) }
   // In every mode, a bleed is open if both its blocks are closed, and otherwise only for a flow.
@@ -170,7 +175,11 @@ pub fn Draft.steps_of(self, change: Change) -> List<Step> {
 
   proof lineups.works_what_it_passes(@plant, @plant.modes[change.from], from)
   proof lineups.works_what_it_passes(@plant, @plant.modes[change.to], to)
-  steps.steps_between(@lineups[change.from], @lineups[change.to])
+  checklist = steps.steps_between(@lineups[change.from], @lineups[change.to])
+  proof open_paths_can_be_pumped(self, change.from, from, checklist)
+  proof open_paths_can_be_pumped(self, change.to, from, checklist)
+  proof series_stops_together(self, change.from, checklist)
+  checklist
 }
 
 // At no step of a change does an open path in the unit join two mains of incompatible fluids. The

@@ -1,5 +1,7 @@
 // Which of a mode's flows feed which. They meet at a header: a main or a closed drain, together
 // with any others that plain pipe joins to it.
+part proofs/feeding
+
 import graph
 import ./plant { Link, LinkId, Part, Plant, PointId }
 import ./routes { Route }
@@ -31,6 +33,7 @@ spec fn is_plain(plant: Plant, parts: [Part]) -> Bool {
 // Whether one route runs into a header that the other runs out of, and either the first ends there
 // or the second begins there.
 pub spec fn feeds(plant: Plant, first: Route, second: Route) -> Bool {
+  opaque
   any i, inlet in first.parts {
     any j, outlet in second.parts {
       inlet is :point(a)
@@ -54,28 +57,60 @@ spec fn is_chain(plant: Plant, traced: [Route], flows: [Int]) -> Bool {
     and every at in 1..flows.size { feeds(plant, traced[flows[at - 1]], traced[flows[at]]) }
 }
 
+spec fn has_ends(flows: [Int], a: Int, b: Int) -> Bool {
+  (flows.first() == a and flows.last() == b) or (flows.first() == b and flows.last() == a)
+}
+
 // Whether two flows are the same, or one feeds the other, through any number of further flows.
 pub spec fn are_in_series(plant: Plant, traced: [Route], a: Int, b: Int) -> Bool {
   opaque
   any chain: Chain {
-    is_chain(plant, traced, chain.flows)
-      and ((chain.flows[0] == a and chain.flows[chain.flows.size - 1] == b)
-        or (chain.flows[0] == b and chain.flows[chain.flows.size - 1] == a))
+    is_chain(plant, traced, chain.flows) and has_ends(chain.flows, a, b)
+  }
+}
+
+// Whether each route's set has the pumps of all the routes that are in series with it.
+pub spec fn has_pumps_in_series(plant: Plant, traced: [Route], sets: [Set<LinkId>]) -> Bool {
+  sets.size == traced.size and every own, route in traced {
+    every other, set in sets {
+      if are_in_series(plant, traced, own, other) {
+        every pump in route.pumps { set.has(pump) }
+      }
+    }
   }
 }
 
 // Two mains or closed drains share a zone if they're one header.
-pub fn headers_of(plant: Plant) -> zones.Zones { zones.zones_of(plant.without_pumps(), []) }
+pub fn headers_of(plant: Plant) -> zones.Zones {
+  claim zones.are_zones(plain_pipes(plant), [], result)
+
+  zones.zones_of(plant.without_pumps(), [])
+}
 
 pub fn feeds_among(plant: Plant, traced: [Route]) -> List<Feed> {
-  headers = headers_of(plant)
-  var visits = Set<Visit>()
-  for flow, route in traced { visits.extend(visits_of(plant, headers, flow, route.parts)) }
+  claim lists_feeds(plant, traced, result)
 
-  visits.keys()
-    .flat_map(feeder => visits.keys()
-      .filter(fed => hands_over(feeder, fed))
-      .map(fed => Feed { feeder, fed }))
+  headers = headers_of(plant)
+  var visits = List<Visit>()
+  for flow, route in traced {
+    invariant every done in 0..flow {
+      lists_visits(plant, headers, done, traced[done].parts, visits)
+    }
+
+    visits += visits_of(plant, headers, flow, route.parts)
+  }
+
+  found = paired(visits)
+  proof visits_give_feeds(plant, headers, traced, visits, found)
+  found
+}
+
+fn paired(visits: [Visit]) -> List<Feed> {
+  claim has_pairs(visits, result)
+
+  visits.flat_map(feeder => visits
+    .filter(fed => hands_over(feeder, fed))
+    .map(fed => Feed { feeder, fed }))
 }
 
 fn hands_over(feeder: Visit, fed: Visit) -> Bool {
@@ -83,11 +118,15 @@ fn hands_over(feeder: Visit, fed: Visit) -> Bool {
 }
 
 fn visits_of(plant: Plant, headers: zones.Zones, flow: Int, parts: [Part]) -> List<Visit> {
+  claim lists_visits(plant, headers, flow, parts, result)
+
   var visits = List<Visit>()
   for at, part in parts {
+    invariant every done in 0..at { lists_visit(plant, headers, flow, parts, done, visits) }
+
     :point(id) = part else continue
     if plant.points[id].fluid() is none { continue }
-    visits.push(Visit {
+    _ = visits.push_unique(Visit {
       flow,
       header: headers[id],
       passed: parts[..at].count(earlier => plant.is_device(earlier)),
@@ -100,6 +139,8 @@ fn visits_of(plant: Plant, headers: zones.Zones, flow: Int, parts: [Part]) -> Li
 }
 
 fn stays_in_header(plant: Plant, parts: [Part]) -> Bool {
+  claim result == is_plain(plant, parts)
+
   not parts.any(
     part => plant.is_device(part) or (part is :point(id) and plant.points[id].kind is :air_gap)
   )
@@ -107,14 +148,48 @@ fn stays_in_header(plant: Plant, parts: [Part]) -> Bool {
 
 // For each route, the pumps that are on it, on a route that feeds it, or on one that it feeds.
 pub fn pumps_in_series(traced: [Route], found: [Feed]) -> List<Set<LinkId>> {
-  onward = found.map(feed => (feed.feeder.flow, feed.fed.flow))
-  backward = found.map(feed => (feed.fed.flow, feed.feeder.flow))
-  List.filled_by(traced.size, flow => {
-    in_series = reached_from(flow, onward) + reached_from(flow, backward)
-    Set.of(in_series.flat_map(other => traced[other].pumps))
-  })
+  claim result.size == traced.size
+  claim every at, route in traced {
+    every pump in route.pumps { result[at].has(pump) }
+  }
+
+  claim every plant: Plant {
+    if lists_feeds(plant, traced, found) { has_pumps_in_series(plant, traced, result) }
+  }
+
+  List.filled_by(traced.size, flow => pumps_on(traced, flows_in_series(found, flow)))
 }
 
-fn reached_from(start: Int, pairs: [(Int, Int)]) -> List<Int> {
-  graph.reachable([start], flow => pairs.filter(pair => pair.0 == flow).map(pair => pair.1)).keys()
+fn pumps_on(traced: [Route], flows: Set<Int>) -> Set<LinkId> {
+  claim every at, route in traced {
+    if flows.has(at) {
+      every pump in route.pumps { result.has(pump) }
+    }
+  }
+
+  Set.of(flows.keys().flat_map(flow => traced[flow].pumps))
+}
+
+fn flows_in_series(found: [Feed], flow: Int) -> Set<Int> {
+  claim result.has(flow)
+  claim every plant: Plant {
+    every traced: List<Route> {
+      every other: Int {
+        if lists_feeds(plant, traced, found) and are_in_series(plant, traced, other, flow) {
+          result.has(other)
+        }
+      }
+    }
+  }
+
+  below = graph.reachable(
+    [flow],
+    from => found.filter(feed => feed.feeder.flow == from).map(feed => feed.fed.flow),
+  )
+  above = graph.reachable(
+    [flow],
+    to => found.filter(feed => feed.fed.flow == to).map(feed => feed.feeder.flow),
+  )
+  proof series_is_reached(found, flow, above, below)
+  above.union(below)
 }

@@ -31,6 +31,9 @@ pub type Lineup {
     @running.has(id) == any route in @routes { route.pumps.has(id) }
   }
   claim has_no_repeats(@open)
+  claim @needed_by.size == @routes.size and every at, route in @routes {
+    every pump in route.pumps { @needed_by[at].has(pump) }
+  }
 
 pub fn Lineup.is_bleeding(self, valve: LinkId) -> Bool {
   @bleeding.any(bleed => bleed.valve == valve)
@@ -111,6 +114,10 @@ pub spec fn bleeds_cavities(plant: Plant, lineup: Lineup) -> Bool {
 pub fn line_up(plant: Plant, mode: Mode) -> Lineup {
   proved require cavities.are_sound(plant), plant.locks_only_valves()
   claim if succeeds { is_lineup_for(plant, mode, result) }
+  claim if succeeds {
+    feeding.has_pumps_in_series(plant, result.routes, result.needed_by)
+  }
+
   claim if succeeds { contains_flows(plant, mode, result) } by {
     lineup_is_contained(plant, mode, result)
   }

@@ -39,10 +39,22 @@ pub spec fn is_within(from: Lineup, done: [Step], lineup: Lineup) -> Bool {
   }
 }
 
-// Whether every route that `lineup` gives a pump is open after these steps, and there is one.
+// Whether every route that a pump needs in `lineup` is open after these steps, and it's on one.
 pub spec fn has_open_path(from: Lineup, done: [Step], pump: LinkId, lineup: Lineup) -> Bool {
-  (any route in lineup.routes { route.pumps.has(pump) }) and every route in lineup.routes {
-    if route.pumps.has(pump) { is_all_open(from, done, route) }
+  (any route in lineup.routes { route.pumps.has(pump) }) and every at, route in lineup.routes {
+    if lineup.needed_by[at].has(pump) { is_all_open(from, done, route) }
+  }
+}
+
+// Whether these steps stop every pump that needs the route of one that they stop.
+pub spec fn stops_whole_series(from: Lineup, steps: [Step]) -> Bool {
+  every at, route in from.routes {
+    every pump in from.running {
+      if from.needed_by[at].has(pump)
+          and any link in route.pumps { steps.has(Step { action: :stop, link }) } {
+        steps.has(Step { action: :stop, link: pump })
+      }
+    }
   }
 }
 
@@ -105,6 +117,8 @@ pub fn steps_between(from: Lineup, to: Lineup) -> List<Step> {
     }
   }
 
+  claim stops_whole_series(from, result)
+
   steady = steady_pumps(from, to)
   steps = steps_for(:stop, from.running.reversed(), steady)
     + steps_for(:close, from.open, to.open)
@@ -112,6 +126,7 @@ pub fn steps_between(from: Lineup, to: Lineup) -> List<Step> {
     + steps_for(:start, to.running, steady)
 
   proof plan_is_safe(from, to, steady, steps)
+  proof plan_stops_whole_series(from, to, steady, steps)
   steps
 }
 
@@ -138,16 +153,21 @@ fn steps_for(action: Action, links: [LinkId], left_alone: [LinkId]) -> List<Step
 // do the other pumps on those, or it could be left with no supply or no outlet.
 fn steady_pumps(from: Lineup, to: Lineup) -> List<LinkId> {
   claim every pump in result { from.running.has(pump) and keeps_routes(pump, from, to) }
+  claim every pump in result { is_supported(pump, from, result) }
 
   var steady =
     from.running.filter(pump => keeps_routes(pump, from, to) and keeps_routes(pump, to, from))
   loop {
-    supported = steady.filter(pump => every at, route in from.routes {
-      not from.needed_by[at].has(pump) or route.pumps.all(other => steady.has(other))
-    })
-
+    supported = steady.filter(pump => is_supported(pump, from, steady))
     if supported.size == steady.size { return steady }
     steady = supported
+  }
+}
+
+// Whether all the pumps on the routes that this one needs are steady.
+fn is_supported(pump: LinkId, lineup: Lineup, steady: [LinkId]) -> Bool {
+  every at, route in lineup.routes {
+    not lineup.needed_by[at].has(pump) or route.pumps.all(other => steady.has(other))
   }
 }
 

@@ -174,3 +174,9 @@ proof fn plan_is_safe(from: Lineup, to: Lineup, steady: [LinkId], steps: [Step])
     running_pump_has_path(from, to, steady, steps, at, pump)
   }
 }
+
+proof fn plan_stops_whole_series(from: Lineup, to: Lineup, steady: List<LinkId>, steps: [Step]) {
+  require is_plan(from, to, steady, steps),
+    every pump in steady { is_supported(pump, from, steady) }
+  claim stops_whole_series(from, steps)
+}
