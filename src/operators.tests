@@ -19,8 +19,9 @@ data Floor {
   plant: RandomPlant,
   sheets: Map<Text, Sheet>,
   operators: List<Operator> = [],
-  on: Set<Text> = Set(),                    // the tags of open valves and running pumps
+  on: Set<Text> = Set(),  // the tags of open valves and running pumps
   contents: Map<Text, List<Text>> = Map(),  // the fluids at each point
+  supplied: Set<(Text, Text)> = Set(),  // each point and fluid that was supplied when it was left
   steps_done: Int = 0,
 }
 
@@ -239,6 +240,7 @@ fn Floor.settle(edit self, unit: Str, mode: Str) {
   named = asked.join([]).filter(name => @plant.fluid_in.has(name) or air_gaps.has(name))
   allowed = named.flat_map(point => @spread(point, [unit], (kind, _, _) => kind != "valve"))
 
+  supplied = @supplied_by(unit, lineup.flows)
   var fills = Map<Text, List<Text>>(), flushed = Set<Text>()
   for flow in lineup.flows {
     reached = @joined(flow[0], [unit])
@@ -252,7 +254,7 @@ fn Floor.settle(edit self, unit: Str, mode: Str) {
     }
 
     carried = reached.filter(point => mains.has(point)).map(main => @plant.fluid_in[main])
-    @carry_leftovers(unit, points, carried)
+    @carry_leftovers(unit, points, carried, @supplied.difference(supplied))
     for junction in flow.filter(point => junctions.has(point)) {
       flushed.extend(@inside(unit, junction, (kind, _) => kind == "pipe"))
       for point in @inside(unit, junction, (kind, tag) => kind != "valve" or @on.has(tag)) {
@@ -267,6 +269,26 @@ fn Floor.settle(edit self, unit: Str, mode: Str) {
   }
 
   @bleed_cavities(unit)
+  still_there =
+    @supplied.filter(((point, fluid)) => not flushed.has(point) and @contents[point].has(fluid))
+  @supplied = supplied.union(still_there)
+}
+
+// Each point that these flows supply, with the fluid.
+fn Floor.supplied_by(self, unit: Str, flows: [List<Text>]) -> Set<(Text, Text)> {
+  var supplied = Set<(Text, Text)>()
+  for flow in flows {
+    for at, word in flow {
+      if not junctions.has(word) { continue }
+      for point in @inside(unit, word, (kind, tag) => kind != "valve" or @on.has(tag)) {
+        for main in flow[..at].filter(each => mains.has(each)) {
+          supplied.add((point, @plant.fluid_in[main]))
+        }
+      }
+    }
+  }
+
+  supplied
 }
 
 fn Floor.bleed_cavities(edit self, unit: Str) {
@@ -280,15 +302,24 @@ fn Floor.bleed_cavities(edit self, unit: Str) {
 }
 
 // A flow past these points puts what it finds in the unit into the mains downstream, for good. Its
-// `own` fluids become what those mains carry.
-fn Floor.carry_leftovers(edit self, unit: Str, points: [Text], own: [Text]) {
+// `own` fluids become what those mains carry, except at the points that are `no_longer_supplied`
+// with them.
+fn Floor.carry_leftovers(
+  edit self,
+  unit: Str,
+  points: [Text],
+  own: [Text],
+  no_longer_supplied: Set<(Text, Text)>,
+) {
   var found = List<Text>()
   for point in points {
     if junctions.has(point) {
       joined = @inside(unit, point, (kind, tag) => kind != "valve" or @on.has(tag))
-      found += joined
-        .flat_map(each => @contents.get(each) else [])
-        .filter(fluid => not own.has(fluid))
+      for each in joined {
+        held = @contents.get(each) else continue
+        found += held.filter(fluid => not own.has(fluid) or no_longer_supplied.has((each, fluid)))
+      }
+
       continue
     }
 
