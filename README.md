@@ -247,21 +247,27 @@ These are only tested:
 - Printing the sheets: that each has the right tags, lists every valve once, shows a locked one
   as `locked open`, gives and numbers the steps in order, and tells the operator when to wait and which
   bleeds to look at.
-- The rest of what a `bleed` line has to meet, and that a reason names the right valve and mode.
+- The rest of what a `bleed` line has to meet, and that a reason names the right valve, mode and
+  change.
 - The sharing of a pump among units.
-- That a route is the shortest, that ties and opposed flows are refused, and the order among the
-  valves, or the pumps, that a change works.
+- That a route is the shortest, and that ties and opposed flows are refused.
+- The order among the valves, or the pumps, that a change works. So it's only tested that, outside a
+  loop, a pump starts after those that feed it and stops before them.
+- That a pump is stopped when the new mode adds a flow in series with it, and that unrelated pumps
+  run on.
 - Accepting plants that are safe.
 
-Besides examples, the tests make random plants and compare the program with two separate models. One
+Besides examples, the tests make random plants and compare the program with separate models. One
 judges each plant by brute force, and has to agree on whether it's refused, on the kind of reason and
 on every route. Where a flow could take either side of a ring of plain pipe, it checks only the
-route, on plants with one flow. The other runs the accepted plants from their printed sheets, with
+route, on plants with one flow. Another runs the accepted plants from their printed sheets, with
 all the units changing at once. Both follow bleeds and locked-open valves, and try a leak in every
-valve.
+valve. A third model checks which pumps each change stops, and the order of its steps, on plants whose
+flows meet at mains and go round loops.
 
 The tests' plant of 20 units with 1,000 valves each and 13 modes takes about a second. So does their
 double-isolated one with 200 valves each, whose modes take turns in six pairs. The time grows with
 the square of the number of valves, and each `one-at-a-time` line multiplies the check between units
 and the check for leaks by the number of modes on that line. A plant whose units can hold incompatible
-leftovers at once may take far longer: one with 1,000 valves took three minutes.
+leftovers at once may take far longer: one with 1,000 valves took three minutes. If such a
+plant is refused, finding the change to blame can at worst try every set of leftovers in a unit.
