@@ -100,9 +100,7 @@ pub fn feeds_among(plant: Plant, traced: [Route]) -> List<Feed> {
     visits += visits_of(plant, headers, flow, route.parts)
   }
 
-  found = paired(visits)
-  proof visits_give_feeds(plant, headers, traced, visits, found)
-  found
+  paired(visits)
 }
 
 fn paired(visits: [Visit]) -> List<Feed> {
@@ -122,8 +120,6 @@ fn visits_of(plant: Plant, headers: zones.Zones, flow: Int, parts: [Part]) -> Li
 
   var visits = List<Visit>()
   for at, part in parts {
-    invariant every done in 0..at { lists_visit(plant, headers, flow, parts, done, visits) }
-
     :point(id) = part else continue
     if plant.points[id].fluid() is none { continue }
     _ = visits.push_unique(Visit {

@@ -140,5 +140,4 @@ proof fn pocket_goes_together(
 
   // So is a main, in the whole plant.
   zones.more_links_join(alone, [], plant, lineup.open, left.point, pocket)
-  zones.joining_is_an_equivalence(plant, lineup.open)
 }

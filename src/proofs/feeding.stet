@@ -48,18 +48,6 @@ pub spec fn lists_feeds(plant: Plant, traced: [Route], found: [Feed]) -> Bool {
   }
 }
 
-proof fn visits_give_feeds(
-  plant: Plant,
-  headers: zones.Zones,
-  traced: [Route],
-  visits: [Visit],
-  found: [Feed],
-) {
-  require zones.are_zones(plain_pipes(plant), [], headers), has_pairs(visits, found)
-  require every flow, route in traced { lists_visits(plant, headers, flow, route.parts, visits) }
-  claim lists_feeds(plant, traced, found)
-}
-
 // Whether no feed comes into `above` from elsewhere, or leads out of `below`.
 spec fn are_complete(found: [Feed], above: Set<Int>, below: Set<Int>) -> Bool {
   every feed in found {

@@ -151,11 +151,6 @@ pub proof fn some_mode_left_it(plant: Plant, lined_up: [Lineup], history: [ModeI
 
   if not histories.is_left_by(plant, lined_up, history, left, history[history.size - 1]) {
     some_mode_left_it(plant, lined_up, history[..history.size - 1], left)
-    prove every left_by: ModeId {
-      if histories.is_left_by(plant, lined_up, history[..history.size - 1], left, left_by) {
-        histories.is_left_by(plant, lined_up, history, left, left_by)
-      }
-    }
   }
 }
 

@@ -81,6 +81,7 @@ proof fn valves_open_onto_routes(plant: Plant, mode: Mode, lineup: Lineup) {
     }
   } by {
     if lineup.routes.find_where(route => route.valves.has(id)) is some(at) {
+      // The route that opens a valve passes each of its ends.
       route_passes_both_ends(plant, mode.flows[at], lineup.routes[at], id, link.from)
       route_passes_both_ends(plant, mode.flows[at], lineup.routes[at], id, link.to)
     }
