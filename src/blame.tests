@@ -45,6 +45,23 @@ test "a change that finds two fluids joined is still blamed for joining two othe
   expect reason.starts_with("this change would join lye in 'lye-main' to acid left in 'spool'")
 }
 
+test "the reason names what the change joins, and not what another may have joined before" {
+  spools = gauged + """
+    point a b; main tap carries water; valve a-in intake a; valve b-in cip b; valve tap-in tap a
+    valve cross a b; valve a-out a trench; valve b-out b trench
+    mode fill-a; flow seawater from intake via a to trench
+    mode fill-b; flow cleaner from cip via b to trench; mode rinsing; flow water from tap via b to trench;
+    """
+  plant = "fluid water; "
+    + spools.replace("intake to", "intake via filter to").replace("cip to", "cip via filter to")
+  (change, reason) = blamed(
+    plant,
+    "idle to rinsing, cleaning to producing, producing to idle, fill-a to fill-b, fill-b to idle",
+  )
+  expect change == "idle to rinsing"
+  expect reason.contains("seawater left in 'a' by fill-a to cleaner left in 'b' by fill-b")
+}
+
 test "a harmless change is passed over without trying every set of full spools" {
   var spools = """
     fluid acid lye water; incompatible acid with lye; drain sump air-gap; unit 1; mode idle
