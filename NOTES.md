@@ -88,6 +88,8 @@
   it's been sent a leftover that doesn't spoil it.
 - With two or more units, we suppose that there are enough for all the modes to be in use at once.
   That can refuse a plant whose danger needs more units than it has.
+- A flow that runs between two mains by plain pipe alone stays within what counts as one main, so it
+  neither feeds nor is fed.
 - Bleeds that were bleeding close after the old flows' valves, and those that will be open before the
   new flows' valves. They go in the order of their `bleed` lines, as do the rows that say that
   nothing is running from them.
