@@ -1,34 +1,25 @@
 # Notes
 
-## Open questions about the spec
-
-- Where three or more flows feed each other in a ring, and aren't written in that order, which of them
-  does "the earlier `flow` line counts as the feeder" put first? We begin at the earliest line and
-  follow the fluid round, so that just one pump starts before its supply.
-- Does a flow that only crosses a loop inside the unit, and so doesn't feed it, still "run into" it?
-  We say that it does: a loop is any way that a mode's routes let fluid go all the way round.
-
 ## Rules that must always hold
 
 1. At no step does an open path join two fluids that I declared incompatible, whether they stand in
-   a main, were left in my unit, even behind a stopped pump, or come through another unit.
+   a main, were left in my unit, even behind a stopped pump, or come through another unit. If I
+   declared them double-isolated, nor would one leaking valve.
 2. Every valve has exactly one position in each mode.
 3. A change lists only valves that move, bleeds included, and leaves the unit in the mode that I
    asked for, with every valve as the new lineup sheet has it.
-4. A pump is started only after its whole path is open, and is stopped before any of it closes.
+4. A pump runs only while its whole path is open, along with the flows that feed it and those that
+   it feeds. So it's started after all of that opens, and stopped before any of it closes. Outside a
+   loop, it doesn't run while a feeding flow's upstream pump is stopped.
 5. What I said must flow has an open path, and doesn't escape to a main or drain that I didn't name.
-6. A tag on my sheet means one valve or pump in the whole plant.
-7. If any of this can't be met, I get the reason and no sheets at all.
-8. No change carries a leftover into a main that's allowed to meet something that the leftover
+6. No change carries a leftover into a main that's allowed to meet something that the leftover
    mustn't, unless the new mode would itself leave that fluid there. If the leftover was supplied by
    the mode that left it, the new mode has to supply that fluid there too.
-9. At no step would one leaking valve join two fluids that I declared double-isolated.
-10. In every mode, a bleed is open if both its blocks are closed. At no step is it open together
-    with one of them, unless a flow of the old or the new mode runs through it.
-11. A locked-open valve is OPEN on every lineup sheet of every unit.
-12. No checklist tells anyone to move a locked-open valve.
-13. A pump runs only while the flows that feed it, and those it feeds, are open.
-14. Outside a loop, no pump runs while a feeding flow's upstream pump is stopped.
+7. In every mode, a bleed is open if both its blocks are closed. At no step is it open together
+   with one of them, unless a flow of the old or the new mode runs through it.
+8. A locked-open valve is OPEN on every lineup sheet of every unit, and no checklist moves it.
+9. A tag on my sheet means one valve or pump in the whole plant.
+10. If any of this can't be met, I get the reason and no sheets at all.
 
 ## Other rules
 
@@ -90,6 +81,10 @@
   That can refuse a plant whose danger needs more units than it has.
 - A flow that runs between two mains by plain pipe alone stays within what counts as one main, so it
   neither feeds nor is fed.
+- A ring of flows that feed each other begins at its earliest line, and follows the fluid.
+- A loop is any way that a mode's routes let fluid go all the way round. A flow that crosses one at
+  a tee runs into it, though it doesn't feed it.
+- Two fluids count as already joined, when a change is blamed, if they're joined anywhere in the unit.
 - Bleeds that were bleeding close after the old flows' valves, and those that will be open before the
   new flows' valves. They go in the order of their `bleed` lines, as do the rows that say that
   nothing is running from them.
