@@ -1,40 +1,66 @@
-// These tests run the real main on a simulated machine.
+// These tests run the real main on a simulated machine. They're grouped by subject, so put a new
+// one beside those that it's most like.
 import server/scenarios { CommandResult, read_file, run_command, write_file }
 import ./samples { double_blocked, example }
+
+const booster_first: Str = embed "../test/cases/booster-first.plant"
+const booster_first_sheets: Str = embed "../test/cases/booster-first.txt"
+const gauge_leg: Str = embed "../test/cases/gauge-leg.plant"
+const locked_loop: Str = embed "../test/cases/locked-loop.plant"
+const locked_loop_sheets: Str = embed "../test/cases/locked-loop.txt"
+const locked_roots: Str = embed "../test/cases/locked-roots.plant"
+const locked_roots_sheets: Str = embed "../test/cases/locked-roots.txt"
+const locked_suction: Str = embed "../test/cases/locked-suction.plant"
+const locked_suction_sheets: Str = embed "../test/cases/locked-suction.txt"
+const one_filter: Str = embed "../test/cases/one-filter.plant"
+const one_filter_sheets: Str = embed "../test/cases/one-filter.txt"
+const primed_cavity: Str = embed "../test/cases/primed-cavity.plant"
+const purged_loop: Str = embed "../test/cases/purged-loop.plant"
+const purged_loop_sheets: Str = embed "../test/cases/purged-loop.txt"
+const split_rinse: Str = embed "../test/cases/split-rinse.plant"
+const standby_pump: Str = embed "../test/cases/standby-pump.plant"
+const standby_pump_sheets: Str = embed "../test/cases/standby-pump.txt"
+const two_branches: Str = embed "../test/cases/two-branches.plant"
+const two_branches_sheets: Str = embed "../test/cases/two-branches.txt"
+const two_cavities: Str = embed "../test/cases/two-cavities.plant"
+const two_cavities_sheets: Str = embed "../test/cases/two-cavities.txt"
+const two_filters: Str = embed "../test/cases/two-filters.plant"
+const two_filters_sheets: Str = embed "../test/cases/two-filters.txt"
+const two_flow_loop: Str = embed "../test/cases/two-flow-loop.plant"
+const two_flow_loop_sheets: Str = embed "../test/cases/two-flow-loop.txt"
+const two_intakes: Str = embed "../test/cases/two-intakes.plant"
+const two_intakes_sheets: Str = embed "../test/cases/two-intakes.txt"
 
 // Runs a test's commands on a machine that has this description in plant.txt.
 fn with_plant(description: Str, scene: fn()) {
   scenarios.run(main, autostart: false, files: [("plant.txt", description)], scene)
 }
 
-test "a mistake is reported with its file and line" with scenarios {
-  with_plant("fluid sea\nmain feed carries see\n", () => {
-    expect run_command("plant.txt") == CommandResult {
-      exit_code: 1,
-      stderr: "plant.txt:2: no fluid named 'see' is declared above\n",
-    }
+fn expect_sheets(description: Str, expected: Str, command: Str = "plant.txt") {
+  with_plant(description, () => {
+    expect run_command(command) == CommandResult { stdout: expected }
   })
 }
 
-test "a wrong command line or an unreadable file exits with 2" with scenarios {
-  with_plant("", () => {
-    expect run_command("").exit_code == 2
-    expect run_command("x")
-      == CommandResult { exit_code: 2, stderr: "lineup: \"x\": no such file or folder\n" }
+fn expect_refused(description: Str, line: Int, reason: Str) {
+  with_plant(description, () => {
+    expect run_command("plant.txt")
+      == CommandResult { exit_code: 1, stderr: "plant.txt:{line}: {reason}\n" }
+  })
+}
+
+// For a test of how a reason begins. `start` includes the file's name, and any line number.
+fn expect_refused_with(description: Str, start: Str, command: Str = "plant.txt") {
+  with_plant(description, () => {
+    refused = run_command(command)
+    expect refused.exit_code == 1 and refused.stdout == ""
+    expect refused.stderr.starts_with(start)
   })
 }
 
 // The title of each sheet, which is its third line.
 fn titles(output: Str) -> List<Text> {
   output.split_text("\u{c}\n").map(sheet => copy sheet.lines()[2])
-}
-
-test "every unit gets its sheets, each on its own page" with scenarios {
-  with_plant(example, () => {
-    printed = run_command("plant.txt")
-    expect printed.exit_code == 0 and printed.stderr == ""
-    expect titles(printed.stdout) == ["1", "2", "3", "4"].flat_map(unit => titles_of(unit))
-  })
 }
 
 fn titles_of(unit: Str) -> List<Text> {
@@ -49,40 +75,21 @@ fn titles_of(unit: Str) -> List<Text> {
   ].map(title => "Unit {unit}: {title}")
 }
 
-test "one unsafe change means no sheets at all" with scenarios {
-  with_plant(example + "change cleaning to producing", () => {
-    refused = run_command("plant.txt")
-    expect refused.exit_code == 1 and refused.stdout == ""
-    expect refused.stderr.starts_with(
-      "plant.txt:{example.lines().size + 1}: this change would join"
-    )
+// ---- The command line ----
+
+test "a wrong command line or an unreadable file exits with 2" with scenarios {
+  with_plant("", () => {
+    expect run_command("").exit_code == 2
+    expect run_command("x")
+      == CommandResult { exit_code: 2, stderr: "lineup: \"x\": no such file or folder\n" }
   })
 }
 
-test "a pump out of an air gap is refused at its own line" with scenarios {
-  with_plant(example + "pump recovery-pump P-930 waste-trench intake\nunit 5", () => {
-    refused = run_command("plant.txt")
-    expect refused.exit_code == 1 and refused.stdout == ""
-    expect refused.stderr.starts_with("plant.txt:{example.lines().size + 1}: this pump would")
-  })
-}
-
-test "spoiling a main is refused at the change's line, after any joining" with scenarios {
-  rinsed = example + """
-    valve rinse-return XV-\{unit}99 filter-bottom flush-tank
-    mode rinsing
-    flow flush-water from flush-tank via flush-inlet rinse-return to flush-tank
-    change cleaning to rinsing
-    """
-  with_plant(rinsed, () => {
-    expect run_command("plant.txt").stderr.starts_with("plant.txt: units that are in ")
-    write_file(
-      "plant.txt",
-      rinsed.replace("one-at-a-time flushing\n", "\n") + "\none-at-a-time flushing rinsing",
-    )
-    refused = run_command("plant.txt")
-    expect refused.exit_code == 1 and refused.stdout == ""
-    expect refused.stderr.starts_with("plant.txt:{rinsed.lines().size}: this change would carry")
+test "every unit gets its sheets, each on its own page" with scenarios {
+  with_plant(example, () => {
+    printed = run_command("plant.txt")
+    expect printed.exit_code == 0 and printed.stderr == ""
+    expect titles(printed.stdout) == ["1", "2", "3", "4"].flat_map(unit => titles_of(unit))
   })
 }
 
@@ -95,11 +102,11 @@ test "--unit chooses whose sheets are written" with scenarios {
 }
 
 test "--unit doesn't hide a danger from the other units" with scenarios {
-  with_plant(example.replace("one-at-a-time flushing", ""), () => {
-    refused = run_command("plant.txt --unit 1")
-    expect refused.exit_code == 1 and refused.stdout == ""
-    expect refused.stderr.starts_with("plant.txt: units that are in flushing at the same time")
-  })
+  expect_refused_with(
+    example.replace("one-at-a-time flushing", ""),
+    start: "plant.txt: units that are in flushing at the same time",
+    command: "plant.txt --unit 1",
+  )
 }
 
 test "--out saves the sheets, and a refusal leaves that file alone" with scenarios {
@@ -123,21 +130,120 @@ test "--out can't be the description, or in a missing folder" with scenarios {
   })
 }
 
-const two_cavities: Str = embed "../test/cases/two-cavities.plant"
-const two_cavities_sheets: Str = embed "../test/cases/two-cavities.txt"
+// ---- Mistakes in a description ----
+
+test "a mistake is reported with its file and line" with scenarios {
+  expect_refused(
+    "fluid sea\nmain feed carries see\n",
+    line: 2,
+    reason: "no fluid named 'see' is declared above",
+  )
+}
+
+test "a pump out of an air gap is refused at its own line" with scenarios {
+  expect_refused_with(
+    example + "pump recovery-pump P-930 waste-trench intake\nunit 5",
+    start: "plant.txt:{example.lines().size + 1}: this pump would",
+  )
+}
+
+// Replaces some of the example's words with others of its words, which gets further than random
+// text.
+test "a damaged description is drafted or refused, and never causes a panic" (
+  swaps: List<(u16, u16)>,
+) {
+  var words =
+    each(example, double_blocked, locked_roots).replace("\n", " ; ").words().map(word => copy word)
+  for (to, from) in swaps.first_items(3) {
+    words[Int(to) % words.size] = words[Int(from) % words.size]
+  }
+
+  draft = drafts.draft(reader.read_plant(words.join(" ").replace(";", "\n"))) catch problem {
+    expect not problem.message.is_empty()
+    return
+  }
+
+  var size = 0
+  sheets.write_sheets(draft, draft.plant.units, bytes => size += bytes.size)
+  expect size > 0
+}
+
+// ---- Joining incompatible fluids ----
+
+test "one unsafe change means no sheets at all" with scenarios {
+  expect_refused_with(
+    example + "change cleaning to producing",
+    start: "plant.txt:{example.lines().size + 1}: this change would join",
+  )
+}
+
+test "a change that only closes valves isn't blamed for joining fluids" with scenarios {
+  expect_refused(
+    gauge_leg,
+    line: 19,
+    reason: "this change would join seawater in 'intake' to cleaner left in 'filter' by cleaning, "
+      + "through 'feed'. Go by way of a mode that flushes it out",
+  )
+}
+
+// ---- Carrying a leftover into a main ----
+
+test "spoiling a main is refused at the change's line, after any joining" with scenarios {
+  rinsed = example + """
+    valve rinse-return XV-\{unit}99 filter-bottom flush-tank
+    mode rinsing
+    flow flush-water from flush-tank via flush-inlet rinse-return to flush-tank
+    change cleaning to rinsing
+    """
+  expect_refused_with(rinsed, start: "plant.txt: units that are in ")
+  expect_refused_with(
+    rinsed.replace("one-at-a-time flushing\n", "\n") + "\none-at-a-time flushing rinsing",
+    start: "plant.txt:{rinsed.lines().size}: this change would carry",
+  )
+}
+
+test "a rinse spoils the flush tank, even if part of it goes to the cleaning return"
+    with scenarios {
+  expect_refused(
+    split_rinse,
+    line: 52,
+    reason: "this change would carry cleaner left in 'filter-top' by cleaning into 'flush-tank', "
+      + "whose flush-water is allowed to meet seawater. Go by way of a mode that flushes it to a drain",
+  )
+}
+
+test "a membrane's brine isn't supplied, so it may be there when the intake changes"
+    with scenarios {
+  expect_sheets(two_intakes, two_intakes_sheets)
+}
+
+// ---- Flows that feed each other ----
+
+test "a booster stops while the pumps that feed its header are swapped" with scenarios {
+  expect_sheets(standby_pump, standby_pump_sheets)
+}
+
+test "a supply pump stops while its branches are swapped, and another runs on" with scenarios {
+  expect_sheets(two_branches, two_branches_sheets)
+}
+
+test "a booster starts after its supply, even if its flow is written first" with scenarios {
+  expect_sheets(booster_first, booster_first_sheets)
+}
+
+test "of two flows that feed each other, the earlier counts as the feeder" with scenarios {
+  expect_sheets(two_flow_loop, two_flow_loop_sheets)
+}
+
+test "a loop with make-up and a purge gets its sheets" with scenarios {
+  expect_sheets(purged_loop, purged_loop_sheets)
+}
+
+// ---- Bleeds ----
 
 test "the sheets work two bleeds that share a block, one of which a flow runs through"
     with scenarios {
-  with_plant(two_cavities, () => {
-    expect run_command("plant.txt") == CommandResult { stdout: two_cavities_sheets }
-  })
-}
-
-fn expect_refused(description: Str, line: Int, reason: Str) {
-  with_plant(description, () => {
-    expect run_command("plant.txt")
-      == CommandResult { exit_code: 1, stderr: "plant.txt:{line}: {reason}\n" }
-  })
+  expect_sheets(two_cavities, two_cavities_sheets)
 }
 
 test "a valve that's added to a cavity later is refused at the bleed's line" with scenarios {
@@ -159,18 +265,11 @@ test "a bleed into a closed drain is refused" with scenarios {
   )
 }
 
-const one_filter: Str = embed "../test/cases/one-filter.plant"
-const one_filter_sheets: Str = embed "../test/cases/one-filter.txt"
-const two_filters: Str = embed "../test/cases/two-filters.plant"
-const two_filters_sheets: Str = embed "../test/cases/two-filters.txt"
-const primed_cavity: Str = embed "../test/cases/primed-cavity.plant"
+// ---- Double isolation ----
 
 test "a plant whose cleaner is double-isolated gets its sheets" with scenarios {
-  with_plant(one_filter, () => {
-    expect run_command("plant.txt") == CommandResult { stdout: one_filter_sheets }
-    write_file("plant.txt", two_filters)
-    expect run_command("plant.txt --unit 2") == CommandResult { stdout: two_filters_sheets }
-  })
+  expect_sheets(one_filter, one_filter_sheets)
+  expect_sheets(two_filters, two_filters_sheets, command: "plant.txt --unit 2")
 }
 
 test "cleaner that's trapped between two blocks is one valve from seawater" with scenarios {
@@ -200,21 +299,12 @@ test "a cavity's leftover still counts while the unit enters a mode that bleeds 
   )
 }
 
-const locked_suction: Str = embed "../test/cases/locked-suction.plant"
-const locked_suction_sheets: Str = embed "../test/cases/locked-suction.txt"
-const locked_loop: Str = embed "../test/cases/locked-loop.plant"
-const locked_loop_sheets: Str = embed "../test/cases/locked-loop.txt"
-const locked_roots: Str = embed "../test/cases/locked-roots.plant"
-const locked_roots_sheets: Str = embed "../test/cases/locked-roots.txt"
+// ---- Locked-open valves ----
 
 test "a locked-open valve is on every lineup sheet, and on no checklist" with scenarios {
-  with_plant(locked_suction, () => {
-    expect run_command("plant.txt --unit 2") == CommandResult { stdout: locked_suction_sheets }
-    write_file("plant.txt", locked_loop)
-    expect run_command("plant.txt") == CommandResult { stdout: locked_loop_sheets }
-    write_file("plant.txt", locked_roots)
-    expect run_command("plant.txt") == CommandResult { stdout: locked_roots_sheets }
-  })
+  expect_sheets(locked_suction, locked_suction_sheets, command: "plant.txt --unit 2")
+  expect_sheets(locked_loop, locked_loop_sheets)
+  expect_sheets(locked_roots, locked_roots_sheets)
 }
 
 test "a pump can't be locked open" with scenarios {
@@ -225,7 +315,7 @@ test "a pump can't be locked open" with scenarios {
   )
 }
 
-test "nor can a valve that's locked already" with scenarios {
+test "a valve that's locked already can't be locked again" with scenarios {
   expect_refused(
     locked_loop + "locked-open pump-discharge",
     line: 14,
@@ -233,100 +323,10 @@ test "nor can a valve that's locked already" with scenarios {
   )
 }
 
-test "nor one that's declared below" with scenarios {
+test "a valve can't be locked open above the line that declares it" with scenarios {
   expect_refused(
     locked_loop.replace("valve pump-discharge", "locked-open pump-discharge\nvalve pump-discharge"),
     line: 6,
     reason: "no valve named 'pump-discharge' is declared above",
   )
-}
-
-const split_rinse: Str = embed "../test/cases/split-rinse.plant"
-const two_intakes: Str = embed "../test/cases/two-intakes.plant"
-const two_intakes_sheets: Str = embed "../test/cases/two-intakes.txt"
-
-fn expect_sheets(description: Str, expected: Str) {
-  with_plant(description, () => {
-    expect run_command("plant.txt") == CommandResult { stdout: expected }
-  })
-}
-
-test "a rinse spoils the flush tank, even if part of it goes to the cleaning return"
-    with scenarios {
-  expect_refused(
-    split_rinse,
-    line: 52,
-    reason: "this change would carry cleaner left in 'filter-top' by cleaning into 'flush-tank', "
-      + "whose flush-water is allowed to meet seawater. Go by way of a mode that flushes it to a drain",
-  )
-}
-
-test "a membrane's brine isn't supplied, so it may be there when the intake changes"
-    with scenarios {
-  expect_sheets(two_intakes, two_intakes_sheets)
-}
-
-const standby_pump: Str = embed "../test/cases/standby-pump.plant"
-const standby_pump_sheets: Str = embed "../test/cases/standby-pump.txt"
-const two_branches: Str = embed "../test/cases/two-branches.plant"
-const two_branches_sheets: Str = embed "../test/cases/two-branches.txt"
-
-test "a booster stops while the pumps that feed its header are swapped" with scenarios {
-  expect_sheets(standby_pump, standby_pump_sheets)
-}
-
-test "a supply pump stops while its branches are swapped, and another runs on" with scenarios {
-  expect_sheets(two_branches, two_branches_sheets)
-}
-
-const booster_first: Str = embed "../test/cases/booster-first.plant"
-const booster_first_sheets: Str = embed "../test/cases/booster-first.txt"
-const two_flow_loop: Str = embed "../test/cases/two-flow-loop.plant"
-const two_flow_loop_sheets: Str = embed "../test/cases/two-flow-loop.txt"
-
-test "a booster starts after its supply, even if its flow is written first" with scenarios {
-  expect_sheets(booster_first, booster_first_sheets)
-}
-
-test "of two flows that feed each other, the earlier counts as the feeder" with scenarios {
-  expect_sheets(two_flow_loop, two_flow_loop_sheets)
-}
-
-const purged_loop: Str = embed "../test/cases/purged-loop.plant"
-const purged_loop_sheets: Str = embed "../test/cases/purged-loop.txt"
-
-test "a loop with make-up and a purge gets its sheets" with scenarios {
-  expect_sheets(purged_loop, purged_loop_sheets)
-}
-
-const gauge_leg: Str = embed "../test/cases/gauge-leg.plant"
-
-test "a change that only closes valves isn't blamed for joining fluids" with scenarios {
-  expect_refused(
-    gauge_leg,
-    line: 19,
-    reason: "this change would join seawater in 'intake' to cleaner left in 'filter' by cleaning, "
-      + "through 'feed'. Go by way of a mode that flushes it out",
-  )
-}
-
-// Replaces some of the example's words with others of its words, which gets further than random
-// text.
-test "a damaged description is drafted or refused, and never causes a panic" (
-  swaps: List<(u16, u16)>,
-) {
-  var words =
-    each(example, double_blocked, locked_roots).replace("\n", " ; ").words().map(word => copy word)
-  for (to, from) in swaps.first_items(3) {
-    words[Int(to) % words.size] = words[Int(from) % words.size]
-  }
-
-  draft = drafts.draft(reader.read_plant(words.join(" ").replace(";", "\n"))) catch problem {
-    expect not problem.message.is_empty()
-    return
-  }
-
-  var size = 0
-  sheets.write_sheets(draft, draft.plant.units, bytes => size += bytes.size)
-  expect size > 0
 }
