@@ -5,7 +5,11 @@ import ./samples { double_blocked, example }
 
 const booster_first: Str = embed "../test/cases/booster-first.plant"
 const booster_first_sheets: Str = embed "../test/cases/booster-first.txt"
+const crossed_loop: Str = embed "../test/cases/crossed-loop.plant"
+const crossed_loop_sheets: Str = embed "../test/cases/crossed-loop.txt"
 const gauge_leg: Str = embed "../test/cases/gauge-leg.plant"
+const locked_block: Str = embed "../test/cases/locked-block.plant"
+const locked_block_sheets: Str = embed "../test/cases/locked-block.txt"
 const locked_loop: Str = embed "../test/cases/locked-loop.plant"
 const locked_loop_sheets: Str = embed "../test/cases/locked-loop.txt"
 const locked_roots: Str = embed "../test/cases/locked-roots.plant"
@@ -20,6 +24,8 @@ const purged_loop_sheets: Str = embed "../test/cases/purged-loop.txt"
 const split_rinse: Str = embed "../test/cases/split-rinse.plant"
 const standby_pump: Str = embed "../test/cases/standby-pump.plant"
 const standby_pump_sheets: Str = embed "../test/cases/standby-pump.txt"
+const three_flow_ring: Str = embed "../test/cases/three-flow-ring.plant"
+const three_flow_ring_sheets: Str = embed "../test/cases/three-flow-ring.txt"
 const two_branches: Str = embed "../test/cases/two-branches.plant"
 const two_branches_sheets: Str = embed "../test/cases/two-branches.txt"
 const two_cavities: Str = embed "../test/cases/two-cavities.plant"
@@ -30,6 +36,7 @@ const two_flow_loop: Str = embed "../test/cases/two-flow-loop.plant"
 const two_flow_loop_sheets: Str = embed "../test/cases/two-flow-loop.txt"
 const two_intakes: Str = embed "../test/cases/two-intakes.plant"
 const two_intakes_sheets: Str = embed "../test/cases/two-intakes.txt"
+const two_pairs: Str = embed "../test/cases/two-pairs.plant"
 
 // Runs a test's commands on a machine that has this description in plant.txt.
 fn with_plant(description: Str, scene: fn()) {
@@ -147,6 +154,45 @@ test "a pump out of an air gap is refused at its own line" with scenarios {
   )
 }
 
+test "a tag that's on two valves is refused, and the reason names both" with scenarios {
+  expect_refused_with(
+    """
+      fluid seawater
+      main intake carries seawater
+      drain trench air-gap
+      point filter
+      valve feed XV-\{unit}01 intake filter
+      valve waste XV-\{unit}02 filter trench
+      unit 1 2
+      tag waste xv-101 in 2
+      mode idle
+      """,
+    start: "plant.txt: the tag xv-101 is on both 'feed' in unit 1 and 'waste' in unit 2\n",
+  )
+}
+
+test "flows that pass a valve in opposite directions are refused at their mode's line"
+    with scenarios {
+  expect_refused(
+    """
+      fluid seawater
+      main intake carries seawater
+      main well carries seawater
+      drain trench air-gap
+      point filter
+      valve feed XV-\{unit}01 intake filter
+      valve draw XV-\{unit}02 well filter
+      valve waste XV-\{unit}03 filter trench
+      unit 1
+      mode running
+        flow seawater from intake to trench
+        flow seawater from well to intake
+      """,
+    line: 10,
+    reason: "this mode's flows run against each other between 'intake' and 'filter'",
+  )
+}
+
 // Replaces some of the example's words with others of its words, which gets further than random
 // text.
 test "a damaged description is drafted or refused, and never causes a panic" (
@@ -183,6 +229,38 @@ test "a change that only closes valves isn't blamed for joining fluids" with sce
     line: 19,
     reason: "this change would join seawater in 'intake' to cleaner left in 'filter' by cleaning, "
       + "through 'feed'. Go by way of a mode that flushes it out",
+  )
+}
+
+test "a change is blamed for the pair of fluids that it joins, and not one that it finds joined"
+    with scenarios {
+  expect_refused(
+    two_pairs,
+    line: 27,
+    reason: "this change would join lye in 'lye-main' to acid left in 'spool' by souring, "
+      + "through 'lye-in'. Go by way of a mode that flushes it out",
+  )
+}
+
+test "two units can't send acid and lye to one sewer, even if only one's sheets are wanted"
+    with scenarios {
+  expect_refused_with(
+    """
+      fluid acid lye waste
+      incompatible acid with lye
+      main acid-main carries acid
+      main lye-main carries lye
+      drain sewer carries waste
+      valve acid-out XV-\{unit}01 acid-main sewer
+      valve lye-out XV-\{unit}02 lye-main sewer
+      unit 1 2
+      mode souring
+        flow acid from acid-main to sewer
+      mode sweetening
+        flow lye from lye-main to sewer
+      """,
+    start: "plant.txt: units that are in souring and sweetening at the same time could join ",
+    command: "plant.txt --unit 1",
   )
 }
 
@@ -235,8 +313,16 @@ test "of two flows that feed each other, the earlier counts as the feeder" with 
   expect_sheets(two_flow_loop, two_flow_loop_sheets)
 }
 
+test "a ring of three flows begins at its earliest line, and follows the fluid" with scenarios {
+  expect_sheets(three_flow_ring, three_flow_ring_sheets)
+}
+
 test "a loop with make-up and a purge gets its sheets" with scenarios {
   expect_sheets(purged_loop, purged_loop_sheets)
+}
+
+test "a flow that crosses a loop at a tee runs into it" with scenarios {
+  expect_sheets(crossed_loop, crossed_loop_sheets)
 }
 
 // ---- Bleeds ----
@@ -305,6 +391,32 @@ test "a locked-open valve is on every lineup sheet, and on no checklist" with sc
   expect_sheets(locked_suction, locked_suction_sheets, command: "plant.txt --unit 2")
   expect_sheets(locked_loop, locked_loop_sheets)
   expect_sheets(locked_roots, locked_roots_sheets)
+}
+
+test "of two cavities in a row, only the one without a locked-open block is bled" with scenarios {
+  expect_sheets(locked_block, locked_block_sheets, command: "plant.txt --unit 2")
+}
+
+test "a flow that would escape by a locked-open valve is refused at its own line" with scenarios {
+  expect_refused(
+    """
+      fluid seawater filtrate
+      main intake carries seawater
+      main product carries filtrate
+      drain trench air-gap
+      point filter
+      valve feed XV-\{unit}01 intake filter
+      valve outlet XV-\{unit}02 filter product
+      valve vent HV-\{unit}03 filter trench
+      locked-open vent
+      unit 1
+      mode producing
+        flow seawater from intake to product
+      """,
+    line: 12,
+    reason: "this flow can't be contained: no valve shuts 'filter' off from 'trench', "
+      + "with 'vent' locked open",
+  )
 }
 
 test "a pump can't be locked open" with scenarios {
