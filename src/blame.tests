@@ -28,7 +28,7 @@ test "a change that opens a main to fluids that are joined already isn't blamed"
   expect blamed(gauged, "{harmless}, cleaning to producing").0 == "cleaning to producing"
 }
 
-test "but it is if another run of changes leaves them apart for it" {
+test "a change that can find two fluids joined is blamed, if another run leaves them apart for it" {
   changes = "idle to producing, producing to idle, cleaning to producing, cleaning to parked, parked to idle"
   expect blamed(gauged, changes).0 == "idle to producing"
 }

@@ -13,7 +13,7 @@ test "a rinse can't carry cleaner back to the flush tank" {
       + "flush-water is allowed to meet seawater. Go by way of a mode that flushes it to a drain"
 }
 
-test "nor can it go by a closed drain that's pumped to a tank" {
+test "a rinse can't carry cleaner to a closed drain that's pumped to a tank" {
   recovered = lone_filter("""
     valve cleaner-inlet cleaning-tank filter; drain rinse-drain carries flush-water
     main recovery-tank carries flush-water; pump recovery-pump P-930 rinse-drain recovery-tank
@@ -25,7 +25,7 @@ test "nor can it go by a closed drain that's pumped to a tank" {
   ).contains("cleaner left in 'filter' by cleaning into 'recovery-tank'")
 }
 
-test "nor by a closed drain whose valve to the tank is locked open" {
+test "a rinse can't carry cleaner to a closed drain whose valve to a tank is locked open" {
   drained = lone_filter("""
     valve cleaner-inlet cleaning-tank filter; drain rinse-drain carries flush-water
     valve rinse-outlet filter rinse-drain; valve recovery rinse-drain flush-tank

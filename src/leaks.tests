@@ -20,7 +20,7 @@ test "one closed valve between two mains isn't enough, but two are" {
     == "not refused"
 }
 
-test "a locked-open valve isn't one of the two" {
+test "a locked-open valve isn't one of the two that double isolation needs" {
   expect refusal(
     acid_and_lye
       + "unit 1; mode idle; point a; valve x acid-main a; valve y a lye-main; locked-open x"

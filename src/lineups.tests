@@ -6,7 +6,7 @@ fn positions(plant: Plant, mode: Int) -> (Text, Text) {
   (names(plant, lineup.open), names(plant, lineup.running))
 }
 
-test "the example's modes" {
+test "each of the example's modes opens the valves and runs the pump on its route" {
   plant = read_plant(example)
   expect positions(plant, 0) == ("feed-suction feed-inlet filtrate-outlet", "feed-pump")
   expect positions(plant, 1) == ("flush-inlet waste-outlet", "flush-pump")
@@ -69,7 +69,7 @@ test "a bleed may be locked open, if a block only opens for a flow that runs thr
   expect positions(plant, 1) == ("outer vent", "")
 }
 
-test "a locked-open bleed can't be beside an open block otherwise" {
+test "a locked-open bleed can't be beside an open block, if no flow runs through the bleed" {
   spills = "this mode has the block 'outer' open, but its bleed 'vent' is locked open, "
     + "and no flow runs through that"
   expect positions(sketch(double_block + through_blocks + "locked-open vent"), 1) fails Problem {

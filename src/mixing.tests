@@ -28,7 +28,7 @@ test "a stopped pump doesn't keep two mains apart" {
     == "an open path would join sea in 'feed' to acid in 'tank', with no valve between them"
 }
 
-test "nor does a locked-open valve, whatever the mode" {
+test "a locked-open valve doesn't keep two mains apart, whatever the mode" {
   tied = dosed + "pipe b sump; valve tie feed tank; locked-open tie" + apart
   expect drafts.draft(sketch(tied)) fails Problem {
     line: none,

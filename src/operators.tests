@@ -431,9 +431,13 @@ test "operators who follow the sheets never break a rule" (seed: u32) {
   _ = operate(seed, :tangled)
 }
 
-test "nor do they in a plant with double blocks" (seed: u32) { _ = operate(seed, :double_blocked) }
+test "operators never break a rule in a plant with double blocks" (seed: u32) {
+  _ = operate(seed, :double_blocked)
+}
 
-test "nor in one with locked-open valves" (seed: u32) { _ = operate(seed, :locked) }
+test "operators never break a rule in a plant with locked-open valves" (seed: u32) {
+  _ = operate(seed, :locked)
+}
 
 test "most random plants give their operators work to do" {
   style = each(Style.all)

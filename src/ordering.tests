@@ -42,7 +42,7 @@ test "what runs into a loop comes before all of it, and what leaves it after" {
   expect ordered(circuit, "{through}, {round}") == ("makeup back out on further purge", "")
 }
 
-test "so it does if it only crosses the loop inside the unit" {
+test "a flow that only crosses a loop at a tee still runs into it and leaves it" {
   expect ordered(
     circuit,
     each("a via x y z to a, b via waste to sump", "b via waste to sump, a via x y z to a"),

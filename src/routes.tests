@@ -140,7 +140,7 @@ test "a locked-open valve doesn't contain a flow" {
   expect traced(branch + "locked-open {each("u", "z")}") == "x y"
 }
 
-test "nor does it contain one at its source or its destination" {
+test "a locked-open valve doesn't contain a flow at its source or its destination" {
   (main, outlet) = (each("feed", "product"), each("sump", "other"))
   expect traced(
     tee

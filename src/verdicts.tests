@@ -454,9 +454,15 @@ test "a plant is accepted if the rules allow it, and only then" (seed: u32) {
   _ = compare_verdicts(seed, :tangled)
 }
 
-test "so is a plant with double blocks" (seed: u32) { _ = compare_verdicts(seed, :double_blocked) }
+test "a plant with double blocks is accepted if the rules allow it, and only then" (seed: u32) {
+  _ = compare_verdicts(seed, :double_blocked)
+}
 
-test "so is a plant with locked-open valves" (seed: u32) { _ = compare_verdicts(seed, :locked) }
+test "a plant with locked-open valves is accepted if the rules allow it, and only then" (
+  seed: u32,
+) {
+  _ = compare_verdicts(seed, :locked)
+}
 
 test "flows that go round loops are only opposed if they pass something both ways" (seed: u32) {
   var rng = random.new(seed)
