@@ -30,6 +30,41 @@ pub type Way = List<Text>
 // of the others.
 pub type Style = tangled | double_blocked | locked
 
+// Something that may be proposed for a plant.
+type Addition = connection | locked_connection | lock | bleed | own_tag | flow | change | isolation
+
+// What to propose, in order, and how many times.
+type Plan = List<(Addition, Int)>
+
+// A tangled plant is offered connections first, until it could have this many with its layout's.
+const tangled_connections = 16
+
+// Isolation comes last, or it would get most of the flows and changes refused.
+const tangled_plan: Plan = [(:own_tag, 3), (:flow, 24), (:change, 27), (:isolation, 1)]
+
+// Isolation and connections are offered both before the changes and after, so that either may be
+// what gets a plant refused.
+const double_blocked_plan: Plan = [
+  (:bleed, 10),
+  (:isolation, 1),
+  (:connection, 3),
+  (:own_tag, 1),
+  (:flow, 5),
+  (:change, 15),
+  (:isolation, 1),
+  (:change, 4),
+  (:connection, 5),
+]
+
+// Locks are offered first and last, so that some are there before the new flows, and some after.
+const locked_plan: Plan = [
+  (:lock, 10),
+  (:locked_connection, 10),
+  (:flow, 7),
+  (:change, 8),
+  (:lock, 10),
+]
+
 const fluids: List<Text> = ["sea", "acid", "lye", "water"]
 pub const mains: List<Text> = ["m1", "m2", "m3", "m4", "m5"]
 pub const junctions: List<Text> = ["a", "b", "c", "d"]
@@ -105,21 +140,7 @@ pub fn random_plant(
   // Only the proposals that come after this are new, so the others aren't judged again.
   base = pick(edit rng, [Style.tangled, Style.double_blocked])
   var plant = unlocked_plant(edit rng, base, is_accepted)
-  for number in 100..145 {
-    var proposal = copy plant
-    match number {
-      100..=109 | 135..=144 => proposal.add_lock(edit rng)
-      110..=119 => {
-        proposal.add_connection(edit rng, number)
-        proposal.lock(proposal.connections[proposal.connections.size - 1])
-      }
-      120..=126 => proposal.add_flow(edit rng, number)
-      else => proposal.add_change(edit rng)
-    }
-
-    if proposal != plant and accepts(proposal) { plant = proposal }
-  }
-
+  plant.grow(edit rng, locked_plan, accepts)
   plant
 }
 
@@ -140,7 +161,11 @@ fn unlocked_plant(
   }
 
   plant.modes["idle"] = []
-  if style is :double_blocked { return with_double_blocks(edit rng, plant, accepts) }
+  if style is :double_blocked {
+    plant.lay_out_double_blocks(edit rng)
+    plant.grow(edit rng, double_blocked_plan, accepts)
+    return plant
+  }
 
   match rng.below(5) {
     0 | 1 => plant.lay_out_spools(edit rng)
@@ -151,43 +176,37 @@ fn unlocked_plant(
     else => {}
   }
 
-  for number in 10 + plant.connections.size..81 {
-    var proposal = copy plant
-    match number {
-      10..=25 => proposal.add_connection(edit rng, number)
-      26..=28 => proposal.add_own_tag(edit rng)
-      29..=52 => proposal.add_flow(edit rng, number)
-      80 => proposal.add_isolation(edit rng)
-      else => proposal.add_change(edit rng)
-    }
-
-    if proposal != plant and accepts(proposal) { plant = proposal }
-  }
-
+  plant.grow(edit rng, [(:connection, tangled_connections - plant.connections.size)], accepts)
+  plant.grow(edit rng, tangled_plan, accepts)
   plant
 }
 
-fn with_double_blocks(
-  edit rng: random.Rng,
-  take plant: RandomPlant,
-  accepts: fn(RandomPlant) -> Bool,
-) -> RandomPlant {
-  plant.lay_out_double_blocks(edit rng)
-  for number in 30..75 {
-    var proposal = copy plant
-    match number {
-      30..=39 => proposal.add_bleed(edit rng)
-      40 | 65 => proposal.add_isolation(edit rng)
-      41..=43 | 70..=74 => proposal.add_connection(edit rng, number)
-      44 => proposal.add_own_tag(edit rng)
-      45..=49 => proposal.add_flow(edit rng, number)
-      else => proposal.add_change(edit rng)
+// Proposes each addition in the plan, and keeps those that leave the plant acceptable.
+fn RandomPlant.grow(edit self, edit rng: random.Rng, plan: Plan, accepts: fn(RandomPlant) -> Bool) {
+  for (addition, times) in plan {
+    for _ in 0..times {
+      var proposal = copy self
+      proposal.add(edit rng, addition)
+      if proposal != self and accepts(proposal) { self = proposal }
     }
-
-    if proposal != plant and accepts(proposal) { plant = proposal }
   }
+}
 
-  plant
+// This leaves the plant as it was, if what's drawn is there already or makes no sense.
+fn RandomPlant.add(edit self, edit rng: random.Rng, addition: Addition) {
+  match addition {
+    :connection => @add_connection(edit rng)
+    :locked_connection => {
+      @add_connection(edit rng)
+      @lock(@connections[@connections.size - 1])
+    }
+    :lock => @lock(pick(edit rng, @connections))
+    :bleed => @add_bleed(edit rng)
+    :own_tag => @add_own_tag(edit rng)
+    :flow => @add_flow(edit rng)
+    :change => @add_change(edit rng)
+    :isolation => @add_isolation(edit rng)
+  }
 }
 
 // A plant of one fluid, whose junctions are mostly piped in rings. Its mode `run` has one flow,
@@ -211,10 +230,7 @@ pub fn ringed_plant(edit rng: random.Rng) -> RandomPlant {
   }
 
   rng.shuffle(edit links)
-  for number, (kind, from, to) in links {
-    tag = if kind == "pipe" { "" } else { "T{number}-\{unit}" }
-    plant.connections.push(Connection { kind, name: "n{number}", tag, ends: (from, to) })
-  }
+  for (kind, from, to) in links { plant.connect(kind, (from, to)) }
 
   var stops = junctions + plant.device_names()
   rng.shuffle(edit stops)
@@ -385,19 +401,18 @@ fn RandomPlant.add_isolation(edit self, edit rng: random.Rng) {
   _ = @isolated.push_unique(pick(edit rng, @incompatible))
 }
 
-fn RandomPlant.add_lock(edit self, edit rng: random.Rng) { @lock(pick(edit rng, @connections)) }
-
 fn RandomPlant.lock(edit self, link: Connection) {
   if link.kind == "valve" { _ = @locked.push_unique(link.name) }
 }
 
-fn RandomPlant.connect(edit self, kind: Str, take ends: (Text, Text)) {
-  number = 10 + @connections.size
-  tag = if kind == "pipe" { "" } else { "T{number}-\{unit}" }
+// Each connection is named and tagged by its position. Only a pump can be shared by the units.
+fn RandomPlant.connect(edit self, kind: Str, take ends: (Text, Text), is_shared: Bool = false) {
+  number = @connections.size
+  tag = if kind == "pipe" { "" } else if is_shared { "T{number}" } else { "T{number}-\{unit}" }
   @connections.push(Connection { kind, name: "n{number}", tag, ends })
 }
 
-fn RandomPlant.add_connection(edit self, edit rng: random.Rng, number: Int) {
+fn RandomPlant.add_connection(edit self, edit rng: random.Rng) {
   kind = pick(edit rng, ["valve", "valve", "valve", "valve", "valve", "pump", "pump", "pipe"])
   is_shared = kind == "pump" and rng.below(3) == 0
   is_outside = is_shared or rng.below(8) == 0
@@ -405,9 +420,7 @@ fn RandomPlant.add_connection(edit self, edit rng: random.Rng, number: Int) {
   far = pick(edit rng, if is_outside { outlets } else { junctions + outlets })
   if near == far { return }
 
-  ends = if rng.below(2) == 0 { (near, far) } else { (far, near) }
-  tag = if kind == "pipe" { "" } else if is_shared { "T{number}" } else { "T{number}-\{unit}" }
-  @connections.push(Connection { kind, name: "n{number}", tag, ends })
+  @connect(kind, if rng.below(2) == 0 { (near, far) } else { (far, near) }, is_shared)
 }
 
 // The tag may be new, or one that the pattern gives to something else, in either case.
@@ -420,7 +433,7 @@ fn RandomPlant.add_own_tag(edit self, edit rng: random.Rng) {
 }
 
 // The flow goes in the latest mode or a new one, which may take turns, alone or with others.
-fn RandomPlant.add_flow(edit self, edit rng: random.Rng, number: Int) {
+fn RandomPlant.add_flow(edit self, edit rng: random.Rng) {
   flow = if rng.below(4) == 0 { @any_flow(edit rng) } else { @walked_flow(edit rng) }
   (to, via) = (flow[flow.size - 1], flow[1..flow.size - 1])
   is_well_formed = outlets.has(to)
@@ -433,7 +446,7 @@ fn RandomPlant.add_flow(edit self, edit rng: random.Rng, number: Int) {
     return
   }
 
-  mode = "mode{number}"
+  mode = "mode{@modes.size}"
   @modes[mode] = [flow]
   match rng.below(3) {
     0 => {}
