@@ -2,6 +2,7 @@
 part proofs/carryover
 
 import ./histories { History, Sample }
+import ./interior
 import ./leftovers { Body, Leftovers }
 import ./lineups { Lineup }
 import ./mixing
@@ -67,7 +68,7 @@ fn supplied_by(plant: Plant, lineup: Lineup) -> Set<Sample> {
     result.has(sample) == histories.supplies(plant, lineup, sample)
   }
 
-  inside = leftovers.joined_inside(plant, lineup.open)
+  inside = interior.joined_inside(plant, lineup.open)
   var supplied = Set<Sample>()
   for index, route in lineup.routes {
     invariant lists_supplies(plant, lineup.open, lineup.routes[..index], supplied)
@@ -101,7 +102,7 @@ fn points_joined_to(plant: Plant, inside: Zones, parts: [Part]) -> List<PointId>
     }
   }
 
-  passed = zones_passed(plant, inside, parts)
+  passed = interior.zones_passed(plant, inside, parts)
   var joined = List<PointId>()
   for point: PointId, _ in plant.points {
     invariant every done: PointId {
@@ -131,43 +132,20 @@ fn check_routes(
     }
   }
 
-  inside = leftovers.joined_inside(plant, lineup.open)
+  inside = interior.joined_inside(plant, lineup.open)
   for route in lineup.routes {
     for at, part in route.parts {
       invariant is_clean_until(plant, lineup.open, route.parts, at, strays)
 
       :point(reached) = part else continue
       if plant.points[reached].fluid() is none { continue }
-      carried = picked_up(plant, inside, route.parts[..at], strays)
+      passed = interior.zones_passed(plant, inside, route.parts[..at])
+      carried = strays.filter(body => passed.has(inside[body.point]))
 
       // The main that the route itself reaches is the one to name, if it's spoiled.
       check_delivery(plant, carried, [reached] + outlets[sections[reached]], line)
     }
   }
-}
-
-// The bodies that share a zone with a junction among these parts.
-fn picked_up(plant: Plant, inside: Zones, parts: [Part], bodies: [Body]) -> List<Body> {
-  claim every body in bodies {
-    every id: PointId {
-      if histories.is_junction(plant, id)
-          and parts.has(:point(id))
-          and zones.share_zone(inside, id, body.point) {
-        result.has(body)
-      }
-    }
-  }
-
-  passed = zones_passed(plant, inside, parts)
-  bodies.filter(body => passed.has(inside[body.point]))
-}
-
-// The zones of the junctions among these parts.
-fn zones_passed(plant: Plant, inside: Zones, parts: [Part]) -> Set<PointId> {
-  Set.of(parts.filter_map(part => {
-    :point(id) = part else return none
-    if plant.points[id].kind is :junction { inside[id] } else { none }
-  }))
 }
 
 fn check_delivery(plant: Plant, carried: [Body], outlets: [PointId], line: Int) {

@@ -3,7 +3,7 @@
 part proofs/cavities
 
 import ./histories
-import ./leftovers
+import ./interior
 import ./plant { Bleed, Flow, Link, LinkId, Part, Plant, PointId, Problem }
 import ./routes
 import ./zones { Zones }
@@ -46,7 +46,7 @@ pub fn check_cavities(plant: Plant) {
   proved require every bleed in plant.bleeds { is_well_formed(plant, bleed) }
   claim if succeeds { are_sound(plant) }
 
-  pockets = leftovers.pockets_of(plant)
+  pockets = interior.pockets_of(plant)
   for at, bleed in plant.bleeds {
     rival = plant.bleeds[..at].first_where(other => pockets[other.point] == pockets[bleed.point])
     if rival is some(earlier) {

@@ -4,6 +4,7 @@ part proofs/leftovers
 
 import graph
 import ./histories { History, Sample }
+import ./interior
 import ./lineups { Lineup }
 import ./mixing
 import ./plant { Change, FluidId, LinkId, ModeId, Part, Plant, PointId }
@@ -16,9 +17,8 @@ pub data Leftover { point: PointId, fluid: FluidId, left_by: ModeId }
 pub data Body { point: PointId, fluid: FluidId, origin: Origin }
 pub type Origin = main | leftover(left_by: ModeId, opened_by: Change)
 
-// A pocket is some junctions that plain pipe joins inside the unit. A mode's flows flush those that
-// they run through. They wet those, and any that pumps or locked-open valves join to them. A cavity
-// that's bleeding is flushed and not wetted, which leaves it empty.
+// A mode's flows flush the pockets that they run through, and wet every pocket in the same stretch.
+// A cavity that's bleeding is flushed and not wetted, which leaves it empty.
 data Refill { flushed: Set<PointId>, wetted: Set<PointId> }
 type Refills = SideTable<ModeId, Refill>
 
@@ -109,23 +109,12 @@ fn undisturbed(plant: Plant, refilled: Refills, start: ModeId, pockets: [PointId
 fn refills_of(plant: Plant, lineups: SideTable<ModeId, Lineup>) -> Refills {
   claim has_every_pocket(plant, lineups.items, result)
 
-  (pockets, stretches) = (pockets_of(plant), joined_inside(plant, plant.locked))
+  (pockets, stretches) = (interior.pockets_of(plant), interior.stretches_of(plant))
   Refills.filled_by(lineups.items, lineup => refill_of(plant, pockets, stretches, lineup))
 }
 
-// For each junction, the first of those that plain pipe joins it to inside the unit.
-pub fn pockets_of(plant: Plant) -> Zones {
-  claim are_pockets(plant, result)
-
-  // A pump ends a pocket just as a valve does.
-  pockets = joined_inside(plant.without_pumps(), [])
-  proof pockets_are_inside_stretches(plant, pockets)
-  pockets
-}
-
-// A stretch is some pockets that pumps or locked-open valves join to each other.
 fn refill_of(plant: Plant, pockets: Zones, stretches: Zones, lineup: Lineup) -> Refill {
-  claim if are_pockets(plant, pockets) {
+  claim if interior.are_pockets(plant, pockets) {
     every point: PointId {
       if histories.is_junction(plant, point) {
         result.flushed.has(pockets[point]) == histories.flushes(plant, lineup, point)
@@ -133,7 +122,7 @@ fn refill_of(plant: Plant, pockets: Zones, stretches: Zones, lineup: Lineup) -> 
     }
   }
 
-  claim if are_pockets(plant, pockets)
+  claim if interior.are_pockets(plant, pockets)
       and zones.are_zones(histories.unit_alone(plant), plant.locked, stretches) {
     every point: PointId {
       if histories.wets(plant, lineup, point) { result.wetted.has(pockets[point]) }
@@ -142,10 +131,10 @@ fn refill_of(plant: Plant, pockets: Zones, stretches: Zones, lineup: Lineup) -> 
 
   // The order decides which point a refusal names: the first that's declared in its stretch.
   by_stretch = pockets.items.group_by(pocket => stretches[pocket])
-  wet = zones_passed(plant, stretches, lineup).keys()
-  proof pockets_share_stretches(plant, pockets, stretches)
+  wet = zones_on_routes(plant, stretches, lineup).keys()
+  proof interior.pockets_share_stretches(plant, pockets, stretches)
   prove every point: PointId {
-    if are_pockets(plant, pockets)
+    if interior.are_pockets(plant, pockets)
         and zones.are_zones(histories.unit_alone(plant), plant.locked, stretches)
         and histories.wets(plant, lineup, point) {
       wet.has(stretches[point])
@@ -154,12 +143,12 @@ fn refill_of(plant: Plant, pockets: Zones, stretches: Zones, lineup: Lineup) -> 
     }
   }
 
-  var flushed = zones_passed(plant, pockets, lineup)
+  var flushed = zones_on_routes(plant, pockets, lineup)
   flushed.extend(lineup.bleeding.map(bleed => pockets[bleed.point]))
   Refill { flushed, wetted: Set.of(wet.flat_map(stretch => by_stretch[stretch])) }
 }
 
-fn zones_passed(plant: Plant, joined: Zones, lineup: Lineup) -> Set<PointId> {
+fn zones_on_routes(plant: Plant, joined: Zones, lineup: Lineup) -> Set<PointId> {
   claim every piping: Plant {
     every open: List<LinkId> {
       every point: PointId {
@@ -172,53 +161,7 @@ fn zones_passed(plant: Plant, joined: Zones, lineup: Lineup) -> Set<PointId> {
     }
   }
 
-  parts = lineup.routes.flat_map(route => route.parts)
-  Set.of(parts.filter_map(part => {
-    :point(id) = part else return none
-    if plant.points[id].kind is :junction { joined[id] } else { none }
-  }))
-}
-
-// For each junction, the first of those that an open path inside the unit joins it to.
-pub fn joined_inside(plant: Plant, open: [LinkId]) -> Zones {
-  spec alone = histories.unit_alone(plant)
-  claim zones.are_zones(alone, open, result)
-  claim zones.are_joined_to_zones(alone, open, result)
-
-  var piped = graph.UnionFind.new()
-  proof zones.joins_each_point_to_itself(alone, open)
-  for id: LinkId, link in plant.links {
-    invariant every point: PointId {
-      every first: PointId {
-        if Int(first) == piped.smallest_in_set(Int(point)) {
-          zones.are_joined(alone, open, point, first)
-        }
-      }
-    }
-
-    invariant every at, done in plant.links[..Int(id)] {
-      if (done.kind is not :valve or open.has(LinkId(at)))
-          and not zones.is_air_gap(alone, done.from)
-          and not zones.is_air_gap(alone, done.to) {
-        Int(done.from) < plant.points.size
-          and Int(done.to) < plant.points.size
-          and piped.smallest_in_set(Int(done.from)) == piped.smallest_in_set(Int(done.to))
-      }
-    }
-
-    is_inside_unit = [link.from, link.to].all(end => plant.points[end].kind is :junction)
-    if is_inside_unit and (link.kind is not :valve or open.has(id)) {
-      prove zones.are_joined(alone, open, link.from, PointId(piped.smallest_in_set(Int(link.from))))
-      prove zones.are_joined(alone, open, link.to, PointId(piped.smallest_in_set(Int(link.to))))
-      proof zones.link_joins(alone, open, link.from, link.to)
-      proof zones.joining_is_an_equivalence(alone, open)
-      _ = piped.union(Int(link.from), Int(link.to))
-    }
-  }
-
-  joined = Zones.filled_by(piped.labels(plant.points.size), first => PointId(first))
-  proof zones.zones_are_exact(alone, open, joined)
-  joined
+  interior.zones_passed(plant, joined, lineup.routes.flat_map(route => route.parts))
 }
 
 // The fluids of the mains that a point is joined to. A filter turns one fluid into another

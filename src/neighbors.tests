@@ -52,3 +52,20 @@ test "a leftover can't reach a main by way of another unit" {
     "units that are in producing and flushing at the same time could join seawater in 'intake' to cleaner left in"
   )
 }
+
+test "of two equally short paths through other units, the piping decides which a reason names" {
+  (pipes, side) =
+    each(("pipe north n; pipe south s", "north"), ("pipe n north; pipe s south", "south"))
+  var plant = """
+    fluid acid lye waste; incompatible acid with lye; unit 1 2; main acid-main carries acid
+    main lye-main carries lye; drain north carries waste; drain south carries waste; point s n; {pipes};
+    """
+  for fluid in ["acid", "lye"] {
+    for sewer in ["north", "south"] {
+      plant.add("valve {fluid}-to-{sewer} {fluid}-main {sewer}; mode {fluid}-{sewer}; ")
+      plant.add("flow {fluid} from {fluid}-main to {sewer}; ")
+    }
+  }
+
+  expect refusal(plant).starts_with("units that are in acid-{side} and lye-{side} at the same time")
+}

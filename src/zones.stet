@@ -103,6 +103,10 @@ pub fn conducts(plant: Plant, open: [LinkId], id: LinkId) -> Bool {
   not ends_at_air_gap and (link.kind is not :valve or open.has(id))
 }
 
+// Where a link joins two zones, the point that stood for its `from` end stands for both. The
+// union-find of `interior.joined_inside` would give the same zones, but with other points standing
+// for them. That shows in a reason: those points break the tie between two equally short paths
+// through other units, and so decide which modes neighbors.stet names.
 pub fn zones_of(plant: Plant, open: [LinkId]) -> Zones {
   claim groups_linked_points(plant, open, result)
   claim are_zones(plant, open, result)

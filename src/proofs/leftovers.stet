@@ -38,45 +38,6 @@ spec fn has_every_pocket(plant: Plant, lined_up: [Lineup], refilled: Refills) ->
   }
 }
 
-spec fn are_pockets(plant: Plant, pockets: Zones) -> Bool {
-  zones.are_zones(histories.pipes_alone(plant), [], pockets)
-    and zones.are_joined_to_zones(histories.unit_alone(plant), [], pockets)
-}
-
-proof fn pockets_are_inside_stretches(plant: Plant, pockets: Zones) {
-  require zones.are_joined_to_zones(histories.pipes_alone(plant), [], pockets)
-  claim zones.are_joined_to_zones(histories.unit_alone(plant), [], pockets)
-
-  prove every point: PointId {
-    if pockets.items.get(Int(point)) is some(pocket) {
-      zones.are_joined(histories.unit_alone(plant), [], point, pocket)
-    }
-  } by {
-    zones.more_links_join(
-      histories.pipes_alone(plant),
-      [],
-      histories.unit_alone(plant),
-      [],
-      point,
-      pockets[point],
-    )
-  }
-}
-
-proof fn pockets_share_stretches(plant: Plant, pockets: Zones, stretches: Zones) {
-  spec alone = histories.unit_alone(plant)
-
-  claim every point: PointId {
-    if are_pockets(plant, pockets)
-        and zones.are_zones(alone, plant.locked, stretches)
-        and Int(point) < plant.points.size {
-      zones.share_zone(stretches, point, pockets[point])
-    }
-  } by {
-    zones.more_links_join(alone, [], alone, plant.locked, point, pockets[point])
-  }
-}
-
 spec fn is_put_in(plant: Plant, lined_up: [Lineup], refilled: Refills, left: Leftover) -> Bool {
   wets(refilled, left.left_by, left.point)
     and lined_up.get(Int(left.left_by)) is some(lineup)
