@@ -1,7 +1,7 @@
 // Refuses a plant whose changes join incompatible fluids, and finds the change that's at fault.
 // Once two fluids have met they may stay joined, through later changes that do no harm themselves.
 import graph
-import ./leftovers { Body, Leftovers }
+import ./leftovers { Body, Leftovers, bodies_in_mains }
 import ./lineups { Lineup }
 import ./mixing
 import ./plant { Change, FluidId, ModeId, Plant, Problem }
@@ -14,24 +14,24 @@ type Suspect { change: Change, fluids: [FluidId; 2], before: read Zones, after: 
 data UnitState { mode: ModeId, is_held: List<Bool> }
 
 // Fails if a change could join a leftover to a fluid that it mustn't meet.
-pub fn check_changes(plant: Plant, lineups: SideTable<ModeId, Lineup>, standing: Leftovers) {
+pub fn check_changes(plant: Plant, lineups: SideTable<ModeId, Lineup>, leftovers: Leftovers) {
   claim if succeeds {
     every change in plant.changes {
       lineups.items.get(Int(change.to)) is some(to)
-        and standing.is_safe_change(plant, change, to.open)
+        and leftovers.is_safe_change(plant, change, to.open)
     }
   }
 
   first = plant.changes.find_where(
-    change => standing.find_joined(plant, change, lineups[change.to]) is not none
+    change => leftovers.find_joined(plant, change, lineups[change.to]) is not none
   ) else return
   for change in plant.changes[first..] {
-    (a, b) = brought_together(plant, lineups, standing, change) else continue
+    (a, b) = brought_together(plant, lineups, leftovers, change) else continue
     path = mixing.describe_path(plant, lineups[change.to].open, a.point, b.point)
     fail Problem {
       line: change.line,
-      message: "this change would join {leftovers.describe(plant, a)} to "
-        + "{leftovers.describe(plant, b)}, {path}. Go by way of a mode that flushes it out",
+      message: "this change would join {a.describe(plant)} to "
+        + "{b.describe(plant)}, {path}. Go by way of a mode that flushes it out",
     }
   }
 
@@ -42,7 +42,7 @@ pub fn check_changes(plant: Plant, lineups: SideTable<ModeId, Lineup>, standing:
 fn brought_together(
   plant: Plant,
   lineups: SideTable<ModeId, Lineup>,
-  standing: Leftovers,
+  leftovers: Leftovers,
   change: Change,
 ) -> (Body, Body)? {
   before = zones.zones_of(plant, lineups[change.from].open)
@@ -50,9 +50,9 @@ fn brought_together(
 
   var untried = copy plant
   loop {
-    (a, b) = try standing.find_joined(untried, change, lineups[change.to])
+    (a, b) = try leftovers.find_joined(untried, change, lineups[change.to])
     suspect = Suspect { change, fluids: [a.fluid, b.fluid], before, after }
-    if suspect.first_meeting(plant, standing) is some(meeting) {
+    if suspect.first_meeting(plant, leftovers) is some(meeting) {
       return if before[a.point] == before[b.point] { meeting } else { (a, b) }
     }
 
@@ -61,29 +61,29 @@ fn brought_together(
 }
 
 // Looks for a run of changes that leaves the two fluids apart, for this change to join.
-fn Suspect.first_meeting(self, plant: Plant, standing: Leftovers) -> (Body, Body)? {
-  bodies = @bodies_that_matter(plant, standing)
+fn Suspect.first_meeting(self, plant: Plant, leftovers: Leftovers) -> (Body, Body)? {
+  bodies = @bodies_that_matter(plant, leftovers)
 
   // A unit can be in very many states, and this usually spares a harmless change the search.
-  if not @opens_path_among(bodies.filter(body => @can_stay_pure(plant, standing, body))) {
+  if not @opens_path_among(bodies.filter(body => @can_stay_pure(plant, leftovers, body))) {
     return none
   }
 
   empty = List.filled(bodies.size, false)
   found = try graph.first_reachable(
-    List.filled_by(plant.modes.size, mode => entered(standing, bodies, empty, ModeId(mode))),
+    List.filled_by(plant.modes.size, mode => entered(leftovers, bodies, empty, ModeId(mode))),
     state => state.mode == @change.from
       and @joined_pair(state.held(bodies), @before) is none
       and @joined_pair(state.held(bodies), @after) is not none,
-    state => onward(plant, state.mode).map(mode => entered(standing, bodies, state.is_held, mode)),
+    state => onward(plant, state.mode).map(mode => entered(leftovers, bodies, state.is_held, mode)),
   )
 
   @joined_pair(found.held(bodies), @after)
 }
 
 // The bodies of either fluid that may be joined to the other, before or after the change.
-fn Suspect.bodies_that_matter(self, plant: Plant, standing: Leftovers) -> List<Body> {
-  bodies = leftovers.bodies_in_mains(plant) + standing.opened_by(@change)
+fn Suspect.bodies_that_matter(self, plant: Plant, leftovers: Leftovers) -> List<Body> {
+  bodies = bodies_in_mains(plant) + leftovers.opened_by(@change)
   before = Set.of(bodies.map(body => (@before[body.point], body.fluid)))
   after = Set.of(bodies.map(body => (@after[body.point], body.fluid)))
   bodies.filter(body => {
@@ -118,13 +118,13 @@ fn Suspect.opens_path_among(self, bodies: [Body]) -> Bool {
 }
 
 // Whether a body can last until the change, with no mode leaving the other fluid at its point.
-fn Suspect.can_stay_pure(self, plant: Plant, standing: Leftovers, body: Body) -> Bool {
+fn Suspect.can_stay_pure(self, plant: Plant, leftovers: Leftovers, body: Body) -> Bool {
   :leftover(left_by, _) = body.origin else return true
   other = Body { ..body, fluid: @other_fluid(body) }
   graph
     .reachable([left_by], mode => {
       onward(plant, mode).filter(
-        next => not standing.is_flushed_by(next, body) and not standing.is_left_by(next, other)
+        next => not leftovers.is_flushed_by(next, body) and not leftovers.is_left_by(next, other)
       )
     })
     .has(@change.from)
@@ -135,14 +135,14 @@ fn onward(plant: Plant, mode: ModeId) -> List<ModeId> {
 }
 
 // The state of a unit that has settled in a mode. What that leaves replaces the same fluid there.
-fn entered(standing: Leftovers, bodies: [Body], was_held: [Bool], mode: ModeId) -> UnitState {
+fn entered(leftovers: Leftovers, bodies: [Body], was_held: [Bool], mode: ModeId) -> UnitState {
   is_held = List.filled_by(bodies.size, at => {
     body = bodies[at]
     :leftover(left_by, _) = body.origin else return true
     left_by == mode
       or (was_held[at]
-        and not standing.is_flushed_by(mode, body)
-        and not standing.is_left_by(mode, body))
+        and not leftovers.is_flushed_by(mode, body)
+        and not leftovers.is_left_by(mode, body))
   })
 
   UnitState { mode, is_held }

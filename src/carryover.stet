@@ -3,7 +3,7 @@ part proofs/carryover
 
 import ./histories { History, Sample }
 import ./interior
-import ./leftovers { Body, Leftovers }
+import ./leftovers { Body, Leftovers, some_mode_left_it }
 import ./lineups { Lineup }
 import ./mixing
 import ./plant { Change, FluidId, LinkId, ModeId, Part, Plant, PointId, Problem }
@@ -15,8 +15,8 @@ type Supplies = SideTable<ModeId, Set<Sample>>
 
 // Fails if a change carries a leftover into a main that's allowed to meet something that the
 // leftover mustn't. Only strays count: those that aren't excused.
-pub fn check_carryover(plant: Plant, lineups: SideTable<ModeId, Lineup>, standing: Leftovers) {
-  proved require standing.accounts_for(plant, lineups.items)
+pub fn check_carryover(plant: Plant, lineups: SideTable<ModeId, Lineup>, leftovers: Leftovers) {
+  proved require leftovers.accounts_for(plant, lineups.items)
   claim if succeeds { histories.keeps_mains_clean(plant, lineups.items) }
 
   sections = zones.sections_of(plant)
@@ -25,25 +25,25 @@ pub fn check_carryover(plant: Plant, lineups: SideTable<ModeId, Lineup>, standin
   prove are_supplies(plant, lineups.items, supplies)
   for at, change in plant.changes {
     invariant every done in plant.changes[..at] {
-      is_clean_change(plant, lineups.items, standing, done)
+      is_clean_change(plant, lineups.items, leftovers, done)
     }
 
-    strays =
-      standing.opened_by(change).filter(body => not is_excused(standing, supplies, change.to, body))
+    strays = leftovers.opened_by(change)
+      .filter(body => not is_excused(leftovers, supplies, change.to, body))
     check_routes(plant, sections, outlets, lineups[change.to], strays, change.line)
   }
 
-  proof clean_changes_keep_mains_clean(plant, lineups.items, standing)
+  proof clean_changes_keep_mains_clean(plant, lineups.items, leftovers)
 }
 
 // A leftover is excused if the new mode would itself leave that fluid there. That takes no more
 // than being open to a downstream main of it, so one that was supplied has to be supplied again
 // too.
-fn is_excused(standing: Leftovers, supplies: Supplies, to: ModeId, body: Body) -> Bool {
+fn is_excused(leftovers: Leftovers, supplies: Supplies, to: ModeId, body: Body) -> Bool {
   claim every plant: Plant {
     every lined_up: List<Lineup> {
       if result
-          and standing.accounts_for(plant, lined_up)
+          and leftovers.accounts_for(plant, lined_up)
           and are_supplies(plant, lined_up, supplies)
           and body.origin is :leftover(left_by, _) {
         lined_up.get(Int(to)) is some(lineup)
@@ -60,7 +60,7 @@ fn is_excused(standing: Leftovers, supplies: Supplies, to: ModeId, body: Body) -
 
   sample = Sample { point: body.point, fluid: body.fluid }
   was_supplied = body.origin is :leftover(left_by, _) and supplies[left_by].has(sample)
-  standing.is_left_by(to, body) and (not was_supplied or supplies[to].has(sample))
+  leftovers.is_left_by(to, body) and (not was_supplied or supplies[to].has(sample))
 }
 
 fn supplied_by(plant: Plant, lineup: Lineup) -> Set<Sample> {
@@ -163,7 +163,7 @@ fn check_delivery(plant: Plant, carried: [Body], outlets: [PointId], line: Int) 
       body = carried.first_where(body => body.fluid == fluid) else panic("some body has the fluid")
       fail Problem {
         line,
-        message: "this change would carry {leftovers.describe(plant, body)} into "
+        message: "this change would carry {body.describe(plant)} into "
           + "'{plant.points[main].name}', whose {plant.fluids[own].name} is allowed to meet "
           + "{plant.fluids[other].name}. Go by way of a mode that flushes it to a drain",
       }

@@ -8,7 +8,7 @@ import ./feeding
 import ./galleries
 import ./histories
 import ./leaks
-import ./leftovers
+import ./leftovers { Leftovers }
 import ./lineups { Lineup }
 import ./mixing
 import ./neighbors
@@ -59,12 +59,12 @@ pub fn draft(take plant: Plant) -> Draft {
     lined_up.push(lineup)
   }
 
-  standing = leftovers.follow(plant, lined_up)
-  blame.check_changes(plant, lined_up, standing)
-  proof leftovers.safe_changes_keep_fluids_apart(standing, plant, lined_up.items)
-  neighbors.check_neighbors(plant, lined_up, standing)
-  carryover.check_carryover(plant, lined_up, standing)
-  leaks.check_leaks(plant, lined_up, standing)
+  leftovers = Leftovers.follow(plant, lined_up)
+  blame.check_changes(plant, lined_up, leftovers)
+  proof leftovers.safe_changes_keep_fluids_apart(plant, lined_up.items)
+  neighbors.check_neighbors(plant, lined_up, leftovers)
+  carryover.check_carryover(plant, lined_up, leftovers)
+  leaks.check_leaks(plant, lined_up, leftovers)
 
   Draft { plant, lineups: lined_up }
 }

@@ -4,7 +4,7 @@ part proofs/leaks
 
 import ./galleries { Gallery, Leak, Meeting, Place }
 import ./histories { History, Sample }
-import ./leftovers { Body, Leftovers }
+import ./leftovers { Body, Leftovers, bodies_in_mains }
 import ./lineups { Lineup }
 import ./mixing
 import ./neighbors { Mains }
@@ -30,8 +30,8 @@ type Pairs = Map<(Region, Region), Suspect>
 
 // A change only ever has part of one of its two modes open, so it's enough to look at whole modes.
 // This has to come after the checks for open paths, or it could blame a valve for one of those.
-pub fn check_leaks(plant: Plant, lineups: SideTable<ModeId, Lineup>, standing: Leftovers) {
-  proved require standing.accounts_for(plant, lineups.items)
+pub fn check_leaks(plant: Plant, lineups: SideTable<ModeId, Lineup>, leftovers: Leftovers) {
+  proved require leftovers.accounts_for(plant, lineups.items)
   proved require galleries.keeps_fluids_apart(plant, lineups.items),
     mixing.isolates_incompatible_fluids(plant)
   claim if succeeds { galleries.withstands_leaks(plant, lineups.items) }
@@ -49,9 +49,9 @@ pub fn check_leaks(plant: Plant, lineups: SideTable<ModeId, Lineup>, standing: L
 
     mains = Mains(plant, modes, sections, reaches)
     regions = Regions { mains, unit_zones }
-    (contents, pairs) = (regions.contents(plant, standing), regions.joined_by_leaks(plant))
-    check_pairs(plant, standing, contents, pairs)
-    proof safe_pairs_withstand_leaks(plant, lineups.items, standing, regions, contents, pairs)
+    (contents, pairs) = (regions.contents(plant, leftovers), regions.joined_by_leaks(plant))
+    check_pairs(plant, leftovers, contents, pairs)
+    proof safe_pairs_withstand_leaks(plant, lineups.items, leftovers, regions, contents, pairs)
   }
 }
 
@@ -70,9 +70,9 @@ fn in_use_together(plant: Plant) -> List<List<ModeId>> {
   List.filled_by(plant.modes.size, mode => [ModeId(mode)])
 }
 
-fn check_pairs(plant: Plant, standing: Leftovers, contents: [Held], pairs: Pairs) {
+fn check_pairs(plant: Plant, leftovers: Leftovers, contents: [Held], pairs: Pairs) {
   claim if succeeds {
-    every (near, far), _ in pairs { are_safe_to_join(plant, standing, contents, near, far) }
+    every (near, far), _ in pairs { are_safe_to_join(plant, leftovers, contents, near, far) }
   }
 
   grouped = contents.group_by(held => (held.region, held.body.fluid))
@@ -87,7 +87,7 @@ fn check_pairs(plant: Plant, standing: Leftovers, contents: [Held], pairs: Pairs
           every b in contents {
             if (a.region, a.body.fluid, b.region, b.body.fluid)
                 == (near, done.first, far, done.other) {
-              never_meet(plant, standing, a, b)
+              never_meet(plant, leftovers, a, b)
             }
           }
         }
@@ -95,7 +95,7 @@ fn check_pairs(plant: Plant, standing: Leftovers, contents: [Held], pairs: Pairs
 
       these = grouped.get((near, isolation.first)) else continue
       those = grouped.get((far, isolation.other)) else continue
-      (a, b) = standing.find_together(
+      (a, b) = leftovers.find_together(
         plant,
         these.map(held => held.body),
         those.map(held => held.body),
@@ -114,22 +114,22 @@ fn Regions.region_of(self, mode: ModeId, point: PointId) -> Region {
 }
 
 // The fluids in the mains, and the leftovers that a unit may bring into any of the modes.
-fn Regions.contents(self, plant: Plant, standing: Leftovers) -> List<Held> {
-  claim has_contents(plant, standing, self, result)
+fn Regions.contents(self, plant: Plant, leftovers: Leftovers) -> List<Held> {
+  claim has_contents(plant, leftovers, self, result)
 
   @mains.modes.flat_map(mode => {
-    bodies_in(plant, standing, mode)
+    bodies_in(plant, leftovers, mode)
       .map(body => Held { region: @region_of(mode, body.point), body })
   })
 }
 
-fn bodies_in(plant: Plant, standing: Leftovers, mode: ModeId) -> List<Body> {
+fn bodies_in(plant: Plant, leftovers: Leftovers, mode: ModeId) -> List<Body> {
   claim every body: Body {
-    if is_brought_in(plant, standing, mode, body) { result.has(body) }
+    if is_brought_in(plant, leftovers, mode, body) { result.has(body) }
   }
 
   entries = plant.changes.filter(change => change.to == mode)
-  leftovers.bodies_in_mains(plant) + entries.flat_map(change => standing.opened_by(change))
+  bodies_in_mains(plant) + entries.flat_map(change => leftovers.opened_by(change))
 }
 
 fn Regions.joined_by_leaks(self, plant: Plant) -> Pairs {
@@ -168,7 +168,7 @@ fn explain(plant: Plant, isolation: Isolation, suspect: Suspect, a: Body, b: Bod
   Problem {
     line: isolation.line,
     message: "a leak in '{plant.links[suspect.valve].name}', while its unit is in or entering "
-      + "{plant.modes[suspect.mode].name}, would join {leftovers.describe(plant, a)} "
-      + "to {leftovers.describe(plant, b)}",
+      + "{plant.modes[suspect.mode].name}, would join {a.describe(plant)} "
+      + "to {b.describe(plant)}",
   }
 }

@@ -27,7 +27,7 @@ type Standing = SideTable<ModeId, Set<Leftover>>
 
 pub type Leftovers { refilled: Refills, standing: Standing }
 
-pub fn follow(plant: Plant, lineups: SideTable<ModeId, Lineup>) -> Leftovers {
+pub fn Leftovers.follow(plant: Plant, lineups: SideTable<ModeId, Lineup>) -> Leftovers {
   proved require lineups.items.size == plant.modes.size
   claim result.accounts_for(plant, lineups.items)
 
@@ -261,7 +261,7 @@ pub fn Leftovers.find_joined(self, plant: Plant, change: Change, to: Lineup) -> 
 
 pub fn bodies_in_mains(plant: Plant) -> List<Body> {
   claim every body: Body {
-    if is_in_main(plant, body) { result.has(body) }
+    if body.is_in_main(plant) { result.has(body) }
   }
 
   var bodies = List<Body>()
@@ -375,7 +375,7 @@ fn Leftovers.may_be_there_for(self, body: Body, later: Origin) -> Bool {
   @standing[mode].has(Leftover { point: body.point, fluid: body.fluid, left_by })
 }
 
-pub fn describe(plant: Plant, body: Body) -> Text {
-  :leftover(left_by, _) = body.origin else return mixing.describe_main(plant, body.point)
-  "{plant.fluids[body.fluid].name} left in '{plant.points[body.point].name}' by {plant.modes[left_by].name}"
+pub fn Body.describe(self, plant: Plant) -> Text {
+  :leftover(left_by, _) = @origin else return mixing.describe_main(plant, @point)
+  "{plant.fluids[@fluid].name} left in '{plant.points[@point].name}' by {plant.modes[left_by].name}"
 }

@@ -5,7 +5,7 @@ part proofs/neighbors
 import graph
 import ./galleries { Gallery, Meeting, Place }
 import ./histories { History, Sample }
-import ./leftovers { Body, Leftovers, Origin, Zoned }
+import ./leftovers { Body, Leftovers, Origin, Zoned, bodies_in_mains, would_clash }
 import ./lineups { Lineup }
 import ./mixing
 import ./plant { LinkId, ModeId, Plant, PointId, Problem }
@@ -30,8 +30,8 @@ pub type Mains {
 
 // A change only ever has part of one of its two modes open, so it's enough to look at whole modes.
 // We suppose that there are enough units for every mode to be in use at once.
-pub fn check_neighbors(plant: Plant, lineups: SideTable<ModeId, Lineup>, standing: Leftovers) {
-  proved require standing.accounts_for(plant, lineups.items)
+pub fn check_neighbors(plant: Plant, lineups: SideTable<ModeId, Lineup>, leftovers: Leftovers) {
+  proved require leftovers.accounts_for(plant, lineups.items)
   proved require histories.keeps_fluids_apart(plant, lineups.items)
   claim if succeeds { galleries.keeps_fluids_apart(plant, lineups.items) }
 
@@ -47,9 +47,9 @@ pub fn check_neighbors(plant: Plant, lineups: SideTable<ModeId, Lineup>, standin
     invariant every done in in_use_together[..at] { are_safe_together(plant, lineups.items, done) }
 
     mains = Mains(plant, modes, sections, reaches)
-    bodies = shared_bodies(plant, standing, mains)
-    (a, b) = standing.find_clash(plant, bodies, (a, b) => are_in_one_unit(plant, a, b)) else {
-      proof no_clash_is_safe(plant, lineups.items, standing, mains, bodies)
+    bodies = shared_bodies(plant, leftovers, mains)
+    (a, b) = leftovers.find_clash(plant, bodies, (a, b) => are_in_one_unit(plant, a, b)) else {
+      proof no_clash_is_safe(plant, lineups.items, leftovers, mains, bodies)
       continue
     }
 
@@ -99,15 +99,15 @@ fn join_mains(plant: Plant, bridges: [Bridge]) -> Zones {
 }
 
 // The fluids in the mains, and the leftovers that a change into one of these modes opens to a main.
-fn shared_bodies(plant: Plant, standing: Leftovers, mains: Mains) -> List<Zoned> {
-  claim has_shared_bodies(plant, standing, mains, result)
+fn shared_bodies(plant: Plant, leftovers: Leftovers, mains: Mains) -> List<Zoned> {
+  claim has_shared_bodies(plant, leftovers, mains, result)
 
-  var bodies = leftovers.bodies_in_mains(plant)
+  var bodies = bodies_in_mains(plant)
   for at, change in plant.changes {
     invariant every done in plant.changes[..at] {
       every body: Body {
         if mains.modes.has(done.to)
-            and standing.is_opened_by(done, body)
+            and leftovers.is_opened_by(done, body)
             and mains.zone_in(done.to, body.point) is not none {
           bodies.has(body)
         }
@@ -115,7 +115,7 @@ fn shared_bodies(plant: Plant, standing: Leftovers, mains: Mains) -> List<Zoned>
     }
 
     if not mains.modes.has(change.to) { continue }
-    bodies += standing.opened_by(change)
+    bodies += leftovers.opened_by(change)
       .filter(body => mains.reaches[change.to][body.point] is not none)
   }
 
@@ -217,7 +217,7 @@ fn explain(plant: Plant, a: Body, b: Body, crossed: [ModeId]) -> Problem {
   Problem {
     line: none,
     message: "units that are in {names.join(" and ")} at the same time could join "
-      + "{leftovers.describe(plant, a)} to {leftovers.describe(plant, b)}, through the mains. "
+      + "{a.describe(plant)} to {b.describe(plant)}, through the mains. "
       + "Separate their mains, or have units take turns by one-at-a-time",
   }
 }

@@ -59,12 +59,12 @@ spec fn has_excuse(
 spec fn is_clean_change(
   plant: Plant,
   lined_up: [Lineup],
-  standing: Leftovers,
+  leftovers: Leftovers,
   change: Change,
 ) -> Bool {
   lined_up.get(Int(change.to)) is some(to) and every body: Body {
     every main: PointId {
-      if standing.is_opened_by(change, body)
+      if leftovers.is_opened_by(change, body)
           and histories.carries_into(plant, to, body.point, main)
           and histories.is_spoiled_by(plant, main, body.fluid) {
         body.origin is :leftover(left_by, _)
@@ -80,9 +80,9 @@ spec fn is_clean_change(
   }
 }
 
-proof fn clean_changes_keep_mains_clean(plant: Plant, lined_up: [Lineup], standing: Leftovers) {
-  require standing.accounts_for(plant, lined_up)
-  require every change in plant.changes { is_clean_change(plant, lined_up, standing, change) }
+proof fn clean_changes_keep_mains_clean(plant: Plant, lined_up: [Lineup], leftovers: Leftovers) {
+  require leftovers.accounts_for(plant, lined_up)
+  require every change in plant.changes { is_clean_change(plant, lined_up, leftovers, change) }
   claim histories.keeps_mains_clean(plant, lined_up)
 
   prove every history: History {
@@ -94,15 +94,15 @@ proof fn clean_changes_keep_mains_clean(plant: Plant, lined_up: [Lineup], standi
   } by {
     earlier = histories.before_last(history.modes)
     to = lined_up[Int(history.modes[history.modes.size - 1])]
-    leftovers.some_mode_left_it(plant, lined_up, earlier, left)
+    some_mode_left_it(plant, lined_up, earlier, left)
     prove every left_by: ModeId {
       if histories.is_left_by(plant, lined_up, earlier, left, left_by) {
         has_excuse(plant, lined_up, to, left, left_by)
       }
     } by {
-      leftovers.leftover_has_body(standing, plant, lined_up, history.modes, left, left_by)
+      leftovers.leftover_has_body(plant, lined_up, history.modes, left, left_by)
       prove every body: Body {
-        if standing.is_leftover_of(plant, history.modes, left, left_by, body) {
+        if leftovers.is_leftover_of(plant, history.modes, left, left_by, body) {
           has_excuse(plant, lined_up, to, left, left_by)
         }
       } by {

@@ -18,20 +18,20 @@ spec fn are_regions(plant: Plant, lined_up: [Lineup], regions: Regions) -> Bool 
 }
 
 // Whether a body is in a main, or is a leftover that some change into this mode opens.
-spec fn is_brought_in(plant: Plant, standing: Leftovers, mode: ModeId, body: Body) -> Bool {
-  leftovers.is_in_main(plant, body)
-    or any change in plant.changes { change.to == mode and standing.is_opened_by(change, body) }
+spec fn is_brought_in(plant: Plant, leftovers: Leftovers, mode: ModeId, body: Body) -> Bool {
+  body.is_in_main(plant)
+    or any change in plant.changes { change.to == mode and leftovers.is_opened_by(change, body) }
 }
 
 spec fn has_contents(
   plant: Plant,
-  standing: Leftovers,
+  leftovers: Leftovers,
   regions: Regions,
   contents: [Held],
 ) -> Bool {
   every mode in regions.mains.modes {
     every body: Body {
-      if is_brought_in(plant, standing, mode, body)
+      if is_brought_in(plant, leftovers, mode, body)
           and regions.at(mode, body.point) is some(region) {
         contents.has(Held { region, body })
       }
@@ -65,15 +65,15 @@ spec fn has_sides(plant: Plant, regions: Regions, suspect: Suspect, pairs: Pairs
 }
 
 // Whether two bodies would have to be in one unit, and no history puts them there.
-spec fn never_meet(plant: Plant, standing: Leftovers, a: Held, b: Held) -> Bool {
+spec fn never_meet(plant: Plant, leftovers: Leftovers, a: Held, b: Held) -> Bool {
   (is_within_unit(plant, a.region, b.region)
       or neighbors.are_in_one_unit(plant, a.body.origin, b.body.origin))
-    and not standing.coincide(plant, a.body, b.body)
+    and not leftovers.coincide(plant, a.body, b.body)
 }
 
 spec fn are_safe_to_join(
   plant: Plant,
-  standing: Leftovers,
+  leftovers: Leftovers,
   contents: [Held],
   near: Region,
   far: Region,
@@ -83,7 +83,7 @@ spec fn are_safe_to_join(
       if a.region == near
           and b.region == far
           and mixing.is_isolated_from(plant, a.body.fluid, b.body.fluid) {
-        never_meet(plant, standing, a, b)
+        never_meet(plant, leftovers, a, b)
       }
     }
   }
@@ -180,7 +180,7 @@ proof fn path_stays_beside_leak(
 // Whether a body is in a unit, and has the fluid and the region of a sample from it.
 spec fn is_held(
   plant: Plant,
-  standing: Leftovers,
+  leftovers: Leftovers,
   regions: Regions,
   unit: History,
   sample: Sample,
@@ -189,20 +189,20 @@ spec fn is_held(
   unit.modes.last() is some(mode)
     and regions.at(mode, sample.point) == held.region
     and held.body.fluid == sample.fluid
-    and standing.is_in(plant, unit.modes, held.body)
+    and leftovers.is_in(plant, unit.modes, held.body)
 }
 
 proof fn sample_is_held(
   plant: Plant,
   lined_up: [Lineup],
-  standing: Leftovers,
+  leftovers: Leftovers,
   regions: Regions,
   contents: [Held],
   unit: History,
   sample: Sample,
 ) {
-  require standing.accounts_for(plant, lined_up), are_regions(plant, lined_up, regions)
-  require has_contents(plant, standing, regions, contents)
+  require leftovers.accounts_for(plant, lined_up), are_regions(plant, lined_up, regions)
+  require has_contents(plant, leftovers, regions, contents)
   require histories.is_history(plant, unit.modes), galleries.is_in_group(unit, regions.mains.modes)
   require histories.may_hold(plant, lined_up, unit.modes, sample.point, sample.fluid)
 
@@ -210,27 +210,27 @@ proof fn sample_is_held(
 
   require regions.at(mode, sample.point) is not none
 
-  claim any held in contents { is_held(plant, standing, regions, unit, sample, held) }
+  claim any held in contents { is_held(plant, leftovers, regions, unit, sample, held) }
 
-  leftovers.sample_has_body(standing, plant, lined_up, unit.modes, sample)
+  leftovers.sample_has_body(plant, lined_up, unit.modes, sample)
 }
 
 proof fn safe_pairs_withstand_leaks(
   plant: Plant,
   lined_up: [Lineup],
-  standing: Leftovers,
+  leftovers: Leftovers,
   regions: Regions,
   contents: [Held],
   pairs: Pairs,
 ) {
-  require standing.accounts_for(plant, lined_up), are_regions(plant, lined_up, regions)
+  require leftovers.accounts_for(plant, lined_up), are_regions(plant, lined_up, regions)
   require galleries.keeps_fluids_apart(plant, lined_up), mixing.isolates_incompatible_fluids(plant)
-  require has_contents(plant, standing, regions, contents)
+  require has_contents(plant, leftovers, regions, contents)
   require every suspect: Suspect {
     if regions.mains.modes.has(suspect.mode) { has_sides(plant, regions, suspect, pairs) }
   }
 
-  require every (near, far), _ in pairs { are_safe_to_join(plant, standing, contents, near, far) }
+  require every (near, far), _ in pairs { are_safe_to_join(plant, leftovers, contents, near, far) }
   claim withstand_leaks_together(plant, lined_up, regions.mains.modes)
 
   prove every gallery: Gallery {
@@ -251,17 +251,17 @@ proof fn safe_pairs_withstand_leaks(
 
     (one, a) = (gallery.units[start.unit], Sample { point: start.point, fluid: meeting.first })
     (other, b) = (gallery.units[end.unit], Sample { point: end.point, fluid: meeting.last })
-    sample_is_held(plant, lined_up, standing, regions, contents, one, a)
-    sample_is_held(plant, lined_up, standing, regions, contents, other, b)
+    sample_is_held(plant, lined_up, leftovers, regions, contents, one, a)
+    sample_is_held(plant, lined_up, leftovers, regions, contents, other, b)
     prove every first in contents {
       every second in contents {
-        not (is_held(plant, standing, regions, one, a, first)
-          and is_held(plant, standing, regions, other, b, second))
+        not (is_held(plant, leftovers, regions, one, a, first)
+          and is_held(plant, leftovers, regions, other, b, second))
       }
     } by {
       // The two bodies were compared, so they'd have to be in one unit, which can't hold both.
       prove pairs.has((first.region, second.region))
-      prove never_meet(plant, standing, first, second)
+      prove never_meet(plant, leftovers, first, second)
       prove start.unit == end.unit
     }
   }

@@ -116,17 +116,17 @@ pub proof fn some_mode_left_it(plant: Plant, lined_up: [Lineup], history: [ModeI
 }
 
 proof fn left_fluid_stands(
-  found: Leftovers,
+  leftovers: Leftovers,
   plant: Plant,
   lined_up: [Lineup],
   history: [ModeId],
   sample: Sample,
   left: Leftover,
 ) {
-  require found.accounts_for(plant, lined_up), left.fluid == sample.fluid
-  require stands_for(plant, lined_up, found.refilled, left.point, sample.point)
+  require leftovers.accounts_for(plant, lined_up), left.fluid == sample.fluid
+  require stands_for(plant, lined_up, leftovers.refilled, left.point, sample.point)
   require histories.is_left_by(plant, lined_up, history, sample, left.left_by)
-  claim found.stands_after(history, left)
+  claim leftovers.stands_after(history, left)
 
   (mode, point) = (history[history.size - 1], sample.point)
   lineup = lined_up[Int(mode)]
@@ -136,17 +136,23 @@ proof fn left_fluid_stands(
     zones.more_links_join(histories.unit_alone(plant), [], plant, lineup.open, point, left.point)
     zones.joining_is_an_equivalence(plant, lineup.open)
   } else {
-    left_fluid_stands(found, plant, lined_up, history[..history.size - 1], sample, left)
+    left_fluid_stands(leftovers, plant, lined_up, history[..history.size - 1], sample, left)
   }
 }
 
-proof fn what_stands_is_listed(found: Leftovers, plant: Plant, history: [ModeId], left: Leftover) {
-  require is_carried_on(plant, found.refilled, found.standing), histories.is_history(plant, history)
-  require found.stands_after(history, left)
-  claim lists(found.standing, history[history.size - 1], left)
+proof fn what_stands_is_listed(
+  leftovers: Leftovers,
+  plant: Plant,
+  history: [ModeId],
+  left: Leftover,
+) {
+  require is_carried_on(plant, leftovers.refilled, leftovers.standing),
+    histories.is_history(plant, history)
+  require leftovers.stands_after(history, left)
+  claim lists(leftovers.standing, history[history.size - 1], left)
 
   if history[history.size - 1] != left.left_by {
-    what_stands_is_listed(found, plant, history[..history.size - 1], left)
+    what_stands_is_listed(leftovers, plant, history[..history.size - 1], left)
   }
 }
 
@@ -167,26 +173,27 @@ spec fn Leftovers.last_together(
 }
 
 proof fn leftovers_last_together(
-  found: Leftovers,
+  leftovers: Leftovers,
   plant: Plant,
   history: [ModeId],
   a: Leftover,
   b: Leftover,
 ) {
-  require is_carried_on(plant, found.refilled, found.standing), histories.is_history(plant, history)
-  require found.stands_after(history, a), found.stands_after(history, b)
+  require is_carried_on(plant, leftovers.refilled, leftovers.standing),
+    histories.is_history(plant, history)
+  require leftovers.stands_after(history, a), leftovers.stands_after(history, b)
 
   spec mode = history[history.size - 1]
-  claim found.last_together(plant, a, b, mode) or found.last_together(plant, b, a, mode)
+  claim leftovers.last_together(plant, a, b, mode) or leftovers.last_together(plant, b, a, mode)
 
   if mode == a.left_by {
     // `a` has just been left, so `b` is the earlier one.
-    what_stands_is_listed(found, plant, history, b)
+    what_stands_is_listed(leftovers, plant, history, b)
   } else if mode == b.left_by {
     // It's the other way round.
-    what_stands_is_listed(found, plant, history, a)
+    what_stands_is_listed(leftovers, plant, history, a)
   } else {
-    leftovers_last_together(found, plant, history[..history.size - 1], a, b)
+    leftovers_last_together(leftovers, plant, history[..history.size - 1], a, b)
   }
 }
 
@@ -206,8 +213,8 @@ pub spec fn last_change(plant: Plant, history: [ModeId]) -> Change? {
   plant.changes[at]
 }
 
-pub spec fn is_in_main(plant: Plant, body: Body) -> Bool {
-  body.origin is :main and mixing.carries(plant, body.point, body.fluid)
+pub spec fn Body.is_in_main(self, plant: Plant) -> Bool {
+  @origin is :main and mixing.carries(plant, @point, @fluid)
 }
 
 spec fn left_as(body: Body, left_by: ModeId) -> Leftover {
@@ -222,7 +229,7 @@ pub spec fn Leftovers.is_opened_by(self, change: Change, body: Body) -> Bool {
 
 // Whether a body is there as a unit enters the last mode of a history.
 pub spec fn Leftovers.is_in(self, plant: Plant, history: [ModeId], body: Body) -> Bool {
-  :leftover(left_by, change) = body.origin else return is_in_main(plant, body)
+  :leftover(left_by, change) = body.origin else return body.is_in_main(plant)
   histories.is_history(plant, history)
     and is_carried_on(plant, @refilled, @standing)
     and last_change(plant, history) == change
@@ -241,16 +248,22 @@ pub spec fn Leftovers.coincide(self, plant: Plant, a: Body, b: Body) -> Bool {
   }
 }
 
-proof fn bodies_last_together(found: Leftovers, plant: Plant, history: [ModeId], a: Body, b: Body) {
-  require found.is_in(plant, history, a), found.is_in(plant, history, b)
+proof fn bodies_last_together(
+  leftovers: Leftovers,
+  plant: Plant,
+  history: [ModeId],
+  a: Body,
+  b: Body,
+) {
+  require leftovers.is_in(plant, history, a), leftovers.is_in(plant, history, b)
   claim if a.origin is :leftover(a_mode, change) and b.origin is :leftover(b_mode, _) {
-    found.last_together(plant, left_as(a, a_mode), left_as(b, b_mode), change.from)
-      or found.last_together(plant, left_as(b, b_mode), left_as(a, a_mode), change.from)
+    leftovers.last_together(plant, left_as(a, a_mode), left_as(b, b_mode), change.from)
+      or leftovers.last_together(plant, left_as(b, b_mode), left_as(a, a_mode), change.from)
   }
 
   if a.origin is :leftover(a_mode, _) and b.origin is :leftover(b_mode, _) {
     leftovers_last_together(
-      found,
+      leftovers,
       plant,
       histories.before_last(history),
       left_as(a, a_mode),
@@ -273,16 +286,16 @@ pub spec fn Leftovers.is_body_of(
 }
 
 // Whatever a unit may hold is joined to a body of the same fluid, so it's enough to check those.
-pub proof fn sample_has_body(
-  found: Leftovers,
+pub proof fn Leftovers.sample_has_body(
+  self,
   plant: Plant,
   lined_up: [Lineup],
   history: [ModeId],
   sample: Sample,
 ) {
-  require found.accounts_for(plant, lined_up), histories.is_history(plant, history)
+  require @accounts_for(plant, lined_up), histories.is_history(plant, history)
   require histories.may_hold(plant, lined_up, history, sample.point, sample.fluid)
-  claim any body: Body { found.is_body_of(plant, lined_up, history, sample, body) }
+  claim any body: Body { @is_body_of(plant, lined_up, history, sample, body) }
 
   (point, fluid, open) = (sample.point, sample.fluid, histories.open_after(lined_up, history))
   earlier = histories.before_last(history)
@@ -290,13 +303,13 @@ pub proof fn sample_has_body(
     some_mode_left_it(plant, lined_up, earlier, sample)
     prove every left_by: ModeId {
       if histories.is_left_by(plant, lined_up, earlier, sample, left_by) {
-        any body: Body { found.is_body_of(plant, lined_up, history, sample, body) }
+        any body: Body { @is_body_of(plant, lined_up, history, sample, body) }
       }
     } by {
-      leftover_has_body(found, plant, lined_up, history, sample, left_by)
+      @leftover_has_body(plant, lined_up, history, sample, left_by)
       prove every body: Body {
-        if found.is_leftover_of(plant, history, sample, left_by, body) {
-          found.is_body_of(plant, lined_up, history, sample, body)
+        if @is_leftover_of(plant, history, sample, left_by, body) {
+          @is_body_of(plant, lined_up, history, sample, body)
         }
       } by {
         zones.more_links_join(histories.unit_alone(plant), [], plant, open, point, body.point)
@@ -308,10 +321,10 @@ pub proof fn sample_has_body(
 
     prove every main: PointId {
       if mixing.carries(plant, main, fluid) and zones.are_joined(plant, open, main, point) {
-        any body: Body { found.is_body_of(plant, lined_up, history, sample, body) }
+        any body: Body { @is_body_of(plant, lined_up, history, sample, body) }
       }
     } by {
-      prove found.is_body_of(plant, lined_up, history, sample, Body {
+      prove @is_body_of(plant, lined_up, history, sample, Body {
         point: main,
         fluid,
         origin: :main,
@@ -348,8 +361,8 @@ pub spec fn Leftovers.is_leftover_of(
     and zones.are_joined(histories.unit_alone(plant), [], sample.point, body.point)
 }
 
-pub proof fn leftover_has_body(
-  found: Leftovers,
+pub proof fn Leftovers.leftover_has_body(
+  self,
   plant: Plant,
   lined_up: [Lineup],
   history: [ModeId],
@@ -358,22 +371,22 @@ pub proof fn leftover_has_body(
 ) {
   spec earlier = histories.before_last(history)
 
-  require found.accounts_for(plant, lined_up), histories.is_history(plant, history)
+  require @accounts_for(plant, lined_up), histories.is_history(plant, history)
   require histories.is_left_by(plant, lined_up, earlier, sample, left_by)
 
-  claim any body: Body { found.is_leftover_of(plant, history, sample, left_by, body) }
+  claim any body: Body { @is_leftover_of(plant, history, sample, left_by, body) }
 
   only_junctions_are_filled(plant, lined_up, earlier, sample, left_by)
   prove every pocket: PointId {
-    if stands_for(plant, lined_up, found.refilled, pocket, sample.point) {
-      any body: Body { found.is_leftover_of(plant, history, sample, left_by, body) }
+    if stands_for(plant, lined_up, @refilled, pocket, sample.point) {
+      any body: Body { @is_leftover_of(plant, history, sample, left_by, body) }
     }
   } by {
     left = Leftover { point: pocket, fluid: sample.fluid, left_by }
-    left_fluid_stands(found, plant, lined_up, earlier, sample, left)
+    left_fluid_stands(self, plant, lined_up, earlier, sample, left)
     if last_change(plant, history) is some(change) {
       body = Body { point: pocket, fluid: sample.fluid, origin: :leftover(left_by, change) }
-      what_stands_is_listed(found, plant, earlier, left_as(body, left_by))
+      what_stands_is_listed(self, plant, earlier, left_as(body, left_by))
     }
   }
 }
@@ -395,11 +408,11 @@ pub spec fn Leftovers.is_safe_change(self, plant: Plant, change: Change, open: [
   }
 }
 
-pub proof fn safe_changes_keep_fluids_apart(found: Leftovers, plant: Plant, lined_up: [Lineup]) {
-  require found.accounts_for(plant, lined_up)
+pub proof fn Leftovers.safe_changes_keep_fluids_apart(self, plant: Plant, lined_up: [Lineup]) {
+  require @accounts_for(plant, lined_up)
   require every lineup in lined_up { mixing.keeps_mains_apart(plant, lineup.open) }
   require every change in plant.changes {
-    lined_up.get(Int(change.to)) is some(to) and found.is_safe_change(plant, change, to.open)
+    lined_up.get(Int(change.to)) is some(to) and @is_safe_change(plant, change, to.open)
   }
 
   claim histories.keeps_fluids_apart(plant, lined_up)
@@ -412,12 +425,12 @@ pub proof fn safe_changes_keep_fluids_apart(found: Leftovers, plant: Plant, line
     }
   } by {
     open = histories.open_after(lined_up, history.modes)
-    sample_has_body(found, plant, lined_up, history.modes, a)
-    sample_has_body(found, plant, lined_up, history.modes, b)
+    @sample_has_body(plant, lined_up, history.modes, a)
+    @sample_has_body(plant, lined_up, history.modes, b)
     prove every first: Body {
       every second: Body {
-        not (found.is_body_of(plant, lined_up, history.modes, a, first)
-          and found.is_body_of(plant, lined_up, history.modes, b, second))
+        not (@is_body_of(plant, lined_up, history.modes, a, first)
+          and @is_body_of(plant, lined_up, history.modes, b, second))
       }
     } by {
       zones.joins_both_ways(plant, open, a.point, first.point)

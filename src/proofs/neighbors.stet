@@ -96,12 +96,12 @@ pub spec fn Mains.accounts_for(self, plant: Plant, lined_up: [Lineup]) -> Bool {
 
 spec fn has_shared_bodies(
   plant: Plant,
-  standing: Leftovers,
+  leftovers: Leftovers,
   mains: Mains,
   bodies: [Zoned],
 ) -> Bool {
   has_mains = every body: Body {
-    if leftovers.is_in_main(plant, body) and mains.zone_of(body.point) is some(zone) {
+    if body.is_in_main(plant) and mains.zone_of(body.point) is some(zone) {
       bodies.has(Zoned { zone, body })
     }
   }
@@ -109,7 +109,7 @@ spec fn has_shared_bodies(
   has_mains and every change in plant.changes {
     every body: Body {
       if mains.modes.has(change.to)
-          and standing.is_opened_by(change, body)
+          and leftovers.is_opened_by(change, body)
           and mains.zone_in(change.to, body.point) is some(zone) {
         bodies.has(Zoned { zone, body })
       }
@@ -210,43 +210,43 @@ proof fn path_stays_in_zone(
 proof fn sample_has_shared_body(
   plant: Plant,
   lined_up: [Lineup],
-  standing: Leftovers,
+  leftovers: Leftovers,
   mains: Mains,
   bodies: [Zoned],
   unit: History,
   sample: Sample,
   zone: PointId,
 ) {
-  require standing.accounts_for(plant, lined_up), are_reaches(plant, lined_up, mains.reaches)
+  require leftovers.accounts_for(plant, lined_up), are_reaches(plant, lined_up, mains.reaches)
   require agree_on_mains(plant, mains)
-  require has_shared_bodies(plant, standing, mains, bodies)
+  require has_shared_bodies(plant, leftovers, mains, bodies)
   require histories.is_history(plant, unit.modes), galleries.is_in_group(unit, mains.modes)
   require histories.may_hold(plant, lined_up, unit.modes, sample.point, sample.fluid)
   require mains.zone_in(unit.modes[unit.modes.size - 1], sample.point) == zone
   claim any each in bodies {
     each.zone == zone
       and each.body.fluid == sample.fluid
-      and standing.is_in(plant, unit.modes, each.body)
+      and leftovers.is_in(plant, unit.modes, each.body)
   }
 
-  leftovers.sample_has_body(standing, plant, lined_up, unit.modes, sample)
+  leftovers.sample_has_body(plant, lined_up, unit.modes, sample)
 }
 
 proof fn no_clash_is_safe(
   plant: Plant,
   lined_up: [Lineup],
-  standing: Leftovers,
+  leftovers: Leftovers,
   mains: Mains,
   bodies: [Zoned],
 ) {
-  require standing.accounts_for(plant, lined_up), histories.keeps_fluids_apart(plant, lined_up)
+  require leftovers.accounts_for(plant, lined_up), histories.keeps_fluids_apart(plant, lined_up)
   require are_reaches(plant, lined_up, mains.reaches), agree_on_mains(plant, mains)
-  require has_shared_bodies(plant, standing, mains, bodies)
+  require has_shared_bodies(plant, leftovers, mains, bodies)
   require every a in bodies {
     every b in bodies {
-      if leftovers.would_clash(plant, a, b) {
+      if would_clash(plant, a, b) {
         are_in_one_unit(plant, a.body.origin, b.body.origin)
-          and not standing.coincide(plant, a.body, b.body)
+          and not leftovers.coincide(plant, a.body, b.body)
       }
     }
   }
@@ -267,8 +267,8 @@ proof fn no_clash_is_safe(
     if zone_at(mains, gallery, start) is some(zone) {
       (one, a) = (gallery.units[start.unit], Sample { point: start.point, fluid: meeting.first })
       (other, b) = (gallery.units[end.unit], Sample { point: end.point, fluid: meeting.last })
-      sample_has_shared_body(plant, lined_up, standing, mains, bodies, one, a, zone)
-      sample_has_shared_body(plant, lined_up, standing, mains, bodies, other, b, zone)
+      sample_has_shared_body(plant, lined_up, leftovers, mains, bodies, one, a, zone)
+      sample_has_shared_body(plant, lined_up, leftovers, mains, bodies, other, b, zone)
     }
   }
 }
