@@ -1,6 +1,7 @@
 // Refuses a plant whose changes join incompatible fluids, and finds the change that's at fault.
 // Once two fluids have met they may stay joined, through later changes that do no harm themselves.
 import graph
+import ./clashes
 import ./leftovers { Body, Leftovers, bodies_in_mains }
 import ./lineups { Lineup }
 import ./mixing
@@ -18,12 +19,12 @@ pub fn check_changes(plant: Plant, lineups: SideTable<ModeId, Lineup>, leftovers
   claim if succeeds {
     every change in plant.changes {
       lineups.items.get(Int(change.to)) is some(to)
-        and leftovers.is_safe_change(plant, change, to.open)
+        and clashes.is_safe_change(plant, leftovers, change, to.open)
     }
   }
 
   first = plant.changes.find_where(
-    change => leftovers.find_joined(plant, change, lineups[change.to]) is not none
+    change => clashes.find_joined(plant, leftovers, change, lineups[change.to]) is not none
   ) else return
   for change in plant.changes[first..] {
     (a, b) = brought_together(plant, lineups, leftovers, change) else continue
@@ -50,7 +51,7 @@ fn brought_together(
 
   var untried = copy plant
   loop {
-    (a, b) = try leftovers.find_joined(untried, change, lineups[change.to])
+    (a, b) = try clashes.find_joined(untried, leftovers, change, lineups[change.to])
     suspect = Suspect { change, fluids: [a.fluid, b.fluid], before, after }
     if suspect.first_meeting(plant, leftovers) is some(meeting) {
       return if before[a.point] == before[b.point] { meeting } else { (a, b) }

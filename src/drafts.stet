@@ -4,6 +4,7 @@ part proofs/drafts
 import ./blame
 import ./carryover
 import ./cavities
+import ./clashes
 import ./feeding
 import ./galleries
 import ./histories
@@ -61,7 +62,7 @@ pub fn draft(take plant: Plant) -> Draft {
 
   leftovers = Leftovers.follow(plant, lined_up)
   blame.check_changes(plant, lined_up, leftovers)
-  proof leftovers.safe_changes_keep_fluids_apart(plant, lined_up.items)
+  proof clashes.safe_changes_keep_fluids_apart(plant, leftovers, lined_up.items)
   neighbors.check_neighbors(plant, lined_up, leftovers)
   carryover.check_carryover(plant, lined_up, leftovers)
   leaks.check_leaks(plant, lined_up, leftovers)

@@ -2,6 +2,7 @@
 // region of those on its two sides, so it's enough to compare what they hold.
 part proofs/leaks
 
+import ./clashes
 import ./galleries { Gallery, Leak, Meeting, Place }
 import ./histories { History, Sample }
 import ./leftovers { Body, Leftovers, bodies_in_mains }
@@ -95,8 +96,9 @@ fn check_pairs(plant: Plant, leftovers: Leftovers, contents: [Held], pairs: Pair
 
       these = grouped.get((near, isolation.first)) else continue
       those = grouped.get((far, isolation.other)) else continue
-      (a, b) = leftovers.find_together(
+      (a, b) = clashes.find_together(
         plant,
+        leftovers,
         these.map(held => held.body),
         those.map(held => held.body),
         (a, b) => is_within_unit(plant, near, far) or neighbors.are_in_one_unit(plant, a, b),

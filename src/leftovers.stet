@@ -1,5 +1,5 @@
 // Follows the fluid that each mode leaves standing in a unit, through any run of the requested
-// changes, and checks what it meets when a change opens the valves around it.
+// changes. It says what may be there, and leaves it to other modules to judge whether that's safe.
 part proofs/leftovers
 
 import graph
@@ -209,7 +209,7 @@ pub fn Leftovers.is_flushed_by(self, mode: ModeId, body: Body) -> Bool {
 }
 
 // Whether one run of changes can leave both in a unit at once.
-fn Leftovers.can_share_unit(self, plant: Plant, a: Body, b: Body) -> Bool {
+pub fn Leftovers.can_share_unit(self, plant: Plant, a: Body, b: Body) -> Bool {
   claim if @coincide(plant, a, b) { result } by {
     prove every history: History {
       if @is_in(plant, history.modes, a) and @is_in(plant, history.modes, b) { result }
@@ -241,22 +241,10 @@ fn Leftovers.both_last_until(
     and undisturbed(plant, @refilled, later.left_by, [earlier.point, later.point]).has(mode)
 }
 
-// Returns two bodies of incompatible fluids that could be joined after a change to the lineup `to`.
-pub fn Leftovers.find_joined(self, plant: Plant, change: Change, to: Lineup) -> (Body, Body)? {
-  claim if result is none { @is_safe_change(plant, change, to.open) }
-
-  joined = zones.zones_of(plant, to.open)
-  bodies = bodies_in_mains(plant) + @opened_by(change)
-  prove every history: History {
-    every body: Body {
-      if last_change(plant, history.modes) == change and @is_in(plant, history.modes, body) {
-        bodies.has(body)
-      }
-    }
-  }
-
-  zoned = bodies.map(body => Zoned { zone: joined[body.point], body })
-  @find_clash(plant, zoned, (_, _) => true)
+// Whether a body may still be there when one of a later origin is left.
+pub fn Leftovers.may_be_there_for(self, body: Body, later: Origin) -> Bool {
+  (:leftover(left_by, _), :leftover(mode, _)) = (body.origin, later) else return true
+  @standing[mode].has(Leftover { point: body.point, fluid: body.fluid, left_by })
 }
 
 pub fn bodies_in_mains(plant: Plant) -> List<Body> {
@@ -270,109 +258,6 @@ pub fn bodies_in_mains(plant: Plant) -> List<Body> {
   }
 
   bodies
-}
-
-pub data Zoned { zone: PointId, body: Body }
-
-// Returns two bodies of incompatible fluids that can be in one zone at the same time.
-pub fn Leftovers.find_clash(
-  self,
-  plant: Plant,
-  bodies: [Zoned],
-  are_in_one_unit: fn(Origin, Origin) -> Bool,
-) -> (Body, Body)? {
-  claim if result is none {
-    every a in bodies {
-      every b in bodies {
-        if would_clash(plant, a, b) {
-          are_in_one_unit(a.body.origin, b.body.origin) and not @coincide(plant, a.body, b.body)
-        }
-      }
-    }
-  }
-
-  grouped = bodies.group_by(each => (each.zone, each.body.fluid))
-  prove every each in bodies {
-    grouped.get((each.zone, each.body.fluid)) is some(group) and group.has(each)
-  }
-
-  for (zone, fluid), group in grouped {
-    invariant every a in bodies {
-      every b in bodies {
-        if not _rest.has((a.zone, a.body.fluid)) and would_clash(plant, a, b) {
-          are_in_one_unit(a.body.origin, b.body.origin) and not @coincide(plant, a.body, b.body)
-        }
-      }
-    }
-
-    for other_fluid: FluidId, _ in plant.fluids {
-      invariant every a in group {
-        every b in bodies {
-          if Int(b.body.fluid) < other_fluid and would_clash(plant, a, b) {
-            are_in_one_unit(a.body.origin, b.body.origin) and not @coincide(plant, a.body, b.body)
-          }
-        }
-      }
-
-      if not plant.are_incompatible(fluid, other_fluid) { continue }
-      others = grouped.get((zone, other_fluid)) else continue
-      (these, those) = (group.map(each => each.body), others.map(each => each.body))
-      if @find_together(plant, these, those, are_in_one_unit) is some(pair) { return pair }
-    }
-  }
-
-  none
-}
-
-// Returns one of these bodies and one of those that can be there at the same time.
-pub fn Leftovers.find_together(
-  self,
-  plant: Plant,
-  these: [Body],
-  those: [Body],
-  are_in_one_unit: fn(Origin, Origin) -> Bool,
-) -> (Body, Body)? {
-  claim if result is none {
-    every a in these {
-      every b in those {
-        are_in_one_unit(a.origin, b.origin) and not @coincide(plant, a, b)
-      }
-    }
-  }
-
-  // There are far fewer origins than bodies, and they usually rule out every pair.
-  (ours, theirs) = (origins_of(these), origins_of(those))
-  may_meet = ours.any(a => theirs.any(b => not are_in_one_unit(a, b)))
-    or these.any(a => theirs.any(b => @may_be_there_for(a, b)))
-    or those.any(b => ours.any(a => @may_be_there_for(b, a)))
-  prove every a in these {
-    every b in those {
-      every history: History {
-        if @is_in(plant, history.modes, a) and @is_in(plant, history.modes, b) { may_meet }
-      }
-    }
-  } by {
-    bodies_last_together(self, plant, history.modes, a, b)
-  }
-
-  if not may_meet { return none }
-
-  for a in these {
-    b = those.first_where(
-      b => not are_in_one_unit(a.origin, b.origin) or @can_share_unit(plant, a, b)
-    ) else continue
-    return (a, b)
-  }
-
-  none
-}
-
-fn origins_of(bodies: [Body]) -> List<Origin> { Set.of(bodies.map(body => body.origin)).keys() }
-
-// Whether a body may still be there when one of a later origin is left.
-fn Leftovers.may_be_there_for(self, body: Body, later: Origin) -> Bool {
-  (:leftover(left_by, _), :leftover(mode, _)) = (body.origin, later) else return true
-  @standing[mode].has(Leftover { point: body.point, fluid: body.fluid, left_by })
 }
 
 pub fn Body.describe(self, plant: Plant) -> Text {

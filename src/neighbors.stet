@@ -3,9 +3,10 @@
 part proofs/neighbors
 
 import graph
+import ./clashes { Zoned }
 import ./galleries { Gallery, Meeting, Place }
 import ./histories { History, Sample }
-import ./leftovers { Body, Leftovers, Origin, Zoned, bodies_in_mains, would_clash }
+import ./leftovers { Body, Leftovers, Origin, bodies_in_mains }
 import ./lineups { Lineup }
 import ./mixing
 import ./plant { LinkId, ModeId, Plant, PointId, Problem }
@@ -48,7 +49,12 @@ pub fn check_neighbors(plant: Plant, lineups: SideTable<ModeId, Lineup>, leftove
 
     mains = Mains(plant, modes, sections, reaches)
     bodies = shared_bodies(plant, leftovers, mains)
-    (a, b) = leftovers.find_clash(plant, bodies, (a, b) => are_in_one_unit(plant, a, b)) else {
+    (a, b) = clashes.find_clash(
+      plant,
+      leftovers,
+      bodies,
+      (a, b) => are_in_one_unit(plant, a, b),
+    ) else {
       proof no_clash_is_safe(plant, lineups.items, leftovers, mains, bodies)
       continue
     }

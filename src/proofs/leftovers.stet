@@ -237,10 +237,6 @@ pub spec fn Leftovers.is_in(self, plant: Plant, history: [ModeId], body: Body) -
     and @stands_after(histories.before_last(history), left_as(body, left_by))
 }
 
-pub spec fn would_clash(plant: Plant, a: Zoned, b: Zoned) -> Bool {
-  a.zone == b.zone and mixing.must_not_meet(plant, a.body.fluid, b.body.fluid)
-}
-
 // Whether some history puts both in one unit at once.
 pub spec fn Leftovers.coincide(self, plant: Plant, a: Body, b: Body) -> Bool {
   any history: History {
@@ -248,7 +244,7 @@ pub spec fn Leftovers.coincide(self, plant: Plant, a: Body, b: Body) -> Bool {
   }
 }
 
-proof fn bodies_last_together(
+pub proof fn bodies_last_together(
   leftovers: Leftovers,
   plant: Plant,
   history: [ModeId],
@@ -387,57 +383,6 @@ pub proof fn Leftovers.leftover_has_body(
     if last_change(plant, history) is some(change) {
       body = Body { point: pocket, fluid: sample.fluid, origin: :leftover(left_by, change) }
       what_stands_is_listed(self, plant, earlier, left_as(body, left_by))
-    }
-  }
-}
-
-// Whether no two bodies that these valves join are incompatible, in any unit that makes this
-// change.
-pub spec fn Leftovers.is_safe_change(self, plant: Plant, change: Change, open: [LinkId]) -> Bool {
-  every history: History {
-    every a: Body {
-      every b: Body {
-        if last_change(plant, history.modes) == change
-            and @is_in(plant, history.modes, a)
-            and @is_in(plant, history.modes, b)
-            and zones.are_joined(plant, open, a.point, b.point) {
-          not mixing.must_not_meet(plant, a.fluid, b.fluid)
-        }
-      }
-    }
-  }
-}
-
-pub proof fn Leftovers.safe_changes_keep_fluids_apart(self, plant: Plant, lined_up: [Lineup]) {
-  require @accounts_for(plant, lined_up)
-  require every lineup in lined_up { mixing.keeps_mains_apart(plant, lineup.open) }
-  require every change in plant.changes {
-    lined_up.get(Int(change.to)) is some(to) and @is_safe_change(plant, change, to.open)
-  }
-
-  claim histories.keeps_fluids_apart(plant, lined_up)
-
-  prove every history: History {
-    every a: Sample {
-      every b: Sample {
-        not histories.mix_in_unit(plant, lined_up, history.modes, a, b)
-      }
-    }
-  } by {
-    open = histories.open_after(lined_up, history.modes)
-    @sample_has_body(plant, lined_up, history.modes, a)
-    @sample_has_body(plant, lined_up, history.modes, b)
-    prove every first: Body {
-      every second: Body {
-        not (@is_body_of(plant, lined_up, history.modes, a, first)
-          and @is_body_of(plant, lined_up, history.modes, b, second))
-      }
-    } by {
-      zones.joins_both_ways(plant, open, a.point, first.point)
-      zones.joins_through(plant, open, first.point, a.point, b.point)
-
-      // So the two bodies are joined to each other.
-      zones.joins_through(plant, open, first.point, b.point, second.point)
     }
   }
 }

@@ -244,7 +244,7 @@ proof fn no_clash_is_safe(
   require has_shared_bodies(plant, leftovers, mains, bodies)
   require every a in bodies {
     every b in bodies {
-      if would_clash(plant, a, b) {
+      if clashes.would_clash(plant, a, b) {
         are_in_one_unit(plant, a.body.origin, b.body.origin)
           and not leftovers.coincide(plant, a.body, b.body)
       }
