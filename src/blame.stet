@@ -1,5 +1,7 @@
-// Refuses a plant whose changes join incompatible fluids, and finds the change that's at fault.
-// Once two fluids have met they may stay joined, through later changes that do no harm themselves.
+// Finds the change that's at fault, once clashes.stet has found that some change is unsafe. Two
+// fluids that have met may stay joined, through later changes that do no harm themselves.
+//
+// This only chooses the reason for a plant that's refused anyway, so it's tested and not proved.
 import graph
 import ./clashes
 import ./leftovers { Body, Leftovers, bodies_in_mains }
@@ -14,22 +16,17 @@ type Suspect { change: Change, fluids: [FluidId; 2], before: read Zones, after: 
 // A unit after some run of changes. `is_held` has a flag for each of the bodies that matter.
 data UnitState { mode: ModeId, is_held: List<Bool> }
 
-// Fails if a change could join a leftover to a fluid that it mustn't meet.
-pub fn check_changes(plant: Plant, lineups: SideTable<ModeId, Lineup>, leftovers: Leftovers) {
-  claim if succeeds {
-    every change in plant.changes {
-      lineups.items.get(Int(change.to)) is some(to)
-        and clashes.is_safe_change(plant, leftovers, change, to.open)
-    }
-  }
-
-  first = plant.changes.find_where(
-    change => clashes.find_joined(plant, leftovers, change, lineups[change.to]) is not none
-  ) else return
-  for change in plant.changes[first..] {
+// Blames the first of these changes that itself brings two fluids together. One of them has to.
+pub fn explain(
+  plant: Plant,
+  lineups: SideTable<ModeId, Lineup>,
+  leftovers: Leftovers,
+  suspects: [Change],
+) -> Problem {
+  for change in suspects {
     (a, b) = brought_together(plant, lineups, leftovers, change) else continue
     path = mixing.describe_path(plant, lineups[change.to].open, a.point, b.point)
-    fail Problem {
+    return Problem {
       line: change.line,
       message: "this change would join {a.describe(plant)} to "
         + "{b.describe(plant)}, {path}. Go by way of a mode that flushes it out",

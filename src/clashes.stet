@@ -5,10 +5,29 @@ import ./histories { History, Sample }
 import ./leftovers { Body, Leftovers, Origin, bodies_in_mains, bodies_last_together, last_change }
 import ./lineups { Lineup }
 import ./mixing
-import ./plant { Change, FluidId, LinkId, Plant, PointId }
+import ./plant { Change, FluidId, LinkId, ModeId, Plant, PointId }
 import ./zones
 
 pub data Zoned { zone: PointId, body: Body }
+
+// The position of the first change that could leave a leftover joined to a fluid that it mustn't
+// meet. This alone decides whether the changes are safe, but it may not be the one at fault.
+pub fn find_unsafe_change(
+  plant: Plant,
+  lineups: SideTable<ModeId, Lineup>,
+  leftovers: Leftovers,
+) -> Size? {
+  claim if result is none {
+    every change in plant.changes {
+      lineups.items.get(Int(change.to)) is some(to)
+        and is_safe_change(plant, leftovers, change, to.open)
+    }
+  }
+
+  plant.changes.find_where(
+    change => find_joined(plant, leftovers, change, lineups[change.to]) is not none
+  )
+}
 
 // Returns two bodies of incompatible fluids that could be joined after a change to the lineup `to`.
 pub fn find_joined(

@@ -61,7 +61,10 @@ pub fn draft(take plant: Plant) -> Draft {
   }
 
   leftovers = Leftovers.follow(plant, lined_up)
-  blame.check_changes(plant, lined_up, leftovers)
+  if clashes.find_unsafe_change(plant, lined_up, leftovers) is some(first) {
+    fail blame.explain(plant, lined_up, leftovers, suspects: plant.changes[first..])
+  }
+
   proof clashes.safe_changes_keep_fluids_apart(plant, leftovers, lined_up.items)
   neighbors.check_neighbors(plant, lined_up, leftovers)
   carryover.check_carryover(plant, lined_up, leftovers)
