@@ -46,16 +46,26 @@ fn brought_together(
   before = zones.zones_of(plant, lineups[change.from].open)
   after = zones.zones_of(plant, lineups[change.to].open)
 
-  var untried = copy plant
+  // A change may always find one pair of fluids joined already, and yet be the first to join
+  // another.
+  var cleared: clashes.Ignored = []
   loop {
-    (a, b) = try clashes.find_joined(untried, leftovers, change, lineups[change.to])
+    (a, b) = try clashes.find_joined(plant, leftovers, change, lineups[change.to], ignored: cleared)
     suspect = Suspect { change, fluids: [a.fluid, b.fluid], before, after }
     if suspect.first_meeting(plant, leftovers) is some(meeting) {
-      return if before[a.point] == before[b.point] { meeting } else { (a, b) }
+      return suspect.pair_to_name(clash: (a, b), meeting)
     }
 
-    untried.incompatible.retain(pair => pair != (a.fluid, b.fluid) and pair != (b.fluid, a.fluid))
+    cleared += [(a.fluid, b.fluid), (b.fluid, a.fluid)]
   }
+}
+
+// The clash is the first by the order of the description, whereas the meeting comes from whichever
+// run of changes is shortest, so we prefer the clash. But if its points were joined before the
+// change, it's another change's doing, and naming it would send the engineer to the wrong valves.
+fn Suspect.pair_to_name(self, clash: (Body, Body), meeting: (Body, Body)) -> (Body, Body) {
+  was_joined = @before[clash.0.point] == @before[clash.1.point]
+  if was_joined { meeting } else { clash }
 }
 
 // Looks for a run of changes that leaves the two fluids apart, for this change to join.

@@ -62,6 +62,11 @@ test "the reason names what the change joins, and not what another may have join
   expect reason.contains("seawater left in 'a' by fill-a to cleaner left in 'b' by fill-b")
 }
 
+test "a reason names the first mode that may have left a fluid, and not the nearest" {
+  changes = "idle to cleaning, drawing to idle, producing to parked, parked to idle"
+  expect blamed(gauged, changes).1.contains("to seawater left in 'filter' by producing")
+}
+
 test "a harmless change is passed over without trying every set of full spools" {
   var spools = """
     fluid acid lye water; incompatible acid with lye; drain sump air-gap; unit 1; mode idle

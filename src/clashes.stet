@@ -10,6 +10,9 @@ import ./zones
 
 pub data Zoned { zone: PointId, body: Body }
 
+// Pairs of fluids for a search to pass over. Each has to be listed in both orders.
+pub type Ignored = List<(FluidId, FluidId)>
+
 // The position of the first change that could leave a leftover joined to a fluid that it mustn't
 // meet. This alone decides whether the changes are safe, but it may not be the one at fault.
 pub fn find_unsafe_change(
@@ -35,8 +38,11 @@ pub fn find_joined(
   leftovers: Leftovers,
   change: Change,
   to: Lineup,
+  ignored: Ignored = [],
 ) -> (Body, Body)? {
-  claim if result is none { is_safe_change(plant, leftovers, change, to.open) }
+  claim if result is none and ignored.is_empty() {
+    is_safe_change(plant, leftovers, change, to.open)
+  }
 
   joined = zones.zones_of(plant, to.open)
   bodies = bodies_in_mains(plant) + leftovers.opened_by(change)
@@ -50,7 +56,7 @@ pub fn find_joined(
   }
 
   zoned = bodies.map(body => Zoned { zone: joined[body.point], body })
-  find_clash(plant, leftovers, zoned, (_, _) => true)
+  find_clash(plant, leftovers, zoned, ignored, (_, _) => true)
 }
 
 // Returns two bodies of incompatible fluids that can be in one zone at the same time.
@@ -58,12 +64,13 @@ pub fn find_clash(
   plant: Plant,
   leftovers: Leftovers,
   bodies: [Zoned],
+  ignored: Ignored,
   are_in_one_unit: fn(Origin, Origin) -> Bool,
 ) -> (Body, Body)? {
   claim if result is none {
     every a in bodies {
       every b in bodies {
-        if would_clash(plant, a, b) {
+        if is_sought(plant, ignored, a, b) {
           are_in_one_unit(a.body.origin, b.body.origin)
             and not leftovers.coincide(plant, a.body, b.body)
         }
@@ -79,7 +86,7 @@ pub fn find_clash(
   for (zone, fluid), group in grouped {
     invariant every a in bodies {
       every b in bodies {
-        if not _rest.has((a.zone, a.body.fluid)) and would_clash(plant, a, b) {
+        if not _rest.has((a.zone, a.body.fluid)) and is_sought(plant, ignored, a, b) {
           are_in_one_unit(a.body.origin, b.body.origin)
             and not leftovers.coincide(plant, a.body, b.body)
         }
@@ -89,14 +96,17 @@ pub fn find_clash(
     for other_fluid: FluidId, _ in plant.fluids {
       invariant every a in group {
         every b in bodies {
-          if Int(b.body.fluid) < other_fluid and would_clash(plant, a, b) {
+          if Int(b.body.fluid) < other_fluid and is_sought(plant, ignored, a, b) {
             are_in_one_unit(a.body.origin, b.body.origin)
               and not leftovers.coincide(plant, a.body, b.body)
           }
         }
       }
 
-      if not plant.are_incompatible(fluid, other_fluid) { continue }
+      if not plant.are_incompatible(fluid, other_fluid) or ignored.has((fluid, other_fluid)) {
+        continue
+      }
+
       others = grouped.get((zone, other_fluid)) else continue
       (these, those) = (group.map(each => each.body), others.map(each => each.body))
       if find_together(plant, leftovers, these, those, are_in_one_unit) is some(pair) {

@@ -53,6 +53,7 @@ pub fn check_neighbors(plant: Plant, lineups: SideTable<ModeId, Lineup>, leftove
       plant,
       leftovers,
       bodies,
+      ignored: [],
       (a, b) => are_in_one_unit(plant, a, b),
     ) else {
       proof no_clash_is_safe(plant, lineups.items, leftovers, mains, bodies)

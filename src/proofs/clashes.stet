@@ -5,6 +5,10 @@ pub spec fn would_clash(plant: Plant, a: Zoned, b: Zoned) -> Bool {
   a.zone == b.zone and mixing.must_not_meet(plant, a.body.fluid, b.body.fluid)
 }
 
+spec fn is_sought(plant: Plant, ignored: Ignored, a: Zoned, b: Zoned) -> Bool {
+  would_clash(plant, a, b) and not ignored.has((a.body.fluid, b.body.fluid))
+}
+
 // Whether no two bodies that these valves join are incompatible, in any unit that makes this
 // change.
 pub spec fn is_safe_change(
