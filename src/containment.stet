@@ -11,25 +11,27 @@ pub spec fn is_named(mode: Mode, point: PointId) -> Bool {
 // To name a main is to name all that's piped to it with no valve, such as its tank.
 pub spec fn is_part_of_named_main(plant: Plant, mode: Mode, point: PointId) -> Bool {
   any main: PointId {
-    is_named(mode, main) and zones.is_main(plant, main) and zones.are_joined(plant, [], main, point)
+    is_named(mode, main)
+      and zones.is_main_or_closed_drain(plant, main)
+      and zones.are_joined(plant, [], main, point)
   }
 }
 
 // Whether fluid that gets to a point is in a main that the mode doesn't name, or spills from there
 // into an air gap that it doesn't.
-pub spec fn is_leak(plant: Plant, mode: Mode, open: [LinkId], point: PointId) -> Bool {
+pub spec fn is_escape(plant: Plant, mode: Mode, open: [LinkId], point: PointId) -> Bool {
   is_ours = is_part_of_named_main(plant, mode, point)
-  (zones.is_main(plant, point) and not is_ours) or any gap: PointId {
+  (zones.is_main_or_closed_drain(plant, point) and not is_ours) or any gap: PointId {
     zones.spills(plant, open, point, gap)
       and not is_named(mode, gap)
       and not (is_ours and zones.spills(plant, [], point, gap))
   }
 }
 
-// Whether no open path leads from `start` to a leak.
+// Whether no open path leads from `start` to a point where fluid escapes.
 pub spec fn is_contained(plant: Plant, mode: Mode, open: [LinkId], start: PointId) -> Bool {
   every point: PointId {
-    if zones.are_joined(plant, open, start, point) { not is_leak(plant, mode, open, point) }
+    if zones.are_joined(plant, open, start, point) { not is_escape(plant, mode, open, point) }
   }
 }
 
@@ -49,7 +51,7 @@ pub fn escapes_of(plant: Plant, mode: Mode, flow: Flow) -> Map<Part, PointId> {
 
   (piped, sections) = (zones.zones_of(plant, []), zones.sections_of(plant))
   outlets = zones.outlets_of(plant, piped)
-  leaks = leaks_of(plant, mode, piped, outlets, sections)
+  by_section = escapes_by_section(plant, mode, piped, outlets, sections)
   named = Set.of(named_points(flow))
 
   var escapes = Map<Part, PointId>()
@@ -66,7 +68,7 @@ pub fn escapes_of(plant: Plant, mode: Mode, flow: Flow) -> Map<Part, PointId> {
 
     if point.fluid() is not none and not has_named_main(plant, named, outlets[piped[id]]) {
       escapes[:point(id)] = id  // Another flow's main isn't a short cut either.
-    } else if leaks.get(sections[id]) is some(outlet) {
+    } else if by_section.get(sections[id]) is some(outlet) {
       escapes[:point(id)] = outlet
     }
   }
@@ -76,7 +78,7 @@ pub fn escapes_of(plant: Plant, mode: Mode, flow: Flow) -> Map<Part, PointId> {
 
 // The sections that are open to a main or a drain that the mode doesn't name, each with the first
 // of those. To name a main is only to name what's `piped` to it, which may be part of its section.
-fn leaks_of(
+fn escapes_by_section(
   plant: Plant,
   mode: Mode,
   piped: zones.Zones,
@@ -87,7 +89,9 @@ fn leaks_of(
   proved require zones.lists_outlets(plant, piped, outlets),
     zones.has_no_stray_mains(plant, piped, outlets)
   claim every id: PointId, point in plant.points {
-    point.kind is :air_gap or result.has(sections[id]) or not is_leak(plant, mode, plant.locked, id)
+    point.kind is :air_gap
+      or result.has(sections[id])
+      or not is_escape(plant, mode, plant.locked, id)
   }
 
   named = Set.of(mode.flows.flat_map(flow => named_points(flow)))
@@ -95,12 +99,12 @@ fn leaks_of(
     if named.has(point) { is_named(mode, point) }
   }
 
-  var leaks = Map<PointId, PointId>()
+  var escapes = Map<PointId, PointId>()
   for id: PointId, point in plant.points {
     invariant every done: PointId {
       if Int(done) < id {
         zones.is_air_gap(plant, done)
-          or leaks.has(sections[done])
+          or escapes.has(sections[done])
           or is_contained(plant, mode, [], done)
       }
     }
@@ -108,7 +112,7 @@ fn leaks_of(
     proof named_outlets_contain(plant, mode, piped, outlets, id)
     if point.kind is :air_gap or has_named_main(plant, named, outlets[piped[id]]) { continue }
     outlet = outlets[piped[id]].first_where(outlet => not named.has(outlet)) else continue
-    _ = leaks.get_or_insert(sections[id], outlet)
+    _ = escapes.get_or_insert(sections[id], outlet)
   }
 
   ends = plant.locked.map(valve => (plant.links[valve].from, plant.links[valve].to))
@@ -121,26 +125,26 @@ fn leaks_of(
     }
   }
 
-  spec piped_leaks = leaks
+  spec piped_escapes = escapes
   for at, (inlet, gap) in both_ways {
     invariant every section: PointId {
-      if piped_leaks.has(section) { leaks.has(section) }
+      if piped_escapes.has(section) { escapes.has(section) }
     }
 
     invariant every (from, to) in both_ways[..at] {
       if zones.is_air_gap(plant, to) and not named.has(to) {
-        sections.items.get(Int(from)) is some(section) and leaks.has(section)
+        sections.items.get(Int(from)) is some(section) and escapes.has(section)
       }
     }
 
     if plant.points[gap].kind is :air_gap and not named.has(gap) {
-      _ = leaks.get_or_insert(sections[inlet], gap)
+      _ = escapes.get_or_insert(sections[inlet], gap)
     }
   }
 
   proof zones.joins_each_point_to_itself(plant, [])
 
-  leaks
+  escapes
 }
 
 fn has_named_main(plant: Plant, named: Set<PointId>, outlets: [PointId]) -> Bool {
@@ -161,7 +165,7 @@ proof fn named_outlets_contain(
     zones.has_no_stray_mains(plant, piped, outlets)
   claim every main: PointId {
     if zones.is_outlet(piped, outlets, start, main)
-        and zones.is_main(plant, main)
+        and zones.is_main_or_closed_drain(plant, main)
         and is_named(mode, main) {
       is_contained(plant, mode, [], start)
     }

@@ -20,7 +20,7 @@ spec fn plain_pipes(plant: Plant) -> Plant {
   Plant { ..plant, links }
 }
 
-// Whether a stretch of a route has no valve, pump or air gap, and so can't get out of a header.
+// Whether part of a route has no valve, pump or air gap, and so can't get out of a header.
 spec fn is_plain(plant: Plant, parts: [Part]) -> Bool {
   every part in parts {
     match part {
@@ -37,9 +37,9 @@ pub spec fn feeds(plant: Plant, first: Route, second: Route) -> Bool {
   any i, inlet in first.parts {
     any j, outlet in second.parts {
       inlet is :point(a)
-        and zones.is_main(plant, a)
+        and zones.is_main_or_closed_drain(plant, a)
         and outlet is :point(b)
-        and zones.is_main(plant, b)
+        and zones.is_main_or_closed_drain(plant, b)
         and zones.are_joined(plain_pipes(plant), [], a, b)
         and not is_plain(plant, first.parts[..i])
         and not is_plain(plant, second.parts[j..])

@@ -34,7 +34,7 @@ pub spec fn are_adjacent(plant: Plant, open: [List<LinkId>], a: Place, b: Place)
     and if a.unit == b.unit {
       zones.are_linked(plant, open[a.unit], a.point, b.point)
     } else {
-      a.point == b.point and zones.is_main(plant, a.point)
+      a.point == b.point and zones.is_main_or_closed_drain(plant, a.point)
     }
 }
 

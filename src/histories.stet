@@ -26,7 +26,8 @@ pub spec fn is_junction(plant: Plant, id: PointId) -> Bool {
 pub spec fn unit_alone(plant: Plant) -> Plant {
   claim result.links == plant.links and result.points.size == plant.points.size
   claim every id: PointId {
-    zones.is_air_gap(result, id) == (zones.is_air_gap(plant, id) or zones.is_main(plant, id))
+    zones.is_air_gap(result, id)
+      == (zones.is_air_gap(plant, id) or zones.is_main_or_closed_drain(plant, id))
   }
 
   points = plant.points.map(point => if point.kind is :junction {
@@ -177,7 +178,7 @@ pub spec fn carries_into(plant: Plant, lineup: Lineup, point: PointId, main: Poi
   any route in lineup.routes {
     any at, part in route.parts {
       part is :point(reached)
-        and zones.is_main(plant, reached)
+        and zones.is_main_or_closed_drain(plant, reached)
         and zones.are_joined(plant, plant.locked, reached, main)
         and picks_up(plant, lineup.open, route.parts[..at], point)
     }

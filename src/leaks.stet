@@ -23,11 +23,11 @@ type Regions { mains: read Mains, unit_zones: read UnitZones }
 
 data Held { region: Region, body: Body }
 
-// A valve of a unit that's in or entering `mode`.
-data Suspect { mode: ModeId, valve: LinkId }
+// A valve that may leak, in a unit that's in or entering `mode`.
+data LeakSite { mode: ModeId, valve: LinkId }
 
 // Each pair of regions that some leak would make one, in both orders, with the first such leak.
-type Pairs = Map<(Region, Region), Suspect>
+type Pairs = Map<(Region, Region), LeakSite>
 
 // A change only ever has part of one of its two modes open, so it's enough to look at whole modes.
 // This has to come after the checks for open paths, or it could blame a valve for one of those.
@@ -81,7 +81,7 @@ fn check_pairs(plant: Plant, leftovers: Leftovers, contents: [Held], pairs: Pair
     grouped.get((held.region, held.body.fluid)) is some(group) and group.has(held)
   }
 
-  for (near, far), suspect in pairs {
+  for (near, far), site in pairs {
     for at, isolation in plant.isolations {
       invariant every done in plant.isolations[..at] {
         every a in contents {
@@ -103,7 +103,7 @@ fn check_pairs(plant: Plant, leftovers: Leftovers, contents: [Held], pairs: Pair
         those.map(held => held.body),
         (a, b) => is_within_unit(plant, near, far) or neighbors.are_in_one_unit(plant, a, b),
       ) else continue
-      fail explain(plant, isolation, suspect, a, b)
+      fail explain(plant, isolation, site, a, b)
     }
   }
 }
@@ -135,14 +135,14 @@ fn bodies_in(plant: Plant, leftovers: Leftovers, mode: ModeId) -> List<Body> {
 }
 
 fn Regions.joined_by_leaks(self, plant: Plant) -> Pairs {
-  claim every suspect: Suspect {
-    if @mains.modes.has(suspect.mode) { has_sides(plant, self, suspect, result) }
+  claim every site: LeakSite {
+    if @mains.modes.has(site.mode) { has_sides(plant, self, site, result) }
   }
 
   var pairs = Pairs()
   for at, mode in @mains.modes {
     for valve: LinkId, link in plant.links {
-      invariant every done: Suspect {
+      invariant every done: LeakSite {
         if @mains.modes[..at].has(done.mode) or (done.mode == mode and Int(done.valve) < valve) {
           has_sides(plant, self, done, pairs)
         }
@@ -153,7 +153,7 @@ fn Regions.joined_by_leaks(self, plant: Plant) -> Pairs {
 
       // A path may cross the leak and come back, so each side is paired with itself too.
       for pair in [(from, to), (to, from), (from, from), (to, to)] {
-        if not pairs.has(pair) { pairs[pair] = Suspect { mode, valve } }
+        if not pairs.has(pair) { pairs[pair] = LeakSite { mode, valve } }
       }
     }
   }
@@ -166,11 +166,11 @@ fn is_within_unit(plant: Plant, near: Region, far: Region) -> Bool {
   plant.units.size == 1 or (near is :own(_, _) and far is :own(_, _))
 }
 
-fn explain(plant: Plant, isolation: Isolation, suspect: Suspect, a: Body, b: Body) -> Problem {
+fn explain(plant: Plant, isolation: Isolation, site: LeakSite, a: Body, b: Body) -> Problem {
   Problem {
     line: isolation.line,
-    message: "a leak in '{plant.links[suspect.valve].name}', while its unit is in or entering "
-      + "{plant.modes[suspect.mode].name}, would join {a.describe(plant)} "
+    message: "a leak in '{plant.links[site.valve].name}', while its unit is in or entering "
+      + "{plant.modes[site.mode].name}, would join {a.describe(plant)} "
       + "to {b.describe(plant)}",
   }
 }

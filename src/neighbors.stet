@@ -180,7 +180,9 @@ fn reach_of(plant: Plant, sections: Zones, lineup: Lineup) -> Reach {
   var by_zone = Reach.filled(plant.points, none)
   for id: PointId, point in plant.points {
     invariant every main: PointId {
-      if Int(main) < id and zones.is_main(plant, main) { by_zone[joined[main]] is not none }
+      if Int(main) < id and zones.is_main_or_closed_drain(plant, main) {
+        by_zone[joined[main]] is not none
+      }
     }
 
     if point.fluid() is not none { by_zone[joined[id]] = sections[id] }

@@ -11,9 +11,9 @@ import ./routes { Route }
 type Order { pairs: List<(LinkId, LinkId)> = [], upstream: SideTable<LinkId, BitSet> }
 
 // A flow has gone round a loop if it gets back to any part of a header.
-type Place = header(PointId) | point(PointId)
+type Node = header(PointId) | point(PointId)
 
-data Crossing { inlet: Place, link: LinkId, outlet: Place }
+data Crossing { inlet: Node, link: LinkId, outlet: Node }
 
 // The links of all the routes, each once.
 pub fn upstream_first(plant: Plant, traced: [Route], feeds: [Feed]) -> List<LinkId> {
@@ -47,13 +47,13 @@ fn crossings_of(plant: Plant, traced: [Route]) -> List<Crossing> {
   headers = feeding.headers_of(plant)
   var crossings = Set<Crossing>()
   for route in traced {
-    places = route.parts.filter_map(part => {
+    nodes = route.parts.filter_map(part => {
       :point(id) = part else return none
-      if plant.points[id].fluid() is none { Place.point(id) } else { Place.header(headers[id]) }
+      if plant.points[id].fluid() is none { Node.point(id) } else { Node.header(headers[id]) }
     })
 
     for at, link in route.links() {
-      crossings.add(Crossing { inlet: places[at], link, outlet: places[at + 1] })
+      crossings.add(Crossing { inlet: nodes[at], link, outlet: nodes[at + 1] })
     }
   }
 
@@ -84,9 +84,9 @@ fn Order.put_before(edit self, earlier: [LinkId], later: [LinkId]) {
 // Puts what runs into a loop upstream of all of it, and what leaves it downstream.
 fn Order.put_round_loops(edit self, plant: Plant, crossings: [Crossing]) {
   moves = crossings.map(each => (each.inlet, each.outlet))
-  var groups = Map<Place, Int>()
-  for group, places in graph.strongly_connected_components(moves.map(move => move.0), moves) {
-    for place in places { groups[place] = group }
+  var groups = Map<Node, Int>()
+  for group, nodes in graph.strongly_connected_components(moves.map(move => move.0), moves) {
+    for node in nodes { groups[node] = group }
   }
 
   between = crossings.filter(each => groups[each.inlet] != groups[each.outlet])

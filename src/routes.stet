@@ -142,15 +142,15 @@ fn devices_on(plant: Plant, leg: Leg) -> List<Part> {
 // If a flow only lacks a route because it couldn't be contained, this says where it would escape.
 fn explain_escape(plant: Plant, flow: Flow, escapes: Map<Part, PointId>) -> Text? {
   :found(parts, _) = attempt(plant, flow, avoid: []) else return none
-  some(:point(leak)) = parts.first_where(part => escapes.has(part)) else return none
-  outlet = escapes[:point(leak)]
-  (from, to) = (plant.points[leak].name, plant.points[outlet].name)
-  if leak == outlet {
+  some(:point(uncontained)) = parts.first_where(part => escapes.has(part)) else return none
+  outlet = escapes[:point(uncontained)]
+  (from, to) = (plant.points[uncontained].name, plant.points[outlet].name)
+  if uncontained == outlet {
     return "this flow would have to run through '{to}'. If it's meant to, add that to its via"
   }
 
-  locks =
-    zones.valves_between(plant, plant.locked, leak, outlet).map(id => "'{plant.links[id].name}'")
+  locks = zones.valves_between(plant, plant.locked, uncontained, outlet)
+    .map(id => "'{plant.links[id].name}'")
   cause = if locks.is_empty() { "" } else { ", with {locks.join(", ")} locked open" }
   "this flow can't be contained: no valve shuts '{from}' off from '{to}'{cause}"
 }

@@ -111,19 +111,19 @@ test "a flow doesn't go the long way because it took the wrong side of a ring" {
 
 const tee = "valve x feed a; valve y a product; "
 
-test "a flow that would leak to another main or a drain is refused" {
+test "a flow that would escape to another main or a drain is refused" {
   expect traced(tee + "pipe a b; pipe b sump; flow sea from feed to product")
     == "this flow can't be contained: no valve shuts 'a' off from 'sump'"
   expect traced(tee + "main other carries sea; pump p other a; flow sea from feed via a to product")
     == "this flow can't be contained: no valve shuts 'a' off from 'other'"
 }
 
-test "a flow takes a longer way round a leak" {
+test "a flow takes a longer way round a point that it would escape from" {
   detour = "pipe a sump; valve u feed b; valve v b c; valve w c product; "
   expect traced(tee + detour + "flow sea from feed to product") == "u v w"
 }
 
-test "an outlet isn't a leak if another flow of the mode names it" {
+test "a flow may be open to an outlet that another flow of the mode names" {
   expect traced(tee + "pipe a sump; flow sea from feed to product; flow sea from feed to sump")
     == "x y"
 }

@@ -135,7 +135,7 @@ fn RandomPlant.ways_to(self, way: Way, stop: Str, barred: [Text]) -> List<Way> {
   found
 }
 
-// The mains that a flow doesn't name, and the points that would leak to what its mode doesn't.
+// The mains that a flow doesn't name, and the points that would escape to what its mode doesn't.
 // What's piped to a named main counts as part of that main, but what's past a locked valve doesn't.
 fn RandomPlant.off_limits(self, flows: [List<Text>], flow: [Text]) -> List<Text> {
   piped = @connections.filter(link => link.kind != "valve").map(link => link.ends)
@@ -149,11 +149,11 @@ fn RandomPlant.off_limits(self, flows: [List<Text>], flow: [Text]) -> List<Text>
       if link.kind == "valve" { @locked.has(link.name) } else { not is_overflow }
     })
     .map(link => link.ends)
-  leaky = (junctions + @fluid_in.keys()).filter(start => {
+  uncontained = (junctions + @fluid_in.keys()).filter(start => {
     spread([start], unshut).any(point => not (named + ours + junctions).has(point))
   })
 
-  @fluid_in.keys().filter(main => not own.has(main)) + leaky
+  @fluid_in.keys().filter(main => not own.has(main)) + uncontained
 }
 
 fn RandomPlant.route(self, flows: [List<Text>], flow: [Text]) -> Way? {

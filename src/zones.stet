@@ -1,5 +1,20 @@
 // Which points an open path joins. Only a closed valve or an air gap stops a fluid: it can creep
 // either way through a pump, whether or not that's running.
+//
+// These words all mean some points that are joined. They differ in what may join them, and in
+// whether a path may leave the unit's own points, or junctions, to go by a main or a closed drain.
+//
+//   Word     Joined by                            By mains  Made by
+//   zone     pipes, pumps and some open valves    yes       zones_of
+//   section  pipes, pumps and locked-open valves  yes       sections_of
+//   header   pipes                                yes       feeding.headers_of
+//   stretch  pipes, pumps and locked-open valves  no        interior.stretches_of
+//   pocket   pipes                                no        interior.pockets_of
+//   region   all that's open, in any unit         yes       leaks.Regions.region_of
+//
+// A header is only of interest if it has a main or a closed drain, and a cavity is a pocket that
+// has a bleed. All but a region take one unit by itself, and are kinds of zone that are held in a
+// `Zones`.
 part proofs/zones
 
 import graph
@@ -22,8 +37,7 @@ pub spec fn air_gaps_are_final(plant: Plant) -> Bool {
   }
 }
 
-// Whether a point is a main or a closed drain.
-pub spec fn is_main(plant: Plant, id: PointId) -> Bool {
+pub spec fn is_main_or_closed_drain(plant: Plant, id: PointId) -> Bool {
   plant.points.get(Int(id)) is some(point) and point.kind is :main(_) | :closed_drain(_)
 }
 
@@ -140,66 +154,70 @@ pub fn zones_of(plant: Plant, open: [LinkId]) -> Zones {
 // open.
 pub fn sections_of(plant: Plant) -> Zones { zones_of(plant, plant.locked) }
 
-// The shared points that no valve shuts off from each section: the mains and closed drains in it,
-// and the air gaps that its pipes and pumps run into.
+// The shared points that each zone is open to: the mains and closed drains in it, and the air gaps
+// that its pipes and pumps run into. An air gap that's past a valve isn't listed, even if that's
+// open.
 pub type Outlets = SideTable<PointId, List<PointId>>
 
-pub spec fn is_outlet(sections: Zones, outlets: Outlets, point: PointId, outlet: PointId) -> Bool {
-  sections.items.get(Int(point)) is some(section)
-    and outlets.items.get(Int(section)) is some(listed)
+pub spec fn is_outlet(joined: Zones, outlets: Outlets, point: PointId, outlet: PointId) -> Bool {
+  joined.items.get(Int(point)) is some(zone)
+    and outlets.items.get(Int(zone)) is some(listed)
     and listed.has(outlet)
 }
 
-pub spec fn lists_outlets(plant: Plant, sections: Zones, outlets: Outlets) -> Bool {
+pub spec fn lists_outlets(plant: Plant, joined: Zones, outlets: Outlets) -> Bool {
   every point: PointId {
     every outlet: PointId {
-      if (point == outlet and is_main(plant, point)) or spills(plant, [], point, outlet) {
-        is_outlet(sections, outlets, point, outlet)
+      if (point == outlet and is_main_or_closed_drain(plant, point))
+          or spills(plant, [], point, outlet) {
+        is_outlet(joined, outlets, point, outlet)
       }
     }
   }
 }
 
-// A main is only listed under its own section.
-pub spec fn has_no_stray_mains(plant: Plant, sections: Zones, outlets: Outlets) -> Bool {
-  every section, listed in outlets.items {
+// A main is only listed under its own zone.
+pub spec fn has_no_stray_mains(plant: Plant, joined: Zones, outlets: Outlets) -> Bool {
+  every zone, listed in outlets.items {
     every outlet in listed {
-      if is_main(plant, outlet) {
-        sections.items.get(Int(outlet)) is some(own) and Int(own) == section
+      if is_main_or_closed_drain(plant, outlet) {
+        joined.items.get(Int(outlet)) is some(own) and Int(own) == zone
       }
     }
   }
 }
 
-pub fn outlets_of(plant: Plant, sections: Zones) -> Outlets {
-  claim has_no_stray_mains(plant, sections, result)
-  claim lists_outlets(plant, sections, result)
+pub fn outlets_of(plant: Plant, joined: Zones) -> Outlets {
+  claim has_no_stray_mains(plant, joined, result)
+  claim lists_outlets(plant, joined, result)
 
   var outlets = Outlets.filled(plant.points, [])
   for id: PointId, point in plant.points {
     invariant every main: PointId {
-      if Int(main) < id and is_main(plant, main) { is_outlet(sections, outlets, main, main) }
+      if Int(main) < id and is_main_or_closed_drain(plant, main) {
+        is_outlet(joined, outlets, main, main)
+      }
     }
 
-    if point.fluid() is not none { outlets[sections[id]].push(id) }
+    if point.fluid() is not none { outlets[joined[id]].push(id) }
   }
 
   for at, link in plant.links {
     invariant every done in plant.links[..at] {
       if done.kind is not :valve and is_air_gap(plant, done.to) {
-        is_outlet(sections, outlets, done.from, done.to)
+        is_outlet(joined, outlets, done.from, done.to)
       }
     }
 
     invariant every done in plant.links[..at] {
       if done.kind is not :valve and is_air_gap(plant, done.from) {
-        is_outlet(sections, outlets, done.to, done.from)
+        is_outlet(joined, outlets, done.to, done.from)
       }
     }
 
     if link.kind is :valve { continue }
-    if plant.points[link.to].kind is :air_gap { outlets[sections[link.from]].push(link.to) }
-    if plant.points[link.from].kind is :air_gap { outlets[sections[link.to]].push(link.from) }
+    if plant.points[link.to].kind is :air_gap { outlets[joined[link.from]].push(link.to) }
+    if plant.points[link.from].kind is :air_gap { outlets[joined[link.to]].push(link.from) }
   }
 
   outlets

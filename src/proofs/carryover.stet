@@ -33,7 +33,7 @@ spec fn is_clean_until(
       every main: PointId {
         if at < end
             and part is :point(reached)
-            and zones.is_main(plant, reached)
+            and zones.is_main_or_closed_drain(plant, reached)
             and zones.are_joined(plant, plant.locked, reached, main)
             and histories.picks_up(plant, open, parts[..at], body.point) {
           not histories.is_spoiled_by(plant, main, body.fluid)

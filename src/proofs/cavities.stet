@@ -5,7 +5,7 @@ proof fn has_no_shared_points(plant: Plant, bleed: Bleed) {
   require histories.is_junction(plant, bleed.point)
   claim every point: PointId {
     if is_in_cavity(plant, bleed, point) {
-      not zones.is_air_gap(plant, point) and not zones.is_main(plant, point)
+      not zones.is_air_gap(plant, point) and not zones.is_main_or_closed_drain(plant, point)
     }
   }
 }

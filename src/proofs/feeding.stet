@@ -10,7 +10,7 @@ spec fn lists_visit(
   visits: [Visit],
 ) -> Bool {
   some(:point(id)) = parts.get(at) else return true
-  not zones.is_main(plant, id) or any visit in visits {
+  not zones.is_main_or_closed_drain(plant, id) or any visit in visits {
     visit.flow == flow
       and headers.items.get(Int(id)) == visit.header
       and visit.begins == is_plain(plant, parts[..at])

@@ -39,25 +39,23 @@ spec fn has_contents(
   }
 }
 
-spec fn is_side(plant: Plant, regions: Regions, suspect: Suspect, region: Region) -> Bool {
-  plant.links.get(Int(suspect.valve)) is some(link)
+spec fn is_side(plant: Plant, regions: Regions, site: LeakSite, region: Region) -> Bool {
+  plant.links.get(Int(site.valve)) is some(link)
     and link.kind is :valve
-    and (regions.at(suspect.mode, link.from) == region
-      or regions.at(suspect.mode, link.to) == region)
+    and (regions.at(site.mode, link.from) == region or regions.at(site.mode, link.to) == region)
 }
 
 // Whether each end of a valve is in some region.
-spec fn is_mapped(plant: Plant, regions: Regions, suspect: Suspect) -> Bool {
-  link = plant.links.get(Int(suspect.valve)) else return true
+spec fn is_mapped(plant: Plant, regions: Regions, site: LeakSite) -> Bool {
+  link = plant.links.get(Int(site.valve)) else return true
   link.kind is not :valve
-    or (regions.at(suspect.mode, link.from) is not none
-      and regions.at(suspect.mode, link.to) is not none)
+    or (regions.at(site.mode, link.from) is not none and regions.at(site.mode, link.to) is not none)
 }
 
-spec fn has_sides(plant: Plant, regions: Regions, suspect: Suspect, pairs: Pairs) -> Bool {
-  is_mapped(plant, regions, suspect) and every near: Region {
+spec fn has_sides(plant: Plant, regions: Regions, site: LeakSite, pairs: Pairs) -> Bool {
+  is_mapped(plant, regions, site) and every near: Region {
     every far: Region {
-      if is_side(plant, regions, suspect, near) and is_side(plant, regions, suspect, far) {
+      if is_side(plant, regions, site, near) and is_side(plant, regions, site, far) {
         pairs.has((near, far))
       }
     }
@@ -120,7 +118,7 @@ spec fn is_beside(
 ) -> Bool {
   mode = mode_of(gallery, leak.unit) else return false
   region = region_at(regions, gallery, place) else return false
-  is_side(plant, regions, Suspect { mode, valve: leak.valve }, region)
+  is_side(plant, regions, LeakSite { mode, valve: leak.valve }, region)
     and (place.unit == leak.unit or region is :mains(_))
 }
 
@@ -156,7 +154,7 @@ proof fn path_stays_beside_leak(
   require neighbors.covers(regions.mains.modes, [], gallery)
   require galleries.is_leaky_path(plant, open, leak, path)
   require if mode_of(gallery, leak.unit) is some(mode) {
-    is_mapped(plant, regions, Suspect { mode, valve: leak.valve })
+    is_mapped(plant, regions, LeakSite { mode, valve: leak.valve })
   }
 
   claim (galleries.is_open_path(plant, open, path)
@@ -226,8 +224,8 @@ proof fn safe_pairs_withstand_leaks(
   require leftovers.accounts_for(plant, lined_up), are_regions(plant, lined_up, regions)
   require galleries.keeps_fluids_apart(plant, lined_up), mixing.isolates_incompatible_fluids(plant)
   require has_contents(plant, leftovers, regions, contents)
-  require every suspect: Suspect {
-    if regions.mains.modes.has(suspect.mode) { has_sides(plant, regions, suspect, pairs) }
+  require every site: LeakSite {
+    if regions.mains.modes.has(site.mode) { has_sides(plant, regions, site, pairs) }
   }
 
   require every (near, far), _ in pairs { are_safe_to_join(plant, leftovers, contents, near, far) }

@@ -126,7 +126,7 @@ proof fn lineup_is_contained(plant: Plant, mode: Mode, lineup: Lineup) {
 
   prove every point: PointId {
     if is_beside_route(plant, lineup, point) {
-      not containment.is_leak(plant, mode, lineup.open, point)
+      not containment.is_escape(plant, mode, lineup.open, point)
     }
   }
 

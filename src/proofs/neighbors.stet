@@ -46,7 +46,7 @@ spec fn are_safe_together(plant: Plant, lined_up: [Lineup], modes: [ModeId]) -> 
 
 spec fn reaches_mains(plant: Plant, reach: Reach) -> Bool {
   every main: PointId {
-    if zones.is_main(plant, main) { reach.items.get(Int(main)) is some(some(_)) }
+    if zones.is_main_or_closed_drain(plant, main) { reach.items.get(Int(main)) is some(some(_)) }
   }
 }
 
@@ -68,7 +68,7 @@ pub spec fn are_reaches(plant: Plant, lined_up: [Lineup], reaches: Reaches) -> B
 
 spec fn has_bridges(plant: Plant, sections: Zones, reach: Reach, bridges: [Bridge]) -> Bool {
   every id: PointId {
-    if zones.is_main(plant, id) and reach.items.get(Int(id)) is some(some(main)) {
+    if zones.is_main_or_closed_drain(plant, id) and reach.items.get(Int(id)) is some(some(main)) {
       sections.items.get(Int(id)) is some(own)
         and (own == main or any bridge in bridges { bridge.ends == (Int(own), Int(main)) })
     }
@@ -83,7 +83,7 @@ spec fn Mains.zone_of(self, main: PointId) -> PointId? {
 spec fn agree_on_mains(plant: Plant, mains: Mains) -> Bool {
   every mode in mains.modes {
     every main: PointId {
-      if zones.is_main(plant, main) {
+      if zones.is_main_or_closed_drain(plant, main) {
         mains.zone_of(main) is some(zone) and mains.zone_in(mode, main) == zone
       }
     }
@@ -128,7 +128,7 @@ proof fn path_leaves_by_a_main(plant: Plant, open: [List<LinkId>], path: [Place]
   require galleries.is_open_path(plant, open, path)
   claim stays_in_unit(plant, open, path[0], path[path.size - 1])
     or (open.size > 1 and any main: PointId {
-      zones.is_main(plant, main)
+      zones.is_main_or_closed_drain(plant, main)
         and zones.are_joined(plant, open[path[0].unit], path[0].point, main)
     })
 
@@ -156,7 +156,7 @@ proof fn mixing_leaves_the_unit(
   spec start = meeting.path[0]
   claim gallery.units.size > 1
   claim any main: PointId {
-    zones.is_main(plant, main)
+    zones.is_main_or_closed_drain(plant, main)
       and zones.are_joined(
         plant,
         histories.open_after(lined_up, gallery.units[start.unit].modes),
