@@ -33,12 +33,16 @@ spec fn leads_out(plant: Plant, bleed: Bleed, link: Link) -> Bool {
   is_in_cavity(plant, bleed, link.from) != is_in_cavity(plant, bleed, link.to)
 }
 
+pub spec fn have_own_valves(bleeds: [Bleed]) -> Bool {
+  every i in 0..bleeds.size {
+    every j in 0..i { bleeds[i].valve != bleeds[j].valve }
+  }
+}
+
 // Whether every cavity is sealed, and its bleed isn't a block or the bleed of another.
 pub spec fn are_sound(plant: Plant) -> Bool {
-  every bleed in plant.bleeds {
-    is_sealed(plant, bleed) and every other in plant.bleeds {
-      not other.blocks.has(bleed.valve) and (other.valve != bleed.valve or other == bleed)
-    }
+  have_own_valves(plant.bleeds) and every bleed in plant.bleeds {
+    is_sealed(plant, bleed) and every other in plant.bleeds { not other.blocks.has(bleed.valve) }
   }
 }
 

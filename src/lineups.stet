@@ -10,27 +10,32 @@ import ./plant { Bleed, Flow, LinkId, Mode, Part, Plant, PointId, Problem }
 import ./routes { Route }
 import ./zones
 
-// There's a route for each of the mode's flows. `open` and `running` have the valves and pumps on
-// those routes, upstream ones first. `open` then has the valves of `bleeding`, in the order of
-// their lines. Those of `locked` come last, even if they're on a route or bleeding. Every other
-// valve is closed, and every other pump is stopped.
+// There's a route for each of the mode's flows. Every valve that isn't in `open` is closed, and
+// every pump that isn't in `running` is stopped.
 pub type Lineup {
   pub readonly routes: List<Route>,
+  // The valves on the routes, upstream ones first.
+  pub readonly carrying: List<LinkId>,
+  // The bleeds whose blocks are both closed, in the order of their lines.
   pub readonly bleeding: List<Bleed>,
-  pub readonly locked: List<LinkId>,
+  // The valves that are carrying, bleeding or locked open. Their order means nothing.
   pub readonly open: List<LinkId>,
+  // The pumps on the routes, upstream ones first.
   pub readonly running: List<LinkId>,
   // For each route, the pumps that need it: its own, and those of the routes in series with it.
   pub readonly needed_by: List<Set<LinkId>>,
 }
   claim every id: LinkId {
-    @open.has(id)
-      == (@locked.has(id) or @is_bleeding(id) or any route in @routes { route.valves.has(id) })
+    @carrying.has(id) == any route in @routes { route.valves.has(id) }
+  }
+  claim every id: LinkId {
+    if @uses(id) { @open.has(id) }
   }
   claim every id: LinkId {
     @running.has(id) == any route in @routes { route.pumps.has(id) }
   }
-  claim has_no_repeats(@open)
+  claim has_no_repeats(@carrying) and cavities.have_own_valves(@bleeding)
+  claim every bleed in @bleeding { not @carrying.has(bleed.valve) }
   claim @needed_by.size == @routes.size and every at, route in @routes {
     every pump in route.pumps { @needed_by[at].has(pump) }
   }
@@ -39,18 +44,24 @@ pub fn Lineup.is_bleeding(self, valve: LinkId) -> Bool {
   @bleeding.any(bleed => bleed.valve == valve)
 }
 
+// Whether the mode would have a valve open even if it weren't locked.
+pub spec fn Lineup.uses(self, valve: LinkId) -> Bool { @carrying.has(valve) or @is_bleeding(valve) }
+
 pub spec fn has_no_repeats(ids: [LinkId]) -> Bool {
   every i in 0..ids.size {
     every j in 0..i { ids[i] != ids[j] }
   }
 }
 
-// Whether a lineup has a route for each of this mode's flows, and no others, has the plant's locks,
-// and bleeds just the cavities whose blocks are neither locked open nor on a route.
+// Whether a lineup has a route for each of this mode's flows, and no others, opens just the valves
+// that it uses and those that are locked open, and bleeds just the cavities whose blocks are
+// neither locked open nor on a route.
 pub spec fn is_lineup_for(plant: Plant, mode: Mode, lineup: Lineup) -> Bool {
   lineup.routes.size == mode.flows.size
     and (every at, flow in mode.flows { routes.is_route_for(plant, flow, lineup.routes[at]) })
-    and lineup.locked == plant.locked
+    and (every id: LinkId {
+      lineup.open.has(id) == (lineup.uses(id) or plant.locked.has(id))
+    })
     and every bleed: Bleed {
       lineup.bleeding.has(bleed)
         == (plant.bleeds.has(bleed) and every block in bleed.blocks {
@@ -130,23 +141,20 @@ pub fn line_up(plant: Plant, mode: Mode) -> Lineup {
   carrying = traced.flat_map(route => route.valves)
   held_open = carrying + plant.locked
   bleeding = plant.bleeds.filter(bleed => not bleed.blocks.any(block => held_open.has(block)))
-  bleeds = bleeding.map(bleed => bleed.valve)
   check_locked_bleeds(plant, mode, carrying)
   check_directions(plant, mode, traced)
 
   feeds = feeding.feeds_among(plant, traced)
   var ranks = Map<LinkId, Int>()
-  for rank, id in ordering.upstream_first(plant, traced, feeds) + bleeds + plant.locked {
-    ranks[id] = rank
-  }
+  for rank, id in ordering.upstream_first(plant, traced, feeds) { ranks[id] = rank }
 
   Lineup {
-    open: in_order(held_open + bleeds, ranks),
+    carrying: in_order(carrying, ranks),
+    open: Set.of(held_open + bleeding.map(bleed => bleed.valve)).keys(),
     running: in_order(traced.flat_map(route => route.pumps), ranks),
     needed_by: feeding.pumps_in_series(traced, feeds),
     routes: traced,
     bleeding,
-    locked: plant.locked,
   }
 }
 

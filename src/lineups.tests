@@ -1,9 +1,12 @@
 import ./reader { read_plant }
 import ./samples { example, names, refusal, sketch }
 
+// The open valves, with those that carry a flow first and in order, and the running pumps.
 fn positions(plant: Plant, mode: Int) -> (Text, Text) {
   lineup = line_up(plant, plant.modes[mode])
-  (names(plant, lineup.open), names(plant, lineup.running))
+  others = lineup.open.filter(valve => not lineup.carrying.has(valve)).sorted()
+  expect lineup.open.size == lineup.carrying.size + others.size
+  (names(plant, lineup.carrying + others), names(plant, lineup.running))
 }
 
 test "each of the example's modes opens the valves and runs the pump on its route" {

@@ -7,7 +7,7 @@ fn ordered(piping: Str, flows: Str) -> (Text, Text) {
   lines = flows.split(',').map(flow => "flow sea from {flow}; ").join("")
   plant = sketch("fluid sea; unit 1; drain sump air-gap; {mains} {piping}; mode run; {lines}")
   lineup = lineups.line_up(plant, plant.modes[0])
-  (names(plant, lineup.open), names(plant, lineup.running))
+  (names(plant, lineup.carrying), names(plant, lineup.running))
 }
 
 const chain = "pump ab a b; pump bc b c; pump cd c d"

@@ -77,7 +77,7 @@ fn valve_rows(draft: Draft, unit: Unit, mode: ModeId) -> List<List<Text>> {
   var rows = List<List<Text>>()
   for id: LinkId, link in plant.links {
     if link.kind is not :valve { continue }
-    (position, reason) = if lineup.locked.has(id) {
+    (position, reason) = if plant.locked.has(id) {
       ("OPEN", "locked open")
     } else if lineup.is_bleeding(id) {
       ("OPEN", "bleeds the cavity")

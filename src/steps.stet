@@ -68,11 +68,21 @@ pub spec fn is_unpumped(from: Lineup, done: [Step], valve: LinkId) -> Bool {
   }
 }
 
+// Whether a valve that one mode has open without using it, as it has a locked one, is open in both.
+pub spec fn have_same_locks(from: Lineup, to: Lineup) -> Bool {
+  every valve: LinkId {
+    (from.uses(valve) or not from.open.has(valve) or to.open.has(valve))
+      and (to.uses(valve) or not to.open.has(valve) or from.open.has(valve))
+  }
+}
+
 // Everything closes before anything opens, so no path is ever open that one of the two modes
 // doesn't have. Within that, the supply is shut first and opened last, so that it never presses on
 // a closed outlet, and a pump starts after those that feed it and stops before them. A bleed that's
 // bleeding closes last and opens first, so that both its blocks are shut whenever it moves.
 pub fn steps_between(from: Lineup, to: Lineup) -> List<Step> {
+  proved require have_same_locks(from, to)
+
   // The change ends with every valve and pump as the new mode has it.
   claim every link: LinkId {
     is_open(from, result, link) == to.open.has(link)
@@ -121,7 +131,7 @@ pub fn steps_between(from: Lineup, to: Lineup) -> List<Step> {
 
   steady = steady_pumps(from, to)
   steps = steps_for(:stop, from.running.reversed(), steady)
-    + steps_for(:close, from.open, to.open)
+    + steps_for(:close, closing_order(from), to.open)
     + steps_for(:open, opening_order(to), from.open)
     + steps_for(:start, to.running, steady)
 
@@ -130,12 +140,18 @@ pub fn steps_between(from: Lineup, to: Lineup) -> List<Step> {
   steps
 }
 
-fn opening_order(lineup: Lineup) -> List<LinkId> {
-  claim every valve: LinkId { result.has(valve) == lineup.open.has(valve) }
+fn closing_order(lineup: Lineup) -> List<LinkId> {
+  claim every valve: LinkId { result.has(valve) == lineup.uses(valve) }
   claim lineups.has_no_repeats(result)
 
-  lineup.open.filter(valve => lineup.is_bleeding(valve))
-    + lineup.open.reversed().filter(valve => not lineup.is_bleeding(valve))
+  lineup.carrying + lineup.bleeding.map(bleed => bleed.valve)
+}
+
+fn opening_order(lineup: Lineup) -> List<LinkId> {
+  claim every valve: LinkId { result.has(valve) == lineup.uses(valve) }
+  claim lineups.has_no_repeats(result)
+
+  lineup.bleeding.map(bleed => bleed.valve) + lineup.carrying.reversed()
 }
 
 fn steps_for(action: Action, links: [LinkId], left_alone: [LinkId]) -> List<Step> {

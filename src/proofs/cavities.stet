@@ -12,8 +12,10 @@ proof fn has_no_shared_points(plant: Plant, bleed: Bleed) {
 
 proof fn separate_cavities_are_sound(plant: Plant) {
   require every bleed in plant.bleeds { is_sealed(plant, bleed) }
-  require every a in plant.bleeds {
-    every b in plant.bleeds { a == b or not is_in_cavity(plant, a, b.point) }
+  require every i in 0..plant.bleeds.size {
+    every j in 0..i {
+      not is_in_cavity(plant, plant.bleeds[i], plant.bleeds[j].point)
+    }
   }
 
   claim are_sound(plant)
