@@ -34,7 +34,7 @@ pub type Lineup {
   claim every id: LinkId {
     @running.has(id) == any route in @routes { route.pumps.has(id) }
   }
-  claim has_no_repeats(@carrying) and cavities.have_own_valves(@bleeding)
+  claim has_no_repeats(@open) and has_no_repeats(@carrying) and cavities.have_own_valves(@bleeding)
   claim every bleed in @bleeding { not @carrying.has(bleed.valve) }
   claim @needed_by.size == @routes.size and every at, route in @routes {
     every pump in route.pumps { @needed_by[at].has(pump) }
@@ -139,8 +139,13 @@ pub fn line_up(plant: Plant, mode: Mode) -> Lineup {
 
   traced = mode.flows.map(flow => routes.trace_flow(plant, mode, flow))
   carrying = traced.flat_map(route => route.valves)
-  held_open = carrying + plant.locked
-  bleeding = plant.bleeds.filter(bleed => not bleed.blocks.any(block => held_open.has(block)))
+  bleeding = bleeding_beside(plant, carrying)
+  prove every bleed in bleeding {
+    every at, route in traced { not route.valves.has(bleed.valve) }
+  } by {
+    route_misses_bleed(plant, mode.flows[at], route, bleed)
+  }
+
   check_locked_bleeds(plant, mode, carrying)
   check_directions(plant, mode, traced)
 
@@ -150,12 +155,37 @@ pub fn line_up(plant: Plant, mode: Mode) -> Lineup {
 
   Lineup {
     carrying: in_order(carrying, ranks),
-    open: Set.of(held_open + bleeding.map(bleed => bleed.valve)).keys(),
+    open: open_valves(plant, carrying, bleeding),
     running: in_order(traced.flat_map(route => route.pumps), ranks),
     needed_by: feeding.pumps_in_series(traced, feeds),
     routes: traced,
     bleeding,
   }
+}
+
+// The bleeds whose blocks are neither carrying a flow nor locked open.
+fn bleeding_beside(plant: Plant, carrying: [LinkId]) -> List<Bleed> {
+  claim every bleed: Bleed {
+    result.has(bleed)
+      == (plant.bleeds.has(bleed)
+        and every block in bleed.blocks { not plant.locked.has(block) and not carrying.has(block) })
+  }
+
+  claim if cavities.have_own_valves(plant.bleeds) { cavities.have_own_valves(result) }
+
+  held_open = carrying + plant.locked
+  plant.bleeds.filter(bleed => not bleed.blocks.any(block => held_open.has(block)))
+}
+
+fn open_valves(plant: Plant, carrying: [LinkId], bleeding: [Bleed]) -> List<LinkId> {
+  claim every id: LinkId {
+    result.has(id)
+      == (carrying.has(id) or plant.locked.has(id) or any bleed in bleeding { bleed.valve == id })
+  }
+
+  claim has_no_repeats(result)
+
+  Set.of(carrying + bleeding.map(bleed => bleed.valve) + plant.locked).keys()
 }
 
 // A bleed that can't be closed would spill whatever an open block lets into its cavity. That's only

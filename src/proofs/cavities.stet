@@ -21,6 +21,12 @@ proof fn separate_cavities_are_sound(plant: Plant) {
   claim are_sound(plant)
 
   zones.joins_each_point_to_itself(histories.pipes_alone(plant), [])
+  prove every a in plant.bleeds {
+    every b in plant.bleeds { a == b or not is_in_cavity(plant, a, b.point) }
+  } by {
+    zones.joining_is_an_equivalence(histories.pipes_alone(plant), [])
+  }
+
   prove every other in plant.bleeds {
     every bleed in plant.bleeds { not other.blocks.has(bleed.valve) }
   } by {

@@ -57,6 +57,21 @@ proof fn route_passes_both_ends(plant: Plant, flow: Flow, route: Route, id: Link
   claim if zones.is_air_gap(plant, end) { end == flow.to }
 }
 
+// A route could only get to a bleed by way of its cavity, and so by one of its blocks.
+proof fn route_misses_bleed(plant: Plant, flow: Flow, route: Route, bleed: Bleed) {
+  require cavities.is_sealed(plant, bleed), routes.is_route_for(plant, flow, route)
+  require every block in bleed.blocks { not route.valves.has(block) }
+  claim not route.valves.has(bleed.valve)
+
+  if route.valves.has(bleed.valve) {
+    route_passes_both_ends(plant, flow, route, bleed.valve, bleed.point)
+    zones.joins_each_point_to_itself(histories.pipes_alone(plant), [])
+    if route.parts.find(:point(bleed.point)) is some(at) {
+      cavities.route_stays_out(plant, bleed, flow, route.parts, at)
+    }
+  }
+}
+
 proof fn valves_open_onto_routes(plant: Plant, mode: Mode, lineup: Lineup) {
   require cavities.are_sound(plant), is_lineup_for(plant, mode, lineup)
   claim opens_only_onto_routes(plant, mode, lineup)
