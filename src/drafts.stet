@@ -13,9 +13,8 @@ import ./leftovers { Leftovers }
 import ./lineups { Lineup }
 import ./mixing
 import ./neighbors
-import ./plant { Change, LinkId, ModeId, Plant, PointId }
+import ./plant { Change, LinkId, ModeId, Plant }
 import ./steps { Step }
-import ./zones
 
 // The units match, so this is the same for each, apart from the tags.
 pub type Draft { pub readonly plant: Plant, pub readonly lineups: SideTable<ModeId, Lineup> }
@@ -184,42 +183,4 @@ pub fn Draft.steps_of(self, change: Change) -> List<Step> {
   proof open_paths_can_be_pumped(self, change.to, from, checklist)
   proof series_stops_together(self, change.from, checklist)
   checklist
-}
-
-// At no step of a change does an open path in the unit join two mains of incompatible fluids. The
-// path may use any of the valves that are open after the first `done` steps.
-pub proof fn no_step_joins_incompatible_mains(
-  draft: Draft,
-  change: Change,
-  done: Int,
-  valves: [LinkId],
-  path: List<PointId>,
-) {
-  require Int(change.from) < draft.lineups.items.size, Int(change.to) < draft.lineups.items.size
-  require zones.is_open_path(draft.plant, valves, path)
-  claim if 0 <= done <= draft.steps_of(change).size and every valve in valves {
-    steps.is_open(draft.lineups[change.from], draft.steps_of(change)[..done], valve)
-  } {
-    not mixing.hold_incompatible_fluids(draft.plant, path[0], path[path.size - 1])
-  }
-
-  fewer_valves_keep_apart(draft.plant, draft.lineups[change.from].open, valves, path)
-  fewer_valves_keep_apart(draft.plant, draft.lineups[change.to].open, valves, path)
-}
-
-proof fn fewer_valves_keep_apart(
-  plant: Plant,
-  open: [LinkId],
-  valves: [LinkId],
-  path: List<PointId>,
-) {
-  require mixing.keeps_mains_apart(plant, open), zones.is_open_path(plant, valves, path)
-  claim if every valve in valves { open.has(valve) } {
-    not mixing.hold_incompatible_fluids(plant, path[0], path[path.size - 1])
-  }
-
-  (first, last) = (path[0], path[path.size - 1])
-  if every valve in valves { open.has(valve) } {
-    zones.more_links_join(plant, valves, plant, open, first, last)
-  }
 }

@@ -1,11 +1,14 @@
 // The rules about joining fluids, for the whole plant. They hold whatever each unit has done, and
 // however far it has got with a checklist. None of this is built.
+part proofs/safety
+
 import ./drafts { Draft }
 import ./galleries { Gallery, Leak, Meeting }
 import ./histories { History }
 import ./mixing
 import ./plant { Change, FluidId, LinkId, ModeId, Plant, PointId }
 import ./steps { Step }
+import ./zones
 
 // A unit that has been in the modes of `history`. If it's leaving the last of them, `done` has its
 // steps so far. `open` has any of the valves that are now open.
@@ -55,44 +58,42 @@ spec fn may_hold(draft: Draft, unit: Progress, point: PointId, fluid: FluidId) -
       and histories.is_left(plant, lined_up, histories.before_last(unit.history), point, fluid))
 }
 
+// Whether the plant can be like this at one moment, if its operators follow the sheets.
+spec fn follow_sheets(draft: Draft, units: [Progress]) -> Bool {
+  units.size == draft.plant.units.size
+    and take_turns(draft.plant, units)
+    and (every unit in units { is_consistent(draft, unit) })
+    and every unit in units {
+      if unit.change is some(change) {
+        draft.steps_of(change) returns _ and unit.done.is_prefix_of(draft.steps_of(change))
+      }
+    }
+}
+
+// Whether each end of a meeting's path may hold that end's fluid.
+spec fn has_fluid_at_ends(draft: Draft, units: [Progress], meeting: Meeting) -> Bool {
+  meeting.path.first() is some(start)
+    and meeting.path.last() is some(end)
+    and units.get(start.unit) is some(one)
+    and units.get(end.unit) is some(other)
+    and may_hold(draft, one, start.point, meeting.first)
+    and may_hold(draft, other, end.point, meeting.last)
+}
+
 // At no step does an open path join two incompatible fluids, whether they stand in a main, were
 // left in a unit, or come through another unit.
 pub proof fn no_step_joins_incompatible_fluids(draft: Draft, units: [Progress], meeting: Meeting) {
-  require units.size == draft.plant.units.size, take_turns(draft.plant, units)
-  require every unit in units { is_consistent(draft, unit) }
-  require every unit in units {
-    if unit.change is some(change) {
-      draft.steps_of(change) returns _ and unit.done.is_prefix_of(draft.steps_of(change))
-    }
-  }
-
+  require follow_sheets(draft, units), has_fluid_at_ends(draft, units, meeting)
   require galleries.is_open_path(draft.plant, units.map(unit => unit.open), meeting.path)
-
-  spec start = meeting.path[0]
-  spec end = meeting.path[meeting.path.size - 1]
-
-  require may_hold(draft, units[start.unit], start.point, meeting.first)
-  require may_hold(draft, units[end.unit], end.point, meeting.last)
-
   claim not mixing.must_not_meet(draft.plant, meeting.first, meeting.last)
 
-  // The path is still open if each unit opens the rest of a whole mode's valves.
-  gallery = Gallery { units: units.map(unit => in_whole_mode(draft, unit)) }
-  open = galleries.open_valves(draft.lineups.items, gallery)
-  prove every at, unit in units {
-    every valve in unit.open { open[at].has(valve) }
-  }
-
-  prove galleries.is_open_path(draft.plant, open, meeting.path)
-  prove every unit in units {
-    histories.is_history(draft.plant, in_whole_mode(draft, unit).modes)
-  }
-
-  prove galleries.is_possible(draft.plant, gallery)
-  whole_mode_has_fluid(draft, units[start.unit], start.point, meeting.first)
-
-  // The same goes for the fluid at the other end.
-  whole_mode_has_fluid(draft, units[end.unit], end.point, meeting.last)
+  gallery = in_whole_modes(draft, units)
+  whole_modes_are_no_safer(draft, units, meeting)
+  prove galleries.is_open_path(
+    draft.plant,
+    galleries.open_valves(draft.lineups.items, gallery),
+    meeting.path,
+  )
 
   // This is what a Draft claims of whole modes.
   prove not galleries.mixes(draft.plant, draft.lineups.items, gallery, meeting)
@@ -105,63 +106,44 @@ pub proof fn no_leak_joins_isolated_fluids(
   leak: Leak,
   meeting: Meeting,
 ) {
-  require units.size == draft.plant.units.size, take_turns(draft.plant, units)
-  require every unit in units { is_consistent(draft, unit) }
-  require every unit in units {
-    if unit.change is some(change) {
-      draft.steps_of(change) returns _ and unit.done.is_prefix_of(draft.steps_of(change))
-    }
-  }
-
+  require follow_sheets(draft, units), has_fluid_at_ends(draft, units, meeting)
   require galleries.is_leaky_path(draft.plant, units.map(unit => unit.open), leak, meeting.path)
-
-  spec start = meeting.path[0]
-  spec end = meeting.path[meeting.path.size - 1]
-
-  require may_hold(draft, units[start.unit], start.point, meeting.first)
-  require may_hold(draft, units[end.unit], end.point, meeting.last)
-
   claim not mixing.is_isolated_from(draft.plant, meeting.first, meeting.last)
 
-  // The path is still open if each unit opens the rest of a whole mode's valves.
-  gallery = Gallery { units: units.map(unit => in_whole_mode(draft, unit)) }
-  open = galleries.open_valves(draft.lineups.items, gallery)
-  prove every at, unit in units {
-    every valve in unit.open { open[at].has(valve) }
-  }
-
-  prove galleries.is_leaky_path(draft.plant, open, leak, meeting.path)
-  prove every unit in units {
-    histories.is_history(draft.plant, in_whole_mode(draft, unit).modes)
-  }
-
-  prove galleries.is_possible(draft.plant, gallery)
-  whole_mode_has_fluid(draft, units[start.unit], start.point, meeting.first)
-
-  // The same goes for the fluid at the other end.
-  whole_mode_has_fluid(draft, units[end.unit], end.point, meeting.last)
+  gallery = in_whole_modes(draft, units)
+  whole_modes_are_no_safer(draft, units, meeting)
+  prove galleries.is_leaky_path(
+    draft.plant,
+    galleries.open_valves(draft.lineups.items, gallery),
+    leak,
+    meeting.path,
+  )
 
   // This is what a Draft claims of whole modes.
   prove not galleries.leak_mixes(draft.plant, draft.lineups.items, gallery, leak, meeting)
 }
 
-// A unit counts as in its old mode until it opens a valve that's closed in that mode.
-spec fn in_whole_mode(draft: Draft, unit: Progress) -> History {
-  was_open = histories.open_after(draft.lineups.items, unit.history)
-  if unit.change is some(change) and any valve in unit.open { not was_open.has(valve) } {
-    History { modes: unit.history + [change.to] }
-  } else {
-    History { modes: unit.history }
+// At no step of a change does an open path in the unit join two mains of incompatible fluids. The
+// path may use any of the valves that are open after the first `done` steps.
+//
+// This covers less of the plant than the claims above, but supposes nothing about turns or
+// flushing. So it still holds if an operator doesn't wait, or if the turns can never be kept, when
+// they say nothing.
+pub proof fn no_step_joins_incompatible_mains(
+  draft: Draft,
+  change: Change,
+  done: Int,
+  valves: [LinkId],
+  path: List<PointId>,
+) {
+  require Int(change.from) < draft.lineups.items.size, Int(change.to) < draft.lineups.items.size
+  require zones.is_open_path(draft.plant, valves, path)
+  claim if 0 <= done <= draft.steps_of(change).size and every valve in valves {
+    steps.is_open(draft.lineups[change.from], draft.steps_of(change)[..done], valve)
+  } {
+    not mixing.hold_incompatible_fluids(draft.plant, path[0], path[path.size - 1])
   }
-}
 
-proof fn whole_mode_has_fluid(draft: Draft, unit: Progress, point: PointId, fluid: FluidId) {
-  require may_hold(draft, unit, point, fluid)
-  claim histories.may_hold(
-    draft.plant,
-    draft.lineups.items,
-    in_whole_mode(draft, unit).modes,
-    point,
-    fluid,
-  )
+  fewer_valves_keep_apart(draft.plant, draft.lineups[change.from].open, valves, path)
+  fewer_valves_keep_apart(draft.plant, draft.lineups[change.to].open, valves, path)
 }
