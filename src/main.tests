@@ -7,6 +7,7 @@ const booster_first: Str = embed "../test/cases/booster-first.plant"
 const booster_first_sheets: Str = embed "../test/cases/booster-first.txt"
 const crossed_loop: Str = embed "../test/cases/crossed-loop.plant"
 const crossed_loop_sheets: Str = embed "../test/cases/crossed-loop.txt"
+const first_example: Str = embed "../examples/first.plant"
 const gauge_leg: Str = embed "../test/cases/gauge-leg.plant"
 const locked_block: Str = embed "../test/cases/locked-block.plant"
 const locked_block_sheets: Str = embed "../test/cases/locked-block.txt"
@@ -21,6 +22,7 @@ const one_filter_sheets: Str = embed "../test/cases/one-filter.txt"
 const primed_cavity: Str = embed "../test/cases/primed-cavity.plant"
 const purged_loop: Str = embed "../test/cases/purged-loop.plant"
 const purged_loop_sheets: Str = embed "../test/cases/purged-loop.txt"
+const readme: Str = embed "../README.md"
 const split_rinse: Str = embed "../test/cases/split-rinse.plant"
 const standby_pump: Str = embed "../test/cases/standby-pump.plant"
 const standby_pump_sheets: Str = embed "../test/cases/standby-pump.txt"
@@ -83,6 +85,15 @@ fn titles_of(unit: Str) -> List<Text> {
 }
 
 // ---- The command line ----
+
+test "README.md shows the first example, and the sheets that its command prints" with scenarios {
+  shown = readme.replace("\n    ", "\n")
+  expect shown.contains(first_example) and shown.contains("examples/first.plant --unit 2\n")
+  with_plant(first_example, () => {
+    printed = run_command("plant.txt --unit 2")
+    expect printed.exit_code == 0 and shown.contains(printed.stdout.replace("\u{c}", ""))
+  })
+}
 
 test "a wrong command line or an unreadable file exits with 2" with scenarios {
   with_plant("", () => {
