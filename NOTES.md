@@ -36,8 +36,9 @@ README.md gives the statements, the main rules and the limits. These are the res
 
 ### Routes
 
-- A route passes no point twice, and doesn't run through a main unless the flow names it, or names one
-  that's piped to it with no valve. A locked-open valve counts as one valve, and `via` may name it.
+- A route goes through a pump only forward, passes no point twice, and doesn't run through a main
+  unless the flow names it, or names one that's piped to it with no valve. A locked-open valve counts
+  as one valve, and `via` may name it.
 - A flow may go on from a closed drain to a main or another drain. A sump that a unit draws from has
   to be declared as a main.
 - A flow ends at an air gap. A pipe or a valve there is taken to run into it, whichever end is
@@ -87,15 +88,15 @@ README.md gives the statements, the main rules and the limits. These are the res
   leftover.
 - A mode *supplies* a fluid to a point if one of its routes passes a main of that fluid, and later that
   point or one that an open path inside the unit joins to it.
-- A leftover that was supplied by the mode that left it is *excused* from rule 6 only if the new mode
-  supplies that fluid there too. Any other, such as a membrane's brine, is excused if the new mode joins
-  it to a main of the same fluid, even a downstream one.
+- For rule 6, a leftover is *excused* if the new mode joins it to a main of the same fluid, even a
+  downstream one, as with a membrane's brine. One that was supplied has to be supplied again as well.
 
 ### Bleeds, locks and double isolation
 
 - A bleed runs between an air gap and one of the unit's points. That point, with the unit's points that
-  plain pipe joins to it, is the *cavity*. Each block has exactly one end in it, and a pipe from it to a
-  main or a drain is refused. A cavity has one `bleed` line, but a block may serve two cavities.
+  plain pipe joins to it, is the *cavity*. Each block has exactly one end in it, and nothing else may
+  touch it but the pipes between its own points. A cavity has one `bleed` line, but a block may serve
+  two cavities.
 - A bleed doesn't affect routes. A flow to its air gap takes it if it's the shortest way, unless a `via`
   names another outlet.
 - With both blocks closed, a bleed is *bleeding*. The lineup sheet shows it with `bleeds the cavity`,
