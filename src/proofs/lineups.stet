@@ -64,6 +64,7 @@ proof fn route_misses_bleed(plant: Plant, flow: Flow, route: Route, bleed: Bleed
   claim not route.valves.has(bleed.valve)
 
   if route.valves.has(bleed.valve) {
+    // The route would pass the bleed's end in the cavity.
     route_passes_both_ends(plant, flow, route, bleed.valve, bleed.point)
     zones.joins_each_point_to_itself(histories.pipes_alone(plant), [])
     if route.parts.find(:point(bleed.point)) is some(at) {
