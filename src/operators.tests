@@ -431,6 +431,10 @@ test "operators who follow the sheets never break a rule" (seed: u32) {
   _ = operate(seed, :tangled)
 }
 
+test "operators never break a rule in a plant whose split rinse makes two ways equally short" {
+  _ = operate(each(48, 214), :tangled)
+}
+
 test "operators never break a rule in a plant with double blocks" (seed: u32) {
   _ = operate(seed, :double_blocked)
 }

@@ -154,6 +154,19 @@ fn unlocked_plant(
   style: Style,
   accepts: fn(RandomPlant) -> Bool,
 ) -> RandomPlant {
+  var plant = starting_plant(edit rng, style)
+  if style is :double_blocked {
+    plant.grow(edit rng, double_blocked_plan, accepts)
+  } else {
+    plant.grow(edit rng, [(:connection, tangled_connections - plant.connections.size)], accepts)
+    plant.grow(edit rng, tangled_plan, accepts)
+  }
+
+  plant
+}
+
+// This has to be acceptable as it is, since it's what is left if every proposal is refused.
+fn starting_plant(edit rng: random.Rng, style: Style) -> RandomPlant {
   var plant = RandomPlant {
     units: ["1", "2", "3"][..1 + rng.below(3)].map(unit => copy unit),
     incompatible: [("acid", "lye"), (pick(edit rng, fluids[1..]), "sea")],
@@ -163,7 +176,6 @@ fn unlocked_plant(
   plant.modes["idle"] = []
   if style is :double_blocked {
     plant.lay_out_double_blocks(edit rng)
-    plant.grow(edit rng, double_blocked_plan, accepts)
     return plant
   }
 
@@ -176,8 +188,6 @@ fn unlocked_plant(
     else => {}
   }
 
-  plant.grow(edit rng, [(:connection, tangled_connections - plant.connections.size)], accepts)
-  plant.grow(edit rng, tangled_plan, accepts)
   plant
 }
 
@@ -364,9 +374,22 @@ fn RandomPlant.lay_out_rinse(edit self, edit rng: random.Rng) {
   @turn_groups[0].push("rinse")
   if to == "m4" and rng.below(2) == 0 {
     @connect("valve", ("a", "sewer"))
-    @connect("pipe", ("sewer", pick(edit rng, mains[1..3])))
-    @modes["rinse"].push(["m4", inlet, "sewer"])
+    branch = @connections[@connections.size - 1].name
+    dosing_main = pick(edit rng, mains[1..3])
+    @connect("pipe", ("sewer", dosing_main))
+
+    // That pipe may give both of these another way that's just as short, so they say which they
+    // mean.
+    @modes["rinse"].push(["m4", inlet, branch, "sewer"])
+    @modes["from-{dosing_main}"] = [@dosing_line(dosing_main)]
   }
+}
+
+// The points from a main to the sump, by the first connection that was laid from each.
+fn RandomPlant.dosing_line(self, from: Text) -> List<Text> {
+  if from == "sump" { return [from] }
+  link = @connections.first_where(link => link.ends.0 == from) else panic("it leads to the sump")
+  [copy from] + @dosing_line(link.ends.1)
 }
 
 // Gives three junctions two blocks and a vent each. Seawater and acid get to `a` by one of them,
@@ -488,4 +511,12 @@ fn RandomPlant.walked_flow(self, edit rng: random.Rng) -> List<Text> {
 fn RandomPlant.add_change(edit self, edit rng: random.Rng) {
   (from, to) = (pick(edit rng, @modes.keys()), pick(edit rng, @modes.keys()))
   if from != to { _ = @changes.push_unique((from, to)) }
+}
+
+test "a random plant is acceptable before anything is added to it" {
+  style = each(Style.tangled, Style.double_blocked)
+  for seed in 0..1000 {
+    var rng = random.new(seed)
+    expect is_accepted(starting_plant(edit rng, style))
+  }
 }
